@@ -1,0 +1,14 @@
+// What the store's staff decide.
+
+pub type RegionCode = Text where is_region_code(it), "must be 2 to 16 lower-case letters or hyphens"
+pub type Currency = Text where is_currency(it), "must be 3 capital letters"
+pub type LookbackDays = Int where 1 <= it <= 730
+
+fn is_region_code(code: Str) -> Bool {
+  2 <= code.size <= 16 and code.bytes.all(byte => byte is 'a'..='z' | '-')
+}
+
+fn is_currency(code: Str) -> Bool { code.size == 3 and code.bytes.all(byte => byte is 'A'..='Z') }
+
+// A market with its own prices. A saving there is measured against the last `lookback_days`.
+pub data Region { currency: Currency, lookback_days: LookbackDays }
