@@ -1,0 +1,29 @@
+// Days in UTC. The rules count them as numbers, and requests and replies write them as dates.
+import time
+
+// Days since 1970-01-01, up to 2999-12-31. That leaves room to add any wait and still have a date.
+pub type Day = Int where 0 <= it <= 376_199
+
+pub type Date = time.Date where 1970 <= it.year <= 2999, "must be from 1970 to 2999"
+
+// The days from `first` through `last`.
+pub data Span { first: Day, last: Day } where first <= last
+
+pub fn Span.has(self, day: Int) -> Bool { @first <= day <= @last }
+
+pub fn day_of(date: Date) -> Day { date.day_number() }
+
+pub fn date_of(day: Int) -> time.Date { time.Date.from_day_number(day) }
+
+pub fn day_at(now: Moment) -> Day {
+  Day.of(time.date(now).day_number()) else panic("the clock is set between 1970 and 2999")
+}
+
+test "the days are exactly the dates that a request may have" {
+  expect "{date_of(0)}" == "1970-01-01" and "{date_of(376_199)}" == "2999-12-31"
+}
+
+test "a day begins at midnight UTC" {
+  expect day_at(Moment.epoch() + 24h - 1ms) == 0
+  expect day_at(Moment.epoch() + 24h) == 1
+}

@@ -1,0 +1,60 @@
+// A game's regular price in one region, as it changes over time.
+import server/store
+import ./days { Day }
+
+// In the smallest unit of the region's currency, such as cents.
+pub type Amount = Int where 0 <= it <= 1_000_000_000_000
+
+// The regular price is `amount` from the start of `day`.
+pub data PriceChange { day: Day, amount: Amount }
+
+pub type PriceList { pub readonly changes: List<PriceChange> = [] }
+  claim every at in 1..@changes.size { @changes[at - 1].day < @changes[at].day }
+
+pub PriceList is store.Row, Equal
+
+// Whether the change at `at` is the latest one made by `day`.
+pub spec fn PriceList.is_in_force(self, at: Int, day: Int) -> Bool {
+  0 <= at < @changes.size
+    and @changes[at].day <= day
+    and every later in at + 1..@changes.size { @changes[later].day > day }
+}
+
+// Returns none before the first price.
+pub fn PriceList.amount_on(self, day: Int) -> Amount? {
+  claim (result is none) == @changes.all(change => change.day > day)
+  claim every at in 0..@changes.size {
+    if @is_in_force(at, day) { result == @changes[at].amount }
+  }
+
+  made = @changes.partition_point(change => change.day <= day)
+  if made == 0 { none } else { @changes[made - 1].amount }
+}
+
+// Adds a change, in place of any other on the same day.
+pub fn PriceList.set(edit self, change: PriceChange) {
+  at = @changes.partition_point(other => other.day < change.day)
+  if at < @changes.size and @changes[at].day == change.day {
+    @changes[at] = change
+  } else {
+    @changes.insert(at, change)
+  }
+}
+
+// Returns false if there's no change on that day.
+pub fn PriceList.remove(edit self, day: Day) -> Bool {
+  at = @changes.find_where(change => change.day == day) else return false
+  _ = @changes.remove(at)
+  true
+}
+
+test "a price lasts until the next, in whatever order they were set" {
+  var list = PriceList {}
+  list.set(PriceChange { day: 20, amount: 700 })
+  list.set(PriceChange { day: 10, amount: 900 })
+  list.set(PriceChange { day: 20, amount: 500 })
+  expect [9, 10, 19, 20].map(day => list.amount_on(day)) == [none, 900, 900, 500]
+
+  expect list.remove(20) and not list.remove(20)
+  expect list.amount_on(20) == 900
+}
