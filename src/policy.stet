@@ -12,3 +12,9 @@ fn is_currency(code: Str) -> Bool { code.size == 3 and code.bytes.all(byte => by
 
 // A market with its own prices. A saving there is measured against the last `lookback_days`.
 pub data Region { currency: Currency, lookback_days: LookbackDays }
+
+pub type WaitDays = Int where 0 <= it <= 3_650
+
+// How many whole days have to pass before a discount may begin. A launch or an increase happens as
+// its day begins, and a discount lasts until its last day ends.
+pub data Waits { after_launch: WaitDays, after_increase: WaitDays, after_discount: WaitDays }

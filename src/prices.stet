@@ -8,10 +8,12 @@ pub type Amount = Int where 0 <= it <= 1_000_000_000_000
 // The regular price is `amount` from the start of `day`.
 pub data PriceChange { day: Day, amount: Amount }
 
-pub type PriceList { pub readonly changes: List<PriceChange> = [] }
+pub type PriceList { pub readonly changes: List<PriceChange> }
   claim every at in 1..@changes.size { @changes[at - 1].day < @changes[at].day }
 
 pub PriceList is store.Row, Equal
+
+pub fn PriceList.new(first: PriceChange) -> PriceList { PriceList { changes: [first] } }
 
 // Whether the change at `at` is the latest one made by `day`.
 pub spec fn PriceList.is_in_force(self, at: Int, day: Int) -> Bool {
@@ -29,6 +31,14 @@ pub fn PriceList.amount_on(self, day: Int) -> Amount? {
 
   made = @changes.partition_point(change => change.day <= day)
   if made == 0 { none } else { @changes[made - 1].amount }
+}
+
+// Whether the change at `at` raises the price of a game that's already out. A region's first price
+// counts, or a game could open there at a high price just before a sale.
+pub fn PriceList.is_increase(self, at: Int, launch: Day) -> Bool {
+  require 0 <= at < @changes.size
+
+  @changes[at].day > launch and (at == 0 or @changes[at].amount > @changes[at - 1].amount)
 }
 
 // Adds a change, in place of any other on the same day.
@@ -49,8 +59,7 @@ pub fn PriceList.remove(edit self, day: Day) -> Bool {
 }
 
 test "a price lasts until the next, in whatever order they were set" {
-  var list = PriceList {}
-  list.set(PriceChange { day: 20, amount: 700 })
+  var list = PriceList(PriceChange { day: 20, amount: 700 })
   list.set(PriceChange { day: 10, amount: 900 })
   list.set(PriceChange { day: 20, amount: 500 })
   expect [9, 10, 19, 20].map(day => list.amount_on(day)) == [none, 900, 900, 500]

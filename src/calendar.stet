@@ -1,0 +1,143 @@
+// One game's launch, prices and accepted sales. Only this module can change a Calendar, and its
+// claims say what every one of them obeys.
+import server/store
+import ./blocks { Block, obstacle }
+import ./days { Day, Span }
+import ./policy { Waits }
+import ./prices { Amount, PriceChange, PriceList }
+
+pub type Percent = Int where 1 <= it <= 100
+
+// A discount in every region. It keeps the `waits` that it was accepted under, so a new policy
+// can't invalidate it.
+pub data Sale { span: Span, percent: Percent, waits: Waits }
+
+pub type Calendar {
+  pub readonly launch: Day,
+  pub readonly prices: Map<Text, PriceList>,  // by region
+  pub readonly sales: List<Sale> = [],
+}
+  claim every sale in @sales { waits_for_launch(sale, @launch) }
+  claim every at in 1..@sales.size { waits_for_discount(@sales[at], @sales[at - 1]) }
+  // allow(slow-guard): the quotas in state.stet keep a calendar small.
+  claim every _, list in @prices {
+    every sale in @sales { waits_for_prices(sale, list, @launch) }
+  }
+
+pub Calendar is store.Row, Equal
+
+pub spec fn waits_for_launch(sale: Sale, launch: Int) -> Bool {
+  sale.span.first - launch >= sale.waits.after_launch
+}
+
+pub spec fn waits_for_discount(sale: Sale, earlier: Sale) -> Bool {
+  sale.span.first - (earlier.span.last + 1) >= sale.waits.after_discount
+}
+
+// No price changes partway through the sale, and none has gone up too recently before it.
+pub spec fn waits_for_prices(sale: Sale, list: PriceList, launch: Int) -> Bool {
+  every at in 0..list.changes.size {
+    change = list.changes[at]
+    went_up = change.day > launch and (at == 0 or list.changes[at - 1].amount < change.amount)
+    wait = if went_up { sale.waits.after_increase } else { 0 }
+    change.day > sale.span.last or sale.span.first - change.day >= wait
+  }
+}
+
+// Whether the rules let this sale be added: it's in the future, it has waited for all that comes
+// before it, and every accepted sale after it will still have waited.
+pub spec fn Calendar.allows(self, sale: Sale, today: Day) -> Bool {
+  sale.span.first > today
+    and waits_for_launch(sale, @launch)
+    and every _, list in @prices { waits_for_prices(sale, list, @launch) }
+    and every other in @sales {
+      waits_for_discount(sale, other) or waits_for_discount(other, sale)
+    }
+}
+
+// The harm that the waits are there to prevent, for any two sales and not just neighbors.
+pub proof fn discounts_keep_their_distance(calendar: Calendar) {
+  claim every later in 0..calendar.sales.size {
+    every earlier in 0..later {
+      (a, b) = (calendar.sales[earlier], calendar.sales[later])
+      a.span.last < b.span.first and b.span.first - a.span.last > b.waits.after_discount
+    }
+  }
+}
+
+pub type Refusal =
+  | too_late(earliest: Int)
+  | blocked(Block)  // The sale that was asked for can't run then.
+
+// A game that has these prices from today, and goes on sale at them when it launches.
+pub fn Calendar.new(launch: Day, amounts: Map<Text, Amount>, today: Day) -> Calendar {
+  if launch < today { fail Refusal.too_late(earliest: today) }
+
+  var prices = Map<Text, PriceList>()
+  for region, amount in amounts {
+    prices[region] = PriceList(PriceChange { day: today, amount })
+  }
+
+  Calendar { launch, prices }
+}
+
+fn launch_block(launch: Day, waits: Waits) -> Block {
+  Block { from: 0, until: launch + waits.after_launch, cause: :launch(launch) }
+}
+
+fn price_block(region: Str, list: PriceList, at: Int, launch: Day, waits: Waits) -> Block {
+  require 0 <= at < list.changes.size
+
+  day = list.changes[at].day
+  if list.is_increase(at, launch) {
+    Block { from: day, until: day + waits.after_increase, cause: :increase(region, day) }
+  } else {
+    Block { from: day, until: day, cause: :price_change(region, day) }
+  }
+}
+
+// All that stands in the way of a new sale, under the policy `waits`.
+pub fn Calendar.blocks(self, waits: Waits, today: Day) -> List<Block> {
+  claim every sale: Sale {
+    if sale.waits == waits {
+      @allows(sale, today) == not result.any(block => block.stops(sale.span))
+    }
+  }
+
+  var found: List<Block> = [
+    Block { from: 0, until: today + 1, cause: :past },
+    launch_block(@launch, waits),
+  ]
+  for region, list in @prices {
+    for at in 0..list.changes.size { found.push(price_block(region, list, at, @launch, waits)) }
+  }
+
+  for sale in @sales {
+    Span { first, last } = sale.span
+    found.push(Block {
+      from: first - sale.waits.after_discount,
+      until: first,
+      cause: :later_sale(sale.span),
+    })
+
+    found.push(Block {
+      from: first,
+      until: last + 1 + waits.after_discount,
+      cause: :discount(sale.span),
+    })
+  }
+
+  found
+}
+
+pub fn Calendar.book(edit self, sale: Sale, today: Day) {
+  claim succeeds == (old self).allows(sale, today)
+  claim if succeeds {
+    is_permutation(@sales, old @sales + [sale])
+  } else {
+    identical(self, old self)
+  }
+
+  if obstacle(@blocks(sale.waits, today), sale.span) is some(block) { fail Refusal.blocked(block) }
+  @sales.insert(@sales.partition_point(other => other.span.first < sale.span.first), sale)
+}

@@ -1,0 +1,16 @@
+// Values that the tests of several modules share.
+import ./calendar { Calendar, Percent, Sale }
+import ./days { Day, Span }
+import ./policy { Waits }
+import ./prices { Amount }
+
+pub const waits = Waits { after_launch: 30, after_increase: 20, after_discount: 10 }
+
+// A game that launched on day 100, at 2,000 in "us" and 1,800 in "eu".
+pub fn game() -> Calendar {
+  Calendar(launch: 100, Map<Text, Amount>.of_pairs([("us", 2_000), ("eu", 1_800)]), today: 90)
+}
+
+pub fn sale(first: Day, last: Day, percent: Percent = 50) -> Sale {
+  Sale { span: Span { first, last }, percent, waits }
+}
