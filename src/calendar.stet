@@ -1,7 +1,7 @@
 // One game's launch, prices and accepted sales. Only this module can change a Calendar, and its
 // claims say what every one of them obeys.
 import server/store
-import ./blocks { Block, obstacle }
+import ./blocks { Block, Cause, obstacle }
 import ./days { Day, Span }
 import ./policy { Waits }
 import ./prices { Amount, PriceChange, PriceList }
@@ -68,6 +68,11 @@ pub proof fn discounts_keep_their_distance(calendar: Calendar) {
 pub type Refusal =
   | too_late(earliest: Int)
   | blocked(Block)  // The sale that was asked for can't run then.
+  | invalidates(sale: Span, by: Block)
+  | already_launched
+  | no_such_price
+  | no_such_sale
+  | sale_is_over
 
 // A game that has these prices from today, and goes on sale at them when it launches.
 pub fn Calendar.new(launch: Day, amounts: Map<Text, Amount>, today: Day) -> Calendar {
@@ -89,11 +94,13 @@ fn price_block(region: Str, list: PriceList, at: Int, launch: Day, waits: Waits)
   require 0 <= at < list.changes.size
 
   day = list.changes[at].day
-  if list.is_increase(at, launch) {
-    Block { from: day, until: day + waits.after_increase, cause: :increase(region, day) }
+  cause: Cause = if list.is_increase(at, launch) {
+    :increase(region, day)
   } else {
-    Block { from: day, until: day, cause: :price_change(region, day) }
+    :price_change(region, day)
   }
+
+  Block { from: day, until: list.wait_ends(at, launch, waits), cause }
 }
 
 // All that stands in the way of a new sale, under the policy `waits`.
@@ -140,4 +147,81 @@ pub fn Calendar.book(edit self, sale: Sale, today: Day) {
 
   if obstacle(@blocks(sale.waits, today), sale.span) is some(block) { fail Refusal.blocked(block) }
   @sales.insert(@sales.partition_point(other => other.span.first < sale.span.first), sale)
+}
+
+// Drops the sale that begins on `first`. If it has begun, it ends tonight instead, since buyers
+// have already paid its price.
+pub fn Calendar.withdraw(edit self, first: Day, today: Day) {
+  claim if fails { identical(self, old self) }
+  claim every sale in old @sales { sale.span.first == first or @sales.has(sale) }
+
+  at = @sales.find_where(sale => sale.span.first == first) else fail Refusal.no_such_sale
+  if @sales[at].span.last < today { fail Refusal.sale_is_over }
+  if first > today { _ = @sales.remove(at) } else { @sales[at].span = Span { first, last: today } }
+}
+
+// Fails if a region's having this list, with this launch, would invalidate one of the sales.
+fn check_prices(sales: [Sale], region: Str, list: PriceList, launch: Day) {
+  claim succeeds == every sale in sales { waits_for_prices(sale, list, launch) }
+
+  for sale in sales {
+    for at in 0..list.changes.size {
+      if sale.span.first < list.wait_ends(at, launch, sale.waits)
+          and list.changes[at].day <= sale.span.last {
+        fail Refusal.invalidates(sale.span, by: price_block(region, list, at, launch, sale.waits))
+      }
+    }
+  }
+}
+
+// What a region's prices would be after `set_price`.
+pub fn Calendar.prices_with(self, region: Str, change: PriceChange) -> PriceList {
+  if @prices.get(region) is some(list) { list.with_change(change) } else { PriceList(change) }
+}
+
+// The whole list is checked again, because a cut can turn the change after it into an increase.
+pub fn Calendar.set_price(edit self, region: Str, change: PriceChange, today: Day) {
+  claim succeeds
+    == (change.day > today and every sale in old @sales {
+      waits_for_prices(sale, (old self).prices_with(region, change), old @launch)
+    })
+
+  claim if succeeds {
+    @prices.get(region) == (old self).prices_with(region, change)
+  }
+
+  claim if fails { identical(self, old self) }
+  claim @sales == old @sales
+
+  if change.day <= today { fail Refusal.too_late(earliest: today + 1) }
+  list = @prices_with(region, change)
+  check_prices(@sales, region, list, @launch)
+  @prices[region] = list
+}
+
+pub fn Calendar.cancel_price(edit self, region: Str, day: Day, today: Day) {
+  claim if fails { identical(self, old self) }
+  claim @sales == old @sales
+
+  list = @prices.get(region)?.without_change(day) else fail Refusal.no_such_price
+  if day <= today { fail Refusal.too_late(earliest: today + 1) }
+  check_prices(@sales, region, list, @launch)
+  if list.changes.is_empty() { _ = @prices.swap_remove(region) } else { @prices[region] = list }
+}
+
+// An earlier launch can invalidate a sale too, by turning a change of the launch price into an
+// increase.
+pub fn Calendar.move_launch(edit self, launch: Day, today: Day) {
+  claim if succeeds { @launch == launch } else { identical(self, old self) }
+  claim @sales == old @sales
+
+  if @launch <= today { fail Refusal.already_launched }
+  if launch <= today { fail Refusal.too_late(earliest: today + 1) }
+  for sale in @sales {
+    block = launch_block(launch, sale.waits)
+    if block.stops(sale.span) { fail Refusal.invalidates(sale.span, by: block) }
+  }
+
+  for region, list in @prices { check_prices(@sales, region, list, launch) }
+  @launch = launch
 }

@@ -1,4 +1,4 @@
-import ./samples { game, sale }
+import ./samples { game, game_with_sale, price, sale }
 
 test "a game can't have launched in the past" {
   expect Calendar(launch: 89, Map(), today: 90) fails :too_late(90)
@@ -34,4 +34,98 @@ test "with no waits, sales may touch but not overlap" {
   calendar.book(Sale { ..sale(100, 104), waits }, today: 90)
   expect calendar.book(Sale { ..sale(104, 106), waits }, today: 90) fails :blocked(_)
   calendar.book(Sale { ..sale(105, 106), waits }, today: 90)
+}
+
+test "an increase in one region makes a sale wait, and a cut doesn't" {
+  var calendar = game()
+  calendar.set_price("eu", price(150, 1_801), today: 100)
+  calendar.set_price("us", price(170, 1_000), today: 100)
+  expect calendar.book(sale(169, 169), today: 100) fails :blocked(Block {
+    cause: :increase("eu", 150),
+    ..,
+  })
+
+  calendar.book(sale(170, 175), today: 100)
+}
+
+test "a price can't rise too soon before an accepted sale, or change during it" {
+  var calendar = game_with_sale()
+  expect calendar.set_price("us", price(181, 2_001), today: 100) fails :invalidates(
+    Span { first: 200, last: 204 },
+    _,
+  )
+  expect calendar.set_price("us", price(204, 1_000), today: 100) fails :invalidates(_, Block {
+    cause: :price_change("us", 204),
+    ..,
+  })
+
+  calendar.set_price("us", price(180, 2_001), today: 100)
+  calendar.set_price("us", price(205, 3_000), today: 100)
+}
+
+test "a new region's first price counts as an increase" {
+  var calendar = game_with_sale()
+  expect calendar.set_price("jp", price(181, 1), today: 100) fails :invalidates(_, _)
+  calendar.set_price("jp", price(180, 1), today: 100)
+  calendar.cancel_price("jp", 180, today: 100)
+  expect calendar == game_with_sale()
+}
+
+test "no edit can turn a planned cut into a late increase" {
+  var calendar = game_with_sale()
+  calendar.set_price("us", price(150, 3_000), today: 90)
+  calendar.set_price("us", price(195, 2_500), today: 90)
+  expect calendar.set_price("us", price(160, 1_000), today: 90) fails :invalidates(_, Block {
+    cause: :increase("us", 195),
+    ..,
+  })
+
+  expect calendar.cancel_price("us", 150, today: 90) fails :invalidates(_, Block {
+    cause: :increase("us", 195),
+    ..,
+  })
+}
+
+test "a price can't be set or canceled once its day has begun" {
+  var calendar = game()
+  expect calendar.set_price("us", price(150, 1_000), today: 150) fails :too_late(151)
+  calendar.set_price("us", price(150, 1_000), today: 149)
+  expect calendar.cancel_price("us", 150, today: 150) fails :too_late(151)
+  expect calendar.cancel_price("us", 151, today: 149) fails :no_such_price
+}
+
+test "a launch can slip until it would invalidate a sale" {
+  var calendar = game_with_sale()
+  expect calendar.move_launch(171, today: 99) fails :invalidates(_, Block {
+    cause: :launch(171),
+    ..,
+  })
+
+  expect calendar.move_launch(170, today: 100) fails :already_launched
+  expect calendar.move_launch(99, today: 99) fails :too_late(100)
+  calendar.move_launch(170, today: 99)
+}
+
+test "an earlier launch can't turn the launch price into a late increase" {
+  var calendar = game()
+  calendar.set_price("us", price(100, 3_000), today: 90)
+  calendar.book(
+    Sale { ..sale(100, 104), waits: Waits { ..samples.waits, after_launch: 0 } },
+    today: 90,
+  )
+  expect calendar.move_launch(99, today: 90) fails :invalidates(_, Block {
+    cause: :increase("us", 100),
+    ..,
+  })
+}
+
+test "a withdrawn sale vanishes if it hasn't begun, and otherwise ends tonight" {
+  var calendar = game_with_sale()
+  calendar.withdraw(200, today: 199)
+  expect calendar.withdraw(200, today: 199) fails :no_such_sale
+
+  calendar = game_with_sale()
+  calendar.withdraw(200, today: 200)
+  expect calendar.sales == [sale(200, 200)]
+  expect calendar.withdraw(200, today: 201) fails :sale_is_over
 }

@@ -1,6 +1,7 @@
 // A game's regular price in one region, as it changes over time.
 import server/store
 import ./days { Day }
+import ./policy { Waits }
 
 // In the smallest unit of the region's currency, such as cents.
 pub type Amount = Int where 0 <= it <= 1_000_000_000_000
@@ -41,29 +42,44 @@ pub fn PriceList.is_increase(self, at: Int, launch: Day) -> Bool {
   @changes[at].day > launch and (at == 0 or @changes[at].amount > @changes[at - 1].amount)
 }
 
-// Adds a change, in place of any other on the same day.
-pub fn PriceList.set(edit self, change: PriceChange) {
-  at = @changes.partition_point(other => other.day < change.day)
-  if at < @changes.size and @changes[at].day == change.day {
-    @changes[at] = change
-  } else {
-    @changes.insert(at, change)
-  }
+// The first day on which the change at `at` lets a sale begin.
+pub fn PriceList.wait_ends(self, at: Int, launch: Day, waits: Waits) -> Int {
+  require 0 <= at < @changes.size
+
+  @changes[at].day + if @is_increase(at, launch) { waits.after_increase } else { 0 }
 }
 
-// Returns false if there's no change on that day.
-pub fn PriceList.remove(edit self, day: Day) -> Bool {
-  at = @changes.find_where(change => change.day == day) else return false
-  _ = @changes.remove(at)
-  true
+// Returns the list with this change, in place of any other on the same day.
+pub fn PriceList.with_change(self, change: PriceChange) -> PriceList {
+  claim every other: PriceChange {
+    result.changes.has(other)
+      == (other == change or (other.day != change.day and @changes.has(other)))
+  }
+
+  var changes = copy @changes
+  at = changes.partition_point(other => other.day < change.day)
+  if at < changes.size and changes[at].day == change.day {
+    changes[at] = change
+  } else {
+    changes.insert(at, change)
+  }
+
+  PriceList { changes }
+}
+
+// Returns none if there's no change on that day.
+pub fn PriceList.without_change(self, day: Day) -> PriceList? {
+  var changes = copy @changes
+  _ = changes.remove(try changes.find_where(change => change.day == day))
+  PriceList { changes }
 }
 
 test "a price lasts until the next, in whatever order they were set" {
-  var list = PriceList(PriceChange { day: 20, amount: 700 })
-  list.set(PriceChange { day: 10, amount: 900 })
-  list.set(PriceChange { day: 20, amount: 500 })
+  list = PriceList(PriceChange { day: 20, amount: 700 })
+    .with_change(PriceChange { day: 10, amount: 900 })
+    .with_change(PriceChange { day: 20, amount: 500 })
   expect [9, 10, 19, 20].map(day => list.amount_on(day)) == [none, 900, 900, 500]
 
-  expect list.remove(20) and not list.remove(20)
-  expect list.amount_on(20) == 900
+  expect list.without_change(20)?.amount_on(20) == 900
+  expect list.without_change(19) is none
 }

@@ -2,7 +2,7 @@
 import ./calendar { Calendar, Percent, Sale }
 import ./days { Day, Span }
 import ./policy { Waits }
-import ./prices { Amount }
+import ./prices { Amount, PriceChange }
 
 pub const waits = Waits { after_launch: 30, after_increase: 20, after_discount: 10 }
 
@@ -13,4 +13,13 @@ pub fn game() -> Calendar {
 
 pub fn sale(first: Day, last: Day, percent: Percent = 50) -> Sale {
   Sale { span: Span { first, last }, percent, waits }
+}
+
+pub fn price(day: Day, amount: Amount) -> PriceChange { PriceChange { day, amount } }
+
+// The sample game, with a sale from day 200 through 204.
+pub fn game_with_sale() -> Calendar {
+  var calendar = game()
+  calendar.book(sale(200, 204), today: 90)
+  calendar
 }
