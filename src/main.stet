@@ -2,6 +2,9 @@
 //
 // What must never happen, and what stops it:
 // - Someone other than staff changes the policy. `State.rules` refuses that.
+// - Someone reads or changes another developer's plans. The claim below and `State.rules` refuse
+//   that.
+// - A sale runs during a wait, or an accepted one is invalidated. Calendar's claims rule that out.
 
 import cores
 import settings
@@ -10,14 +13,21 @@ import server/auth
 import server/config
 import server/http
 import server/members
+import server/private_rows
 import server/saved_state
+import ./access
 import ./accounts
+import ./game_routes
 import ./policy_routes
 import ./state { database, staff_role }
+
+// A developer's rows can only be opened through the functions listed here.
+claim never uses private_rows.read_as except [access.viewer_for, access.writer_for]
 
 fn add_routes(edit router: http.Router<Text>) {
   accounts.add_routes(edit router)
   policy_routes.add_routes(edit router)
+  game_routes.add_routes(edit router)
   router.health("/healthz", () => true)
 }
 

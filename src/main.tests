@@ -1,5 +1,6 @@
 // These tests run the real server on a simulated network, disk and clock. Each starts on Monday
 // 2027-03-01, just after 09:00 UTC.
+import json
 import server/access_test { Customer }
 import server/request_search
 import server/scenarios { Reply, TestClient, anonymous, as_user, day, kill, start, wait }
@@ -44,10 +45,51 @@ test "staff set a region's lookback period, which survives a crash" with scenari
   })
 }
 
+fn new_game(title: Str, launch_day: Str) -> Text {
+  prices = json.object().put("us", 2_000).put("eu", 1_800)
+  json.object().put("title", title).put("launch_day", launch_day).object("prices", prices).finish()
+}
+
+// Adds a game that costs 2,000 in "us" and 1,800 in "eu", and returns its id.
+fn add_game(developer: TestClient, title: Str = "Moss", launch_day: Str = "2027-03-01") -> Text {
+  developer.post("/games", new_game(title, launch_day)).text_at("id")
+}
+
+test "a developer adds games, and lists their own" with scenarios {
+  with_server(() => {
+    (ann, bo) = (sign_up("ann"), sign_up("bo"))
+    (moss, _) = (add_game(ann), add_game(ann, "Fern"))
+    expect ann.get("/games/{moss}").json_at("prices.eu") == `[{"day":"2027-03-01","amount":1800}]`
+    expect bo.get("/games/{moss}").status() == 404
+    expect bo.get("/games").int_at("games.size") == 0
+
+    next = ann.get("/games?limit=1").text_at("next")
+    expect ann.get("/games?from={next}").text_at("games.0.title") == "Fern"
+  })
+}
+
+test "a new game needs a launch that isn't past, and prices in known regions" with scenarios {
+  with_server(() => {
+    (ann, good) = (sign_up("ann"), new_game("Moss", "2027-03-01"))
+    expect refusal(ann.post("/games", new_game("Moss", "2027-02-28"))) == "too_late"
+    expect ann.post("/games", new_game("Moss", "3000-01-01")).status() == 400
+    expect ann.post("/games", good.replace(`"eu"`, `"jp"`)).text_at("error") == "unknown_region"
+    expect ann.post("/games", good.replace("1800", "-1")).status() == 400
+    expect ann.post("/games", `{"title":"a","launch_day":"2027-03-01","prices":{}}`).status() == 400
+  })
+}
+
 // Creates one developer. The tests below find each route by themselves. If one of them can't make a
 // request work, send that route one here.
 fn set_up_customer(name: Str) -> Customer {
-  Customer { people: [sign_up(name)], staff: [log_in("staff")], staff_only: ["PUT /regions/:code"] }
+  (developer, spare) = (sign_up(name), log_in(name))
+  _ = add_game(developer, "{name} one")
+  Customer {
+    people: [developer],
+    leavers: [(spare, spare.new_request("POST", "/logout", ""))],
+    staff: [log_in("staff")],
+    staff_only: ["PUT /regions/:code"],
+  }
 }
 
 test "each route keeps developers apart" with scenarios {

@@ -1,11 +1,18 @@
 // These tests break each rule in `State.rules` on purpose. The routes never do, so nothing else
 // would notice if a rule were weakened or removed.
 
+import ./samples
+
 const dollars = Region { currency: "USD", lookback_days: 30 }
+
+fn put_game(edit state: State, developer: Str, id: Str, calendar: Calendar = samples.game()) {
+  state.games.put(id, Private(developer, Game { title: "Moss", calendar }))
+}
 
 fn sample_state() -> State {
   var state = State {}
   state.regions.put("us", dollars)
+  put_game(edit state, "ann", "moss")
   state
 }
 
@@ -13,7 +20,7 @@ fn sample_state() -> State {
 fn is_allowed(user_id: Str, make_edit: fn(edit State)) -> Bool {
   before = sample_state()
   role = if user_id == "staff" { staff_role } else { 0 }
-  var after = copy before, tx = saved_state.fake_tx(user_id, Moment.epoch(), role)
+  var after = copy before, tx = saved_state.fake_tx(user_id, Moment.epoch() + 24h * 150, role)
   make_edit(edit after)
   saved_state.run_rules(before, after, edit tx)
   tx.broken_rule is none
@@ -36,4 +43,23 @@ test "a region keeps its currency" {
   }))
 
   expect not is_allowed("staff", state => state.regions.remove("us"))
+}
+
+test "a developer changes only their own games" {
+  expect is_allowed("bo", state => put_game(edit state, "bo", "fern"))
+  expect not is_allowed("bo", state => put_game(edit state, "ann", "fern"))
+  expect not is_allowed("bo", state => put_game(edit state, "bo", "moss"))
+  expect not is_allowed("bo", state => state.games.remove("moss"))
+}
+
+test "a developer has at most 1,000 games" {
+  expect is_allowed("bo", state => for i in 0..1_000 { put_game(edit state, "bo", "{i}") })
+  expect not is_allowed("bo", state => for i in 0..1_001 { put_game(edit state, "bo", "{i}") })
+}
+
+test "a removed developer's rows are deleted, and nobody else's are" {
+  var state = sample_state(), tx = saved_state.fake_tx("ann", Moment.epoch())
+  put_game(edit state, "bo", "fern")
+  state.remove_member(edit tx, "ann")
+  expect state.games.all().keys() == ["fern"]
 }

@@ -1,0 +1,38 @@
+// Who may see what. Handlers look inside rows only through these functions, and don't test the
+// caller themselves. A developer may do anything with their own games.
+import error
+import server/http
+import server/private_rows { Private, Reader }
+import server/saved_state { Tx }
+import ./state { Game, State }
+
+// Who is asking. The field is private, so that handlers can't read a row themselves.
+pub check Viewer { reader: Reader }
+
+pub fn viewer_for(caller: http.SignedIn<Text>) -> Viewer {
+  claim result.reader.owner == caller.id
+
+  Viewer { reader: private_rows.read_as(caller.id) }
+}
+
+// Who a change is for, which a handler can't set.
+pub fn writer_for(tx: Tx) -> Viewer {
+  claim result.reader.owner == tx.user_id
+
+  Viewer { reader: private_rows.read_as(tx.user_id) }
+}
+
+pub fn Viewer.developer(self) -> Str { @reader.owner }
+
+// Returns none if the row is someone else's.
+pub fn Viewer.open<T>(self, stored: Private<T>) -> read T? {
+  claim if result is not none { stored.owner == @reader.owner }
+
+  stored.read(@reader)
+}
+
+// Someone else's game gets 404, as if it didn't exist.
+pub fn game(state: State, viewer: Viewer, id: Str) -> Game {
+  stored = error.found(state.games.get(id))
+  error.found(viewer.open(stored))
+}

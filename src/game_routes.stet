@@ -1,0 +1,79 @@
+// The routes by which a developer plans their games.
+import error
+import json { Json }
+import time
+import server/http { Created, Reply, Request, Response, SignedIn }
+import server/private_rows { Private }
+import server/verbs { Verbs }
+import ./access
+import ./calendar { Calendar, Refusal }
+import ./days { Date, date_of, day_at, day_of }
+import ./prices { Amount }
+import ./state { database, Game, Title }
+import ./views { PageWanted }
+
+pub fn add_routes(edit router: http.Router<Text>) {
+  router.write("POST /games", add_game)
+  router.read("GET /games", list_games)
+  router.read("GET /games/:id", show_game)
+}
+
+data NewGame is Json { title: Title, launch_day: Date, prices: Map<Text, Amount> }
+data GameSummary is Json { id: Text, title: Text, launch_day: time.Date }
+
+fn summary(id: Str, game: Game) -> GameSummary {
+  GameSummary { id, title: game.title, launch_day: date_of(game.calendar.launch) }
+}
+
+fn add_game(caller: SignedIn<Text>, request: Request, new: NewGame) -> Response {
+  error.check(not new.prices.is_empty(), "a game needs a price in at least one region")
+  database.write(request, caller, (state, tx) => {
+    error.check(
+      new.prices.all((region, _) => state.regions.has(region)),
+      "no such region",
+      code: "unknown_region",
+    )
+    calendar = Calendar(day_of(new.launch_day), new.prices, day_at(tx.now)) catch refusal {
+      return views.refused(refusal)
+    }
+
+    (id, game) = (tx.new_id(), Game { title: new.title, calendar })
+    state.games.insert(id, Private(tx.user_id, game))
+    Created(summary(id, game)).respond()
+  })
+}
+
+data GameList { games: List<GameSummary>, next: Text? }
+GameList is Json { writes_null = true }
+
+fn list_games(caller: SignedIn<Text>, request: Request, wanted: PageWanted) -> GameList {
+  database.read(request, state => {
+    viewer = access.viewer_for(caller)
+    page = state.games
+      .all_with_key(it => it.developer, viewer.developer())
+      .page(wanted.from, wanted.limit, (id, stored) => summary(id, try viewer.open(stored)))
+    GameList { games: page.items, next: page.next }
+  })
+}
+
+data PriceView is Json { day: time.Date, amount: Int }
+
+data GameView is Json {
+  id: Text,
+  title: Text,
+  launch_day: time.Date,
+  prices: Map<Text, List<PriceView>>,
+}
+
+fn show_game(caller: SignedIn<Text>, request: Request, id: Str) -> GameView {
+  database.read(request, state => {
+    Game { title, calendar } = access.game(state, access.viewer_for(caller), id)
+    var prices = Map<Text, List<PriceView>>()
+    for region, list in calendar.prices {
+      prices[region] =
+        list.changes.map(change => PriceView { day: date_of(change.day), amount: change.amount })
+    }
+
+    GameView { id, title, launch_day: date_of(calendar.launch), prices }
+  })
+}
