@@ -6,16 +6,18 @@ import server/http { Created, Reply, Request, Response, SignedIn }
 import server/private_rows { Private }
 import server/verbs { Verbs }
 import ./access
-import ./calendar { Calendar, Refusal }
-import ./days { Date, date_of, day_at, day_of }
+import ./calendar { Calendar, Refusal, Sale }
+import ./days { Date, Day, date_of, day_at, day_of }
 import ./prices { Amount }
-import ./state { database, Game, Title }
-import ./views { PageWanted }
+import ./state { database, Game, State, Title }
+import ./views { NewSale, PageWanted, SaleView }
 
 pub fn add_routes(edit router: http.Router<Text>) {
   router.write("POST /games", add_game)
   router.read("GET /games", list_games)
   router.read("GET /games/:id", show_game)
+  router.write("POST /games/:id/sales", book_sale)
+  router.write("DELETE /games/:id/sales/:first_day", withdraw_sale)
 }
 
 data NewGame is Json { title: Title, launch_day: Date, prices: Map<Text, Amount> }
@@ -63,9 +65,11 @@ data GameView is Json {
   title: Text,
   launch_day: time.Date,
   prices: Map<Text, List<PriceView>>,
+  sales: List<SaleView>,
 }
 
 fn show_game(caller: SignedIn<Text>, request: Request, id: Str) -> GameView {
+  today = day_at(Clock.now())
   database.read(request, state => {
     Game { title, calendar } = access.game(state, access.viewer_for(caller), id)
     var prices = Map<Text, List<PriceView>>()
@@ -74,6 +78,36 @@ fn show_game(caller: SignedIn<Text>, request: Request, id: Str) -> GameView {
         list.changes.map(change => PriceView { day: date_of(change.day), amount: change.amount })
     }
 
-    GameView { id, title, launch_day: date_of(calendar.launch), prices }
+    sales = calendar.sales.map(sale => views.sale_view(sale, today))
+    GameView { id, title, launch_day: date_of(calendar.launch), prices, sales }
   })
+}
+
+// Edits one of the caller's calendars, given the state and the day, or replies with why it can't.
+fn replan(
+  caller: SignedIn<Text>,
+  request: Request,
+  id: Str,
+  change: pure fn(edit Calendar, State, Day) fails Refusal | error.Error,
+) -> Response {
+  database.write(request, caller, (state, tx) => {
+    var game = access.game(state, access.writer_for(tx), id)
+    change(edit game.calendar, state, day_at(tx.now)) catch Refusal(refusal) {
+      return views.refused(refusal)
+    }
+
+    state.games.put(id, Private(tx.user_id, game))
+    http.empty(204)
+  })
+}
+
+fn book_sale(caller: SignedIn<Text>, request: Request, id: Str, new: NewSale) -> Response {
+  span = views.span_between(new.first_day, new.last_day)
+  replan(caller, request, id, (calendar, state, today) => {
+    calendar.book(Sale { span, percent: new.percent, waits: state.waits }, today)
+  })
+}
+
+fn withdraw_sale(caller: SignedIn<Text>, request: Request, id: Str, first_day: Date) -> Response {
+  replan(caller, request, id, (calendar, _, today) => calendar.withdraw(day_of(first_day), today))
 }

@@ -22,7 +22,11 @@ import ./policy_routes
 import ./state { database, staff_role }
 
 // A developer's rows can only be opened through the functions listed here.
-claim never uses private_rows.read_as except [access.viewer_for, access.writer_for]
+claim never uses private_rows.read_as except [
+  access.viewer_for,
+  access.writer_for,
+  state.State.rules,
+]
 
 fn add_routes(edit router: http.Router<Text>) {
   accounts.add_routes(edit router)

@@ -1,9 +1,12 @@
 // These tests run the real server on a simulated network, disk and clock. Each starts on Monday
 // 2027-03-01, just after 09:00 UTC.
 import json
+import time
 import server/access_test { Customer }
 import server/request_search
-import server/scenarios { Reply, TestClient, anonymous, as_user, day, kill, start, wait }
+import server/scenarios {
+  Reply, TestClient, anonymous, as_user, day, kill, move_clock, start, wait,
+}
 
 // Runs a scene in a store with two regions.
 fn with_server(scene: fn()) {
@@ -79,16 +82,96 @@ test "a new game needs a launch that isn't past, and prices in known regions" wi
   })
 }
 
+// Asks for a sale of what's at `path`, such as a game.
+fn book(
+  developer: TestClient,
+  path: Str,
+  first_day: Str,
+  last_day: Str,
+  percent: Int = 50,
+) -> Reply {
+  body = json.object().put("first_day", first_day).put("last_day", last_day).put("percent", percent)
+  developer.post("{path}/sales", body.finish())
+}
+
+fn accepted(reply: Reply) -> Bool { reply.status() == 204 }
+
+fn set_waits(launch: Int, increase: Int, discount: Int) {
+  body = json.object()
+    .put("after_launch", launch)
+    .put("after_increase", increase)
+    .put("after_discount", discount)
+  expect log_in("staff").put("/waiting-periods", body.finish()).status() == 200
+}
+
+// Moves the clock forward to midnight UTC on this date, or that long before it.
+fn go_to(date: Str, early_by: Duration = 0s) {
+  midnight = (time.Date.parse(date) else panic("that's a date")).start_of_day()
+  move_clock(midnight - early_by - Clock.now())
+}
+
+test "a sale is refused with the reason until its waits are over" with scenarios {
+  with_server(() => {
+    ann = sign_up("ann")
+    moss = "/games/{add_game(ann)}"
+    early = book(ann, moss, "2027-03-30", "2027-04-05")
+    expect refusal(early) == "not_eligible" and early.text_at("cause") == "launch"
+    expect early.text_at("message")
+      == "the launch is on 2027-03-01, so no discount may begin until 2027-03-31"
+
+    expect accepted(book(ann, moss, "2027-03-31", "2027-04-05"))
+    expect book(ann, moss, "2027-05-05", "2027-05-06").text_at("cause") == "discount"
+    expect accepted(book(ann, moss, "2027-05-06", "2027-05-06"))
+    expect book(ann, moss, "2027-09-02", "2027-09-01").status() == 400
+    expect book(ann, moss, "2027-09-01", "2027-09-01", percent: each(0, 101)).status() == 400
+  })
+}
+
+test "new waits apply to new sales, and leave accepted ones alone" with scenarios {
+  with_server(() => {
+    ann = sign_up("ann")
+    moss = "/games/{add_game(ann)}"
+    expect accepted(book(ann, moss, "2027-03-31", "2027-03-31"))
+
+    set_waits(launch: 60, increase: 30, discount: 5)
+    expect anonymous().get("/waiting-periods").int_at("after_launch") == 60
+    expect ann.get(moss).int_at("sales.0.waiting_periods.after_launch") == 30
+    expect book(ann, moss, "2027-04-29", "2027-04-29").text_at("cause") == "launch"
+    expect accepted(book(ann, moss, "2027-04-30", "2027-04-30"))
+  })
+}
+
+test "a sale that's withdrawn while it runs ends that night" with scenarios {
+  with_server(() => {
+    ann = sign_up("ann")
+    moss = "/games/{add_game(ann)}"
+    expect accepted(book(ann, moss, "2027-03-31", "2027-04-10"))
+    expect ann.get(moss).text_at("sales.0.status") == "upcoming"
+
+    go_to("2027-04-02")
+    later = log_in("ann")
+    expect accepted(later.delete("{moss}/sales/2027-03-31"))
+    expect later.get(moss).text_at("sales.0.status") == "running"
+
+    go_to("2027-04-03")
+    expect later.get(moss).text_at("sales.0.status") == "ended"
+    expect refusal(later.delete("{moss}/sales/2027-03-31")) == "sale_is_over"
+    expect later.delete("{moss}/sales/2027-04-01").status() == 404
+  })
+}
+
 // Creates one developer. The tests below find each route by themselves. If one of them can't make a
 // request work, send that route one here.
 fn set_up_customer(name: Str) -> Customer {
   (developer, spare) = (sign_up(name), log_in(name))
-  _ = add_game(developer, "{name} one")
+  one = "/games/{add_game(developer, "{name} one")}"
+  for date in ["2027-04-01", "2027-06-01"] { expect accepted(book(developer, one, date, date)) }
+  expect accepted(developer.delete("{one}/sales/2027-06-01"))
   Customer {
     people: [developer],
     leavers: [(spare, spare.new_request("POST", "/logout", ""))],
     staff: [log_in("staff")],
-    staff_only: ["PUT /regions/:code"],
+    staff_only: ["PUT /regions/:code", "PUT /waiting-periods"],
   }
 }
 

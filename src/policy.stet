@@ -1,4 +1,5 @@
 // What the store's staff decide.
+import json { Json }
 
 pub type RegionCode = Text where is_region_code(it), "must be 2 to 16 lower-case letters or hyphens"
 pub type Currency = Text where is_currency(it), "must be 3 capital letters"
@@ -18,3 +19,7 @@ pub type WaitDays = Int where 0 <= it <= 3_650
 // How many whole days have to pass before a discount may begin. A launch or an increase happens as
 // its day begins, and a discount lasts until its last day ends.
 pub data Waits { after_launch: WaitDays, after_increase: WaitDays, after_discount: WaitDays }
+pub Waits is Json
+
+// These apply until staff set others.
+pub const first_waits = Waits { after_launch: 30, after_increase: 30, after_discount: 30 }

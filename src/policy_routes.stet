@@ -3,12 +3,23 @@ import error
 import json { Json }
 import server/http { Anyone, Request, Response, SignedIn, Staff }
 import server/verbs { Verbs }
-import ./policy { Currency, LookbackDays, Region, RegionCode }
+import ./policy { Currency, LookbackDays, Region, RegionCode, Waits }
 import ./state { database }
 
 pub fn add_routes(edit router: http.Router<Text>) {
+  router.read("GET /waiting-periods", (_: Anyone) => database.state().waits)
+
+  // allow(mass-assignment): staff are meant to set every wait.
+  router.write("PUT /waiting-periods", set_waits)
   router.read("GET /regions", list_regions)
   router.write("PUT /regions/:code", set_region)
+}
+
+fn set_waits(staff: Staff<Text>, request: Request, waits: Waits) -> Response {
+  database.write(request, staff, (state, _) => {
+    state.waits = waits
+    http.json_of(200, waits)
+  })
 }
 
 data RegionBody is Json { currency: Currency, lookback_days: LookbackDays }

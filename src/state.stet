@@ -3,7 +3,7 @@ import server/private_rows { Private }
 import server/saved_state { Tx }
 import server/store
 import ./calendar { Calendar }
-import ./policy { Region }
+import ./policy { Region, Waits, first_waits }
 
 pub const staff_role = 1
 
@@ -19,6 +19,7 @@ pub ByDeveloper is store.Indexes<Text, Private<Game>> {
 
 // A developer's plans are secret, so only access.stet can look inside their rows.
 pub type State {
+  pub waits: Waits = first_waits,
   pub regions: store.Table<Text, Region> = store.Table(),
   pub games: store.Table<Text, Private<Game>, store.InMemory, ByDeveloper> = store.Table(),
 }
@@ -29,8 +30,14 @@ pub const database = saved_state.Database<State>.new()
 
 // Deletes a removed member's rows. The library calls it as that member.
 pub fn State.remove_member(edit self, edit tx: Tx, _member_id: Str) {
-  State { regions: _, games: _ } = self  // A new table won't compile until it's listed here.
+  // A new table won't compile until it's listed here.
+  State { waits: _, regions: _, games: _ } = self
   for id in @games.all_with_key(it => it.developer, tx.user_id).keys() { @games.remove(id) }
+}
+
+fn fits_quota(calendar: Calendar) -> Bool {
+  calendar.sales.size <= 1_000
+    and calendar.prices.map((_, list) => list.changes.size).sum() <= 5_000
 }
 
 pub State is saved_state.Stored {
@@ -38,9 +45,10 @@ pub State is saved_state.Stored {
 
   fn rules(before: State, after: State, edit tx: Tx) {
     // A new table won't compile until it's listed here. Give it a rule, or write `name: _`.
-    State { regions, games } = after
+    State { waits, regions, games } = after
 
-    is_policy_unchanged = regions.all_changes(before.regions, (_, _, _) => false)
+    is_policy_unchanged =
+      waits == before.waits and regions.all_changes(before.regions, (_, _, _) => false)
     tx.guard_rule("only staff change the policy", tx.role >= staff_role or is_policy_unchanged)
 
     // Stored prices are bare numbers, whose meaning comes from their region.
@@ -58,6 +66,17 @@ pub State is saved_state.Stored {
       "a developer has at most 1,000 games",
       games.count_by(it => it.developer, tx.user_id) <= 1_000,
       message: "a developer can have at most 1,000 games",
+    )
+
+    reader = private_rows.read_as(tx.user_id)
+    calendars_fit = games.all_changes(before.games, (_, _, row) => {
+      if row?.read(reader) is some(game) { fits_quota(game.calendar) } else { true }
+    })
+
+    tx.guard_rule(
+      "a game has at most 5,000 prices and 1,000 sales",
+      calendars_fit,
+      message: "a game can have at most 5,000 prices and 1,000 sales",
     )
   }
 }

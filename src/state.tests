@@ -29,6 +29,7 @@ fn is_allowed(user_id: Str, make_edit: fn(edit State)) -> Bool {
 test "only staff change the policy" {
   user = each("staff", "ann")
   expect is_allowed(user, state => state.regions.put("ca", dollars)) == (user == "staff")
+  expect is_allowed(user, state => state.waits = samples.waits) == (user == "staff")
 }
 
 test "a region keeps its currency" {
@@ -62,4 +63,26 @@ test "a removed developer's rows are deleted, and nobody else's are" {
   put_game(edit state, "bo", "fern")
   state.remove_member(edit tx, "ann")
   expect state.games.all().keys() == ["fern"]
+}
+
+test "a game has at most 1,000 sales" {
+  count = each(1_000, 1_001)
+  var calendar = samples.game()
+  for i in 0..count {
+    calendar.book(samples.sale(200 + i * 20, 200 + i * 20), today: 150)
+  }
+
+  expect is_allowed("ann", state => put_game(edit state, "ann", "moss", calendar))
+    == (count == 1_000)
+}
+
+test "a game has at most 5,000 prices" {
+  count = each(5_000, 5_001)
+  var calendar = samples.game()
+  for i in 2..count {
+    calendar.set_price("r{i % 50}", samples.price(200 + i, 500), today: 150)
+  }
+
+  expect is_allowed("ann", state => put_game(edit state, "ann", "moss", calendar))
+    == (count == 5_000)
 }
