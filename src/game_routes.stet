@@ -8,7 +8,7 @@ import server/verbs { Verbs }
 import ./access
 import ./calendar { Calendar, Refusal, Sale }
 import ./days { Date, Day, date_of, day_at, day_of }
-import ./prices { Amount }
+import ./prices { Amount, PriceChange }
 import ./state { database, Game, State, Title }
 import ./views { NewSale, PageWanted, SaleView }
 
@@ -16,6 +16,9 @@ pub fn add_routes(edit router: http.Router<Text>) {
   router.write("POST /games", add_game)
   router.read("GET /games", list_games)
   router.read("GET /games/:id", show_game)
+  router.write("PUT /games/:id/launch", move_launch)
+  router.write("PUT /games/:id/prices/:region/:day", set_price)
+  router.write("DELETE /games/:id/prices/:region/:day", cancel_price)
   router.write("POST /games/:id/sales", book_sale)
   router.write("DELETE /games/:id/sales/:first_day", withdraw_sale)
 }
@@ -99,6 +102,43 @@ fn replan(
     state.games.put(id, Private(tx.user_id, game))
     http.empty(204)
   })
+}
+
+data NewLaunch is Json { day: Date }
+
+fn move_launch(caller: SignedIn<Text>, request: Request, id: Str, new: NewLaunch) -> Response {
+  replan(caller, request, id, (calendar, _, today) => calendar.move_launch(day_of(new.day), today))
+}
+
+data NewPrice is Json { amount: Amount }
+
+fn set_price(
+  caller: SignedIn<Text>,
+  request: Request,
+  id: Str,
+  region: Str,
+  day: Date,
+  new: NewPrice,
+) -> Response {
+  replan(caller, request, id, (calendar, state, today) => {
+    _ = error.found(state.regions.get(region))
+    calendar.set_price(region, PriceChange { day: day_of(day), amount: new.amount }, today)
+  })
+}
+
+fn cancel_price(
+  caller: SignedIn<Text>,
+  request: Request,
+  id: Str,
+  region: Str,
+  day: Date,
+) -> Response {
+  replan(
+    caller,
+    request,
+    id,
+    (calendar, _, today) => calendar.cancel_price(region, day_of(day), today),
+  )
 }
 
 fn book_sale(caller: SignedIn<Text>, request: Request, id: Str, new: NewSale) -> Response {

@@ -5,6 +5,7 @@
 // - Someone reads or changes another developer's plans. The claim below and `State.rules` refuse
 //   that.
 // - A sale runs during a wait, or an accepted one is invalidated. Calendar's claims rule that out.
+// - A game's past prices are rewritten. `State.rules` refuses that.
 
 import cores
 import settings

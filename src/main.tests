@@ -1,6 +1,7 @@
 // These tests run the real server on a simulated network, disk and clock. Each starts on Monday
 // 2027-03-01, just after 09:00 UTC.
 import json
+import tasks
 import time
 import server/access_test { Customer }
 import server/request_search
@@ -160,11 +161,73 @@ test "a sale that's withdrawn while it runs ends that night" with scenarios {
   })
 }
 
+fn set_price(developer: TestClient, game: Str, region: Str, date: Str, amount: Int) -> Reply {
+  developer.put("{game}/prices/{region}/{date}", json.object().put("amount", amount).finish())
+}
+
+test "a change that would invalidate an accepted sale is refused with the reason" with scenarios {
+  with_server(() => {
+    ann = sign_up("ann")
+    moss = "/games/{add_game(ann, launch_day: "2027-04-01")}"
+    expect accepted(book(ann, moss, "2027-06-24", "2027-07-08"))
+    plan = ann.get(moss).body
+
+    late = set_price(ann, moss, "eu", "2027-05-26", 1_900)
+    expect refusal(late) == "invalidates_sale" and late.text_at("cause") == "price_increase"
+    expect late.text_at("message")
+      == "that would invalidate the sale from 2027-06-24 through 2027-07-08: "
+        + "the price in eu rises on 2027-05-26, so no discount may begin until 2027-06-25"
+    expect set_price(ann, moss, "us", "2027-07-01", 900).text_at("cause") == "price_change"
+    expect ann.put("{moss}/launch", `{"day":"2027-05-26"}`).text_at("cause") == "launch"
+    expect ann.get(moss).body == plan
+
+    expect accepted(set_price(ann, moss, "eu", "2027-05-25", 1_900))
+    expect accepted(ann.put("{moss}/launch", `{"day":"2027-05-25"}`))
+  })
+}
+
+test "a price is planned for a later day, in a known region" with scenarios {
+  with_server(() => {
+    ann = sign_up("ann")
+    moss = "/games/{add_game(ann)}"
+    expect refusal(set_price(ann, moss, "us", "2027-03-01", 900)) == "too_late"
+    expect set_price(ann, moss, "jp", "2027-03-02", 900).status() == 404
+    expect set_price(ann, moss, "us", "9999-12-31", 900).status() == 404
+    expect accepted(set_price(ann, moss, "us", "2027-03-02", 900))
+    expect accepted(ann.delete("{moss}/prices/us/2027-03-02"))
+    expect refusal(ann.delete("{moss}/prices/us/2027-03-01")) == "too_late"
+    expect refusal(ann.put("{moss}/launch", `{"day":"2027-05-25"}`)) == "already_launched"
+  })
+}
+
+// With `only: []` there are no faults, and just the order of the server's tasks changes.
+test "of a sale and an increase that can't both stand, exactly one is accepted" with scenarios {
+  with_server(() => {
+    ann = sign_up("ann")
+    moss = "/games/{add_game(ann)}"
+    replies = simulate(only: [], () => tasks.map_index(2, i => {
+      if i == 0 {
+        book(ann, moss, "2027-06-24", "2027-07-08")
+      } else {
+        set_price(ann, moss, "us", "2027-06-01", 2_500)
+      }
+    }))
+
+    expect replies.count(accepted) == 1 and replies.any(reply => reply.status() == 409)
+  })
+}
+
 // Creates one developer. The tests below find each route by themselves. If one of them can't make a
 // request work, send that route one here.
 fn set_up_customer(name: Str) -> Customer {
   (developer, spare) = (sign_up(name), log_in(name))
-  one = "/games/{add_game(developer, "{name} one")}"
+  one = "/games/{add_game(developer, "{name} one", "2027-03-02")}"
+  expect accepted(developer.put("{one}/launch", `{"day":"2027-03-02"}`))
+  for date in ["2027-08-01", "2027-09-01"] {
+    expect accepted(set_price(developer, one, "us", date, 2_500))
+  }
+
+  expect accepted(developer.delete("{one}/prices/us/2027-09-01"))
   for date in ["2027-04-01", "2027-06-01"] { expect accepted(book(developer, one, date, date)) }
   expect accepted(developer.delete("{one}/sales/2027-06-01"))
   Customer {

@@ -3,6 +3,8 @@ import server/private_rows { Private }
 import server/saved_state { Tx }
 import server/store
 import ./calendar { Calendar }
+import ./days { day_at }
+import ./history { keeps_history }
 import ./policy { Region, Waits, first_waits }
 
 pub const staff_role = 1
@@ -62,13 +64,22 @@ pub State is saved_state.Stored {
       and games.all_new_values(before.games, row => row.owner, id => id == tx.user_id)
     tx.guard_rule("a developer changes only their own games", only_own_games)
 
+    // The rule above refuses any change to a row that this can't open.
+    reader = private_rows.read_as(tx.user_id)
+    past_is_fixed = games.all_changes(before.games, (_, old_row, new_row) => {
+      was = old_row?.read(reader) else return true
+      now = new_row?.read(reader) else return true
+      keeps_history(was.calendar, now.calendar, day_at(tx.now))
+    })
+
+    tx.guard_rule("what a game has already cost doesn't change", past_is_fixed)
+
     tx.guard_rule(
       "a developer has at most 1,000 games",
       games.count_by(it => it.developer, tx.user_id) <= 1_000,
       message: "a developer can have at most 1,000 games",
     )
 
-    reader = private_rows.read_as(tx.user_id)
     calendars_fit = games.all_changes(before.games, (_, _, row) => {
       if row?.read(reader) is some(game) { fits_quota(game.calendar) } else { true }
     })

@@ -1,6 +1,7 @@
 // These tests break each rule in `State.rules` on purpose. The routes never do, so nothing else
 // would notice if a rule were weakened or removed.
 
+import ./calendar { Refusal }
 import ./samples
 
 const dollars = Region { currency: "USD", lookback_days: 30 }
@@ -85,4 +86,19 @@ test "a game has at most 5,000 prices" {
 
   expect is_allowed("ann", state => put_game(edit state, "ann", "moss", calendar))
     == (count == 5_000)
+}
+
+// The rules run on day 150, and each edit pretends that it's day 90.
+fn may_replan(change: fn(edit Calendar) fails Refusal) -> Bool {
+  var edited = samples.game()
+  change(edit edited)
+  is_allowed("ann", state => put_game(edit state, "ann", "moss", edited))
+}
+
+test "what a game has already cost doesn't change" {
+  day = each(150, 151)
+  expect may_replan(game => game.set_price(each("us", "jp"), samples.price(day, 5), today: 90))
+    == (day > 150)
+  expect may_replan(game => game.book(samples.sale(day, 160), today: 90)) == (day > 150)
+  expect not may_replan(game => game.move_launch(day, today: 90))
 }
