@@ -1,5 +1,5 @@
 // Who may see what. Handlers look inside rows only through these functions, and don't test the
-// caller themselves. A developer may do anything with their own games.
+// caller themselves. A developer may do anything with their own games and bundles.
 import error
 import server/http
 import server/private_rows { Private, Reader }

@@ -18,6 +18,7 @@ import server/private_rows
 import server/saved_state
 import ./access
 import ./accounts
+import ./bundle_routes
 import ./game_routes
 import ./policy_routes
 import ./state { database, staff_role }
@@ -33,6 +34,7 @@ fn add_routes(edit router: http.Router<Text>) {
   accounts.add_routes(edit router)
   policy_routes.add_routes(edit router)
   game_routes.add_routes(edit router)
+  bundle_routes.add_routes(edit router)
   router.health("/healthz", () => true)
 }
 

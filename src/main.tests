@@ -217,6 +217,23 @@ test "of a sale and an increase that can't both stand, exactly one is accepted" 
   })
 }
 
+fn add_bundle(developer: TestClient, games: List<Text>, title: Str = "Plants") -> Reply {
+  developer.post("/bundles", json.object().put("title", title).put("games", games).finish())
+}
+
+test "a bundle is a new set of two or more of the developer's own games" with scenarios {
+  with_server(() => {
+    ann = sign_up("ann")
+    (moss, fern, others) = (add_game(ann), add_game(ann), add_game(sign_up("bo")))
+    expect add_bundle(ann, [moss]).status() == 400
+    expect add_bundle(ann, [moss, moss]).status() == 400
+    expect add_bundle(ann, [moss, others]).status() == 404
+    expect add_bundle(ann, [moss, fern]).status() == 201
+    expect refusal(add_bundle(ann, [fern, moss])) == "duplicate_bundle"
+    expect ann.get("/bundles").int_at("bundles.size") == 1
+  })
+}
+
 // Creates one developer. The tests below find each route by themselves. If one of them can't make a
 // request work, send that route one here.
 fn set_up_customer(name: Str) -> Customer {
@@ -230,6 +247,8 @@ fn set_up_customer(name: Str) -> Customer {
   expect accepted(developer.delete("{one}/prices/us/2027-09-01"))
   for date in ["2027-04-01", "2027-06-01"] { expect accepted(book(developer, one, date, date)) }
   expect accepted(developer.delete("{one}/sales/2027-06-01"))
+  pair: List<Text> = [add_game(developer, "{name} two"), add_game(developer, "{name} three")]
+  _ = add_bundle(developer, pair, "{name} pair")
   Customer {
     people: [developer],
     leavers: [(spare, spare.new_request("POST", "/logout", ""))],

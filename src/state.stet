@@ -13,10 +13,19 @@ pub type Title = Text where 1 <= it.size <= 200
 
 pub data Game { title: Title, calendar: Calendar }
 
+pub type BundledGames = List<Text> where 2 <= it.size <= 50, "must have 2 to 50 games"
+
+// The ids of one developer's games, in sorted order.
+pub data Bundle { title: Title, games: BundledGames }
+
 pub data ByDeveloper { developer: store.Index<Text> }
 
 pub ByDeveloper is store.Indexes<Text, Private<Game>> {
   fn add_keys(edit self, _id: Text, row: Private<Game>) { @developer.add(row.owner) }
+}
+
+pub ByDeveloper is store.Indexes<Text, Private<Bundle>> {
+  fn add_keys(edit self, _id: Text, row: Private<Bundle>) { @developer.add(row.owner) }
 }
 
 // A developer's plans are secret, so only access.stet can look inside their rows.
@@ -24,6 +33,7 @@ pub type State {
   pub waits: Waits = first_waits,
   pub regions: store.Table<Text, Region> = store.Table(),
   pub games: store.Table<Text, Private<Game>, store.InMemory, ByDeveloper> = store.Table(),
+  pub bundles: store.Table<Text, Private<Bundle>, store.InMemory, ByDeveloper> = store.Table(),
 }
 
 pub State is store.Tables
@@ -33,8 +43,9 @@ pub const database = saved_state.Database<State>.new()
 // Deletes a removed member's rows. The library calls it as that member.
 pub fn State.remove_member(edit self, edit tx: Tx, _member_id: Str) {
   // A new table won't compile until it's listed here.
-  State { waits: _, regions: _, games: _ } = self
+  State { waits: _, regions: _, games: _, bundles: _ } = self
   for id in @games.all_with_key(it => it.developer, tx.user_id).keys() { @games.remove(id) }
+  for id in @bundles.all_with_key(it => it.developer, tx.user_id).keys() { @bundles.remove(id) }
 }
 
 fn fits_quota(calendar: Calendar) -> Bool {
@@ -47,7 +58,7 @@ pub State is saved_state.Stored {
 
   fn rules(before: State, after: State, edit tx: Tx) {
     // A new table won't compile until it's listed here. Give it a rule, or write `name: _`.
-    State { waits, regions, games } = after
+    State { waits, regions, games, bundles } = after
 
     is_policy_unchanged =
       waits == before.waits and regions.all_changes(before.regions, (_, _, _) => false)
@@ -64,7 +75,15 @@ pub State is saved_state.Stored {
       and games.all_new_values(before.games, row => row.owner, id => id == tx.user_id)
     tx.guard_rule("a developer changes only their own games", only_own_games)
 
-    // The rule above refuses any change to a row that this can't open.
+    only_own_bundles = bundles.all_old_rows(before.bundles, row => row.owner == tx.user_id)
+      and bundles.all_new_values(before.bundles, row => row.owner, id => id == tx.user_id)
+    tx.guard_rule("a developer changes only their own bundles", only_own_bundles)
+
+    bundles_are_fixed =
+      bundles.all_changes(before.bundles, (_, was, now) => was is none or now is none)
+    tx.guard_rule("a bundle isn't edited", bundles_are_fixed)
+
+    // The rules above refuse any change to a row that this can't open.
     reader = private_rows.read_as(tx.user_id)
     past_is_fixed = games.all_changes(before.games, (_, old_row, new_row) => {
       was = old_row?.read(reader) else return true
@@ -78,6 +97,12 @@ pub State is saved_state.Stored {
       "a developer has at most 1,000 games",
       games.count_by(it => it.developer, tx.user_id) <= 1_000,
       message: "a developer can have at most 1,000 games",
+    )
+
+    tx.guard_rule(
+      "a developer has at most 1,000 bundles",
+      bundles.count_by(it => it.developer, tx.user_id) <= 1_000,
+      message: "a developer can have at most 1,000 bundles",
     )
 
     calendars_fit = games.all_changes(before.games, (_, _, row) => {

@@ -10,10 +10,16 @@ fn put_game(edit state: State, developer: Str, id: Str, calendar: Calendar = sam
   state.games.put(id, Private(developer, Game { title: "Moss", calendar }))
 }
 
+fn put_bundle(edit state: State, developer: Str, id: Str, games: BundledGames = ["ivy", "moss"]) {
+  state.bundles.put(id, Private(developer, Bundle { title: "Plants", games }))
+}
+
 fn sample_state() -> State {
   var state = State {}
   state.regions.put("us", dollars)
   put_game(edit state, "ann", "moss")
+  put_game(edit state, "ann", "ivy")
+  put_bundle(edit state, "ann", "plants")
   state
 }
 
@@ -62,8 +68,9 @@ test "a developer has at most 1,000 games" {
 test "a removed developer's rows are deleted, and nobody else's are" {
   var state = sample_state(), tx = saved_state.fake_tx("ann", Moment.epoch())
   put_game(edit state, "bo", "fern")
+  put_bundle(edit state, "bo", "ferns")
   state.remove_member(edit tx, "ann")
-  expect state.games.all().keys() == ["fern"]
+  expect state.games.all().keys() == ["fern"] and state.bundles.all().keys() == ["ferns"]
 }
 
 test "a game has at most 1,000 sales" {
@@ -101,4 +108,16 @@ test "what a game has already cost doesn't change" {
     == (day > 150)
   expect may_replan(game => game.book(samples.sale(day, 160), today: 90)) == (day > 150)
   expect not may_replan(game => game.move_launch(day, today: 90))
+}
+
+test "a developer changes only their own bundles, and edits none" {
+  expect is_allowed("ann", state => put_bundle(edit state, "ann", "new"))
+  expect not is_allowed("bo", state => put_bundle(edit state, "ann", "new"))
+  expect not is_allowed("bo", state => state.bundles.remove("plants"))
+  expect not is_allowed("ann", state => put_bundle(edit state, "ann", "plants", ["ivy", "oak"]))
+}
+
+test "a developer has at most 1,000 bundles" {
+  expect is_allowed("bo", state => for i in 0..1_000 { put_bundle(edit state, "bo", "{i}") })
+  expect not is_allowed("bo", state => for i in 0..1_001 { put_bundle(edit state, "bo", "{i}") })
 }
