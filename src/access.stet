@@ -4,6 +4,7 @@ import error
 import server/http
 import server/private_rows { Private, Reader }
 import server/saved_state { Tx }
+import ./product { Item, Product, ProductId }
 import ./state { Game, State }
 
 // Who is asking. The field is private, so that handlers can't read a row themselves.
@@ -35,4 +36,20 @@ pub fn Viewer.open<T>(self, stored: Private<T>) -> read T? {
 pub fn game(state: State, viewer: Viewer, id: Str) -> Game {
   stored = error.found(state.games.get(id))
   error.found(viewer.open(stored))
+}
+
+pub fn product(state: State, viewer: Viewer, id: ProductId) -> Product {
+  match id {
+    :game(game_id) => Product { bundle: none, items: [item(state, viewer, game_id)] }
+    :bundle(bundle_id) => {
+      stored = error.found(state.bundles.get(bundle_id))
+      games = error.found(viewer.open(stored)).games
+      Product { bundle: bundle_id, items: games.map(game_id => item(state, viewer, game_id)) }
+    }
+  }
+}
+
+fn item(state: State, viewer: Viewer, id: Str) -> Item {
+  Game { title, calendar } = game(state, viewer, id)
+  Item { id, title, calendar }
 }

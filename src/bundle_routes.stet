@@ -5,7 +5,8 @@ import server/http { Created, Reply, Request, Response, SignedIn }
 import server/private_rows { Private }
 import server/verbs { Verbs }
 import ./access
-import ./state { Bundle, BundledGames, database, Title }
+import ./product { Title }
+import ./state { Bundle, BundledGames, database }
 import ./views { PageWanted }
 
 pub fn add_routes(edit router: http.Router<Text>) {

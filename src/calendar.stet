@@ -9,8 +9,8 @@ import ./prices { Amount, PriceChange, PriceList }
 pub type Percent = Int where 1 <= it <= 100
 
 // A discount in every region. It keeps the `waits` that it was accepted under, so a new policy
-// can't invalidate it.
-pub data Sale { span: Span, percent: Percent, waits: Waits }
+// can't invalidate it. If it has a `bundle`, the discount is on that, and not on the game alone.
+pub data Sale { span: Span, percent: Percent, waits: Waits, bundle: Text? = none }
 
 pub type Calendar {
   pub readonly launch: Day,
@@ -73,6 +73,7 @@ pub type Refusal =
   | no_such_price
   | no_such_sale
   | sale_is_over
+  | sale_is_a_bundles
 
 // A game that has these prices from today, and goes on sale at them when it launches.
 pub fn Calendar.new(launch: Day, amounts: Map<Text, Amount>, today: Day) -> Calendar {
@@ -151,11 +152,15 @@ pub fn Calendar.book(edit self, sale: Sale, today: Day) {
 
 // Drops the sale that begins on `first`. If it has begun, it ends tonight instead, since buyers
 // have already paid its price.
-pub fn Calendar.withdraw(edit self, first: Day, today: Day) {
+pub fn Calendar.withdraw(edit self, first: Day, bundle: Text?, today: Day) {
   claim if fails { identical(self, old self) }
   claim every sale in old @sales { sale.span.first == first or @sales.has(sale) }
 
   at = @sales.find_where(sale => sale.span.first == first) else fail Refusal.no_such_sale
+  if @sales[at].bundle != bundle {
+    fail if bundle is none { Refusal.sale_is_a_bundles } else { Refusal.no_such_sale }
+  }
+
   if @sales[at].span.last < today { fail Refusal.sale_is_over }
   if first > today { _ = @sales.remove(at) } else { @sales[at].span = Span { first, last: today } }
 }

@@ -121,11 +121,11 @@ test "an earlier launch can't turn the launch price into a late increase" {
 
 test "a withdrawn sale vanishes if it hasn't begun, and otherwise ends tonight" {
   var calendar = game_with_sale()
-  calendar.withdraw(200, today: 199)
-  expect calendar.withdraw(200, today: 199) fails :no_such_sale
+  calendar.withdraw(200, bundle: none, today: 199)
+  expect calendar.withdraw(200, bundle: none, today: 199) fails :no_such_sale
 
   calendar = game_with_sale()
-  calendar.withdraw(200, today: 200)
+  calendar.withdraw(200, bundle: none, today: 200)
   expect calendar.sales == [sale(200, 200)]
-  expect calendar.withdraw(200, today: 201) fails :sale_is_over
+  expect calendar.withdraw(200, bundle: none, today: 201) fails :sale_is_over
 }

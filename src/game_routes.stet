@@ -6,11 +6,13 @@ import server/http { Created, Reply, Request, Response, SignedIn }
 import server/private_rows { Private }
 import server/verbs { Verbs }
 import ./access
-import ./calendar { Calendar, Refusal, Sale }
-import ./days { Date, Day, date_of, day_at, day_of }
+import ./calendar { Calendar }
+import ./days { Date, date_of, day_at, day_of }
+import ./planning { replan }
 import ./prices { Amount, PriceChange }
-import ./state { database, Game, State, Title }
-import ./views { NewSale, PageWanted, SaleView }
+import ./product { Title }
+import ./state { database, Game }
+import ./views { PageWanted, SaleView }
 
 pub fn add_routes(edit router: http.Router<Text>) {
   router.write("POST /games", add_game)
@@ -19,8 +21,6 @@ pub fn add_routes(edit router: http.Router<Text>) {
   router.write("PUT /games/:id/launch", move_launch)
   router.write("PUT /games/:id/prices/:region/:day", set_price)
   router.write("DELETE /games/:id/prices/:region/:day", cancel_price)
-  router.write("POST /games/:id/sales", book_sale)
-  router.write("DELETE /games/:id/sales/:first_day", withdraw_sale)
 }
 
 data NewGame is Json { title: Title, launch_day: Date, prices: Map<Text, Amount> }
@@ -86,28 +86,12 @@ fn show_game(caller: SignedIn<Text>, request: Request, id: Str) -> GameView {
   })
 }
 
-// Edits one of the caller's calendars, given the state and the day, or replies with why it can't.
-fn replan(
-  caller: SignedIn<Text>,
-  request: Request,
-  id: Str,
-  change: pure fn(edit Calendar, State, Day) fails Refusal | error.Error,
-) -> Response {
-  database.write(request, caller, (state, tx) => {
-    var game = access.game(state, access.writer_for(tx), id)
-    change(edit game.calendar, state, day_at(tx.now)) catch Refusal(refusal) {
-      return views.refused(refusal)
-    }
-
-    state.games.put(id, Private(tx.user_id, game))
-    http.empty(204)
-  })
-}
-
 data NewLaunch is Json { day: Date }
 
 fn move_launch(caller: SignedIn<Text>, request: Request, id: Str, new: NewLaunch) -> Response {
-  replan(caller, request, id, (calendar, _, today) => calendar.move_launch(day_of(new.day), today))
+  replan(caller, request, :game(id), (game, _, today) => {
+    game.change_each(calendar => calendar.move_launch(day_of(new.day), today))
+  })
 }
 
 data NewPrice is Json { amount: Amount }
@@ -120,9 +104,10 @@ fn set_price(
   day: Date,
   new: NewPrice,
 ) -> Response {
-  replan(caller, request, id, (calendar, state, today) => {
+  change = PriceChange { day: day_of(day), amount: new.amount }
+  replan(caller, request, :game(id), (game, state, today) => {
     _ = error.found(state.regions.get(region))
-    calendar.set_price(region, PriceChange { day: day_of(day), amount: new.amount }, today)
+    game.change_each(calendar => calendar.set_price(region, change, today))
   })
 }
 
@@ -133,21 +118,7 @@ fn cancel_price(
   region: Str,
   day: Date,
 ) -> Response {
-  replan(
-    caller,
-    request,
-    id,
-    (calendar, _, today) => calendar.cancel_price(region, day_of(day), today),
-  )
-}
-
-fn book_sale(caller: SignedIn<Text>, request: Request, id: Str, new: NewSale) -> Response {
-  span = views.span_between(new.first_day, new.last_day)
-  replan(caller, request, id, (calendar, state, today) => {
-    calendar.book(Sale { span, percent: new.percent, waits: state.waits }, today)
+  replan(caller, request, :game(id), (game, _, today) => {
+    game.change_each(calendar => calendar.cancel_price(region, day_of(day), today))
   })
-}
-
-fn withdraw_sale(caller: SignedIn<Text>, request: Request, id: Str, first_day: Date) -> Response {
-  replan(caller, request, id, (calendar, _, today) => calendar.withdraw(day_of(first_day), today))
 }

@@ -5,6 +5,7 @@
 // - Someone reads or changes another developer's plans. The claim below and `State.rules` refuse
 //   that.
 // - A sale runs during a wait, or an accepted one is invalidated. Calendar's claims rule that out.
+// - A bundle's sale misses one of its games. `State.rules` refuses that.
 // - A game's past prices are rewritten. `State.rules` refuses that.
 
 import cores
@@ -21,6 +22,7 @@ import ./accounts
 import ./bundle_routes
 import ./game_routes
 import ./policy_routes
+import ./sale_routes
 import ./state { database, staff_role }
 
 // A developer's rows can only be opened through the functions listed here.
@@ -35,6 +37,7 @@ fn add_routes(edit router: http.Router<Text>) {
   policy_routes.add_routes(edit router)
   game_routes.add_routes(edit router)
   bundle_routes.add_routes(edit router)
+  sale_routes.add_routes(edit router)
   router.health("/healthz", () => true)
 }
 

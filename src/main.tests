@@ -234,6 +234,71 @@ test "a bundle is a new set of two or more of the developer's own games" with sc
   })
 }
 
+// The paths of two games that launch today, and of their bundle.
+fn add_pair(developer: TestClient) -> (Text, Text, Text) {
+  (moss, fern) = (add_game(developer), add_game(developer, "Fern"))
+  ("/games/{moss}", "/games/{fern}", "/bundles/{add_bundle(developer, [moss, fern]).text_at("id")}")
+}
+
+test "a bundle's sale starts the wait for every game in it" with scenarios {
+  with_server(() => {
+    ann = sign_up("ann")
+    (moss, fern, bundle) = add_pair(ann)
+    expect accepted(book(ann, bundle, "2027-06-01", "2027-06-07"))
+    for game in [moss, fern] {
+      expect book(ann, game, "2027-07-07", "2027-07-07").text_at("cause") == "discount"
+      expect refusal(set_price(ann, game, "us", "2027-05-20", 2_500)) == "invalidates_sale"
+      expect refusal(ann.delete("{game}/sales/2027-06-01")) == "bundle_sale"
+    }
+
+    expect accepted(ann.delete("{bundle}/sales/2027-06-01"))
+    for game in [moss, fern] { expect accepted(book(ann, game, "2027-07-07", "2027-07-07")) }
+    expect ann.delete("{bundle}/sales/2027-07-07").status() == 404
+    expect ann.get("{bundle}/sales").int_at("sales.size") == 0
+  })
+}
+
+test "a bundle's sale is refused whole if one game is waiting, and names it" with scenarios {
+  with_server(() => {
+    ann = sign_up("ann")
+    (moss, fern, bundle) = add_pair(ann)
+    expect accepted(set_price(ann, fern, "eu", "2027-05-20", 2_500))
+    reply = book(ann, bundle, "2027-06-01", "2027-06-07")
+    expect refusal(reply) == "not_eligible" and "/games/{reply.text_at("game")}" == fern
+    expect ann.get(moss).int_at("sales.size") == 0
+  })
+}
+
+// This runs many times, each with a crash, a power loss or a disk fault at a different point.
+test "whatever fails, a bundle's sale is in all of its games or none" with scenarios {
+  with_server(() => {
+    ann = sign_up("ann")
+    (moss, fern, bundle) = add_pair(ann)
+    keyed = ann.with_header("idempotency-key", "summer")
+    reply = simulate(() => book(keyed, bundle, "2027-06-01", "2027-06-07"))
+
+    expect ann.get(moss).json_at("sales") == ann.get(fern).json_at("sales")
+    if reply.end is :status(204) { expect ann.get(moss).int_at("sales.size") == 1 }
+
+    // A client that got no reply tries again.
+    expect accepted(book(keyed, bundle, "2027-06-01", "2027-06-07"))
+    expect ann.get("{bundle}/sales").int_at("sales.size") == 1
+  })
+}
+
+test "of sales of a bundle and of its game at once, exactly one is accepted" with scenarios {
+  with_server(() => {
+    ann = sign_up("ann")
+    (_, fern, bundle) = add_pair(ann)
+    paths = [fern, bundle]
+    replies = simulate(
+      only: [],
+      () => tasks.map_index(2, i => book(ann, paths[i], "2027-06-01", "2027-06-07")),
+    )
+    expect replies.count(accepted) == 1 and ann.get(fern).int_at("sales.size") == 1
+  })
+}
+
 // Creates one developer. The tests below find each route by themselves. If one of them can't make a
 // request work, send that route one here.
 fn set_up_customer(name: Str) -> Customer {
@@ -248,7 +313,9 @@ fn set_up_customer(name: Str) -> Customer {
   for date in ["2027-04-01", "2027-06-01"] { expect accepted(book(developer, one, date, date)) }
   expect accepted(developer.delete("{one}/sales/2027-06-01"))
   pair: List<Text> = [add_game(developer, "{name} two"), add_game(developer, "{name} three")]
-  _ = add_bundle(developer, pair, "{name} pair")
+  bundle = "/bundles/{add_bundle(developer, pair, "{name} pair").text_at("id")}"
+  for date in ["2027-04-01", "2027-06-01"] { expect accepted(book(developer, bundle, date, date)) }
+  expect accepted(developer.delete("{bundle}/sales/2027-06-01"))
   Customer {
     people: [developer],
     leavers: [(spare, spare.new_request("POST", "/logout", ""))],

@@ -1,15 +1,14 @@
 // The stored data, and the rules that every change to it has to pass.
-import server/private_rows { Private }
+import server/private_rows { Private, Reader }
 import server/saved_state { Tx }
 import server/store
-import ./calendar { Calendar }
+import ./calendar { Calendar, Sale }
 import ./days { day_at }
 import ./history { keeps_history }
 import ./policy { Region, Waits, first_waits }
+import ./product { Title }
 
 pub const staff_role = 1
-
-pub type Title = Text where 1 <= it.size <= 200
 
 pub data Game { title: Title, calendar: Calendar }
 
@@ -53,6 +52,32 @@ fn fits_quota(calendar: Calendar) -> Bool {
     and calendar.prices.map((_, list) => list.changes.size).sum() <= 5_000
 }
 
+// The bundles whose sales aren't the same in the two lists.
+fn replanned_bundles(before: [Sale], after: [Sale]) -> Set<Text> {
+  (was, now) = (before.group_by(sale => sale.bundle), after.group_by(sale => sale.bundle))
+  Set.of((was.keys() + now.keys()).filter_map(id => if was.get(id) != now.get(id) {
+    id
+  } else {
+    none
+  }))
+}
+
+// Whether the game is in the bundle, and has the same sales of it as every other game there.
+fn State.shares_sales(self, bundle_id: Str, game_id: Str, reader: Reader) -> Bool {
+  stored = @bundles.get(bundle_id) else return false
+  bundle = stored.read(reader) else return false
+  sales = @sales_of(bundle_id, game_id, reader) else return false
+  bundle.games.has(game_id)
+    and bundle.games.all(other => @sales_of(bundle_id, other, reader) == sales)
+}
+
+fn State.sales_of(self, bundle_id: Str, game_id: Str, reader: Reader) -> List<Sale>? {
+  try @games.read(
+    game_id,
+    row => row.read(reader)?.calendar.sales.filter(sale => sale.bundle == bundle_id),
+  )
+}
+
 pub State is saved_state.Stored {
   keeps_members = true
 
@@ -92,6 +117,15 @@ pub State is saved_state.Stored {
     })
 
     tx.guard_rule("what a game has already cost doesn't change", past_is_fixed)
+
+    bundle_sales_are_shared = games.all_changes(before.games, (id, old_row, new_row) => {
+      now = new_row?.read(reader) else return true
+      old_sales = old_row?.read(reader)?.calendar.sales else []
+      replanned_bundles(old_sales, now.calendar.sales)
+        .all(bundle => after.shares_sales(bundle, id, reader))
+    })
+
+    tx.guard_rule("a bundle's sale is in the calendar of every game in it", bundle_sales_are_shared)
 
     tx.guard_rule(
       "a developer has at most 1,000 games",

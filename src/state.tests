@@ -121,3 +121,11 @@ test "a developer has at most 1,000 bundles" {
   expect is_allowed("bo", state => for i in 0..1_000 { put_bundle(edit state, "bo", "{i}") })
   expect not is_allowed("bo", state => for i in 0..1_001 { put_bundle(edit state, "bo", "{i}") })
 }
+
+test "a bundle's sale is in the calendar of every game in it, and no other" {
+  var calendar = samples.game()
+  calendar.book(Sale { ..samples.sale(200, 204), bundle: "plants" }, today: 150)
+  ids = each<List<Text>>(["moss"], ["moss", "ivy"], ["moss", "ivy", "oak"])
+  expect is_allowed("ann", state => for id in ids { put_game(edit state, "ann", id, calendar) })
+    == (ids.size == 2)
+}

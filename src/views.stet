@@ -4,7 +4,7 @@ import json { Json }
 import time
 import server/http
 import ./blocks { Block }
-import ./calendar { Percent, Refusal, Sale }
+import ./calendar { Refusal, Sale }
 import ./days { Date, Day, Span, date_of, day_of }
 import ./policy { Waits }
 
@@ -17,8 +17,6 @@ pub fn span_between(first_day: Date, last_day: Date) -> Span {
   Span { first, last }
 }
 
-pub data NewSale is Json { first_day: Date, last_day: Date, percent: Percent }
-
 pub type SaleStatus = upcoming | running | ended
 
 pub data SaleView is Json {
@@ -27,6 +25,7 @@ pub data SaleView is Json {
   percent: Int,
   status: SaleStatus,
   waiting_periods: Waits,
+  bundle: Text?,
 }
 
 pub fn sale_view(sale: Sale, today: Day) -> SaleView {
@@ -37,6 +36,7 @@ pub fn sale_view(sale: Sale, today: Day) -> SaleView {
     percent: sale.percent,
     status: if today < first { :upcoming } else if today <= last { :running } else { :ended },
     waiting_periods: sale.waits,
+    bundle: sale.bundle,
   }
 }
 
@@ -65,9 +65,9 @@ pub fn reason(block: Block) -> Reason {
 }
 
 // This has the same two fields as the library's errors.
-data RefusalView is Json { error: Text, message: Text, cause: Text? = none }
+data RefusalView is Json { error: Text, message: Text, cause: Text? = none, game: Text? = none }
 
-pub fn refused(refusal: Refusal) -> http.Response {
+pub fn refused(refusal: Refusal, game: Text? = none) -> http.Response {
   view = match refusal {
     :too_late(earliest) => RefusalView {
       error: "too_late",
@@ -90,9 +90,16 @@ pub fn refused(refusal: Refusal) -> http.Response {
       message: "the game is already out",
     }
     :sale_is_over => RefusalView { error: "sale_is_over", message: "that sale has already ended" }
+    :sale_is_a_bundles => RefusalView {
+      error: "bundle_sale",
+      message: "that sale is a bundle's, so withdraw it there",
+    }
     :no_such_price => RefusalView { error: "not_found", message: "no price is set for that day" }
     :no_such_sale => RefusalView { error: "not_found", message: "no such sale begins on that day" }
   }
 
-  http.json(if refusal is :no_such_price | :no_such_sale { 404 } else { 409 }, json.encode(view))
+  http.json(
+    if refusal is :no_such_price | :no_such_sale { 404 } else { 409 },
+    json.encode(RefusalView { ..view, game }),
+  )
 }

@@ -1,0 +1,48 @@
+// Something that can be bought and discounted: one game, or a bundle of them.
+import ./calendar { Calendar, Percent, Refusal, Sale }
+import ./days { Day, Span }
+import ./policy { Waits }
+
+pub type Title = Text where 1 <= it.size <= 200
+
+pub type ProductId = game(Text) | bundle(Text)
+
+pub data Item { id: Text, title: Title, calendar: Calendar }
+
+// A game by itself has no `bundle`, and is its own only item.
+pub data Product { bundle: Text?, items: List<Item> }
+
+pub data Refused { game: Text, refusal: Refusal }
+
+// If this fails, earlier items have been changed, so don't save the product.
+pub fn Product.change_each(edit self, change: fn(edit Calendar) fails Refusal) {
+  for edit item in @items {
+    change(edit item.calendar) catch refusal { fail Refused { game: item.id, refusal } }
+  }
+}
+
+pub fn Product.sale(self, span: Span, percent: Percent, waits: Waits) -> Sale {
+  Sale { span, percent, waits, bundle: @bundle }
+}
+
+// A bundle's sale goes in the calendar of each of its games, where it waits, and makes others wait,
+// as the game's own would.
+pub fn Product.book(edit self, sale: Sale, today: Day) {
+  claim succeeds == every item in old @items { item.calendar.allows(sale, today) }
+  claim @items.size == (old @items).size
+  claim if succeeds {
+    every item in @items { item.calendar.sales.has(sale) }
+  }
+
+  @change_each(calendar => calendar.book(sale, today))
+}
+
+pub fn Product.withdraw(edit self, first: Day, today: Day) {
+  bundle = @bundle
+  @change_each(calendar => calendar.withdraw(first, bundle, today))
+}
+
+// The sales of the product itself. A game's leave out those of its bundles.
+pub fn Product.sales(self) -> List<Sale> {
+  @items[0].calendar.sales.filter(sale => sale.bundle == @bundle)
+}
