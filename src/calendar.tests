@@ -29,7 +29,7 @@ test "a sale waits after an earlier one, and leaves a later one its wait" {
 }
 
 test "with no waits, sales may touch but not overlap" {
-  waits = Waits { after_launch: 0, after_increase: 0, after_discount: 0 }
+  waits = samples.no_waits
   var calendar = game()
   calendar.book(Sale { ..sale(100, 104), waits }, today: 90)
   expect calendar.book(Sale { ..sale(104, 106), waits }, today: 90) fails :blocked(_)

@@ -3,8 +3,10 @@ import ./calendar { Calendar, Percent, Sale }
 import ./days { Day, Span }
 import ./policy { Waits }
 import ./prices { Amount, PriceChange }
+import ./product { Item, Product }
 
 pub const waits = Waits { after_launch: 30, after_increase: 20, after_discount: 10 }
+pub const no_waits = Waits { after_launch: 0, after_increase: 0, after_discount: 0 }
 
 // A game that launched on day 100, at 2,000 in "us" and 1,800 in "eu".
 pub fn game() -> Calendar {
@@ -22,4 +24,18 @@ pub fn game_with_sale() -> Calendar {
   var calendar = game()
   calendar.book(sale(200, 204), today: 90)
   calendar
+}
+
+pub fn alone(calendar: Calendar) -> Product {
+  Product { bundle: none, items: [Item { id: "moss", title: "Moss", calendar }] }
+}
+
+pub fn pair(moss: Calendar, fern: Calendar) -> Product {
+  Product {
+    bundle: "plants",
+    items: [
+      Item { id: "moss", title: "Moss", calendar: moss },
+      Item { id: "fern", title: "Fern", calendar: fern },
+    ],
+  }
 }
