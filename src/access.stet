@@ -4,6 +4,9 @@ import error
 import server/http
 import server/private_rows { Private, Reader }
 import server/saved_state { Tx }
+import ./days { Day }
+import ./offers { Offer }
+import ./policy { LookbackDays }
 import ./product { Item, Product, ProductId }
 import ./state { Game, State }
 
@@ -52,4 +55,22 @@ pub fn product(state: State, viewer: Viewer, id: ProductId) -> Product {
 fn item(state: State, viewer: Viewer, id: Str) -> Item {
   Game { title, calendar } = game(state, viewer, id)
   Item { id, title, calendar }
+}
+
+// Anyone may see today's offer, and nothing else of a product. One that can't be bought yet gets
+// the same 404 as one that doesn't exist.
+pub fn public_offer(
+  state: State,
+  id: ProductId,
+  region: Str,
+  lookback: LookbackDays,
+  today: Day,
+) -> Offer {
+  developer = error.found(match id {
+    :game(game_id) => state.games.read(game_id, row => copy row.owner)
+    :bundle(bundle_id) => state.bundles.read(bundle_id, row => copy row.owner)
+  })
+
+  found = product(state, Viewer { reader: private_rows.read_as(developer) }, id)
+  error.found(offers.offer(found, region, lookback, today))
 }

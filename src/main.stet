@@ -6,6 +6,7 @@
 //   that.
 // - A sale runs during a wait, or an accepted one is invalidated. Calendar's claims rule that out.
 // - A bundle's sale misses one of its games. `State.rules` refuses that.
+// - A saving is overstated. The claims of `offers.offer` rule that out.
 // - A game's past prices are rewritten. `State.rules` refuses that.
 
 import cores
@@ -21,6 +22,7 @@ import ./access
 import ./accounts
 import ./bundle_routes
 import ./game_routes
+import ./offer_routes
 import ./policy_routes
 import ./sale_routes
 import ./state { database, staff_role }
@@ -29,6 +31,7 @@ import ./state { database, staff_role }
 claim never uses private_rows.read_as except [
   access.viewer_for,
   access.writer_for,
+  access.public_offer,
   state.State.rules,
 ]
 
@@ -38,6 +41,7 @@ fn add_routes(edit router: http.Router<Text>) {
   game_routes.add_routes(edit router)
   bundle_routes.add_routes(edit router)
   sale_routes.add_routes(edit router)
+  offer_routes.add_routes(edit router)
   router.health("/healthz", () => true)
 }
 

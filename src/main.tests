@@ -8,6 +8,7 @@ import server/request_search
 import server/scenarios {
   Reply, TestClient, anonymous, as_user, day, kill, move_clock, start, wait,
 }
+import server/two_worlds
 
 // Runs a scene in a store with two regions.
 fn with_server(scene: fn()) {
@@ -108,7 +109,7 @@ fn set_waits(launch: Int, increase: Int, discount: Int) {
 // Moves the clock forward to midnight UTC on this date, or that long before it.
 fn go_to(date: Str, early_by: Duration = 0s) {
   midnight = (time.Date.parse(date) else panic("that's a date")).start_of_day()
-  move_clock(midnight - early_by - Clock.now())
+  move_clock(midnight - early_by - Clock.now() + 1ms)  // A move is rounded down to milliseconds.
 }
 
 test "a sale is refused with the reason until its waits are over" with scenarios {
@@ -299,6 +300,79 @@ test "of sales of a bundle and of its game at once, exactly one is accepted" wit
   })
 }
 
+test "an offer starts and ends by the clock, even while the server is down" with scenarios {
+  with_server(() => {
+    ann = sign_up("ann")
+    moss = "/games/{add_game(ann)}"
+    expect accepted(book(ann, moss, "2027-04-10", "2027-04-12", percent: 25))
+    expect ann.get("{moss}/timeline/us").json_at("periods.1")
+      == `{"first_day":"2027-04-10","last_day":"2027-04-12","price":1500,"is_sale":true,`
+        + `"lowest_recent_price":2000,"saving":{"amount":500,"percent":25}}`
+    window = "/store/us{moss}"
+
+    go_to("2027-04-10", early_by: 5s)
+    expect anonymous().get(window).int_at("price") == 2_000
+    wait(5s)
+    expect anonymous().get(window).body
+      == `{"day":"2027-04-10","currency":"USD","price":1500,"lowest_recent_price":2000,`
+        + `"lookback_days":30,"sale_last_day":"2027-04-12","saving":{"amount":500,"percent":25}}`
+
+    go_to("2027-04-13", early_by: 5s)
+    expect anonymous().get(window).int_at("saving.amount") == 500
+    kill()
+    wait(5s)
+    start([])
+    expect anonymous().get(window).body
+      == `{"day":"2027-04-13","currency":"USD","price":2000,"lowest_recent_price":1500,`
+        + `"lookback_days":30,"sale_last_day":null,"saving":null}`
+  })
+}
+
+test "each region measures a saving over its own lookback period" with scenarios {
+  with_server(() => {
+    ann = sign_up("ann")
+    (moss, _, bundle) = add_pair(ann)
+    expect accepted(book(ann, moss, "2027-04-01", "2027-04-01", percent: 20))
+    expect accepted(book(ann, bundle, "2027-05-15", "2027-05-20", percent: 50))
+    expect ann.get("{bundle}/offers/us/2027-05-20").json_at("saving")
+      == `{"amount":2000,"percent":50}`
+    expect ann.get("{bundle}/offers/eu/2027-05-20").json_at("saving")
+      == `{"amount":1440,"percent":44}`
+    expect ann.get("{moss}/offers/eu/2027-05-20").int_at("price") == 1_800
+
+    go_to("2027-05-15")
+    expect anonymous().get("/store/eu{bundle}").int_at("lowest_recent_price") == 3_240
+  })
+}
+
+test "nobody else can tell that Ann has an unreleased game" with scenarios {
+  set_time_limit(15m)
+  two_worlds.run(with_server, worlds => {
+    (ann, bo) = (sign_up("ann"), sign_up("bo"))
+    id = worlds
+      .secretly(
+        owner: ann,
+        outsiders: [bo, anonymous()],
+        () => ann.post("/games", new_game("Moss", "2028-01-01")),
+      )
+      .text_at("id")
+
+    _ = book(bo, "/games/{id}", "2028-01-01", "2028-01-01")
+    _ = bo.put("/games/{id}/launch", `{"day":"2028-01-01"}`)
+    _ = add_bundle(bo, [id, "Moss"])
+  })
+}
+
+test "a game is in the shop window from its launch" with scenarios {
+  with_server(() => {
+    window = "/store/us/games/{add_game(sign_up("ann"), launch_day: "2027-03-02")}"
+    hidden = anonymous().get(window)
+    expect hidden.status() == 404 and hidden.body == anonymous().get("/store/us/games/x").body
+    go_to("2027-03-02")
+    expect anonymous().get(window).int_at("price") == 2_000
+  })
+}
+
 // Creates one developer. The tests below find each route by themselves. If one of them can't make a
 // request work, send that route one here.
 fn set_up_customer(name: Str) -> Customer {
@@ -316,6 +390,15 @@ fn set_up_customer(name: Str) -> Customer {
   bundle = "/bundles/{add_bundle(developer, pair, "{name} pair").text_at("id")}"
   for date in ["2027-04-01", "2027-06-01"] { expect accepted(book(developer, bundle, date, date)) }
   expect accepted(developer.delete("{bundle}/sales/2027-06-01"))
+  for path in [one, bundle] {
+    expect developer.get("{path}/offers/us/2027-04-01").status() == 200
+  }
+
+  for path in ["/games/{pair[0]}", bundle] {
+    expect developer.get("/store/us{path}").status() == 200
+  }
+
+  expect developer.get("{one}/timeline/us").status() == 200
   Customer {
     people: [developer],
     leavers: [(spare, spare.new_request("POST", "/logout", ""))],
@@ -326,7 +409,7 @@ fn set_up_customer(name: Str) -> Customer {
 
 test "each route keeps developers apart" with scenarios {
   set_time_limit(5m)
-  access_test.run(with_server, set_up_customer)
+  access_test.run(with_server, set_up_customer, [:shared("/store/*")])
 }
 
 // This sends thousands of generated requests, and fails if one breaks a rule in state.stet, causes

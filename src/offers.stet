@@ -1,5 +1,6 @@
 // What a buyer pays on a day, and the saving that may be advertised. Nothing is stored when an
 // offer starts or ends: it all follows from the calendar and the date, so no job can run late.
+import json { Json }
 import ./calendar { Calendar, Percent, Sale }
 import ./days { Day, Span }
 import ./policy { LookbackDays }
@@ -96,6 +97,7 @@ fn lowest_before(product: Product, region: Str, until: Day, lookback: LookbackDa
 }
 
 pub data Saving { amount: Int, percent: Int }
+pub Saving is Json
 
 // Returns none if there's nothing to advertise. The percentage is rounded down.
 fn saving(price: Int, lowest: Int) -> Saving? {
