@@ -1,5 +1,5 @@
 // Every reason that a sale can't run is a stretch of time that it mustn't touch.
-import ./days { Day, Span }
+import ./days { Day, Span, final_day }
 
 pub type Cause =
   | past
@@ -11,7 +11,7 @@ pub type Cause =
 
 // The time from the start of `from` to the start of `until`. If they're the same, it's just that
 // midnight, and a sale may run on either side of it.
-pub data Block { from: Int, until: Int, cause: Cause } where from <= until
+pub data Block { from: Int, until: Int, cause: Cause } where from <= until and from <= final_day
 
 pub fn Block.stops(self, span: Span) -> Bool { span.first < @until and @from <= span.last }
 

@@ -1,8 +1,11 @@
 // Days in UTC. The rules count them as numbers, and requests and replies write them as dates.
 import time
 
-// Days since 1970-01-01, up to 2999-12-31. That leaves room to add any wait and still have a date.
-pub type Day = Int where 0 <= it <= 376_199
+// 2999-12-31, which leaves room to add any wait and still have a date.
+pub const final_day = 376_199
+
+// Days since 1970-01-01.
+pub type Day = Int where 0 <= it <= final_day
 
 pub type Date = time.Date where 1970 <= it.year <= 2999, "must be from 1970 to 2999"
 
@@ -20,7 +23,7 @@ pub fn day_at(now: Moment) -> Day {
 }
 
 test "the days are exactly the dates that a request may have" {
-  expect "{date_of(0)}" == "1970-01-01" and "{date_of(376_199)}" == "2999-12-31"
+  expect "{date_of(0)}" == "1970-01-01" and "{date_of(final_day)}" == "2999-12-31"
 }
 
 test "a day begins at midnight UTC" {

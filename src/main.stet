@@ -7,6 +7,7 @@
 // - A sale runs during a wait, or an accepted one is invalidated. Calendar's claims rule that out.
 // - A bundle's sale misses one of its games. `State.rules` refuses that.
 // - A saving is overstated. The claims of `offers.offer` rule that out.
+// - A sale is refused on dates that were shown as eligible. `eligibility.windows` claims otherwise.
 // - A game's past prices are rewritten. `State.rules` refuses that.
 
 import cores
@@ -21,6 +22,7 @@ import server/saved_state
 import ./access
 import ./accounts
 import ./bundle_routes
+import ./eligibility_routes
 import ./game_routes
 import ./offer_routes
 import ./policy_routes
@@ -42,6 +44,7 @@ fn add_routes(edit router: http.Router<Text>) {
   bundle_routes.add_routes(edit router)
   sale_routes.add_routes(edit router)
   offer_routes.add_routes(edit router)
+  eligibility_routes.add_routes(edit router)
   router.health("/healthz", () => true)
 }
 

@@ -10,12 +10,20 @@ import server/scenarios {
 }
 import server/two_worlds
 
-// Runs a scene in a store with two regions.
-fn with_server(scene: fn()) {
+// Runs a scene in a store whose only region is "us".
+fn with_one_region(scene: fn()) {
   scenarios.run(main, settings: ["ADMIN_NAME=staff", "ADMIN_PASSWORD=staff password"], () => {
-    staff = log_in("staff")
-    expect staff.put("/regions/us", `{"currency":"USD","lookback_days":30}`).status() == 200
-    expect staff.put("/regions/eu", `{"currency":"EUR","lookback_days":60}`).status() == 200
+    expect log_in("staff").put("/regions/us", `{"currency":"USD","lookback_days":30}`).status()
+      == 200
+    scene()
+  })
+}
+
+// The same, with "eu" too.
+fn with_server(scene: fn()) {
+  with_one_region(() => {
+    expect log_in("staff").put("/regions/eu", `{"currency":"EUR","lookback_days":60}`).status()
+      == 200
     scene()
   })
 }
@@ -334,32 +342,33 @@ test "each region measures a saving over its own lookback period" with scenarios
     (moss, _, bundle) = add_pair(ann)
     expect accepted(book(ann, moss, "2027-04-01", "2027-04-01", percent: 20))
     expect accepted(book(ann, bundle, "2027-05-15", "2027-05-20", percent: 50))
-    expect ann.get("{bundle}/offers/us/2027-05-20").json_at("saving")
+    expect ann.get("{bundle}/offers/us?day=2027-05-20").json_at("saving")
       == `{"amount":2000,"percent":50}`
-    expect ann.get("{bundle}/offers/eu/2027-05-20").json_at("saving")
+    expect ann.get("{bundle}/offers/eu?day=2027-05-20").json_at("saving")
       == `{"amount":1440,"percent":44}`
-    expect ann.get("{moss}/offers/eu/2027-05-20").int_at("price") == 1_800
+    expect ann.get("{moss}/offers/eu?day=2027-05-20").int_at("price") == 1_800
 
     go_to("2027-05-15")
     expect anonymous().get("/store/eu{bundle}").int_at("lowest_recent_price") == 3_240
   })
 }
 
+// Every word in the scene is tried in every input of every route, so it reuses a few.
 test "nobody else can tell that Ann has an unreleased game" with scenarios {
   set_time_limit(15m)
-  two_worlds.run(with_server, worlds => {
+  two_worlds.run(with_one_region, worlds => {
     (ann, bo) = (sign_up("ann"), sign_up("bo"))
     id = worlds
       .secretly(
         owner: ann,
         outsiders: [bo, anonymous()],
-        () => ann.post("/games", new_game("Moss", "2028-01-01")),
+        () => ann.post("/games", `{"title":"us","launch_day":"2028-01-01","prices":{"us":30}}`),
       )
       .text_at("id")
 
     _ = book(bo, "/games/{id}", "2028-01-01", "2028-01-01")
     _ = bo.put("/games/{id}/launch", `{"day":"2028-01-01"}`)
-    _ = add_bundle(bo, [id, "Moss"])
+    _ = add_bundle(bo, [id, "us"], "us")
   })
 }
 
@@ -370,6 +379,25 @@ test "a game is in the shop window from its launch" with scenarios {
     expect hidden.status() == 404 and hidden.body == anonymous().get("/store/us/games/x").body
     go_to("2027-03-02")
     expect anonymous().get(window).int_at("price") == 2_000
+  })
+}
+
+test "a developer is told the eligible dates, and what they're waiting for" with scenarios {
+  with_server(() => {
+    ann = sign_up("ann")
+    (moss, fern, bundle) = add_pair(ann)
+    expect accepted(set_price(ann, fern, "us", "2027-03-10", 2_500))
+    expect accepted(book(ann, moss, "2027-06-24", "2027-07-08"))
+    expect ann.get("{moss}/eligibility").text_at("next_eligible_day") == "2027-03-31"
+
+    reply = ann.get("{bundle}/eligibility")
+    expect reply.text_at("waiting_for.cause") == "price_increase"
+    expect reply.json_at("windows")
+      == `[{"first_day":"2027-04-09","last_day":"2027-05-24"},`
+        + `{"first_day":"2027-08-08","last_day":null}]`
+
+    go_to("2027-04-08")
+    expect log_in("ann").get("{bundle}/eligibility").json_at("waiting_for") == "null"
   })
 }
 
@@ -391,7 +419,7 @@ fn set_up_customer(name: Str) -> Customer {
   for date in ["2027-04-01", "2027-06-01"] { expect accepted(book(developer, bundle, date, date)) }
   expect accepted(developer.delete("{bundle}/sales/2027-06-01"))
   for path in [one, bundle] {
-    expect developer.get("{path}/offers/us/2027-04-01").status() == 200
+    expect developer.get("{path}/offers/us?day=2027-04-01").status() == 200
   }
 
   for path in ["/games/{pair[0]}", bundle] {

@@ -16,8 +16,8 @@ import ./timeline { timeline }
 pub fn add_routes(edit router: http.Router<Text>) {
   router.read("GET /store/:region/games/:id", show_game)
   router.read("GET /store/:region/bundles/:id", show_bundle)
-  router.read("GET /games/:id/offers/:region/:day", preview_game)
-  router.read("GET /bundles/:id/offers/:region/:day", preview_bundle)
+  router.read("GET /games/:id/offers/:region", preview_game)
+  router.read("GET /bundles/:id/offers/:region", preview_bundle)
   router.read("GET /games/:id/timeline/:region", show_timeline)
 }
 
@@ -63,14 +63,16 @@ fn show(request: Request, id: ProductId, code: Str) -> OfferView {
   })
 }
 
+data DayWanted is http.Query { day: Date }
+
 fn preview_game(
   caller: SignedIn<Text>,
   request: Request,
   id: Str,
   region: Str,
-  day: Date,
+  wanted: DayWanted,
 ) -> OfferView {
-  preview(caller, request, :game(id), region, day_of(day))
+  preview(caller, request, :game(id), region, day_of(wanted.day))
 }
 
 fn preview_bundle(
@@ -78,9 +80,9 @@ fn preview_bundle(
   request: Request,
   id: Str,
   region: Str,
-  day: Date,
+  wanted: DayWanted,
 ) -> OfferView {
-  preview(caller, request, :bundle(id), region, day_of(day))
+  preview(caller, request, :bundle(id), region, day_of(wanted.day))
 }
 
 fn preview(

@@ -1,4 +1,5 @@
 import ./calendar { Sale }
+import ./days { final_day }
 import ./samples { alone, game, game_with_sale, price, sale }
 
 fn outline(product: Product) -> List<(Int, Int?, Int)> {
@@ -23,6 +24,6 @@ test "a period isn't split by what leaves the game's own price alone" {
 
 test "a sale may run through the last day that there is" {
   var calendar = game()
-  calendar.book(sale(200, 376_199), today: 90)
+  calendar.book(sale(200, final_day), today: 90)
   expect outline(alone(calendar)) == [(100, 199, 2_000), (200, none, 1_000)]
 }

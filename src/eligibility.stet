@@ -1,0 +1,63 @@
+// The dates on which a product may be discounted.
+import ./blocks { Block }
+import ./calendar { Sale }
+import ./days { Day, Span, final_day }
+import ./policy { Waits }
+import ./product { Product }
+
+spec fn fits_in(span: Span, windows: [Span]) -> Bool {
+  any window in windows { window.first <= span.first and span.last <= window.last }
+}
+
+// The stretches of days between the blocks, in order.
+fn gaps(blocks: [Block]) -> List<Span> {
+  claim every span: Span {
+    fits_in(span, result) == not blocks.any(block => block.stops(span))
+  }
+
+  claim every at in 1..result.size { result[at - 1].last < result[at].first }
+
+  in_order = blocks.sorted_by(block => block.from)
+  var found = List<Span>(), free_from = 0
+  for at, block in in_order {
+    invariant every gap in found {
+      every i in at..in_order.size { gap.last < in_order[i].from }
+    }
+
+    invariant every span: Span {
+      (fits_in(span, found) or free_from <= span.first)
+        == not in_order[..at].any(done => done.stops(span))
+    }
+
+    if free_from < block.from { found.push(Span { first: free_from, last: block.from - 1 }) }
+    free_from = max(free_from, block.until)
+  }
+
+  if free_from <= final_day { found.push(Span { first: free_from, last: final_day }) }
+  found
+}
+
+// A new sale is accepted exactly when it lies within one of these.
+pub fn windows(product: Product, waits: Waits, today: Day) -> List<Span> {
+  claim every sale: Sale {
+    if sale.waits == waits {
+      fits_in(sale.span, result)
+        == every item in product.items { item.calendar.allows(sale, today) }
+    }
+  }
+
+  claim every at in 1..result.size { result[at - 1].last < result[at].first }
+
+  gaps(product.items.flat_map(item => item.calendar.blocks(waits, today)))
+}
+
+pub data Obstacle { game: Text, block: Block }
+
+// Of all that stops a sale of the product on these days, returns what lasts longest.
+pub fn obstacle(product: Product, span: Span, waits: Waits, today: Day) -> Obstacle? {
+  found = product.items.filter_map(item => {
+    Obstacle { game: item.id, block: try blocks.obstacle(item.calendar.blocks(waits, today), span) }
+  })
+
+  found.max_by(each_one => each_one.block.until)
+}
