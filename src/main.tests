@@ -401,10 +401,38 @@ test "a developer is told the eligible dates, and what they're waiting for" with
   })
 }
 
+fn add_season(staff: TestClient, name: Str, first_day: Str, last_day: Str) -> Reply {
+  body = json.object().put("name", name).put("first_day", first_day).put("last_day", last_day)
+  staff.post("/seasons", body.finish())
+}
+
+test "staff announce seasons, which are listed in order until they end" with scenarios {
+  with_server(() => {
+    staff = log_in("staff")
+    winter = add_season(staff, "Winter", "2027-12-16", "2028-01-02").text_at("id")
+    expect add_season(staff, "Spring", "2027-03-10", "2027-03-17").status() == 201
+    expect refusal(add_season(staff, "Now", "2027-03-01", "2027-03-17")) == "too_late"
+    expect add_season(sign_up("ann"), "Mine", "2027-03-10", "2027-03-17").status() == 403
+
+    go_to("2027-03-17")
+    expect anonymous().get("/seasons").text_at("seasons.0.name") == "Spring"
+    go_to("2027-03-18")
+    expect staff.delete("/seasons/{winter}").status() == 204
+    expect anonymous().get("/seasons").int_at("seasons.size") == 0
+
+    for _ in 0..100 {
+      expect add_season(staff, "Day", "2027-04-01", "2027-04-01").status() == 201
+    }
+
+    expect refusal(add_season(staff, "Day", "2027-04-01", "2027-04-01")) == "too_many_seasons"
+  })
+}
+
 // Creates one developer. The tests below find each route by themselves. If one of them can't make a
 // request work, send that route one here.
 fn set_up_customer(name: Str) -> Customer {
-  (developer, spare) = (sign_up(name), log_in(name))
+  (developer, spare, staff) = (sign_up(name), log_in(name), log_in("staff"))
+  _ = add_season(staff, "Summer", "2027-08-10", "2027-08-20")
   one = "/games/{add_game(developer, "{name} one", "2027-03-02")}"
   expect accepted(developer.put("{one}/launch", `{"day":"2027-03-02"}`))
   for date in ["2027-08-01", "2027-09-01"] {
@@ -430,14 +458,22 @@ fn set_up_customer(name: Str) -> Customer {
   Customer {
     people: [developer],
     leavers: [(spare, spare.new_request("POST", "/logout", ""))],
-    staff: [log_in("staff")],
-    staff_only: ["PUT /regions/:code", "PUT /waiting-periods"],
+    staff: [staff],
+    staff_only: [
+      "PUT /regions/:code",
+      "PUT /waiting-periods",
+      "POST /seasons",
+      "DELETE /seasons/:id",
+    ],
   }
 }
 
 test "each route keeps developers apart" with scenarios {
   set_time_limit(5m)
-  access_test.run(with_server, set_up_customer, [:shared("/store/*")])
+  access_test.run(with_server, set_up_customer, [
+    :shared("/store/*"),
+    :shared_reply("GET /seasons"),
+  ])
 }
 
 // This sends thousands of generated requests, and fails if one breaks a rule in state.stet, causes

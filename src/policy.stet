@@ -1,5 +1,6 @@
 // What the store's staff decide.
 import json { Json }
+import ./days { Span }
 
 pub type RegionCode = Text where is_region_code(it), "must be 2 to 16 lower-case letters or hyphens"
 pub type Currency = Text where is_currency(it), "must be 3 capital letters"
@@ -23,3 +24,8 @@ pub Waits is Json
 
 // These apply until staff set others.
 pub const first_waits = Waits { after_launch: 30, after_increase: 30, after_discount: 30 }
+
+pub type SeasonName = Text where 1 <= it.size <= 200
+
+// A store-wide sale, such as the summer's. A product takes part by having a sale on its dates.
+pub data Season { name: SeasonName, span: Span }

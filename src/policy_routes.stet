@@ -1,10 +1,13 @@
 // The routes by which staff set the store's policy, and anyone reads it.
 import error
 import json { Json }
-import server/http { Anyone, Request, Response, SignedIn, Staff }
+import time
+import server/http { Anyone, Created, Reply, Request, Response, SignedIn, Staff }
 import server/verbs { Verbs }
-import ./policy { Currency, LookbackDays, Region, RegionCode, Waits }
+import ./days { Date, date_of, day_at }
+import ./policy { Currency, LookbackDays, Region, RegionCode, Season, SeasonName, Waits }
 import ./state { database }
+import ./views
 
 pub fn add_routes(edit router: http.Router<Text>) {
   router.read("GET /waiting-periods", (_: Anyone) => database.state().waits)
@@ -13,6 +16,9 @@ pub fn add_routes(edit router: http.Router<Text>) {
   router.write("PUT /waiting-periods", set_waits)
   router.read("GET /regions", list_regions)
   router.write("PUT /regions/:code", set_region)
+  router.read("GET /seasons", list_seasons)
+  router.write("POST /seasons", add_season)
+  router.write("DELETE /seasons/:id", remove_season)
 }
 
 fn set_waits(staff: Staff<Text>, request: Request, waits: Waits) -> Response {
@@ -50,5 +56,51 @@ fn set_region(
     region = Region { currency: body.currency, lookback_days: body.lookback_days }
     state.regions.put(code, region)
     http.json_of(200, region_view(code, region))
+  })
+}
+
+data NewSeason is Json { name: SeasonName, first_day: Date, last_day: Date }
+data SeasonView is Json { id: Text, name: Text, first_day: time.Date, last_day: time.Date }
+data SeasonList is Json { seasons: List<SeasonView> }
+
+fn season_view(id: Str, season: Season) -> SeasonView {
+  SeasonView {
+    id,
+    name: season.name,
+    first_day: date_of(season.span.first),
+    last_day: date_of(season.span.last),
+  }
+}
+
+fn list_seasons(_: Anyone, request: Request) -> SeasonList {
+  today = day_at(Clock.now())
+  database.read(request, state => {
+    SeasonList { seasons: state.seasons_from(today).map(((id, season)) => season_view(id, season)) }
+  })
+}
+
+fn add_season(staff: Staff<Text>, request: Request, new: NewSeason) -> Response {
+  season = Season { name: new.name, span: views.span_between(new.first_day, new.last_day) }
+  database.write(request, staff, (state, tx) => {
+    tomorrow = day_at(tx.now) + 1
+    if season.span.first < tomorrow { return views.refused(:too_late(earliest: tomorrow)) }
+
+    // Every change to a plan is compared with each of these.
+    if state.seasons_from(tomorrow).size >= 100 {
+      fail error.conflict("at most 100 seasons can be still to come", code: "too_many_seasons")
+    }
+
+    id = tx.new_id()
+    state.seasons.insert(id, season)
+    Created(season_view(id, season)).respond()
+  })
+}
+
+// Sales that were booked for the season still run.
+fn remove_season(staff: Staff<Text>, request: Request, id: Str) -> Response {
+  database.write(request, staff, (state, _) => {
+    _ = error.found(state.seasons.get(id))
+    state.seasons.remove(id)
+    http.empty(204)
   })
 }

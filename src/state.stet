@@ -5,7 +5,7 @@ import server/store
 import ./calendar { Calendar, Sale }
 import ./days { day_at }
 import ./history { keeps_history }
-import ./policy { Region, Waits, first_waits }
+import ./policy { Region, Season, Waits, first_waits }
 import ./product { Title }
 
 pub const staff_role = 1
@@ -31,6 +31,7 @@ pub ByDeveloper is store.Indexes<Text, Private<Bundle>> {
 pub type State {
   pub waits: Waits = first_waits,
   pub regions: store.Table<Text, Region> = store.Table(),
+  pub seasons: store.Table<Text, Season> = store.Table(),
   pub games: store.Table<Text, Private<Game>, store.InMemory, ByDeveloper> = store.Table(),
   pub bundles: store.Table<Text, Private<Bundle>, store.InMemory, ByDeveloper> = store.Table(),
 }
@@ -39,10 +40,16 @@ pub State is store.Tables
 
 pub const database = saved_state.Database<State>.new()
 
+// The seasons that end on `day` or later, with their ids, in the order that they begin.
+pub fn State.seasons_from(self, day: Int) -> List<(Text, Season)> {
+  current = @seasons.all().to_list().filter(((_, season)) => season.span.last >= day)
+  current.sorted_by(((_, season)) => season.span.first)
+}
+
 // Deletes a removed member's rows. The library calls it as that member.
 pub fn State.remove_member(edit self, edit tx: Tx, _member_id: Str) {
   // A new table won't compile until it's listed here.
-  State { waits: _, regions: _, games: _, bundles: _ } = self
+  State { waits: _, regions: _, seasons: _, games: _, bundles: _ } = self
   for id in @games.all_with_key(it => it.developer, tx.user_id).keys() { @games.remove(id) }
   for id in @bundles.all_with_key(it => it.developer, tx.user_id).keys() { @bundles.remove(id) }
 }
@@ -83,10 +90,11 @@ pub State is saved_state.Stored {
 
   fn rules(before: State, after: State, edit tx: Tx) {
     // A new table won't compile until it's listed here. Give it a rule, or write `name: _`.
-    State { waits, regions, games, bundles } = after
+    State { waits, regions, seasons, games, bundles } = after
 
-    is_policy_unchanged =
-      waits == before.waits and regions.all_changes(before.regions, (_, _, _) => false)
+    is_policy_unchanged = waits == before.waits
+      and regions.all_changes(before.regions, (_, _, _) => false)
+      and seasons.all_changes(before.seasons, (_, _, _) => false)
     tx.guard_rule("only staff change the policy", tx.role >= staff_role or is_policy_unchanged)
 
     // Stored prices are bare numbers, whose meaning comes from their region.

@@ -37,6 +37,8 @@ test "only staff change the policy" {
   user = each("staff", "ann")
   expect is_allowed(user, state => state.regions.put("ca", dollars)) == (user == "staff")
   expect is_allowed(user, state => state.waits = samples.waits) == (user == "staff")
+  season = Season { name: "Summer", span: samples.sale(200, 210).span }
+  expect is_allowed(user, state => state.seasons.put("summer", season)) == (user == "staff")
 }
 
 test "a region keeps its currency" {
