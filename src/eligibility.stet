@@ -53,11 +53,16 @@ pub fn windows(product: Product, waits: Waits, today: Day) -> List<Span> {
 
 pub data Obstacle { game: Text, block: Block }
 
-// Of all that stops a sale of the product on these days, returns what lasts longest.
-pub fn obstacle(product: Product, span: Span, waits: Waits, today: Day) -> Obstacle? {
-  found = product.items.filter_map(item => {
-    Obstacle { game: item.id, block: try blocks.obstacle(item.calendar.blocks(waits, today), span) }
-  })
+// Each game's id and blocks, kept so that many spans can be tried against them.
+pub type Obstacles { games: List<(Text, List<Block>)> }
 
-  found.max_by(each_one => each_one.block.until)
+pub fn Obstacles.new(product: Product, waits: Waits, today: Day) -> Obstacles {
+  Obstacles { games: product.items.map(item => (copy item.id, item.calendar.blocks(waits, today))) }
+}
+
+// Of all that stops a sale of the product on these days, returns what lasts longest.
+pub fn Obstacles.longest(self, span: Span) -> Obstacle? {
+  @games
+    .filter_map(((game, all)) => Obstacle { game, block: try blocks.obstacle(all, span) })
+    .max_by(found => found.block.until)
 }

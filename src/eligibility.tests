@@ -21,7 +21,7 @@ test "a bundle is eligible only when all of its games are" {
   fern.set_price("us", price(210, 2_500), today: 90)
   bundle = pair(game_with_sale(), fern)
   expect outline(bundle, today: 90) == [(130, 189), (230, final_day)]
-  expect obstacle(bundle, Span { first: 212, last: 212 }, waits, today: 90)?.game == "fern"
+  expect Obstacles(bundle, waits, today: 90).longest(Span { first: 212, last: 212 })?.game == "fern"
 }
 
 test "a game that's on sale for good has no window" {

@@ -5,8 +5,9 @@ import server/http { Request, SignedIn }
 import server/verbs { Verbs }
 import ./access
 import ./days { Day, Span, date_of, day_at, final_day }
-import ./eligibility { Obstacle }
+import ./eligibility { Obstacle, Obstacles }
 import ./product { ProductId }
+import ./seasons { Prospect, prospects }
 import ./state { database }
 import ./views { Reason }
 
@@ -32,10 +33,50 @@ fn window_view(window: Span) -> WindowView {
   }
 }
 
+data DeadlinesView is Json {
+  launch: time.Date,
+  price_increase: time.Date,
+  other_price_change: time.Date,
+  discount_end: time.Date,
+}
+
+data ProspectView is Json {
+  id: Text,
+  name: Text,
+  first_day: time.Date,
+  last_day: time.Date,
+  status: Text,
+  locked_out_by: ObstacleView?,
+  last_day_for: DeadlinesView,
+}
+
+fn prospect_view(prospect: Prospect) -> ProspectView {
+  Prospect { id, season, standing, deadlines, .. } = prospect
+  ProspectView {
+    id,
+    name: season.name,
+    first_day: date_of(season.span.first),
+    last_day: date_of(season.span.last),
+    status: match standing {
+      :booked => "booked"
+      :eligible => "eligible"
+      :locked_out(_) => "locked_out"
+    },
+    locked_out_by: if standing is :locked_out(obstacle) { obstacle_view(obstacle) } else { none },
+    last_day_for: DeadlinesView {
+      launch: date_of(deadlines.launch),
+      price_increase: date_of(deadlines.price_increase),
+      other_price_change: date_of(deadlines.other_price_change),
+      discount_end: date_of(deadlines.discount_end),
+    },
+  }
+}
+
 data EligibilityView {
   next_eligible_day: time.Date?,
   waiting_for: ObstacleView?,
   windows: List<WindowView>,
+  seasons: List<ProspectView>,
 }
 
 EligibilityView is Json { writes_null = true }
@@ -56,12 +97,8 @@ fn show(caller: SignedIn<Text>, request: Request, id: ProductId) -> EligibilityV
     next = windows.first()?.first
     last_waiting: Day = if next is some(day) { day - 1 } else { final_day }
     waiting_for = if last_waiting > today {
-      eligibility.obstacle(
-        product,
-        Span { first: last_waiting, last: last_waiting },
-        state.waits,
-        today,
-      )
+      Obstacles(product, state.waits, today)
+        .longest(Span { first: last_waiting, last: last_waiting })
     } else {
       none
     }
@@ -70,6 +107,8 @@ fn show(caller: SignedIn<Text>, request: Request, id: ProductId) -> EligibilityV
       next_eligible_day: next.map(day => date_of(day)),
       waiting_for: waiting_for.map(obstacle_view),
       windows: windows.map(window_view),
+      seasons: prospects(product, state.seasons_from(today + 1), state.waits, today)
+        .map(prospect_view),
     }
   })
 }

@@ -428,11 +428,40 @@ test "staff announce seasons, which are listed in order until they end" with sce
   })
 }
 
+test "a developer is told the last days before a season, and why they're locked out"
+    with scenarios {
+  with_server(() => {
+    ann = sign_up("ann")
+    moss = "/games/{add_game(ann)}"
+    set_waits(launch: 30, increase: 20, discount: 10)
+    _ = add_season(log_in("staff"), "Summer", "2027-06-24", "2027-07-08")
+    expect ann.get("{moss}/eligibility").json_at("seasons.0.last_day_for")
+      == `{"launch":"2027-05-25","price_increase":"2027-06-04",`
+        + `"other_price_change":"2027-06-24","discount_end":"2027-06-13"}`
+
+    expect accepted(set_price(ann, moss, "us", "2027-06-05", 2_500))
+    expect ann.get("{moss}/eligibility").text_at("seasons.0.locked_out_by.cause")
+      == "price_increase"
+
+    expect accepted(set_price(ann, moss, "us", "2027-06-04", 2_500))
+    expect ann.get("{moss}/eligibility").text_at("seasons.0.status") == "eligible"
+    expect accepted(book(ann, moss, "2027-06-24", "2027-07-08"))
+    expect ann.get("{moss}/eligibility").text_at("seasons.0.status") == "booked"
+  })
+}
+
+// A season is the whole store's, so it's no part of any one developer's set-up.
+fn with_season(scene: fn()) {
+  with_server(() => {
+    expect add_season(log_in("staff"), "Summer", "2027-08-10", "2027-08-20").status() == 201
+    scene()
+  })
+}
+
 // Creates one developer. The tests below find each route by themselves. If one of them can't make a
 // request work, send that route one here.
 fn set_up_customer(name: Str) -> Customer {
-  (developer, spare, staff) = (sign_up(name), log_in(name), log_in("staff"))
-  _ = add_season(staff, "Summer", "2027-08-10", "2027-08-20")
+  (developer, spare) = (sign_up(name), log_in(name))
   one = "/games/{add_game(developer, "{name} one", "2027-03-02")}"
   expect accepted(developer.put("{one}/launch", `{"day":"2027-03-02"}`))
   for date in ["2027-08-01", "2027-09-01"] {
@@ -458,7 +487,7 @@ fn set_up_customer(name: Str) -> Customer {
   Customer {
     people: [developer],
     leavers: [(spare, spare.new_request("POST", "/logout", ""))],
-    staff: [staff],
+    staff: [log_in("staff")],
     staff_only: [
       "PUT /regions/:code",
       "PUT /waiting-periods",
@@ -470,7 +499,7 @@ fn set_up_customer(name: Str) -> Customer {
 
 test "each route keeps developers apart" with scenarios {
   set_time_limit(5m)
-  access_test.run(with_server, set_up_customer, [
+  access_test.run(with_season, set_up_customer, [
     :shared("/store/*"),
     :shared_reply("GET /seasons"),
   ])
@@ -479,7 +508,7 @@ test "each route keeps developers apart" with scenarios {
 // This sends thousands of generated requests, and fails if one breaks a rule in state.stet, causes
 // a panic or gets a 500.
 test "no sequence of requests breaks a rule" (seed: request_search.Seed) with scenarios {
-  request_search.run(with_server, seed, set_up_customer)
+  request_search.run(with_season, seed, set_up_customer)
 }
 
 test "an old session needs the password to delete the account" with scenarios {

@@ -1,0 +1,40 @@
+// The last day on which each kind of change leaves a sale standing.
+import ./calendar { Sale, waits_for_discount, waits_for_launch, waits_for_prices }
+import ./days { Day }
+import ./policy { Waits }
+import ./prices { PriceList }
+
+// These may be days that have already gone.
+pub data Deadlines { launch: Int, price_increase: Int, other_price_change: Int, discount_end: Int }
+
+// The deadlines for a sale that begins on `first`, under `waits`.
+pub fn deadlines(first: Day, waits: Waits) -> Deadlines {
+  Deadlines {
+    launch: first - waits.after_launch,
+    price_increase: first - waits.after_increase,
+    other_price_change: first,
+    discount_end: first - waits.after_discount - 1,
+  }
+}
+
+// A change on its deadline leaves the sale standing, and one that's a day later doesn't.
+pub proof fn deadlines_are_exact(sale: Sale, launch: Day, earlier: Sale, list: PriceList) {
+  spec last = deadlines(sale.span.first, sale.waits)
+  claim waits_for_launch(sale, launch) == (launch <= last.launch)
+  claim waits_for_discount(sale, earlier) == (earlier.span.last <= last.discount_end)
+  claim waits_for_prices(sale, list, launch) == every at, change in list.changes {
+    deadline = if list.is_increase(at, launch) {
+      last.price_increase
+    } else {
+      last.other_price_change
+    }
+
+    change.day <= deadline or change.day > sale.span.last
+  }
+}
+
+test "the deadlines count back from the sale's first day" {
+  waits = Waits { after_launch: 30, after_increase: 20, after_discount: 10 }
+  expect deadlines(200, waits)
+    == Deadlines { launch: 170, price_increase: 180, other_price_change: 200, discount_end: 189 }
+}

@@ -1,0 +1,48 @@
+// Whether a product can still take part in each seasonal sale.
+import ./calendar { Sale }
+import ./days { Day, Span }
+import ./deadlines { Deadlines, deadlines }
+import ./eligibility { Obstacle, Obstacles }
+import ./policy { Season, Waits }
+import ./product { Product }
+
+// A product is locked out if it has no sale for the season, and couldn't have one on all of the
+// days that are left.
+pub type Standing = booked | eligible | locked_out(Obstacle)
+
+// `span` and `deadlines` are those of the booked sale, or else of one for the days that are left.
+pub data Prospect { id: Text, season: Season, standing: Standing, span: Span, deadlines: Deadlines }
+
+// An earlier sale that spills into the season doesn't count, since it keeps the game out of the
+// rest.
+fn is_for_season(sale: Sale, season: Span) -> Bool {
+  season.has(sale.span.first) or (sale.span.has(season.first) and sale.span.has(season.last))
+}
+
+// The seasons all have to end after today.
+pub fn prospects(
+  product: Product,
+  seasons: [(Text, Season)],
+  waits: Waits,
+  today: Day,
+) -> List<Prospect> {
+  obstacles = Obstacles(product, waits, today)
+
+  // A game also takes part through a sale of one of its bundles.
+  sales = if product.bundle is none { product.items[0].calendar.sales } else { product.sales() }
+  seasons.map(((id, season)) => {
+    if sales.first_where(sale => is_for_season(sale, season.span)) is some(sale) {
+      last_days = deadlines(sale.span.first, sale.waits)
+      return Prospect { id, season, standing: :booked, span: sale.span, deadlines: last_days }
+    }
+
+    span = Span { first: max(season.span.first, today + 1), last: season.span.last }
+    standing: Standing = if obstacles.longest(span) is some(found) {
+      :locked_out(found)
+    } else {
+      :eligible
+    }
+
+    Prospect { id, season, standing, span, deadlines: deadlines(span.first, waits) }
+  })
+}

@@ -1,0 +1,47 @@
+import ./samples { alone, game, game_with_sale, pair, price, sale, waits }
+
+const summer: List<(Text, Season)> = [
+  ("summer", Season { name: "Summer", span: Span { first: 200, last: 210 } }),
+]
+
+fn prospect(product: Product, today: Day = 90) -> Prospect {
+  prospects(product, summer, waits, today)[0]
+}
+
+test "an increase after the deadline locks a game out" {
+  deadline = prospect(alone(game())).deadlines.price_increase
+  late_by = each(0, 1)
+  var calendar = game()
+  calendar.set_price("us", price(deadline + late_by, 2_500), today: 90)
+  expect (prospect(alone(calendar)).standing is :eligible) == (late_by == 0)
+}
+
+test "a sale is for a season if it begins in it or covers it" {
+  (first, last, is_booked) =
+    each((200, 200, true), (210, 220, true), (190, 210, true), (190, 209, false), (211, 220, false))
+  var calendar = game()
+  calendar.book(sale(first, last), today: 90)
+  expect (prospect(alone(calendar)).standing is :booked) == is_booked
+}
+
+test "a bundle's sale counts for its games, but a game's locks the bundle out" {
+  var bundle = pair(game(), game())
+  bundle.book(bundle.sale(summer[0].1.span, 10, waits), today: 90)
+  expect prospect(bundle).standing is :booked
+  expect prospect(alone(bundle.items[1].calendar)).standing is :booked
+  expect prospect(pair(game_with_sale(), game())).standing is :locked_out(_)
+}
+
+test "a game can join a season that has begun" {
+  late = prospect(alone(game()), today: 205)
+  expect late.standing is :eligible and late.span == Span { first: 206, last: 210 }
+}
+
+test "a booked sale's deadlines come from the waits that it was accepted under" {
+  expect prospects(
+    alone(game_with_sale()),
+    summer,
+    samples.no_waits,
+    today: 90,
+  )[0].deadlines.price_increase == 180
+}
