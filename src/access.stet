@@ -43,7 +43,7 @@ pub fn game(state: State, viewer: Viewer, id: Str) -> Game {
 
 pub fn product(state: State, viewer: Viewer, id: ProductId) -> Product {
   match id {
-    :game(game_id) => Product { bundle: none, items: [item(state, viewer, game_id)] }
+    :game(game_id) => item(state, viewer, game_id).alone()
     :bundle(bundle_id) => {
       stored = error.found(state.bundles.get(bundle_id))
       games = error.found(viewer.open(stored)).games

@@ -104,7 +104,7 @@ fn book(
   developer.post("{path}/sales", body.finish())
 }
 
-fn accepted(reply: Reply) -> Bool { reply.status() == 204 }
+fn accepted(reply: Reply) -> Bool { reply.status() == 200 }
 
 fn set_waits(launch: Int, increase: Int, discount: Int) {
   body = json.object()
@@ -287,7 +287,7 @@ test "whatever fails, a bundle's sale is in all of its games or none" with scena
     reply = simulate(() => book(keyed, bundle, "2027-06-01", "2027-06-07"))
 
     expect ann.get(moss).json_at("sales") == ann.get(fern).json_at("sales")
-    if reply.end is :status(204) { expect ann.get(moss).int_at("sales.size") == 1 }
+    if reply.end is :status(200) { expect ann.get(moss).int_at("sales.size") == 1 }
 
     // A client that got no reply tries again.
     expect accepted(book(keyed, bundle, "2027-06-01", "2027-06-07"))
@@ -447,6 +447,21 @@ test "a developer is told the last days before a season, and why they're locked 
     expect ann.get("{moss}/eligibility").text_at("seasons.0.status") == "eligible"
     expect accepted(book(ann, moss, "2027-06-24", "2027-07-08"))
     expect ann.get("{moss}/eligibility").text_at("seasons.0.status") == "booked"
+  })
+}
+
+test "a change says which seasons it has just cost" with scenarios {
+  with_server(() => {
+    ann = sign_up("ann")
+    (moss, fern, bundle) = add_pair(ann)
+    summer = add_season(log_in("staff"), "Summer", "2027-06-24", "2027-07-08").text_at("id")
+    expect set_price(ann, fern, "us", "2027-05-25", 2_500).json_at("locked_out_of") == "[]"
+    expect set_price(ann, moss, "us", "2027-06-23", 2_500).text_at("locked_out_of.0.id") == summer
+    expect set_price(ann, moss, "eu", "2027-06-23", 2_500).json_at("locked_out_of") == "[]"
+
+    // Only one of the bundle's games had the season left to lose.
+    expect accepted(ann.delete("{fern}/prices/us/2027-05-25"))
+    expect book(ann, bundle, "2027-05-30", "2027-06-01").text_at("locked_out_of.0.name") == "Summer"
   })
 }
 

@@ -1,12 +1,20 @@
 // The one path by which a developer's plans change.
 import error
+import json { Json }
 import server/http { Request, Response, SignedIn }
 import server/private_rows { Private }
 import ./access
 import ./days { Day, day_at }
 import ./product { Product, ProductId, Refused }
+import ./seasons
 import ./state { database, Game, State }
 import ./views
+
+data LostSeason is Json { id: Text, name: Text }
+
+// A change that costs a season is accepted if no sale was booked for it. But the developer is told
+// at once, while it can still be undone.
+data Outcome is Json { locked_out_of: List<LostSeason> }
 
 // Edits one of the caller's products, given the state and the day, or replies with why it can't.
 pub fn replan(
@@ -16,8 +24,9 @@ pub fn replan(
   change: pure fn(edit Product, State, Day) fails Refused | error.Error,
 ) -> Response {
   database.write(request, caller, (state, tx) => {
-    var product = access.product(state, access.writer_for(tx), id)
-    change(edit product, state, day_at(tx.now)) catch Refused(why) {
+    (before, today) = (access.product(state, access.writer_for(tx), id), day_at(tx.now))
+    var product = copy before
+    change(edit product, state, today) catch Refused(why) {
       return views.refused(why.refusal, why.game)
     }
 
@@ -28,6 +37,11 @@ pub fn replan(
       }))
     }
 
-    http.empty(204)
+    to_come = state.seasons_from(today + 1)
+    lost = seasons.lost(before, product, to_come, state.waits, today)
+    locked_out_of = to_come
+      .filter(((season_id, _)) => lost.has(season_id))
+      .map(((season_id, season)) => LostSeason { id: season_id, name: season.name })
+    http.json_of(200, Outcome { locked_out_of })
   })
 }

@@ -12,6 +12,8 @@ pub data Item { id: Text, title: Title, calendar: Calendar }
 // A game by itself has no `bundle`, and is its own only item.
 pub data Product { bundle: Text?, items: List<Item> }
 
+pub fn Item.alone(self) -> Product { Product { bundle: none, items: [self] } }
+
 pub data Refused { game: Text, refusal: Refusal }
 
 // If this fails, earlier items have been changed, so don't save the product.

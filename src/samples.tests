@@ -26,9 +26,7 @@ pub fn game_with_sale() -> Calendar {
   calendar
 }
 
-pub fn alone(calendar: Calendar) -> Product {
-  Product { bundle: none, items: [Item { id: "moss", title: "Moss", calendar }] }
-}
+pub fn alone(calendar: Calendar) -> Product { Item { id: "moss", title: "Moss", calendar }.alone() }
 
 pub fn pair(moss: Calendar, fern: Calendar) -> Product {
   Product {

@@ -46,3 +46,26 @@ pub fn prospects(
     Prospect { id, season, standing, span, deadlines: deadlines(span.first, waits) }
   })
 }
+
+// The ids of the seasons that at least one of the product's games has just been locked out of.
+pub fn lost(
+  before: Product,
+  after: Product,
+  seasons: [(Text, Season)],
+  waits: Waits,
+  today: Day,
+) -> Set<Text> {
+  require before.items.size == after.items.size
+
+  var ids = Set<Text>()
+  for at, item in after.items {
+    was = prospects(before.items[at].alone(), seasons, waits, today)
+    for i, now in prospects(item.alone(), seasons, waits, today) {
+      if now.standing is :locked_out(_) and was[i].standing is not :locked_out(_) {
+        ids.add(now.id)
+      }
+    }
+  }
+
+  ids
+}
