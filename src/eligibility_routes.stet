@@ -1,4 +1,5 @@
-// The routes that tell a developer when a product may next be discounted.
+// The routes that tell a developer when a product may next be discounted, and how late each
+// planned change may be.
 import json { Json }
 import time
 import server/http { Request, SignedIn }
@@ -6,6 +7,7 @@ import server/verbs { Verbs }
 import ./access
 import ./days { Day, Span, date_of, day_at, final_day }
 import ./eligibility { Obstacle, Obstacles }
+import ./planned_changes { PlannedChange, planned_changes }
 import ./product { ProductId }
 import ./seasons { Prospect, prospects }
 import ./state { database }
@@ -14,6 +16,7 @@ import ./views { Reason }
 pub fn add_routes(edit router: http.Router<Text>) {
   router.read("GET /games/:id/eligibility", show_game)
   router.read("GET /bundles/:id/eligibility", show_bundle)
+  router.read("GET /games/:id/planned-changes", list_planned_changes)
 }
 
 data ObstacleView is Json { game: Text, cause: Text, message: Text }
@@ -110,5 +113,45 @@ fn show(caller: SignedIn<Text>, request: Request, id: ProductId) -> EligibilityV
       seasons: prospects(product, state.seasons_from(today + 1), state.waits, today)
         .map(prospect_view),
     }
+  })
+}
+
+data NextSeasonView is Json { id: Text, name: Text, last_day: time.Date, is_too_late: Bool }
+
+data ChangeView {
+  kind: Text,
+  region: Text?,
+  day: time.Date,
+  last_day: time.Date?,
+  limited_by: Text?,
+  next_season: NextSeasonView?,
+}
+
+ChangeView is Json { writes_null = true }
+
+fn change_view(change: PlannedChange) -> ChangeView {
+  ChangeView {
+    kind: change.kind.name,
+    region: change.region,
+    day: date_of(change.day),
+    last_day: change.last_day.map(last => date_of(last.day)),
+    limited_by: change.last_day?.limit.name,
+    next_season: change.next_season.map(season => NextSeasonView {
+      id: season.id,
+      name: season.name,
+      last_day: date_of(season.day),
+      is_too_late: change.day > season.day,
+    }),
+  }
+}
+
+data ChangeList is Json { changes: List<ChangeView> }
+
+fn list_planned_changes(caller: SignedIn<Text>, request: Request, id: Str) -> ChangeList {
+  today = day_at(Clock.now())
+  database.read(request, state => {
+    game = access.product(state, access.viewer_for(caller), :game(id))
+    outlook = prospects(game, state.seasons_from(today + 1), state.waits, today)
+    ChangeList { changes: planned_changes(game.items[0].calendar, outlook, today).map(change_view) }
   })
 }

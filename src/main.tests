@@ -465,6 +465,29 @@ test "a change says which seasons it has just cost" with scenarios {
   })
 }
 
+test "a planned increase has a last day for the next sale, and one for the next season"
+    with scenarios {
+  with_server(() => {
+    ann = sign_up("ann")
+    moss = "/games/{add_game(ann)}"
+    _ = add_season(log_in("staff"), "Summer", "2027-06-24", "2027-07-08")
+    expect accepted(book(ann, moss, "2027-10-01", "2027-10-07"))
+    expect accepted(set_price(ann, moss, "us", "2027-05-26", 2_500))
+
+    reply = ann.get("{moss}/planned-changes")
+    expect reply.int_at("changes.size") == 1 and reply.text_at("changes.0.kind") == "price_increase"
+    expect reply.text_at("changes.0.last_day") == "2027-09-01"
+    expect reply.text_at("changes.0.next_season.last_day") == "2027-05-25"
+    expect reply.json_at("changes.0.next_season.is_too_late") == "true"
+
+    // It's put off by setting the same price later, and then canceling the first.
+    expect accepted(set_price(ann, moss, "us", "2027-09-01", 2_500))
+    expect accepted(ann.delete("{moss}/prices/us/2027-05-26"))
+    expect accepted(set_price(ann, moss, "us", "2027-09-02", 2_500))
+    expect refusal(ann.delete("{moss}/prices/us/2027-09-01")) == "invalidates_sale"
+  })
+}
+
 // A season is the whole store's, so it's no part of any one developer's set-up.
 fn with_season(scene: fn()) {
   with_server(() => {

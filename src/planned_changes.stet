@@ -1,0 +1,110 @@
+// A game's launch and price changes that are still to come, and how long each can be put off.
+import ./calendar { Calendar, Sale }
+import ./days { Day }
+import ./deadlines { Deadlines, deadlines }
+import ./prices { PriceList }
+import ./seasons { Prospect }
+
+// A `launch_price` is set on or before the day of the launch, so buyers never see it change.
+pub type Kind = launch | launch_price | price_increase | other_price_change
+
+// What a change would run into if it were put off any further.
+pub type Limit = sale | next_price | launch
+
+pub data LastDay { day: Int, limit: Limit }
+
+// The last day on which the change keeps the game's place in a season.
+pub data SeasonDeadline { id: Text, name: Text, day: Int }
+
+pub data PlannedChange {
+  kind: Kind,
+  region: Text?,
+  day: Day,
+  last_day: LastDay?,
+  next_season: SeasonDeadline?,
+}
+
+fn deadline_for(kind: Kind, last: Deadlines) -> Int {
+  match kind {
+    :launch => last.launch
+    :price_increase => last.price_increase
+    :launch_price | :other_price_change => last.other_price_change
+  }
+}
+
+// Every later sale counts, and not just the next, since each has its own waits.
+fn sale_limits(sales: [Sale], kind: Kind, day: Day) -> List<LastDay> {
+  sales.filter_map(sale => {
+    if sale.span.last < day { return none }
+    LastDay { day: deadline_for(kind, deadlines(sale.span.first, sale.waits)), limit: :sale }
+  })
+}
+
+fn next_season(prospects: [Prospect], kind: Kind, day: Day) -> SeasonDeadline? {
+  next = try prospects.first_where(prospect => day <= prospect.span.last)
+  SeasonDeadline { id: next.id, name: next.season.name, day: deadline_for(kind, next.deadlines) }
+}
+
+fn planned_launch(calendar: Calendar, prospects: [Prospect]) -> PlannedChange {
+  PlannedChange {
+    kind: :launch,
+    region: none,
+    day: calendar.launch,
+    last_day: sale_limits(calendar.sales, :launch, calendar.launch).min_by(last => last.day),
+    next_season: next_season(prospects, :launch, calendar.launch),
+  }
+}
+
+fn planned_price(
+  calendar: Calendar,
+  prospects: [Prospect],
+  region: Str,
+  list: PriceList,
+  at: Int,
+) -> PlannedChange {
+  day = list.changes[at].day
+  kind: Kind = if day <= calendar.launch {
+    :launch_price
+  } else if list.is_increase(at, calendar.launch) {
+    :price_increase
+  } else {
+    :other_price_change
+  }
+
+  // Past the launch or the region's next price, it could be another kind of change.
+  var limits = sale_limits(calendar.sales, kind, day)
+  if kind is :launch_price {
+    limits.push(LastDay { day: calendar.launch, limit: :launch })
+  }
+
+  if list.changes.get(at + 1) is some(next) {
+    limits.push(LastDay { day: next.day - 1, limit: :next_price })
+  }
+
+  PlannedChange {
+    kind,
+    region,
+    day,
+    last_day: limits.min_by(last => last.day),
+    next_season: if kind is :launch_price { none } else { next_season(prospects, kind, day) },
+  }
+}
+
+// In the order that they happen. `prospects` are the game's, in the order that the seasons begin.
+pub fn planned_changes(
+  calendar: Calendar,
+  prospects: [Prospect],
+  today: Day,
+) -> List<PlannedChange> {
+  var planned = List<PlannedChange>()
+  if calendar.launch > today { planned.push(planned_launch(calendar, prospects)) }
+  for region, list in calendar.prices {
+    for at, change in list.changes {
+      if change.day > today {
+        planned.push(planned_price(calendar, prospects, region, list, at))
+      }
+    }
+  }
+
+  planned.sorted_by(change => change.day)
+}

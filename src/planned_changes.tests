@@ -1,0 +1,49 @@
+import ./days { Span }
+import ./policy { Season, Waits }
+import ./samples { alone, game, game_with_sale, price, sale, waits }
+
+fn outline(calendar: Calendar, today: Day) -> List<Text> {
+  planned_changes(calendar, [], today).map(change => match change.last_day {
+    some(last) => "{change.kind.name} on {change.day}, by {last.day} for {last.limit.name}"
+    none => "{change.kind.name} on {change.day}"
+  })
+}
+
+test "each planned change has its last day, and what sets it" {
+  var calendar = game_with_sale()
+  for (day, amount) in [(95, 2_100), (140, 2_200), (150, 2_300), (205, 2_400)] {
+    calendar.set_price("us", price(day, amount), today: 90)
+  }
+
+  calendar.set_price("eu", price(160, 900), today: 90)
+  expect outline(calendar, today: 90) == [
+    "launch_price on 95, by 100 for launch",
+    "launch on 100, by 170 for sale",
+    "price_increase on 140, by 149 for next_price",
+    "price_increase on 150, by 180 for sale",
+    "other_price_change on 160, by 200 for sale",
+    "price_increase on 205",
+  ]
+  expect outline(calendar, today: 160) == ["price_increase on 205"]
+}
+
+test "a later sale with a longer wait can set the last day" {
+  var calendar = game_with_sale()
+  calendar.book(Sale { ..sale(220, 221), waits: Waits { ..waits, after_launch: 60 } }, today: 90)
+  expect outline(calendar, today: 90) == ["launch on 100, by 160 for sale"]
+}
+
+test "a change is measured against the first season that isn't over by then" {
+  var calendar = game()
+  for (day, amount) in [(210, 2_100), (211, 2_200), (311, 2_300)] {
+    calendar.set_price("us", price(day, amount), today: 150)
+  }
+
+  to_come: List<(Text, Season)> = [
+    ("a", Season { name: "Summer", span: Span { first: 200, last: 210 } }),
+    ("b", Season { name: "Autumn", span: Span { first: 300, last: 310 } }),
+  ]
+  prospects = seasons.prospects(alone(calendar), to_come, waits, today: 150)
+  expect planned_changes(calendar, prospects, today: 150).map(change => change.next_season?.day)
+    == [180, 280, none]
+}
