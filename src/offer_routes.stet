@@ -119,10 +119,10 @@ fn show_timeline(caller: SignedIn<Text>, request: Request, id: Str, region: Str)
     periods = timeline(game, region, lookback_days).map(period => PeriodView {
       first_day: date_of(period.first),
       last_day: period.last.map(date_of),
-      price: period.offer.price,
-      is_sale: period.offer.sale is not none,
-      lowest_recent_price: period.offer.lowest_recent_price,
-      saving: period.offer.saving,
+      price: period.price,
+      is_sale: period.offer is not none,
+      lowest_recent_price: period.offer?.lowest_recent_price,
+      saving: period.offer?.saving,
     })
 
     TimelineView { currency, lookback_days, periods }

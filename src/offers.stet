@@ -51,7 +51,7 @@ fn game_price(calendar: Calendar, region: Str, day: Int) -> Int? {
   }
 }
 
-fn running_sale(product: Product, day: Int) -> Sale? {
+pub fn running_sale(product: Product, day: Int) -> Sale? {
   sale_on(product.items[0].calendar, product.bundle, day)
 }
 

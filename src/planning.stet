@@ -5,7 +5,7 @@ import server/http { Request, Response, SignedIn }
 import server/private_rows { Private }
 import ./access
 import ./days { Day, day_at }
-import ./product { Product, ProductId, Refused }
+import ./product { Item, Product, ProductId, Refused }
 import ./seasons
 import ./state { database, Game, State }
 import ./views
@@ -30,15 +30,13 @@ pub fn replan(
       return views.refused(why.refusal, why.game)
     }
 
-    for item in product.items {
-      state.games.put(item.id, Private(tx.user_id, Game {
-        title: item.title,
-        calendar: item.calendar,
-      }))
-    }
-
     to_come = state.seasons_from(today + 1)
     lost = seasons.lost(before, product, to_come, state.waits, today)
+    for item in take product.items {
+      Item { id: game_id, title, calendar } = take item
+      state.games.put(game_id, Private(tx.user_id, Game { title, calendar }))
+    }
+
     locked_out_of = to_come
       .filter(((season_id, _)) => lost.has(season_id))
       .map(((season_id, season)) => LostSeason { id: season_id, name: season.name })

@@ -133,7 +133,8 @@ fn World.check_prices(self, target: Target, market: Market) {
     }
 
     covering = periods.filter(period => period.first <= day <= (period.last else day))
-    expect covering.size <= 1 and covering.first()?.offer.price == offer?.price
+    expect covering.size <= 1 and covering.first()?.price == offer?.price
+    if offer?.sale is not none { expect covering[0].offer == offer }
   }
 }
 

@@ -13,9 +13,13 @@ import ./views { SaleView }
 pub fn add_routes(edit router: http.Router<Text>) {
   router.read("GET /bundles/:id/sales", list_bundle_sales)
   router.write("POST /games/:id/sales", book_game)
-  router.write("POST /bundles/:id/sales", book_bundle)
   router.write("DELETE /games/:id/sales/:first_day", withdraw_game)
-  router.write("DELETE /bundles/:id/sales/:first_day", withdraw_bundle)
+
+  // These rewrite up to 50 calendars in one change, which takes 0.4 s if all of them are full.
+  router.with(http.Options { cpu: 5s }, group => {
+    group.write("POST /bundles/:id/sales", book_bundle)
+    group.write("DELETE /bundles/:id/sales/:first_day", withdraw_bundle)
+  })
 }
 
 data SaleList is Json { sales: List<SaleView> }

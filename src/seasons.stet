@@ -4,7 +4,7 @@ import ./days { Day, Span }
 import ./deadlines { Deadlines, deadlines }
 import ./eligibility { Obstacle, Obstacles }
 import ./policy { Season, Waits }
-import ./product { Product }
+import ./product { Item, Product }
 
 // A product is locked out if it has no sale for the season, and couldn't have one on all of the
 // days that are left.
@@ -17,6 +17,12 @@ pub data Prospect { id: Text, season: Season, standing: Standing, span: Span, de
 // rest.
 fn is_for_season(sale: Sale, season: Span) -> Bool {
   season.has(sale.span.first) or (sale.span.has(season.first) and sale.span.has(season.last))
+}
+
+fn days_left(season: Season, today: Day) -> Span {
+  require season.span.last > today
+
+  Span { first: max(season.span.first, today + 1), last: season.span.last }
 }
 
 // The seasons all have to end after today.
@@ -36,7 +42,7 @@ pub fn prospects(
       return Prospect { id, season, standing: :booked, span: sale.span, deadlines: last_days }
     }
 
-    span = Span { first: max(season.span.first, today + 1), last: season.span.last }
+    span = days_left(season, today)
     standing: Standing = if obstacles.longest(span) is some(found) {
       :locked_out(found)
     } else {
@@ -45,6 +51,22 @@ pub fn prospects(
 
     Prospect { id, season, standing, span, deadlines: deadlines(span.first, waits) }
   })
+}
+
+// The ids of the seasons that a game isn't locked out of. This runs in every change, so it searches
+// the windows once for each season, and doesn't look for reasons as `prospects` does.
+fn within_reach(game: Item, seasons: [(Text, Season)], waits: Waits, today: Day) -> Set<Text> {
+  windows = eligibility.windows(game.alone(), waits, today)
+  Set.of(seasons.filter_map(((id, season)) => {
+    span = days_left(season, today)
+    window = windows.get(windows.partition_point(other => other.last < span.last))
+    fits = window is some(found) and found.first <= span.first
+    if fits or game.calendar.sales.any(sale => is_for_season(sale, season.span)) {
+      id
+    } else {
+      none
+    }
+  }))
 }
 
 // The ids of the seasons that at least one of the product's games has just been locked out of.
@@ -58,13 +80,9 @@ pub fn lost(
   require before.items.size == after.items.size
 
   var ids = Set<Text>()
-  for at, item in after.items {
-    was = prospects(before.items[at].alone(), seasons, waits, today)
-    for i, now in prospects(item.alone(), seasons, waits, today) {
-      if now.standing is :locked_out(_) and was[i].standing is not :locked_out(_) {
-        ids.add(now.id)
-      }
-    }
+  for at, game in after.items {
+    had = within_reach(before.items[at], seasons, waits, today)
+    ids.add_all(had.difference(within_reach(game, seasons, waits, today)))
   }
 
   ids

@@ -45,3 +45,25 @@ test "a booked sale's deadlines come from the waits that it was accepted under" 
     today: 90,
   )[0].deadlines.price_increase == 180
 }
+
+type Near = Int where 170 <= it <= 225
+
+test "the warning and the eligibility agree on who is locked out" (
+  changes: List<(Near, Bool)>,
+  sales: List<Near>,
+  today: Near,
+) {
+  var calendar = game()
+  for (day, is_high) in changes {
+    calendar.set_price("us", price(day, if is_high { 2_500 } else { 1_500 }), today: 90)
+  }
+
+  for first in sales {
+    calendar.book(sale(first, first + 3), today: 90) catch _ {}
+  }
+
+  product = alone(calendar)
+  day = min(today, 209)
+  expect within_reach(product.items[0], summer, waits, day).is_empty()
+    == (prospect(product, day).standing is :locked_out(_))
+}

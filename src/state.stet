@@ -60,22 +60,19 @@ fn fits_quota(calendar: Calendar) -> Bool {
 }
 
 // The bundles whose sales aren't the same in the two lists.
-fn replanned_bundles(before: [Sale], after: [Sale]) -> Set<Text> {
+fn replanned_bundles(before: [Sale], after: [Sale]) -> List<Text> {
   (was, now) = (before.group_by(sale => sale.bundle), after.group_by(sale => sale.bundle))
-  Set.of((was.keys() + now.keys()).filter_map(id => if was.get(id) != now.get(id) {
-    id
-  } else {
-    none
-  }))
+  ids = Set.of(was.keys() + now.keys())
+  ids.filter(id => was.get(id) != now.get(id)).filter_map(id => id)
 }
 
-// Whether the game is in the bundle, and has the same sales of it as every other game there.
-fn State.shares_sales(self, bundle_id: Str, game_id: Str, reader: Reader) -> Bool {
+// Whether these games are all in the bundle, and every game in it has the same sales of it.
+fn State.shares_sales(self, bundle_id: Str, game_ids: [Text], reader: Reader) -> Bool {
   stored = @bundles.get(bundle_id) else return false
   bundle = stored.read(reader) else return false
-  sales = @sales_of(bundle_id, game_id, reader) else return false
-  bundle.games.has(game_id)
-    and bundle.games.all(other => @sales_of(bundle_id, other, reader) == sales)
+  sales = @sales_of(bundle_id, bundle.games[0], reader) else return false
+  game_ids.all(id => bundle.games.has(id))
+    and bundle.games.all(id => @sales_of(bundle_id, id, reader) == sales)
 }
 
 fn State.sales_of(self, bundle_id: Str, game_id: Str, reader: Reader) -> List<Sale>? {
@@ -126,13 +123,20 @@ pub State is saved_state.Stored {
 
     tx.guard_rule("what a game has already cost doesn't change", past_is_fixed)
 
-    bundle_sales_are_shared = games.all_changes(before.games, (id, old_row, new_row) => {
+    // The changed games are gathered by bundle, so that each bundle is checked only once.
+    var replanned = Map<Text, List<Text>>()
+    _ = games.all_changes(before.games, (id, old_row, new_row) => {
       now = new_row?.read(reader) else return true
       old_sales = old_row?.read(reader)?.calendar.sales else []
-      replanned_bundles(old_sales, now.calendar.sales)
-        .all(bundle => after.shares_sales(bundle, id, reader))
+      for bundle in replanned_bundles(old_sales, now.calendar.sales) {
+        replanned.get_or_insert(bundle, []).push(id)
+      }
+
+      true
     })
 
+    bundle_sales_are_shared =
+      replanned.all((bundle, ids) => after.shares_sales(bundle, ids, reader))
     tx.guard_rule("a bundle's sale is in the calendar of every game in it", bundle_sales_are_shared)
 
     tx.guard_rule(

@@ -4,9 +4,9 @@ import ./offers
 import ./policy { LookbackDays }
 import ./product { Product }
 
-// The price and the sale stay the same throughout. The final period has no `last`, and `offer` is
-// that of the first day.
-pub data Period { first: Day, last: Int?, offer: offers.Offer }
+// The price and the sale stay the same throughout. The final period has no `last`, and only a sale
+// has an `offer`.
+pub data Period { first: Day, last: Int?, price: Int, offer: offers.Offer? }
 
 // The days on which the price or the sale may differ from the day before's, in order.
 fn turning_days(product: Product, region: Str) -> List<Day> {
@@ -31,13 +31,15 @@ fn turning_days(product: Product, region: Str) -> List<Day> {
 pub fn timeline(product: Product, region: Str, lookback: LookbackDays) -> List<Period> {
   var periods = List<Period>()
   for day in turning_days(product, region) {
-    offer = offers.offer(product, region, lookback, day) else continue
+    price = offers.price_on(product, region, day) else continue
+    sale = offers.running_sale(product, day)?.span
     if edit periods.last() is some(previous) {
-      if previous.offer.price == offer.price and previous.offer.sale == offer.sale { continue }
+      if previous.price == price and previous.offer?.sale == sale { continue }
       previous.last = day - 1
     }
 
-    periods.push(Period { first: day, last: none, offer })
+    offer = if sale is none { none } else { offers.offer(product, region, lookback, day) }
+    periods.push(Period { first: day, last: none, price, offer })
   }
 
   periods

@@ -4,7 +4,7 @@ import ./samples { alone, game, game_with_sale, price, sale }
 
 fn outline(product: Product) -> List<(Int, Int?, Int)> {
   timeline(product, "us", lookback: 30)
-    .map(period => (Int(period.first), period.last, period.offer.price))
+    .map(period => (Int(period.first), period.last, period.price))
 }
 
 test "a timeline begins at the launch, and has each price and sale" {

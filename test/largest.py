@@ -1,0 +1,127 @@
+#!/usr/bin/env python3
+"""Runs the built server at its limits, and then kills it to see that everything was saved.
+
+One game has 5,000 prices and 1,000 sales. It's in a bundle with 49 games that have 5,000 prices
+each, under 100 seasons and the longest lookback period.
+"""
+import datetime
+import http.client
+import itertools
+import json
+import os
+import string
+import subprocess
+import time
+
+LARGEST_AMOUNT = 10**12
+TODAY = datetime.datetime.now(datetime.timezone.utc).date()
+slowest = {}
+
+
+def day(offset):
+    """A date that's still to come, even if midnight passes during the run."""
+    return str(TODAY + datetime.timedelta(days=2 + offset))
+
+
+def start():
+    global connection
+    settings = {**os.environ, "ADMIN_NAME": "staff", "ADMIN_PASSWORD": "a long password"}
+    with open("server.log", "a") as log:
+        server = subprocess.Popen([os.environ["PROGRAM"]], env=settings, stdout=subprocess.PIPE, stderr=log)
+    assert server.stdout.readline(), "the server didn't start"
+    connection = http.client.HTTPConnection("127.0.0.1", int(os.environ["PORT"]), timeout=60)
+    return server
+
+
+def call(token, method, route, *values, body=None, status=200):
+    headers = {"content-type": "application/json"}
+    if token:
+        headers["authorization"] = f"Bearer {token}"
+    text = None if body is None else json.dumps(body, separators=(",", ":"))
+    began = time.monotonic()
+    connection.request(method, route.format(*values), text, headers)
+    reply = connection.getresponse()
+    data = reply.read()
+    name = f"{method} {route}"
+    slowest[name] = max(slowest.get(name, 0), time.monotonic() - began)
+    assert reply.status == status, (name, values, reply.status, data[:300])
+    return json.loads(data) if data else None
+
+
+def set_policy(regions):
+    staff = call(None, "POST", "/login", body={"name": "staff", "password": "a long password"})["token"]
+    call(staff, "PUT", "/waiting-periods", body={"after_launch": 0, "after_increase": 1, "after_discount": 1})
+    for region in regions:
+        call(staff, "PUT", "/regions/{}", region, body={"currency": "USD", "lookback_days": 730})
+    for i in range(100):
+        season = {"name": "s" * 200, "first_day": day(50 * i), "last_day": day(50 * i + 5000)}
+        call(staff, "POST", "/seasons", body=season, status=201)
+
+
+def add_game(ann, prices):
+    game = {"title": "t" * 200, "launch_day": day(0), "prices": prices}
+    return call(ann, "POST", "/games", body=game, status=201)["id"]
+
+
+def sale(offset):
+    return {"first_day": day(offset), "last_day": day(offset), "percent": 50}
+
+
+def fill(ann, regions):
+    home = regions[0]
+    busy = add_game(ann, {home: LARGEST_AMOUNT})
+    others = [add_game(ann, dict.fromkeys(regions, 100)) for _ in range(49)]
+    bundle = call(ann, "POST", "/bundles", body={"title": "All", "games": [busy] + others}, status=201)["id"]
+
+    for i in range(1, 5001):
+        price = {"amount": LARGEST_AMOUNT - i}
+        call(ann, "PUT", "/games/{}/prices/{}/{}", busy, home, day(i), body=price, status=200 if i < 5000 else 409)
+    for i in range(999):
+        call(ann, "POST", "/games/{}/sales", busy, body=sale(5 * i))
+    call(ann, "POST", "/bundles/{}/sales", bundle, body=sale(5000))
+    call(ann, "POST", "/games/{}/sales", busy, body=sale(6000), status=409)
+
+    call(ann, "DELETE", "/games/{}/prices/{}/{}", busy, home, day(2))
+    call(ann, "PUT", "/games/{}/prices/{}/{}", busy, home, day(2), body={"amount": LARGEST_AMOUNT - 2})
+    call(ann, "PUT", "/games/{}/launch", busy, body={"day": day(0)})
+    call(ann, "DELETE", "/bundles/{}/sales/{}", bundle, day(5000))
+    call(ann, "POST", "/bundles/{}/sales", bundle, body=sale(5000))
+    return busy, bundle
+
+
+def check(ann, busy, bundle, home):
+    assert len(call(ann, "GET", "/games/{}", busy)["sales"]) == 1000
+    assert len(call(ann, "GET", "/games/{}/timeline/{}", busy, home)["periods"]) == 5000
+    assert len(call(ann, "GET", "/games/{}/planned-changes", busy)["changes"]) == 5000
+    assert len(call(ann, "GET", "/games/{}/eligibility", busy)["seasons"]) == 100
+    assert call(ann, "GET", "/bundles/{}/eligibility", bundle)["windows"][-1]["first_day"] == day(5002)
+    call(None, "GET", "/store/{}/bundles/{}", home, bundle, status=404)
+
+    offer = call(ann, "GET", "/bundles/{}/offers/{}?day={}", bundle, home, day(5000))
+    assert offer["price"] == (LARGEST_AMOUNT - 4999 + 4900) // 2, offer
+    assert offer["lowest_recent_price"] == (LARGEST_AMOUNT - 4990) // 2 + 4900, offer
+
+
+def main():
+    codes = itertools.product(string.ascii_lowercase, repeat=3)
+    regions = ["".join(letters) for letters in itertools.islice(codes, 5000)]
+    server = start()
+    try:
+        set_policy(regions)
+        ann = call(None, "POST", "/join", body={"name": "ann", "password": "a long password"})["token"]
+        busy, bundle = fill(ann, regions)
+        check(ann, busy, bundle, regions[0])
+
+        server.kill()
+        server.wait()
+        server = start()
+        check(ann, busy, bundle, regions[0])
+        server.terminate()
+        assert server.wait(30) == 0, "the server didn't stop cleanly"
+    finally:
+        server.kill()
+        for name, seconds in slowest.items():
+            print(f"{seconds * 1000:6.0f} ms  {name}")
+
+
+main()
