@@ -29,3 +29,36 @@
    change, making it on that day doesn't cost me the sale.
 6. Nobody can rewrite what a game has already cost.
 7. Only I can see or change my plans, and only staff can change the store's policy.
+
+## Other rules
+- A wait counts whole days. With 30, a launch or an increase on 1 March allows a sale from 31 March,
+  and a discount whose last day is 1 March allows one from 1 April.
+- Prices, sales, seasons and a moved launch are planned for tomorrow at the earliest. A new game may
+  launch today, but not earlier, so an existing catalog's history can't be imported.
+- "Today" is the server's clock. If that's set back, days that had passed can be changed again.
+- A price change on or before the launch day only sets the launch price, and isn't an increase. A
+  region's first price after the launch is one.
+- A cut starts no wait. No price may change after a sale's first day and before it has ended.
+- Setting a price for a day that has one replaces it. To put a change off, set the same price on the
+  later day, and then cancel the earlier one.
+- A planned change's `last_day` also stops short of that region's next change, and a launch price's
+  stops at the launch. It's null if nothing limits it.
+- A sale that's withdrawn while it runs ends that night, and its wait starts then. A bundle's sale
+  can only be withdrawn through the bundle.
+- A sale's price is rounded down. Its lookback period is the days just before its first, so its
+  saving is the same throughout. With no sale, it's the days just before the one asked about.
+- Days on which a product couldn't be bought don't count toward its lowest price, so a sale on launch
+  day advertises no saving. A cut in the regular price advertises none either.
+- A new lookback period applies at once, to running and past sales too. A region can't be removed or
+  change its currency.
+- A bundle costs what its games cost that day, less its own discount, and is sold only where and when
+  all of them are. Its lowest price counts days before it was created.
+- A bundle has 2 to 50 of one developer's games, and no two bundles have the same set. A bundle can't
+  be edited, and neither a game nor a bundle can be deleted or renamed.
+- A product is `booked` for a season if it has a sale that begins in the season or covers it, which
+  for a game may be a bundle's. Otherwise it's `locked_out` unless a sale could run on all of the
+  season's remaining days. Removing a season leaves its sales standing.
+- Limits: dates from 1970 to 2999, waits up to 3,650 days, lookback periods of 1 to 730 days, amounts
+  from 0 to 10^12, discounts of 1 to 100 percent, titles up to 200 bytes, 100 seasons to come, 1,000
+  games and 1,000 bundles for a developer, and 5,000 prices and 1,000 sales for a game, past ones
+  included.

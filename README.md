@@ -1,3 +1,85 @@
 # Game discount waiting periods
 
-An HTTP service that works out when a game may next be discounted.
+An HTTP service that works out when a game may next be discounted. Store staff set the waiting
+periods, the regions and the seasonal sales. Developers plan launches, regional prices and sales of
+games and bundles, and are told the eligible dates and the last day for each change. Anyone can ask
+for today's offer, with its saving against the lowest recent price.
+
+## Running it
+
+    stet build
+    ADMIN_NAME=staff ADMIN_PASSWORD='a long staff password' tmp/main
+
+It listens on 127.0.0.1:8080 (`HOST`, `PORT`) and saves its data in data/ (`DATA`). In another shell:
+
+    api=127.0.0.1:8080
+    field() { python3 -c "import json, sys; print(json.load(sys.stdin)['$1'])"; }
+    staff="Authorization: Bearer $(curl -s $api/login --json '{"name":"staff","password":"a long staff password"}' | field token)"
+    ann="Authorization: Bearer $(curl -s $api/join --json '{"name":"ann","password":"a long password"}' | field token)"
+
+    curl -X PUT $api/regions/us -H "$staff" --json '{"currency":"USD","lookback_days":30}'
+    curl $api/seasons -H "$staff" --json '{"name":"Summer","first_day":"2040-06-24","last_day":"2040-07-08"}'
+    game=$(curl -s $api/games -H "$ann" --json '{"title":"Moss","launch_day":"2040-01-10","prices":{"us":2000}}' | field id)
+
+    curl $api/games/$game/eligibility -H "$ann"    # eligible from 2040-02-09; raise a price by 2040-05-25
+    curl $api/games/$game/sales -H "$ann" --json '{"first_day":"2040-06-24","last_day":"2040-07-08","percent":25}'
+    curl "$api/games/$game/offers/us?day=2040-06-24" -H "$ann"    # 1500, which saves 500
+    curl -X PUT $api/games/$game/prices/us/2040-06-01 -H "$ann" --json '{"amount":2500}'
+
+The last of those gets 409, with this message:
+
+> that would invalidate the sale from 2040-06-24 through 2040-07-08: the price in us rises on
+> 2040-06-01, so no discount may begin until 2040-07-01
+
+## Routes
+Dates are UTC days, a `last_day` is included, and amounts are in a currency's smallest unit. Where a
+path has `PRODUCT`, write `games/:id` or `bundles/:id`.
+
+| Who | Route | Body, or what it returns |
+|-|-|-|
+| Anyone | `POST /join`, `POST /login` | `name`, `password`. Whoever joins is a developer |
+| | `GET /waiting-periods`, `/regions`, `/seasons` | The store's policy |
+| | `GET /store/:region/PRODUCT` | Today's `price`, `lowest_recent_price` and `saving` |
+| Staff | `PUT /waiting-periods` | `after_launch`, `after_increase`, `after_discount`, in days. Each starts at 30 |
+| | `PUT /regions/:code` | `currency`, `lookback_days` |
+| | `POST /seasons`, `DELETE /seasons/:id` | `name`, `first_day`, `last_day` |
+| Developer | `POST /games` | `title`, `launch_day`, `prices` by region |
+| | `POST /bundles` | `title`, and the ids of its `games` |
+| | `GET /games`, `GET /bundles` | A page of their own, by `?limit=` and `?from=` the last page's `next` |
+| | `GET /games/:id`, `GET /bundles/:id/sales` | A game's prices and sales, or a bundle's sales |
+| | `PUT /games/:id/launch` | `day` |
+| | `PUT` or `DELETE /games/:id/prices/:region/:day` | `amount` |
+| | `POST /PRODUCT/sales`, `DELETE /PRODUCT/sales/:first_day` | `first_day`, `last_day`, `percent` |
+| | `GET /PRODUCT/eligibility` | `next_eligible_day`, what it's `waiting_for`, the `windows` that a sale may lie in, and each season's `status` and `last_day_for` each kind of change |
+| | `GET /games/:id/planned-changes` | The launch and price changes to come, each with the `last_day` that it can be put off to, and its last day for the `next_season` |
+| | `GET /games/:id/timeline/:region` | Every period of one price, past and planned |
+| | `GET /PRODUCT/offers/:region?day=` | The offer on any day, as things stand |
+| | `POST /logout`, `DELETE /me` | Leaving deletes their games and bundles |
+
+A change of launch, price or sale returns the seasons that it has just `locked_out_of`. If the rules
+refuse it, it gets 409 with an `error` code and a `message`. For `not_eligible` and
+`invalidates_sale`, there's also the `game` and the `cause`. NOTES.md has the finer rules.
+
+## How sure it is
+**Proved,** for every input:
+- Every sale in a game's calendar has waited after the launch, each price increase and each earlier
+  discount, and no price changes partway through it. No edit can produce a calendar that breaks that.
+- Changing a price or the launch leaves every accepted sale as it was, and a refused change leaves
+  the calendar as it was. Withdrawing a sale keeps the others.
+- A calendar accepts a sale exactly when those rules allow it and it begins after today, and that's
+  exactly when it lies in one of the eligible windows. A bundle's is accepted exactly when each of
+  its games allows it, and is then in every game's calendar.
+- The lowest recent price is the least that the product cost on any day of the lookback period. A
+  saving is the difference from that, with its percentage rounded down.
+- The last days that are worked out for a sale are exact: a change on that day has been waited for,
+  and a later one before the sale hasn't. Choosing which sale or season to count back from is only
+  tested.
+
+**Checked on every write,** which saves nothing if one fails: past prices and sales don't change, a
+bundle's sale is in all of its games, developers change only their own rows, only staff change the
+policy, and the quotas hold.
+
+**Only tested:** that the routes give the core the right day, waits and lookback period, and send its
+answers correctly; the timeline, the planned changes and the standing in each season; the wording of
+refusals; that plans stay secret; and crashes and simultaneous requests. The core is also compared
+with a day-by-day model, and test/largest.py runs the built server at its limits.
