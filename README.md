@@ -63,7 +63,8 @@ refuse it, it gets 409 with an `error` code and a `message`. For `not_eligible` 
 ## How sure it is
 **Proved,** for every input:
 - Every sale in a game's calendar has waited after the launch, each price increase and each earlier
-  discount, and no price changes partway through it. No edit can produce a calendar that breaks that.
+  discount, for the periods that it was accepted under, and no price changes partway through it. No
+  edit can produce a calendar that breaks that.
 - Changing a price or the launch leaves every accepted sale as it was, and a refused change leaves
   the calendar as it was. Withdrawing a sale keeps the others.
 - A calendar accepts a sale exactly when those rules allow it and it begins after today, and that's
@@ -82,4 +83,4 @@ policy, and the quotas hold.
 **Only tested:** that the routes give the core the right day, waits and lookback period, and send its
 answers correctly; the timeline, the planned changes and the standing in each season; the wording of
 refusals; that plans stay secret; and crashes and simultaneous requests. The core is also compared
-with a day-by-day model, and test/largest.py runs the built server at its limits.
+with a day-by-day model, and test/largest.py and slow/largest.sh run the built server at its limits.

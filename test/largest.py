@@ -1,8 +1,9 @@
 #!/usr/bin/env python3
 """Runs the built server at its limits, and then kills it to see that everything was saved.
 
-One game has 5,000 prices and 1,000 sales. It's in a bundle with 49 games that have 5,000 prices
-each, under 100 seasons and the longest lookback period.
+A busy game is in a bundle with 49 games that have 5,000 prices each, under 100 seasons and the
+longest lookback period. Filling the busy game takes a request for each price and sale, so it has a
+tenth of its quota here, and slow/largest.sh gives it all.
 """
 import datetime
 import http.client
@@ -14,6 +15,8 @@ import subprocess
 import time
 
 LARGEST_AMOUNT = 10**12
+PRICES = int(os.environ.get("BUSY_PRICES", 500))
+SALES = PRICES // 5
 TODAY = datetime.datetime.now(datetime.timezone.utc).date()
 slowest = {}
 
@@ -73,33 +76,34 @@ def fill(ann, regions):
     others = [add_game(ann, dict.fromkeys(regions, 100)) for _ in range(49)]
     bundle = call(ann, "POST", "/bundles", body={"title": "All", "games": [busy] + others}, status=201)["id"]
 
-    for i in range(1, 5001):
-        price = {"amount": LARGEST_AMOUNT - i}
-        call(ann, "PUT", "/games/{}/prices/{}/{}", busy, home, day(i), body=price, status=200 if i < 5000 else 409)
-    for i in range(999):
+    for i in range(1, PRICES):
+        call(ann, "PUT", "/games/{}/prices/{}/{}", busy, home, day(i), body={"amount": LARGEST_AMOUNT - i})
+    call(ann, "PUT", "/games/{}/prices/{}/{}", others[0], home, day(1), body={"amount": 1}, status=409)
+    for i in range(SALES - 1):
         call(ann, "POST", "/games/{}/sales", busy, body=sale(5 * i))
-    call(ann, "POST", "/bundles/{}/sales", bundle, body=sale(5000))
-    call(ann, "POST", "/games/{}/sales", busy, body=sale(6000), status=409)
+    call(ann, "POST", "/bundles/{}/sales", bundle, body=sale(PRICES))
+    if SALES == 1000:
+        call(ann, "POST", "/games/{}/sales", busy, body=sale(6000), status=409)
 
     call(ann, "DELETE", "/games/{}/prices/{}/{}", busy, home, day(2))
     call(ann, "PUT", "/games/{}/prices/{}/{}", busy, home, day(2), body={"amount": LARGEST_AMOUNT - 2})
     call(ann, "PUT", "/games/{}/launch", busy, body={"day": day(0)})
-    call(ann, "DELETE", "/bundles/{}/sales/{}", bundle, day(5000))
-    call(ann, "POST", "/bundles/{}/sales", bundle, body=sale(5000))
+    call(ann, "DELETE", "/bundles/{}/sales/{}", bundle, day(PRICES))
+    call(ann, "POST", "/bundles/{}/sales", bundle, body=sale(PRICES))
     return busy, bundle
 
 
 def check(ann, busy, bundle, home):
-    assert len(call(ann, "GET", "/games/{}", busy)["sales"]) == 1000
-    assert len(call(ann, "GET", "/games/{}/timeline/{}", busy, home)["periods"]) == 5000
-    assert len(call(ann, "GET", "/games/{}/planned-changes", busy)["changes"]) == 5000
+    assert len(call(ann, "GET", "/games/{}", busy)["sales"]) == SALES
+    assert len(call(ann, "GET", "/games/{}/timeline/{}", busy, home)["periods"]) == PRICES
+    assert len(call(ann, "GET", "/games/{}/planned-changes", busy)["changes"]) == PRICES
     assert len(call(ann, "GET", "/games/{}/eligibility", busy)["seasons"]) == 100
-    assert call(ann, "GET", "/bundles/{}/eligibility", bundle)["windows"][-1]["first_day"] == day(5002)
+    assert call(ann, "GET", "/bundles/{}/eligibility", bundle)["windows"][-1]["first_day"] == day(PRICES + 2)
     call(None, "GET", "/store/{}/bundles/{}", home, bundle, status=404)
 
-    offer = call(ann, "GET", "/bundles/{}/offers/{}?day={}", bundle, home, day(5000))
-    assert offer["price"] == (LARGEST_AMOUNT - 4999 + 4900) // 2, offer
-    assert offer["lowest_recent_price"] == (LARGEST_AMOUNT - 4990) // 2 + 4900, offer
+    offer = call(ann, "GET", "/bundles/{}/offers/{}?day={}", bundle, home, day(PRICES))
+    assert offer["price"] == (LARGEST_AMOUNT - (PRICES - 1) + 4900) // 2, offer
+    assert offer["lowest_recent_price"] == (LARGEST_AMOUNT - (PRICES - 10)) // 2 + 4900, offer
 
 
 def main():
