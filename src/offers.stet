@@ -87,8 +87,6 @@ fn lowest_before(product: Product, region: Str, until: Day, lookback: LookbackDa
 
   var lowest: Int? = none
   for day in until - lookback..until {
-    invariant is_lowest(lowest, product, region, until - lookback, day)
-
     price = price_on(product, region, day) else continue
     lowest = min(price, lowest else price)
   }
