@@ -18,6 +18,11 @@ pub fn Block.stops(self, span: Span) -> Bool { span.first < @until and @from <= 
 // Of the blocks that stop a sale, returns the one that lasts longest.
 pub fn obstacle(blocks: [Block], span: Span) -> Block? {
   claim (result is none) == not blocks.any(block => block.stops(span))
+  claim if result is some(found) {
+    blocks.has(found) and found.stops(span) and every block in blocks {
+      if block.stops(span) { block.until <= found.until }
+    }
+  }
 
   blocks.filter(block => block.stops(span)).max_by(block => block.until)
 }

@@ -5,6 +5,7 @@ import ./blocks { Block, Cause, obstacle }
 import ./days { Day, Span }
 import ./policy { Waits }
 import ./prices { Amount, PriceChange, PriceList }
+import ./reasons { blames_launch, blames_price, describes_price, is_true_of, stops_sale }
 
 pub type Percent = Int where 1 <= it <= 100
 
@@ -77,6 +78,9 @@ pub type Refusal =
 
 // A game that has these prices from today, and goes on sale at them when it launches.
 pub fn Calendar.new(launch: Day, amounts: Map<Text, Amount>, today: Day) -> Calendar {
+  claim succeeds == (launch >= today)
+  claim if fails Refusal(why) { why is :too_late(earliest) and earliest == today }
+
   if launch < today { fail Refusal.too_late(earliest: today) }
 
   var prices = Map<Text, PriceList>()
@@ -93,6 +97,7 @@ fn launch_block(launch: Day, waits: Waits) -> Block {
 
 fn price_block(region: Str, list: PriceList, at: Int, launch: Day, waits: Waits) -> Block {
   require 0 <= at < list.changes.size
+  claim describes_price(result, region, list, launch, waits)
 
   day = list.changes[at].day
   cause: Cause = if list.is_increase(at, launch) {
@@ -111,6 +116,8 @@ pub fn Calendar.blocks(self, waits: Waits, today: Day) -> List<Block> {
       @allows(sale, today) == not result.any(block => block.stops(sale.span))
     }
   }
+
+  claim every block in result { is_true_of(block, self, waits, today) }
 
   var found: List<Block> = [
     Block { from: 0, until: today + 1, cause: :past },
@@ -146,6 +153,8 @@ pub fn Calendar.book(edit self, sale: Sale, today: Day) {
     identical(self, old self)
   }
 
+  claim if fails Refusal(why) { stops_sale(why, old self, sale, today) }
+
   if obstacle(@blocks(sale.waits, today), sale.span) is some(block) { fail Refusal.blocked(block) }
   @sales.insert(@sales.partition_point(other => other.span.first < sale.span.first), sale)
 }
@@ -168,6 +177,7 @@ pub fn Calendar.withdraw(edit self, first: Day, bundle: Text?, today: Day) {
 // Fails if a region's having this list, with this launch, would invalidate one of the sales.
 fn check_prices(sales: [Sale], region: Str, list: PriceList, launch: Day) {
   claim succeeds == every sale in sales { waits_for_prices(sale, list, launch) }
+  claim if fails Refusal(why) { blames_price(why, sales, region, list, launch) }
 
   for sale in sales {
     for at in 0..list.changes.size {
@@ -197,6 +207,13 @@ pub fn Calendar.set_price(edit self, region: Str, change: PriceChange, today: Da
 
   claim if fails { identical(self, old self) }
   claim @sales == old @sales
+  claim if fails Refusal(why) {
+    if change.day <= today {
+      why is :too_late(earliest) and earliest == today + 1
+    } else {
+      blames_price(why, @sales, region, @prices_with(region, change), @launch)
+    }
+  }
 
   if change.day <= today { fail Refusal.too_late(earliest: today + 1) }
   list = @prices_with(region, change)
@@ -207,6 +224,13 @@ pub fn Calendar.set_price(edit self, region: Str, change: PriceChange, today: Da
 pub fn Calendar.cancel_price(edit self, region: Str, day: Day, today: Day) {
   claim if fails { identical(self, old self) }
   claim @sales == old @sales
+  claim if fails Refusal(why) {
+    match @prices.get(region)?.without_change(day) {
+      none => why is :no_such_price
+      some(_) if day <= today => why is :too_late(earliest) and earliest == today + 1
+      some(rest) => blames_price(why, @sales, region, rest, @launch)
+    }
+  }
 
   list = @prices.get(region)?.without_change(day) else fail Refusal.no_such_price
   if day <= today { fail Refusal.too_late(earliest: today + 1) }
@@ -219,6 +243,16 @@ pub fn Calendar.cancel_price(edit self, region: Str, day: Day, today: Day) {
 pub fn Calendar.move_launch(edit self, launch: Day, today: Day) {
   claim if succeeds { @launch == launch } else { identical(self, old self) }
   claim @sales == old @sales
+  claim if fails Refusal(why) {
+    if @launch <= today {
+      why is :already_launched
+    } else if launch <= today {
+      why is :too_late(earliest) and earliest == today + 1
+    } else {
+      blames_launch(why, @sales, launch)
+        or any region, list in @prices { blames_price(why, @sales, region, list, launch) }
+    }
+  }
 
   if @launch <= today { fail Refusal.already_launched }
   if launch <= today { fail Refusal.too_late(earliest: today + 1) }

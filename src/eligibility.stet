@@ -4,6 +4,7 @@ import ./calendar { Sale }
 import ./days { Day, Span, final_day }
 import ./policy { Waits }
 import ./product { Product }
+import ./reasons { is_true_of }
 
 spec fn fits_in(span: Span, windows: [Span]) -> Bool {
   any window in windows { window.first <= span.first and span.last <= window.last }
@@ -65,4 +66,18 @@ pub fn Obstacles.longest(self, span: Span) -> Obstacle? {
   @games
     .filter_map(((game, all)) => Obstacle { game, block: try blocks.obstacle(all, span) })
     .max_by(found => found.block.until)
+}
+
+// A developer is given a reason exactly when a sale would be refused, and it's true of the game
+// that it names.
+pub proof fn obstacles_are_true(product: Product, sale: Sale, today: Day) {
+  claim if Obstacles(product, sale.waits, today).longest(sale.span) returns found {
+    (found is none) == every item in product.items { item.calendar.allows(sale, today) }
+  }
+
+  claim if Obstacles(product, sale.waits, today).longest(sale.span) returns some(found) {
+    found.block.stops(sale.span) and any item in product.items {
+      item.id == found.game and is_true_of(found.block, item.calendar, sale.waits, today)
+    }
+  }
 }

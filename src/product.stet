@@ -2,6 +2,7 @@
 import ./calendar { Calendar, Percent, Refusal, Sale }
 import ./days { Day, Span }
 import ./policy { Waits }
+import ./reasons { stops_sale }
 
 pub type Title = Text where 1 <= it.size <= 200
 
@@ -34,6 +35,12 @@ pub fn Product.book(edit self, sale: Sale, today: Day) {
   claim @items.size == (old @items).size
   claim if succeeds {
     every item in @items { item.calendar.sales.has(sale) }
+  }
+
+  claim if fails Refused(why) {
+    any item in old @items {
+      item.id == why.game and stops_sale(why.refusal, item.calendar, sale, today)
+    }
   }
 
   @change_each(calendar => calendar.book(sale, today))

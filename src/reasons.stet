@@ -1,0 +1,82 @@
+// What it means for the reason in a refusal to be true. These are only for claims, and share no
+// code with what finds the reasons.
+import ./blocks { Block }
+import ./calendar { Calendar, Refusal, Sale }
+import ./days { Day }
+import ./policy { Waits }
+import ./prices { PriceList }
+
+pub spec fn describes_launch(block: Block, launch: Day, waits: Waits) -> Bool {
+  block.cause == :launch(launch) and block.from == 0 and block.until == launch + waits.after_launch
+}
+
+// The block names the region and the day of a change in its list, says rightly whether that's an
+// increase, and lasts as long as its wait.
+pub spec fn describes_price(
+  block: Block,
+  region: Str,
+  list: PriceList,
+  launch: Day,
+  waits: Waits,
+) -> Bool {
+  any at, change in list.changes {
+    went_up = change.day > launch and (at == 0 or list.changes[at - 1].amount < change.amount)
+    block.from == change.day and match block.cause {
+      :increase(named, day) => went_up
+        and named == region
+        and day == change.day
+        and block.until == day + waits.after_increase
+      :price_change(named, day) =>
+        not went_up and named == region and day == change.day and block.until == day
+      else => false
+    }
+  }
+}
+
+// What the block names is in the calendar, and its dates are those that follow from that for a new
+// sale under `waits`.
+pub spec fn is_true_of(block: Block, calendar: Calendar, waits: Waits, today: Day) -> Bool {
+  match block.cause {
+    :past => block.from == 0 and block.until == today + 1
+    :launch(_) => describes_launch(block, calendar.launch, waits)
+    :increase(region, _) | :price_change(region, _) => calendar.prices.get(region) is some(list)
+      and describes_price(block, region, list, calendar.launch, waits)
+    :discount(span) => any sale in calendar.sales {
+      sale.span == span
+        and block.from == span.first
+        and block.until == span.last + 1 + waits.after_discount
+    }
+    :later_sale(span) => any sale in calendar.sales {
+      sale.span == span
+        and block.from == span.first - sale.waits.after_discount
+        and block.until == span.first
+    }
+  }
+}
+
+// The refusal gives a true reason that stops this sale.
+pub spec fn stops_sale(refusal: Refusal, calendar: Calendar, sale: Sale, today: Day) -> Bool {
+  refusal is :blocked(block)
+    and block.stops(sale.span)
+    and is_true_of(block, calendar, sale.waits, today)
+}
+
+// The refusal names one of the sales, and a change in the region's list that would stop it.
+pub spec fn blames_price(
+  refusal: Refusal,
+  sales: [Sale],
+  region: Str,
+  list: PriceList,
+  launch: Day,
+) -> Bool {
+  refusal is :invalidates(span, block) and block.stops(span) and any sale in sales {
+    sale.span == span and describes_price(block, region, list, launch, sale.waits)
+  }
+}
+
+// The refusal names one of the sales, which this launch would stop.
+pub spec fn blames_launch(refusal: Refusal, sales: [Sale], launch: Day) -> Bool {
+  refusal is :invalidates(span, block) and block.stops(span) and any sale in sales {
+    sale.span == span and describes_launch(block, launch, sale.waits)
+  }
+}
