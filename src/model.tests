@@ -32,44 +32,60 @@ fn Model.regular(self, game: Int, market: Market, day: Int) -> Int? {
   none
 }
 
-fn Model.rises_on(self, game: Int, day: Int) -> Bool {
-  day > @launches[game] and Market.all.any(market => {
-    match (@regular(game, market, day - 1), @regular(game, market, day)) {
-      (some(was), some(now)) => now > was
-      (was, now) => was is none and now is not none
-    }
-  })
+fn Model.rises_on(self, game: Int, market: Market, day: Int) -> Bool {
+  day > @launches[game] and match (@regular(game, market, day - 1), @regular(game, market, day)) {
+    (some(was), some(now)) => now > was
+    (was, now) => was is none and now is not none
+  }
 }
 
-fn Model.is_fair(self, at: Int, game: Int) -> Bool {
-  Promotion { first, last, rules, .. } = @promotions[at]
-  if first < @launches[game] + rules.launch { return false }
-  for day in first - rules.increase + 1..=first {
-    if @rises_on(game, day) { return false }
-  }
+// What a promotion is too close to.
+pub type Event =
+  | launch(day: Int)
+  | increase(region: Text, day: Int)
+  | price_change(region: Text, day: Int)
+  | discount(first: Int, last: Int)
 
-  for day in first + 1..=last {
-    if Market.all.any(market => @prices.has((game, market.name, day))) { return false }
+// A reason that the promotion from `first` through `last` can't run.
+pub data Objection { game: Int, first: Int, last: Int, event: Event }
+
+fn Model.events_against(self, at: Int, game: Int) -> List<Event> {
+  Promotion { first, last, rules, .. } = @promotions[at]
+  var events = List<Event>()
+  if first < @launches[game] + rules.launch { events.push(:launch(@launches[game])) }
+  for day in first - rules.increase + 1..=last {
+    for market in Market.all {
+      if @rises_on(game, market, day) {
+        events.push(:increase(market.name, day))
+      } else if day > first and @prices.has((game, market.name, day)) {
+        events.push(:price_change(market.name, day))
+      }
+    }
   }
 
   for day in first - rules.discount..=last {
     for i, other in @promotions {
       if i != at and other.target.games().has(game) and other.first <= day <= other.last {
-        return false
+        events.push_unique(:discount(other.first, other.last))
       }
     }
   }
 
-  true
+  events
 }
 
-pub fn Model.is_valid(self) -> Bool {
-  for at, promotion in @promotions {
-    if not promotion.target.games().all(game => @is_fair(at, game)) { return false }
+pub fn Model.objections(self) -> List<Objection> {
+  var found = List<Objection>()
+  for at, Promotion { target, first, last, .. } in @promotions {
+    for game in target.games() {
+      for event in @events_against(at, game) { found.push(Objection { game, first, last, event }) }
+    }
   }
 
-  true
+  found
 }
+
+pub fn Model.is_valid(self) -> Bool { @objections().is_empty() }
 
 pub fn Model.running(self, target: Target, day: Int) -> Promotion? {
   @promotions.first_where(one => one.target == target and one.first <= day <= one.last)

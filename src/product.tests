@@ -1,6 +1,6 @@
 // Takes generated steps in the service's core and in the model, and compares what they say.
 import ./eligibility
-import ./model { GameNumber, Market, Model, Promotion, Rules, Target, horizon }
+import ./model { GameNumber, Market, Model, Objection, Promotion, Rules, Target, horizon }
 import ./offers
 import ./planned_changes
 import ./prices { Amount, PriceChange }
@@ -41,12 +41,12 @@ fn World.product(self, target: Target) -> Product {
   Product { bundle: if target is :bundle { "pair" } else { none }, items }
 }
 
-// Returns whether the core accepted the change.
-fn World.replan(edit self, target: Target, change: fn(edit Product) fails Refused) -> Bool {
+// Returns none if the core accepted the change.
+fn World.replan(edit self, target: Target, change: fn(edit Product) fails Refused) -> Refused? {
   var product = @product(target)
-  change(edit product) catch _ { return false }
+  change(edit product) catch refused { return refused }
   for at, game in target.games() { @calendars[game] = product.items[at].calendar }
-  true
+  none
 }
 
 fn World.with_promotion(self, target: Target, first: Int, last: Int, percent: Int) -> Model {
@@ -62,40 +62,62 @@ fn World.with_promotion(self, target: Target, first: Int, last: Int, percent: In
   }
 }
 
+// The core's reason for refusing a step that came in time, in the model's terms.
+fn objection(refused: Refused, step: Step) -> Objection {
+  (sale, block) = match (refused.refusal, step) {
+    (:blocked(block), :book(_, first, more_days, _)) =>
+      (Span { first, last: first + more_days }, block)
+    (:invalidates(sale, block), _) => (sale, block)
+    else => panic("only a sale can stand in the way of a step that came in time")
+  }
+
+  (harmed, event): (Span, model.Event) = match block.cause {
+    :past => panic("the step came in time")
+    :launch(day) => (sale, :launch(day))
+    :increase(region, day) => (sale, :increase(region, day))
+    :price_change(region, day) => (sale, :price_change(region, day))
+    :discount(other) => (sale, :discount(other.first, other.last))
+    :later_sale(other) => (other, :discount(sale.first, sale.last))
+  }
+
+  game = refused.game.to_int() else panic("a game's id is its number")
+  Objection { game, first: harmed.first, last: harmed.last, event }
+}
+
 fn World.take_step(edit self, step: Step) {
   (today, waits) = (@today, @waits)
   var next = copy @model
-  (is_accepted, is_in_time) = match step {
+  (outcome, is_in_time): (Refused?, Bool) = match step {
     :next_day => {
       @today = min(today + 1, 24)
-      (true, true)
+      (none, true)
     }
     :set_waits(after_launch, after_increase, after_discount) => {
       @waits = Waits { after_launch, after_increase, after_discount }
-      (true, true)
+      (none, true)
     }
     :move_launch(game, day) => {
       next.launches[game] = day
-      done =
+      refused =
         @replan(:game(game), one => one.change_each(calendar => calendar.move_launch(day, today)))
-      (done, day > today and @model.launches[game] > today)
+      (refused, day > today and @model.launches[game] > today)
     }
     :set_price(game, market, day, level) => {
       change = PriceChange { day, amount: 333 + 333 * level }
       next.prices[(game, market.name, day)] = change.amount
-      done = @replan(
+      refused = @replan(
         :game(game),
         one => one.change_each(calendar => calendar.set_price(market.name, change, today)),
       )
-      (done, day > today)
+      (refused, day > today)
     }
     :cancel_price(game, market, day) => {
       was_set = next.prices.swap_remove((game, market.name, day)) is not none
-      done = @replan(
+      refused = @replan(
         :game(game),
         one => one.change_each(calendar => calendar.cancel_price(market.name, day, today)),
       )
-      (done, was_set and day > today)
+      (refused, was_set and day > today)
     }
     :book(target, first, more_days, percent) => {
       span = Span { first, last: first + more_days }
@@ -118,8 +140,11 @@ fn World.take_step(edit self, step: Step) {
     }
   }
 
-  expect is_accepted == (is_in_time and next.is_valid())
-  if is_accepted { @model = next }
+  expect (outcome is none) == (is_in_time and next.is_valid())
+  match outcome {
+    none => @model = next
+    some(refused) => if is_in_time { expect next.objections().has(objection(refused, step)) }
+  }
 }
 
 fn World.check_prices(self, target: Target, market: Market) {
