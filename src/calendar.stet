@@ -5,7 +5,9 @@ import ./blocks { Block, Cause, obstacle }
 import ./days { Day, Span }
 import ./policy { Waits }
 import ./prices { Amount, PriceChange, PriceList }
-import ./reasons { blames_launch, blames_price, describes_price, is_true_of, stops_sale }
+import ./reasons {
+  blames_launch, blames_price, denies_withdrawal, describes_price, is_true_of, stops_sale,
+}
 
 pub type Percent = Int where 1 <= it <= 100
 
@@ -24,6 +26,12 @@ pub type Calendar {
   claim every _, list in @prices {
     every sale in @sales { waits_for_prices(sale, list, @launch) }
   }
+  // These cover an edit that's added later too. Each part has its own edits, and only a withdrawal
+  // drops or alters an accepted sale.
+  claim every method except [move_launch] { @launch == old @launch }
+  claim every method except [set_price, cancel_price] { identical(@prices, old @prices) }
+  claim every method except [book, withdraw] { @sales == old @sales }
+  claim every method { succeeds or identical(self, old self) }
 
 pub Calendar is store.Row, Equal
 
@@ -80,6 +88,13 @@ pub type Refusal =
 pub fn Calendar.new(launch: Day, amounts: Map<Text, Amount>, today: Day) -> Calendar {
   claim succeeds == (launch >= today)
   claim if fails Refusal(why) { why is :too_late(earliest) and earliest == today }
+  claim if succeeds { result.launch == launch and result.sales.is_empty() }
+  claim if succeeds {
+    every region: Text {
+      result.prices.get(region)?.changes
+        == amounts.get(region).map(amount => [PriceChange { day: today, amount }])
+    }
+  }
 
   if launch < today { fail Refusal.too_late(earliest: today) }
 
@@ -147,23 +162,41 @@ pub fn Calendar.blocks(self, waits: Waits, today: Day) -> List<Block> {
 
 pub fn Calendar.book(edit self, sale: Sale, today: Day) {
   claim succeeds == (old self).allows(sale, today)
-  claim if succeeds {
-    is_permutation(@sales, old @sales + [sale])
-  } else {
-    identical(self, old self)
-  }
-
+  claim if succeeds { is_permutation(@sales, old @sales + [sale]) }
   claim if fails Refusal(why) { stops_sale(why, old self, sale, today) }
 
   if obstacle(@blocks(sale.waits, today), sale.span) is some(block) { fail Refusal.blocked(block) }
   @sales.insert(@sales.partition_point(other => other.span.first < sale.span.first), sale)
 }
 
+// Whether the game has a sale that begins on `first`, isn't over, and is this bundle's. With no
+// `bundle`, it has to be the game's own.
+pub spec fn Calendar.can_withdraw(self, first: Day, bundle: Text?, today: Day) -> Bool {
+  any sale in @sales {
+    sale.span.first == first and sale.bundle == bundle and sale.span.last >= today
+  }
+}
+
+// Whether `after` is `before` but for the sale that begins on `first`, which has gone if it hadn't
+// begun, and otherwise ends today.
+pub spec fn is_withdrawn(before: [Sale], after: [Sale], first: Day, today: Day) -> Bool {
+  any at, sale in before {
+    sale.span.first == first
+      and if first > today {
+        after == before.without(at)
+      } else {
+        after == before.with_item_at(at, Sale { ..sale, span: Span { first, last: today } })
+      }
+  }
+}
+
 // Drops the sale that begins on `first`. If it has begun, it ends tonight instead, since buyers
 // have already paid its price.
 pub fn Calendar.withdraw(edit self, first: Day, bundle: Text?, today: Day) {
-  claim if fails { identical(self, old self) }
   claim every sale in old @sales { sale.span.first == first or @sales.has(sale) }
+  claim succeeds == (old self).can_withdraw(first, bundle, today)
+  claim if succeeds { is_withdrawn(old @sales, @sales, first, today) }
+  claim if fails Refusal(why) { denies_withdrawal(why, @sales, first, bundle, today) }
 
   at = @sales.find_where(sale => sale.span.first == first) else fail Refusal.no_such_sale
   if @sales[at].bundle != bundle {
@@ -189,8 +222,17 @@ fn check_prices(sales: [Sale], region: Str, list: PriceList, launch: Day) {
   }
 }
 
+pub spec fn Calendar.has_price(self, region: Str, change: PriceChange) -> Bool {
+  @prices.get(region) is some(list) and list.changes.has(change)
+}
+
 // What a region's prices would be after `set_price`.
 pub fn Calendar.prices_with(self, region: Str, change: PriceChange) -> PriceList {
+  claim every other: PriceChange {
+    result.changes.has(other)
+      == (other == change or (other.day != change.day and @has_price(region, other)))
+  }
+
   if @prices.get(region) is some(list) { list.with_change(change) } else { PriceList(change) }
 }
 
@@ -205,8 +247,10 @@ pub fn Calendar.set_price(edit self, region: Str, change: PriceChange, today: Da
     @prices.get(region) == (old self).prices_with(region, change)
   }
 
-  claim if fails { identical(self, old self) }
-  claim @sales == old @sales
+  claim every other: Text {
+    other == region or @prices.get(other) == (old @prices).get(other)
+  }
+
   claim if fails Refusal(why) {
     if change.day <= today {
       why is :too_late(earliest) and earliest == today + 1
@@ -222,8 +266,21 @@ pub fn Calendar.set_price(edit self, region: Str, change: PriceChange, today: Da
 }
 
 pub fn Calendar.cancel_price(edit self, region: Str, day: Day, today: Day) {
-  claim if fails { identical(self, old self) }
-  claim @sales == old @sales
+  claim succeeds
+    == (day > today
+      and (old @prices).get(region)?.without_change(day) is some(rest)
+      and every sale in old @sales { waits_for_prices(sale, rest, old @launch) })
+
+  claim if succeeds {
+    every change: PriceChange {
+      @has_price(region, change) == (change.day != day and (old self).has_price(region, change))
+    }
+  }
+
+  claim every other: Text {
+    other == region or @prices.get(other) == (old @prices).get(other)
+  }
+
   claim if fails Refusal(why) {
     match @prices.get(region)?.without_change(day) {
       none => why is :no_such_price
@@ -241,8 +298,13 @@ pub fn Calendar.cancel_price(edit self, region: Str, day: Day, today: Day) {
 // An earlier launch can invalidate a sale too, by turning a change of the launch price into an
 // increase.
 pub fn Calendar.move_launch(edit self, launch: Day, today: Day) {
-  claim if succeeds { @launch == launch } else { identical(self, old self) }
-  claim @sales == old @sales
+  claim succeeds
+    == (old @launch > today and launch > today and every sale in old @sales {
+      waits_for_launch(sale, launch)
+        and every _, list in old @prices { waits_for_prices(sale, list, launch) }
+    })
+
+  claim if succeeds { @launch == launch }
   claim if fails Refusal(why) {
     if @launch <= today {
       why is :already_launched

@@ -69,6 +69,13 @@ pub fn PriceList.with_change(self, change: PriceChange) -> PriceList {
 
 // Returns none if there's no change on that day.
 pub fn PriceList.without_change(self, day: Day) -> PriceList? {
+  claim (result is none) == @changes.all(change => change.day != day)
+  claim if result is some(rest) {
+    every change: PriceChange {
+      rest.changes.has(change) == (change.day != day and @changes.has(change))
+    }
+  }
+
   var changes = copy @changes
   _ = changes.remove(try changes.find_where(change => change.day == day))
   PriceList { changes }

@@ -1,8 +1,8 @@
 // Something that can be bought and discounted: one game, or a bundle of them.
-import ./calendar { Calendar, Percent, Refusal, Sale }
+import ./calendar { Calendar, Percent, Refusal, Sale, is_withdrawn }
 import ./days { Day, Span }
 import ./policy { Waits }
-import ./reasons { stops_sale }
+import ./reasons { denies_withdrawal, stops_sale }
 
 pub type Title = Text where 1 <= it.size <= 200
 
@@ -28,13 +28,31 @@ pub fn Product.sale(self, span: Span, percent: Percent, waits: Waits) -> Sale {
   Sale { span, percent, waits, bundle: @bundle }
 }
 
+spec fn differs_only_in_sales(before: Product, after: Product) -> Bool {
+  after.bundle == before.bundle
+    and after.items.size == before.items.size
+    and every at, now in after.items {
+      was = before.items[at]
+      now.id == was.id
+        and now.title == was.title
+        and now.calendar.launch == was.calendar.launch
+        and identical(now.calendar.prices, was.calendar.prices)
+    }
+}
+
 // A bundle's sale goes in the calendar of each of its games, where it waits, and makes others wait,
 // as the game's own would.
 pub fn Product.book(edit self, sale: Sale, today: Day) {
   claim succeeds == every item in old @items { item.calendar.allows(sale, today) }
-  claim @items.size == (old @items).size
+  claim differs_only_in_sales(old self, self)
   claim if succeeds {
     every item in @items { item.calendar.sales.has(sale) }
+  }
+
+  claim if succeeds {
+    every at, item in @items {
+      is_permutation(item.calendar.sales, (old @items)[at].calendar.sales + [sale])
+    }
   }
 
   claim if fails Refused(why) {
@@ -46,7 +64,24 @@ pub fn Product.book(edit self, sale: Sale, today: Day) {
   @change_each(calendar => calendar.book(sale, today))
 }
 
+// A bundle's sale is withdrawn from every game in it.
 pub fn Product.withdraw(edit self, first: Day, today: Day) {
+  claim succeeds
+    == every item in old @items { item.calendar.can_withdraw(first, old @bundle, today) }
+  claim differs_only_in_sales(old self, self)
+  claim if succeeds {
+    every at, item in @items {
+      is_withdrawn((old @items)[at].calendar.sales, item.calendar.sales, first, today)
+    }
+  }
+
+  claim if fails Refused(why) {
+    any item in old @items {
+      item.id == why.game
+        and denies_withdrawal(why.refusal, item.calendar.sales, first, @bundle, today)
+    }
+  }
+
   bundle = @bundle
   @change_each(calendar => calendar.withdraw(first, bundle, today))
 }

@@ -80,3 +80,25 @@ pub spec fn blames_launch(refusal: Refusal, sales: [Sale], launch: Day) -> Bool 
     sale.span == span and describes_launch(block, launch, sale.waits)
   }
 }
+
+// The refusal says rightly why the sale that begins on `first` can't be withdrawn. To a bundle, a
+// sale that isn't its own doesn't exist.
+pub spec fn denies_withdrawal(
+  refusal: Refusal,
+  sales: [Sale],
+  first: Day,
+  bundle: Text?,
+  today: Day,
+) -> Bool {
+  match refusal {
+    :sale_is_over => any sale in sales {
+      sale.span.first == first and sale.bundle == bundle and sale.span.last < today
+    }
+    :sale_is_a_bundles => bundle is none
+      and any sale in sales { sale.span.first == first and sale.bundle is not none }
+    :no_such_sale => every sale in sales {
+      sale.span.first != first or (bundle is not none and sale.bundle != bundle)
+    }
+    else => false
+  }
+}
