@@ -92,26 +92,32 @@ pub State is saved_state.Stored {
     is_policy_unchanged = waits == before.waits
       and regions.all_changes(before.regions, (_, _, _) => false)
       and seasons.all_changes(before.seasons, (_, _, _) => false)
-    tx.guard_rule("only staff change the policy", tx.role >= staff_role or is_policy_unchanged)
+    kept_policy =
+      tx.keeps_rule("only staff change the policy", tx.role >= staff_role or is_policy_unchanged)
+    proved require kept_policy
 
     // Stored prices are bare numbers, whose meaning comes from their region.
     keeps_currency = regions.all_changes(before.regions, (_, was, now) => {
       was is none or was?.currency == now?.currency
     })
 
-    tx.guard_rule("a region keeps its currency", keeps_currency)
+    kept_currency = tx.keeps_rule("a region keeps its currency", keeps_currency)
+    proved require kept_currency
 
     only_own_games = games.all_old_rows(before.games, row => row.owner == tx.user_id)
       and games.all_new_values(before.games, row => row.owner, id => id == tx.user_id)
-    tx.guard_rule("a developer changes only their own games", only_own_games)
+    kept_own_games = tx.keeps_rule("a developer changes only their own games", only_own_games)
+    proved require kept_own_games
 
     only_own_bundles = bundles.all_old_rows(before.bundles, row => row.owner == tx.user_id)
       and bundles.all_new_values(before.bundles, row => row.owner, id => id == tx.user_id)
-    tx.guard_rule("a developer changes only their own bundles", only_own_bundles)
+    kept_own_bundles = tx.keeps_rule("a developer changes only their own bundles", only_own_bundles)
+    proved require kept_own_bundles
 
     bundles_are_fixed =
       bundles.all_changes(before.bundles, (_, was, now) => was is none or now is none)
-    tx.guard_rule("a bundle isn't edited", bundles_are_fixed)
+    kept_bundles = tx.keeps_rule("a bundle isn't edited", bundles_are_fixed)
+    proved require kept_bundles
 
     // The rules above refuse any change to a row that this can't open.
     reader = private_rows.read_as(tx.user_id)
