@@ -42,6 +42,10 @@ pub fn game(state: State, viewer: Viewer, id: Str) -> Game {
 }
 
 pub fn product(state: State, viewer: Viewer, id: ProductId) -> Product {
+  claim if succeeds {
+    every item in result.items { state.holds(viewer.developer(), item) }
+  }
+
   match id {
     :game(game_id) => item(state, viewer, game_id).alone()
     :bundle(bundle_id) => {

@@ -1,9 +1,13 @@
 // What a buyer pays on a day, and the saving that may be advertised. Nothing is stored when an
 // offer starts or ends: it all follows from the calendar and the date, so no job can run late.
+part past_offers
+
 import json { Json }
 import ./calendar { Calendar, Percent, Sale }
 import ./days { Day, Span }
+import ./history { keeps_history }
 import ./policy { LookbackDays }
+import ./prices { PriceChange }
 import ./product { Product }
 
 // Rounds down, so that a buyer gets at least the percentage.

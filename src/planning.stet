@@ -5,6 +5,7 @@ import server/http { Request, Response, SignedIn }
 import server/private_rows { Private }
 import ./access
 import ./days { Day, day_at }
+import ./history { keeps_history }
 import ./product { Item, Product, ProductId, Refused }
 import ./seasons
 import ./state { database, Game, State }
@@ -16,6 +17,47 @@ data LostSeason is Json { id: Text, name: Text }
 // at once, while it can still be undone.
 data Outcome is Json { locked_out_of: List<LostSeason> }
 
+// Its claims are proved for each route's `change`, and the proof of `State.rules` rests on them.
+fn edited(
+  before: Product,
+  state: State,
+  today: Day,
+  change: pure fn(edit Product, State, Day) fails Refused | error.Error,
+) -> Product {
+  claim if succeeds {
+    result.items.size == before.items.size and every at, now in result.items {
+      was = before.items[at]
+      now.id == was.id and keeps_history(was.calendar, now.calendar, today)
+    }
+  }
+
+  var product = copy before
+  change(edit product, state, today)
+  product
+}
+
+// Whether each game that has one of the items' ids is as that item has it, and the rest are as they
+// were.
+spec fn is_saved(before: State, after: State, developer: Str, items: [Item]) -> Bool {
+  every id: Text {
+    match items.last_where(item => item.id == id) {
+      some(item) => after.holds(developer, item)
+      none => identical(after.games.row(id), before.games.row(id))
+    }
+  }
+}
+
+fn save(edit state: State, developer: Str, take items: List<Item>) {
+  claim is_saved(old state, state, developer, old items)
+
+  for at, item in take items {
+    invariant is_saved(old state, state, developer, (old items)[..at])
+
+    Item { id, title, calendar } = take item
+    state.games.put(id, Private(developer, Game { title, calendar }))
+  }
+}
+
 // Edits one of the caller's products, given the state and the day, or replies with why it can't.
 pub fn replan(
   caller: SignedIn<Text>,
@@ -25,17 +67,13 @@ pub fn replan(
 ) -> Response {
   database.write(request, caller, (state, tx) => {
     (before, today) = (access.product(state, access.writer_for(tx), id), day_at(tx.now))
-    var product = copy before
-    change(edit product, state, today) catch Refused(why) {
+    product = edited(before, state, today, change) catch Refused(why) {
       return views.refused(why.refusal, why.game)
     }
 
     to_come = state.seasons_from(today + 1)
     lost = seasons.lost(before, product, to_come, state.waits, today)
-    for item in take product.items {
-      Item { id: game_id, title, calendar } = take item
-      state.games.put(game_id, Private(tx.user_id, Game { title, calendar }))
-    }
+    save(edit state, tx.user_id, product.items)
 
     locked_out_of = to_come
       .filter(((season_id, _)) => lost.has(season_id))

@@ -4,9 +4,9 @@ import server/saved_state { Tx }
 import server/store
 import ./calendar { Calendar, Sale }
 import ./days { day_at }
-import ./history { keeps_history }
+import ./history { has_no_history, keeps_history }
 import ./policy { Region, Season, Waits, first_waits }
-import ./product { Title }
+import ./product { Item, Title }
 
 pub const staff_role = 1
 
@@ -39,6 +39,13 @@ pub type State {
 pub State is store.Tables
 
 pub const database = saved_state.Database<State>.new()
+
+// Whether this is one of the developer's games, as it's stored.
+pub spec fn State.holds(self, developer: Str, item: Item) -> Bool {
+  @games.row(item.id) is some(row)
+    and row.read(private_rows.read_as(developer)) is some(game)
+    and identical(game.calendar, item.calendar)
+}
 
 // The seasons that end on `day` or later, with their ids, in the order that they begin.
 pub fn State.seasons_from(self, day: Int) -> List<(Text, Season)> {
@@ -122,12 +129,13 @@ pub State is saved_state.Stored {
     // The rules above refuse any change to a row that this can't open.
     reader = private_rows.read_as(tx.user_id)
     past_is_fixed = games.all_changes(before.games, (_, old_row, new_row) => {
-      was = old_row?.read(reader) else return true
       now = new_row?.read(reader) else return true
+      was = old_row?.read(reader) else return has_no_history(now.calendar, day_at(tx.now))
       keeps_history(was.calendar, now.calendar, day_at(tx.now))
     })
 
-    tx.guard_rule("what a game has already cost doesn't change", past_is_fixed)
+    kept_past = tx.keeps_rule("what a game has already cost doesn't change", past_is_fixed)
+    proved require kept_past
 
     // The changed games are gathered by bundle, so that each bundle is checked only once.
     var replanned = Map<Text, List<Text>>()

@@ -2,11 +2,14 @@
 // would notice if a rule were weakened or removed.
 
 import ./calendar { Refusal }
+import ./days { Day }
 import ./samples
 
 const dollars = Region { currency: "USD", lookback_days: 30 }
 
-fn put_game(edit state: State, developer: Str, id: Str, calendar: Calendar = samples.game()) {
+fn launching(day: Day) -> Calendar { Calendar(day, Map.of_pairs([("us", 2_000)]), today: 90) }
+
+fn put_game(edit state: State, developer: Str, id: Str, calendar: Calendar = launching(150)) {
   state.games.put(id, Private(developer, Game { title: "Moss", calendar }))
 }
 
@@ -17,8 +20,7 @@ fn put_bundle(edit state: State, developer: Str, id: Str, games: BundledGames = 
 fn sample_state() -> State {
   var state = State {}
   state.regions.put("us", dollars)
-  put_game(edit state, "ann", "moss")
-  put_game(edit state, "ann", "ivy")
+  for id in ["ivy", "moss", "oak"] { put_game(edit state, "ann", id, samples.game()) }
   put_bundle(edit state, "ann", "plants")
   state
 }
@@ -110,6 +112,12 @@ test "what a game has already cost doesn't change" {
     == (day > 150)
   expect may_replan(game => game.book(samples.sale(day, 160), today: 90)) == (day > 150)
   expect not may_replan(game => game.move_launch(day, today: 90))
+}
+
+test "a new game has no past" {
+  day = each(149, 150)
+  expect is_allowed("ann", state => put_game(edit state, "ann", "fern", launching(day)))
+    == (day == 150)
 }
 
 test "a developer changes only their own bundles, and edits none" {

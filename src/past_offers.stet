@@ -1,0 +1,57 @@
+// Proves that what's planned for later days makes no difference to the days through today.
+part of offers
+
+// Whether the two differ only in what's planned for after today.
+pub spec fn have_same_past(one: Product, other: Product, today: Day) -> Bool {
+  one.bundle == other.bundle
+    and one.items.size == other.items.size
+    and every at, item in one.items {
+      keeps_history(item.calendar, other.items[at].calendar, today)
+    }
+}
+
+// The harm that `keeps_history` is there to prevent: a change in what a buyer paid on a past day.
+pub proof fn past_prices_stand(one: Product, other: Product, region: Str, day: Int, today: Day) {
+  require have_same_past(one, other, today), day <= today
+  claim if price_on(one, region, day) returns was and price_on(other, region, day) returns now {
+    now == was
+  }
+
+  prove every at, item in one.items {
+    game_price(item.calendar, region, day) == game_price(other.items[at].calendar, region, day)
+  } by {
+    past_game_prices_stand(item.calendar, other.items[at].calendar, region, day, today)
+  }
+
+  if not one.items.is_empty() {
+    past_sales_stand(one.items[0].calendar, other.items[0].calendar, one.bundle, day, today)
+  }
+
+  prove one.items.map(item => game_price(item.calendar, region, day) else 0)
+    == other.items.map(item => game_price(item.calendar, region, day) else 0)
+  prove one.items.sum(item => game_price(item.calendar, region, day) else 0)
+    == other.items.sum(item => game_price(item.calendar, region, day) else 0)
+}
+
+proof fn past_sales_stand(one: Calendar, other: Calendar, bundle: Text?, day: Int, today: Day) {
+  require keeps_history(one, other, today), day <= today
+  claim sale_on(one, bundle, day)?.percent == sale_on(other, bundle, day)?.percent
+}
+
+proof fn past_game_prices_stand(one: Calendar, other: Calendar, region: Str, day: Int, today: Day) {
+  require keeps_history(one, other, today), day <= today
+  claim game_price(one, region, day) == game_price(other, region, day)
+
+  past_sales_stand(one, other, none, day, today)
+  prove every change: PriceChange {
+    if change.day <= today {
+      one.has_price(region, change) == other.has_price(region, change)
+    }
+  }
+
+  if one.prices.get(region) is some(was) and other.prices.get(region) is some(now) {
+    prices.later_changes_are_ignored(was, now, day)
+  }
+
+  prove one.prices.get(region)?.amount_on(day) == other.prices.get(region)?.amount_on(day)
+}
