@@ -3,7 +3,7 @@
 import server/store
 import ./blocks { Block, Cause, obstacle }
 import ./days { Day, Span }
-import ./history { keeps_history }
+import ./history { keeps_history, keeps_sales }
 import ./policy { Waits }
 import ./prices { Amount, PriceChange, PriceList }
 import ./reasons {
@@ -162,7 +162,7 @@ pub fn Calendar.blocks(self, waits: Waits, today: Day) -> List<Block> {
 }
 
 pub fn Calendar.book(edit self, sale: Sale, today: Day) {
-  claim keeps_history(old self, self, today)
+  claim keeps_history(old self, self, today), keeps_sales(old self, self, today)
   claim succeeds == (old self).allows(sale, today)
   claim if succeeds { is_permutation(@sales, old @sales + [sale]) }
   claim if fails Refusal(why) { stops_sale(why, old self, sale, today) }
@@ -195,7 +195,7 @@ pub spec fn is_withdrawn(before: [Sale], after: [Sale], first: Day, today: Day) 
 // Drops the sale that begins on `first`. If it has begun, it ends tonight instead, since buyers
 // have already paid its price.
 pub fn Calendar.withdraw(edit self, first: Day, bundle: Text?, today: Day) {
-  claim keeps_history(old self, self, today)
+  claim keeps_history(old self, self, today), keeps_sales(old self, self, today)
   claim every sale in old @sales { sale.span.first == first or @sales.has(sale) }
   claim succeeds == (old self).can_withdraw(first, bundle, today)
   claim if succeeds { is_withdrawn(old @sales, @sales, first, today) }
@@ -241,7 +241,7 @@ pub fn Calendar.prices_with(self, region: Str, change: PriceChange) -> PriceList
 
 // The whole list is checked again, because a cut can turn the change after it into an increase.
 pub fn Calendar.set_price(edit self, region: Str, change: PriceChange, today: Day) {
-  claim keeps_history(old self, self, today)
+  claim keeps_history(old self, self, today), keeps_sales(old self, self, today)
   claim succeeds
     == (change.day > today and every sale in old @sales {
       waits_for_prices(sale, (old self).prices_with(region, change), old @launch)
@@ -270,7 +270,7 @@ pub fn Calendar.set_price(edit self, region: Str, change: PriceChange, today: Da
 }
 
 pub fn Calendar.cancel_price(edit self, region: Str, day: Day, today: Day) {
-  claim keeps_history(old self, self, today)
+  claim keeps_history(old self, self, today), keeps_sales(old self, self, today)
   claim succeeds
     == (day > today
       and (old @prices).get(region)?.without_change(day) is some(rest)
@@ -303,7 +303,7 @@ pub fn Calendar.cancel_price(edit self, region: Str, day: Day, today: Day) {
 // An earlier launch can invalidate a sale too, by turning a change of the launch price into an
 // increase.
 pub fn Calendar.move_launch(edit self, launch: Day, today: Day) {
-  claim keeps_history(old self, self, today)
+  claim keeps_history(old self, self, today), keeps_sales(old self, self, today)
   claim succeeds
     == (old @launch > today and launch > today and every sale in old @sales {
       waits_for_launch(sale, launch)

@@ -1,5 +1,5 @@
-// The test that a change has left the past alone. It shares no code with Calendar's edits, so that
-// it can catch a mistake in one of them.
+// The tests that a change has left the past, and the accepted sales, alone. They share no code with
+// Calendar's edits, so that they can catch a mistake in one of them.
 import ./calendar { Calendar, Sale }
 import ./days { Day, Span }
 import ./prices { PriceChange }
@@ -34,3 +34,20 @@ pub fn keeps_history(before: Calendar, after: Calendar, today: Day) -> Bool {
 
 // Whether nobody could buy the game before today, as must be so of one that's just been added.
 pub fn has_no_history(calendar: Calendar, today: Day) -> Bool { calendar.launch >= today }
+
+fn has_sale(calendar: Calendar, sale: Sale) -> Bool {
+  claim result == calendar.sales.has(sale)
+
+  at = calendar.sales.partition_point(other => other.span.first < sale.span.first)
+  calendar.sales.get(at) == sale
+}
+
+// Whether every accepted sale is as it was, or else one has been withdrawn and nothing else has
+// changed. So no sale is lost or altered to make way for something else.
+pub fn keeps_sales(before: Calendar, after: Calendar, today: Day) -> Bool {
+  at = before.sales.find_where(sale => not has_sale(after, sale)) else return true
+  var left = copy before.sales
+  first = left[at].span.first
+  if first > today { _ = left.remove(at) } else { left[at].span = Span { first, last: today } }
+  after.sales == left and after.launch == before.launch and after.prices == before.prices
+}

@@ -22,6 +22,7 @@ import server/saved_state
 import ./access
 import ./accounts
 import ./bundle_routes
+import ./calendar { Calendar }
 import ./eligibility_routes
 import ./game_routes
 import ./offer_routes
@@ -36,6 +37,11 @@ claim never uses private_rows.read_as except [
   access.public_offer,
   state.State.rules,
 ]
+
+// `State.rules` lets a change withdraw a sale, but can't tell whether that's what was asked for.
+// Nothing else takes a sale out of a calendar, or makes an empty one to put in its place.
+claim never uses Calendar.withdraw except [sale_routes.withdraw_game, sale_routes.withdraw_bundle]
+claim never uses Calendar.new except [game_routes.add_game]
 
 fn add_routes(edit router: http.Router<Text>) {
   accounts.add_routes(edit router)

@@ -557,3 +557,17 @@ test "an old session needs the password to delete the account" with scenarios {
     expect ann.call("DELETE", "/me", `{"password":"ann password"}`).status() == 204
   })
 }
+
+test "a developer who leaves takes their games and bundles out of the shop window" with scenarios {
+  with_server(() => {
+    ann = sign_up("ann")
+    (moss, _, bundle) = add_pair(ann)
+    expect accepted(book(ann, bundle, "2027-06-01", "2027-06-07"))
+    others = "/games/{add_game(sign_up("bo"))}"
+    expect ann.delete("/me").status() == 204
+
+    wait(1h)
+    expect [moss, bundle, others].map(path => anonymous().get("/store/us{path}").status())
+      == [404, 404, 200]
+  })
+}

@@ -5,7 +5,7 @@ import server/http { Request, Response, SignedIn }
 import server/private_rows { Private }
 import ./access
 import ./days { Day, day_at }
-import ./history { keeps_history }
+import ./history { keeps_history, keeps_sales }
 import ./product { Item, Product, ProductId, Refused }
 import ./seasons
 import ./state { database, Game, State }
@@ -27,7 +27,9 @@ fn edited(
   claim if succeeds {
     result.items.size == before.items.size and every at, now in result.items {
       was = before.items[at]
-      now.id == was.id and keeps_history(was.calendar, now.calendar, today)
+      now.id == was.id
+        and keeps_history(was.calendar, now.calendar, today)
+        and keeps_sales(was.calendar, now.calendar, today)
     }
   }
 

@@ -4,7 +4,7 @@ import server/saved_state { Tx }
 import server/store
 import ./calendar { Calendar, Sale }
 import ./days { day_at }
-import ./history { has_no_history, keeps_history }
+import ./history { has_no_history, keeps_history, keeps_sales }
 import ./policy { Region, Season, Waits, first_waits }
 import ./product { Item, Title }
 
@@ -136,6 +136,21 @@ pub State is saved_state.Stored {
 
     kept_past = tx.keeps_rule("what a game has already cost doesn't change", past_is_fixed)
     proved require kept_past
+
+    sales_stand = games.all_changes(before.games, (_, old_row, new_row) => {
+      was = old_row?.read(reader) else return true
+      now = new_row?.read(reader) else return true
+      keeps_sales(was.calendar, now.calendar, day_at(tx.now))
+    })
+
+    kept_sales = tx.keeps_rule("an accepted sale stands until it's withdrawn", sales_stand)
+    proved require kept_sales
+
+    // Deleting a row would be a way round those two. The library deletes a removed member's rows in
+    // a change that has no caller, which a proof can't know.
+    deletes_nothing = games.all_changes(before.games, (_, _, now) => now is not none)
+      and bundles.all_changes(before.bundles, (_, _, now) => now is not none)
+    tx.guard_rule("no request deletes a game or a bundle", deletes_nothing or tx.caller_id == "")
 
     // The changed games are gathered by bundle, so that each bundle is checked only once.
     var replanned = Map<Text, List<Text>>()

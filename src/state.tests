@@ -3,7 +3,7 @@
 
 import ./calendar { Refusal }
 import ./days { Day }
-import ./samples
+import ./samples { sale }
 
 const dollars = Region { currency: "USD", lookback_days: 30 }
 
@@ -25,21 +25,24 @@ fn sample_state() -> State {
   state
 }
 
-// Returns whether the rules let `user_id` make this edit to the sample state.
-fn is_allowed(user_id: Str, make_edit: fn(edit State)) -> Bool {
-  before = sample_state()
+// Returns the first rule that `user_id` would break by making this edit on day 150.
+fn broken_rule(before: State, user_id: Str, make_edit: fn(edit State)) -> Text? {
   role = if user_id == "staff" { staff_role } else { 0 }
   var after = copy before, tx = saved_state.fake_tx(user_id, Moment.epoch() + 24h * 150, role)
   make_edit(edit after)
   saved_state.run_rules(before, after, edit tx)
-  tx.broken_rule is none
+  tx.broken_rule.map(error => "{error.text()}")
+}
+
+fn is_allowed(user_id: Str, make_edit: fn(edit State)) -> Bool {
+  broken_rule(sample_state(), user_id, make_edit) is none
 }
 
 test "only staff change the policy" {
   user = each("staff", "ann")
   expect is_allowed(user, state => state.regions.put("ca", dollars)) == (user == "staff")
   expect is_allowed(user, state => state.waits = samples.waits) == (user == "staff")
-  season = Season { name: "Summer", span: samples.sale(200, 210).span }
+  season = Season { name: "Summer", span: sale(200, 210).span }
   expect is_allowed(user, state => state.seasons.put("summer", season)) == (user == "staff")
 }
 
@@ -61,7 +64,8 @@ test "a developer changes only their own games" {
   expect is_allowed("bo", state => put_game(edit state, "bo", "fern"))
   expect not is_allowed("bo", state => put_game(edit state, "ann", "fern"))
   expect not is_allowed("bo", state => put_game(edit state, "bo", "moss"))
-  expect not is_allowed("bo", state => state.games.remove("moss"))
+  expect broken_rule(sample_state(), "bo", state => state.games.remove("moss"))
+    == "a developer changes only their own games"
 }
 
 test "a developer has at most 1,000 games" {
@@ -80,9 +84,7 @@ test "a removed developer's rows are deleted, and nobody else's are" {
 test "a game has at most 1,000 sales" {
   count = each(1_000, 1_001)
   var calendar = samples.game()
-  for i in 0..count {
-    calendar.book(samples.sale(200 + i * 20, 200 + i * 20), today: 150)
-  }
+  for i in 0..count { calendar.book(sale(200 + i * 20, 200 + i * 20), today: 150) }
 
   expect is_allowed("ann", state => put_game(edit state, "ann", "moss", calendar))
     == (count == 1_000)
@@ -110,8 +112,60 @@ test "what a game has already cost doesn't change" {
   day = each(150, 151)
   expect may_replan(game => game.set_price(each("us", "jp"), samples.price(day, 5), today: 90))
     == (day > 150)
-  expect may_replan(game => game.book(samples.sale(day, 160), today: 90)) == (day > 150)
+  expect may_replan(game => game.book(sale(day, 160), today: 90)) == (day > 150)
   expect not may_replan(game => game.move_launch(day, today: 90))
+}
+
+// Returns the rule that's broken by replacing one calendar with another.
+fn replacing(was: Calendar, now: Calendar) -> Text? {
+  var before = sample_state()
+  put_game(edit before, "ann", "moss", was)
+  broken_rule(before, "ann", state => put_game(edit state, "ann", "moss", now))
+}
+
+fn with_sales(sales: [Sale], launch: Day = 100) -> Calendar {
+  var calendar = launching(launch)
+  for one in sales { calendar.book(one, today: 90) }
+  calendar
+}
+
+const sale_is_lost = "an accepted sale stands until it's withdrawn"
+
+test "one sale may be withdrawn, and no accepted sale may be altered" {
+  (summer, autumn) = (sale(200, 204), sale(300, 304))
+  both = with_sales([summer, autumn])
+  expect replacing(both, with_sales([each(summer, autumn)])) is none
+  expect replacing(both, with_sales([summer, sale(250, 250), autumn])) is none
+  expect replacing(both, with_sales([])) == sale_is_lost
+
+  altered = each(
+    sale(201, 204),
+    sale(200, 203),
+    sale(200, 205),
+    sale(200, 204, percent: 49),
+    Sale { ..summer, waits: samples.no_waits },
+    Sale { ..summer, bundle: "plants" },
+  )
+  expect replacing(both, with_sales([altered, autumn])) == sale_is_lost
+}
+
+test "a running sale may only be cut short at today, and one that's over not at all" {
+  last = each(149, 150, 151)
+  expect (replacing(with_sales([sale(140, 160)]), with_sales([sale(140, last)])) is none)
+    == (last == 150)
+  expect replacing(with_sales([sale(140, each(145, 160))]), with_sales([])) is not none
+}
+
+test "a sale isn't dropped to make way for a price or a launch" {
+  booked = with_sales([sale(200, 204)], launch: 160)
+  var dearer = launching(160)
+  dearer.set_price("us", samples.price(199, 2_500), today: 150)
+  expect replacing(booked, each(dearer, launching(199))) == sale_is_lost
+}
+
+test "no request deletes a game or a bundle" {
+  expect not is_allowed("ann", state => state.games.remove("oak"))
+  expect not is_allowed("ann", state => state.bundles.remove("plants"))
 }
 
 test "a new game has no past" {
@@ -123,7 +177,8 @@ test "a new game has no past" {
 test "a developer changes only their own bundles, and edits none" {
   expect is_allowed("ann", state => put_bundle(edit state, "ann", "new"))
   expect not is_allowed("bo", state => put_bundle(edit state, "ann", "new"))
-  expect not is_allowed("bo", state => state.bundles.remove("plants"))
+  expect broken_rule(sample_state(), "bo", state => state.bundles.remove("plants"))
+    == "a developer changes only their own bundles"
   expect not is_allowed("ann", state => put_bundle(edit state, "ann", "plants", ["ivy", "oak"]))
 }
 
@@ -134,7 +189,7 @@ test "a developer has at most 1,000 bundles" {
 
 test "a bundle's sale is in the calendar of every game in it, and no other" {
   var calendar = samples.game()
-  calendar.book(Sale { ..samples.sale(200, 204), bundle: "plants" }, today: 150)
+  calendar.book(Sale { ..sale(200, 204), bundle: "plants" }, today: 150)
   ids = each<List<Text>>(["moss"], ["moss", "ivy"], ["moss", "ivy", "oak"])
   expect is_allowed("ann", state => for id in ids { put_game(edit state, "ann", id, calendar) })
     == (ids.size == 2)
