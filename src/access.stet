@@ -42,9 +42,15 @@ pub fn game(state: State, viewer: Viewer, id: Str) -> Game {
 }
 
 pub fn product(state: State, viewer: Viewer, id: ProductId) -> Product {
+  claim if succeeds { state.has_product(viewer.developer(), result) }
   claim if succeeds {
-    every item in result.items { state.holds(viewer.developer(), item) }
+    match id {
+      :game(game_id) => result.bundle is none and result.items[0].id == game_id
+      :bundle(bundle_id) => result.bundle == bundle_id
+    }
   }
+
+  claim if succeeds and state.has_whole_bundles() { result.is_whole() }
 
   match id {
     :game(game_id) => item(state, viewer, game_id).alone()

@@ -192,11 +192,35 @@ pub spec fn is_withdrawn(before: [Sale], after: [Sale], first: Day, today: Day) 
   }
 }
 
+// Two games that had a sale in common still agree once it's withdrawn from both.
+pub proof fn withdrawals_agree(
+  one: Calendar,
+  one_after: Calendar,
+  other: Calendar,
+  other_after: Calendar,
+  first: Day,
+  bundle: Text?,
+  today: Day,
+) {
+  require one.can_withdraw(first, bundle, today)
+  require every sale in one.sales { sale.bundle != bundle or other.sales.has(sale) }
+  require is_withdrawn(one.sales, one_after.sales, first, today),
+    is_withdrawn(other.sales, other_after.sales, first, today)
+  claim every sale in one_after.sales { sale.bundle != bundle or other_after.sales.has(sale) }
+
+  discounts_keep_their_distance(one)
+  discounts_keep_their_distance(other)
+}
+
 // Drops the sale that begins on `first`. If it has begun, it ends tonight instead, since buyers
 // have already paid its price.
 pub fn Calendar.withdraw(edit self, first: Day, bundle: Text?, today: Day) {
   claim keeps_history(old self, self, today), keeps_sales(old self, self, today)
   claim every sale in old @sales { sale.span.first == first or @sales.has(sale) }
+  claim every sale: Sale {
+    sale.bundle == bundle or @sales.has(sale) == (old @sales).has(sale)
+  }
+
   claim succeeds == (old self).can_withdraw(first, bundle, today)
   claim if succeeds { is_withdrawn(old @sales, @sales, first, today) }
   claim if fails Refusal(why) { denies_withdrawal(why, @sales, first, bundle, today) }

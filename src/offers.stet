@@ -55,8 +55,28 @@ fn game_price(calendar: Calendar, region: Str, day: Int) -> Int? {
   }
 }
 
+// Any of a bundle's games would give the same answer, since `access.product` only returns one
+// that's whole.
 pub fn running_sale(product: Product, day: Int) -> Sale? {
+  claim if result is some(sale) { sale.span.has(day) and sale.bundle == product.bundle }
+  claim if product.is_whole() {
+    every item in product.items { result == sale_on(item.calendar, product.bundle, day) }
+  }
+
   sale_on(product.items[0].calendar, product.bundle, day)
+}
+
+// The harm: a bundle is discounted on some day, and one of its games is too before its wait is
+// over.
+pub proof fn a_discount_makes_every_game_wait(product: Product, day: Day, next: Sale, today: Day) {
+  require product.is_whole(), not product.items.is_empty(), next.span.first > day
+  claim if running_sale(product, day) is not none {
+    every item in product.items {
+      if item.calendar.allows(next, today) or item.calendar.sales.has(next) {
+        next.span.first - day > next.waits.after_discount
+      }
+    }
+  }
 }
 
 // What a buyer pays. A bundle costs what its games do that day, less its own discount.

@@ -1,12 +1,15 @@
 // The one path by which a developer's plans change.
+part planning_proofs
+
 import error
 import json { Json }
 import server/http { Request, Response, SignedIn }
 import server/private_rows { Private }
 import ./access
+import ./calendar { Sale }
 import ./days { Day, day_at }
 import ./history { keeps_history, keeps_sales }
-import ./product { Item, Product, ProductId, Refused }
+import ./product { Item, Product, ProductId, Refused, keeps_commitments, leaves_other_sales }
 import ./seasons
 import ./state { database, Game, State }
 import ./views
@@ -25,32 +28,20 @@ fn edited(
   change: pure fn(edit Product, State, Day) fails Refused | error.Error,
 ) -> Product {
   claim if succeeds {
-    result.items.size == before.items.size and every at, now in result.items {
-      was = before.items[at]
-      now.id == was.id
-        and keeps_history(was.calendar, now.calendar, today)
-        and keeps_sales(was.calendar, now.calendar, today)
-    }
+    has_same_games(before, result) and leaves_other_sales(before, result)
   }
+
+  claim if succeeds and before.is_whole() { result.is_whole() }
+  claim if succeeds { keeps_commitments(before, result, today) }
 
   var product = copy before
   change(edit product, state, today)
   product
 }
 
-// Whether each game that has one of the items' ids is as that item has it, and the rest are as they
-// were.
-spec fn is_saved(before: State, after: State, developer: Str, items: [Item]) -> Bool {
-  every id: Text {
-    match items.last_where(item => item.id == id) {
-      some(item) => after.holds(developer, item)
-      none => identical(after.games.row(id), before.games.row(id))
-    }
-  }
-}
-
 fn save(edit state: State, developer: Str, take items: List<Item>) {
   claim is_saved(old state, state, developer, old items)
+  claim identical(state.bundles, old state.bundles)
 
   for at, item in take items {
     invariant is_saved(old state, state, developer, (old items)[..at])
@@ -75,7 +66,14 @@ pub fn replan(
 
     to_come = state.seasons_from(today + 1)
     lost = seasons.lost(before, product, to_come, state.waits, today)
+    spec unsaved = state
+    spec planned = product
     save(edit state, tx.user_id, product.items)
+    proof if unsaved.has_whole_bundles() {
+      saving_keeps_bundles_whole(unsaved, state, tx.user_id, before, planned)
+    }
+
+    proof saving_keeps_commitments(unsaved, state, tx.user_id, before, planned, today)
 
     locked_out_of = to_come
       .filter(((season_id, _)) => lost.has(season_id))

@@ -1,6 +1,7 @@
 // Something that can be bought and discounted: one game, or a bundle of them.
-import ./calendar { Calendar, Percent, Refusal, Sale, is_withdrawn }
+import ./calendar { Calendar, Percent, Refusal, Sale, is_withdrawn, withdrawals_agree }
 import ./days { Day, Span }
+import ./history { keeps_history, keeps_sales }
 import ./policy { Waits }
 import ./reasons { denies_withdrawal, stops_sale }
 
@@ -15,6 +16,17 @@ pub data Product { bundle: Text?, items: List<Item> }
 
 pub fn Item.alone(self) -> Product { Product { bundle: none, items: [self] } }
 
+// Whether each of a bundle's sales that's in one of its games is in all of them.
+pub spec fn Product.is_whole(self) -> Bool {
+  every item in @items {
+    every sale in item.calendar.sales {
+      if sale.bundle == @bundle {
+        every other in @items { other.calendar.sales.has(sale) }
+      }
+    }
+  }
+}
+
 pub data Refused { game: Text, refusal: Refusal }
 
 // If this fails, earlier items have been changed, so don't save the product.
@@ -26,6 +38,24 @@ pub fn Product.change_each(edit self, change: fn(edit Calendar) fails Refusal) {
 
 pub fn Product.sale(self, span: Span, percent: Percent, waits: Waits) -> Sale {
   Sale { span, percent, waits, bundle: @bundle }
+}
+
+// Whether each game has kept its past and its accepted sales.
+pub spec fn keeps_commitments(before: Product, after: Product, today: Day) -> Bool {
+  after.items.size == before.items.size and every at, now in after.items {
+    was = before.items[at].calendar
+    keeps_history(was, now.calendar, today) and keeps_sales(was, now.calendar, today)
+  }
+}
+
+// A game's change leaves its bundles' sales alone, and a bundle's leaves all but its own.
+pub spec fn leaves_other_sales(before: Product, after: Product) -> Bool {
+  after.items.size == before.items.size and every at, item in after.items {
+    every sale: Sale {
+      sale.bundle == before.bundle
+        or item.calendar.sales.has(sale) == before.items[at].calendar.sales.has(sale)
+    }
+  }
 }
 
 spec fn differs_only_in_sales(before: Product, after: Product) -> Bool {
@@ -45,6 +75,7 @@ spec fn differs_only_in_sales(before: Product, after: Product) -> Bool {
 pub fn Product.book(edit self, sale: Sale, today: Day) {
   claim succeeds == every item in old @items { item.calendar.allows(sale, today) }
   claim differs_only_in_sales(old self, self)
+  claim if succeeds { keeps_commitments(old self, self, today) }
   claim if succeeds {
     every item in @items { item.calendar.sales.has(sale) }
   }
@@ -69,6 +100,7 @@ pub fn Product.withdraw(edit self, first: Day, today: Day) {
   claim succeeds
     == every item in old @items { item.calendar.can_withdraw(first, old @bundle, today) }
   claim differs_only_in_sales(old self, self)
+  claim if succeeds { keeps_commitments(old self, self, today) }
   claim if succeeds {
     every at, item in @items {
       is_withdrawn((old @items)[at].calendar.sales, item.calendar.sales, first, today)
@@ -82,8 +114,32 @@ pub fn Product.withdraw(edit self, first: Day, today: Day) {
     }
   }
 
+  claim if succeeds { leaves_other_sales(old self, self) }
+  claim if succeeds and (old self).is_whole() { @is_whole() }
+
   bundle = @bundle
   @change_each(calendar => calendar.withdraw(first, bundle, today))
+  prove every i in 0..@items.size {
+    every j in 0..@items.size {
+      if (old self).is_whole() {
+        every sale in @items[i].calendar.sales {
+          sale.bundle != bundle or @items[j].calendar.sales.has(sale)
+        }
+      }
+    }
+  } by {
+    if (old self).is_whole() {
+      withdrawals_agree(
+        (old @items)[i].calendar,
+        @items[i].calendar,
+        (old @items)[j].calendar,
+        @items[j].calendar,
+        first,
+        bundle,
+        today,
+      )
+    }
+  }
 }
 
 // The sales of the product itself. A game's leave out those of its bundles.

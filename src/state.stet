@@ -1,4 +1,6 @@
 // The stored data, and the rules that every change to it has to pass.
+part stored
+
 import server/private_rows { Private, Reader }
 import server/saved_state { Tx }
 import server/store
@@ -6,7 +8,7 @@ import ./calendar { Calendar, Sale }
 import ./days { day_at }
 import ./history { has_no_history, keeps_history, keeps_sales }
 import ./policy { Region, Season, Waits, first_waits }
-import ./product { Item, Title }
+import ./product { Item, Product, Title }
 
 pub const staff_role = 1
 
@@ -40,13 +42,6 @@ pub State is store.Tables
 
 pub const database = saved_state.Database<State>.new()
 
-// Whether this is one of the developer's games, as it's stored.
-pub spec fn State.holds(self, developer: Str, item: Item) -> Bool {
-  @games.row(item.id) is some(row)
-    and row.read(private_rows.read_as(developer)) is some(game)
-    and identical(game.calendar, item.calendar)
-}
-
 // The seasons that end on `day` or later, with their ids, in the order that they begin.
 pub fn State.seasons_from(self, day: Int) -> List<(Text, Season)> {
   current = @seasons.all().to_list().filter(((_, season)) => season.span.last >= day)
@@ -55,10 +50,22 @@ pub fn State.seasons_from(self, day: Int) -> List<(Text, Season)> {
 
 // Deletes a removed member's rows. The library calls it as that member.
 pub fn State.remove_member(edit self, edit tx: Tx, _member_id: Str) {
+  claim every id: Text { @games.row(id)?.owner != tx.user_id }
+  claim every id: Text { @bundles.row(id)?.owner != tx.user_id }
+  claim if (old self).has_whole_bundles() { @has_whole_bundles() }
+
   // A new table won't compile until it's listed here.
   State { waits: _, regions: _, seasons: _, games: _, bundles: _ } = self
   for id in @games.all_with_key(it => it.developer, tx.user_id).keys() { @games.remove(id) }
   for id in @bundles.all_with_key(it => it.developer, tx.user_id).keys() { @bundles.remove(id) }
+  prove every id: Text {
+    (old @games).row(id)?.owner == tx.user_id or identical(@games.row(id), (old @games).row(id))
+  }
+
+  prove every id: Text {
+    (old @bundles).row(id)?.owner == tx.user_id
+      or identical(@bundles.row(id), (old @bundles).row(id))
+  }
 }
 
 fn fits_quota(calendar: Calendar) -> Bool {
@@ -167,6 +174,11 @@ pub State is saved_state.Stored {
     bundle_sales_are_shared =
       replanned.all((bundle, ids) => after.shares_sales(bundle, ids, reader))
     tx.guard_rule("a bundle's sale is in the calendar of every game in it", bundle_sales_are_shared)
+
+    // That guard looks only at what changed. This is the same rule for all of the data, proved.
+    if not tx.skips_proof {
+      proved require if before.has_whole_bundles() { after.has_whole_bundles() }
+    }
 
     tx.guard_rule(
       "a developer has at most 1,000 games",

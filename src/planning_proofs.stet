@@ -1,0 +1,85 @@
+// The terms and the lemmas by which each use of `replan` is proved to keep `State.rules`.
+part of planning
+
+spec fn has_same_games(before: Product, after: Product) -> Bool {
+  after.bundle == before.bundle
+    and after.items.size == before.items.size
+    and every at, item in after.items { item.id == before.items[at].id }
+}
+
+// Whether each game that has one of the items' ids is as that item has it, and the rest are as they
+// were.
+spec fn is_saved(before: State, after: State, developer: Str, items: [Item]) -> Bool {
+  every id: Text {
+    match items.last_where(item => item.id == id) {
+      some(item) => after.holds(developer, item)
+      none => identical(after.games.row(id), before.games.row(id))
+    }
+  }
+}
+
+proof fn saving_keeps_bundles_whole(
+  before: State,
+  after: State,
+  developer: Str,
+  was: Product,
+  now: Product,
+) {
+  require before.has_whole_bundles(), before.has_product(developer, was)
+  require has_same_games(was, now), leaves_other_sales(was, now), now.is_whole()
+  require is_saved(before, after, developer, now.items), identical(after.bundles, before.bundles)
+  claim after.has_whole_bundles()
+
+  prove every owner: Text {
+    every game: Text {
+      every sale: Sale {
+        if after.has_sale(owner, game, sale) { after.is_shared(owner, game, sale) }
+      }
+    }
+  } by {
+    prove every id: Text {
+      if owner != developer or sale.bundle != was.bundle {
+        after.has_sale(owner, id, sale) == before.has_sale(owner, id, sale)
+      }
+    } by {
+      cases now.items.last_where(item => item.id == id) is none
+    }
+
+    if after.has_sale(owner, game, sale)
+        and owner == developer
+        and sale.bundle == was.bundle
+        and was.bundle is not none {
+      if now.items.last_where(item => item.id == game) is none {
+        prove before.has_sale(owner, game, sale)
+        prove before.is_shared(owner, game, sale)
+        prove any item in was.items { item.id == game }
+        prove false
+      }
+
+      prove every item in now.items { item.calendar.sales.has(sale) }
+      prove every item in now.items { after.has_sale(owner, item.id, sale) }
+      prove was.items.map(item => item.id) == now.items.map(item => item.id)
+    }
+  }
+}
+
+proof fn saving_keeps_commitments(
+  before: State,
+  after: State,
+  developer: Str,
+  was: Product,
+  now: Product,
+  today: Day,
+) {
+  require before.has_product(developer, was),
+    has_same_games(was, now),
+    keeps_commitments(was, now, today)
+  require is_saved(before, after, developer, now.items)
+  claim every id: Text {
+    identical(after.games.row(id), before.games.row(id))
+      or (before.calendar_of(developer, id) is some(earlier)
+        and after.calendar_of(developer, id) is some(later)
+        and keeps_history(earlier, later, today)
+        and keeps_sales(earlier, later, today))
+  }
+}

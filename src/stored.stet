@@ -1,0 +1,51 @@
+// The terms in which claims describe the saved data.
+part of state
+
+pub spec fn State.calendar_of(self, developer: Str, id: Str) -> Calendar? {
+  @games.row(id)?.read(private_rows.read_as(developer))?.calendar
+}
+
+// Whether this is one of the developer's games, as it's stored.
+pub spec fn State.holds(self, developer: Str, item: Item) -> Bool {
+  @calendar_of(developer, item.id) is some(calendar) and identical(calendar, item.calendar)
+}
+
+spec fn State.bundle_of(self, developer: Str, id: Str) -> Bundle? {
+  @bundles.row(id)?.read(private_rows.read_as(developer))
+}
+
+// Whether this is one of the developer's games by itself, or all the games of one of their bundles.
+pub spec fn State.has_product(self, developer: Str, product: Product) -> Bool {
+  every item in product.items { @holds(developer, item) } and match product.bundle {
+    none => product.items.size == 1
+    some(id) => @bundle_of(developer, id) is some(bundle)
+      and bundle.games == product.items.map(item => item.id)
+  }
+}
+
+pub spec fn State.has_sale(self, developer: Str, game_id: Str, sale: Sale) -> Bool {
+  @calendar_of(developer, game_id) is some(calendar) and calendar.sales.has(sale)
+}
+
+// If the sale is a bundle's, the game is in that bundle, and all of the bundle's games have the
+// sale.
+pub spec fn State.is_shared(self, developer: Str, game: Text, sale: Sale) -> Bool {
+  if sale.bundle is some(id) {
+    @bundle_of(developer, id) is some(bundle)
+      and bundle.games.has(game)
+      and every other in bundle.games { @has_sale(developer, other, sale) }
+  }
+}
+
+// Rule 4, for all of the saved data.
+pub spec fn State.has_whole_bundles(self) -> Bool {
+  every developer: Text {
+    every game: Text {
+      every sale: Sale {
+        if @has_sale(developer, game, sale) { @is_shared(developer, game, sale) }
+      }
+    }
+  }
+}
+
+pub proof fn a_new_store_has_whole_bundles() { claim State {}.has_whole_bundles() }
