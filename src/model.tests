@@ -23,7 +23,7 @@ pub fn Target.games(self) -> List<Int> {
   }
 }
 
-fn Model.regular(self, game: Int, market: Market, day: Int) -> Int? {
+pub fn Model.regular(self, game: Int, market: Market, day: Int) -> Int? {
   if day < @launches[game] { return none }
   for earlier in reverse 0..=day {
     if @prices.get((game, market.name, earlier)) is some(amount) { return amount }
@@ -74,18 +74,39 @@ fn Model.events_against(self, at: Int, game: Int) -> List<Event> {
   events
 }
 
+fn Model.objections_at(self, at: Int) -> List<Objection> {
+  Promotion { target, first, last, .. } = @promotions[at]
+  target.games().flat_map(game => @events_against(at, game)
+    .map(event => Objection { game, first, last, event }))
+}
+
 pub fn Model.objections(self) -> List<Objection> {
   var found = List<Objection>()
-  for at, Promotion { target, first, last, .. } in @promotions {
-    for game in target.games() {
-      for event in @events_against(at, game) { found.push(Objection { game, first, last, event }) }
-    }
-  }
-
+  for at in 0..@promotions.size { found.append(@objections_at(at)) }
   found
 }
 
 pub fn Model.is_valid(self) -> Bool { @objections().is_empty() }
+
+// All that's against a promotion, which is added first unless it's already there.
+pub fn Model.objections_to(self, promotion: Promotion) -> List<Objection> {
+  var with_it = copy self
+  with_it.promotions.push_unique(promotion)
+  at = with_it.promotions.find(promotion) else panic("it has been added")
+  with_it.objections_at(at)
+}
+
+// The first promotion that gives the target a part in the season from `first` through `last`.
+pub fn Model.booked_for(self, target: Target, first: Int, last: Int) -> Promotion? {
+  for day in first..=last {
+    for one in @promotions {
+      counts = one.target == target or (target is :game(_) and one.target is :bundle)
+      if counts and (one.first == day or (one.first <= first and last <= one.last)) { return one }
+    }
+  }
+
+  none
+}
 
 pub fn Model.running(self, target: Target, day: Int) -> Promotion? {
   @promotions.first_where(one => one.target == target and one.first <= day <= one.last)

@@ -77,8 +77,10 @@ fn planned_price(
     limits.push(LastDay { day: calendar.launch, limit: :launch })
   }
 
+  var season = if kind is :launch_price { none } else { next_season(prospects, kind, day) }
   if list.changes.get(at + 1) is some(next) {
     limits.push(LastDay { day: next.day - 1, limit: :next_price })
+    if edit season is some(deadline) { deadline.day = min(deadline.day, next.day - 1) }
   }
 
   PlannedChange {
@@ -86,7 +88,7 @@ fn planned_price(
     region,
     day,
     last_day: limits.min_by(last => last.day),
-    next_season: if kind is :launch_price { none } else { next_season(prospects, kind, day) },
+    next_season: season,
   }
 }
 

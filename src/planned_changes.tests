@@ -1,5 +1,6 @@
 import ./days { Span }
 import ./policy { Season, Waits }
+import ./prices { Amount }
 import ./samples { alone, game, game_with_sale, price, sale, waits }
 
 fn outline(calendar: Calendar, today: Day) -> List<Text> {
@@ -46,4 +47,26 @@ test "a change is measured against the first season that isn't over by then" {
   prospects = seasons.prospects(alone(calendar), to_come, waits, today: 150)
   expect planned_changes(calendar, prospects, today: 150).map(change => change.next_season?.day)
     == [180, 280, none]
+}
+
+// Put off past the second change, the first would become an increase, or would make the third one.
+test "a price that's put off to its last day for a season doesn't cost that season" {
+  changes = each<List<(Day, Amount)>>(
+    [(150, 1_500), (170, 1_000)],
+    [(150, 2_500), (170, 3_000), (190, 2_800)],
+  )
+  var calendar = game()
+  for (day, amount) in changes { calendar.set_price("us", price(day, amount), today: 140) }
+
+  summer: List<(Text, Season)> = [
+    ("a", Season { name: "Summer", span: Span { first: 200, last: 210 } }),
+  ]
+  prospects = seasons.prospects(alone(calendar), summer, waits, today: 140)
+  expect prospects[0].standing is :eligible
+
+  last_day = try planned_changes(calendar, prospects, today: 140)[0].next_season?.day
+  calendar.set_price("us", price(last_day, changes[0].1), today: 140)
+  calendar.cancel_price("us", 150, today: 140)
+  expect seasons.prospects(alone(calendar), summer, waits, today: 140)[0].standing is :eligible
+  expect last_day == 169
 }

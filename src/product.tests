@@ -1,9 +1,13 @@
 // Takes generated steps in the service's core and in the model, and compares what they say.
+import ./blocks { Block }
+import ./deadlines { Deadlines }
 import ./eligibility
 import ./model { GameNumber, Market, Model, Objection, Promotion, Rules, Target, horizon }
 import ./offers
-import ./planned_changes
+import ./planned_changes { PlannedChange }
+import ./policy { Season }
 import ./prices { Amount, PriceChange }
+import ./seasons { Prospect }
 import ./timeline
 
 // Few values, so that steps often collide.
@@ -13,6 +17,7 @@ type Few = Int where 0 <= it <= 3
 type Step =
   | next_day
   | set_waits(launch: Few, increase: Few, discount: Few)
+  | add_season(first: Soon, more_days: Few)
   | move_launch(GameNumber, Soon)
   | set_price(GameNumber, Market, Soon, level: Few)
   | cancel_price(GameNumber, Market, Soon)
@@ -21,7 +26,13 @@ type Step =
 
 const lookback = 5
 
-type World { calendars: List<Calendar>, model: Model, waits: Waits, today: Day = 0 }
+type World {
+  calendars: List<Calendar>,
+  model: Model,
+  waits: Waits,
+  seasons: List<Span>,
+  today: Day = 0,
+}
 
 fn World.new() -> World {
   amounts = Map<Text, Amount>.of_pairs([("us", 999)])
@@ -32,6 +43,7 @@ fn World.new() -> World {
       prices: Map.of_pairs([((0, "us", 0), 999), ((1, "us", 0), 999)]),
     },
     waits: Waits { after_launch: 1, after_increase: 3, after_discount: 2 },
+    seasons: [Span { first: 22, last: 26 }],
   }
 }
 
@@ -49,30 +61,24 @@ fn World.replan(edit self, target: Target, change: fn(edit Product) fails Refuse
   none
 }
 
-fn World.with_promotion(self, target: Target, first: Int, last: Int, percent: Int) -> Model {
+fn World.promotion(self, target: Target, first: Int, last: Int, percent: Int) -> Promotion {
   rules = Rules {
     launch: @waits.after_launch,
     increase: @waits.after_increase,
     discount: @waits.after_discount,
   }
 
-  Model {
-    ..@model,
-    promotions: @model.promotions + [Promotion { target, first, last, percent, rules }],
-  }
+  Promotion { target, first, last, percent, rules }
 }
 
-// The core's reason for refusing a step that came in time, in the model's terms.
-fn objection(refused: Refused, step: Step) -> Objection {
-  (sale, block) = match (refused.refusal, step) {
-    (:blocked(block), :book(_, first, more_days, _)) =>
-      (Span { first, last: first + more_days }, block)
-    (:invalidates(sale, block), _) => (sale, block)
-    else => panic("only a sale can stand in the way of a step that came in time")
-  }
+fn World.with_promotion(self, target: Target, first: Int, last: Int, percent: Int) -> Model {
+  Model { ..@model, promotions: @model.promotions + [@promotion(target, first, last, percent)] }
+}
 
+// What a block says about a sale of the game, in the model's terms.
+fn objection(game_id: Str, sale: Span, block: Block) -> Objection {
   (harmed, event): (Span, model.Event) = match block.cause {
-    :past => panic("the step came in time")
+    :past => panic("the sale is still to come")
     :launch(day) => (sale, :launch(day))
     :increase(region, day) => (sale, :increase(region, day))
     :price_change(region, day) => (sale, :price_change(region, day))
@@ -80,8 +86,18 @@ fn objection(refused: Refused, step: Step) -> Objection {
     :later_sale(other) => (other, :discount(sale.first, sale.last))
   }
 
-  game = refused.game.to_int() else panic("a game's id is its number")
+  game = game_id.to_int() else panic("a game's id is its number")
   Objection { game, first: harmed.first, last: harmed.last, event }
+}
+
+// The core's reason for refusing a step that came in time.
+fn reason(refused: Refused, step: Step) -> Objection {
+  match (refused.refusal, step) {
+    (:blocked(block), :book(_, first, more_days, _)) =>
+      objection(refused.game, Span { first, last: first + more_days }, block)
+    (:invalidates(sale, block), _) => objection(refused.game, sale, block)
+    else => panic("only a sale can stand in the way of a step that came in time")
+  }
 }
 
 fn World.take_step(edit self, step: Step) {
@@ -94,6 +110,10 @@ fn World.take_step(edit self, step: Step) {
     }
     :set_waits(after_launch, after_increase, after_discount) => {
       @waits = Waits { after_launch, after_increase, after_discount }
+      (none, true)
+    }
+    :add_season(first, more_days) => {
+      @seasons.push(Span { first, last: first + more_days })
       (none, true)
     }
     :move_launch(game, day) => {
@@ -143,7 +163,7 @@ fn World.take_step(edit self, step: Step) {
   expect (outcome is none) == (is_in_time and next.is_valid())
   match outcome {
     none => @model = next
-    some(refused) => if is_in_time { expect next.objections().has(objection(refused, step)) }
+    some(refused) => if is_in_time { expect next.objections().has(reason(refused, step)) }
   }
 }
 
@@ -173,22 +193,144 @@ fn World.check_windows(self, target: Target) {
   }
 }
 
-// Each planned change can be put off to any day through its last.
-fn World.check_last_days(self, game: GameNumber) {
-  for change in planned_changes.planned_changes(@calendars[game], [], @today) {
-    for day in change.day..=(change.last_day?.day else horizon) {
-      var moved = copy @model
-      if change.region is some(region) {
-        moved.prices[(game, region, day)] =
-          moved.prices.swap_remove((game, region, change.day)) else panic("it's planned")
-      } else {
-        moved.launches[game] = day
-      }
+// The seasons that aren't over, as `State.seasons_from` gives them.
+fn World.to_come(self) -> List<(Text, Season)> {
+  var found = List<(Text, Season)>()
+  for at, span in @seasons {
+    if span.last > @today { found.push(("{at}", Season { name: "Summer", span })) }
+  }
 
-      expect moved.is_valid()
+  found.sorted_by(((_, season)) => season.span.first)
+}
+
+fn World.prospects(self, target: Target) -> List<Prospect> {
+  seasons.prospects(@product(target), @to_come(), @waits, @today)
+}
+
+// The promotion that's booked for the season, or else one for the days that are left.
+fn World.entry(self, target: Target, season: Span) -> Promotion {
+  @model.booked_for(target, season.first, season.last)
+    else @promotion(target, max(season.first, @today + 1), season.last, 10)
+}
+
+// Whether the model, in this state, has a promotion for the season or would accept one.
+fn World.can_join(self, state: Model, target: Target, season: Span) -> Bool {
+  if state.booked_for(target, season.first, season.last) is not none { return true }
+  wanted = @promotion(target, max(season.first, @today + 1), season.last, 10)
+  Model { ..state, promotions: state.promotions + [wanted] }.is_valid()
+}
+
+fn World.check_seasons(self, target: Target) {
+  prospects = @prospects(target)
+  expect prospects.map(prospect => copy prospect.id) == @to_come().map(((id, _)) => copy id)
+  for prospect in prospects {
+    season = prospect.season.span
+    entry = @entry(target, season)
+    expect prospect.span.first == entry.first and prospect.span.last == entry.last
+    expect (prospect.standing is :booked)
+      == (@model.booked_for(target, season.first, season.last) is not none)
+    expect (prospect.standing is :locked_out(_)) == not @can_join(@model, target, season)
+    if prospect.standing is :locked_out(found) {
+      expect @with_promotion(target, entry.first, entry.last, 10)
+        .objections()
+        .has(objection(found.game, prospect.span, found.block))
+    } else {
+      for game in target.games() { @check_deadlines(game, entry, prospect.deadlines) }
     }
+  }
+}
 
-    expect (change.last_day?.day else horizon) >= change.day
+// A change of each kind on its deadline leaves the promotion standing, and one that's a day later
+// doesn't, unless the promotion is over by then.
+fn World.check_deadlines(self, game: GameNumber, entry: Promotion, last: Deadlines) {
+  launch = @model.launches[game]
+  for late_by in [0, 1] {
+    var delayed = copy @model
+    delayed.launches[game] = last.launch + late_by
+    expect delayed.objections_to(entry).is_empty() == (late_by == 0)
+
+    end = last.discount_end + late_by
+    expect @with_promotion(:game(game), end, end, 1).objections_to(entry).is_empty()
+      == (late_by == 0)
+
+    // These are above and below any amount that a step can set.
+    for (deadline, amount) in [(last.price_increase, 9_999), (last.other_price_change, 1)] {
+      day = deadline + late_by
+      if day <= launch or @model.regular(game, :us, day - 1) is none { continue }
+      var repriced = copy @model
+      repriced.prices[(game, "us", day)] = amount
+      expect repriced.objections_to(entry).is_empty() == (late_by == 0 or day > entry.last)
+    }
+  }
+}
+
+fn World.put_off(self, game: GameNumber, change: PlannedChange, day: Int) -> Model {
+  var moved = copy @model
+  if change.region is some(region) {
+    moved.prices[(game, region, day)] =
+      moved.prices.swap_remove((game, region, change.day)) else panic("it's planned")
+  } else {
+    moved.launches[game] = day
+  }
+
+  moved
+}
+
+fn World.has_price(self, game: GameNumber, change: PlannedChange, day: Int) -> Bool {
+  change.region is some(region) and day > change.day and @model.prices.has((game, region, day))
+}
+
+// A planned change can be put off to any day through its last. On the next, it meets its limit.
+fn World.check_last_day(self, game: GameNumber, change: PlannedChange) {
+  for day in change.day..=(change.last_day?.day else horizon) {
+    expect @put_off(game, change, day).is_valid() and not @has_price(game, change, day)
+  }
+
+  last = change.last_day else return
+  expect last.day >= change.day
+  expect match last.limit {
+    :launch => change.region is not none and last.day == @model.launches[game]
+    :next_price => @has_price(game, change, last.day + 1)
+    // A price that's put off past a one-day sale doesn't invalidate it, but does change its price.
+    :sale => not @put_off(game, change, last.day + 1).is_valid()
+      or @has_price(game, change, last.day + 1)
+      or (change.region is not none and @model.promotions.any(one => {
+        one.target.games().has(game) and one.first == last.day and one.last == last.day
+      }))
+  }
+}
+
+// The same for its last day before the first season that it could still cost.
+fn World.check_next_season(self, game: GameNumber, change: PlannedChange) {
+  next =
+    @to_come().first_where(((_, season)) => change.day <= @entry(:game(game), season.span).last)
+  is_launch_price = change.region is not none and change.day <= @model.launches[game]
+  expect change.next_season?.id == if is_launch_price { none } else { next?.0 }
+
+  last_day = change.next_season?.day else return
+  season = (next else panic("it has an id")).1.span
+  entry = @entry(:game(game), season)
+  if last_day < change.day { expect not @can_join(@model, :game(game), season) }
+  if not @can_join(@model, :game(game), season) { return }
+
+  for day in change.day..=last_day {
+    expect @put_off(game, change, day).objections_to(entry).is_empty()
+  }
+
+  expect not @put_off(game, change, last_day + 1).objections_to(entry).is_empty()
+    or last_day == entry.last
+    or @has_price(game, change, last_day + 1)
+}
+
+fn World.check_planned_changes(self, game: GameNumber) {
+  planned = planned_changes.planned_changes(@calendars[game], @prospects(:game(game)), @today)
+  prices_to_come = @model.prices.count(((number, _, day), _) => number == game and day > @today)
+  expect planned.count(change => change.region is not none) == prices_to_come
+  expect planned.count(change => change.region is none)
+    == if @model.launches[game] > @today { 1 } else { 0 }
+  for change in planned {
+    @check_last_day(game, change)
+    @check_next_season(game, change)
   }
 }
 
@@ -200,6 +342,7 @@ test "the core agrees with a day-by-day model" (steps: List<Step>) {
   for target in [Target.game(0), Target.game(1), Target.bundle] {
     for market in Market.all { world.check_prices(target, market) }
     world.check_windows(target)
-    if target is :game(game) { world.check_last_days(game) }
+    world.check_seasons(target)
+    if target is :game(game) { world.check_planned_changes(game) }
   }
 }
