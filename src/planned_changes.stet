@@ -1,8 +1,10 @@
 // A game's launch and price changes that are still to come, and how long each can be put off.
-import ./calendar { Calendar, Sale }
+part last_days
+
+import ./calendar { Calendar, Sale, waits_for_launch, waits_for_prices }
 import ./days { Day }
 import ./deadlines { Deadlines, deadlines }
-import ./prices { PriceList }
+import ./prices { PriceChange, PriceList }
 import ./seasons { Prospect }
 
 // A `launch_price` is set on or before the day of the launch, so buyers never see it change.
@@ -46,6 +48,8 @@ fn next_season(prospects: [Prospect], kind: Kind, day: Day) -> SeasonDeadline? {
 }
 
 fn planned_launch(calendar: Calendar, prospects: [Prospect]) -> PlannedChange {
+  claim keeps_accepted_sales(result, calendar), keeps_next_season(result, calendar, prospects)
+
   PlannedChange {
     kind: :launch,
     region: none,
@@ -62,6 +66,9 @@ fn planned_price(
   list: PriceList,
   at: Int,
 ) -> PlannedChange {
+  proved require calendar.prices.get(region) == list
+  claim keeps_accepted_sales(result, calendar), keeps_next_season(result, calendar, prospects)
+
   day = list.changes[at].day
   kind: Kind = if day <= calendar.launch {
     :launch_price
@@ -83,13 +90,23 @@ fn planned_price(
     if edit season is some(deadline) { deadline.day = min(deadline.day, next.day - 1) }
   }
 
-  PlannedChange {
+  planned = PlannedChange {
     kind,
     region,
     day,
     last_day: limits.min_by(last => last.day),
     next_season: season,
   }
+
+  prove every limit in limits { planned.last_day is some(last) and last.day <= limit.day }
+  prove every sale in calendar.sales {
+    sale.span.last < day
+      or (planned.last_day is some(last)
+        and last.day <= deadline_for(kind, deadlines(sale.span.first, sale.waits)))
+  }
+
+  proof price_can_wait(calendar, planned, list, at)
+  planned
 }
 
 // In the order that they happen. `prospects` are the game's, in the order that the seasons begin.
@@ -98,6 +115,9 @@ pub fn planned_changes(
   prospects: [Prospect],
   today: Day,
 ) -> List<PlannedChange> {
+  claim every change in result { keeps_accepted_sales(change, calendar) }
+  claim every change in result { keeps_next_season(change, calendar, prospects) }
+
   var planned = List<PlannedChange>()
   if calendar.launch > today { planned.push(planned_launch(calendar, prospects)) }
   for region, list in calendar.prices {
