@@ -5,6 +5,7 @@ import ./deadlines { Deadlines, deadlines }
 import ./eligibility { Obstacle, Obstacles }
 import ./policy { Season, Waits }
 import ./product { Item, Product }
+import ./reasons { is_true_of }
 
 // A product is locked out if it has no sale for the season, and couldn't have one on all of the
 // days that are left.
@@ -25,6 +26,41 @@ fn days_left(season: Season, today: Day) -> Span {
   Span { first: max(season.span.first, today + 1), last: season.span.last }
 }
 
+spec fn is_during(sale: Sale, season: Span) -> Bool {
+  season.first <= sale.span.first <= season.last
+    or (sale.span.first <= season.first and season.last <= sale.span.last)
+}
+
+// Whether the product takes part in the season through this sale.
+spec fn takes_part(product: Product, sale: Sale, season: Span) -> Bool {
+  is_during(sale, season) and (product.bundle is none or sale.bundle == product.bundle)
+}
+
+// Whether the standing is true, and the deadlines count back from the right sale.
+spec fn is_accurate(prospect: Prospect, product: Product, waits: Waits, today: Day) -> Bool {
+  Prospect { season, standing, span, .. } = prospect
+  sales = product.items.first()?.calendar.sales else []
+  wanted = Sale { span, percent: 1, waits, bundle: product.bundle }
+  if standing is :booked {
+    return any sale in sales {
+      takes_part(product, sale, season.span)
+        and span == sale.span
+        and prospect.deadlines == deadlines(span.first, sale.waits)
+    }
+  }
+
+  not sales.any(sale => takes_part(product, sale, season.span))
+    and span.first == max(season.span.first, today + 1)
+    and span.last == season.span.last
+    and prospect.deadlines == deadlines(span.first, waits)
+    and (standing is :eligible) == product.items.all(item => item.calendar.allows(wanted, today))
+    and if standing is :locked_out(found) {
+      found.block.stops(span) and any item in product.items {
+        item.id == found.game and is_true_of(found.block, item.calendar, waits, today)
+      }
+    }
+}
+
 // The seasons all have to end after today.
 pub fn prospects(
   product: Product,
@@ -32,6 +68,12 @@ pub fn prospects(
   waits: Waits,
   today: Day,
 ) -> List<Prospect> {
+  claim result.size == seasons.size and every at, prospect in result {
+    prospect.id == seasons[at].0 and prospect.season == seasons[at].1
+  }
+
+  claim every prospect in result { is_accurate(prospect, product, waits, today) }
+
   obstacles = Obstacles(product, waits, today)
 
   // A game also takes part through a sale of one of its bundles.
@@ -43,6 +85,11 @@ pub fn prospects(
     }
 
     span = days_left(season, today)
+    proof eligibility.obstacles_are_true(
+      product,
+      Sale { span, percent: 1, waits, bundle: product.bundle },
+      today,
+    )
     standing: Standing = if obstacles.longest(span) is some(found) {
       :locked_out(found)
     } else {
@@ -53,9 +100,25 @@ pub fn prospects(
   })
 }
 
+// Whether the game has a sale for the season, or would be allowed one on the days that are left.
+spec fn can_join(game: Item, season: Season, waits: Waits, today: Day) -> Bool {
+  first = max(season.span.first, today + 1)
+  game.calendar.sales.any(sale => is_during(sale, season.span))
+    or (first <= season.span.last
+      and game.calendar.allows(
+        Sale { span: Span { first, last: season.span.last }, percent: 1, waits },
+        today,
+      ))
+}
+
 // The ids of the seasons that a game isn't locked out of. This runs in every change, so it searches
 // the windows once for each season, and doesn't look for reasons as `prospects` does.
 fn within_reach(game: Item, seasons: [(Text, Season)], waits: Waits, today: Day) -> Set<Text> {
+  claim every id: Text {
+    result.has(id)
+      == any entry in seasons { entry.0 == id and can_join(game, entry.1, waits, today) }
+  }
+
   windows = eligibility.windows(game.alone(), waits, today)
   Set.of(seasons.filter_map(((id, season)) => {
     span = days_left(season, today)
@@ -78,6 +141,13 @@ pub fn lost(
   today: Day,
 ) -> Set<Text> {
   require before.items.size == after.items.size
+  claim every id: Text {
+    result.has(id) == any at, game in after.items {
+      any entry in seasons {
+        entry.0 == id and can_join(before.items[at], entry.1, waits, today)
+      } and not any entry in seasons { entry.0 == id and can_join(game, entry.1, waits, today) }
+    }
+  }
 
   var ids = Set<Text>()
   for at, game in after.items {
