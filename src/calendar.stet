@@ -1,5 +1,7 @@
 // One game's launch, prices and accepted sales. Only this module can change a Calendar, and its
 // claims say what every one of them obeys.
+part proofs/calendar
+
 import server/store
 import ./blocks { Block, Cause, obstacle }
 import ./days { Day, Span }
@@ -190,26 +192,6 @@ pub spec fn is_withdrawn(before: [Sale], after: [Sale], first: Day, today: Day) 
         after == before.with_item_at(at, Sale { ..sale, span: Span { first, last: today } })
       }
   }
-}
-
-// Two games that had a sale in common still agree once it's withdrawn from both.
-pub proof fn withdrawals_agree(
-  one: Calendar,
-  one_after: Calendar,
-  other: Calendar,
-  other_after: Calendar,
-  first: Day,
-  bundle: Text?,
-  today: Day,
-) {
-  require one.can_withdraw(first, bundle, today)
-  require every sale in one.sales { sale.bundle != bundle or other.sales.has(sale) }
-  require is_withdrawn(one.sales, one_after.sales, first, today),
-    is_withdrawn(other.sales, other_after.sales, first, today)
-  claim every sale in one_after.sales { sale.bundle != bundle or other_after.sales.has(sale) }
-
-  discounts_keep_their_distance(one)
-  discounts_keep_their_distance(other)
 }
 
 // Drops the sale that begins on `first`. If it has begun, it ends tonight instead, since buyers

@@ -1,6 +1,6 @@
 // What a buyer pays on a day, and the saving that may be advertised. Nothing is stored when an
 // offer starts or ends: it all follows from the calendar and the date, so no job can run late.
-part past_offers
+part proofs/offers
 
 import json { Json }
 import ./calendar { Calendar, Percent, Sale }
@@ -64,19 +64,6 @@ pub fn running_sale(product: Product, day: Int) -> Sale? {
   }
 
   sale_on(product.items[0].calendar, product.bundle, day)
-}
-
-// The harm: a bundle is discounted on some day, and one of its games is too before its wait is
-// over.
-pub proof fn a_discount_makes_every_game_wait(product: Product, day: Day, next: Sale, today: Day) {
-  require product.is_whole(), not product.items.is_empty(), next.span.first > day
-  claim if running_sale(product, day) is not none {
-    every item in product.items {
-      if item.calendar.allows(next, today) or item.calendar.sales.has(next) {
-        next.span.first - day > next.waits.after_discount
-      }
-    }
-  }
 }
 
 // What a buyer pays. A bundle costs what its games do that day, less its own discount.

@@ -1,5 +1,5 @@
 // A game's launch and price changes that are still to come, and how long each can be put off.
-part last_days
+part proofs/planned_changes
 
 import ./calendar { Calendar, Sale, waits_for_launch, waits_for_prices }
 import ./days { Day }

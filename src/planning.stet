@@ -1,5 +1,5 @@
 // The one path by which a developer's plans change.
-part planning_proofs
+part proofs/planning
 
 import error
 import json { Json }

@@ -1,4 +1,6 @@
 // Something that can be bought and discounted: one game, or a bundle of them.
+part proofs/product
+
 import ./calendar { Calendar, Percent, Refusal, Sale, is_withdrawn, withdrawals_agree }
 import ./days { Day, Span }
 import ./history { keeps_history, keeps_sales }
@@ -38,36 +40,6 @@ pub fn Product.change_each(edit self, change: fn(edit Calendar) fails Refusal) {
 
 pub fn Product.sale(self, span: Span, percent: Percent, waits: Waits) -> Sale {
   Sale { span, percent, waits, bundle: @bundle }
-}
-
-// Whether each game has kept its past and its accepted sales.
-pub spec fn keeps_commitments(before: Product, after: Product, today: Day) -> Bool {
-  after.items.size == before.items.size and every at, now in after.items {
-    was = before.items[at].calendar
-    keeps_history(was, now.calendar, today) and keeps_sales(was, now.calendar, today)
-  }
-}
-
-// A game's change leaves its bundles' sales alone, and a bundle's leaves all but its own.
-pub spec fn leaves_other_sales(before: Product, after: Product) -> Bool {
-  after.items.size == before.items.size and every at, item in after.items {
-    every sale: Sale {
-      sale.bundle == before.bundle
-        or item.calendar.sales.has(sale) == before.items[at].calendar.sales.has(sale)
-    }
-  }
-}
-
-spec fn differs_only_in_sales(before: Product, after: Product) -> Bool {
-  after.bundle == before.bundle
-    and after.items.size == before.items.size
-    and every at, now in after.items {
-      was = before.items[at]
-      now.id == was.id
-        and now.title == was.title
-        and now.calendar.launch == was.calendar.launch
-        and identical(now.calendar.prices, was.calendar.prices)
-    }
 }
 
 // A bundle's sale goes in the calendar of each of its games, where it waits, and makes others wait,

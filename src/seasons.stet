@@ -1,4 +1,6 @@
 // Whether a product can still take part in each seasonal sale.
+part proofs/seasons
+
 import ./calendar { Sale }
 import ./days { Day, Span }
 import ./deadlines { Deadlines, deadlines }
@@ -24,41 +26,6 @@ fn days_left(season: Season, today: Day) -> Span {
   require season.span.last > today
 
   Span { first: max(season.span.first, today + 1), last: season.span.last }
-}
-
-spec fn is_during(sale: Sale, season: Span) -> Bool {
-  season.first <= sale.span.first <= season.last
-    or (sale.span.first <= season.first and season.last <= sale.span.last)
-}
-
-// Whether the product takes part in the season through this sale.
-spec fn takes_part(product: Product, sale: Sale, season: Span) -> Bool {
-  is_during(sale, season) and (product.bundle is none or sale.bundle == product.bundle)
-}
-
-// Whether the standing is true, and the deadlines count back from the right sale.
-spec fn is_accurate(prospect: Prospect, product: Product, waits: Waits, today: Day) -> Bool {
-  Prospect { season, standing, span, .. } = prospect
-  sales = product.items.first()?.calendar.sales else []
-  wanted = Sale { span, percent: 1, waits, bundle: product.bundle }
-  if standing is :booked {
-    return any sale in sales {
-      takes_part(product, sale, season.span)
-        and span == sale.span
-        and prospect.deadlines == deadlines(span.first, sale.waits)
-    }
-  }
-
-  not sales.any(sale => takes_part(product, sale, season.span))
-    and span.first == max(season.span.first, today + 1)
-    and span.last == season.span.last
-    and prospect.deadlines == deadlines(span.first, waits)
-    and (standing is :eligible) == product.items.all(item => item.calendar.allows(wanted, today))
-    and if standing is :locked_out(found) {
-      found.block.stops(span) and any item in product.items {
-        item.id == found.game and is_true_of(found.block, item.calendar, waits, today)
-      }
-    }
 }
 
 // The seasons all have to end after today.
@@ -98,17 +65,6 @@ pub fn prospects(
 
     Prospect { id, season, standing, span, deadlines: deadlines(span.first, waits) }
   })
-}
-
-// Whether the game has a sale for the season, or would be allowed one on the days that are left.
-spec fn can_join(game: Item, season: Season, waits: Waits, today: Day) -> Bool {
-  first = max(season.span.first, today + 1)
-  game.calendar.sales.any(sale => is_during(sale, season.span))
-    or (first <= season.span.last
-      and game.calendar.allows(
-        Sale { span: Span { first, last: season.span.last }, percent: 1, waits },
-        today,
-      ))
 }
 
 // The ids of the seasons that a game isn't locked out of. This runs in every change, so it searches

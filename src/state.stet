@@ -1,5 +1,5 @@
 // The stored data, and the rules that every change to it has to pass.
-part stored
+part proofs/state
 
 import server/private_rows { Private, Reader }
 import server/saved_state { Tx }

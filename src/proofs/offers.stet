@@ -1,5 +1,19 @@
-// Proves that what's planned for later days makes no difference to the days through today.
+// Proves that a bundle's discount makes its games wait, and that what's planned for later days
+// makes no difference to the days through today.
 part of offers
+
+// The harm: a bundle is discounted on some day, and one of its games is too before its wait is
+// over.
+pub proof fn a_discount_makes_every_game_wait(product: Product, day: Day, next: Sale, today: Day) {
+  require product.is_whole(), not product.items.is_empty(), next.span.first > day
+  claim if running_sale(product, day) is not none {
+    every item in product.items {
+      if item.calendar.allows(next, today) or item.calendar.sales.has(next) {
+        next.span.first - day > next.waits.after_discount
+      }
+    }
+  }
+}
 
 // Whether the two differ only in what's planned for after today.
 pub spec fn have_same_past(one: Product, other: Product, today: Day) -> Bool {
