@@ -372,6 +372,82 @@ test "nobody else can tell that Ann has an unreleased game" with scenarios {
   })
 }
 
+// The plans begin tomorrow, which is the likeliest day to leak. With a bundle too, this would be at
+// the harness's limit on its requests, so the next test covers bundles.
+test "nobody else can tell what's coming for a game that's in the shop window" with scenarios {
+  set_time_limit(15m)
+  two_worlds.run(with_one_region, worlds => {
+    set_waits(launch: 0, increase: 0, discount: 0)
+    (ann, bo) = (sign_up("ann"), sign_up("bo"))
+    id = ann.post("/games", `{"title":"us","launch_day":"2027-03-01","prices":{"us":30}}`)
+      .text_at("id")
+    _ = worlds.secretly(owner: ann, outsiders: [bo], () => {
+      expect accepted(set_price(ann, "/games/{id}", "us", "2027-03-02", 0))
+      book(ann, "/games/{id}", "2027-03-02", "2027-03-02", 30)
+    })
+
+    _ = book(bo, "/games/{id}", "2027-03-02", "2027-03-02", 30)
+    _ = bo.put("/games/{id}/launch", `{"day":"2027-03-02"}`)
+    _ = add_bundle(bo, [id, "us"], "us")
+  })
+}
+
+// All that Bo and a stranger are told when they ask about these products, or try to change them.
+fn told_to_outsiders(bo: TestClient, products: [Text]) -> List<Text> {
+  var replies = List<Reply>()
+  for client in [bo, anonymous()] {
+    for path in products {
+      for region in ["us", "eu", "jp"] {
+        for query in ["", "?day=2027-03-03"] {
+          replies.push(client.get("/store/{region}{path}{query}"))
+        }
+
+        replies.push(client.get("{path}/offers/{region}?day=2027-03-03"))
+        replies.push(client.get("{path}/timeline/{region}"))
+        replies.push(set_price(client, path, region, "2027-03-03", 9_000))
+        replies.push(client.delete("{path}/prices/{region}/2027-03-03"))
+      }
+
+      for rest in ["", "/sales", "/eligibility", "/planned-changes"] {
+        replies.push(client.get("{path}{rest}"))
+      }
+
+      replies.push(book(client, path, "2027-03-03", "2027-03-03"))
+      replies.push(client.delete("{path}/sales/2027-03-03"))
+    }
+  }
+
+  replies.map(reply => "{reply.status()} {reply.body}")
+}
+
+test "what's planned for tomorrow changes nothing that outsiders are told today" with scenarios {
+  with_server(() => {
+    set_waits(launch: 0, increase: 0, discount: 0)
+    expect log_in("staff").put("/regions/jp", `{"currency":"JPY","lookback_days":7}`).status()
+      == 200
+    (ann, bo) = (sign_up("ann"), sign_up("bo"))
+    (moss, fern, bundle) = add_pair(ann)
+
+    // A saving is only shown during a sale, so there's one today in two of the runs.
+    if each<Text?>(none, moss, bundle) is some(path) {
+      expect accepted(book(ann, path, "2027-03-02", "2027-03-02"))
+    }
+
+    go_to("2027-03-03", early_by: 10m)
+    told = told_to_outsiders(bo, [moss, fern, bundle])
+    expect told.count(reply => reply.starts_with("200")) == 24
+
+    for game in [moss, fern] {
+      for (region, amount) in [("us", 100), ("eu", 5_000), ("jp", 300)] {
+        expect accepted(set_price(ann, game, region, "2027-03-03", amount))
+      }
+    }
+
+    expect accepted(book(ann, each(moss, bundle), "2027-03-03", "2027-03-09"))
+    expect told_to_outsiders(bo, [moss, fern, bundle]) == told
+  })
+}
+
 test "a game is in the shop window from its launch" with scenarios {
   with_server(() => {
     window = "/store/us/games/{add_game(sign_up("ann"), launch_day: "2027-03-02")}"

@@ -68,6 +68,7 @@ pub fn running_sale(product: Product, day: Int) -> Sale? {
 
 // What a buyer pays. A bundle costs what its games do that day, less its own discount.
 pub fn price_on(product: Product, region: Str, day: Int) -> Int? {
+  claim never panics
   claim (result is none)
     == product.items.any(item => game_price(item.calendar, region, day) is none)
   claim if result is some(price) {

@@ -13,8 +13,8 @@ pub type ProductId = game(Text) | bundle(Text)
 
 pub data Item { id: Text, title: Title, calendar: Calendar }
 
-// A game by itself has no `bundle`, and is its own only item.
-pub data Product { bundle: Text?, items: List<Item> }
+// A game by itself has no `bundle`, and is its own only item. A bundle has at most 50.
+pub data Product { bundle: Text?, items: List<Item> } where 1 <= items.size <= 50
 
 pub fn Item.alone(self) -> Product { Product { bundle: none, items: [self] } }
 

@@ -5,7 +5,7 @@ part of offers
 // The harm: a bundle is discounted on some day, and one of its games is too before its wait is
 // over.
 pub proof fn a_discount_makes_every_game_wait(product: Product, day: Day, next: Sale, today: Day) {
-  require product.is_whole(), not product.items.is_empty(), next.span.first > day
+  require product.is_whole(), next.span.first > day
   claim if running_sale(product, day) is not none {
     every item in product.items {
       if item.calendar.allows(next, today) or item.calendar.sales.has(next) {
@@ -27,9 +27,7 @@ pub spec fn have_same_past(one: Product, other: Product, today: Day) -> Bool {
 // The harm that `keeps_history` is there to prevent: a change in what a buyer paid on a past day.
 pub proof fn past_prices_stand(one: Product, other: Product, region: Str, day: Int, today: Day) {
   require have_same_past(one, other, today), day <= today
-  claim if price_on(one, region, day) returns was and price_on(other, region, day) returns now {
-    now == was
-  }
+  claim price_on(one, region, day) == price_on(other, region, day)
 
   prove every at, item in one.items {
     game_price(item.calendar, region, day) == game_price(other.items[at].calendar, region, day)
@@ -37,9 +35,7 @@ pub proof fn past_prices_stand(one: Product, other: Product, region: Str, day: I
     past_game_prices_stand(item.calendar, other.items[at].calendar, region, day, today)
   }
 
-  if not one.items.is_empty() {
-    past_sales_stand(one.items[0].calendar, other.items[0].calendar, one.bundle, day, today)
-  }
+  past_sales_stand(one.items[0].calendar, other.items[0].calendar, one.bundle, day, today)
 
   prove one.items.map(item => game_price(item.calendar, region, day) else 0)
     == other.items.map(item => game_price(item.calendar, region, day) else 0)
@@ -50,6 +46,7 @@ pub proof fn past_prices_stand(one: Product, other: Product, region: Str, day: I
 proof fn past_sales_stand(one: Calendar, other: Calendar, bundle: Text?, day: Int, today: Day) {
   require keeps_history(one, other, today), day <= today
   claim sale_on(one, bundle, day)?.percent == sale_on(other, bundle, day)?.percent
+  claim sale_on(one, bundle, day)?.span.first == sale_on(other, bundle, day)?.span.first
 }
 
 proof fn past_game_prices_stand(one: Calendar, other: Calendar, region: Str, day: Int, today: Day) {
@@ -68,4 +65,40 @@ proof fn past_game_prices_stand(one: Calendar, other: Calendar, region: Str, day
   }
 
   prove one.prices.get(region)?.amount_on(day) == other.prices.get(region)?.amount_on(day)
+}
+
+// Today's offer gives away nothing of what's planned for later, but for the last day of a sale that
+// has begun.
+pub proof fn plans_stay_out_of_the_offer(
+  one: Product,
+  other: Product,
+  region: Str,
+  lookback: LookbackDays,
+  today: Day,
+) {
+  require have_same_past(one, other, today)
+  require running_sale(one, today)?.span.last == running_sale(other, today)?.span.last
+  claim if offer(one, region, lookback, today) returns shown
+      and offer(other, region, lookback, today) returns other_shown {
+    shown == other_shown
+  }
+
+  past_sales_stand(one.items[0].calendar, other.items[0].calendar, one.bundle, today, today)
+  prove running_sale(one, today)?.span == running_sale(other, today)?.span
+  past_prices_stand(one, other, region, today, today)
+  if offer(one, region, lookback, today) returns some(shown)
+      and offer(other, region, lookback, today) returns some(other_shown) {
+    until = shown.sale?.first else today
+    prove until <= today
+    prove every day in until - lookback..until {
+      price_on(one, region, day) == price_on(other, region, day)
+    } by {
+      past_prices_stand(one, other, region, day, today)
+    }
+
+    prove shown.price == other_shown.price and shown.sale == other_shown.sale
+    prove shown.lowest_recent_price == other_shown.lowest_recent_price
+    prove shown.saving?.amount == other_shown.saving?.amount
+    prove shown.saving?.percent == other_shown.saving?.percent
+  }
 }

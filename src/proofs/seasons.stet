@@ -14,7 +14,7 @@ spec fn takes_part(product: Product, sale: Sale, season: Span) -> Bool {
 // Whether the standing is true, and the deadlines count back from the right sale.
 spec fn is_accurate(prospect: Prospect, product: Product, waits: Waits, today: Day) -> Bool {
   Prospect { season, standing, span, .. } = prospect
-  sales = product.items.first()?.calendar.sales else []
+  sales = product.items[0].calendar.sales
   wanted = Sale { span, percent: 1, waits, bundle: product.bundle }
   if standing is :booked {
     return any sale in sales {
