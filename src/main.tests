@@ -9,6 +9,8 @@ import server/scenarios {
   Reply, TestClient, anonymous, as_user, day, kill, move_clock, start, wait,
 }
 import server/two_worlds
+import ./served { Served }
+import ./world { Step }
 
 // Runs a scene in a store whose only region is "us".
 fn with_one_region(scene: fn()) {
@@ -562,6 +564,61 @@ test "a planned increase has a last day for the next sale, and one for the next 
     expect accepted(set_price(ann, moss, "us", "2027-09-02", 2_500))
     expect refusal(ann.delete("{moss}/prices/us/2027-09-01")) == "invalidates_sale"
   })
+}
+
+// Takes the steps, and then compares the server's answers with the core's on each day that's left.
+fn compare_with_core(steps: [Step]) {
+  with_server(() => {
+    var server = Served(log_in("staff"), sign_up("ann"))
+    for step in steps {
+      today = server.world.today
+      server.take_step(step)
+      if server.world.today > today { go_to(served.date(server.world.today)) }
+    }
+
+    server.check()
+    for _ in server.world.today..24 {
+      server.take_step(:next_day)
+      go_to(served.date(server.world.today))
+      server.check()
+    }
+  })
+}
+
+// Too few to reach the limit on seasons, which the core doesn't have and another test covers.
+type Steps = List<Step> where it.size <= 80
+
+test "the server's replies agree with the core" (steps: Steps) with scenarios {
+  set_time_limit(5m)
+  compare_with_core(steps)
+}
+
+// Few generated runs reach all of this: seasons that overlap, or end the day after a change, a
+// bundle's sale that's withdrawn on its first day, and sales that follow a cheaper day.
+test "the server's replies agree with the core on a busy plan" with scenarios {
+  compare_with_core([
+    :add_season(first: 8, more_days: 3),
+    :add_season(first: 9, more_days: 0),
+    :add_season(first: 1, more_days: 0),
+    :set_price(0, :us, 1, level: 3),
+    :set_price(0, :eu, 2, level: 1),
+    :set_price(1, :eu, 2, level: 1),
+    :set_price(1, :us, 6, level: 0),
+    :cancel_price(1, :us, 6),
+    :move_launch(1, 3),
+    :book(:bundle, first: 5, more_days: 3, 30),
+    :next_day,
+    :next_day,
+    :next_day,
+    :next_day,
+    :next_day,
+    :withdraw(:bundle, 5),
+    :set_price(1, :us, 6, level: 3),
+    :book(:game(0), first: 9, more_days: 1, 50),
+    :book(:game(0), first: 14, more_days: 1, 20),
+    :set_price(1, :us, 19, level: 0),
+    :set_price(1, :us, 20, level: 1),
+  ])
 }
 
 // A season is the whole store's, so it's no part of any one developer's set-up.
