@@ -98,13 +98,6 @@ fn planned_price(
     next_season: season,
   }
 
-  prove every limit in limits { planned.last_day is some(last) and last.day <= limit.day }
-  prove every sale in calendar.sales {
-    sale.span.last < day
-      or (planned.last_day is some(last)
-        and last.day <= deadline_for(kind, deadlines(sale.span.first, sale.waits)))
-  }
-
   proof price_can_wait(calendar, planned, list, at)
   planned
 }

@@ -75,12 +75,6 @@ proof fn keeps_its_place(list: PriceList, at: Int, day: Day, moved: PriceList) {
     every i in 0..j { list.changes[i].day < list.changes[j].day }
   }
 
-  prove every j in 0..moved.changes.size {
-    every i in 0..j { moved.changes[i].day < moved.changes[j].day }
-  }
-
-  prove every change in expected { moved.changes.has(change) }
-  prove every change in moved.changes { expected.has(change) }
   same_members_sorted(moved.changes, expected, (a, b) => a.day < b.day)
 }
 

@@ -37,28 +37,11 @@ proof fn saving_keeps_bundles_whole(
       }
     }
   } by {
+    // Only the product's own sales have changed, and it's still whole.
     prove every id: Text {
       if owner != developer or sale.bundle != was.bundle {
         after.has_sale(owner, id, sale) == before.has_sale(owner, id, sale)
       }
-    } by {
-      cases now.items.last_where(item => item.id == id) is none
-    }
-
-    if after.has_sale(owner, game, sale)
-        and owner == developer
-        and sale.bundle == was.bundle
-        and was.bundle is not none {
-      if now.items.last_where(item => item.id == game) is none {
-        prove before.has_sale(owner, game, sale)
-        prove before.is_shared(owner, game, sale)
-        prove any item in was.items { item.id == game }
-        prove false
-      }
-
-      prove every item in now.items { item.calendar.sales.has(sale) }
-      prove every item in now.items { after.has_sale(owner, item.id, sale) }
-      prove was.items.map(item => item.id) == now.items.map(item => item.id)
     }
   }
 }

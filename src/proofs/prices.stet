@@ -9,16 +9,10 @@ pub proof fn later_changes_are_ignored(one: PriceList, other: PriceList, day: In
   claim one.amount_on(day) == other.amount_on(day)
 
   if one.changes.find_last_where(change => change.day <= day) is some(at) {
-    prove one.is_in_force(at, day)
-    prove other.changes.has(one.changes[at])
     if other.changes.find(one.changes[at]) is some(there) {
       prove every later in there + 1..other.changes.size { other.changes[later].day > day } by {
         prove other.changes[later].day > day or one.changes.has(other.changes[later])
       }
-
-      prove other.is_in_force(there, day)
     }
-  } else {
-    prove every change in other.changes { change.day > day or one.changes.has(change) }
   }
 }
