@@ -2,6 +2,7 @@
 // Calendar's edits, so that they can catch a mistake in one of them.
 import ./calendar { Calendar, Sale }
 import ./days { Day, Span }
+import ./policy { Waits }
 import ./prices { PriceChange }
 
 fn past_launch(calendar: Calendar, today: Day) -> Day? {
@@ -50,4 +51,13 @@ pub fn keeps_sales(before: Calendar, after: Calendar, today: Day) -> Bool {
   first = left[at].span.first
   if first > today { _ = left.remove(at) } else { left[at].span = Span { first, last: today } }
   after.sales == left and after.launch == before.launch and after.prices == before.prices
+}
+
+// Whether each sale to come was there before, or has these waits. A calendar only holds a sale to
+// the waits that the sale itself carries. A new game has no `before`.
+pub fn books_under(waits: Waits, before: Calendar?, after: Calendar, today: Day) -> Bool {
+  after.sales.all(sale => {
+    sale.waits == waits
+      or (before is some(was) and (sale.span.first <= today or has_sale(was, sale)))
+  })
 }

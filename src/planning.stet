@@ -8,7 +8,8 @@ import server/private_rows { Private }
 import ./access
 import ./calendar { Sale }
 import ./days { Day, day_at }
-import ./history { keeps_history, keeps_sales }
+import ./history { books_under, keeps_history, keeps_sales }
+import ./policy { Waits }
 import ./product { Item, Product, ProductId, Refused, keeps_commitments, leaves_other_sales }
 import ./seasons
 import ./state { database, Game, State }
@@ -33,6 +34,7 @@ fn edited(
 
   claim if succeeds and before.is_whole() { result.is_whole() }
   claim if succeeds { keeps_commitments(before, result, today) }
+  claim if succeeds { has_stores_waits(before, result, state.waits, today) }
 
   var product = copy before
   change(edit product, state, today)

@@ -6,7 +6,7 @@ import server/saved_state { Tx }
 import server/store
 import ./calendar { Calendar, Sale }
 import ./days { day_at }
-import ./history { has_no_history, keeps_history, keeps_sales }
+import ./history { books_under, has_no_history, keeps_history, keeps_sales }
 import ./policy { Region, Season, Waits, first_waits }
 import ./product { Item, Product, Title }
 
@@ -153,8 +153,16 @@ pub State is saved_state.Stored {
     kept_sales = tx.keeps_rule("an accepted sale stands until it's withdrawn", sales_stand)
     proved require kept_sales
 
-    // Deleting a row would be a way round those two. The library deletes a removed member's rows in
-    // a change that has no caller, which a proof can't know.
+    has_stores_waits = games.all_changes(before.games, (_, old_row, new_row) => {
+      now = new_row?.read(reader) else return true
+      books_under(before.waits, old_row?.read(reader)?.calendar, now.calendar, day_at(tx.now))
+    })
+
+    kept_waits = tx.keeps_rule("a new sale has the store's waits", has_stores_waits)
+    proved require kept_waits
+
+    // Deleting a row would be a way round those three. The library deletes a removed member's rows
+    // in a change that has no caller, which a proof can't know.
     deletes_nothing = games.all_changes(before.games, (_, _, now) => now is not none)
       and bundles.all_changes(before.bundles, (_, _, now) => now is not none)
     tx.guard_rule("no request deletes a game or a bundle", deletes_nothing or tx.caller_id == "")

@@ -18,7 +18,7 @@ fn put_bundle(edit state: State, developer: Str, id: Str, games: BundledGames = 
 }
 
 fn sample_state() -> State {
-  var state = State {}
+  var state = State { waits: samples.waits }
   state.regions.put("us", dollars)
   for id in ["ivy", "moss", "oak"] { put_game(edit state, "ann", id, samples.game()) }
   put_bundle(edit state, "ann", "plants")
@@ -41,7 +41,7 @@ fn is_allowed(user_id: Str, make_edit: fn(edit State)) -> Bool {
 test "only staff change the policy" {
   user = each("staff", "ann")
   expect is_allowed(user, state => state.regions.put("ca", dollars)) == (user == "staff")
-  expect is_allowed(user, state => state.waits = samples.waits) == (user == "staff")
+  expect is_allowed(user, state => state.waits = samples.no_waits) == (user == "staff")
   season = Season { name: "Summer", span: sale(200, 210).span }
   expect is_allowed(user, state => state.seasons.put("summer", season)) == (user == "staff")
 }
@@ -161,6 +161,16 @@ test "a sale isn't dropped to make way for a price or a launch" {
   var dearer = launching(160)
   dearer.set_price("us", samples.price(199, 2_500), today: 150)
   expect replacing(booked, each(dearer, launching(199))) == sale_is_lost
+}
+
+test "a new sale has the store's waits, and an earlier one keeps its own" {
+  lenient = Sale { ..sale(200, 204), waits: samples.no_waits }
+  expect replacing(with_sales([]), with_sales([lenient])) == "a new sale has the store's waits"
+  expect replacing(with_sales([lenient]), with_sales([lenient, sale(300, 304)])) is none
+
+  is_lenient = each(true, false)
+  new = with_sales([if is_lenient { lenient } else { sale(200, 204) }], launch: 150)
+  expect is_allowed("ann", state => put_game(edit state, "ann", "fern", new)) == not is_lenient
 }
 
 test "no request deletes a game or a bundle" {

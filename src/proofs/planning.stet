@@ -7,6 +7,12 @@ spec fn has_same_games(before: Product, after: Product) -> Bool {
     and every at, item in after.items { item.id == before.items[at].id }
 }
 
+spec fn has_stores_waits(before: Product, after: Product, waits: Waits, today: Day) -> Bool {
+  after.items.size == before.items.size and every at, item in after.items {
+    books_under(waits, before.items[at].calendar, item.calendar, today)
+  }
+}
+
 // Whether each game that has one of the items' ids is as that item has it, and the rest are as they
 // were.
 spec fn is_saved(before: State, after: State, developer: Str, items: [Item]) -> Bool {
@@ -57,12 +63,14 @@ proof fn saving_keeps_commitments(
   require before.has_product(developer, was),
     has_same_games(was, now),
     keeps_commitments(was, now, today)
-  require is_saved(before, after, developer, now.items)
+  require has_stores_waits(was, now, before.waits, today),
+    is_saved(before, after, developer, now.items)
   claim every id: Text {
     identical(after.games.row(id), before.games.row(id))
       or (before.calendar_of(developer, id) is some(earlier)
         and after.calendar_of(developer, id) is some(later)
         and keeps_history(earlier, later, today)
-        and keeps_sales(earlier, later, today))
+        and keeps_sales(earlier, later, today)
+        and books_under(before.waits, earlier, later, today))
   }
 }
