@@ -61,26 +61,51 @@ refuse it, it gets 409 with an `error` code and a `message`. For `not_eligible` 
 `invalidates_sale`, there's also the `game` and the `cause`. NOTES.md has the finer rules.
 
 ## How sure it is
-**Proved,** for every input:
+**Proved of the core,** for every input:
 - Every sale in a game's calendar has waited after the launch, each price increase and each earlier
   discount, for the periods that it was accepted under, and no price changes partway through it. No
   edit can produce a calendar that breaks that.
-- Changing a price or the launch leaves every accepted sale as it was, and a refused change leaves
-  the calendar as it was. Withdrawing a sale keeps the others.
-- A calendar accepts a sale exactly when those rules allow it and it begins after today, and that's
-  exactly when it lies in one of the eligible windows. A bundle's is accepted exactly when each of
-  its games allows it, and is then in every game's calendar.
+- Each edit of a price, a launch or a sale succeeds exactly when the rules allow it, does what was
+  asked and changes nothing else in the calendar. A refused one changes nothing there.
+- The reason for a refusal is true: the sale, region and dates that it names are real and do
+  conflict, and for a bundle it names the right game. So is the reason for being locked out of a
+  season. Putting it in words is only tested.
+- A calendar accepts a sale exactly when it lies in one of the eligible windows. A bundle's is
+  accepted exactly when each of its games allows it, and is then in every game's calendar.
 - The lowest recent price is the least that the product cost on any day of the lookback period. A
   saving is the difference from that, with its percentage rounded down.
-- The last days that are worked out for a sale are exact: a change on that day has been waited for,
-  and a later one before the sale hasn't. Choosing which sale or season to count back from is only
-  tested.
+- A product's standing in each season is right, and so are the seasons that a change is said to have
+  cost. A season's last days count back from the booked sale, or else from the days that are left.
+  They're exact: a change on that day has been waited for, and a later one before the sale hasn't.
+- Putting a planned change off to any day through its last leaves every accepted sale valid, and the
+  same goes for its last day for the next season. That every change is listed, and that those days
+  are no earlier than NOTES.md says, is only tested.
+- Today's offer doesn't depend on anything that's planned for later, but for the last day of the
+  sale that's running. That the routes give away nothing else is only tested.
 
-**Checked on every write,** which saves nothing if one fails: past prices and sales don't change, a
-bundle's sale is in all of its games, developers change only their own rows, only staff change the
-policy, and the quotas hold.
+**Proved of the saved data,** for every route, and checked on every write too. These trust the
+library's store, its sign-in and the server's clock.
+- A new sale has the waits that staff have set.
+- An accepted sale stays as it is, unless the change withdraws it and does nothing else to that
+  game's calendar. The compiler checks that only the two withdrawal routes can withdraw one. That
+  they pick the sale that was asked for is only tested.
+- A game costs what it did on every day through today, and a new game has no past.
+- A bundle's sale is in all of its games and no others, so its offer is the same whichever game it's
+  read from, and each of them waits after it. The proof starts from an empty store.
+- Developers change only their own games and bundles, a bundle is never edited, only staff change
+  the policy, and a region keeps its currency.
 
-**Only tested:** that the routes give the core the right day, waits and lookback period, and send its
-answers correctly; the timeline, the planned changes and the standing in each season; the wording of
-refusals; that plans stay secret; and crashes and simultaneous requests. The core is also compared
-with a day-by-day model, and test/largest.py and slow/largest.sh run the built server at its limits.
+**Only checked on every write,** which saves nothing if one fails: the quotas on games, bundles,
+prices and sales, and that no request deletes a game or a bundle. They go when their developer
+leaves.
+
+**Only tested:**
+- That the routes give the core the right day, waits, seasons and lookback period, and send its
+  answers correctly. Generated plans go through both the server and the core, and are compared.
+- The timeline. It's compared with a day-by-day model, as are the core's other answers and its
+  reasons.
+- That outsiders can't tell that an unreleased game exists, or what's coming for a game or a bundle
+  that's already out. A test finds new routes by itself for games, but has a fixed list for bundles.
+  How long a reply takes isn't compared.
+- Crashes and simultaneous requests. test/largest.py and slow/largest.sh run the built server at its
+  limits.
