@@ -70,3 +70,26 @@ test "a price that's put off to its last day for a season doesn't cost that seas
   expect seasons.prospects(alone(calendar), summer, waits, today: 140)[0].standing is :eligible
   expect last_day == 169
 }
+
+// Spring begins first. Its sale is either late in it, or was accepted with no wait after an
+// increase.
+test "a change's last day for a season doesn't cost it another" {
+  (spring_ends, booked) =
+    each((290, sale(280, 285)), (188, Sale { ..sale(185, 188), waits: samples.no_waits }))
+  var calendar = game()
+  calendar.book(booked, today: 140)
+  calendar.set_price("us", price(150, 2_500), today: 140)
+
+  to_come: List<(Text, Season)> = [
+    ("a", Season { name: "Spring", span: Span { first: 185, last: spring_ends } }),
+    ("b", Season { name: "Summer", span: Span { first: 200, last: 210 } }),
+  ]
+  prospects = seasons.prospects(alone(calendar), to_come, waits, today: 140)
+  told = try planned_changes(calendar, prospects, today: 140)[0].next_season
+
+  var put_off = copy calendar
+  put_off.set_price("us", price(min(told.day, 200), 2_500), today: 140)
+  put_off.cancel_price("us", 150, today: 140)
+  expect seasons.lost(alone(calendar), alone(put_off), to_come, waits, today: 140).is_empty()
+  expect told == SeasonDeadline { id: "b", name: "Summer", day: 180 }
+}
