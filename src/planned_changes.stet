@@ -48,7 +48,7 @@ fn next_season(prospects: [Prospect], kind: Kind, day: Day) -> SeasonDeadline? {
 }
 
 fn planned_launch(calendar: Calendar, prospects: [Prospect]) -> PlannedChange {
-  claim keeps_accepted_sales(result, calendar), keeps_next_season(result, calendar, prospects)
+  claim keeps_accepted_sales(result, calendar), keeps_seasons(result, calendar, prospects)
 
   PlannedChange {
     kind: :launch,
@@ -67,7 +67,7 @@ fn planned_price(
   at: Int,
 ) -> PlannedChange {
   proved require calendar.prices.get(region) == list
-  claim keeps_accepted_sales(result, calendar), keeps_next_season(result, calendar, prospects)
+  claim keeps_accepted_sales(result, calendar), keeps_seasons(result, calendar, prospects)
 
   day = list.changes[at].day
   kind: Kind = if day <= calendar.launch {
@@ -109,7 +109,7 @@ pub fn planned_changes(
   today: Day,
 ) -> List<PlannedChange> {
   claim every change in result { keeps_accepted_sales(change, calendar) }
-  claim every change in result { keeps_next_season(change, calendar, prospects) }
+  claim every change in result { keeps_seasons(change, calendar, prospects) }
 
   var planned = List<PlannedChange>()
   if calendar.launch > today { planned.push(planned_launch(calendar, prospects)) }

@@ -128,26 +128,29 @@ fn World.check_last_day(self, game: GameNumber, change: PlannedChange) {
   }
 }
 
-// The same for its last day before the first season that it could still cost.
+// Through its last day for a season it costs none. On the next, it costs the one that's named.
 fn World.check_next_season(self, game: GameNumber, change: PlannedChange) {
-  next =
-    @to_come().first_where(((_, season)) => change.day <= @entry(:game(game), season.span).last)
+  at_stake = @to_come().filter(((_, season)) => change.day <= @entry(:game(game), season.span).last)
   is_launch_price = change.region is not none and change.day <= @model.launches[game]
-  expect change.next_season?.id == if is_launch_price { none } else { next?.0 }
+  expect (change.next_season is none) == (is_launch_price or at_stake.is_empty())
 
-  last_day = change.next_season?.day else return
-  season = (next else panic("it has an id")).1.span
-  entry = @entry(:game(game), season)
-  if last_day < change.day { expect not @can_join(@model, :game(game), season) }
-  if not @can_join(@model, :game(game), season) { return }
-
-  for day in change.day..=last_day {
-    expect @put_off(game, change, day).objections_to(entry).is_empty()
+  told = change.next_season else return
+  for (_, season) in at_stake {
+    if not @can_join(@model, :game(game), season.span) { continue }
+    entry = @entry(:game(game), season.span)
+    for day in change.day..=told.day {
+      expect @put_off(game, change, day).objections_to(entry).is_empty()
+    }
   }
 
-  expect not @put_off(game, change, last_day + 1).objections_to(entry).is_empty()
-    or last_day == entry.last
-    or @has_price(game, change, last_day + 1)
+  (_, named) = at_stake.first_where(((id, _)) => id == told.id) else panic("it's at stake")
+  if not @can_join(@model, :game(game), named.span) { return }
+
+  entry = @entry(:game(game), named.span)
+  expect told.day >= change.day
+  expect not @put_off(game, change, told.day + 1).objections_to(entry).is_empty()
+    or told.day == entry.last
+    or @has_price(game, change, told.day + 1)
 }
 
 fn World.check_planned_changes(self, game: GameNumber) {

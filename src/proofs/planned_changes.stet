@@ -44,23 +44,23 @@ spec fn could_run(sale: Sale, prospect: Prospect, calendar: Calendar) -> Bool {
     and every _, list in calendar.prices { waits_for_prices(sale, list, calendar.launch) }
 }
 
-// The same of its last day for the next season, and a sale in that season.
-spec fn keeps_next_season(
-  change: PlannedChange,
-  calendar: Calendar,
-  prospects: [Prospect],
-) -> Bool {
-  if change.next_season is some(season) {
-    prospects.first_where(prospect => change.day <= prospect.span.last) is some(next)
-      and next.id == season.id
-      and every day: Day {
+// The same of its last day for a season, and a sale in any season. A change that's given no such
+// day costs none through its last.
+spec fn keeps_seasons(change: PlannedChange, calendar: Calendar, prospects: [Prospect]) -> Bool {
+  every day: Day {
+    if change.day <= day <= (change.next_season?.day else change.last_day?.day else day) {
+      every prospect in prospects {
         every sale: Sale {
-          if change.day <= day <= season.day and could_run(sale, next, calendar) {
-            survives(sale, calendar, change, day)
-          }
+          if could_run(sale, prospect, calendar) { survives(sale, calendar, change, day) }
         }
       }
+    }
   }
+    and if change.next_season is some(season) {
+      any prospect in prospects {
+        prospect.id == season.id and change.day <= prospect.span.last
+      }
+    }
 }
 
 // A price that's put off, but not as far as the next, keeps its place in the list.
