@@ -44,8 +44,9 @@
 - A planned change's `last_day` also stops short of that region's next change, and a launch price's
   stops at the launch. It's null if nothing limits it. A price that's put off further, past the end
   of the sale that limits it, is accepted, and that sale then runs at the price before it.
-- A planned change's `next_season` is the first season to begin whose booked sale, or else whose
-  last day, isn't before the change. Its last day also stops short of that region's next change.
+- A planned change's `next_season` is the one that leaves it the earliest last day, of those whose
+  booked sale, or else whose last day, isn't before the change. In a tie, it's the first to begin.
+  That last day also stops short of the region's next change.
 - A season's `last_day_for` is about each change itself. An earlier cut can still cost the season,
   by turning a later planned price into an increase.
 - A sale that's withdrawn while it runs ends that night, and its wait starts then. A bundle's sale

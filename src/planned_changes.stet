@@ -42,8 +42,10 @@ fn sale_limits(sales: [Sale], kind: Kind, day: Day) -> List<LastDay> {
   })
 }
 
+// The season that putting the change off would cost first, which needn't be the first to begin.
 fn next_season(prospects: [Prospect], kind: Kind, day: Day) -> SeasonDeadline? {
-  next = try prospects.first_where(prospect => day <= prospect.span.last)
+  at_stake = prospects.filter(prospect => day <= prospect.span.last)
+  next = try at_stake.min_by(prospect => deadline_for(kind, prospect.deadlines))
   SeasonDeadline { id: next.id, name: next.season.name, day: deadline_for(kind, next.deadlines) }
 }
 
