@@ -197,6 +197,32 @@ test "a change that would invalidate an accepted sale is refused with the reason
   })
 }
 
+test "a refusal doesn't say that a price changes or rises when it doesn't" with scenarios {
+  with_server(() => {
+    ann = sign_up("ann")
+    moss = "/games/{add_game(ann)}"
+
+    // The increase is brought forward, but its first date hasn't been canceled.
+    for date in ["2027-07-01", "2027-05-25"] {
+      expect accepted(set_price(ann, moss, "us", date, 2_500))
+    }
+
+    repeated = book(ann, moss, "2027-06-24", "2027-07-08")
+    expect repeated.text_at("cause") == "price_change"
+    expect repeated.text_at("message")
+      == "the same price in us is set again on 2027-07-01, which can't be partway through a sale"
+    expect accepted(ann.delete("{moss}/prices/us/2027-07-01"))
+
+    expect accepted(log_in("staff").put("/regions/jp", `{"currency":"JPY","lookback_days":7}`))
+    expect accepted(set_price(ann, moss, "jp", "2027-06-01", 300))
+    first = book(ann, moss, "2027-06-24", "2027-07-08")
+    expect first.text_at("cause") == "price_increase"
+    expect first.text_at("message")
+      == "the first price in jp, on 2027-06-01, counts as an increase, "
+        + "so no discount may begin until 2027-07-01"
+  })
+}
+
 test "a price is planned for a later day, in a known region" with scenarios {
   with_server(() => {
     ann = sign_up("ann")
