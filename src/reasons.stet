@@ -10,8 +10,8 @@ pub spec fn describes_launch(block: Block, launch: Day, waits: Waits) -> Bool {
   block.cause == :launch(launch) and block.from == 0 and block.until == launch + waits.after_launch
 }
 
-// The block names the region and the day of a change in its list, says rightly whether that's an
-// increase, and lasts as long as its wait.
+// The block names the region and the day of a change in its list, says rightly what the price does
+// then, and lasts as long as its wait.
 pub spec fn describes_price(
   block: Block,
   region: Str,
@@ -20,14 +20,14 @@ pub spec fn describes_price(
   waits: Waits,
 ) -> Bool {
   any at, change in list.changes {
-    went_up = change.day > launch and (at == 0 or list.changes[at - 1].amount < change.amount)
-    block.from == change.day and match block.cause {
-      :increase(named, day) => went_up
-        and named == region
-        and day == change.day
-        and block.until == day + waits.after_increase
+    is_first = change.day > launch and at == 0
+    went_up = change.day > launch and at > 0 and list.changes[at - 1].amount < change.amount
+    is_same = at > 0 and list.changes[at - 1].amount == change.amount
+    wait = if is_first or went_up { waits.after_increase } else { 0 }
+    block.from == change.day and block.until == change.day + wait and match block.cause {
+      :increase(named, day) => went_up and named == region and day == change.day
       :price_change(named, day) =>
-        not went_up and named == region and day == change.day and block.until == day
+        not (is_first or went_up or is_same) and named == region and day == change.day
       else => false
     }
   }
