@@ -38,7 +38,8 @@
 - "Today" is the server's clock. If that's set back, days that had passed can be changed again.
 - A price change on or before the launch day only sets the launch price, and isn't an increase. A
   region's first price after the launch is one.
-- A cut starts no wait. No price may change after a sale's first day and before it has ended.
+- A cut starts no wait. No price may be set for a day after a sale's first and before it has ended,
+  even to the same amount.
 - Setting a price for a day that has one replaces it. To put a change off, set the same price on the
   later day, and then cancel the earlier one.
 - A planned change's `last_day` also stops short of that region's next change, and a launch price's

@@ -5,7 +5,9 @@ pub type Cause =
   | past
   | launch(Day)
   | increase(region: Text, day: Day)
+  | first_price(region: Text, day: Day)  // After the launch, it's waited for as an increase is.
   | price_change(region: Text, day: Day)  // A price can't change partway through a sale.
+  | same_price(region: Text, day: Day)  // Nor can it be set again.
   | discount(Span)  // A sale, and the wait after it.
   | later_sale(Span)  // The days that an accepted sale needs to have free before it.
 

@@ -119,7 +119,9 @@ fn price_block(region: Str, list: PriceList, at: Int, launch: Day, waits: Waits)
 
   day = list.changes[at].day
   cause: Cause = if list.is_increase(at, launch) {
-    :increase(region, day)
+    if at == 0 { :first_price(region, day) } else { :increase(region, day) }
+  } else if at > 0 and list.changes[at].amount == list.changes[at - 1].amount {
+    :same_price(region, day)
   } else {
     :price_change(region, day)
   }

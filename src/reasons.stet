@@ -26,6 +26,8 @@ pub spec fn describes_price(
     wait = if is_first or went_up { waits.after_increase } else { 0 }
     block.from == change.day and block.until == change.day + wait and match block.cause {
       :increase(named, day) => went_up and named == region and day == change.day
+      :first_price(named, day) => is_first and named == region and day == change.day
+      :same_price(named, day) => is_same and named == region and day == change.day
       :price_change(named, day) =>
         not (is_first or went_up or is_same) and named == region and day == change.day
       else => false
@@ -39,8 +41,11 @@ pub spec fn is_true_of(block: Block, calendar: Calendar, waits: Waits, today: Da
   match block.cause {
     :past => block.from == 0 and block.until == today + 1
     :launch(_) => describes_launch(block, calendar.launch, waits)
-    :increase(region, _) | :price_change(region, _) => calendar.prices.get(region) is some(list)
-      and describes_price(block, region, list, calendar.launch, waits)
+    :increase(region, _)
+      | :first_price(region, _)
+      | :price_change(region, _)
+      | :same_price(region, _) => calendar.prices.get(region) is some(list)
+        and describes_price(block, region, list, calendar.launch, waits)
     :discount(span) => any sale in calendar.sales {
       sale.span == span
         and block.from == span.first

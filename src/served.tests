@@ -144,9 +144,9 @@ fn Served.check_obstacle(self, reply: Reply, path: Str, obstacle: Obstacle) {
   expect reply.text_at("{path}.cause") == views.reason(obstacle.block).cause
   Block { from, until, cause } = obstacle.block
   expect reply.text_at("{path}.message").ends_with(match cause {
-    :past | :launch(_) | :increase(_, _) | :discount(_) => date(until)
+    :past | :launch(_) | :increase(_, _) | :first_price(_, _) | :discount(_) => date(until)
     :later_sale(_) => date(from)
-    :price_change(_, _) => "{date(from)}, which can't be partway through a sale"
+    :price_change(_, _) | :same_price(_, _) => "{date(from)}, which can't be partway through a sale"
   })
 }
 

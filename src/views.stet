@@ -48,14 +48,15 @@ fn span_text(span: Span) -> Text { "from {date_of(span.first)} through {date_of(
 pub fn reason(block: Block) -> Reason {
   (from, until) = (date_of(block.from), date_of(block.until))
   waiting = "so no discount may begin until {until}"
+  midway = "on {from}, which can't be partway through a sale"
   (cause, message): (Text, Text) = match block.cause {
     :past => ("past", "the earliest that a new discount may begin is {until}")
     :launch(day) => ("launch", "the launch is on {date_of(day)}, {waiting}")
     :increase(region, _) => ("price_increase", "the price in {region} rises on {from}, {waiting}")
-    :price_change(region, _) => (
-      "price_change",
-      "the price in {region} changes on {from}, which can't be partway through a sale",
-    )
+    :first_price(region, _) =>
+      ("price_increase", "the first price in {region}, on {from}, counts as an increase, {waiting}")
+    :price_change(region, _) => ("price_change", "the price in {region} changes {midway}")
+    :same_price(region, _) => ("price_change", "the same price in {region} is set again {midway}")
     :discount(span) => ("discount", "there's a discount {span_text(span)}, {waiting}")
     :later_sale(span) =>
       ("later_sale", "the sale {span_text(span)} needs other discounts to end before {from}")

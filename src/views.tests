@@ -18,6 +18,12 @@ test "each cause has its code and its sentence" {
       + "so no discount may begin until 1970-01-06"
   expect worded(2, 2, :price_change("eu", 2))
     == "price_change: the price in eu changes on 1970-01-03, which can't be partway through a sale"
+  expect worded(2, 5, :first_price("eu", 2))
+    == "price_increase: the first price in eu, on 1970-01-03, counts as an increase, "
+      + "so no discount may begin until 1970-01-06"
+  expect worded(2, 2, :same_price("eu", 2))
+    == "price_change: the same price in eu is set again on 1970-01-03, "
+      + "which can't be partway through a sale"
   expect worded(10, 20, :discount(sale))
     == "discount: there's a discount from 1970-01-11 through 1970-01-13, "
       + "so no discount may begin until 1970-01-21"

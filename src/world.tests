@@ -77,8 +77,8 @@ pub fn objection(game_id: Str, sale: Span, block: Block) -> Objection {
   (harmed, event): (Span, model.Event) = match block.cause {
     :past => panic("the sale is still to come")
     :launch(day) => (sale, :launch(day))
-    :increase(region, day) => (sale, :increase(region, day))
-    :price_change(region, day) => (sale, :price_change(region, day))
+    :increase(region, day) | :first_price(region, day) => (sale, :increase(region, day))
+    :price_change(region, day) | :same_price(region, day) => (sale, :price_change(region, day))
     :discount(other) => (sale, :discount(other.first, other.last))
     :later_sale(other) => (other, :discount(sale.first, sale.last))
   }
