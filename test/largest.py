@@ -106,6 +106,27 @@ def check(ann, busy, bundle, home):
     assert offer["lowest_recent_price"] == (LARGEST_AMOUNT - (PRICES - 10)) // 2 + 4900, offer
 
 
+def check_growth(ann, regions):
+    """Other writers wait for a change, so it mustn't take time for each pair of a price and a sale."""
+    priced, both = (add_game(ann, dict.fromkeys(regions, 100)) for _ in range(2))
+    booked = add_game(ann, {regions[0]: 100})
+    pair = call(ann, "POST", "/bundles", body={"title": "Two", "games": [booked, both]}, status=201)["id"]
+    for i in range(999):
+        call(ann, "POST", "/bundles/{}/sales", pair, body=sale(2 * i))
+
+    # The quickest of many tries, taken in turn, is hardly affected by whatever else is running.
+    seconds = dict.fromkeys([priced, booked, both], float("inf"))
+    for game in list(seconds) * 50:
+        began = time.monotonic()
+        call(ann, "POST", "/games/{}/sales", game, body=sale(2000))
+        call(ann, "DELETE", "/games/{}/sales/{}", game, day(2000))
+        seconds[game] = min(seconds[game], time.monotonic() - began)
+
+    ratio = seconds[both] / (seconds[priced] + seconds[booked])
+    print(f"Prices and sales take {ratio:.1f} times as long in one game as in two.")
+    assert ratio < 1.5
+
+
 def main():
     codes = itertools.product(string.ascii_lowercase, repeat=3)
     regions = ["".join(letters) for letters in itertools.islice(codes, 5000)]
@@ -115,6 +136,7 @@ def main():
         ann = call(None, "POST", "/join", body={"name": "ann", "password": "a long password"})["token"]
         busy, bundle = fill(ann, regions)
         check(ann, busy, bundle, regions[0])
+        check_growth(ann, regions)
 
         server.kill()
         server.wait()
