@@ -25,7 +25,6 @@ pub type Calendar {
 }
   claim every sale in @sales { waits_for_launch(sale, @launch) }
   claim every at in 1..@sales.size { waits_for_discount(@sales[at], @sales[at - 1]) }
-  // allow(slow-guard): the quotas in state.stet keep a calendar small.
   claim every _, list in @prices {
     every sale in @sales { waits_for_prices(sale, list, @launch) }
   }
