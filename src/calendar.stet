@@ -7,6 +7,7 @@ import ./blocks { Block, Cause, obstacle }
 import ./days { Day, Span }
 import ./history { keeps_history, keeps_sales }
 import ./policy { Waits }
+import ./price_waits { all_wait_for_prices }
 import ./prices { Amount, PriceChange, PriceList }
 import ./reasons {
   blames_launch, blames_price, denies_withdrawal, describes_price, is_true_of, stops_sale,
@@ -25,8 +26,12 @@ pub type Calendar {
 }
   claim every sale in @sales { waits_for_launch(sale, @launch) }
   claim every at in 1..@sales.size { waits_for_discount(@sales[at], @sales[at - 1]) }
-  claim every _, list in @prices {
-    every sale in @sales { waits_for_prices(sale, list, @launch) }
+  claim all_wait_for_prices(@sales, @prices, @launch)
+  // The same, plainly. The store can't test an `every` over a type, so this one is only proved.
+  claim every sale: Sale {
+    if @sales.has(sale) {
+      every _, list in @prices { waits_for_prices(sale, list, @launch) }
+    }
   }
   // These cover an edit that's added later too. Each part has its own edits, and only a withdrawal
   // drops or alters an accepted sale.
