@@ -77,9 +77,9 @@ refuse it, it gets 409 with an `error` code and a `message`. For `not_eligible` 
 - A product's standing in each season is right, and so are the seasons that a change is said to have
   cost. A season's last days count back from the booked sale, or else from the days that are left.
   They're exact: a change on that day has been waited for, and a later one before the sale hasn't.
-- Putting a planned change off to any day through its last leaves every accepted sale valid. Up to
-  its last day for the next season, it doesn't cost a sale in any season. That every change is
-  listed, and that those days are no earlier than NOTES.md says, is only tested.
+- Every planned change is listed. Putting one off to any day through its last leaves every accepted
+  sale valid. Up to its last day for the next season, it doesn't cost a sale in any season. That
+  those days are no earlier than NOTES.md says is only tested.
 - Today's offer doesn't depend on anything that's planned for later, but for the last day of the
   sale that's running. That the routes give away nothing else is only tested.
 

@@ -51,6 +51,7 @@ fn next_season(prospects: [Prospect], kind: Kind, day: Day) -> SeasonDeadline? {
 
 fn planned_launch(calendar: Calendar, prospects: [Prospect]) -> PlannedChange {
   claim keeps_accepted_sales(result, calendar), keeps_seasons(result, calendar, prospects)
+  claim result.day <= (result.last_day?.day else result.day)
 
   PlannedChange {
     kind: :launch,
@@ -70,6 +71,7 @@ fn planned_price(
 ) -> PlannedChange {
   proved require calendar.prices.get(region) == list
   claim keeps_accepted_sales(result, calendar), keeps_seasons(result, calendar, prospects)
+  claim result.day <= (result.last_day?.day else result.day)
 
   day = list.changes[at].day
   kind: Kind = if day <= calendar.launch {
@@ -104,7 +106,7 @@ fn planned_price(
   planned
 }
 
-// In the order that they happen. `prospects` are the game's, in the order that the seasons begin.
+// In the order that they happen. `prospects` are the game's.
 pub fn planned_changes(
   calendar: Calendar,
   prospects: [Prospect],
@@ -112,6 +114,13 @@ pub fn planned_changes(
 ) -> List<PlannedChange> {
   claim every change in result { keeps_accepted_sales(change, calendar) }
   claim every change in result { keeps_seasons(change, calendar, prospects) }
+
+  // Those two would be true of no changes at all, or of last days that come before the changes.
+  claim every change in result { today < change.day <= (change.last_day?.day else change.day) }
+  claim if calendar.launch > today { is_listed(result, none, calendar.launch) }
+  claim every region, list in calendar.prices {
+    every change in list.changes { change.day <= today or is_listed(result, region, change.day) }
+  }
 
   var planned = List<PlannedChange>()
   if calendar.launch > today { planned.push(planned_launch(calendar, prospects)) }

@@ -1,6 +1,10 @@
 // What a last day promises, and the lemmas that prove it.
 part of planned_changes
 
+spec fn is_listed(changes: [PlannedChange], region: Text?, day: Day) -> Bool {
+  any change in changes { change.region == region and change.day == day }
+}
+
 // Whether `moved` is the list with its change at `at` made on `day` instead.
 spec fn is_put_off(list: PriceList, at: Int, day: Day, moved: PriceList) -> Bool {
   list.changes.get(at) is some(was) and every change: PriceChange {
