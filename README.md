@@ -105,7 +105,6 @@ leaves.
 - The timeline. It's compared with a day-by-day model, as are the core's other answers and its
   reasons.
 - That outsiders can't tell that an unreleased game exists, or what's coming for a game or a bundle
-  that's already out. A test finds new routes by itself for games, but has a fixed list for bundles.
-  How long a reply takes isn't compared.
+  that's already out. The tests find new routes by themselves. How long a reply takes isn't compared.
 - Crashes and simultaneous requests. test/largest.py and slow/largest.sh run the built server at its
   limits.

@@ -401,7 +401,7 @@ test "nobody else can tell that Ann has an unreleased game" with scenarios {
 }
 
 // The plans begin tomorrow, which is the likeliest day to leak. With a bundle too, this would be at
-// the harness's limit on its requests, so the next test covers bundles.
+// the harness's limit on its requests, so the next two tests cover bundles.
 test "nobody else can tell what's coming for a game that's in the shop window" with scenarios {
   set_time_limit(15m)
   two_worlds.run(with_one_region, worlds => {
@@ -417,6 +417,24 @@ test "nobody else can tell what's coming for a game that's in the shop window" w
     _ = book(bo, "/games/{id}", "2027-03-02", "2027-03-02", 30)
     _ = bo.put("/games/{id}/launch", `{"day":"2027-03-02"}`)
     _ = add_bundle(bo, [id, "us"], "us")
+  })
+}
+
+test "nobody else can tell that a bundle has a sale coming" with scenarios {
+  set_time_limit(15m)
+  two_worlds.run(with_one_region, worlds => {
+    (ann, bo) = (sign_up("ann"), sign_up("bo"))
+    game = `{"title":"us","launch_day":"2027-03-01","prices":{"us":30}}`
+    games = List.filled_by(2, _ => ann.post("/games", game).text_at("id"))
+    bundle = "/bundles/{add_bundle(ann, games, "us").text_at("id")}"
+    _ = worlds.secretly(
+      owner: ann,
+      outsiders: [bo],
+      () => book(ann, bundle, "2028-01-01", "2028-01-01", 30),
+    )
+
+    _ = bo.get("/store/us{bundle}")
+    _ = bo.put("/games/{games[0]}/launch", `{"day":"2028-01-01"}`)
   })
 }
 
