@@ -21,7 +21,7 @@ It listens on 127.0.0.1:8080 (`HOST`, `PORT`) and saves its data in data/ (`DATA
     curl $api/seasons -H "$staff" --json '{"name":"Summer","first_day":"2040-06-24","last_day":"2040-07-08"}'
     game=$(curl -s $api/games -H "$ann" --json '{"title":"Moss","launch_day":"2040-01-10","prices":{"us":2000}}' | field id)
 
-    curl $api/games/$game/eligibility -H "$ann"    # eligible from 2040-02-09; raise a price by 2040-05-25
+    curl $api/games/$game/eligibility -H "$ann"    # eligible from 2040-02-09; a price may rise until 2040-05-25
     curl $api/games/$game/sales -H "$ann" --json '{"first_day":"2040-06-24","last_day":"2040-07-08","percent":25}'
     curl "$api/games/$game/offers/us?day=2040-06-24" -H "$ann"    # 1500, which saves 500
     curl -X PUT $api/games/$game/prices/us/2040-06-01 -H "$ann" --json '{"amount":2500}'
@@ -56,6 +56,8 @@ path has `PRODUCT`, write `games/:id` or `bundles/:id`.
 | | `GET /PRODUCT/offers/:region?day=` | The offer on any day, as things stand |
 | | `POST /logout`, `DELETE /me` | Leaving deletes their games and bundles |
 
+A last day for a change is the day on which it takes effect, so enter it by the day before.
+
 A change of launch, price or sale returns the seasons that it has just `locked_out_of`. If the rules
 refuse it, it gets 409 with an `error` code and a `message`. For `not_eligible` and
 `invalidates_sale`, there's also the `game` and the `cause`. NOTES.md has the finer rules.
@@ -86,9 +88,9 @@ refuse it, it gets 409 with an `error` code and a `message`. For `not_eligible` 
 **Proved of the saved data,** for every route, and checked on every write too. These trust the
 library's store, its sign-in and the server's clock.
 - A new sale has the waits that staff have set.
-- An accepted sale stays as it is, unless the change withdraws it and does nothing else to that
-  game's calendar. The compiler checks that only the two withdrawal routes can withdraw one. That
-  they pick the sale that was asked for is only tested.
+- An accepted sale keeps its dates and percentage, unless the change withdraws it and does nothing
+  else to that game's calendar. The compiler checks that only the two withdrawal routes can withdraw
+  one. That they pick the sale that was asked for is only tested.
 - A game costs what it did on every day through today, and a new game has no past.
 - A bundle's sale is in all of its games and no others, so its offer is the same whichever game it's
   read from, and each of them waits after it. The proof starts from an empty store.
@@ -105,6 +107,7 @@ leaves.
 - The timeline. It's compared with a day-by-day model, as are the core's other answers and its
   reasons.
 - That outsiders can't tell that an unreleased game exists, or what's coming for a game or a bundle
-  that's already out. The tests find new routes by themselves. How long a reply takes isn't compared.
+  that's already out. The tests find new routes by themselves. How long a reply takes isn't
+  compared.
 - Crashes and simultaneous requests. test/largest.py and slow/largest.sh run the built server at its
   limits.
