@@ -1,40 +1,10 @@
 # Notes
 
 ## Open questions about the spec
-- **Is a day the same everywhere?** Taken as yes: every date is a UTC day, and prices and sales
-  change at 00:00 UTC.
-- **May staff lengthen a wait if that would invalidate an accepted sale?** Taken as yes, but the sale
-  keeps the waits that it was accepted under, whether the new ones are longer or shorter. Refusing
-  would let any developer's booking stop the store from changing its policy.
-- **Is a sale regional?** Taken as no: it's one percentage in every region, so an increase in any
-  region makes the whole game wait.
-- **May a game and its bundle be on sale at once?** Taken as no: a bundle's sale counts as a sale of
-  each of its games, so it waits as theirs would.
-- **Does a bundle's sale lower a game's own lowest recent price?** Taken as no, since the game
-  couldn't be bought alone for less.
-- **Is a sale that doesn't beat the lowest recent price refused?** Taken as no: it runs, and
-  advertises no saving.
-- **Is a change that locks a game out of a season refused?** Only if a sale has been accepted for
-  that season. Otherwise the reply names the seasons that were lost, and the change can be undone
-  until its day comes. A withdrawn sale can only be booked again under today's waits.
-- **Should that reply warn of a bundle's lost seasons too?** Taken as no: it names those that a game
-  has lost. Otherwise booking a game for a season would always warn about its bundles.
-- **Does an accepted sale fix its price?** Taken as no, only its dates and percentage. A cut before
-  it, or a price that's canceled or put off past it, changes its price and saving with no warning.
-  The alternative is to refuse such a change.
 - **May a change be asked for on its last day?** Taken as no: that's the day it takes effect, so it
   has to be entered by the day before. Otherwise a day could have two prices.
 - **How long may a sale last?** Taken as unlimited. Its lookback period ends as it begins, so it can
   advertise a saving for years against a price that old. Staff could be given a longest sale to set.
-- **Is a bundle with one more game a new product?** Taken as yes, even if that game is free, so its
-  saving ignores the smaller bundle's recent sale. Its games still wait. The alternative is to count
-  the sales of bundles that overlap it.
-- **Is the server's clock trusted?** Taken as yes. If it's set back past midnight, that day can be
-  changed again, against rule 6. Saving the latest day would stop that, but then a clock that once
-  ran ahead would start and end sales early for good.
-- **May anyone be a developer?** Taken as yes, with no limit on their rate of changes. At the quotas,
-  one account holds over 100 MB, and each of its bundle sales delays other writers by 0.1 to 0.5 s.
-  The alternative is for staff to approve developers.
 
 ## Rules that must always hold
 1. No game is discounted while it's waiting after its launch, a price increase or another discount.
@@ -49,8 +19,16 @@
 7. Only I can see or change my plans, and only staff can change the store's policy.
 
 ## Other rules
+- Prices and sales change at 00:00 UTC. The server's clock is trusted, so if it's set back past
+  midnight, that day can be changed again.
+- Anyone may join as a developer, and nothing limits their rate of changes.
 - A wait counts whole days. With 30, a launch or an increase on 1 March allows a sale from 31 March,
   and a discount whose last day is 1 March allows one from 1 April.
+- Staff may change a wait at any time. An accepted sale keeps the waits that it was accepted under,
+  whether the new ones are longer or shorter. A withdrawn one can only be booked again under today's.
+- A sale is one percentage in every region, so an increase in any region makes the whole game wait.
+- An accepted sale fixes its dates and percentage, but not its price. A cut before it, or a price
+  that's canceled or put off past it, changes its price and saving with no warning.
 - Prices, sales, seasons and a moved launch are planned for tomorrow at the earliest. A new game may
   launch today, but not earlier, so an existing catalog's history can't be imported.
 - A price change on or before the launch day only sets the launch price, and isn't an increase. A
@@ -58,7 +36,11 @@
 - A cut starts no wait. No price may be set for a day after a sale's first and before it has ended,
   even to the same amount.
 - Setting a price for a day that has one replaces it. To put a change off, set the same price on the
-  later day, and then cancel the earlier one.
+  later day, and then cancel the earlier one. A price may be put off past the end of the sale that
+  limits it.
+- A change that locks a game out of a season is refused only if a sale has been accepted for that
+  season. Otherwise it can be undone until its day comes. `locked_out_of` names the seasons that a
+  game has lost, and not those that its bundles have.
 - A planned change's `last_day` also stops short of that region's next change, and a launch price's
   stops at the launch. It's null if nothing limits it.
 - A planned change's `next_season` is the one that leaves it the earliest last day, of those whose
@@ -71,6 +53,7 @@
   can only be withdrawn through the bundle.
 - A sale's price is rounded down. Its lookback period is the days just before its first, so its
   saving is the same throughout. With no sale, it's the days just before the one asked about.
+- A sale that doesn't beat the lowest recent price still runs, and advertises no saving.
 - Days on which a product couldn't be bought don't count toward its lowest price, so a sale on launch
   day advertises no saving. A cut in the regular price advertises none either.
 - A new lookback period applies at once, to running and past sales too. A region can't be removed or
@@ -78,6 +61,10 @@
 - A bundle costs what its games cost that day, less its own discount, and is sold only where and when
   all of them are. Its lowest price counts days before it was created, and creating it starts no
   wait.
+- A bundle's sale counts as a sale of each of its games, so it waits as theirs would, and a game and
+  its bundle are never on sale at once. It doesn't lower a game's own lowest recent price.
+- A different set of games is a different bundle, even if the extra game is free. Its saving ignores
+  other bundles' sales, though its games still wait after them.
 - A bundle has 2 to 50 of one developer's games, and no two bundles have the same set. A bundle can't
   be edited, and neither a game nor a bundle can be deleted or renamed.
 - A product is `booked` for a season if it has a sale that begins in the season or covers it, which
