@@ -610,6 +610,99 @@ test "a planned increase has a last day for the next sale, and one for the next 
   })
 }
 
+// Runs a scene in a store whose only season is Summer, from 24 June to 8 July 2040.
+fn with_summer(scene: fn()) {
+  with_one_region(() => {
+    set_waits(launch: 30, increase: 30, discount: 14)
+    expect add_season(log_in("staff"), "Summer", "2040-06-24", "2040-07-08").status() == 201
+    scene()
+  })
+}
+
+// Adds a game that costs 2,000 in "us" and has these sales, and returns its path.
+fn game_with(developer: TestClient, sales: [(Str, Str)], launch_day: Str = "2040-01-10") -> Text {
+  game = json.object()
+    .put("title", "Moss")
+    .put("launch_day", launch_day)
+    .object("prices", json.object().put("us", 2_000))
+  path = "/games/{developer.post("/games", game.finish()).text_at("id")}"
+  for (first_day, last_day) in sales { expect accepted(book(developer, path, first_day, last_day)) }
+  path
+}
+
+fn bundle_of(developer: TestClient, games: [Text]) -> Text {
+  ids: List<Text> = games.map(path => copy path.trim_prefix("/games/"))
+  "/bundles/{add_bundle(developer, ids).text_at("id")}"
+}
+
+const may_sale = ("2040-05-20", "2040-05-30")
+const april_sale = ("2040-04-10", "2040-04-25")
+
+// The first season's last days for a launch, an increase, another change of price and a discount.
+fn last_days(developer: TestClient, product: Str) -> Text {
+  reply = developer.get("{product}/eligibility")
+  ["launch", "price_increase", "other_price_change", "discount_end"]
+    .map(kind => reply.text_at("seasons.0.last_day_for.{kind}"))
+    .join(" ")
+}
+
+test "a season's last day for an increase isn't one that an earlier sale refuses" with scenarios {
+  with_summer(() => {
+    ann = sign_up("ann")
+    moss = game_with(ann, [may_sale])
+    expect last_days(ann, moss) == "2040-04-20 2040-04-20 2040-06-24 2040-06-09"
+    expect refusal(set_price(ann, moss, "us", "2040-04-21", 2_500)) == "invalidates_sale"
+    expect accepted(set_price(ann, moss, "us", "2040-04-20", 2_500))
+    expect ann.get("{moss}/eligibility").text_at("seasons.0.status") == "eligible"
+  })
+}
+
+test "a season's last days suit every sale of every game in the product" with scenarios {
+  with_summer(() => {
+    ann = sign_up("ann")
+    (moss, fern) = (game_with(ann, [may_sale]), game_with(ann, [april_sale]))
+    expect last_days(ann, fern) == "2040-03-11 2040-05-25 2040-06-24 2040-06-09"
+    for both in [bundle_of(ann, [moss, fern]), game_with(ann, [april_sale, may_sale])] {
+      expect last_days(ann, both) == "2040-03-11 2040-03-11 2040-06-24 2040-06-09"
+    }
+  })
+}
+
+test "a planned change's last day for a season isn't one that a sale refuses" with scenarios {
+  (sale, last_day, for_summer) = each(
+    (may_sale, "2040-04-20", ["2040-04-20", "2040-04-20"]),
+    (april_sale, "2040-03-11", ["2040-03-11", "2040-05-25"]),
+  )
+  with_summer(() => {
+    ann = sign_up("ann")
+    moss = game_with(ann, [sale])
+    expect accepted(set_price(ann, moss, "us", "2040-02-01", 2_500))
+
+    // The game's first price is dated today, so it isn't among these.
+    reply = ann.get("{moss}/planned-changes")
+    for at, kind in ["launch", "price_increase"] {
+      expect reply.text_at("changes.{at}.kind") == kind
+      expect reply.text_at("changes.{at}.last_day") == last_day
+      expect reply.text_at("changes.{at}.next_season.name") == "Summer"
+      expect reply.text_at("changes.{at}.next_season.last_day") == for_summer[at]
+      expect reply.json_at("changes.{at}.next_season.is_too_late") == "false"
+    }
+
+    expect accepted(set_price(ann, moss, "us", for_summer[1], 2_500))
+    expect accepted(ann.delete("{moss}/prices/us/2040-02-01"))
+    expect ann.get("{moss}/eligibility").text_at("seasons.0.status") == "eligible"
+  })
+}
+
+test "a season's last days allow for the sale that locks a game out of it" with scenarios {
+  with_summer(() => {
+    ann = sign_up("ann")
+    moss = game_with(ann, [("2040-06-20", "2040-06-26")])
+    expect ann.get("{moss}/eligibility").text_at("seasons.0.status") == "locked_out"
+    expect last_days(ann, moss) == "2040-05-21 2040-05-21 2040-06-20 2040-06-09"
+  })
+}
+
 // Takes the steps, and then compares the server's answers with the core's on each day that's left.
 fn compare_with_core(steps: [Step]) {
   with_server(() => {
