@@ -4,6 +4,9 @@ import ./days { Day }
 import ./policy { Waits }
 import ./prices { PriceList }
 
+// A `launch_price` is set on or before the day of the launch, so buyers never see it change.
+pub type Kind = launch | launch_price | price_increase | other_price_change
+
 // These may be days that have already gone.
 pub data Deadlines { launch: Int, price_increase: Int, other_price_change: Int, discount_end: Int }
 
@@ -14,6 +17,23 @@ pub fn deadlines(first: Day, waits: Waits) -> Deadlines {
     price_increase: first - waits.after_increase,
     other_price_change: first,
     discount_end: first - waits.after_discount - 1,
+  }
+}
+
+// Whether a change of this kind on `day` would itself invalidate the sale.
+pub spec fn invalidates(kind: Kind, day: Int, sale: Sale) -> Bool {
+  match kind {
+    :launch => not waits_for_launch(sale, day)
+    :price_increase => day <= sale.span.last and sale.span.first - day < sale.waits.after_increase
+    :launch_price | :other_price_change => sale.span.first < day <= sale.span.last
+  }
+}
+
+// A sale has waited for a region's prices exactly when none of them itself invalidates it.
+pub proof fn prices_invalidate_one_by_one(sale: Sale, launch: Day, list: PriceList) {
+  claim waits_for_prices(sale, list, launch) == every at, change in list.changes {
+    kind: Kind = if list.is_increase(at, launch) { :price_increase } else { :other_price_change }
+    not invalidates(kind, change.day, sale)
   }
 }
 

@@ -108,6 +108,24 @@ pub fn Model.booked_for(self, target: Target, first: Int, last: Int) -> Promotio
   none
 }
 
+pub type Move = launch | increase | other_price_change
+
+fn Promotion.refuses(self, move: Move, day: Int) -> Bool {
+  match move {
+    :launch => day + @rules.launch > @first
+    :increase => day + @rules.increase > @first and day <= @last
+    :other_price_change => day > @first and day <= @last
+  }
+}
+
+// Steps back from `limit` until no promotion of any of the target's games refuses the move.
+pub fn Model.last_usable_day(self, target: Target, move: Move, limit: Int) -> Int {
+  theirs = @promotions.filter(one => one.target.games().any(game => target.games().has(game)))
+  var day = limit
+  while theirs.any(one => one.refuses(move, day)) { day -= 1 }
+  day
+}
+
 pub fn Model.running(self, target: Target, day: Int) -> Promotion? {
   @promotions.first_where(one => one.target == target and one.first <= day <= one.last)
 }

@@ -3,12 +3,9 @@ part proofs/planned_changes
 
 import ./calendar { Calendar, Sale, waits_for_launch, waits_for_prices }
 import ./days { Day }
-import ./deadlines { Deadlines, deadlines }
+import ./deadlines { Deadlines, Kind, deadlines, invalidates }
 import ./prices { PriceChange, PriceList }
 import ./seasons { Prospect }
-
-// A `launch_price` is set on or before the day of the launch, so buyers never see it change.
-pub type Kind = launch | launch_price | price_increase | other_price_change
 
 // What a change would run into if it were put off any further.
 pub type Limit = sale | next_price | launch
@@ -51,6 +48,7 @@ fn next_season(prospects: [Prospect], kind: Kind, day: Day) -> SeasonDeadline? {
 
 fn planned_launch(calendar: Calendar, prospects: [Prospect]) -> PlannedChange {
   claim keeps_accepted_sales(result, calendar), keeps_seasons(result, calendar, prospects)
+  claim can_use_season_day(result, calendar)
   claim result.day <= (result.last_day?.day else result.day)
 
   PlannedChange {
@@ -71,6 +69,7 @@ fn planned_price(
 ) -> PlannedChange {
   proved require calendar.prices.get(region) == list
   claim keeps_accepted_sales(result, calendar), keeps_seasons(result, calendar, prospects)
+  claim can_use_season_day(result, calendar)
   claim result.day <= (result.last_day?.day else result.day)
 
   day = list.changes[at].day
@@ -114,8 +113,9 @@ pub fn planned_changes(
 ) -> List<PlannedChange> {
   claim every change in result { keeps_accepted_sales(change, calendar) }
   claim every change in result { keeps_seasons(change, calendar, prospects) }
+  claim every change in result { can_use_season_day(change, calendar) }
 
-  // Those two would be true of no changes at all, or of last days that come before the changes.
+  // Those would be true of no changes at all, or of last days that come before the changes.
   claim every change in result { today < change.day <= (change.last_day?.day else change.day) }
   claim if calendar.launch > today { is_listed(result, none, calendar.launch) }
   claim every region, list in calendar.prices {

@@ -1,9 +1,10 @@
 // Takes generated steps, and then compares the core's answers with the model's.
-import ./deadlines { Deadlines }
+import ./deadlines { Deadlines, deadlines }
 import ./eligibility
-import ./model { GameNumber, Market, Model, Promotion, Target, horizon }
+import ./model { GameNumber, Market, Model, Move, Promotion, Target, horizon }
 import ./offers
 import ./planned_changes { PlannedChange }
+import ./policy { Waits }
 import ./timeline
 import ./world { Step, World, objection }
 
@@ -63,8 +64,55 @@ fn World.check_seasons(self, target: Target) {
         .objections()
         .has(objection(found.game, prospect.span, found.block))
     } else {
-      for game in target.games() { @check_deadlines(game, entry, prospect.deadlines) }
+      for game in target.games() {
+        @check_deadlines(game, entry, own_deadlines(entry))
+        @check_usable(game, entry, prospect.deadlines)
+      }
     }
+
+    own = own_deadlines(entry)
+    expect prospect.deadlines == Deadlines {
+      launch: @model.last_usable_day(target, :launch, own.launch),
+      price_increase: @model.last_usable_day(target, :increase, own.price_increase),
+      other_price_change: @model.last_usable_day(
+        target, :other_price_change, own.other_price_change,
+      ),
+      discount_end: own.discount_end,
+    }
+  }
+}
+
+// What the deadlines would be if there were no other promotion.
+fn own_deadlines(entry: Promotion) -> Deadlines {
+  model.Rules { launch, increase, discount } = entry.rules
+  deadlines(entry.first, Waits {
+    after_launch: launch,
+    after_increase: increase,
+    after_discount: discount,
+  })
+}
+
+// Whether every promotion stands after a change on `day`, but for any that a later price, which it
+// has turned into an increase, comes too soon before.
+fn Model.stands_after(self, day: Int) -> Bool {
+  @objections().all(found => found.event is :increase(_, later) and later > day)
+}
+
+// A change of each kind on the last day that's told leaves the entry and every other promotion
+// standing.
+fn World.check_usable(self, game: GameNumber, entry: Promotion, told: Deadlines) {
+  var entered = copy @model
+  entered.promotions.push_unique(entry)
+
+  var delayed = copy entered
+  delayed.launches[game] = told.launch
+  expect delayed.stands_after(told.launch)
+
+  for (day, amount) in [(told.price_increase, 9_999), (told.other_price_change, 1)] {
+    if day <= 0 { continue }
+    var repriced = copy entered
+    repriced.prices[(game, "us", day)] = amount
+    expect repriced.stands_after(day)
   }
 }
 
@@ -128,7 +176,25 @@ fn World.check_last_day(self, game: GameNumber, change: PlannedChange) {
   }
 }
 
-// Through its last day for a season it costs none. On the next, it costs the one that's named.
+fn move_of(change: PlannedChange) -> Move {
+  match change.kind {
+    :launch => :launch
+    :price_increase => :increase
+    :launch_price | :other_price_change => :other_price_change
+  }
+}
+
+fn World.own_deadline(self, game: GameNumber, change: PlannedChange, season: Span) -> Int {
+  entry = @entry(:game(game), season)
+  entry.first - match move_of(change) {
+    :launch => entry.rules.launch
+    :increase => entry.rules.increase
+    :other_price_change => 0
+  }
+}
+
+// Through its last day for a season it costs none, and on that day it invalidates no promotion. On
+// the next, it does one or the other.
 fn World.check_next_season(self, game: GameNumber, change: PlannedChange) {
   at_stake = @to_come().filter(((_, season)) => change.day <= @entry(:game(game), season.span).last)
   is_launch_price = change.region is not none and change.day <= @model.launches[game]
@@ -143,12 +209,23 @@ fn World.check_next_season(self, game: GameNumber, change: PlannedChange) {
     }
   }
 
-  (_, named) = at_stake.first_where(((id, _)) => id == told.id) else panic("it's at stake")
+  if told.day >= change.day { expect @put_off(game, change, told.day).is_valid() }
+
+  // The season is chosen by its own deadline, before that's moved back.
+  (id, named) = at_stake.min_by(((_, season)) => @own_deadline(game, change, season.span))
+    else panic("one is at stake")
+  var limit = @own_deadline(game, change, named.span)
+  for day in reverse change.day..=limit {
+    if @has_price(game, change, day) { limit = day - 1 }
+  }
+
+  expect told.id == id and told.day == @model.last_usable_day(:game(game), move_of(change), limit)
   if not @can_join(@model, :game(game), named.span) { return }
 
   entry = @entry(:game(game), named.span)
   expect told.day >= change.day
   expect not @put_off(game, change, told.day + 1).objections_to(entry).is_empty()
+    or not @put_off(game, change, told.day + 1).is_valid()
     or told.day == entry.last
     or @has_price(game, change, told.day + 1)
 }

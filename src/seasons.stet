@@ -3,7 +3,7 @@ part proofs/seasons
 
 import ./calendar { Sale }
 import ./days { Day, Span }
-import ./deadlines { Deadlines, deadlines }
+import ./deadlines { Deadlines, Kind, deadlines, invalidates }
 import ./eligibility { Obstacle, Obstacles }
 import ./policy { Season, Waits }
 import ./product { Item, Product }

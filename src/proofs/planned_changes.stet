@@ -67,6 +67,19 @@ spec fn keeps_seasons(change: PlannedChange, calendar: Calendar, prospects: [Pro
     }
 }
 
+// On its last day for a season, the change itself invalidates no accepted sale. If that means
+// putting it off, they all still stand, whatever else is planned.
+spec fn can_use_season_day(change: PlannedChange, calendar: Calendar) -> Bool {
+  if change.next_season is some(season) {
+    every sale in calendar.sales {
+      not invalidates(change.kind, season.day, sale)
+        and if Day.of(season.day) is some(day) and day >= change.day {
+          survives(sale, calendar, change, day)
+        }
+    }
+  }
+}
+
 // A price that's put off, but not as far as the next, keeps its place in the list.
 proof fn keeps_its_place(list: PriceList, at: Int, day: Day, moved: PriceList) {
   require is_put_off(list, at, day, moved), 0 <= at < list.changes.size, list.changes[at].day <= day

@@ -11,6 +11,31 @@ spec fn takes_part(product: Product, sale: Sale, season: Span) -> Bool {
   is_during(sale, season) and (product.bundle is none or sale.bundle == product.bundle)
 }
 
+spec fn invalidates_any(product: Product, kind: Kind, day: Int) -> Bool {
+  any item in product.items {
+    any sale in item.calendar.sales { invalidates(kind, day, sale) }
+  }
+}
+
+// Whether `day` is the latest, through `limit`, on which this kind of change would invalidate no
+// sale of any of the product's games.
+spec fn is_last_usable(day: Int, kind: Kind, limit: Int, product: Product) -> Bool {
+  day <= limit
+    and not invalidates_any(product, kind, day)
+    and every later in day + 1..=limit { invalidates_any(product, kind, later) }
+}
+
+// Whether these are the last days that suit both a sale with the deadlines `own` and every accepted
+// one.
+spec fn are_last_usable(told: Deadlines, own: Deadlines, product: Product) -> Bool {
+  is_last_usable(told.launch, :launch, own.launch, product)
+    and is_last_usable(told.price_increase, :price_increase, own.price_increase, product)
+    and is_last_usable(
+      told.other_price_change, :other_price_change, own.other_price_change, product,
+    )
+    and told.discount_end == own.discount_end
+}
+
 // Whether the standing is true, and the deadlines count back from the right sale.
 spec fn is_accurate(prospect: Prospect, product: Product, waits: Waits, today: Day) -> Bool {
   Prospect { season, standing, span, .. } = prospect
@@ -20,14 +45,14 @@ spec fn is_accurate(prospect: Prospect, product: Product, waits: Waits, today: D
     return any sale in sales {
       takes_part(product, sale, season.span)
         and span == sale.span
-        and prospect.deadlines == deadlines(span.first, sale.waits)
+        and are_last_usable(prospect.deadlines, deadlines(span.first, sale.waits), product)
     }
   }
 
   not sales.any(sale => takes_part(product, sale, season.span))
     and span.first == max(season.span.first, today + 1)
     and span.last == season.span.last
-    and prospect.deadlines == deadlines(span.first, waits)
+    and are_last_usable(prospect.deadlines, deadlines(span.first, waits), product)
     and (standing is :eligible) == product.items.all(item => item.calendar.allows(wanted, today))
     and if standing is :locked_out(found) {
       found.block.stops(span) and any item in product.items {
