@@ -14,7 +14,8 @@
    and is never overstated.
 4. A bundle's discount starts the waiting period for every game in it.
 5. If I'm told that a date is eligible, a sale on it is accepted. If I'm told the last day for a
-   change, making it on that day doesn't cost me the sale.
+   change, making it on that day doesn't cost me the sale. A change on its last day for a season
+   never itself invalidates a sale of mine or costs me that season.
 6. Nobody can rewrite what a game has already cost.
 7. Only I can see or change my plans, and only staff can change the store's policy.
 
@@ -45,10 +46,11 @@
   stops at the launch. It's null if nothing limits it.
 - A planned change's `next_season` is the one that leaves it the earliest last day, of those whose
   booked sale, or else whose last day, isn't before the change. In a tie, it's the first to begin.
-  That last day also stops short of the region's next change.
-- A season's `last_day_for` is about each change itself. An earlier cut or launch can still keep a
-  game out of the season, by turning a later planned price into an increase. A last day for a season
-  doesn't allow for sales outside the seasons, which may refuse the change sooner.
+  Only then does that day stop short of the region's next change, and move back from accepted sales.
+  It can be later than the change's own `last_day`, though a sale refuses some of the days between.
+- A last day for a season moves back from every accepted sale, under that sale's own waits. That
+  includes sales that are over, and for a bundle, those of any of its games. So it may be a day that
+  has gone. `discount_end` doesn't move back.
 - A sale that's withdrawn while it runs ends that night, and its wait starts then. A bundle's sale
   can only be withdrawn through the bundle.
 - A sale's price is rounded down. Its lookback period is the days just before its first, so its

@@ -56,7 +56,10 @@ path has `PRODUCT`, write `games/:id` or `bundles/:id`.
 | | `GET /PRODUCT/offers/:region?day=` | The offer on any day, as things stand |
 | | `POST /logout`, `DELETE /me` | Leaving deletes their games and bundles |
 
-A last day for a change is the day on which it takes effect, so enter it by the day before.
+A last day for a change is the day on which it takes effect, so enter it by the day before. A
+season's last day for a launch or a price is the latest that keeps the season and wouldn't itself
+invalidate an accepted sale. It doesn't allow for what the change does to a later planned price: a
+cut or an earlier launch can turn that into an increase, and so be refused or cost the season.
 
 A change of launch, price or sale returns the seasons that it has just `locked_out_of`. If the rules
 refuse it, it gets 409 with an `error` code and a `message`. For `not_eligible` and
@@ -78,10 +81,12 @@ refuse it, it gets 409 with an `error` code and a `message`. For `not_eligible` 
   saving is the difference from that, with its percentage rounded down.
 - A product's standing in each season is right, and so are the seasons that a change is said to have
   cost. A season's last days count back from the booked sale, or else from the days that are left.
-  They're exact: a change on that day has been waited for, and a later one before the sale hasn't.
-- Every planned change is listed. Putting one off to any day through its last leaves every accepted
-  sale valid. Up to its last day for the next season, it doesn't cost a sale in any season. That
-  those days are no earlier than NOTES.md says is only tested.
+  They're exact: a launch or a price on that day doesn't itself invalidate that sale, or any accepted
+  sale of any of the product's games, and on each later day until that sale begins, it would. A
+  discount that ends on its last day has been waited for, and a later one hasn't.
+- Every planned change is listed. Putting one off to any day through its last, or to its last day
+  for the next season, leaves every accepted sale valid. Up to that day, it doesn't cost a sale in
+  any season. That those days are no earlier than NOTES.md says is only tested.
 - Today's offer doesn't depend on anything that's planned for later, but for the last day of the
   sale that's running. That the routes give away nothing else is only tested.
 

@@ -20,6 +20,39 @@ pub fn deadlines(first: Day, waits: Waits) -> Deadlines {
   }
 }
 
+pub fn deadline_for(kind: Kind, first: Day, waits: Waits) -> Int {
+  last = deadlines(first, waits)
+  match kind {
+    :launch => last.launch
+    :price_increase => last.price_increase
+    :launch_price | :other_price_change => last.other_price_change
+  }
+}
+
+pub spec fn end_in_order(sales: [Sale]) -> Bool {
+  every at in 1..sales.size { sales[at - 1].span.last <= sales[at].span.last }
+}
+
+// The latest day, through `limit`, on which a change of this kind would itself invalidate none of
+// the sales. One pass is enough, since a step back from a sale can only land on one that ends no
+// later.
+pub fn last_usable_day(sales: [Sale], kind: Kind, limit: Int) -> Int {
+  proved require end_in_order(sales)
+  claim result <= limit
+  claim every sale in sales { not invalidates(kind, result, sale) }
+  claim every later in result + 1..=limit {
+    any sale in sales { invalidates(kind, later, sale) }
+  }
+
+  var day = limit
+  for sale in reverse sales {
+    if kind is not :launch and day > sale.span.last { break }
+    day = min(day, deadline_for(kind, sale.span.first, sale.waits))
+  }
+
+  day
+}
+
 // Whether a change of this kind on `day` would itself invalidate the sale.
 pub spec fn invalidates(kind: Kind, day: Int, sale: Sale) -> Bool {
   match kind {

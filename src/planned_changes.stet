@@ -2,8 +2,8 @@
 part proofs/planned_changes
 
 import ./calendar { Calendar, Sale, waits_for_launch, waits_for_prices }
-import ./days { Day }
-import ./deadlines { Deadlines, Kind, deadlines, invalidates }
+import ./days { Day, final_day }
+import ./deadlines { Kind, deadline_for, invalidates, last_usable_day }
 import ./prices { PriceChange, PriceList }
 import ./seasons { Prospect }
 
@@ -23,27 +23,31 @@ pub data PlannedChange {
   next_season: SeasonDeadline?,
 }
 
-fn deadline_for(kind: Kind, last: Deadlines) -> Int {
-  match kind {
-    :launch => last.launch
-    :price_increase => last.price_increase
-    :launch_price | :other_price_change => last.other_price_change
-  }
-}
-
 // Every later sale counts, and not just the next, since each has its own waits.
 fn sale_limits(sales: [Sale], kind: Kind, day: Day) -> List<LastDay> {
   sales.filter_map(sale => {
     if sale.span.last < day { return none }
-    LastDay { day: deadline_for(kind, deadlines(sale.span.first, sale.waits)), limit: :sale }
+    LastDay { day: deadline_for(kind, sale.span.first, sale.waits), limit: :sale }
   })
 }
 
 // The season that putting the change off would cost first, which needn't be the first to begin.
-fn next_season(prospects: [Prospect], kind: Kind, day: Day) -> SeasonDeadline? {
+// Its last day is then moved back, to no later than `limit` and clear of the accepted sales.
+fn next_season(
+  calendar: Calendar,
+  prospects: [Prospect],
+  kind: Kind,
+  day: Day,
+  limit: Day,
+) -> SeasonDeadline? {
   at_stake = prospects.filter(prospect => day <= prospect.span.last)
-  next = try at_stake.min_by(prospect => deadline_for(kind, prospect.deadlines))
-  SeasonDeadline { id: next.id, name: next.season.name, day: deadline_for(kind, next.deadlines) }
+  next = try at_stake.min_by(prospect => deadline_for(kind, prospect.span.first, prospect.waits))
+  deadline = min(deadline_for(kind, next.span.first, next.waits), limit)
+  SeasonDeadline {
+    id: next.id,
+    name: next.season.name,
+    day: last_usable_day(calendar.sales, kind, deadline),
+  }
 }
 
 fn planned_launch(calendar: Calendar, prospects: [Prospect]) -> PlannedChange {
@@ -56,7 +60,7 @@ fn planned_launch(calendar: Calendar, prospects: [Prospect]) -> PlannedChange {
     region: none,
     day: calendar.launch,
     last_day: sale_limits(calendar.sales, :launch, calendar.launch).min_by(last => last.day),
-    next_season: next_season(prospects, :launch, calendar.launch),
+    next_season: next_season(calendar, prospects, :launch, calendar.launch, limit: final_day),
   }
 }
 
@@ -87,10 +91,16 @@ fn planned_price(
     limits.push(LastDay { day: calendar.launch, limit: :launch })
   }
 
-  var season = if kind is :launch_price { none } else { next_season(prospects, kind, day) }
+  var limit: Day = final_day
   if list.changes.get(at + 1) is some(next) {
-    limits.push(LastDay { day: next.day - 1, limit: :next_price })
-    if edit season is some(deadline) { deadline.day = min(deadline.day, next.day - 1) }
+    limit = next.day - 1
+    limits.push(LastDay { day: limit, limit: :next_price })
+  }
+
+  season = if kind is :launch_price {
+    none
+  } else {
+    next_season(calendar, prospects, kind, day, limit)
   }
 
   planned = PlannedChange {

@@ -93,3 +93,20 @@ test "a change's last day for a season doesn't cost it another" {
   expect seasons.lost(alone(calendar), alone(put_off), to_come, waits, today: 140).is_empty()
   expect told == SeasonDeadline { id: "b", name: "Summer", day: 180 }
 }
+
+test "a last day for a season stops short of the next price, and then moves back from a sale" {
+  var calendar = game()
+  calendar.book(sale(160, 165), today: 120)
+  calendar.set_price("us", price(130, 2_500), today: 120)
+  calendar.set_price("us", price(166, 2_400), today: 120)
+
+  // Moved back, both seasons would have the same last day, and Spring begins first.
+  calendar.book(sale(280, 285), today: 120)
+  to_come: List<(Text, Season)> = [
+    ("a", Season { name: "Spring", span: Span { first: 185, last: 290 } }),
+    ("b", Season { name: "Summer", span: Span { first: 200, last: 210 } }),
+  ]
+  prospects = seasons.prospects(alone(calendar), to_come, waits, today: 120)
+  expect planned_changes(calendar, prospects, today: 120)[0].next_season
+    == SeasonDeadline { id: "b", name: "Summer", day: 140 }
+}

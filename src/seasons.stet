@@ -3,7 +3,7 @@ part proofs/seasons
 
 import ./calendar { Sale }
 import ./days { Day, Span }
-import ./deadlines { Deadlines, Kind, deadlines, invalidates }
+import ./deadlines { Deadlines, Kind, deadlines, end_in_order, invalidates, last_usable_day }
 import ./eligibility { Obstacle, Obstacles }
 import ./policy { Season, Waits }
 import ./product { Item, Product }
@@ -13,8 +13,16 @@ import ./reasons { is_true_of }
 // days that are left.
 pub type Standing = booked | eligible | locked_out(Obstacle)
 
-// `span` and `deadlines` are those of the booked sale, or else of one for the days that are left.
-pub data Prospect { id: Text, season: Season, standing: Standing, span: Span, deadlines: Deadlines }
+// `span` and `waits` are those of the booked sale, or else of one for the days that are left. The
+// `deadlines` suit that sale, and every accepted one too.
+pub data Prospect {
+  id: Text,
+  season: Season,
+  standing: Standing,
+  span: Span,
+  waits: Waits,
+  deadlines: Deadlines,
+}
 
 // An earlier sale that spills into the season doesn't count, since it keeps the game out of the
 // rest.
@@ -26,6 +34,29 @@ fn days_left(season: Season, today: Day) -> Span {
   require season.span.last > today
 
   Span { first: max(season.span.first, today + 1), last: season.span.last }
+}
+
+// Every sale of every game in the product, in the order that they end.
+fn sales_by_end(product: Product) -> List<Sale> {
+  claim every kind: Kind {
+    every day: Int {
+      invalidates_any(product, kind, day) == any sale in result { invalidates(kind, day, sale) }
+    }
+  }
+
+  product.items.flat_map(item => item.calendar.sales).sorted_by(sale => sale.span.last)
+}
+
+// Moves each deadline but the discount's back to a day that the accepted sales allow.
+fn usable(own: Deadlines, accepted: [Sale]) -> Deadlines {
+  proved require end_in_order(accepted)
+
+  Deadlines {
+    launch: last_usable_day(accepted, :launch, own.launch),
+    price_increase: last_usable_day(accepted, :price_increase, own.price_increase),
+    other_price_change: last_usable_day(accepted, :other_price_change, own.other_price_change),
+    discount_end: own.discount_end,
+  }
 }
 
 // The seasons all have to end after today.
@@ -40,15 +71,25 @@ pub fn prospects(
   }
 
   claim every prospect in result { is_accurate(prospect, product, waits, today) }
+  claim every prospect in result {
+    are_last_usable(prospect.deadlines, deadlines(prospect.span.first, prospect.waits), product)
+  }
 
   obstacles = Obstacles(product, waits, today)
+  accepted = sales_by_end(product)
 
   // A game also takes part through a sale of one of its bundles.
   sales = if product.bundle is none { product.items[0].calendar.sales } else { product.sales() }
   seasons.map(((id, season)) => {
     if sales.first_where(sale => is_for_season(sale, season.span)) is some(sale) {
-      last_days = deadlines(sale.span.first, sale.waits)
-      return Prospect { id, season, standing: :booked, span: sale.span, deadlines: last_days }
+      return Prospect {
+        id,
+        season,
+        standing: :booked,
+        span: sale.span,
+        waits: sale.waits,
+        deadlines: usable(deadlines(sale.span.first, sale.waits), accepted),
+      }
     }
 
     span = days_left(season, today)
@@ -63,7 +104,8 @@ pub fn prospects(
       :eligible
     }
 
-    Prospect { id, season, standing, span, deadlines: deadlines(span.first, waits) }
+    last_days = usable(deadlines(span.first, waits), accepted)
+    Prospect { id, season, standing, span, waits, deadlines: last_days }
   })
 }
 

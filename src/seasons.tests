@@ -46,6 +46,13 @@ test "a booked sale's deadlines come from the waits that it was accepted under" 
   )[0].deadlines.price_increase == 180
 }
 
+test "a last day moves back by the other sale's own waits, even to a day that has gone" {
+  var calendar = game()
+  calendar.book(Sale { ..sale(170, 185), waits: Waits { ..waits, after_increase: 45 } }, today: 90)
+  expect prospect(alone(calendar), today: 190).deadlines
+    == Deadlines { launch: 140, price_increase: 125, other_price_change: 200, discount_end: 189 }
+}
+
 type Near = Int where 170 <= it <= 225
 
 test "the warning and the eligibility agree on who is locked out" (

@@ -40,10 +40,10 @@ spec fn keeps_accepted_sales(change: PlannedChange, calendar: Calendar) -> Bool 
   }
 }
 
-// Whether the sale has the prospect's days and deadlines, and has waited for the launch and prices.
+// Whether the sale has the prospect's days and waits, and has waited for the launch and prices.
 spec fn could_run(sale: Sale, prospect: Prospect, calendar: Calendar) -> Bool {
   sale.span == prospect.span
-    and deadlines(sale.span.first, sale.waits) == prospect.deadlines
+    and sale.waits == prospect.waits
     and waits_for_launch(sale, calendar.launch)
     and every _, list in calendar.prices { waits_for_prices(sale, list, calendar.launch) }
 }
@@ -101,7 +101,7 @@ spec fn is_in_time(sale: Sale, list: PriceList, at: Int, launch: Day, day: Day) 
     and change.day <= day
     and (at + 1 == list.changes.size or day < list.changes[at + 1].day)
     and (change.day > launch or day <= launch)
-    and (sale.span.last < change.day
+    and (sale.span.last < day
       or day + (if list.is_increase(at, launch) { sale.waits.after_increase } else { 0 })
         <= sale.span.first)
 }

@@ -36,23 +36,21 @@ spec fn are_last_usable(told: Deadlines, own: Deadlines, product: Product) -> Bo
     and told.discount_end == own.discount_end
 }
 
-// Whether the standing is true, and the deadlines count back from the right sale.
+// Whether the standing is true, and the days and waits are those of the right sale.
 spec fn is_accurate(prospect: Prospect, product: Product, waits: Waits, today: Day) -> Bool {
   Prospect { season, standing, span, .. } = prospect
   sales = product.items[0].calendar.sales
   wanted = Sale { span, percent: 1, waits, bundle: product.bundle }
   if standing is :booked {
     return any sale in sales {
-      takes_part(product, sale, season.span)
-        and span == sale.span
-        and are_last_usable(prospect.deadlines, deadlines(span.first, sale.waits), product)
+      takes_part(product, sale, season.span) and span == sale.span and prospect.waits == sale.waits
     }
   }
 
   not sales.any(sale => takes_part(product, sale, season.span))
     and span.first == max(season.span.first, today + 1)
     and span.last == season.span.last
-    and are_last_usable(prospect.deadlines, deadlines(span.first, waits), product)
+    and prospect.waits == waits
     and (standing is :eligible) == product.items.all(item => item.calendar.allows(wanted, today))
     and if standing is :locked_out(found) {
       found.block.stops(span) and any item in product.items {
