@@ -651,6 +651,8 @@ test "a season's last day for an increase isn't one that an earlier sale refuses
     ann = sign_up("ann")
     moss = game_with(ann, [may_sale])
     expect last_days(ann, moss) == "2040-04-20 2040-04-20 2040-06-24 2040-06-09"
+    expect ann.get("{moss}/eligibility").json_at("seasons.0.enter_by")
+      == `{"price_increase":"2040-04-19","other_price_change":"2040-06-23"}`
     expect refusal(set_price(ann, moss, "us", "2040-04-21", 2_500)) == "invalidates_sale"
     expect accepted(set_price(ann, moss, "us", "2040-04-20", 2_500))
     expect ann.get("{moss}/eligibility").text_at("seasons.0.status") == "eligible"
@@ -700,6 +702,26 @@ test "a season's last days allow for the sale that locks a game out of it" with 
     moss = game_with(ann, [("2040-06-20", "2040-06-26")])
     expect ann.get("{moss}/eligibility").text_at("seasons.0.status") == "locked_out"
     expect last_days(ann, moss) == "2040-05-21 2040-05-21 2040-06-20 2040-06-09"
+  })
+}
+
+test "a developer is told to enter a price today, or that it's already too late" with scenarios {
+  (begins, last_day, enter_by) =
+    each(("2027-04-01", "2027-03-02", `"2027-03-01"`), ("2027-03-31", "2027-03-01", "null"))
+  with_summer(() => {
+    ann = sign_up("ann")
+    expect add_season(log_in("staff"), "Spring", begins, "2027-04-07").status() == 201
+    moss = game_with(ann, [], launch_day: "2027-03-01")
+    reply = ann.get("{moss}/eligibility")
+    expect reply.text_at("seasons.0.last_day_for.price_increase") == last_day
+    expect reply.json_at("seasons.0.enter_by.price_increase") == enter_by
+
+    raised = set_price(ann, moss, "us", last_day, 2_500)
+    if enter_by == "null" {
+      expect refusal(raised) == "too_late"
+    } else {
+      expect raised.json_at("locked_out_of") == "[]"
+    }
   })
 }
 
