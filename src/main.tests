@@ -9,6 +9,7 @@ import server/scenarios {
   Reply, TestClient, anonymous, as_user, day, kill, move_clock, start, wait,
 }
 import server/two_worlds
+import ./model { GameNumber }
 import ./served { Served }
 import ./world { Step }
 
@@ -725,16 +726,21 @@ test "a developer is told to enter a price today, or that it's already too late"
   })
 }
 
+fn serve_steps(developer: TestClient, steps: [Step]) -> Served {
+  var server = Served(log_in("staff"), developer)
+  for step in steps {
+    today = server.world.today
+    server.take_step(step)
+    if server.world.today > today { go_to(served.date(server.world.today)) }
+  }
+
+  server
+}
+
 // Takes the steps, and then compares the server's answers with the core's on each day that's left.
 fn compare_with_core(steps: [Step]) {
   with_server(() => {
-    var server = Served(log_in("staff"), sign_up("ann"))
-    for step in steps {
-      today = server.world.today
-      server.take_step(step)
-      if server.world.today > today { go_to(served.date(server.world.today)) }
-    }
-
+    var server = serve_steps(sign_up("ann"), steps)
     server.check()
     for _ in server.world.today..24 {
       server.take_step(:next_day)
@@ -778,6 +784,37 @@ test "the server's replies agree with the core on a busy plan" with scenarios {
     :set_price(1, :us, 19, level: 0),
     :set_price(1, :us, 20, level: 1),
   ])
+}
+
+// The price is above any that a step can set, or else is the one that's in force. So it can't turn
+// a later one into an increase.
+test "a developer who comes on the day that they're told to keeps the season" (
+  steps: Steps,
+  game: GameNumber,
+  season: u8,
+  is_increase: Bool,
+) with scenarios {
+  set_time_limit(5m)
+  with_server(() => {
+    ann = sign_up("ann")
+    server = serve_steps(ann, steps)
+    path = server.path(:game(game))
+    told = ann.get("{path}/eligibility")
+    at = "seasons.{season % told.int_at("seasons.size")}"
+    kind = if is_increase { "price_increase" } else { "other_price_change" }
+    last_day = told.text_at("{at}.last_day_for.{kind}")
+
+    if told.json_at("{at}.enter_by.{kind}") != "null" {
+      amount = if is_increase { 9_999 } else { server.price_in_force(game, last_day) }
+      go_to(last_day, early_by: 10m)
+      expect told.text_at("{at}.enter_by.{kind}") == "{time.date(Clock.now())}"
+      reply = set_price(ann, path, "us", last_day, amount)
+      expect accepted(reply) and not reply.contains(told.text_at("{at}.id"))
+      go_to(last_day)
+    }
+
+    expect refusal(set_price(ann, path, "us", last_day, 9_999)) == "too_late"
+  })
 }
 
 // A season is the whole store's, so it's no part of any one developer's set-up.

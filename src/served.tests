@@ -78,11 +78,17 @@ fn Served.send_season(edit self) {
   @season_ids.push(@staff.post("/seasons", body.finish()).text_at("id"))
 }
 
-fn Served.path(self, target: Target) -> Text {
+pub fn Served.path(self, target: Target) -> Text {
   match target {
     :game(number) => "/games/{@games[number]}"
     :bundle => "/bundles/{@bundle}"
   }
+}
+
+// The game's price in "us" on this date, whether or not it's out by then.
+pub fn Served.price_in_force(self, game: GameNumber, on: Str) -> Int {
+  list = @world.calendars[game].prices.get("us") else panic("its first price can't be canceled")
+  list.changes.last_where(change => date(change.day) <= on)?.amount else panic("it's after day 0")
 }
 
 // A World's ids are positions in these lists.
@@ -190,6 +196,13 @@ fn Served.check_eligibility(self, target: Target) {
         .put("other_price_change", date(deadlines.other_price_change))
         .put("discount_end", date(deadlines.discount_end))
         .finish()
+    for (kind, last_day) in [
+      ("price_increase", deadlines.price_increase),
+      ("other_price_change", deadlines.other_price_change),
+    ] {
+      expect reply.json_at("{path}.enter_by.{kind}")
+        == date_json(if last_day - 1 < today { none } else { last_day - 1 })
+    }
   }
 }
 
