@@ -1,8 +1,6 @@
 # Notes
 
 ## Open questions about the spec
-- **May a change be asked for on its last day?** Taken as no: that's the day it takes effect, so it
-  has to be entered by the day before. Otherwise a day could have two prices.
 - **How long may a sale last?** Taken as unlimited. Its lookback period ends as it begins, so it can
   advertise a saving for years against a price that old. Staff could be given a longest sale to set.
 
@@ -15,7 +13,8 @@
 4. A bundle's discount starts the waiting period for every game in it.
 5. If I'm told that a date is eligible, a sale on it is accepted. If I'm told the last day for a
    change, making it on that day doesn't cost me the sale. A change on its last day for a season
-   never itself invalidates a sale of mine or costs me that season.
+   never itself invalidates a sale of mine or costs me that season, and I can still enter it on its
+   `enter_by` day.
 6. Nobody can rewrite what a game has already cost.
 7. Only I can see or change my plans, and only staff can change the store's policy.
 

@@ -50,14 +50,16 @@ path has `PRODUCT`, write `games/:id` or `bundles/:id`.
 | | `PUT /games/:id/launch` | `day` |
 | | `PUT` or `DELETE /games/:id/prices/:region/:day` | `amount` |
 | | `POST /PRODUCT/sales`, `DELETE /PRODUCT/sales/:first_day` | `first_day`, `last_day`, `percent` |
-| | `GET /PRODUCT/eligibility` | `next_eligible_day`, what it's `waiting_for`, the `windows` that a sale may lie in, and each season's `status` and `last_day_for` each kind of change |
+| | `GET /PRODUCT/eligibility` | `next_eligible_day`, what it's `waiting_for`, the `windows` that a sale may lie in, and each season's `status`, its `last_day_for` each kind of change, and the day to `enter_by` for each kind of price |
 | | `GET /games/:id/planned-changes` | The launch and price changes to come, each with the `last_day` that it can be put off to, and its last day for the `next_season` |
 | | `GET /games/:id/timeline/:region` | Every period of one price, past and planned |
 | | `GET /PRODUCT/offers/:region?day=` | The offer on any day, as things stand |
 | | `POST /logout`, `DELETE /me` | Leaving deletes their games and bundles |
 
-A last day for a change is the day on which it takes effect, so enter it by the day before. A
-season's last day for a launch or a price is the latest that keeps the season and wouldn't itself
+A last day for a change is the day on which it takes effect, so enter it by the day before.
+That's a season's `enter_by`, which is null once it has gone.
+
+A season's last day for a launch or a price is the latest that keeps the season and wouldn't itself
 invalidate an accepted sale. It doesn't allow for what the change does to a later planned price: a
 cut or an earlier launch can turn that into an increase, and so be refused or cost the season.
 
@@ -84,6 +86,8 @@ refuse it, it gets 409 with an `error` code and a `message`. For `not_eligible` 
   They're exact: a launch or a price on that day doesn't itself invalidate that sale, or any accepted
   sale of any of the product's games, and on each later day until that sale begins, it would. A
   discount that ends on its last day has been waited for, and a later one hasn't.
+- A price that doesn't itself invalidate a sale, and has no later price in its region, is accepted by
+  the calendar on every day through its `enter_by`, and on none after.
 - Every planned change is listed. Putting one off to any day through its last, or to its last day
   for the next season, leaves every accepted sale valid. Up to that day, it doesn't cost a sale in
   any season. That those days are no earlier than NOTES.md says is only tested.

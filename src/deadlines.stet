@@ -1,8 +1,10 @@
 // The last day on which each kind of change leaves a sale standing.
-import ./calendar { Sale, waits_for_discount, waits_for_launch, waits_for_prices }
+part proofs/deadlines
+
+import ./calendar { Calendar, Sale, waits_for_discount, waits_for_launch, waits_for_prices }
 import ./days { Day }
 import ./policy { Waits }
-import ./prices { PriceList }
+import ./prices { PriceChange, PriceList }
 
 // A `launch_price` is set on or before the day of the launch, so buyers never see it change.
 pub type Kind = launch | launch_price | price_increase | other_price_change
@@ -27,6 +29,12 @@ pub fn deadline_for(kind: Kind, first: Day, waits: Waits) -> Int {
     :price_increase => last.price_increase
     :launch_price | :other_price_change => last.other_price_change
   }
+}
+
+// The last day on which a price can be set for `last_day`, unless that has gone. Today's price
+// can't change.
+pub fn enter_by(last_day: Int, today: Day) -> Int? {
+  if last_day > today { last_day - 1 } else { none }
 }
 
 pub spec fn end_in_order(sales: [Sale]) -> Bool {
@@ -65,8 +73,7 @@ pub spec fn invalidates(kind: Kind, day: Int, sale: Sale) -> Bool {
 // A sale has waited for a region's prices exactly when none of them itself invalidates it.
 pub proof fn prices_invalidate_one_by_one(sale: Sale, launch: Day, list: PriceList) {
   claim waits_for_prices(sale, list, launch) == every at, change in list.changes {
-    kind: Kind = if list.is_increase(at, launch) { :price_increase } else { :other_price_change }
-    not invalidates(kind, change.day, sale)
+    not invalidates(kind_at(list, at, launch), change.day, sale)
   }
 }
 

@@ -6,6 +6,7 @@ import server/http { Request, SignedIn }
 import server/verbs { Verbs }
 import ./access
 import ./days { Day, Span, date_of, day_at, final_day }
+import ./deadlines { enter_by }
 import ./eligibility { Obstacle, Obstacles }
 import ./planned_changes { PlannedChange, planned_changes }
 import ./product { ProductId }
@@ -43,6 +44,9 @@ data DeadlinesView is Json {
   discount_end: time.Date,
 }
 
+data EnterByView { price_increase: time.Date?, other_price_change: time.Date? }
+EnterByView is Json { writes_null = true }
+
 data ProspectView is Json {
   id: Text,
   name: Text,
@@ -51,9 +55,10 @@ data ProspectView is Json {
   status: Text,
   locked_out_by: ObstacleView?,
   last_day_for: DeadlinesView,
+  enter_by: EnterByView,
 }
 
-fn prospect_view(prospect: Prospect) -> ProspectView {
+fn prospect_view(prospect: Prospect, today: Day) -> ProspectView {
   Prospect { id, season, standing, deadlines, .. } = prospect
   ProspectView {
     id,
@@ -71,6 +76,10 @@ fn prospect_view(prospect: Prospect) -> ProspectView {
       price_increase: date_of(deadlines.price_increase),
       other_price_change: date_of(deadlines.other_price_change),
       discount_end: date_of(deadlines.discount_end),
+    },
+    enter_by: EnterByView {
+      price_increase: enter_by(deadlines.price_increase, today).map(date_of),
+      other_price_change: enter_by(deadlines.other_price_change, today).map(date_of),
     },
   }
 }
@@ -111,7 +120,7 @@ fn show(caller: SignedIn<Text>, request: Request, id: ProductId) -> EligibilityV
       waiting_for: waiting_for.map(obstacle_view),
       windows: windows.map(window_view),
       seasons: prospects(product, state.seasons_from(today + 1), state.waits, today)
-        .map(prospect_view),
+        .map(prospect => prospect_view(prospect, today)),
     }
   })
 }
