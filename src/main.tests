@@ -726,6 +726,23 @@ test "a developer is told to enter a price today, or that it's already too late"
   })
 }
 
+test "a sale of more than 30 days is refused, and nothing is booked" with scenarios {
+  with_summer(() => {
+    ann = sign_up("ann")
+    (moss, fern) = (game_with(ann, []), game_with(ann, []))
+    product = each(moss, bundle_of(ann, [moss, fern]))
+    for last_day in ["2999-12-31", "2040-10-01"] {
+      reply = book(ann, product, "2040-09-01", last_day)
+      expect refusal(reply) == "too_long"
+      expect reply.text_at("message")
+        == "a sale can last at most 30 days, unless it lies wholly within one season"
+    }
+
+    for game in [moss, fern] { expect ann.get(game).int_at("sales.size") == 0 }
+    expect accepted(book(ann, product, "2040-09-01", "2040-09-30"))
+  })
+}
+
 fn serve_steps(developer: TestClient, steps: [Step]) -> Served {
   var server = Served(log_in("staff"), developer)
   for step in steps {
