@@ -1,9 +1,9 @@
 # Game discount waiting periods
 
 An HTTP service that works out when a game may next be discounted. Store staff set the waiting
-periods, the regions and the seasonal sales. Developers plan launches, regional prices and sales of
-games and bundles, and are told the eligible dates and the last day for each change. Anyone can ask
-for today's offer, with its saving against the lowest recent price.
+periods, the longest sale, the regions and the seasonal sales. Developers plan launches, regional
+prices and sales of games and bundles, and are told the eligible dates and the last day for each
+change. Anyone can ask for today's offer, with its saving against the lowest recent price.
 
 ## Running it
 
@@ -38,9 +38,10 @@ path has `PRODUCT`, write `games/:id` or `bundles/:id`.
 | Who | Route | Body, or what it returns |
 |-|-|-|
 | Anyone | `POST /join`, `POST /login` | `name`, `password`. Whoever joins is a developer |
-| | `GET /waiting-periods`, `/regions`, `/seasons` | The store's policy |
+| | `GET /waiting-periods`, `/longest-sale`, `/regions`, `/seasons` | The store's policy |
 | | `GET /store/:region/PRODUCT` | Today's `price`, `lowest_recent_price` and `saving` |
 | Staff | `PUT /waiting-periods` | `after_launch`, `after_increase`, `after_discount`, in days. Each starts at 30 |
+| | `PUT /longest-sale` | `days`, from 1 to 3,650, counting a sale's first and last. It starts at 30 |
 | | `PUT /regions/:code` | `currency`, `lookback_days` |
 | | `POST /seasons`, `DELETE /seasons/:id` | `name`, `first_day`, `last_day` |
 | Developer | `POST /games` | `title`, `launch_day`, `prices` by region |
@@ -50,7 +51,7 @@ path has `PRODUCT`, write `games/:id` or `bundles/:id`.
 | | `PUT /games/:id/launch` | `day` |
 | | `PUT` or `DELETE /games/:id/prices/:region/:day` | `amount` |
 | | `POST /PRODUCT/sales`, `DELETE /PRODUCT/sales/:first_day` | `first_day`, `last_day`, `percent` |
-| | `GET /PRODUCT/eligibility` | `next_eligible_day`, what it's `waiting_for`, the `windows` that a sale may lie in, and each season's `status`, its `last_day_for` each kind of change, and the day to `enter_by` for each kind of price |
+| | `GET /PRODUCT/eligibility` | `next_eligible_day`, what it's `waiting_for`, the `windows` that a sale may lie in, the `longest_sale`, and each season's `status`, its `last_day_for` each kind of change, and the day to `enter_by` for each kind of price |
 | | `GET /games/:id/planned-changes` | The launch and price changes to come, each with the `last_day` that it can be put off to, and its last day for the `next_season` |
 | | `GET /games/:id/timeline/:region` | Every period of one price, past and planned |
 | | `GET /PRODUCT/offers/:region?day=` | The offer on any day, as things stand |

@@ -88,6 +88,7 @@ data EligibilityView {
   next_eligible_day: time.Date?,
   waiting_for: ObstacleView?,
   windows: List<WindowView>,
+  longest_sale: Int,
   seasons: List<ProspectView>,
 }
 
@@ -119,6 +120,7 @@ fn show(caller: SignedIn<Text>, request: Request, id: ProductId) -> EligibilityV
       next_eligible_day: next.map(day => date_of(day)),
       waiting_for: waiting_for.map(obstacle_view),
       windows: windows.map(window_view),
+      longest_sale: state.longest_sale,
       seasons: prospects(product, state.seasons_from(today + 1), state.waits, today)
         .map(prospect => prospect_view(prospect, today)),
     }

@@ -743,6 +743,31 @@ test "a sale of more than 30 days is refused, and nothing is booked" with scenar
   })
 }
 
+fn set_longest_sale(client: TestClient, days: Int) -> Reply {
+  client.put("/longest-sale", json.object().put("days", days).finish())
+}
+
+test "staff set the longest sale, which survives a crash and leaves accepted sales alone"
+    with scenarios {
+  with_summer(() => {
+    (staff, ann) = (log_in("staff"), sign_up("ann"))
+    moss = game_with(ann, [("2040-09-01", "2040-09-30")])
+    (plan, windows) = (ann.get(moss).body, ann.get("{moss}/eligibility").json_at("windows"))
+    for days in [0, 3_651] { expect set_longest_sale(staff, days).status() == 400 }
+    expect set_longest_sale(ann, 60).status() == 403
+    expect set_longest_sale(anonymous(), 60).status() == 401
+    expect anonymous().get("/longest-sale").body == `{"days":30}`
+    for days in [1, 3_650, 7] { expect set_longest_sale(staff, days).int_at("days") == days }
+
+    kill()
+    start([])
+    expect anonymous().get("/longest-sale").body == `{"days":7}`
+    reply = ann.get("{moss}/eligibility")
+    expect reply.int_at("longest_sale") == 7 and reply.json_at("windows") == windows
+    expect ann.get(moss).body == plan
+  })
+}
+
 fn serve_steps(developer: TestClient, steps: [Step]) -> Served {
   var server = Served(log_in("staff"), developer)
   for step in steps {
@@ -875,6 +900,7 @@ fn set_up_customer(name: Str) -> Customer {
     staff_only: [
       "PUT /regions/:code",
       "PUT /waiting-periods",
+      "PUT /longest-sale",
       "POST /seasons",
       "DELETE /seasons/:id",
     ],

@@ -25,6 +25,9 @@ pub Waits is Json
 // These apply until staff set others.
 pub const first_waits = Waits { after_launch: 30, after_increase: 30, after_discount: 30 }
 
+// How long a sale lasts, counting its first and last days.
+pub type SaleDays = Int where 1 <= it <= 3_650
+
 pub type SeasonName = Text where 1 <= it.size <= 200
 
 // A store-wide sale, such as the summer's. A product takes part by having a sale on its dates.

@@ -5,7 +5,7 @@ import time
 import server/http { Anyone, Created, Reply, Request, Response, SignedIn, Staff }
 import server/verbs { Verbs }
 import ./days { Date, date_of, day_at }
-import ./policy { Currency, LookbackDays, Region, RegionCode, Season, SeasonName, Waits }
+import ./policy { Currency, LookbackDays, Region, RegionCode, SaleDays, Season, SeasonName, Waits }
 import ./state { database }
 import ./views
 
@@ -14,6 +14,11 @@ pub fn add_routes(edit router: http.Router<Text>) {
 
   // allow(mass-assignment): staff are meant to set every wait.
   router.write("PUT /waiting-periods", set_waits)
+  router.read("GET /longest-sale", (_: Anyone) => LongestSale {
+    days: database.state().longest_sale,
+  })
+
+  router.write("PUT /longest-sale", set_longest_sale)
   router.read("GET /regions", list_regions)
   router.write("PUT /regions/:code", set_region)
   router.read("GET /seasons", list_seasons)
@@ -25,6 +30,15 @@ fn set_waits(staff: Staff<Text>, request: Request, waits: Waits) -> Response {
   database.write(request, staff, (state, _) => {
     state.waits = waits
     http.json_of(200, waits)
+  })
+}
+
+data LongestSale is Json { days: SaleDays }
+
+fn set_longest_sale(staff: Staff<Text>, request: Request, longest: LongestSale) -> Response {
+  database.write(request, staff, (state, _) => {
+    state.longest_sale = longest.days
+    http.json_of(200, longest)
   })
 }
 

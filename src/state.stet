@@ -7,7 +7,7 @@ import server/store
 import ./calendar { Calendar, Sale }
 import ./days { day_at }
 import ./history { books_under, has_no_history, keeps_history, keeps_sales }
-import ./policy { Region, Season, Waits, first_waits }
+import ./policy { Region, SaleDays, Season, Waits, first_waits }
 import ./product { Item, Product, Title }
 
 pub const staff_role = 1
@@ -32,6 +32,7 @@ pub ByDeveloper is store.Indexes<Text, Private<Bundle>> {
 // A developer's plans are secret, so only access.stet can look inside their rows.
 pub type State {
   pub waits: Waits = first_waits,
+  pub longest_sale: SaleDays = 30,
   pub regions: store.Table<Text, Region> = store.Table(),
   pub seasons: store.Table<Text, Season> = store.Table(),
   pub games: store.Table<Text, Private<Game>, store.InMemory, ByDeveloper> = store.Table(),
@@ -55,7 +56,7 @@ pub fn State.remove_member(edit self, edit tx: Tx, _member_id: Str) {
   claim if (old self).has_whole_bundles() { @has_whole_bundles() }
 
   // A new table won't compile until it's listed here.
-  State { waits: _, regions: _, seasons: _, games: _, bundles: _ } = self
+  State { waits: _, longest_sale: _, regions: _, seasons: _, games: _, bundles: _ } = self
   for id in @games.all_with_key(it => it.developer, tx.user_id).keys() { @games.remove(id) }
   for id in @bundles.all_with_key(it => it.developer, tx.user_id).keys() { @bundles.remove(id) }
   prove every id: Text {
@@ -101,9 +102,10 @@ pub State is saved_state.Stored {
 
   fn rules(before: State, after: State, edit tx: Tx) {
     // A new table won't compile until it's listed here. Give it a rule, or write `name: _`.
-    State { waits, regions, seasons, games, bundles } = after
+    State { waits, longest_sale, regions, seasons, games, bundles } = after
 
     is_policy_unchanged = waits == before.waits
+      and longest_sale == before.longest_sale
       and regions.all_changes(before.regions, (_, _, _) => false)
       and seasons.all_changes(before.seasons, (_, _, _) => false)
     kept_policy =

@@ -42,6 +42,7 @@ test "only staff change the policy" {
   user = each("staff", "ann")
   expect is_allowed(user, state => state.regions.put("ca", dollars)) == (user == "staff")
   expect is_allowed(user, state => state.waits = samples.no_waits) == (user == "staff")
+  expect is_allowed(user, state => state.longest_sale = 7) == (user == "staff")
   season = Season { name: "Summer", span: sale(200, 210).span }
   expect is_allowed(user, state => state.seasons.put("summer", season)) == (user == "staff")
 }
