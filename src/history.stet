@@ -2,7 +2,7 @@
 // Calendar's edits, so that they can catch a mistake in one of them.
 import ./calendar { Calendar, Sale }
 import ./days { Day, Span }
-import ./policy { Waits }
+import ./policy { LengthLimit, Waits }
 import ./prices { PriceChange }
 
 fn past_launch(calendar: Calendar, today: Day) -> Day? {
@@ -59,5 +59,15 @@ pub fn books_under(waits: Waits, before: Calendar?, after: Calendar, today: Day)
   after.sales.all(sale => {
     sale.waits == waits
       or (before is some(was) and (sale.span.first <= today or has_sale(was, sale)))
+  })
+}
+
+// Whether each sale to come was there before, or is no longer than the limit, or is within a season.
+pub fn books_within(limit: LengthLimit, before: Calendar?, after: Calendar, today: Day) -> Bool {
+  after.sales.all(sale => {
+    Span { first, last } = sale.span
+    last < first + limit.days
+      or (before is some(was) and (first <= today or has_sale(was, sale)))
+      or limit.seasons.any(season => season.has(first) and season.has(last))
   })
 }

@@ -28,6 +28,9 @@ pub const first_waits = Waits { after_launch: 30, after_increase: 30, after_disc
 // How long a sale lasts, counting its first and last days.
 pub type SaleDays = Int where 1 <= it <= 3_650
 
+// A new sale may last `days`, or longer if it lies wholly within one of the `seasons`.
+pub data LengthLimit { days: SaleDays, seasons: List<Span> }
+
 pub type SeasonName = Text where 1 <= it.size <= 200
 
 // A store-wide sale, such as the summer's. A product takes part by having a sale on its dates.

@@ -5,9 +5,9 @@ import server/private_rows { Private, Reader }
 import server/saved_state { Tx }
 import server/store
 import ./calendar { Calendar, Sale }
-import ./days { day_at }
-import ./history { books_under, has_no_history, keeps_history, keeps_sales }
-import ./policy { Region, SaleDays, Season, Waits, first_waits }
+import ./days { Span, day_at }
+import ./history { books_under, books_within, has_no_history, keeps_history, keeps_sales }
+import ./policy { LengthLimit, Region, SaleDays, Season, Waits, first_waits }
 import ./product { Item, Product, Title }
 
 pub const staff_role = 1
@@ -47,6 +47,15 @@ pub const database = saved_state.Database<State>.new()
 pub fn State.seasons_from(self, day: Int) -> List<(Text, Season)> {
   current = @seasons.all().to_list().filter(((_, season)) => season.span.last >= day)
   current.sorted_by(((_, season)) => season.span.first)
+}
+
+pub fn State.length_limit(self) -> LengthLimit {
+  claim result.days == @longest_sale
+  claim every span: Span {
+    result.seasons.has(span) == any id: Text { @seasons.row(id)?.span == span }
+  }
+
+  LengthLimit { days: @longest_sale, seasons: @seasons.all().values().map(season => season.span) }
 }
 
 // Deletes a removed member's rows. The library calls it as that member.
@@ -163,7 +172,16 @@ pub State is saved_state.Stored {
     kept_waits = tx.keeps_rule("a new sale has the store's waits", has_stores_waits)
     proved require kept_waits
 
-    // Deleting a row would be a way round those three. The library deletes a removed member's rows
+    limit = before.length_limit()
+    is_within_limit = games.all_changes(before.games, (_, old_row, new_row) => {
+      now = new_row?.read(reader) else return true
+      books_within(limit, old_row?.read(reader)?.calendar, now.calendar, day_at(tx.now))
+    })
+
+    kept_limit = tx.keeps_rule("a new sale is no longer than staff allow", is_within_limit)
+    proved require kept_limit
+
+    // Deleting a row would be a way round those four. The library deletes a removed member's rows
     // in a change that has no caller, which a proof can't know.
     deletes_nothing = games.all_changes(before.games, (_, _, now) => now is not none)
       and bundles.all_changes(before.bundles, (_, _, now) => now is not none)

@@ -174,6 +174,28 @@ test "a new sale has the store's waits, and an earlier one keeps its own" {
   expect is_allowed("ann", state => put_game(edit state, "ann", "fern", new)) == not is_lenient
 }
 
+test "a new sale is no longer than staff allow, unless it's within one season" {
+  (first, last, is_too_long) =
+    each((400, 429, false), (400, 430, true), (200, 240, false), (199, 240, true), (200, 241, true))
+  var before = sample_state()
+  before.seasons.put("summer", Season { name: "Summer", span: Span { first: 200, last: 240 } })
+  before.seasons.put("autumn", Season { name: "Autumn", span: Span { first: 241, last: 260 } })
+  put_game(edit before, "ann", "moss")
+  (id, booked) = (each("moss", "new"), with_sales([sale(first, last)], launch: 150))
+  expect broken_rule(before, "ann", state => put_game(edit state, "ann", id, booked))
+    == if is_too_long { "a new sale is no longer than staff allow" } else { none }
+}
+
+test "an accepted sale that's now too long can stay, or be cut short" {
+  long = sale(200, 300)
+  expect replacing(with_sales([long]), with_sales([long, sale(400, 404)])) is none
+  var begun = Calendar(95, Map.of_pairs([("us", 2_000)]), today: 90)
+  begun.book(Sale { ..sale(100, 300), waits: samples.no_waits }, today: 90)
+  var ended = copy begun
+  ended.withdraw(100, none, today: 150)
+  expect replacing(begun, ended) is none
+}
+
 test "no request deletes a game or a bundle" {
   expect not is_allowed("ann", state => state.games.remove("oak"))
   expect not is_allowed("ann", state => state.bundles.remove("plants"))

@@ -13,6 +13,12 @@ spec fn has_stores_waits(before: Product, after: Product, waits: Waits, today: D
   }
 }
 
+spec fn is_within_limit(before: Product, after: Product, limit: LengthLimit, today: Day) -> Bool {
+  after.items.size == before.items.size and every at, item in after.items {
+    books_within(limit, before.items[at].calendar, item.calendar, today)
+  }
+}
+
 // Whether each game that has one of the items' ids is as that item has it, and the rest are as they
 // were.
 spec fn is_saved(before: State, after: State, developer: Str, items: [Item]) -> Bool {
@@ -64,6 +70,7 @@ proof fn saving_keeps_commitments(
     has_same_games(was, now),
     keeps_commitments(was, now, today)
   require has_stores_waits(was, now, before.waits, today),
+    is_within_limit(was, now, before.length_limit(), today),
     is_saved(before, after, developer, now.items)
   claim every id: Text {
     identical(after.games.row(id), before.games.row(id))
@@ -71,6 +78,7 @@ proof fn saving_keeps_commitments(
         and after.calendar_of(developer, id) is some(later)
         and keeps_history(earlier, later, today)
         and keeps_sales(earlier, later, today)
-        and books_under(before.waits, earlier, later, today))
+        and books_under(before.waits, earlier, later, today)
+        and books_within(before.length_limit(), earlier, later, today))
   }
 }
