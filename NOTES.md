@@ -1,8 +1,7 @@
 # Notes
 
 ## Open questions about the spec
-- **How long may a sale last?** Taken as unlimited. Its lookback period ends as it begins, so it can
-  advertise a saving for years against a price that old. Staff could be given a longest sale to set.
+None.
 
 ## Rules that must always hold
 1. No game is discounted while it's waiting after its launch, a price increase or another discount.
@@ -11,12 +10,14 @@
 3. An advertised saving is measured against the exact lowest price in the region's lookback period,
    and is never overstated.
 4. A bundle's discount starts the waiting period for every game in it.
-5. If I'm told that a date is eligible, a sale on it is accepted. If I'm told the last day for a
-   change, making it on that day doesn't cost me the sale. A change on its last day for a season
-   never itself invalidates a sale of mine or costs me that season, and I can still enter it on its
-   `enter_by` day.
+5. If I'm told that a date is eligible, a sale on it is accepted, unless it's too long. If I'm told
+   that I'm eligible for a season, a sale on all of its remaining days is accepted. If I'm told the
+   last day for a change, making it on that day doesn't cost me the sale. A change on its last day
+   for a season never itself invalidates a sale of mine or costs me that season, and I can still
+   enter it on its `enter_by` day.
 6. Nobody can rewrite what a game has already cost.
 7. Only I can see or change my plans, and only staff can change the store's policy.
+8. No sale is newly accepted for longer than staff allow, unless it's within one season.
 
 ## Other rules
 - Prices and sales change at 00:00 UTC. The server's clock is trusted, so if it's set back past
@@ -26,6 +27,8 @@
   and a discount whose last day is 1 March allows one from 1 April.
 - Staff may change a wait at any time. An accepted sale keeps the waits that it was accepted under,
   whether the new ones are longer or shorter. A withdrawn one can only be booked again under today's.
+- Seasons that touch or overlap don't add up to allow a longer sale. A sale that's both too long and
+  not eligible gets `too_long`.
 - A sale is one percentage in every region, so an increase in any region makes the whole game wait.
 - An accepted sale fixes its dates and percentage, but not its price. A cut before it, or a price
   that's canceled or put off past it, changes its price and saving with no warning.

@@ -64,6 +64,10 @@ A season's last day for a launch or a price is the latest that keeps the season 
 invalidate an accepted sale. It doesn't allow for what the change does to a later planned price: a
 cut or an earlier launch can turn that into an increase, and so be refused or cost the season.
 
+A sale that's longer than the longest gets 409 `too_long`, unless it lies wholly within one season.
+The `windows` don't allow for that. An accepted sale stands, whatever later happens to the limit or
+the season.
+
 A change of launch, price or sale returns the seasons that it has just `locked_out_of`. If the rules
 refuse it, it gets 409 with an `error` code and a `message`. For `not_eligible` and
 `invalidates_sale`, there's also the `game` and the `cause`. NOTES.md has the finer rules.
@@ -78,8 +82,9 @@ refuse it, it gets 409 with an `error` code and a `message`. For `not_eligible` 
 - The reason for a refusal is true: the sale, region and dates that it names are real and do
   conflict, and for a bundle it names the right game. So is the reason for being locked out of a
   season. Putting it in words is only tested.
-- A calendar accepts a sale exactly when it lies in one of the eligible windows. A bundle's is
-  accepted exactly when each of its games allows it, and is then in every game's calendar.
+- A game's or a bundle's sale is accepted exactly when it lies in one of the eligible windows, and is
+  either no longer than the longest or within one season. A bundle's is then in every game's
+  calendar. A product that's eligible for a season can have a sale on all of the days that are left.
 - The lowest recent price is the least that the product cost on any day of the lookback period. A
   saving is the difference from that, with its percentage rounded down.
 - A product's standing in each season is right, and so are the seasons that a change is said to have
@@ -97,7 +102,8 @@ refuse it, it gets 409 with an `error` code and a `message`. For `not_eligible` 
 
 **Proved of the saved data,** for every route, and checked on every write too. These trust the
 library's store, its sign-in and the server's clock.
-- A new sale has the waits that staff have set.
+- A new sale has the waits that staff have set, and is no longer than they allow unless it's within
+  one season.
 - An accepted sale keeps its dates and percentage, unless the change withdraws it and does nothing
   else to that game's calendar. The compiler checks that only the two withdrawal routes can withdraw
   one. That they pick the sale that was asked for is only tested.

@@ -84,6 +84,7 @@ pub proof fn discounts_keep_their_distance(calendar: Calendar) {
 pub type Refusal =
   | too_late(earliest: Int)
   | blocked(Block)  // The sale that was asked for can't run then.
+  | too_long(limit: Int)
   | invalidates(sale: Span, by: Block)
   | already_launched
   | no_such_price

@@ -38,7 +38,7 @@ fn gaps(blocks: [Block]) -> List<Span> {
   found
 }
 
-// A new sale is accepted exactly when it lies within one of these.
+// A new sale that isn't too long is accepted exactly when it lies within one of these.
 pub fn windows(product: Product, waits: Waits, today: Day) -> List<Span> {
   claim every sale: Sale {
     if sale.waits == waits {

@@ -62,12 +62,10 @@ pub fn books_under(waits: Waits, before: Calendar?, after: Calendar, today: Day)
   })
 }
 
-// Whether each sale to come was there before, or is no longer than the limit, or is within a season.
+// Whether each sale to come was there before, or is one that the limit allows.
 pub fn books_within(limit: LengthLimit, before: Calendar?, after: Calendar, today: Day) -> Bool {
   after.sales.all(sale => {
-    Span { first, last } = sale.span
-    last < first + limit.days
-      or (before is some(was) and (first <= today or has_sale(was, sale)))
-      or limit.seasons.any(season => season.has(first) and season.has(last))
+    limit.allows(sale.span)
+      or (before is some(was) and (sale.span.first <= today or has_sale(was, sale)))
   })
 }

@@ -768,6 +768,40 @@ test "staff set the longest sale, which survives a crash and leaves accepted sal
   })
 }
 
+test "a sale within one season may be longer, and stands if the season goes" with scenarios {
+  with_summer(() => {
+    (staff, ann) = (log_in("staff"), sign_up("ann"))
+    (moss, fern) = (game_with(ann, []), game_with(ann, []))
+    expect accepted(set_longest_sale(staff, 7))
+    expect add_season(staff, "Late summer", "2040-07-09", "2040-07-20").status() == 201
+    over = book(ann, moss, "2040-06-24", "2040-07-09")
+    expect refusal(over) == "too_long" and over.text_at("message").contains("at most 7 days")
+    expect accepted(book(ann, moss, "2040-06-24", "2040-07-08"))
+
+    plan = ann.get(moss).body
+    summer = anonymous().get("/seasons").text_at("seasons.0.id")
+    expect staff.delete("/seasons/{summer}").status() == 204
+    expect ann.get(moss).body == plan
+    expect refusal(book(ann, fern, "2040-06-24", "2040-07-08")) == "too_long"
+
+    // The game can still be changed, and its sale cut short.
+    expect accepted(set_price(ann, moss, "us", "2040-08-01", 2_500))
+    go_to("2040-07-05")
+    expect accepted(log_in("ann").delete("{moss}/sales/2040-06-24"))
+  })
+}
+
+test "an eligible game can have all that's left of a season that has begun" with scenarios {
+  with_summer(() => {
+    expect accepted(set_longest_sale(log_in("staff"), 1))
+    moss = game_with(sign_up("ann"), [])
+    go_to("2040-06-26")
+    ann = log_in("ann")
+    expect ann.get("{moss}/eligibility").text_at("seasons.0.status") == "eligible"
+    expect accepted(book(ann, moss, "2040-06-27", "2040-07-08"))
+  })
+}
+
 fn serve_steps(developer: TestClient, steps: [Step]) -> Served {
   var server = Served(log_in("staff"), developer)
   for step in steps {
@@ -821,8 +855,10 @@ test "the server's replies agree with the core on a busy plan" with scenarios {
     :next_day,
     :withdraw(:bundle, 5),
     :set_price(1, :us, 6, level: 3),
-    :book(:game(0), first: 9, more_days: 1, 50),
     :book(:game(0), first: 14, more_days: 1, 20),
+    :set_longest_sale(more_days: 0),
+    :book(:game(0), first: 9, more_days: 1, 50),
+    :book(:game(1), first: 11, more_days: 1, 50),
     :set_price(1, :us, 19, level: 0),
     :set_price(1, :us, 20, level: 1),
   ])

@@ -108,6 +108,13 @@ pub fn Model.booked_for(self, target: Target, first: Int, last: Int) -> Promotio
   none
 }
 
+// Whether a new promotion has more days than `longest`, and no one season has all of them.
+pub fn is_too_long(first: Int, last: Int, longest: Int, seasons: [(Int, Int)]) -> Bool {
+  var days = List<Int>()
+  for day in first..=last { days.push(day) }
+  days.size > longest and not seasons.any(((from, to)) => days.all(day => from <= day <= to))
+}
+
 pub type Move = launch | increase | other_price_change
 
 fn Promotion.refuses(self, move: Move, day: Int) -> Bool {

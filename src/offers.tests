@@ -45,7 +45,11 @@ test "a cut in the regular price isn't advertised as a saving" {
 
 test "a bundle's saving allows for a recent sale of one of its games" {
   var bundle = pair(game_with_sale(), game())
-  bundle.book(bundle.sale(Span { first: 220, last: 225 }, 40, samples.waits), today: 90)
+  bundle.book(
+    bundle.sale(Span { first: 220, last: 225 }, 40, samples.waits),
+    samples.limit,
+    today: 90,
+  )
   expect offer(bundle, "us", lookback: 30, 220)
     is some(Offer { price: 2_400, lowest_recent_price: some(3_000), .. })
   expect offer(alone(bundle.items[1].calendar), "us", lookback: 30, 222)

@@ -31,6 +31,11 @@ pub type SaleDays = Int where 1 <= it <= 3_650
 // A new sale may last `days`, or longer if it lies wholly within one of the `seasons`.
 pub data LengthLimit { days: SaleDays, seasons: List<Span> }
 
+pub fn LengthLimit.allows(self, span: Span) -> Bool {
+  span.last - span.first + 1 <= @days
+    or @seasons.any(season => season.first <= span.first and span.last <= season.last)
+}
+
 pub type SeasonName = Text where 1 <= it.size <= 200
 
 // A store-wide sale, such as the summer's. A product takes part by having a sale on its dates.

@@ -4,7 +4,7 @@ part proofs/product
 import ./calendar { Calendar, Percent, Refusal, Sale, is_withdrawn, withdrawals_agree }
 import ./days { Day, Span }
 import ./history { keeps_history, keeps_sales }
-import ./policy { Waits }
+import ./policy { LengthLimit, Waits }
 import ./reasons { denies_withdrawal, stops_sale }
 
 pub type Title = Text where 1 <= it.size <= 200
@@ -29,7 +29,8 @@ pub spec fn Product.is_whole(self) -> Bool {
   }
 }
 
-pub data Refused { game: Text, refusal: Refusal }
+// It names the `game` that stands in the way, if any one does.
+pub data Refused { game: Text?, refusal: Refusal }
 
 // If this fails, earlier items have been changed, so don't save the product.
 pub fn Product.change_each(edit self, change: fn(edit Calendar) fails Refusal) {
@@ -44,8 +45,9 @@ pub fn Product.sale(self, span: Span, percent: Percent, waits: Waits) -> Sale {
 
 // A bundle's sale goes in the calendar of each of its games, where it waits, and makes others wait,
 // as the game's own would.
-pub fn Product.book(edit self, sale: Sale, today: Day) {
-  claim succeeds == every item in old @items { item.calendar.allows(sale, today) }
+pub fn Product.book(edit self, sale: Sale, limit: LengthLimit, today: Day) {
+  claim succeeds
+    == (limit.allows(sale.span) and every item in old @items { item.calendar.allows(sale, today) })
   claim differs_only_in_sales(old self, self)
   claim if succeeds { keeps_commitments(old self, self, today) }
   claim if succeeds {
@@ -59,11 +61,16 @@ pub fn Product.book(edit self, sale: Sale, today: Day) {
   }
 
   claim if fails Refused(why) {
-    any item in old @items {
-      item.id == why.game and stops_sale(why.refusal, item.calendar, sale, today)
+    if why.refusal is :too_long(days) {
+      days == limit.days and not limit.allows(sale.span)
+    } else {
+      any item in old @items {
+        item.id == why.game and stops_sale(why.refusal, item.calendar, sale, today)
+      }
     }
   }
 
+  if not limit.allows(sale.span) { fail Refused { game: none, refusal: :too_long(limit.days) } }
   @change_each(calendar => calendar.book(sale, today))
 }
 

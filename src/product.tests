@@ -59,6 +59,11 @@ fn World.check_seasons(self, target: Target) {
     expect (prospect.standing is :booked)
       == (@model.booked_for(target, season.first, season.last) is not none)
     expect (prospect.standing is :locked_out(_)) == not @can_join(@model, target, season)
+    if prospect.standing is :eligible {
+      var product = @product(target)
+      product.book(product.sale(prospect.span, 10, @waits), @length_limit(), @today)
+    }
+
     if prospect.standing is :locked_out(found) {
       expect @with_promotion(target, entry.first, entry.last, 10)
         .objections()

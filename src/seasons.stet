@@ -1,11 +1,11 @@
 // Whether a product can still take part in each seasonal sale.
 part proofs/seasons
 
-import ./calendar { Sale }
+import ./calendar { Percent, Sale }
 import ./days { Day, Span }
 import ./deadlines { Deadlines, Kind, deadlines, end_in_order, invalidates, last_usable_day }
 import ./eligibility { Obstacle, Obstacles }
-import ./policy { Season, Waits }
+import ./policy { LengthLimit, Season, Waits }
 import ./product { Item, Product }
 import ./reasons { is_true_of }
 

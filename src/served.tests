@@ -68,6 +68,11 @@ fn Served.send_waits(self) {
   expect @staff.put("/waiting-periods", json.encode(@world.waits)).status() == 200
 }
 
+fn Served.send_longest_sale(self) {
+  body = json.object().put("days", @world.longest_sale).finish()
+  expect @staff.put("/longest-sale", body).status() == 200
+}
+
 fn dates(span: Span) -> json.Writer {
   json.object().put("first_day", date(span.first)).put("last_day", date(span.last))
 }
@@ -104,6 +109,7 @@ pub fn Served.take_step(edit self, step: Step) {
   (target, reply): (Target, Reply) = match step {
     :next_day => return
     :set_waits(_, _, _) => return @send_waits()
+    :set_longest_sale(_) => return @send_longest_sale()
     :add_season(_, _) => return @send_season()
     :move_launch(game, day) => {
       body = json.object().put("day", date(day)).finish()
@@ -127,7 +133,7 @@ pub fn Served.take_step(edit self, step: Step) {
     expect reply.status() == expected.status
     expect reply.text_at("error")
       == json.parse(expected.bytes() else panic("it isn't streamed")).at("error").text()
-    expect reply.text_at("game") == served_id(@games, refused.game)
+    if refused.game is some(game) { expect reply.text_at("game") == served_id(@games, game) }
     return
   }
 
@@ -160,6 +166,7 @@ fn Served.check_eligibility(self, target: Target) {
   World { waits, today, .. } = @world
   (product, reply) = (@world.product(target), @ann.get("{@path(target)}/eligibility"))
   windows = eligibility.windows(product, waits, today)
+  expect reply.int_at("longest_sale") == @world.longest_sale
   expect reply.int_at("windows.size") == windows.size
   for at, window in windows {
     expect reply.text_at("windows.{at}.first_day") == date(window.first)

@@ -5,7 +5,7 @@ import server/private_rows { Private, Reader }
 import server/saved_state { Tx }
 import server/store
 import ./calendar { Calendar, Sale }
-import ./days { Span, day_at }
+import ./days { Day, Span, day_at }
 import ./history { books_under, books_within, has_no_history, keeps_history, keeps_sales }
 import ./policy { LengthLimit, Region, SaleDays, Season, Waits, first_waits }
 import ./product { Item, Product, Title }
@@ -51,9 +51,7 @@ pub fn State.seasons_from(self, day: Int) -> List<(Text, Season)> {
 
 pub fn State.length_limit(self) -> LengthLimit {
   claim result.days == @longest_sale
-  claim every span: Span {
-    result.seasons.has(span) == any id: Text { @seasons.row(id)?.span == span }
-  }
+  claim every span: Span { result.allows(span) == @allows_length(span) }
 
   LengthLimit { days: @longest_sale, seasons: @seasons.all().values().map(season => season.span) }
 }

@@ -78,6 +78,11 @@ pub fn refused(refusal: Refusal, game: Text? = none) -> http.Response {
       Reason { cause, message } = reason(block)
       RefusalView { error: "not_eligible", message, cause }
     }
+    :too_long(limit) => RefusalView {
+      error: "too_long",
+      message: "a sale can last at most {limit.with_noun("day", "days")}, "
+        + "unless it lies wholly within one season",
+    }
     :invalidates(sale, block) => {
       Reason { cause, message } = reason(block)
       RefusalView {

@@ -48,6 +48,8 @@ test "each refusal is sent with its status, code, game, cause and message" {
       + "that would invalidate the sale from 1970-01-11 through 1970-01-13: {why}"
   expect sent(:too_late(5))
     == "409 too_late moss -: the earliest day that can still change is 1970-01-06"
+  expect sent(:too_long(1))
+    == "409 too_long moss -: a sale can last at most 1 day, unless it lies wholly within one season"
   expect sent(:already_launched) == "409 already_launched moss -: the game is already out"
   expect sent(:sale_is_over) == "409 sale_is_over moss -: that sale has already ended"
   expect sent(:sale_is_a_bundles)

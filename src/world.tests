@@ -4,7 +4,7 @@ import ./blocks { Block }
 import ./calendar { Calendar, Percent }
 import ./days { Day, Span }
 import ./model { GameNumber, Market, Model, Objection, Promotion, Rules, Target }
-import ./policy { Season, Waits }
+import ./policy { LengthLimit, SaleDays, Season, Waits }
 import ./prices { Amount, PriceChange }
 import ./product { Item, Product, Refused }
 import ./seasons { Prospect }
@@ -16,6 +16,7 @@ pub type Few = Int where 0 <= it <= 3
 pub type Step =
   | next_day
   | set_waits(launch: Few, increase: Few, discount: Few)
+  | set_longest_sale(more_days: Few)
   | add_season(first: Soon, more_days: Few)
   | move_launch(GameNumber, Soon)
   | set_price(GameNumber, Market, Soon, level: Few)
@@ -27,6 +28,7 @@ pub data World {
   calendars: List<Calendar>,
   model: Model,
   waits: Waits,
+  longest_sale: SaleDays = 30,
   seasons: List<Span>,
   today: Day = 0,
 }
@@ -48,6 +50,10 @@ pub fn World.product(self, target: Target) -> Product {
   items =
     target.games().map(game => Item { id: "{game}", title: "Moss", calendar: @calendars[game] })
   Product { bundle: if target is :bundle { "pair" } else { none }, items }
+}
+
+pub fn World.length_limit(self) -> LengthLimit {
+  LengthLimit { days: @longest_sale, seasons: @seasons }
 }
 
 // Returns none if the core accepted the change.
@@ -89,10 +95,11 @@ pub fn objection(game_id: Str, sale: Span, block: Block) -> Objection {
 
 // The core's reason for refusing a step that came in time.
 fn reason(refused: Refused, step: Step) -> Objection {
+  game = refused.game else panic("one game stands in the way")
   match (refused.refusal, step) {
     (:blocked(block), :book(_, first, more_days, _)) =>
-      objection(refused.game, Span { first, last: first + more_days }, block)
-    (:invalidates(sale, block), _) => objection(refused.game, sale, block)
+      objection(game, Span { first, last: first + more_days }, block)
+    (:invalidates(sale, block), _) => objection(game, sale, block)
     else => panic("only a sale can stand in the way of a step that came in time")
   }
 }
@@ -100,7 +107,7 @@ fn reason(refused: Refused, step: Step) -> Objection {
 // Returns none if the step was accepted.
 pub fn World.take_step(edit self, step: Step) -> Refused? {
   (today, waits) = (@today, @waits)
-  var next = copy @model
+  var next = copy @model, is_too_long = false
   (outcome, is_in_time): (Refused?, Bool) = match step {
     :next_day => {
       @today = min(today + 1, 24)
@@ -108,6 +115,10 @@ pub fn World.take_step(edit self, step: Step) -> Refused? {
     }
     :set_waits(after_launch, after_increase, after_discount) => {
       @waits = Waits { after_launch, after_increase, after_discount }
+      (none, true)
+    }
+    :set_longest_sale(more_days) => {
+      @longest_sale = 1 + more_days
       (none, true)
     }
     :add_season(first, more_days) => {
@@ -140,7 +151,11 @@ pub fn World.take_step(edit self, step: Step) -> Refused? {
     :book(target, first, more_days, percent) => {
       span = Span { first, last: first + more_days }
       next = @with_promotion(target, first, span.last, percent)
-      (@replan(target, one => one.book(one.sale(span, percent, waits), today)), first > today)
+      dates = @seasons.map(season => (Int(season.first), Int(season.last)))
+      is_too_long = model.is_too_long(first, span.last, @longest_sale, dates)
+      limit = @length_limit()
+      refused = @replan(target, one => one.book(one.sale(span, percent, waits), limit, today))
+      (refused, first > today)
     }
     :withdraw(target, first) => {
       found = next.promotions.find_where(
@@ -158,9 +173,10 @@ pub fn World.take_step(edit self, step: Step) -> Refused? {
     }
   }
 
-  expect (outcome is none) == (is_in_time and next.is_valid())
+  expect (outcome is none) == (is_in_time and not is_too_long and next.is_valid())
   match outcome {
     none => @model = next
+    some(Refused { refusal: :too_long(days), .. }) => expect is_too_long and days == @longest_sale
     some(refused) => if is_in_time { expect next.objections().has(reason(refused, step)) }
   }
 

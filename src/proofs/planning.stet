@@ -13,9 +13,9 @@ spec fn has_stores_waits(before: Product, after: Product, waits: Waits, today: D
   }
 }
 
-spec fn is_within_limit(before: Product, after: Product, limit: LengthLimit, today: Day) -> Bool {
+spec fn is_within_limit(before: Product, after: Product, state: State, today: Day) -> Bool {
   after.items.size == before.items.size and every at, item in after.items {
-    books_within(limit, before.items[at].calendar, item.calendar, today)
+    state.allows_new_sales(before.items[at].calendar, item.calendar, today)
   }
 }
 
@@ -70,7 +70,7 @@ proof fn saving_keeps_commitments(
     has_same_games(was, now),
     keeps_commitments(was, now, today)
   require has_stores_waits(was, now, before.waits, today),
-    is_within_limit(was, now, before.length_limit(), today),
+    is_within_limit(was, now, before, today),
     is_saved(before, after, developer, now.items)
   claim every id: Text {
     identical(after.games.row(id), before.games.row(id))
@@ -79,6 +79,6 @@ proof fn saving_keeps_commitments(
         and keeps_history(earlier, later, today)
         and keeps_sales(earlier, later, today)
         and books_under(before.waits, earlier, later, today)
-        and books_within(before.length_limit(), earlier, later, today))
+        and before.allows_new_sales(earlier, later, today))
   }
 }

@@ -69,3 +69,21 @@ spec fn can_join(game: Item, season: Season, waits: Waits, today: Day) -> Bool {
         today,
       ))
 }
+
+// A product that's told that it's eligible can have a sale on all of the days that are left,
+// however short the longest sale is. This has to edit the product, so it's a function, which
+// nothing calls.
+pub fn book_days_left(
+  take product: Product,
+  prospect: Prospect,
+  percent: Percent,
+  waits: Waits,
+  limit: LengthLimit,
+  today: Day,
+) {
+  proved require is_accurate(prospect, product, waits, today), prospect.standing is :eligible
+  proved require limit.seasons.has(prospect.season.span)
+  claim succeeds
+
+  product.book(product.sale(prospect.span, percent, waits), limit, today)
+}

@@ -49,3 +49,22 @@ pub spec fn State.has_whole_bundles(self) -> Bool {
 }
 
 pub proof fn a_new_store_has_whole_bundles() { claim State {}.has_whole_bundles() }
+
+// Whether a sale on these days is no longer than staff allow, or is within one season.
+pub spec fn State.allows_length(self, span: Span) -> Bool {
+  span.last < span.first + @longest_sale or any (_, season) in @seasons.entries() {
+    season.span.has(span.first) and season.span.has(span.last)
+  }
+}
+
+// Rule 8, for one game's change.
+pub spec fn State.allows_new_sales(self, before: Calendar, after: Calendar, today: Day) -> Bool {
+  every sale in after.sales {
+    sale.span.first <= today or before.sales.has(sale) or @allows_length(sale.span)
+  }
+}
+
+// Each season that a developer is shown is one that a sale may fill.
+pub proof fn seasons_lift_the_limit(state: State, day: Int) {
+  claim every entry in state.seasons_from(day) { state.length_limit().seasons.has(entry.1.span) }
+}
