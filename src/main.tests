@@ -979,3 +979,28 @@ test "a developer who leaves takes their games and bundles out of the shop windo
       == [404, 404, 200]
   })
 }
+
+// Restarts the server with another member of staff, and signs them in.
+fn add_staff(name: Str) -> TestClient {
+  start(["ADMIN_NAME={name}", "ADMIN_PASSWORD={name} password"])
+  log_in(name)
+}
+
+fn can_set_waits(client: TestClient) -> Bool {
+  accepted(
+    client.put("/waiting-periods", `{"after_launch":1,"after_increase":2,"after_discount":3}`)
+  )
+}
+
+test "the last member of staff can't leave, and stays signed in" with scenarios {
+  with_server(() => {
+    (first, ann) = (log_in("staff"), sign_up("ann"))
+    expect refusal(first.delete("/me")) == "last_staff" and can_set_waits(first)
+
+    second = add_staff("cy")
+    (leaver, last) = if each(true, false) { (first, second) } else { (second, first) }
+    expect leaver.delete("/me").status() == 204 and leaver.get("/games").status() == 401
+    expect refusal(last.delete("/me")) == "last_staff" and can_set_waits(last)
+    expect ann.delete("/me").status() == 204
+  })
+}
