@@ -48,6 +48,11 @@ claim never uses private_rows.read_as except [
 claim never uses Calendar.withdraw except [sale_routes.withdraw_game, sale_routes.withdraw_bundle]
 claim never uses Calendar.new except [game_routes.add_game]
 
+// Each of these could take away the last member of staff.
+claim never uses members.remove_account
+claim never uses members.disable
+claim never uses members.set_role
+
 fn add_routes(edit router: http.Router<Text>) {
   accounts.add_routes(edit router)
   policy_routes.add_routes(edit router)

@@ -1004,3 +1004,24 @@ test "the last member of staff can't leave, and stays signed in" with scenarios 
     expect ann.delete("/me").status() == 204
   })
 }
+
+test "when all of the staff leave at once, exactly one stays" with scenarios {
+  count = each(1, 2, 3)
+  with_server(() => {
+    ann = sign_up("ann")
+    var staff: List<TestClient> = [log_in("staff")]
+    for i in 1..count { staff.push(add_staff("staff{i}")) }
+
+    everyone = staff + [ann]
+    _ = simulate(only: [], () => tasks.map_index(everyone.size, i => everyone[i].delete("/me")))
+    expect staff.count(can_set_waits) == 1 and ann.get("/games").status() == 401
+  })
+}
+
+test "whatever fails as staff leave, one of them stays" with scenarios {
+  with_server(() => {
+    staff = [log_in("staff"), add_staff("cy")]
+    _ = simulate(() => tasks.map_index(2, i => staff[i].delete("/me")))
+    expect staff.any(can_set_waits)
+  })
+}
