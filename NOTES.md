@@ -18,11 +18,13 @@ None.
 6. Nobody can rewrite what a game has already cost.
 7. Only I can see or change my plans, and only staff can change the store's policy.
 8. No sale is newly accepted for longer than staff allow, unless it's within one season.
+9. A store that has staff never loses them all.
 
 ## Other rules
 - Prices and sales change at 00:00 UTC. The server's clock is trusted, so if it's set back past
   midnight, that day can be changed again.
 - Anyone may join as a developer, and nothing limits their rate of changes.
+- `DELETE /me` asks an old session for its password before it says `last_staff`.
 - A wait counts whole days. With 30, a launch or an increase on 1 March allows a sale from 31 March,
   and a discount whose last day is 1 March allows one from 1 April.
 - Staff may change a wait at any time. An accepted sale keeps the waits that it was accepted under,

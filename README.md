@@ -10,7 +10,8 @@ change. Anyone can ask for today's offer, with its saving against the lowest rec
     stet build
     ADMIN_NAME=staff ADMIN_PASSWORD='a long staff password' tmp/main
 
-It listens on 127.0.0.1:8080 (`HOST`, `PORT`) and saves its data in data/ (`DATA`). In another shell:
+It listens on 127.0.0.1:8080 (`HOST`, `PORT`) and saves its data in data/ (`DATA`). To add a member
+of staff, restart it with an `ADMIN_NAME` that has never been used. In another shell:
 
     api=127.0.0.1:8080
     field() { python3 -c "import json, sys; print(json.load(sys.stdin)['$1'])"; }
@@ -55,7 +56,7 @@ path has `PRODUCT`, write `games/:id` or `bundles/:id`.
 | | `GET /games/:id/planned-changes` | The launch and price changes to come, each with the `last_day` that it can be put off to, and its last day for the `next_season` |
 | | `GET /games/:id/timeline/:region` | Every period of one price, past and planned |
 | | `GET /PRODUCT/offers/:region?day=` | The offer on any day, as things stand |
-| | `POST /logout`, `DELETE /me` | Leaving deletes their games and bundles |
+| | `POST /logout`, `DELETE /me` | Leaving deletes their games and bundles. The last member of staff gets 409 `last_staff` |
 
 A last day for a change is the day on which it takes effect, so enter it by the day before.
 That's a season's `enter_by`, which is null once it has gone.
@@ -125,5 +126,8 @@ leaves.
 - That outsiders can't tell that an unreleased game exists, or what's coming for a game or a bundle
   that's already out. The tests find new routes by themselves. How long a reply takes isn't
   compared.
+- That the last member of staff can't leave, even if all of them try at once. The compiler checks
+  that the function that refuses them is the only one that removes a member, and that none disables
+  one or changes their role.
 - Crashes and simultaneous requests. test/largest.py and slow/largest.sh run the built server at its
   limits.

@@ -1,9 +1,11 @@
 // Signing up, logging in and leaving.
+import error
 import server/account
 import server/http { Anyone, NoLimit, Request, Response, SignedIn }
 import server/members
+import server/saved_state { Tx }
 import server/verbs { Verbs }
-import ./state { database, State }
+import ./state { database, State, staff_role }
 
 pub fn add_routes(edit router: http.Router<Text>) {
   router.write("POST /logout", log_out)
@@ -34,5 +36,21 @@ fn log_out(caller: SignedIn<Text>, request: Request) -> Response {
 // Ten minutes after logging in, a member has to send their password to do this.
 fn leave(caller: SignedIn<Text>, request: Request) -> Response {
   password = account.password_if_sent(request)
-  members.delete_account(request, caller, password, database, password_grace: 600s)
+  members.confirm_caller(request, caller, password, database, grace: 600s)
+  database.write(request, caller, (_, tx) => {
+    remove_unless_last_staff(edit tx)
+    http.empty(204)
+  })
+}
+
+// The check is in the same change as the removal, or two could each leave the store to the other.
+pub fn remove_unless_last_staff(edit tx: Tx) {
+  id = copy tx.user_id
+  is_last_staff = tx.role >= staff_role
+    and not tx.members.list().items.any(other => other.role >= staff_role and other.id != id)
+  if is_last_staff {
+    fail error.conflict("the last member of staff can't leave", code: "last_staff")
+  }
+
+  members.remove_account(edit tx, id, members.as_self(), database)
 }

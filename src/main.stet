@@ -6,7 +6,8 @@
 //   rule that out, and `plans_stay_out_of_the_offer` covers the shop window.
 // - A sale runs during a wait. Calendar's claims rule that out, and `State.rules` checks its waits.
 // - A sale is accepted for longer than staff allow. `State.rules` stops that.
-// - An accepted sale is dropped or altered. `State.rules` and the other claims below rule that out.
+// - An accepted sale is dropped or altered. `State.rules` and the claims on Calendar below rule
+//   that out.
 // - A refusal gives a false reason. Each edit's claims rule that out, in the terms of reasons.stet.
 // - A bundle's sale misses one of its games. `State.rules` stops that.
 // - A saving is overstated. The claims of `offers.offer` rule that out.
@@ -14,6 +15,7 @@
 //   `seasons.book_days_left` claim otherwise.
 // - A change on its last day costs a sale. `planned_changes` and `prospects` claim otherwise.
 // - A game's past prices are rewritten. `State.rules` stops that.
+// - The store loses all of its staff. The last claims below leave one way out, which checks first.
 
 import cores
 import settings
@@ -49,7 +51,7 @@ claim never uses Calendar.withdraw except [sale_routes.withdraw_game, sale_route
 claim never uses Calendar.new except [game_routes.add_game]
 
 // Each of these could take away the last member of staff.
-claim never uses members.remove_account
+claim never uses members.remove_account except [accounts.remove_unless_last_staff]
 claim never uses members.disable
 claim never uses members.set_role
 
