@@ -70,13 +70,6 @@ pub spec fn invalidates(kind: Kind, day: Int, sale: Sale) -> Bool {
   }
 }
 
-// A sale has waited for a region's prices exactly when none of them itself invalidates it.
-pub proof fn prices_invalidate_one_by_one(sale: Sale, launch: Day, list: PriceList) {
-  claim waits_for_prices(sale, list, launch) == every at, change in list.changes {
-    not invalidates(kind_at(list, at, launch), change.day, sale)
-  }
-}
-
 // A change on its deadline leaves the sale standing, and one that's a day later doesn't.
 pub proof fn deadlines_are_exact(sale: Sale, launch: Day, earlier: Sale, list: PriceList) {
   spec last = deadlines(sale.span.first, sale.waits)

@@ -1,6 +1,16 @@
-// The proof that a last day can be used. It has to edit a calendar, so it's written as a function,
-// which nothing calls.
+// The proofs that a calendar accepts a price on its last day.
 part of deadlines
+
+spec fn kind_at(list: PriceList, at: Int, launch: Day) -> Kind {
+  if list.is_increase(at, launch) { :price_increase } else { :other_price_change }
+}
+
+// A sale has waited for a region's prices exactly when none of them itself invalidates it.
+pub proof fn prices_invalidate_one_by_one(sale: Sale, launch: Day, list: PriceList) {
+  claim waits_for_prices(sale, list, launch) == every at, change in list.changes {
+    not invalidates(kind_at(list, at, launch), change.day, sale)
+  }
+}
 
 // Whether the change is its region's latest, and itself invalidates none of the sales.
 spec fn is_harmless(change: PriceChange, region: Str, calendar: Calendar) -> Bool {
@@ -10,11 +20,8 @@ spec fn is_harmless(change: PriceChange, region: Str, calendar: Calendar) -> Boo
   }
 }
 
-spec fn kind_at(list: PriceList, at: Int, launch: Day) -> Kind {
-  if list.is_increase(at, launch) { :price_increase } else { :other_price_change }
-}
-
-// A price that's entered on the day `now` is accepted through its `enter_by`, and not after.
+// A price that's entered on the day `now` is accepted through its `enter_by`, and not after. This
+// has to edit the calendar, so it's a function, which nothing calls.
 pub fn is_accepted(
   take calendar: Calendar,
   region: Str,
