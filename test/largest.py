@@ -54,6 +54,8 @@ def call(token, method, route, *values, body=None, status=200):
 def set_policy(regions):
     staff = call(None, "POST", "/login", body={"name": "staff", "password": "a long password"})["token"]
     call(staff, "PUT", "/waiting-periods", body={"after_launch": 0, "after_increase": 1, "after_discount": 1})
+    call(staff, "PUT", "/longest-sale", body={"days": 3650})
+    call(staff, "DELETE", "/me", status=409)
     for region in regions:
         call(staff, "PUT", "/regions/{}", region, body={"currency": "USD", "lookback_days": 730})
     for i in range(100):
@@ -81,6 +83,8 @@ def fill(ann, regions):
     call(ann, "PUT", "/games/{}/prices/{}/{}", others[0], home, day(1), body={"amount": 1}, status=409)
     for i in range(SALES - 1):
         call(ann, "POST", "/games/{}/sales", busy, body=sale(5 * i))
+    endless = {**sale(PRICES), "last_day": "2999-12-31"}
+    assert call(ann, "POST", "/bundles/{}/sales", bundle, body=endless, status=409)["error"] == "too_long"
     call(ann, "POST", "/bundles/{}/sales", bundle, body=sale(PRICES))
     if SALES == 1000:
         call(ann, "POST", "/games/{}/sales", busy, body=sale(6000), status=409)
