@@ -1,7 +1,12 @@
 # Notes
 
 ## Open questions about the spec
-None.
+- **Does a planned cut stay a cut when it's brought forward?** Taken as yes, so one that's too late
+  for a season is given a cut's last day. If that's before an earlier planned increase, the same
+  amount could be an increase there, and be refused. The alternative is to give it an increase's
+  last day.
+- **Should eligibility allow for a game's quotas?** Taken as no. A game that has 1,000 sales or
+  5,000 prices is still given dates, and one more is refused, against rule 5.
 
 ## Rules that must always hold
 1. No game is discounted while it's waiting after its launch, a price increase or another discount.
@@ -28,7 +33,8 @@ None.
 - A wait counts whole days. With 30, a launch or an increase on 1 March allows a sale from 31 March,
   and a discount whose last day is 1 March allows one from 1 April.
 - Staff may change a wait at any time. An accepted sale keeps the waits that it was accepted under,
-  whether the new ones are longer or shorter. A withdrawn one can only be booked again under today's.
+  whether the new ones are longer or shorter. A withdrawn one can only be booked again under
+  today's.
 - Seasons that touch or overlap don't add up to allow a longer sale. A sale that's both too long and
   not eligible gets `too_long`.
 - A sale is one percentage in every region, so an increase in any region makes the whole game wait.

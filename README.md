@@ -83,21 +83,22 @@ refuse it, it gets 409 with an `error` code and a `message`. For `not_eligible` 
 - The reason for a refusal is true: the sale, region and dates that it names are real and do
   conflict, and for a bundle it names the right game. So is the reason for being locked out of a
   season. Putting it in words is only tested.
-- A game's or a bundle's sale is accepted exactly when it lies in one of the eligible windows, and is
-  either no longer than the longest or within one season. A bundle's is then in every game's
-  calendar. A product that's eligible for a season can have a sale on all of the days that are left.
+- Quotas aside, a game's or a bundle's sale is accepted exactly when it lies in one of the eligible
+  windows, and is either no longer than the longest or within one season. A bundle's is then in
+  every game's calendar. A product that's eligible for a season can have a sale on all of the days
+  that are left.
 - The lowest recent price is the least that the product cost on any day of the lookback period. A
   saving is the difference from that, with its percentage rounded down.
 - A product's standing in each season is right, and so are the seasons that a change is said to have
   cost. A season's last days count back from the booked sale, or else from the days that are left.
-  They're exact: a launch or a price on that day doesn't itself invalidate that sale, or any accepted
-  sale of any of the product's games, and on each later day until that sale begins, it would. A
-  discount that ends on its last day has been waited for, and a later one hasn't.
-- A price that doesn't itself invalidate a sale, and has no later price in its region, is accepted by
-  the calendar on every day through its `enter_by`, and on none after.
+  They're exact: a launch or a price on that day doesn't itself invalidate that sale, or any
+  accepted sale of any of the product's games, and on each later day until that sale begins, it
+  would. A discount that ends on its last day has been waited for, and a later one hasn't.
+- A price that doesn't itself invalidate a sale, and has no later price in its region, is accepted
+  by the calendar on every day through its `enter_by`, and on none after.
 - Every planned change is listed. Putting one off to any day through its last, or to its last day
-  for the next season, leaves every accepted sale valid. Up to that day, it doesn't cost a sale in
-  any season. That those days are no earlier than NOTES.md says is only tested.
+  for the next season, leaves every accepted sale valid. Up to its day for that season, it doesn't
+  cost a sale in any season. That those days are no earlier than NOTES.md says is only tested.
 - Today's offer doesn't depend on anything that's planned for later, but for the last day of the
   sale that's running. That the routes give away nothing else is only tested.
 

@@ -110,3 +110,19 @@ test "a last day for a season stops short of the next price, and then moves back
   expect planned_changes(calendar, prospects, today: 120)[0].next_season
     == SeasonDeadline { id: "b", name: "Summer", day: 140 }
 }
+
+// NOTES.md puts this to the owner.
+test "a late cut's last day for a season is a cut's, even if it would be an increase by then" {
+  var calendar = game()
+  calendar.book(sale(196, 202), today: 140)
+  calendar.set_price("us", price(203, 3_000), today: 140)
+  calendar.set_price("us", price(204, 2_500), today: 140)
+
+  summer: List<(Text, Season)> = [
+    ("a", Season { name: "Summer", span: Span { first: 200, last: 210 } }),
+  ]
+  prospects = seasons.prospects(alone(calendar), summer, waits, today: 140)
+  expect planned_changes(calendar, prospects, today: 140)[1].next_season?.day == 196
+  expect calendar.set_price("us", price(196, 2_500), today: 140) fails :invalidates(_, _)
+  calendar.set_price("us", price(196, 1_500), today: 140)
+}
