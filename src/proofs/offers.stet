@@ -94,6 +94,7 @@ pub proof fn plans_stay_out_of_the_offer(
     prove every day in until - lookback..until {
       price_on(one, region, day) == price_on(other, region, day)
     } by {
+      // No plan reaches a day that has gone.
       past_prices_stand(one, other, region, day, today)
     }
 
