@@ -1,12 +1,7 @@
 # Notes
 
 ## Open questions about the spec
-- **Does a planned cut stay a cut when it's brought forward?** Taken as yes, so one that's too late
-  for a season is given a cut's last day. If that's before an earlier planned increase, the same
-  amount could be an increase there, and be refused. The alternative is to give it an increase's
-  last day.
-- **Should eligibility allow for a game's quotas?** Taken as no. A game that has 1,000 sales or
-  5,000 prices is still given dates, and one more is refused, against rule 5.
+None.
 
 ## Rules that must always hold
 1. No game is discounted while it's waiting after its launch, a price increase or another discount.
@@ -15,15 +10,21 @@
 3. An advertised saving is measured against the exact lowest price in the region's lookback period,
    and is never overstated.
 4. A bundle's discount starts the waiting period for every game in it.
-5. If I'm told that a date is eligible, a sale on it is accepted, unless it's too long. If I'm told
-   that I'm eligible for a season, a sale on all of its remaining days is accepted. If I'm told the
-   last day for a change, making it on that day doesn't cost me the sale. A change on its last day
-   for a season never itself invalidates a sale of mine or costs me that season, and I can still
-   enter it on its `enter_by` day.
+5. The dates that I'm told can be relied on, with a season's waits as without, so long as my game is
+   within its quotas. If I'm told that a date is eligible, a sale on it is accepted, unless it's too
+   long. If I'm told that I'm eligible for a season, a sale on all of its remaining days is accepted.
+   If I'm told the last day for a change, making a change of that kind on that day doesn't cost me
+   the sale. On its last day for a season, a change of that kind never itself invalidates a sale of
+   mine or costs me that season, and I can still enter it on its `enter_by` day.
 6. Nobody can rewrite what a game has already cost.
 7. Only I can see or change my plans, and only staff can change the store's policy.
 8. No sale is newly accepted for longer than staff allow, unless it's within one season.
 9. A store that has staff never loses them all.
+10. A season's waits never help a sale that has a day outside that season. They never shorten the
+    wait after a launch or an increase that's later than its first day, or after a discount that ran
+    on any of its days.
+11. A sale at the `percent_for_saving` that I'm told advertises a saving in that region, and a
+    smaller one doesn't.
 
 ## Other rules
 - Prices and sales change at 00:00 UTC. The server's clock is trusted, so if it's set back past
@@ -32,9 +33,13 @@
 - `DELETE /me` asks an old session for its password before it says `last_staff`.
 - A wait counts whole days. With 30, a launch or an increase on 1 March allows a sale from 31 March,
   and a discount whose last day is 1 March allows one from 1 April.
-- Staff may change a wait at any time. An accepted sale keeps the waits that it was accepted under,
-  whether the new ones are longer or shorter. A withdrawn one can only be booked again under
-  today's.
+- Staff may change a wait at any time, the store's or a season's. An accepted sale keeps the waits
+  that it was accepted under, whether the new ones are longer or shorter, and even if its season is
+  removed. A withdrawn one can only be booked again under today's.
+- No two seasons that have their own waits share a day. One that's over still counts, until staff
+  remove it or its waits.
+- A reason never says that no discount may begin until some day if a season's waits would let one
+  begin sooner after the launch, increase or discount that it names.
 - Seasons that touch or overlap don't add up to allow a longer sale. A sale that's both too long and
   not eligible gets `too_long`.
 - A sale is one percentage in every region, so an increase in any region makes the whole game wait.
@@ -58,6 +63,10 @@
   booked sale, or else whose last day, isn't before the change. In a tie, it's the first to begin.
   Only then does that day stop short of the region's next change, and move back from accepted sales.
   It can be later than the change's own `last_day`, though a sale refuses some of the days between.
+- A planned change's last day is for a change of its present kind. So a cut that's too late for a
+  season is given a cut's last day, even if the same amount would be an increase there.
+- Eligibility doesn't allow for quotas. A game that has 1,000 sales or 5,000 prices is still given
+  dates, and one more is refused.
 - A last day for a season moves back from every accepted sale, under that sale's own waits. That
   includes sales that are over, and for a bundle, those of any of its games. So it may be a day that
   has gone. `discount_end` doesn't move back.
@@ -82,6 +91,8 @@
 - A product is `booked` for a season if it has a sale that begins in the season or covers it, which
   for a game may be a bundle's. Otherwise it's `locked_out` unless a sale could run on all of the
   season's remaining days. Removing a season leaves its sales standing.
+- If several sales make a product `booked` for a season, its last days and `percent_for_saving` are
+  for the first of them, even if that's over.
 - Limits: dates from 1970 to 2999, waits up to 3,650 days, lookback periods of 1 to 730 days, amounts
   from 0 to 10^12, discounts of 1 to 100 percent, titles up to 200 bytes, 100 seasons to come, 1,000
   games and 1,000 bundles for a developer, and 5,000 prices and 1,000 sales for a game, past ones

@@ -65,6 +65,12 @@ A season's last day for a launch or a price is the latest that keeps the season 
 invalidate an accepted sale. It doesn't allow for what the change does to a later planned price: a
 cut or an earlier launch can turn that into an increase, and so be refused or cost the season.
 
+A planned change's last day is for a change of its present kind. If a cut is brought forward to
+before an earlier planned increase, the same amount can be an increase there, and be refused.
+
+Eligibility doesn't allow for quotas. A game that has 1,000 sales or 5,000 prices is still given
+dates, and one more is refused.
+
 A sale that's longer than the longest gets 409 `too_long`, unless it lies wholly within one season.
 The `windows` don't allow for that. An accepted sale stands, whatever later happens to the limit or
 the season.

@@ -111,7 +111,6 @@ test "a last day for a season stops short of the next price, and then moves back
     == SeasonDeadline { id: "b", name: "Summer", day: 140 }
 }
 
-// NOTES.md puts this to the owner.
 test "a late cut's last day for a season is a cut's, even if it would be an increase by then" {
   var calendar = game()
   calendar.book(sale(196, 202), today: 140)
