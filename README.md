@@ -45,6 +45,7 @@ path has `PRODUCT`, write `games/:id` or `bundles/:id`.
 | | `PUT /longest-sale` | `days`, from 1 to 3,650, counting a sale's first and last. It starts at 30 |
 | | `PUT /regions/:code` | `currency`, `lookback_days` |
 | | `POST /seasons`, `DELETE /seasons/:id` | `name`, `first_day`, `last_day` |
+| | `PUT` or `DELETE /seasons/:id/waiting-periods` | A season's own waits, as for the store's. If it shares a day with another that has its own, it gets 409 `seasons_overlap` |
 | Developer | `POST /games` | `title`, `launch_day`, `prices` by region |
 | | `POST /bundles` | `title`, and the ids of its `games` |
 | | `GET /games`, `GET /bundles` | A page of their own, by `?limit=` and `?from=` the last page's `next` |

@@ -109,12 +109,16 @@ fn book(
 
 fn accepted(reply: Reply) -> Bool { reply.status() == 200 }
 
-fn set_waits(launch: Int, increase: Int, discount: Int) {
-  body = json.object()
+fn waits_json(launch: Int, increase: Int, discount: Int) -> Text {
+  json.object()
     .put("after_launch", launch)
     .put("after_increase", increase)
     .put("after_discount", discount)
-  expect log_in("staff").put("/waiting-periods", body.finish()).status() == 200
+    .finish()
+}
+
+fn set_waits(launch: Int, increase: Int, discount: Int) {
+  expect accepted(log_in("staff").put("/waiting-periods", waits_json(launch, increase, discount)))
 }
 
 // Moves the clock forward to midnight UTC on this date, or that long before it.
@@ -802,6 +806,93 @@ test "an eligible game can have all that's left of a season that has begun" with
   })
 }
 
+// The path of a season's own waits.
+fn waits_of(season: Str) -> Text {
+  listed = anonymous().get("/seasons")
+  for at in 0..listed.int_at("seasons.size") {
+    if listed.text_at("seasons.{at}.name") == season {
+      return "/seasons/{listed.text_at("seasons.{at}.id")}/waiting-periods"
+    }
+  }
+
+  panic("the season is listed")
+}
+
+const winter_waits = waits_json(launch: 7, increase: 20, discount: 0)
+
+// Runs a scene in a store whose waits are all 30. Its seasons are Autumn, from 23 to 30 November
+// 2040, and Winter, from 16 to 30 December, which has its own waits.
+fn with_winter(scene: fn()) {
+  with_one_region(() => {
+    staff = log_in("staff")
+    expect add_season(staff, "Autumn", "2040-11-23", "2040-11-30").status() == 201
+    expect add_season(staff, "Winter", "2040-12-16", "2040-12-30").status() == 201
+    expect staff.put(waits_of("Winter"), winter_waits).body == winter_waits
+    scene()
+  })
+}
+
+fn add_weekend_and_new_year(staff: TestClient) {
+  expect add_season(staff, "Weekend", "2040-12-20", "2040-12-22").status() == 201
+  expect add_season(staff, "New Year", "2040-12-30", "2041-01-05").status() == 201
+}
+
+fn listed_waits() -> List<Text> {
+  listed = anonymous().get("/seasons")
+  List.filled_by(
+    listed.int_at("seasons.size"),
+    at => listed.json_at("seasons.{at}.waiting_periods"),
+  )
+}
+
+test "staff give a season its own waits, unless it overlaps another that has" with scenarios {
+  with_winter(() => {
+    (staff, ann, winter) = (log_in("staff"), sign_up("ann"), waits_of("Winter"))
+    add_weekend_and_new_year(staff)
+    for season in ["Weekend", "New Year"] {
+      expect refusal(staff.put(waits_of(season), winter_waits)) == "seasons_overlap"
+    }
+
+    expect accepted(staff.put(winter, winter_waits))
+    expect staff.put(winter, waits_json(7, 3_651, 0)).status() == 400
+    expect ann.put(winter, winter_waits).status() == 403 and ann.delete(winter).status() == 403
+    expect staff.put("/seasons/x/waiting-periods", winter_waits).status() == 404
+    expect staff.delete("/seasons/x/waiting-periods").status() == 404
+
+    kill()
+    start([])
+    expect listed_waits() == ["null", winter_waits, "null", "null"]
+  })
+}
+
+test "a season's waits can be removed and set while it runs" with scenarios {
+  with_winter(() => {
+    add_weekend_and_new_year(log_in("staff"))
+    go_to("2040-12-21")
+    staff = log_in("staff")
+    for _ in 0..2 { expect staff.delete(waits_of("Winter")).status() == 204 }
+    for season in ["Weekend", "New Year"] {
+      expect accepted(staff.put(waits_of(season), winter_waits))
+    }
+
+    expect listed_waits() == ["null", winter_waits, winter_waits]
+  })
+}
+
+test "of two seasons that overlap and are given waits at once, exactly one has them"
+    with scenarios {
+  with_one_region(() => {
+    staff = log_in("staff")
+    paths = ["a", "b"].map(name => {
+      expect add_season(staff, name, "2040-12-16", "2040-12-30").status() == 201
+      waits_of(name)
+    })
+
+    replies = simulate(only: [], () => tasks.map_index(2, i => staff.put(paths[i], winter_waits)))
+    expect replies.count(accepted) == 1 and listed_waits().count(waits => waits == "null") == 1
+  })
+}
+
 fn serve_steps(developer: TestClient, steps: [Step]) -> Served {
   var server = Served(log_in("staff"), developer)
   for step in steps {
@@ -939,6 +1030,8 @@ fn set_up_customer(name: Str) -> Customer {
       "PUT /longest-sale",
       "POST /seasons",
       "DELETE /seasons/:id",
+      "PUT /seasons/:id/waiting-periods",
+      "DELETE /seasons/:id/waiting-periods",
     ],
   }
 }

@@ -38,5 +38,6 @@ pub fn LengthLimit.allows(self, span: Span) -> Bool {
 
 pub type SeasonName = Text where 1 <= it.size <= 200
 
-// A store-wide sale, such as the summer's. A product takes part by having a sale on its dates.
-pub data Season { name: SeasonName, span: Span }
+// A store-wide sale, such as the summer's. A product takes part by having a sale on its dates. It
+// may have `waits` of its own.
+pub data Season { name: SeasonName, span: Span, waits: Waits? = none }

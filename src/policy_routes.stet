@@ -24,6 +24,10 @@ pub fn add_routes(edit router: http.Router<Text>) {
   router.read("GET /seasons", list_seasons)
   router.write("POST /seasons", add_season)
   router.write("DELETE /seasons/:id", remove_season)
+
+  // allow(mass-assignment): staff are meant to set every wait.
+  router.write("PUT /seasons/:id/waiting-periods", set_season_waits)
+  router.write("DELETE /seasons/:id/waiting-periods", remove_season_waits)
 }
 
 fn set_waits(staff: Staff<Text>, request: Request, waits: Waits) -> Response {
@@ -74,7 +78,17 @@ fn set_region(
 }
 
 data NewSeason is Json { name: SeasonName, first_day: Date, last_day: Date }
-data SeasonView is Json { id: Text, name: Text, first_day: time.Date, last_day: time.Date }
+
+data SeasonView {
+  id: Text,
+  name: Text,
+  first_day: time.Date,
+  last_day: time.Date,
+  waiting_periods: Waits?,
+}
+
+SeasonView is Json { writes_null = true }
+
 data SeasonList is Json { seasons: List<SeasonView> }
 
 fn season_view(id: Str, season: Season) -> SeasonView {
@@ -83,6 +97,7 @@ fn season_view(id: Str, season: Season) -> SeasonView {
     name: season.name,
     first_day: date_of(season.span.first),
     last_day: date_of(season.span.last),
+    waiting_periods: season.waits,
   }
 }
 
@@ -115,6 +130,30 @@ fn remove_season(staff: Staff<Text>, request: Request, id: Str) -> Response {
   database.write(request, staff, (state, _) => {
     _ = error.found(state.seasons.get(id))
     state.seasons.remove(id)
+    http.empty(204)
+  })
+}
+
+fn set_season_waits(staff: Staff<Text>, request: Request, id: Str, waits: Waits) -> Response {
+  database.write(request, staff, (state, _) => {
+    season = error.found(state.seasons.get(id))
+    if state.has_other_waits(id, season.span) {
+      fail error.conflict(
+        "it shares a day with another season that has its own waits",
+        code: "seasons_overlap",
+      )
+    }
+
+    state.seasons.put(id, Season { ..season, waits })
+    http.json_of(200, waits)
+  })
+}
+
+// Sales that were accepted under them keep them.
+fn remove_season_waits(staff: Staff<Text>, request: Request, id: Str) -> Response {
+  database.write(request, staff, (state, _) => {
+    season = error.found(state.seasons.get(id))
+    state.seasons.put(id, Season { ..season, waits: none })
     http.empty(204)
   })
 }

@@ -49,6 +49,13 @@ pub fn State.seasons_from(self, day: Int) -> List<(Text, Season)> {
   current.sorted_by(((_, season)) => season.span.first)
 }
 
+// Whether a season other than `id` has its own waits on one of these days, even if it's over.
+pub fn State.has_other_waits(self, id: Str, span: Span) -> Bool {
+  @seasons.all().to_list().any(((other_id, other)) => {
+    other_id != id and other.waits is not none and other.span.overlaps(span)
+  })
+}
+
 pub fn State.length_limit(self) -> LengthLimit {
   claim result.days == @longest_sale
   claim every span: Span { result.allows(span) == @allows_length(span) }
@@ -118,6 +125,14 @@ pub State is saved_state.Stored {
     kept_policy =
       tx.keeps_rule("only staff change the policy", tx.role >= staff_role or is_policy_unchanged)
     proved require kept_policy
+
+    // A sale within two such seasons would have two sets of waits.
+    are_apart = seasons.all_changes(before.seasons, (id, _, now) => {
+      season = now else return true
+      season.waits is none or not after.has_other_waits(id, season.span)
+    })
+
+    tx.guard_rule("seasons with their own waits share no day", are_apart)
 
     // Stored prices are bare numbers, whose meaning comes from their region.
     keeps_currency = regions.all_changes(before.regions, (_, was, now) => {

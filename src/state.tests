@@ -47,6 +47,16 @@ test "only staff change the policy" {
   expect is_allowed(user, state => state.seasons.put("summer", season)) == (user == "staff")
 }
 
+test "seasons with their own waits share no day" {
+  (first, waits) = (each(210, 211), each<Waits?>(none, samples.no_waits))
+  var before = sample_state()
+  summer = Season { name: "Summer", span: Span { first: 200, last: 210 }, waits: samples.no_waits }
+  before.seasons.put("summer", summer)
+  autumn = Season { name: "Autumn", span: Span { first, last: 220 }, waits }
+  expect (broken_rule(before, "staff", state => state.seasons.put("autumn", autumn)) is none)
+    == (first == 211 or waits is none)
+}
+
 test "a region keeps its currency" {
   expect is_allowed("staff", state => state.regions.put("us", Region {
     ..dollars,
