@@ -14,6 +14,8 @@ pub data Span { first: Day, last: Day } where first <= last
 
 pub fn Span.has(self, day: Int) -> Bool { @first <= day <= @last }
 
+pub fn Span.covers(self, other: Span) -> Bool { @first <= other.first and other.last <= @last }
+
 pub fn Span.overlaps(self, other: Span) -> Bool { @first <= other.last and other.first <= @last }
 
 pub fn day_of(date: Date) -> Day { date.day_number() }

@@ -2,7 +2,7 @@
 // Calendar's edits, so that they can catch a mistake in one of them.
 import ./calendar { Calendar, Sale }
 import ./days { Day, Span }
-import ./policy { LengthLimit, Waits }
+import ./policy { LengthLimit, WaitPolicy }
 import ./prices { PriceChange }
 
 fn past_launch(calendar: Calendar, today: Day) -> Day? {
@@ -53,11 +53,11 @@ pub fn keeps_sales(before: Calendar, after: Calendar, today: Day) -> Bool {
   after.sales == left and after.launch == before.launch and after.prices == before.prices
 }
 
-// Whether each sale to come was there before, or has these waits. A calendar only holds a sale to
-// the waits that the sale itself carries. A new game has no `before`.
-pub fn books_under(waits: Waits, before: Calendar?, after: Calendar, today: Day) -> Bool {
+// Whether each sale to come was there before, or has the policy's waits for its days. A calendar
+// only holds a sale to the waits that the sale itself carries. A new game has no `before`.
+pub fn books_under(policy: WaitPolicy, before: Calendar?, after: Calendar, today: Day) -> Bool {
   after.sales.all(sale => {
-    sale.waits == waits
+    sale.waits == policy.waits_for(sale.span)
       or (before is some(was) and (sale.span.first <= today or has_sale(was, sale)))
   })
 }

@@ -893,6 +893,78 @@ test "of two seasons that overlap and are given waits at once, exactly one has t
   })
 }
 
+const all_autumn = ("2040-11-23", "2040-11-30")
+const all_winter = ("2040-12-16", "2040-12-30")
+
+// Adds a game that has a 25% sale for all of Autumn.
+fn autumn_game(developer: TestClient) -> Text {
+  path = game_with(developer, [])
+  expect accepted(book(developer, path, all_autumn.0, all_autumn.1, percent: 25))
+  path
+}
+
+test "only a sale that's wholly within a season has its waits" with scenarios {
+  with_winter(() => {
+    ann = sign_up("ann")
+    moss = autumn_game(ann)
+    expect refusal(book(ann, moss, "2040-12-15", "2040-12-30")) == "not_eligible"
+    expect refusal(book(ann, moss, "2040-12-16", "2040-12-31")) == "not_eligible"
+    expect accepted(book(ann, moss, "2040-12-16", "2040-12-30"))
+    expect ann.get(moss).json_at("sales.0.waiting_periods") == waits_json(30, 30, 30)
+    expect ann.get(moss).json_at("sales.1.waiting_periods") == winter_waits
+    expect refusal(book(ann, moss, "2041-01-29", "2041-01-29")) == "not_eligible"
+  })
+}
+
+test "a season's wait is never longer than the store's" with scenarios {
+  with_winter(() => {
+    ann = sign_up("ann")
+    set_waits(launch: 3, increase: 30, discount: 30)
+    expect ann.get(game_with(ann, [all_winter])).json_at("sales.0.waiting_periods")
+      == waits_json(3, 20, 0)
+  })
+}
+
+test "a season forgives no discount that ran on one of its days" with scenarios {
+  with_winter(() => {
+    ann = sign_up("ann")
+    moss = game_with(ann, [("2040-12-16", "2040-12-18")])
+    expect refusal(book(ann, moss, "2040-12-20", "2040-12-22")) == "not_eligible"
+
+    fern = game_with(ann, [("2040-12-20", "2040-12-22")])
+    expect ann.get(fern).json_at("sales.0.waiting_periods") == waits_json(7, 20, 4)
+    expect refusal(book(ann, fern, "2040-12-16", "2040-12-18")) == "not_eligible"
+    expect refusal(book(ann, fern, "2040-12-10", "2040-12-16")) == "not_eligible"
+    expect accepted(book(ann, fern, "2040-12-10", "2040-12-15"))
+  })
+}
+
+test "nobody can stop a sale in a season and start a deeper one next morning" with scenarios {
+  with_winter(() => {
+    moss = game_with(sign_up("ann"), [all_winter])
+    go_to("2040-12-16")
+    ann = log_in("ann")
+    expect accepted(ann.delete("{moss}/sales/2040-12-16"))
+    expect book(ann, moss, "2040-12-17", "2040-12-30", percent: 90).text_at("cause") == "discount"
+  })
+}
+
+test "a sale keeps a season's waits, and is protected by them, once they're gone" with scenarios {
+  with_winter(() => {
+    ann = sign_up("ann")
+    (moss, fern, waits) = (game_with(ann, [all_winter]), autumn_game(ann), waits_of("Winter"))
+    removed = if each(true, false) { waits[..] } else { waits.trim_suffix("/waiting-periods") }
+    expect log_in("staff").delete(removed).status() == 204
+
+    kill()
+    start([])
+    expect ann.get(moss).json_at("sales.0.waiting_periods") == winter_waits
+    expect refusal(set_price(ann, moss, "us", "2040-11-27", 2_500)) == "invalidates_sale"
+    expect accepted(set_price(ann, moss, "us", "2040-11-26", 2_500))
+    expect refusal(book(ann, fern, all_winter.0, all_winter.1)) == "not_eligible"
+  })
+}
+
 fn serve_steps(developer: TestClient, steps: [Step]) -> Served {
   var server = Served(log_in("staff"), developer)
   for step in steps {

@@ -8,8 +8,7 @@ import server/private_rows { Private }
 import ./access
 import ./calendar { Sale }
 import ./days { Day, day_at }
-import ./history { books_under, keeps_history, keeps_sales }
-import ./policy { Waits }
+import ./history { keeps_history, keeps_sales }
 import ./product { Item, Product, ProductId, Refused, keeps_commitments, leaves_other_sales }
 import ./seasons
 import ./state { database, Game, State }
@@ -34,7 +33,7 @@ fn edited(
 
   claim if succeeds and before.is_whole() { result.is_whole() }
   claim if succeeds { keeps_commitments(before, result, today) }
-  claim if succeeds { has_stores_waits(before, result, state.waits, today) }
+  claim if succeeds { has_right_waits(before, result, state, today) }
   claim if succeeds { is_within_limit(before, result, state, today) }
 
   var product = copy before

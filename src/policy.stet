@@ -25,6 +25,58 @@ pub Waits is Json
 // These apply until staff set others.
 pub const first_waits = Waits { after_launch: 30, after_increase: 30, after_discount: 30 }
 
+// The days of a season that has its own waits, and those waits.
+pub data SeasonWaits { span: Span, waits: Waits }
+
+// The store's waits, and those of each season that has its own. The seasons are in order, and share
+// no day.
+pub data WaitPolicy { store: Waits, seasons: List<SeasonWaits> = [] }
+  where every at in 1..seasons.size { seasons[at - 1].span.last < seasons[at].span.first }
+
+// The waits that a new sale on these days is accepted under. Within a season, they reach back at
+// least to its first day, so it forgives only what came before it.
+pub fn WaitPolicy.waits_for(self, span: Span) -> Waits {
+  claim every season in @seasons {
+    if season.span.covers(span) {
+      are_shortened(result, @store, season.waits, season.span, span)
+    }
+  }
+
+  claim result == @store or any season in @seasons { season.span.covers(span) }
+
+  at = @seasons.partition_point(season => season.span.last < span.first)
+  SeasonWaits { span: days, waits: own } = @seasons.get(at) else return @store
+  if not days.covers(span) { return @store }
+
+  days_in = span.first - days.first
+  Waits {
+    after_launch: min(max(own.after_launch, days_in), @store.after_launch),
+    after_increase: min(max(own.after_increase, days_in), @store.after_increase),
+    after_discount: min(max(own.after_discount, days_in), @store.after_discount),
+  }
+}
+
+// It's the season's, or the days by which the sale begins after the season does if that's more, but
+// never more than the store's.
+spec fn is_shortened(wait: Int, store: Int, own: Int, days_in: Int) -> Bool {
+  wanted = if days_in > own { days_in } else { own }
+  wait == if wanted > store { store } else { wanted }
+}
+
+// Whether these are the waits for a sale on the days of `span`, within a season that has its `own`.
+pub spec fn are_shortened(
+  waits: Waits,
+  store: Waits,
+  own: Waits,
+  season: Span,
+  span: Span,
+) -> Bool {
+  days_in = span.first - season.first
+  is_shortened(waits.after_launch, store.after_launch, own.after_launch, days_in)
+    and is_shortened(waits.after_increase, store.after_increase, own.after_increase, days_in)
+    and is_shortened(waits.after_discount, store.after_discount, own.after_discount, days_in)
+}
+
 // How long a sale lasts, counting its first and last days.
 pub type SaleDays = Int where 1 <= it <= 3_650
 

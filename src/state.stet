@@ -7,7 +7,9 @@ import server/store
 import ./calendar { Calendar, Sale }
 import ./days { Day, Span, day_at }
 import ./history { books_under, books_within, has_no_history, keeps_history, keeps_sales }
-import ./policy { LengthLimit, Region, SaleDays, Season, Waits, first_waits }
+import ./policy {
+  LengthLimit, Region, SaleDays, Season, SeasonWaits, WaitPolicy, Waits, are_shortened, first_waits,
+}
 import ./product { Item, Product, Title }
 
 pub const staff_role = 1
@@ -54,6 +56,17 @@ pub fn State.has_other_waits(self, id: Str, span: Span) -> Bool {
   @seasons.all().to_list().any(((other_id, other)) => {
     other_id != id and other.waits is not none and other.span.overlaps(span)
   })
+}
+
+pub fn State.wait_policy(self) -> WaitPolicy {
+  claim every sale: Sale {
+    (sale.waits == result.waits_for(sale.span)) == @sets_waits_of(sale)
+  }
+
+  seasons = @seasons.all()
+    .values()
+    .filter_map(season => SeasonWaits { span: season.span, waits: try season.waits })
+  WaitPolicy { store: @waits, seasons: seasons.sorted_by(season => season.span.first) }
 }
 
 pub fn State.length_limit(self) -> LengthLimit {
@@ -177,12 +190,13 @@ pub State is saved_state.Stored {
     kept_sales = tx.keeps_rule("an accepted sale stands until it's withdrawn", sales_stand)
     proved require kept_sales
 
-    has_stores_waits = games.all_changes(before.games, (_, old_row, new_row) => {
+    policy = before.wait_policy()
+    has_right_waits = games.all_changes(before.games, (_, old_row, new_row) => {
       now = new_row?.read(reader) else return true
-      books_under(before.waits, old_row?.read(reader)?.calendar, now.calendar, day_at(tx.now))
+      books_under(policy, old_row?.read(reader)?.calendar, now.calendar, day_at(tx.now))
     })
 
-    kept_waits = tx.keeps_rule("a new sale has the store's waits", has_stores_waits)
+    kept_waits = tx.keeps_rule("a new sale has the waits that staff have set", has_right_waits)
     proved require kept_waits
 
     limit = before.length_limit()

@@ -174,14 +174,32 @@ test "a sale isn't dropped to make way for a price or a launch" {
   expect replacing(booked, each(dearer, launching(199))) == sale_is_lost
 }
 
+const wrong_waits = "a new sale has the waits that staff have set"
+
 test "a new sale has the store's waits, and an earlier one keeps its own" {
   lenient = Sale { ..sale(200, 204), waits: samples.no_waits }
-  expect replacing(with_sales([]), with_sales([lenient])) == "a new sale has the store's waits"
+  expect replacing(with_sales([]), with_sales([lenient])) == wrong_waits
   expect replacing(with_sales([lenient]), with_sales([lenient, sale(300, 304)])) is none
 
   is_lenient = each(true, false)
   new = with_sales([if is_lenient { lenient } else { sale(200, 204) }], launch: 150)
   expect is_allowed("ann", state => put_game(edit state, "ann", "fern", new)) == not is_lenient
+}
+
+test "a new sale has a season's waits exactly when it lies within that season" {
+  (first, last, right) = each(
+    (200, 210, samples.no_waits),
+    (204, 210, Waits { after_launch: 4, after_increase: 4, after_discount: 4 }),
+    (199, 210, samples.waits),
+    (200, 211, samples.waits),
+  )
+  var before = sample_state()
+  summer = Season { name: "Summer", span: Span { first: 200, last: 210 }, waits: samples.no_waits }
+  before.seasons.put("summer", summer)
+  waits = each(right, samples.no_waits, samples.waits)
+  booked = with_sales([Sale { ..sale(first, last), waits }], launch: 150)
+  expect broken_rule(before, "ann", state => put_game(edit state, "ann", "fern", booked))
+    == if waits == right { none } else { wrong_waits }
 }
 
 test "a new sale is no longer than staff allow, unless it's within one season" {

@@ -7,9 +7,9 @@ spec fn has_same_games(before: Product, after: Product) -> Bool {
     and every at, item in after.items { item.id == before.items[at].id }
 }
 
-spec fn has_stores_waits(before: Product, after: Product, waits: Waits, today: Day) -> Bool {
+spec fn has_right_waits(before: Product, after: Product, state: State, today: Day) -> Bool {
   after.items.size == before.items.size and every at, item in after.items {
-    books_under(waits, before.items[at].calendar, item.calendar, today)
+    state.sets_new_waits(before.items[at].calendar, item.calendar, today)
   }
 }
 
@@ -69,7 +69,7 @@ proof fn saving_keeps_commitments(
   require before.has_product(developer, was),
     has_same_games(was, now),
     keeps_commitments(was, now, today)
-  require has_stores_waits(was, now, before.waits, today),
+  require has_right_waits(was, now, before, today),
     is_within_limit(was, now, before, today),
     is_saved(before, after, developer, now.items)
   claim every id: Text {
@@ -78,7 +78,7 @@ proof fn saving_keeps_commitments(
         and after.calendar_of(developer, id) is some(later)
         and keeps_history(earlier, later, today)
         and keeps_sales(earlier, later, today)
-        and books_under(before.waits, earlier, later, today)
+        and before.sets_new_waits(earlier, later, today)
         and before.allows_new_sales(earlier, later, today))
   }
 }

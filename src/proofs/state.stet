@@ -50,6 +50,24 @@ pub spec fn State.has_whole_bundles(self) -> Bool {
 
 pub proof fn a_new_store_has_whole_bundles() { claim State {}.has_whole_bundles() }
 
+// Whether the sale has the waits of a season that it lies within, or else the store's.
+pub spec fn State.sets_waits_of(self, sale: Sale) -> Bool {
+  every (_, season) in @seasons.entries() {
+    if season.waits is some(own) and season.span.covers(sale.span) {
+      are_shortened(sale.waits, @waits, own, season.span, sale.span)
+    }
+  }
+    and (sale.waits == @waits or any (_, season) in @seasons.entries() {
+      season.waits is not none and season.span.covers(sale.span)
+    })
+}
+
+pub spec fn State.sets_new_waits(self, before: Calendar, after: Calendar, today: Day) -> Bool {
+  every sale in after.sales {
+    sale.span.first <= today or before.sales.has(sale) or @sets_waits_of(sale)
+  }
+}
+
 // Whether a sale on these days is no longer than staff allow, or is within one season.
 pub spec fn State.allows_length(self, span: Span) -> Bool {
   span.last < span.first + @longest_sale or any (_, season) in @seasons.entries() {
