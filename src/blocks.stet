@@ -1,5 +1,6 @@
 // Every reason that a sale can't run is a stretch of time that it mustn't touch.
 import ./days { Day, Span, final_day }
+import ./policy { SeasonWaits, Waits }
 
 pub type Cause =
   | past
@@ -16,6 +17,35 @@ pub type Cause =
 pub data Block { from: Int, until: Int, cause: Cause } where from <= until and from <= final_day
 
 pub fn Block.stops(self, span: Span) -> Bool { span.first < @until and @from <= span.last }
+
+// The day from which the wait after it is counted, if it has one.
+pub fn Cause.wait_begins(self) -> Int? {
+  match self {
+    :launch(day) | :increase(_, day) | :first_price(_, day) => day
+    :discount(span) => span.last + 1
+    :past | :price_change(_, _) | :same_price(_, _) | :later_sale(_) => none
+  }
+}
+
+// What `until` would be for a sale with these waits.
+pub fn Block.until_under(self, waits: Waits) -> Int {
+  match @cause {
+    :launch(day) => day + waits.after_launch
+    :increase(_, day) | :first_price(_, day) => day + waits.after_increase
+    :discount(span) => span.last + 1 + waits.after_discount
+    :past | :price_change(_, _) | :same_price(_, _) | :later_sale(_) => @until
+  }
+}
+
+// When a block that has the store's waits ends for the sales within a season. Their waits reach
+// back to the season's first day, so only one that has begun by then is any shorter.
+pub fn Block.until_in(self, season: SeasonWaits) -> Int {
+  if @cause.wait_begins() is some(day) and day <= season.span.first {
+    min(@until, @until_under(season.waits))
+  } else {
+    @until
+  }
+}
 
 // Of the blocks that stop a sale, returns the one that lasts longest.
 pub fn obstacle(blocks: [Block], span: Span) -> Block? {

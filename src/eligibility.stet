@@ -2,7 +2,7 @@
 import ./blocks { Block }
 import ./calendar { Sale }
 import ./days { Day, Span, final_day }
-import ./policy { Waits }
+import ./policy { SeasonWaits, WaitPolicy, Waits }
 import ./product { Product }
 import ./reasons { is_true_of }
 
@@ -38,44 +38,105 @@ fn gaps(blocks: [Block]) -> List<Span> {
   found
 }
 
+// The same for the sales within a season, given the blocks that have the store's waits.
+fn gaps_in(season: SeasonWaits, blocks: [Block]) -> List<Span> {
+  claim every span: Span {
+    fits_in(span, result)
+      == (season.span.covers(span)
+        and not blocks.any(
+          block => block.from <= span.last and span.first < block.until_in(season)
+        ))
+  }
+
+  // There may be thousands of earlier blocks for each season, so they aren't copied or sorted.
+  var opens: Int = season.span.first, during = List<Block>()
+  for block in blocks {
+    if block.from <= season.span.first {
+      if block.until > opens { opens = max(opens, block.until_in(season)) }
+    } else if block.from <= season.span.last {
+      during.push(Block { ..block, until: block.until_in(season) })
+    }
+  }
+
+  gaps(during).filter_map(gap => {
+    (first, last) = (max(gap.first, opens), min(gap.last, season.span.last))
+    if first <= last { Span { first, last } } else { none }
+  })
+}
+
+// Each begins and ends after the one before, so none lies within another.
+pub spec fn are_staggered(spans: [Span]) -> Bool {
+  every at in 1..spans.size {
+    spans[at - 1].first < spans[at].first and spans[at - 1].last < spans[at].last
+  }
+}
+
+// Puts the spans in order, and leaves out each that lies within another.
+fn outermost(spans: [Span]) -> List<Span> {
+  claim every span: Span { fits_in(span, result) == fits_in(span, spans) }
+  claim are_staggered(result)
+
+  var kept = List<Span>()
+  for span in spans.sorted_by(span => (span.first, -span.last)) {
+    if kept.last() is some(previous) and span.last <= previous.last { continue }
+    kept.push(span)
+  }
+
+  kept
+}
+
 // A new sale that isn't too long is accepted exactly when it lies within one of these.
-pub fn windows(product: Product, waits: Waits, today: Day) -> List<Span> {
+pub fn windows(product: Product, policy: WaitPolicy, today: Day) -> List<Span> {
   claim every sale: Sale {
-    if sale.waits == waits {
+    if sale.waits == policy.waits_for(sale.span) {
       fits_in(sale.span, result)
         == every item in product.items { item.calendar.allows(sale, today) }
     }
   }
 
-  claim every at in 1..result.size { result[at - 1].last < result[at].first }
+  claim are_staggered(result)
 
-  gaps(product.items.flat_map(item => item.calendar.blocks(waits, today)))
+  all = product.items.flat_map(item => item.calendar.blocks(policy.store, today))
+  to_come = policy.seasons.filter(season => season.span.last > today)
+  outermost(gaps(all) + to_come.flat_map(season => gaps_in(season, all)))
 }
 
 pub data Obstacle { game: Text, block: Block }
 
-// Each game's id and blocks, kept so that many spans can be tried against them.
-pub type Obstacles { games: List<(Text, List<Block>)> }
+// Each game's id and its blocks under the store's waits, kept so that many spans can be tried
+// against them.
+pub type Obstacles { policy: WaitPolicy, games: List<(Text, List<Block>)> }
 
-pub fn Obstacles.new(product: Product, waits: Waits, today: Day) -> Obstacles {
-  Obstacles { games: product.items.map(item => (copy item.id, item.calendar.blocks(waits, today))) }
+pub fn Obstacles.new(product: Product, policy: WaitPolicy, today: Day) -> Obstacles {
+  games = product.items.map(item => (copy item.id, item.calendar.blocks(policy.store, today)))
+  Obstacles { policy, games }
+}
+
+// As `blocks.obstacle`, for a sale whose `waits` may be shorter than those of the blocks.
+fn obstacle_under(waits: Waits, blocks: [Block], span: Span) -> Block? {
+  found = try blocks
+    .filter(block => block.stops(span) and span.first < block.until_under(waits))
+    .max_by(block => block.until_under(waits))
+  Block { ..found, until: found.until_under(waits) }
 }
 
 // Of all that stops a sale of the product on these days, returns what lasts longest.
 pub fn Obstacles.longest(self, span: Span) -> Obstacle? {
+  waits = @policy.waits_for(span)
   @games
-    .filter_map(((game, all)) => Obstacle { game, block: try blocks.obstacle(all, span) })
+    .filter_map(((game, all)) => Obstacle { game, block: try obstacle_under(waits, all, span) })
     .max_by(found => found.block.until)
 }
 
 // A developer is given a reason exactly when a sale would be refused, and it's true of the game
 // that it names.
-pub proof fn obstacles_are_true(product: Product, sale: Sale, today: Day) {
-  claim if Obstacles(product, sale.waits, today).longest(sale.span) returns found {
+pub proof fn obstacles_are_true(product: Product, policy: WaitPolicy, sale: Sale, today: Day) {
+  require sale.waits == policy.waits_for(sale.span)
+  claim if Obstacles(product, policy, today).longest(sale.span) returns found {
     (found is none) == every item in product.items { item.calendar.allows(sale, today) }
   }
 
-  claim if Obstacles(product, sale.waits, today).longest(sale.span) returns some(found) {
+  claim if Obstacles(product, policy, today).longest(sale.span) returns some(found) {
     found.block.stops(sale.span) and any item in product.items {
       item.id == found.game and is_true_of(found.block, item.calendar, sale.waits, today)
     }

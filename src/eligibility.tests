@@ -1,7 +1,7 @@
-import ./samples { alone, game, game_with_sale, pair, price, sale, waits }
+import ./samples { alone, game, game_with_sale, pair, price, sale, store_only }
 
 fn outline(product: Product, today: Day) -> List<(Int, Int)> {
-  windows(product, waits, today).map(span => (Int(span.first), Int(span.last)))
+  windows(product, store_only, today).map(span => (Int(span.first), Int(span.last)))
 }
 
 test "the windows lie between the waits, and begin tomorrow at the earliest" {
@@ -21,7 +21,8 @@ test "a bundle is eligible only when all of its games are" {
   fern.set_price("us", price(210, 2_500), today: 90)
   bundle = pair(game_with_sale(), fern)
   expect outline(bundle, today: 90) == [(130, 189), (230, final_day)]
-  expect Obstacles(bundle, waits, today: 90).longest(Span { first: 212, last: 212 })?.game == "fern"
+  expect Obstacles(bundle, store_only, today: 90).longest(Span { first: 212, last: 212 })?.game
+    == "fern"
 }
 
 test "a game that's on sale for good has no window" {

@@ -106,12 +106,12 @@ fn show(caller: SignedIn<Text>, request: Request, id: ProductId) -> EligibilityV
   today = day_at(Clock.now())
   database.read(request, state => {
     product = access.product(state, access.viewer_for(caller), id)
-    windows = eligibility.windows(product, state.waits, today)
+    policy = state.wait_policy()
+    windows = eligibility.windows(product, policy, today)
     next = windows.first()?.first
     last_waiting: Day = if next is some(day) { day - 1 } else { final_day }
     waiting_for = if last_waiting > today {
-      Obstacles(product, state.waits, today)
-        .longest(Span { first: last_waiting, last: last_waiting })
+      Obstacles(product, policy, today).longest(Span { first: last_waiting, last: last_waiting })
     } else {
       none
     }
@@ -121,7 +121,7 @@ fn show(caller: SignedIn<Text>, request: Request, id: ProductId) -> EligibilityV
       waiting_for: waiting_for.map(obstacle_view),
       windows: windows.map(window_view),
       longest_sale: state.longest_sale,
-      seasons: prospects(product, state.seasons_from(today + 1), state.waits, today)
+      seasons: prospects(product, state.seasons_from(today + 1), policy, today)
         .map(prospect => prospect_view(prospect, today)),
     }
   })
@@ -162,7 +162,7 @@ fn list_planned_changes(caller: SignedIn<Text>, request: Request, id: Str) -> Ch
   today = day_at(Clock.now())
   database.read(request, state => {
     game = access.product(state, access.viewer_for(caller), :game(id))
-    outlook = prospects(game, state.seasons_from(today + 1), state.waits, today)
+    outlook = prospects(game, state.seasons_from(today + 1), state.wait_policy(), today)
     ChangeList { changes: planned_changes(game.items[0].calendar, outlook, today).map(change_view) }
   })
 }

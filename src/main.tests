@@ -643,11 +643,11 @@ fn bundle_of(developer: TestClient, games: [Text]) -> Text {
 const may_sale = ("2040-05-20", "2040-05-30")
 const april_sale = ("2040-04-10", "2040-04-25")
 
-// The first season's last days for a launch, an increase, another change of price and a discount.
-fn last_days(developer: TestClient, product: Str) -> Text {
+// A season's last days for a launch, an increase, another change of price and a discount.
+fn last_days(developer: TestClient, product: Str, season: Int = 0) -> Text {
   reply = developer.get("{product}/eligibility")
   ["launch", "price_increase", "other_price_change", "discount_end"]
-    .map(kind => reply.text_at("seasons.0.last_day_for.{kind}"))
+    .map(kind => reply.text_at("seasons.{season}.last_day_for.{kind}"))
     .join(" ")
 }
 
@@ -965,6 +965,101 @@ test "a sale keeps a season's waits, and is protected by them, once they're gone
   })
 }
 
+fn statuses(developer: TestClient, product: Str) -> Text {
+  reply = developer.get("{product}/eligibility")
+  List.filled_by(reply.int_at("seasons.size"), at => reply.text_at("seasons.{at}.status")).join(" ")
+}
+
+test "a season's own waits let a game into it, until staff remove them" with scenarios {
+  with_winter(() => {
+    (staff, ann) = (log_in("staff"), sign_up("ann"))
+    expect staff.delete(waits_of("Winter")).status() == 204
+    moss = game_with(ann, [])
+    expect book(ann, moss, all_autumn.0, all_autumn.1).text_at("locked_out_of.0.name") == "Winter"
+    expect statuses(ann, moss) == "booked locked_out"
+
+    expect accepted(staff.put(waits_of("Winter"), winter_waits))
+    expect statuses(ann, moss) == "booked eligible"
+    expect ann.get("{moss}/eligibility").json_at("windows")
+      == `[{"first_day":"2040-02-09","last_day":"2040-10-23"},`
+        + `{"first_day":"2040-12-16","last_day":"2040-12-30"},`
+        + `{"first_day":"2040-12-31","last_day":null}]`
+
+    expect staff.delete(waits_of("Winter")).status() == 204
+    kill()
+    start([])
+    expect statuses(ann, moss) == "booked locked_out"
+  })
+}
+
+test "a game can book two seasons in either order" with scenarios {
+  order = each([all_autumn, all_winter], [all_winter, all_autumn])
+  with_winter(() => {
+    ann = sign_up("ann")
+    moss = game_with(ann, [])
+    for (first_day, last_day) in order {
+      expect book(ann, moss, first_day, last_day).json_at("locked_out_of") == "[]"
+    }
+  })
+}
+
+test "a season's last days count back by its own waits" with scenarios {
+  with_winter(() => {
+    ann = sign_up("ann")
+    moss = game_with(ann, [])
+    expect last_days(ann, moss, season: 1) == "2040-12-09 2040-11-26 2040-12-16 2040-12-15"
+    expect ann.get("{moss}/eligibility").json_at("seasons.1.enter_by")
+      == `{"price_increase":"2040-11-25","other_price_change":"2040-12-15"}`
+    expect last_days(ann, autumn_game(ann), season: 1)
+      == "2040-10-24 2040-10-24 2040-12-16 2040-12-15"
+  })
+}
+
+test "an increase costs a season by that season's own waits" with scenarios {
+  with_winter(() => {
+    ann = sign_up("ann")
+    (moss, fern, ivy) = (game_with(ann, []), game_with(ann, []), game_with(ann, []))
+    in_time = set_price(ann, moss, "us", "2040-11-26", 2_500)
+    expect in_time.int_at("locked_out_of.size") == 1
+    expect in_time.text_at("locked_out_of.0.name") == "Autumn"
+
+    expect set_price(ann, fern, "us", "2040-11-27", 2_500).int_at("locked_out_of.size") == 2
+    expect ann.get("{fern}/eligibility").json_at("windows")
+      == `[{"first_day":"2040-02-09","last_day":"2040-11-26"},`
+        + `{"first_day":"2040-12-17","last_day":"2040-12-30"},`
+        + `{"first_day":"2040-12-27","last_day":null}]`
+
+    expect accepted(set_price(ann, ivy, "us", "2040-12-01", 2_500))
+    planned = ann.get("{ivy}/planned-changes")
+    expect planned.text_at("changes.1.next_season.name") == "Winter"
+    expect planned.text_at("changes.1.next_season.last_day") == "2040-11-26"
+    expect planned.json_at("changes.1.next_season.is_too_late") == "true"
+  })
+}
+
+test "a bundle gets a season's waits, and its games have the store's afterwards" with scenarios {
+  with_winter(() => {
+    ann = sign_up("ann")
+    games = [autumn_game(ann), game_with(ann, [])]
+    bundle = bundle_of(ann, games)
+    expect statuses(ann, bundle) == "locked_out eligible"
+    expect accepted(book(ann, bundle, all_winter.0, all_winter.1))
+    for game in games {
+      reply = ann.get("{game}/eligibility")
+      expect reply.text_at("seasons.1.status") == "booked"
+      expect reply.text_at("windows.{reply.int_at("windows.size") - 1}.first_day") == "2041-01-30"
+    }
+  })
+}
+
+test "a season gets another's waits only if it lies within it" with scenarios {
+  with_winter(() => {
+    ann = sign_up("ann")
+    add_weekend_and_new_year(log_in("staff"))
+    expect statuses(ann, autumn_game(ann)) == "booked eligible eligible locked_out"
+  })
+}
+
 fn serve_steps(developer: TestClient, steps: [Step]) -> Served {
   var server = Served(log_in("staff"), developer)
   for step in steps {
@@ -1024,6 +1119,26 @@ test "the server's replies agree with the core on a busy plan" with scenarios {
     :book(:game(1), first: 11, more_days: 1, 50),
     :set_price(1, :us, 19, level: 0),
     :set_price(1, :us, 20, level: 1),
+  ])
+}
+
+// Each of the seasons' waits makes a difference here, and one season lies within another.
+test "the server's replies agree with the core when seasons have their own waits" with scenarios {
+  compare_with_core([
+    :set_waits(launch: 3, increase: 3, discount: 3),
+    :add_season(first: 5, more_days: 3),
+    :add_season(first: 6, more_days: 1),
+    :add_season(first: 10, more_days: 3),
+    :set_season_waits(season: 1, launch: 1, increase: 2, discount: 0),
+    :set_season_waits(season: 2, launch: 0, increase: 0, discount: 0),
+    :set_season_waits(season: 3, launch: 0, increase: 0, discount: 1),
+    :set_price(0, :us, 4, level: 3),
+    :book(:game(1), first: 5, more_days: 3, 20),
+    :set_price(1, :eu, 10, level: 1),
+    :book(:bundle, first: 10, more_days: 1, 30),
+    :book(:game(0), first: 6, more_days: 1, 50),
+    :book(:game(0), first: 13, more_days: 0, 50),
+    :remove_season_waits(season: 3),
   ])
 }
 

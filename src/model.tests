@@ -115,6 +115,37 @@ pub fn is_too_long(first: Int, last: Int, longest: Int, seasons: [(Int, Int)]) -
   days.size > longest and not seasons.any(((from, to)) => days.all(day => from <= day <= to))
 }
 
+// The days from `first` through `last`, and the `rules` that staff have given them.
+pub data Holiday { first: Int, last: Int, rules: Rules }
+
+pub fn Holiday.meets(self, first: Int, last: Int) -> Bool {
+  for day in first..=last {
+    if @first <= day <= @last { return true }
+  }
+
+  false
+}
+
+// Each is the holiday's, or the days by which the promotion begins after it does if that's more,
+// but never more than the store's.
+fn shorter(store: Int, own: Int, days_after: Int) -> Int {
+  var wait = own
+  if days_after > wait { wait = days_after }
+  if wait > store { wait = store }
+  wait
+}
+
+// The rules for a new promotion from `first` through `last`.
+pub fn rules_for(first: Int, last: Int, store: Rules, holidays: [Holiday]) -> Rules {
+  holiday =
+    holidays.first_where(one => one.meets(first, first) and one.meets(last, last)) else return store
+  Rules {
+    launch: shorter(store.launch, holiday.rules.launch, first - holiday.first),
+    increase: shorter(store.increase, holiday.rules.increase, first - holiday.first),
+    discount: shorter(store.discount, holiday.rules.discount, first - holiday.first),
+  }
+}
+
 pub type Move = launch | increase | other_price_change
 
 fn Promotion.refuses(self, move: Move, day: Int) -> Bool {

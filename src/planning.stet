@@ -67,7 +67,7 @@ pub fn replan(
     }
 
     to_come = state.seasons_from(today + 1)
-    lost = seasons.lost(before, product, to_come, state.waits, today)
+    lost = seasons.lost(before, product, to_come, state.wait_policy(), today)
     spec unsaved = state
     spec planned = product
     save(edit state, tx.user_id, product.items)

@@ -6,7 +6,7 @@ import ./offers
 import ./planned_changes { PlannedChange }
 import ./policy { Waits }
 import ./timeline
-import ./world { Step, World, objection }
+import ./world { Few, Step, World, objection }
 
 const lookback = 5
 
@@ -27,9 +27,11 @@ fn World.check_prices(self, target: Target, market: Market) {
 }
 
 fn World.check_windows(self, target: Target) {
-  windows = eligibility.windows(@product(target), @waits, @today)
+  windows = eligibility.windows(@product(target), @policy(), @today)
+  expect windows.map(window => window.first).is_sorted()
+  for window in windows { expect windows.count(other => other.covers(window)) == 1 }
   for first in 0..horizon {
-    for last in [first, first + 2] {
+    for last in [first, first + 1, first + 2, first + 5] {
       is_shown = windows.any(window => window.first <= first and last <= window.last)
       expect is_shown == (first > @today and @with_promotion(target, first, last, 10).is_valid())
     }
@@ -61,7 +63,8 @@ fn World.check_seasons(self, target: Target) {
     expect (prospect.standing is :locked_out(_)) == not @can_join(@model, target, season)
     if prospect.standing is :eligible {
       var product = @product(target)
-      product.book(product.sale(prospect.span, 10, @waits), @length_limit(), @today)
+      waits = @policy().waits_for(prospect.span)
+      product.book(product.sale(prospect.span, 10, waits), @length_limit(), @today)
     }
 
     if prospect.standing is :locked_out(found) {
@@ -247,15 +250,37 @@ fn World.check_planned_changes(self, game: GameNumber) {
   }
 }
 
+fn World.check(self) {
+  for target in [Target.game(0), Target.game(1), Target.bundle] {
+    for market in Market.all { @check_prices(target, market) }
+    @check_windows(target)
+    @check_seasons(target)
+    if target is :game(game) { @check_planned_changes(game) }
+  }
+}
+
 test "the core agrees with a day-by-day model" (steps: List<Step>) {
   set_time_limit(120s)
   var world = World()
   for step in steps { _ = world.take_step(step) }
+  world.check()
+}
 
-  for target in [Target.game(0), Target.game(1), Target.bundle] {
-    for market in Market.all { world.check_prices(target, market) }
-    world.check_windows(target)
-    world.check_seasons(target)
-    if target is :game(game) { world.check_planned_changes(game) }
+// Few of the runs above have a plan that a season's waits matter to. Here three seasons have their
+// own, and two of those touch. One more lies within a season, and another ends in one.
+test "the core agrees with the model when most days are in a season" (
+  own: [(Few, Few, Few); 3],
+  steps: List<Step>,
+) {
+  set_time_limit(120s)
+  var world = World()
+  world.waits = Waits { after_launch: 7, after_increase: 6, after_discount: 5 }
+  world.seasons =
+    [(6, 11), (12, 17), (20, 26), (14, 15), (18, 22)].map(((first, last)) => Span { first, last })
+  for at, (launch, increase, discount) in own {
+    _ = world.take_step(:set_season_waits(at, launch, increase, discount))
   }
+
+  for step in steps { _ = world.take_step(step) }
+  world.check()
 }

@@ -1,12 +1,13 @@
 // Values that the tests of several modules share.
 import ./calendar { Calendar, Percent, Sale }
 import ./days { Day, Span }
-import ./policy { LengthLimit, Waits }
+import ./policy { LengthLimit, WaitPolicy, Waits }
 import ./prices { Amount, PriceChange }
 import ./product { Item, Product }
 
 pub const waits = Waits { after_launch: 30, after_increase: 20, after_discount: 10 }
 pub const no_waits = Waits { after_launch: 0, after_increase: 0, after_discount: 0 }
+pub const store_only = WaitPolicy { store: waits }
 pub const limit = LengthLimit { days: 30, seasons: [] }
 
 // A game that launched on day 100, at 2,000 in "us" and 1,800 in "eu".

@@ -5,7 +5,7 @@ import ./calendar { Percent, Sale }
 import ./days { Day, Span }
 import ./deadlines { Deadlines, Kind, deadlines, end_in_order, invalidates, last_usable_day }
 import ./eligibility { Obstacle, Obstacles }
-import ./policy { LengthLimit, Season, Waits }
+import ./policy { LengthLimit, Season, WaitPolicy, Waits }
 import ./product { Item, Product }
 import ./reasons { is_true_of }
 
@@ -63,19 +63,19 @@ fn usable(own: Deadlines, accepted: [Sale]) -> Deadlines {
 pub fn prospects(
   product: Product,
   seasons: [(Text, Season)],
-  waits: Waits,
+  policy: WaitPolicy,
   today: Day,
 ) -> List<Prospect> {
   claim result.size == seasons.size and every at, prospect in result {
     prospect.id == seasons[at].0 and prospect.season == seasons[at].1
   }
 
-  claim every prospect in result { is_accurate(prospect, product, waits, today) }
+  claim every prospect in result { is_accurate(prospect, product, policy, today) }
   claim every prospect in result {
     are_last_usable(prospect.deadlines, deadlines(prospect.span.first, prospect.waits), product)
   }
 
-  obstacles = Obstacles(product, waits, today)
+  obstacles = Obstacles(product, policy, today)
   accepted = sales_by_end(product)
 
   // A game also takes part through a sale of one of its bundles.
@@ -93,8 +93,10 @@ pub fn prospects(
     }
 
     span = days_left(season, today)
+    waits = policy.waits_for(span)
     proof eligibility.obstacles_are_true(
       product,
+      policy,
       Sale { span, percent: 1, waits, bundle: product.bundle },
       today,
     )
@@ -111,13 +113,18 @@ pub fn prospects(
 
 // The ids of the seasons that a game isn't locked out of. This runs in every change, so it searches
 // the windows once for each season, and doesn't look for reasons as `prospects` does.
-fn within_reach(game: Item, seasons: [(Text, Season)], waits: Waits, today: Day) -> Set<Text> {
+fn within_reach(
+  game: Item,
+  seasons: [(Text, Season)],
+  policy: WaitPolicy,
+  today: Day,
+) -> Set<Text> {
   claim every id: Text {
     result.has(id)
-      == any entry in seasons { entry.0 == id and can_join(game, entry.1, waits, today) }
+      == any entry in seasons { entry.0 == id and can_join(game, entry.1, policy, today) }
   }
 
-  windows = eligibility.windows(game.alone(), waits, today)
+  windows = eligibility.windows(game.alone(), policy, today)
   Set.of(seasons.filter_map(((id, season)) => {
     span = days_left(season, today)
     window = windows.get(windows.partition_point(other => other.last < span.last))
@@ -135,22 +142,22 @@ pub fn lost(
   before: Product,
   after: Product,
   seasons: [(Text, Season)],
-  waits: Waits,
+  policy: WaitPolicy,
   today: Day,
 ) -> Set<Text> {
   require before.items.size == after.items.size
   claim every id: Text {
     result.has(id) == any at, game in after.items {
       any entry in seasons {
-        entry.0 == id and can_join(before.items[at], entry.1, waits, today)
-      } and not any entry in seasons { entry.0 == id and can_join(game, entry.1, waits, today) }
+        entry.0 == id and can_join(before.items[at], entry.1, policy, today)
+      } and not any entry in seasons { entry.0 == id and can_join(game, entry.1, policy, today) }
     }
   }
 
   var ids = Set<Text>()
   for at, game in after.items {
-    had = within_reach(before.items[at], seasons, waits, today)
-    ids.add_all(had.difference(within_reach(game, seasons, waits, today)))
+    had = within_reach(before.items[at], seasons, policy, today)
+    ids.add_all(had.difference(within_reach(game, seasons, policy, today)))
   }
 
   ids

@@ -1,11 +1,11 @@
-import ./samples { alone, game, game_with_sale, pair, price, sale, waits }
+import ./samples { alone, game, game_with_sale, pair, price, sale, store_only, waits }
 
 const summer: List<(Text, Season)> = [
   ("summer", Season { name: "Summer", span: Span { first: 200, last: 210 } }),
 ]
 
 fn prospect(product: Product, today: Day = 90) -> Prospect {
-  prospects(product, summer, waits, today)[0]
+  prospects(product, summer, store_only, today)[0]
 }
 
 test "an increase after the deadline locks a game out" {
@@ -41,7 +41,7 @@ test "a booked sale's deadlines come from the waits that it was accepted under" 
   expect prospects(
     alone(game_with_sale()),
     summer,
-    samples.no_waits,
+    WaitPolicy { store: samples.no_waits },
     today: 90,
   )[0].deadlines.price_increase == 180
 }
@@ -71,6 +71,6 @@ test "the warning and the eligibility agree on who is locked out" (
 
   product = alone(calendar)
   day = min(today, 209)
-  expect within_reach(product.items[0], summer, waits, day).is_empty()
+  expect within_reach(product.items[0], summer, store_only, day).is_empty()
     == (prospect(product, day).standing is :locked_out(_))
 }

@@ -10,7 +10,7 @@ import ./eligibility { Obstacle, Obstacles }
 import ./model { GameNumber, Market, Target }
 import ./offers { Offer }
 import ./planned_changes { planned_changes }
-import ./policy { LookbackDays }
+import ./policy { LookbackDays, Waits }
 import ./seasons { Prospect }
 import ./timeline { timeline }
 import ./views
@@ -83,6 +83,10 @@ fn Served.send_season(edit self) {
   @season_ids.push(@staff.post("/seasons", body.finish()).text_at("id"))
 }
 
+fn Served.waits_path(self, season: Int) -> Text {
+  "/seasons/{@season_ids[season % @season_ids.size]}/waiting-periods"
+}
+
 pub fn Served.path(self, target: Target) -> Text {
   match target {
     :game(number) => "/games/{@games[number]}"
@@ -111,6 +115,17 @@ pub fn Served.take_step(edit self, step: Step) {
     :set_waits(_, _, _) => return @send_waits()
     :set_longest_sale(_) => return @send_longest_sale()
     :add_season(_, _) => return @send_season()
+    :set_season_waits(season, after_launch, after_increase, after_discount) => {
+      waits = Waits { after_launch, after_increase, after_discount }
+      is_set = @world.season_waits.has(season % @season_ids.size)
+      expect @staff.put(@waits_path(season), json.encode(waits)).status()
+        == if is_set { 200 } else { 409 }
+      return
+    }
+    :remove_season_waits(season) => {
+      expect @staff.delete(@waits_path(season)).status() == 204
+      return
+    }
     :move_launch(game, day) => {
       body = json.object().put("day", date(day)).finish()
       (:game(game), @ann.put("{@path(:game(game))}/launch", body))
@@ -142,7 +157,7 @@ pub fn Served.take_step(edit self, step: Step) {
     before.product(target),
     @world.product(target),
     to_come,
-    @world.waits,
+    @world.policy(),
     @world.today,
   )
   told =
@@ -163,9 +178,9 @@ fn Served.check_obstacle(self, reply: Reply, path: Str, obstacle: Obstacle) {
 }
 
 fn Served.check_eligibility(self, target: Target) {
-  World { waits, today, .. } = @world
+  (policy, today) = (@world.policy(), @world.today)
   (product, reply) = (@world.product(target), @ann.get("{@path(target)}/eligibility"))
-  windows = eligibility.windows(product, waits, today)
+  windows = eligibility.windows(product, policy, today)
   expect reply.int_at("longest_sale") == @world.longest_sale
   expect reply.int_at("windows.size") == windows.size
   for at, window in windows {
@@ -179,7 +194,7 @@ fn Served.check_eligibility(self, target: Target) {
   if eve == today {
     expect reply.json_at("waiting_for") == "null"
   } else {
-    obstacle = Obstacles(product, waits, today).longest(Span { first: eve, last: eve })
+    obstacle = Obstacles(product, policy, today).longest(Span { first: eve, last: eve })
     @check_obstacle(reply, "waiting_for", obstacle else panic("that day isn't in a window"))
   }
 
@@ -245,6 +260,9 @@ fn Served.check_sales(self, target: Target) {
     expect reply.text_at("sales.{at}.first_day") == date(one.first)
     expect reply.text_at("sales.{at}.last_day") == date(one.last)
     expect reply.int_at("sales.{at}.percent") == one.percent
+    expect reply.int_at("sales.{at}.waiting_periods.after_launch") == one.rules.launch
+    expect reply.int_at("sales.{at}.waiting_periods.after_increase") == one.rules.increase
+    expect reply.int_at("sales.{at}.waiting_periods.after_discount") == one.rules.discount
     expect (reply.text_at("sales.{at}.status") == "upcoming") == (one.first > @world.today)
     expect (reply.text_at("sales.{at}.status") == "ended") == (one.last < @world.today)
   }

@@ -3,8 +3,8 @@
 import ./blocks { Block }
 import ./calendar { Calendar, Percent }
 import ./days { Day, Span }
-import ./model { GameNumber, Market, Model, Objection, Promotion, Rules, Target }
-import ./policy { LengthLimit, SaleDays, Season, Waits }
+import ./model { GameNumber, Holiday, Market, Model, Objection, Promotion, Rules, Target }
+import ./policy { LengthLimit, SaleDays, Season, SeasonWaits, WaitPolicy, Waits }
 import ./prices { Amount, PriceChange }
 import ./product { Item, Product, Refused }
 import ./seasons { Prospect }
@@ -18,6 +18,8 @@ pub type Step =
   | set_waits(launch: Few, increase: Few, discount: Few)
   | set_longest_sale(more_days: Few)
   | add_season(first: Soon, more_days: Few)
+  | set_season_waits(season: Few, launch: Few, increase: Few, discount: Few)
+  | remove_season_waits(season: Few)
   | move_launch(GameNumber, Soon)
   | set_price(GameNumber, Market, Soon, level: Few)
   | cancel_price(GameNumber, Market, Soon)
@@ -30,6 +32,7 @@ pub data World {
   waits: Waits,
   longest_sale: SaleDays = 30,
   seasons: List<Span>,
+  season_waits: Map<Int, Waits> = Map(),  // by position in `seasons`
   today: Day = 0,
 }
 
@@ -56,6 +59,23 @@ pub fn World.length_limit(self) -> LengthLimit {
   LengthLimit { days: @longest_sale, seasons: @seasons }
 }
 
+pub fn World.policy(self) -> WaitPolicy {
+  own = @season_waits.map((at, waits) => SeasonWaits { span: @seasons[at], waits })
+  WaitPolicy { store: @waits, seasons: own.sorted_by(season => season.span.first) }
+}
+
+fn rules_of(waits: Waits) -> Rules {
+  Rules {
+    launch: waits.after_launch,
+    increase: waits.after_increase,
+    discount: waits.after_discount,
+  }
+}
+
+fn World.holiday(self, at: Int, waits: Waits) -> Holiday {
+  Holiday { first: @seasons[at].first, last: @seasons[at].last, rules: rules_of(waits) }
+}
+
 // Returns none if the core accepted the change.
 fn World.replan(edit self, target: Target, change: fn(edit Product) fails Refused) -> Refused? {
   var product = @product(target)
@@ -65,12 +85,8 @@ fn World.replan(edit self, target: Target, change: fn(edit Product) fails Refuse
 }
 
 pub fn World.promotion(self, target: Target, first: Int, last: Int, percent: Int) -> Promotion {
-  rules = Rules {
-    launch: @waits.after_launch,
-    increase: @waits.after_increase,
-    discount: @waits.after_discount,
-  }
-
+  holidays = @season_waits.map((at, waits) => @holiday(at, waits))
+  rules = model.rules_for(first, last, rules_of(@waits), holidays)
   Promotion { target, first, last, percent, rules }
 }
 
@@ -106,7 +122,7 @@ fn reason(refused: Refused, step: Step) -> Objection {
 
 // Returns none if the step was accepted.
 pub fn World.take_step(edit self, step: Step) -> Refused? {
-  (today, waits) = (@today, @waits)
+  today = @today
   var next = copy @model, is_too_long = false
   (outcome, is_in_time): (Refused?, Bool) = match step {
     :next_day => {
@@ -123,6 +139,19 @@ pub fn World.take_step(edit self, step: Step) -> Refused? {
     }
     :add_season(first, more_days) => {
       @seasons.push(Span { first, last: first + more_days })
+      (none, true)
+    }
+    :set_season_waits(season, after_launch, after_increase, after_discount) => {
+      at = season % @seasons.size
+      Span { first, last } = @seasons[at]
+      if not @season_waits.any((i, own) => i != at and @holiday(i, own).meets(first, last)) {
+        @season_waits[at] = Waits { after_launch, after_increase, after_discount }
+      }
+
+      (none, true)
+    }
+    :remove_season_waits(season) => {
+      _ = @season_waits.swap_remove(season % @seasons.size)
       (none, true)
     }
     :move_launch(game, day) => {
@@ -153,7 +182,7 @@ pub fn World.take_step(edit self, step: Step) -> Refused? {
       next = @with_promotion(target, first, span.last, percent)
       dates = @seasons.map(season => (Int(season.first), Int(season.last)))
       is_too_long = model.is_too_long(first, span.last, @longest_sale, dates)
-      limit = @length_limit()
+      (waits, limit) = (@policy().waits_for(span), @length_limit())
       refused = @replan(target, one => one.book(one.sale(span, percent, waits), limit, today))
       (refused, first > today)
     }
@@ -194,5 +223,5 @@ pub fn World.to_come(self) -> List<(Text, Season)> {
 }
 
 pub fn World.prospects(self, target: Target) -> List<Prospect> {
-  seasons.prospects(@product(target), @to_come(), @waits, @today)
+  seasons.prospects(@product(target), @to_come(), @policy(), @today)
 }

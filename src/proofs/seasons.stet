@@ -37,9 +37,10 @@ spec fn are_last_usable(told: Deadlines, own: Deadlines, product: Product) -> Bo
 }
 
 // Whether the standing is true, and the days and waits are those of the right sale.
-spec fn is_accurate(prospect: Prospect, product: Product, waits: Waits, today: Day) -> Bool {
+spec fn is_accurate(prospect: Prospect, product: Product, policy: WaitPolicy, today: Day) -> Bool {
   Prospect { season, standing, span, .. } = prospect
   sales = product.items[0].calendar.sales
+  waits = policy.waits_for(span)
   wanted = Sale { span, percent: 1, waits, bundle: product.bundle }
   if standing is :booked {
     return any sale in sales {
@@ -60,14 +61,12 @@ spec fn is_accurate(prospect: Prospect, product: Product, waits: Waits, today: D
 }
 
 // Whether the game has a sale for the season, or would be allowed one on the days that are left.
-spec fn can_join(game: Item, season: Season, waits: Waits, today: Day) -> Bool {
+spec fn can_join(game: Item, season: Season, policy: WaitPolicy, today: Day) -> Bool {
   first = max(season.span.first, today + 1)
-  game.calendar.sales.any(sale => is_during(sale, season.span))
-    or (first <= season.span.last
-      and game.calendar.allows(
-        Sale { span: Span { first, last: season.span.last }, percent: 1, waits },
-        today,
-      ))
+  if game.calendar.sales.any(sale => is_during(sale, season.span)) { return true }
+  if first > season.span.last { return false }
+  span = Span { first, last: season.span.last }
+  game.calendar.allows(Sale { span, percent: 1, waits: policy.waits_for(span) }, today)
 }
 
 // A product that's told that it's eligible can have a sale on all of the days that are left,
@@ -77,13 +76,13 @@ pub fn book_days_left(
   take product: Product,
   prospect: Prospect,
   percent: Percent,
-  waits: Waits,
+  policy: WaitPolicy,
   limit: LengthLimit,
   today: Day,
 ) {
-  proved require is_accurate(prospect, product, waits, today), prospect.standing is :eligible
+  proved require is_accurate(prospect, product, policy, today), prospect.standing is :eligible
   proved require limit.seasons.has(prospect.season.span)
   claim succeeds
 
-  product.book(product.sale(prospect.span, percent, waits), limit, today)
+  product.book(product.sale(prospect.span, percent, policy.waits_for(prospect.span)), limit, today)
 }
