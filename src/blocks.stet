@@ -1,6 +1,6 @@
 // Every reason that a sale can't run is a stretch of time that it mustn't touch.
 import ./days { Day, Span, final_day }
-import ./policy { SeasonWaits, Waits }
+import ./policy { SeasonWaits, WaitPolicy, Waits }
 
 pub type Cause =
   | past
@@ -45,6 +45,30 @@ pub fn Block.until_in(self, season: SeasonWaits) -> Int {
   } else {
     @until
   }
+}
+
+// The first day on which any new sale has waited for the block's cause. It's when the store's wait
+// ends, unless a season lets one begin sooner.
+pub fn Block.first_chance(self, policy: WaitPolicy, today: Day) -> Int {
+  claim every span: Span {
+    if today < span.first < result { span.first < @until_under(policy.waits_for(span)) }
+  }
+
+  claim result <= @until_under(policy.store)
+  claim if result < @until_under(policy.store) {
+    Day.of(result) is some(day)
+      and day > today
+      and day >= @until_under(policy.waits_for(Span { first: day, last: day }))
+  }
+
+  usual = Block { ..self, until: @until_under(policy.store) }
+  var soonest = usual.until
+  for season in policy.seasons {
+    day = max(usual.until_in(season), max(season.span.first, today + 1))
+    if day <= season.span.last { soonest = min(soonest, day) }
+  }
+
+  soonest
 }
 
 // Of the blocks that stop a sale, returns the one that lasts longest.

@@ -9,6 +9,7 @@ import ./days { Day, Span, date_of, day_at, final_day }
 import ./deadlines { enter_by }
 import ./eligibility { Obstacle, Obstacles }
 import ./planned_changes { PlannedChange, planned_changes }
+import ./policy { WaitPolicy }
 import ./product { ProductId }
 import ./seasons { Prospect, prospects }
 import ./state { database }
@@ -22,8 +23,8 @@ pub fn add_routes(edit router: http.Router<Text>) {
 
 data ObstacleView is Json { game: Text, cause: Text, message: Text }
 
-fn obstacle_view(obstacle: Obstacle) -> ObstacleView {
-  Reason { cause, message } = views.reason(obstacle.block)
+fn obstacle_view(obstacle: Obstacle, policy: WaitPolicy, today: Day) -> ObstacleView {
+  Reason { cause, message } = views.reason(obstacle.block, policy, today)
   ObstacleView { game: obstacle.game, cause, message }
 }
 
@@ -58,7 +59,7 @@ data ProspectView is Json {
   enter_by: EnterByView,
 }
 
-fn prospect_view(prospect: Prospect, today: Day) -> ProspectView {
+fn prospect_view(prospect: Prospect, policy: WaitPolicy, today: Day) -> ProspectView {
   Prospect { id, season, standing, deadlines, .. } = prospect
   ProspectView {
     id,
@@ -70,7 +71,11 @@ fn prospect_view(prospect: Prospect, today: Day) -> ProspectView {
       :eligible => "eligible"
       :locked_out(_) => "locked_out"
     },
-    locked_out_by: if standing is :locked_out(obstacle) { obstacle_view(obstacle) } else { none },
+    locked_out_by: if standing is :locked_out(obstacle) {
+      obstacle_view(obstacle, policy, today)
+    } else {
+      none
+    },
     last_day_for: DeadlinesView {
       launch: date_of(deadlines.launch),
       price_increase: date_of(deadlines.price_increase),
@@ -118,11 +123,11 @@ fn show(caller: SignedIn<Text>, request: Request, id: ProductId) -> EligibilityV
 
     EligibilityView {
       next_eligible_day: next.map(day => date_of(day)),
-      waiting_for: waiting_for.map(obstacle_view),
+      waiting_for: waiting_for.map(obstacle => obstacle_view(obstacle, policy, today)),
       windows: windows.map(window_view),
       longest_sale: state.longest_sale,
       seasons: prospects(product, state.seasons_from(today + 1), policy, today)
-        .map(prospect => prospect_view(prospect, today)),
+        .map(prospect => prospect_view(prospect, policy, today)),
     }
   })
 }

@@ -39,7 +39,7 @@ fn add_game(caller: SignedIn<Text>, request: Request, new: NewGame) -> Response 
       code: "unknown_region",
     )
     calendar = Calendar(day_of(new.launch_day), new.prices, day_at(tx.now)) catch refusal {
-      return views.refused(refusal)
+      return views.refused(refusal, state.wait_policy(), day_at(tx.now))
     }
 
     (id, game) = (tx.new_id(), Game { title: new.title, calendar })

@@ -1060,6 +1060,28 @@ test "a season gets another's waits only if it lies within it" with scenarios {
   })
 }
 
+test "no reason says that a discount has to wait longer than a season lets it" with scenarios {
+  with_winter(() => {
+    ann = sign_up("ann")
+    add_weekend_and_new_year(log_in("staff"))
+    (moss, fern) = (autumn_game(ann), game_with(ann, [("2040-12-31", "2040-12-31")]))
+    why = "there's a discount from 2040-11-23 through 2040-11-30, "
+      + "so no discount may begin until 2040-12-16, "
+      + "and before 2040-12-31 only one wholly within a season whose waits allow it"
+    expect book(ann, moss, "2040-12-16", "2040-12-31").text_at("message") == why
+    expect set_price(ann, fern, "us", "2040-12-02", 2_500).text_at("message")
+      == "that would invalidate the sale from 2040-12-31 through 2040-12-31: "
+        + "the price in us rises on 2040-12-02, "
+        + "and the wait that the sale was accepted under would last until 2041-01-01"
+
+    go_to("2040-12-01")
+    reply = log_in("ann").get("{moss}/eligibility")
+    expect reply.text_at("next_eligible_day") == "2040-12-16"
+    expect reply.text_at("waiting_for.message") == why
+    expect reply.text_at("seasons.2.locked_out_by.message") == why
+  })
+}
+
 fn serve_steps(developer: TestClient, steps: [Step]) -> Served {
   var server = Served(log_in("staff"), developer)
   for step in steps {

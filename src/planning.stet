@@ -62,12 +62,13 @@ pub fn replan(
 ) -> Response {
   database.write(request, caller, (state, tx) => {
     (before, today) = (access.product(state, access.writer_for(tx), id), day_at(tx.now))
+    policy = state.wait_policy()
     product = edited(before, state, today, change) catch Refused(why) {
-      return views.refused(why.refusal, why.game)
+      return views.refused(why.refusal, policy, today, why.game)
     }
 
     to_come = state.seasons_from(today + 1)
-    lost = seasons.lost(before, product, to_come, state.wait_policy(), today)
+    lost = seasons.lost(before, product, to_come, policy, today)
     spec unsaved = state
     spec planned = product
     save(edit state, tx.user_id, product.items)

@@ -111,8 +111,11 @@ fn list_seasons(_: Anyone, request: Request) -> SeasonList {
 fn add_season(staff: Staff<Text>, request: Request, new: NewSeason) -> Response {
   season = Season { name: new.name, span: views.span_between(new.first_day, new.last_day) }
   database.write(request, staff, (state, tx) => {
-    tomorrow = day_at(tx.now) + 1
-    if season.span.first < tomorrow { return views.refused(:too_late(earliest: tomorrow)) }
+    today = day_at(tx.now)
+    tomorrow = today + 1
+    if season.span.first < tomorrow {
+      return views.refused(:too_late(earliest: tomorrow), state.wait_policy(), today)
+    }
 
     // Every change to a plan is compared with each of these.
     if state.seasons_from(tomorrow).size >= 100 {

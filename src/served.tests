@@ -7,14 +7,14 @@ import server/scenarios { Reply, TestClient, anonymous }
 import ./blocks { Block }
 import ./days { Day, Span, final_day }
 import ./eligibility { Obstacle, Obstacles }
-import ./model { GameNumber, Market, Target }
+import ./model { GameNumber, Market, Rules, Target }
 import ./offers { Offer }
 import ./planned_changes { planned_changes }
 import ./policy { LookbackDays, Waits }
 import ./seasons { Prospect }
 import ./timeline { timeline }
 import ./views
-import ./world { Step, World }
+import ./world { Step, World, rules_of }
 
 // A World's day 0 is the day that a scene begins.
 pub fn date(day: Int) -> Text { "{time.Date.from_day_number(20_878 + day)}" }
@@ -144,10 +144,11 @@ pub fn Served.take_step(edit self, step: Step) {
   }
 
   if outcome is some(refused) {
-    expected = views.refused(refused.refusal)
+    expected = views.refused(refused.refusal, @world.policy(), @world.today)
     expect reply.status() == expected.status
     expect reply.text_at("error")
       == json.parse(expected.bytes() else panic("it isn't streamed")).at("error").text()
+    if refused.refusal is :blocked(block) { @check_message(reply.text_at("message"), block) }
     if refused.game is some(game) { expect reply.text_at("game") == served_id(@games, game) }
     return
   }
@@ -166,12 +167,36 @@ pub fn Served.take_step(edit self, step: Step) {
     == to_come.filter(((id, _)) => lost.has(id)).map(((id, _)) => served_id(@season_ids, id))
 }
 
+// How a reason ends, for a wait that's counted from `since`. This tries a sale on each day in turn.
+fn Served.wait_text(self, since: Int, wait: fn(Rules) -> Int) -> Text {
+  var soonest = @world.today + 1
+  while soonest - since < wait(@world.promotion(:bundle, soonest, soonest, 1).rules) {
+    soonest += 1
+  }
+
+  usual = since + wait(rules_of(@world.waits))
+  "no discount may begin until {date(soonest)}"
+    + if soonest == usual {
+      ""
+    } else {
+      ", and before {date(usual)} only one wholly within a season whose waits allow it"
+    }
+}
+
 fn Served.check_obstacle(self, reply: Reply, path: Str, obstacle: Obstacle) {
   expect reply.text_at("{path}.game") == served_id(@games, obstacle.game)
-  expect reply.text_at("{path}.cause") == views.reason(obstacle.block).cause
-  Block { from, until, cause } = obstacle.block
-  expect reply.text_at("{path}.message").ends_with(match cause {
-    :past | :launch(_) | :increase(_, _) | :first_price(_, _) | :discount(_) => date(until)
+  expect reply.text_at("{path}.cause")
+    == views.reason(obstacle.block, @world.policy(), @world.today).cause
+  @check_message(reply.text_at("{path}.message"), obstacle.block)
+}
+
+fn Served.check_message(self, message: Str, block: Block) {
+  Block { from, until, cause } = block
+  expect message.ends_with(match cause {
+    :past => date(until)
+    :launch(day) => @wait_text(day, rules => rules.launch)
+    :increase(_, day) | :first_price(_, day) => @wait_text(day, rules => rules.increase)
+    :discount(span) => @wait_text(span.last + 1, rules => rules.discount)
     :later_sale(_) => date(from)
     :price_change(_, _) | :same_price(_, _) => "{date(from)}, which can't be partway through a sale"
   })

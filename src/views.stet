@@ -6,7 +6,7 @@ import server/http
 import ./blocks { Block }
 import ./calendar { Refusal, Sale }
 import ./days { Date, Day, Span, date_of, day_of }
-import ./policy { Waits }
+import ./policy { WaitPolicy, Waits }
 
 pub type PageSize = Int where 1 <= it <= 200
 pub data PageWanted is http.Query { from: Text = "", limit: PageSize = 50 }
@@ -45,9 +45,31 @@ pub data Reason is Json { cause: Text, message: Text }
 
 fn span_text(span: Span) -> Text { "from {date_of(span.first)} through {date_of(span.last)}" }
 
-pub fn reason(block: Block) -> Reason {
+// Why a new sale can't run.
+pub fn reason(block: Block, policy: WaitPolicy, today: Day) -> Reason {
+  (soonest, usual) = (block.first_chance(policy, today), block.until_under(policy.store))
+  var waiting = "so no discount may begin until {date_of(soonest)}"
+  if soonest < usual {
+    waiting += ", and before {date_of(usual)} only one wholly within a season whose waits allow it"
+  }
+
+  described(block, waiting)
+}
+
+// Why an accepted sale couldn't run. Where seasons have their own waits, the end of that sale's
+// wait needn't be when other discounts may begin.
+fn harm_to_sale(block: Block, policy: WaitPolicy, today: Day) -> Reason {
+  until = date_of(block.until)
+  if policy.seasons.is_empty() or block.first_chance(policy, today) == block.until {
+    described(block, "so no discount may begin until {until}")
+  } else {
+    described(block, "and the wait that the sale was accepted under would last until {until}")
+  }
+}
+
+// If the block's cause starts a wait, the sentence ends with `waiting`.
+fn described(block: Block, waiting: Str) -> Reason {
   (from, until) = (date_of(block.from), date_of(block.until))
-  waiting = "so no discount may begin until {until}"
   midway = "on {from}, which can't be partway through a sale"
   (cause, message): (Text, Text) = match block.cause {
     :past => ("past", "the earliest that a new discount may begin is {until}")
@@ -68,14 +90,19 @@ pub fn reason(block: Block) -> Reason {
 // This has the same two fields as the library's errors.
 data RefusalView is Json { error: Text, message: Text, cause: Text? = none, game: Text? = none }
 
-pub fn refused(refusal: Refusal, game: Text? = none) -> http.Response {
+pub fn refused(
+  refusal: Refusal,
+  policy: WaitPolicy,
+  today: Day,
+  game: Text? = none,
+) -> http.Response {
   view = match refusal {
     :too_late(earliest) => RefusalView {
       error: "too_late",
       message: "the earliest day that can still change is {date_of(earliest)}",
     }
     :blocked(block) => {
-      Reason { cause, message } = reason(block)
+      Reason { cause, message } = reason(block, policy, today)
       RefusalView { error: "not_eligible", message, cause }
     }
     :too_long(limit) => RefusalView {
@@ -84,7 +111,7 @@ pub fn refused(refusal: Refusal, game: Text? = none) -> http.Response {
         + "unless it lies wholly within one season",
     }
     :invalidates(sale, block) => {
-      Reason { cause, message } = reason(block)
+      Reason { cause, message } = harm_to_sale(block, policy, today)
       RefusalView {
         error: "invalidates_sale",
         message: "that would invalidate the sale {span_text(sale)}: {message}",

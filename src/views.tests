@@ -1,11 +1,16 @@
 // The claims say that a refusal's values are true. These check that each is put in the right words.
 // Day 0 is 1970-01-01, and no two dates in a case are the same unless they have to be.
 import ./blocks { Cause }
+import ./policy { SeasonWaits }
+import ./samples
 
 const sale = Span { first: 10, last: 12 }
 
+const store = Waits { after_launch: 3, after_increase: 3, after_discount: 7 }
+
 fn worded(from: Day, until: Day, cause: Cause) -> Text {
-  Reason { cause: code, message } = reason(Block { from, until, cause })
+  Reason { cause: code, message } =
+    reason(Block { from, until, cause }, WaitPolicy { store }, today: 0)
   "{code}: {message}"
 }
 
@@ -33,15 +38,15 @@ test "each cause has its code and its sentence" {
 }
 
 fn sent(refusal: Refusal) -> Text {
-  response = refused(refusal, game: "moss")
+  response = refused(refusal, WaitPolicy { store }, today: 0, game: "moss")
   body = json.decode<RefusalView>(response.bytes() else panic("it isn't streamed"))
   "{response.status} {body.error} {body.game else "-"} {body.cause else "-"}: {body.message}"
 }
 
-const late_launch = Block { from: 0, until: 11, cause: :launch(2) }
+const late_launch = Block { from: 0, until: 11, cause: :launch(8) }
 
 test "each refusal is sent with its status, code, game, cause and message" {
-  why = reason(late_launch).message
+  why = reason(late_launch, WaitPolicy { store }, today: 0).message
   expect sent(:blocked(late_launch)) == "409 not_eligible moss launch: {why}"
   expect sent(:invalidates(sale, late_launch))
     == "409 invalidates_sale moss launch: "
@@ -56,4 +61,34 @@ test "each refusal is sent with its status, code, game, cause and message" {
     == "409 bundle_sale moss -: that sale is a bundle's, so withdraw it there"
   expect sent(:no_such_price) == "404 not_found moss -: no price is set for that day"
   expect sent(:no_such_sale) == "404 not_found moss -: no such sale begins on that day"
+}
+
+// There's no wait from day 15 through 17.
+const lenient = WaitPolicy {
+  store,
+  seasons: [SeasonWaits { span: Span { first: 15, last: 17 }, waits: samples.no_waits }],
+}
+
+test "a reason gives the first day that a season allows, while that's still to come" {
+  rest = ", and before 1970-01-21 only one wholly within a season whose waits allow it"
+  (today, ending) = each((0, "1970-01-16{rest}"), (16, "1970-01-18{rest}"), (17, "1970-01-21"))
+  expect reason(Block { from: 10, until: 20, cause: :discount(sale) }, lenient, today).message
+    == "there's a discount from 1970-01-11 through 1970-01-13, "
+      + "so no discount may begin until {ending}"
+}
+
+test "a reason gives the store's wait after something that a season doesn't forgive" {
+  block = Block { from: 15, until: 18, cause: :discount(Span { first: 15, last: 15 }) }
+  expect reason(block, lenient, today: 0).message.ends_with("may begin until 1970-01-24")
+}
+
+test "an accepted sale's wait isn't said to be every discount's, if a season's differs" {
+  block = Block { from: 14, until: 17, cause: :increase("eu", 14) }
+  expect harm_to_sale(block, lenient, today: 0).message
+    == "the price in eu rises on 1970-01-15, "
+      + "and the wait that the sale was accepted under would last until 1970-01-18"
+
+  // Without seasons, it's worded the same whatever the store's waits have become.
+  expect harm_to_sale(block, WaitPolicy { store: samples.no_waits }, today: 0).message
+    == "the price in eu rises on 1970-01-15, so no discount may begin until 1970-01-18"
 }

@@ -64,7 +64,7 @@ pub fn World.policy(self) -> WaitPolicy {
   WaitPolicy { store: @waits, seasons: own.sorted_by(season => season.span.first) }
 }
 
-fn rules_of(waits: Waits) -> Rules {
+pub fn rules_of(waits: Waits) -> Rules {
   Rules {
     launch: waits.after_launch,
     increase: waits.after_increase,
