@@ -11,7 +11,7 @@ import ./prices { PriceChange }
 import ./product { Product }
 
 // Rounds down, so that a buyer gets at least the percentage.
-fn discounted(amount: Int, percent: Percent) -> Int {
+pub fn discounted(amount: Int, percent: Percent) -> Int {
   require amount >= 0
   claim 100 * result <= amount * (100 - percent) < 100 * (result + 1)
   claim 0 <= result <= amount
