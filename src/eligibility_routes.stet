@@ -5,6 +5,8 @@ import time
 import server/http { Request, SignedIn }
 import server/verbs { Verbs }
 import ./access
+import ./advice { percents_for_saving }
+import ./calendar { Percent }
 import ./days { Day, Span, date_of, day_at, final_day }
 import ./deadlines { enter_by }
 import ./eligibility { Obstacle, Obstacles }
@@ -57,9 +59,15 @@ data ProspectView is Json {
   locked_out_by: ObstacleView?,
   last_day_for: DeadlinesView,
   enter_by: EnterByView,
+  percent_for_saving: Map<Text, Percent?>,
 }
 
-fn prospect_view(prospect: Prospect, policy: WaitPolicy, today: Day) -> ProspectView {
+fn prospect_view(
+  prospect: Prospect,
+  take percent_for_saving: Map<Text, Percent?>,
+  policy: WaitPolicy,
+  today: Day,
+) -> ProspectView {
   Prospect { id, season, standing, deadlines, .. } = prospect
   ProspectView {
     id,
@@ -86,6 +94,7 @@ fn prospect_view(prospect: Prospect, policy: WaitPolicy, today: Day) -> Prospect
       price_increase: enter_by(deadlines.price_increase, today).map(date_of),
       other_price_change: enter_by(deadlines.other_price_change, today).map(date_of),
     },
+    percent_for_saving,
   }
 }
 
@@ -121,13 +130,22 @@ fn show(caller: SignedIn<Text>, request: Request, id: ProductId) -> EligibilityV
       none
     }
 
+    outlook = prospects(product, state.seasons_from(today + 1), policy, today)
+    percents = percents_for_saving(product, outlook, code => {
+      state.regions.get(code)?.lookback_days else panic("a region is never removed")
+    })
+
+    var season_views = List<ProspectView>()
+    for at, by_region in take percents {
+      season_views.push(prospect_view(outlook[at], by_region, policy, today))
+    }
+
     EligibilityView {
       next_eligible_day: next.map(day => date_of(day)),
       waiting_for: waiting_for.map(obstacle => obstacle_view(obstacle, policy, today)),
       windows: windows.map(window_view),
       longest_sale: state.longest_sale,
-      seasons: prospects(product, state.seasons_from(today + 1), policy, today)
-        .map(prospect => prospect_view(prospect, policy, today)),
+      seasons: season_views,
     }
   })
 }

@@ -624,12 +624,17 @@ fn with_summer(scene: fn()) {
   })
 }
 
-// Adds a game that costs 2,000 in "us" and has these sales, and returns its path.
-fn game_with(developer: TestClient, sales: [(Str, Str)], launch_day: Str = "2040-01-10") -> Text {
+// Adds a game that's sold in "us" and has these sales, and returns its path.
+fn game_with(
+  developer: TestClient,
+  sales: [(Str, Str)],
+  launch_day: Str = "2040-01-10",
+  price: Int = 2_000,
+) -> Text {
   game = json.object()
     .put("title", "Moss")
     .put("launch_day", launch_day)
-    .object("prices", json.object().put("us", 2_000))
+    .object("prices", json.object().put("us", price))
   path = "/games/{developer.post("/games", game.finish()).text_at("id")}"
   for (first_day, last_day) in sales { expect accepted(book(developer, path, first_day, last_day)) }
   path
@@ -897,8 +902,8 @@ const all_autumn = ("2040-11-23", "2040-11-30")
 const all_winter = ("2040-12-16", "2040-12-30")
 
 // Adds a game that has a 25% sale for all of Autumn.
-fn autumn_game(developer: TestClient) -> Text {
-  path = game_with(developer, [])
+fn autumn_game(developer: TestClient, price: Int = 2_000) -> Text {
+  path = game_with(developer, [], price: price)
   expect accepted(book(developer, path, all_autumn.0, all_autumn.1, percent: 25))
   path
 }
@@ -1079,6 +1084,72 @@ test "no reason says that a discount has to wait longer than a season lets it" w
     expect reply.text_at("next_eligible_day") == "2040-12-16"
     expect reply.text_at("waiting_for.message") == why
     expect reply.text_at("seasons.2.locked_out_by.message") == why
+  })
+}
+
+fn percents_for_winter(developer: TestClient, product: Str) -> Text {
+  developer.get("{product}/eligibility").json_at("seasons.1.percent_for_saving")
+}
+
+test "a developer is told the least discount that shows a saving" with scenarios {
+  with_winter(() => {
+    ann = sign_up("ann")
+    expect percents_for_winter(ann, game_with(ann, [])) == `{"us":1}`
+    expect percents_for_winter(ann, autumn_game(ann)) == `{"us":26}`
+    expect percents_for_winter(ann, autumn_game(ann, price: 10)) == `{"us":31}`
+    expect percents_for_winter(ann, game_with(ann, [], price: 0)) == `{"us":null}`
+
+    locked_out = game_with(ann, [])
+    expect accepted(set_price(ann, locked_out, "us", "2040-11-27", 2_500))
+    expect percents_for_winter(ann, locked_out) == `{}`
+  })
+}
+
+test "a smaller discount is accepted, and advertises nothing" with scenarios {
+  (percent, price, saving) = each(
+    (25, 1_500, "null"),
+    (26, 1_480, `{"amount":20,"percent":1}`),
+    (50, 1_000, `{"amount":500,"percent":33}`),
+  )
+  with_winter(() => {
+    ann = sign_up("ann")
+    moss = autumn_game(ann)
+    expect accepted(book(ann, moss, all_winter.0, all_winter.1, percent))
+    offer = ann.get("{moss}/offers/us?day=2040-12-16")
+    expect offer.int_at("price") == price and offer.json_at("saving") == saving
+    expect percents_for_winter(ann, moss) == `{"us":26}`
+  })
+}
+
+test "a bundle is told the discount to beat, and games booked through it aren't" with scenarios {
+  with_winter(() => {
+    ann = sign_up("ann")
+    games = [autumn_game(ann), game_with(ann, [])]
+    bundle = bundle_of(ann, games)
+    expect percents_for_winter(ann, bundle) == `{"us":13}`
+    expect accepted(book(ann, bundle, all_winter.0, all_winter.1))
+    expect percents_for_winter(ann, bundle) == `{"us":13}`
+    for game in games { expect percents_for_winter(ann, game) == `{}` }
+  })
+}
+
+test "the discount to beat is for each region that sells it by then, over its own lookback period"
+    with scenarios {
+  with_winter(() => {
+    (staff, ann) = (log_in("staff"), sign_up("ann"))
+    moss = autumn_game(ann)
+    for (region, days, from) in [
+      ("ca", 15, "2040-01-10"),
+      ("mx", 16, "2040-01-10"),
+      ("pr", 30, "2040-12-31"),
+    ] {
+      body = json.object().put("currency", "USD").put("lookback_days", days).finish()
+      expect accepted(staff.put("/regions/{region}", body))
+      expect accepted(set_price(ann, moss, region, from, 2_000))
+    }
+
+    expect percents_for_winter(ann, moss) == `{"us":26,"ca":1,"mx":26}`
+    expect percents_for_winter(ann, bundle_of(ann, [moss, game_with(ann, [])])) == `{"us":13}`
   })
 }
 

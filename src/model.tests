@@ -186,3 +186,19 @@ pub fn Model.lowest(self, target: Target, market: Market, day: Int, lookback: In
 
   seen.min()
 }
+
+// The least percentage at which the promotion would advertise a saving. It's added first unless
+// it's already there.
+pub fn Model.least_percent(self, promotion: Promotion, market: Market, lookback: Int) -> Int? {
+  Promotion { target, first, .. } = promotion
+  var tried = copy self
+  tried.promotions.push_unique(promotion)
+  at = tried.promotions.find(promotion) else panic("it has been added")
+  lowest = try tried.lowest(target, market, first, lookback)
+  for percent in 1..=100 {
+    tried.promotions[at].percent = percent
+    if (try tried.price(target, market, first)) < lowest { return percent }
+  }
+
+  none
+}

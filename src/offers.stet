@@ -117,6 +117,19 @@ fn saving(price: Int, lowest: Int) -> Saving? {
   Saving { amount: lowest - price, percent: (lowest - price) * 100 / lowest }
 }
 
+// The least discount off `full_price` that has a saving to advertise, or none if none has.
+pub fn least_percent(full_price: Int, lowest: Int?) -> Percent? {
+  require full_price >= 0
+  claim every percent: Percent {
+    (lowest is some(least) and discounted(full_price, percent) < least)
+      == (result is some(needed) and percent >= needed)
+  }
+
+  to_beat = try lowest
+  if to_beat <= 0 { return none }
+  if full_price <= to_beat { 1 } else { 100 * (full_price - to_beat) / full_price + 1 }
+}
+
 pub data Offer { price: Int, lowest_recent_price: Int?, sale: Span?, saving: Saving? }
 
 // The lookback period ends as a sale begins, so the saving is the same on each of its days. Returns

@@ -57,3 +57,4 @@ test "a bundle's saving allows for a recent sale of one of its games" {
 }
 
 expect discounted(999, 50) == 499 and discounted(999, 100) == 0
+expect least_percent(0, 5) == 1 and least_percent(999, 1) == 100 and least_percent(5, 0) is none

@@ -1,10 +1,12 @@
 // Takes generated steps, and then compares the core's answers with the model's.
+import ./advice { percents_for_saving }
 import ./deadlines { Deadlines, deadlines }
 import ./eligibility
 import ./model { GameNumber, Market, Model, Move, Promotion, Target, horizon }
 import ./offers
 import ./planned_changes { PlannedChange }
 import ./policy { Waits }
+import ./seasons { Prospect }
 import ./timeline
 import ./world { Few, Step, World, objection }
 
@@ -86,6 +88,34 @@ fn World.check_seasons(self, target: Target) {
         target, :other_price_change, own.other_price_change,
       ),
       discount_end: own.discount_end,
+    }
+  }
+}
+
+// Whether the core shows a saving once it has accepted this sale.
+fn World.shows_saving(self, target: Target, span: Span, percent: Percent, market: Market) -> Bool {
+  var product = @product(target)
+  product.book(product.sale(span, percent, @policy().waits_for(span)), @length_limit(), @today)
+  offers.offer(product, market.name, lookback, span.last)?.saving is not none
+}
+
+fn World.check_percents(self, target: Target) {
+  prospects = @prospects(target)
+  for at, told in percents_for_saving(@product(target), prospects, _ => lookback) {
+    Prospect { season, standing, span, .. } = prospects[at]
+    entry = @entry(target, season.span)
+    applies = entry.target == target and @can_join(@model, target, season.span)
+    for market in Market.all {
+      expect told.has(market.name)
+        == (applies and @model.price(target, market, entry.first) is not none)
+      least = told.get(market.name) else continue
+      expect least == @model.least_percent(entry, market, lookback)
+      if standing is not :eligible { continue }
+
+      expect @shows_saving(target, span, least else 100, market) == (least is not none)
+      if least is some(percent) and percent > 1 {
+        expect not @shows_saving(target, span, percent - 1, market)
+      }
     }
   }
 }
@@ -255,6 +285,7 @@ fn World.check(self) {
     for market in Market.all { @check_prices(target, market) }
     @check_windows(target)
     @check_seasons(target)
+    @check_percents(target)
     if target is :game(game) { @check_planned_changes(game) }
   }
 }

@@ -4,6 +4,7 @@
 import json
 import time
 import server/scenarios { Reply, TestClient, anonymous }
+import ./advice { percents_for_saving }
 import ./blocks { Block }
 import ./days { Day, Span, final_day }
 import ./eligibility { Obstacle, Obstacles }
@@ -224,6 +225,10 @@ fn Served.check_eligibility(self, target: Target) {
   }
 
   prospects = @world.prospects(target)
+  percents = percents_for_saving(product, prospects, code => {
+    lookback(Market.from_name(code) else panic("a World has no other region"))
+  })
+
   expect reply.int_at("seasons.size") == prospects.size
   for at, Prospect { id, season, standing, deadlines, .. } in prospects {
     path = "seasons.{at}"
@@ -236,6 +241,7 @@ fn Served.check_eligibility(self, target: Target) {
       @check_obstacle(reply, "{path}.locked_out_by", obstacle)
     }
 
+    expect reply.json_at("{path}.percent_for_saving") == json.encode(percents[at])
     expect reply.json_at("{path}.last_day_for")
       == json.object()
         .put("launch", date(deadlines.launch))
