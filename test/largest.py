@@ -3,7 +3,8 @@
 
 A busy game is in a bundle with 49 games that have 5,000 prices each, under 100 seasons and the
 longest lookback period. Filling the busy game takes a request for each price and sale, so it has a
-tenth of its quota here, and slow/largest.sh gives it all.
+tenth of its quota here, and slow/largest.sh gives it all. Then 100 other seasons each have
+their own waits, and a bundle of 50 games is sold in 5,000 regions.
 """
 import datetime
 import http.client
@@ -51,8 +52,12 @@ def call(token, method, route, *values, body=None, status=200):
     return json.loads(data) if data else None
 
 
+def log_in_staff():
+    return call(None, "POST", "/login", body={"name": "staff", "password": "a long password"})["token"]
+
+
 def set_policy(regions):
-    staff = call(None, "POST", "/login", body={"name": "staff", "password": "a long password"})["token"]
+    staff = log_in_staff()
     call(staff, "PUT", "/waiting-periods", body={"after_launch": 0, "after_increase": 1, "after_discount": 1})
     call(staff, "PUT", "/longest-sale", body={"days": 3650})
     call(staff, "DELETE", "/me", status=409)
@@ -131,6 +136,33 @@ def check_growth(ann, regions):
     assert ratio < 1.5
 
 
+def check_season_waits(ann, busy, regions):
+    """The store's waits reach across all 100 seasons, so only their own let a sale in."""
+    staff = log_in_staff()
+    for season in call(None, "GET", "/seasons")["seasons"]:
+        call(staff, "DELETE", "/seasons/{}", season["id"], status=204)
+    kinds = ["after_launch", "after_increase", "after_discount"]
+    call(staff, "PUT", "/waiting-periods", body=dict.fromkeys(kinds, 3650))
+    spans = [{"first_day": day(30 * i), "last_day": day(30 * i + 9)} for i in range(1, 101)]
+    for span in spans:
+        season = call(staff, "POST", "/seasons", body={"name": "s" * 200, **span}, status=201)["id"]
+        call(staff, "DELETE", "/seasons/{}/waiting-periods", season, status=204)
+        call(staff, "PUT", "/seasons/{}/waiting-periods", season, body=dict.fromkeys(kinds, 0))
+
+    games = [add_game(ann, dict.fromkeys(regions, 100)) for _ in range(50)]
+    bundle = call(ann, "POST", "/bundles", body={"title": "Wide", "games": games}, status=201)["id"]
+    assert call(ann, "POST", "/bundles/{}/sales", bundle, body={**spans[0], "percent": 50}) == {"locked_out_of": []}
+    told = call(ann, "GET", "/bundles/{}/eligibility", bundle)
+    assert told["windows"][:-1] == spans[1:]
+
+    # The first season's sale is in the lookback period of the next 24.
+    for season, percent in zip(told["seasons"], [1] + [51] * 24 + [1] * 75, strict=True):
+        assert season["percent_for_saving"] == dict.fromkeys(regions, percent), season["first_day"]
+
+    assert len(call(ann, "GET", "/games/{}/eligibility", busy)["seasons"]) == 100
+    assert len(call(ann, "GET", "/games/{}/planned-changes", busy)["changes"]) == PRICES
+
+
 def main():
     codes = itertools.product(string.ascii_lowercase, repeat=3)
     regions = ["".join(letters) for letters in itertools.islice(codes, 5000)]
@@ -146,6 +178,7 @@ def main():
         server.wait()
         server = start()
         check(ann, busy, bundle, regions[0])
+        check_season_waits(ann, busy, regions)
         server.terminate()
         assert server.wait(30) == 0, "the server didn't stop cleanly"
     finally:
