@@ -37,6 +37,10 @@ pub fn Block.until_under(self, waits: Waits) -> Int {
   }
 }
 
+pub spec fn Block.stops_under(self, waits: Waits, span: Span) -> Bool {
+  @from <= span.last and span.first < @until_under(waits)
+}
+
 // When a block that has the store's waits ends for the sales within a season. Their waits reach
 // back to the season's first day, so only one that has begun by then is any shorter.
 pub fn Block.until_in(self, season: SeasonWaits) -> Int {
@@ -45,6 +49,10 @@ pub fn Block.until_in(self, season: SeasonWaits) -> Int {
   } else {
     @until
   }
+}
+
+pub spec fn Block.stops_in(self, season: SeasonWaits, span: Span) -> Bool {
+  @from <= span.last and span.first < @until_in(season)
 }
 
 // The first day on which any new sale has waited for the block's cause. It's when the store's wait

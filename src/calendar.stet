@@ -6,7 +6,7 @@ import server/store
 import ./blocks { Block, Cause, obstacle }
 import ./days { Day, Span }
 import ./history { keeps_history, keeps_sales }
-import ./policy { Waits }
+import ./policy { WaitPolicy, Waits }
 import ./price_waits { all_wait_for_prices }
 import ./prices { Amount, PriceChange, PriceList }
 import ./reasons {
@@ -81,6 +81,44 @@ pub proof fn discounts_keep_their_distance(calendar: Calendar) {
   }
 }
 
+// The harm that a season's waits mustn't do: to let off a sale that has a day outside the season,
+// or to forgive something that happened after the season had begun.
+pub proof fn seasons_forgive_only_what_came_before(
+  calendar: Calendar,
+  policy: WaitPolicy,
+  sale: Sale,
+  today: Day,
+) {
+  require sale.waits == policy.waits_for(sale.span), calendar.allows(sale, today)
+
+  spec usual = policy.store
+  spec first = sale.span.first
+  claim first - calendar.launch >= usual.after_launch
+    or is_forgiven(calendar.launch, sale.span, policy)
+  claim every _, list in calendar.prices {
+    every at, change in list.changes {
+      if list.is_increase(at, calendar.launch) and change.day <= sale.span.last {
+        first - change.day >= usual.after_increase or is_forgiven(change.day, sale.span, policy)
+      }
+    }
+  }
+
+  claim every other in calendar.sales {
+    if other.span.first <= sale.span.last {
+      first - other.span.last > usual.after_discount
+        or is_forgiven(other.span.last + 1, sale.span, policy)
+    }
+  }
+}
+
+// Whether a season that has its own waits has all of the sale's days, and didn't begin before
+// `day`.
+spec fn is_forgiven(day: Int, sale: Span, policy: WaitPolicy) -> Bool {
+  any season in policy.seasons {
+    day <= season.span.first <= sale.first and sale.last <= season.span.last
+  }
+}
+
 pub type Refusal =
   | too_late(earliest: Int)
   | blocked(Block)  // The sale that was asked for can't run then.
@@ -142,7 +180,12 @@ pub fn Calendar.blocks(self, waits: Waits, today: Day) -> List<Block> {
     }
   }
 
+  claim every sale: Sale {
+    @allows(sale, today) == not result.any(block => block.stops_under(sale.waits, sale.span))
+  }
+
   claim every block in result { is_true_of(block, self, waits, today) }
+  claim every block in result { block.until == block.until_under(waits) }
 
   var found: List<Block> = [
     Block { from: 0, until: today + 1, cause: :past },

@@ -1,12 +1,14 @@
 // The dates on which a product may be discounted.
+part proofs/eligibility
+
 import ./blocks { Block }
-import ./calendar { Sale }
+import ./calendar { Calendar, Sale }
 import ./days { Day, Span, final_day }
 import ./policy { SeasonWaits, WaitPolicy, Waits }
 import ./product { Product }
 import ./reasons { is_true_of }
 
-spec fn fits_in(span: Span, windows: [Span]) -> Bool {
+pub spec fn fits_in(span: Span, windows: [Span]) -> Bool {
   any window in windows { window.first <= span.first and span.last <= window.last }
 }
 
@@ -42,15 +44,20 @@ fn gaps(blocks: [Block]) -> List<Span> {
 fn gaps_in(season: SeasonWaits, blocks: [Block]) -> List<Span> {
   claim every span: Span {
     fits_in(span, result)
-      == (season.span.covers(span)
-        and not blocks.any(
-          block => block.from <= span.last and span.first < block.until_in(season)
-        ))
+      == (season.span.covers(span) and not blocks.any(block => block.stops_in(season, span)))
   }
 
   // There may be thousands of earlier blocks for each season, so they aren't copied or sorted.
   var opens: Int = season.span.first, during = List<Block>()
-  for block in blocks {
+  for at, block in blocks {
+    invariant opens >= season.span.first
+    invariant every span: Span {
+      if season.span.covers(span) {
+        (span.first < opens or during.any(later => later.stops(span)))
+          == blocks[..at].any(done => done.stops_in(season, span))
+      }
+    }
+
     if block.from <= season.span.first {
       if block.until > opens { opens = max(opens, block.until_in(season)) }
     } else if block.from <= season.span.last {
@@ -76,8 +83,13 @@ fn outermost(spans: [Span]) -> List<Span> {
   claim every span: Span { fits_in(span, result) == fits_in(span, spans) }
   claim are_staggered(result)
 
+  in_order = spans.sorted_by(span => (span.first, -span.last))
   var kept = List<Span>()
-  for span in spans.sorted_by(span => (span.first, -span.last)) {
+  for at, span in in_order {
+    invariant are_staggered(kept)
+    invariant every one in kept { in_order[..at].has(one) }
+    invariant every i in 0..at { fits_in(in_order[i], kept) }
+
     if kept.last() is some(previous) and span.last <= previous.last { continue }
     kept.push(span)
   }
@@ -98,7 +110,29 @@ pub fn windows(product: Product, policy: WaitPolicy, today: Day) -> List<Span> {
 
   all = product.items.flat_map(item => item.calendar.blocks(policy.store, today))
   to_come = policy.seasons.filter(season => season.span.last > today)
-  outermost(gaps(all) + to_come.flat_map(season => gaps_in(season, all)))
+  usual = gaps(all)
+  seasonal = to_come.flat_map(season => gaps_in(season, all))
+  prove every sale: Sale {
+    (every item in product.items { item.calendar.allows(sale, today) })
+      == not all.any(block => block.stops_under(sale.waits, sale.span))
+  }
+
+  prove every span: Span {
+    fits_in(span, seasonal) == any season in to_come {
+      season.span.covers(span) and not all.any(block => block.stops_in(season, span))
+    }
+  }
+
+  prove every span: Span {
+    (fits_in(span, usual) or fits_in(span, seasonal))
+      == not all.any(block => block.stops_under(policy.waits_for(span), span))
+  } by {
+    sale = Sale { span, percent: 1, waits: policy.waits_for(span) }
+    prove span.first > today or not product.items[0].calendar.allows(sale, today)
+    seasons_add_their_gaps(all, policy, span, today)
+  }
+
+  outermost(usual + seasonal)
 }
 
 pub data Obstacle { game: Text, block: Block }
@@ -114,6 +148,9 @@ pub fn Obstacles.new(product: Product, policy: WaitPolicy, today: Day) -> Obstac
 
 // As `blocks.obstacle`, for a sale whose `waits` may be shorter than those of the blocks.
 fn obstacle_under(waits: Waits, blocks: [Block], span: Span) -> Block? {
+  claim (result is none) == not is_stopped(span, waits, blocks)
+  claim if result is some(found) { found.stops(span) and is_retimed(found, blocks, waits) }
+
   found = try blocks
     .filter(block => block.stops(span) and span.first < block.until_under(waits))
     .max_by(block => block.until_under(waits))
@@ -122,6 +159,14 @@ fn obstacle_under(waits: Waits, blocks: [Block], span: Span) -> Block? {
 
 // Of all that stops a sale of the product on these days, returns what lasts longest.
 pub fn Obstacles.longest(self, span: Span) -> Obstacle? {
+  claim (result is none)
+    == every entry in @games { not is_stopped(span, @policy.waits_for(span), entry.1) }
+  claim if result is some(found) {
+    found.block.stops(span) and any entry in @games {
+      entry.0 == found.game and is_retimed(found.block, entry.1, @policy.waits_for(span))
+    }
+  }
+
   waits = @policy.waits_for(span)
   @games
     .filter_map(((game, all)) => Obstacle { game, block: try obstacle_under(waits, all, span) })
@@ -139,6 +184,14 @@ pub proof fn obstacles_are_true(product: Product, policy: WaitPolicy, sale: Sale
   claim if Obstacles(product, policy, today).longest(sale.span) returns some(found) {
     found.block.stops(sale.span) and any item in product.items {
       item.id == found.game and is_true_of(found.block, item.calendar, sale.waits, today)
+    }
+  }
+
+  if Obstacles(product, policy, today) returns obstacles {
+    prove every at, item in product.items {
+      answer_for(obstacles.games[at].1, item.calendar, sale, today)
+    } by {
+      store_blocks_answer(item.calendar, policy, sale, today)
     }
   }
 }

@@ -121,7 +121,7 @@ fn saving(price: Int, lowest: Int) -> Saving? {
 pub fn least_percent(full_price: Int, lowest: Int?) -> Percent? {
   require full_price >= 0
   claim every percent: Percent {
-    (lowest is some(least) and discounted(full_price, percent) < least)
+    (lowest is some(least) and full_price * (100 - percent) / 100 < least)
       == (result is some(needed) and percent >= needed)
   }
 

@@ -36,12 +36,17 @@ pub data WaitPolicy { store: Waits, seasons: List<SeasonWaits> = [] }
 // The waits that a new sale on these days is accepted under. Within a season, they reach back at
 // least to its first day, so it forgives only what came before it.
 pub fn WaitPolicy.waits_for(self, span: Span) -> Waits {
+  claim never panics
+  claim terminates
   claim every season in @seasons {
     if season.span.covers(span) {
       are_shortened(result, @store, season.waits, season.span, span)
     }
   }
 
+  claim result.after_launch <= @store.after_launch
+    and result.after_increase <= @store.after_increase
+    and result.after_discount <= @store.after_discount
   claim result == @store or any season in @seasons { season.span.covers(span) }
 
   at = @seasons.partition_point(season => season.span.last < span.first)
