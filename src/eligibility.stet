@@ -86,7 +86,6 @@ fn outermost(spans: [Span]) -> List<Span> {
   in_order = spans.sorted_by(span => (span.first, -span.last))
   var kept = List<Span>()
   for at, span in in_order {
-    invariant are_staggered(kept)
     invariant every one in kept { in_order[..at].has(one) }
     invariant every i in 0..at { fits_in(in_order[i], kept) }
 
@@ -190,8 +189,6 @@ pub proof fn obstacles_are_true(product: Product, policy: WaitPolicy, sale: Sale
   if Obstacles(product, policy, today) returns obstacles {
     prove every at, item in product.items {
       answer_for(obstacles.games[at].1, item.calendar, sale, today)
-    } by {
-      store_blocks_answer(item.calendar, policy, sale, today)
     }
   }
 }

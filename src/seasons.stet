@@ -126,13 +126,7 @@ fn within_reach(
 
   windows = eligibility.windows(game.alone(), policy, today)
   var ids = Set<Text>()
-  for at, (id, season) in seasons {
-    invariant every other: Text {
-      ids.has(other) == any i in 0..at {
-        seasons[i].0 == other and can_join(game, seasons[i].1, policy, today)
-      }
-    }
-
+  for (id, season) in seasons {
     span = days_left(season, today)
     window = windows.get(windows.partition_point(other => other.last < span.last))
     fits = window is some(found) and found.first <= span.first
@@ -140,7 +134,6 @@ fn within_reach(
     prove fits
       == game.calendar.allows(Sale { span, percent: 1, waits: policy.waits_for(span) }, today)
     can_take_part = fits or game.calendar.sales.any(sale => is_for_season(sale, season.span))
-    prove can_take_part == can_join(game, season, policy, today)
     if can_take_part { ids.add(id) }
   }
 

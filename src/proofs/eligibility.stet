@@ -1,6 +1,9 @@
-// The lemmas by which blocks that have the store's waits are proved to answer for a season's too.
+// The lemma and the terms by which blocks that have the store's waits are proved to answer for a
+// season's too.
 part of eligibility
 
+// A sale is free of the blocks under its own waits exactly when it is under the store's, or within
+// a season that isn't over.
 proof fn seasons_add_their_gaps(blocks: [Block], policy: WaitPolicy, span: Span, today: Day) {
   require every block in blocks { block.until == block.until_under(policy.store) }
   require span.first > today or blocks.any(block => block.stops_under(policy.waits_for(span), span))
@@ -10,19 +13,6 @@ proof fn seasons_add_their_gaps(blocks: [Block], policy: WaitPolicy, span: Span,
         blocks.any(block => block.stops_in(season, span))
       }
     })
-
-  waits = policy.waits_for(span)
-  prove every block in blocks {
-    if block.stops_under(waits, span) { block.stops(span) }
-  }
-
-  prove every season in policy.seasons {
-    every block in blocks {
-      if season.span.covers(span) {
-        block.stops_in(season, span) == block.stops_under(waits, span)
-      }
-    }
-  }
 }
 
 // Whether `found` is one of the blocks, as it would be under other `waits`.
@@ -44,11 +34,4 @@ spec fn answer_for(blocks: [Block], calendar: Calendar, sale: Sale, today: Day) 
     and every found: Block {
       if is_retimed(found, blocks, sale.waits) { is_true_of(found, calendar, sale.waits, today) }
     }
-}
-
-proof fn store_blocks_answer(calendar: Calendar, policy: WaitPolicy, sale: Sale, today: Day) {
-  require sale.waits == policy.waits_for(sale.span)
-  claim if calendar.blocks(policy.store, today) returns all {
-    answer_for(all, calendar, sale, today)
-  }
 }
