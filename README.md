@@ -1,9 +1,10 @@
 # Game discount waiting periods
 
 An HTTP service that works out when a game may next be discounted. Store staff set the waiting
-periods, the longest sale, the regions and the seasonal sales. Developers plan launches, regional
-prices and sales of games and bundles, and are told the eligible dates and the last day for each
-change. Anyone can ask for today's offer, with its saving against the lowest recent price.
+periods, the longest sale, the regions and the seasonal sales, which may have shorter waits.
+Developers plan launches, regional prices and sales of games and bundles, and are told the eligible
+dates, the last day for each change and the discount that it takes to show a saving. Anyone can ask
+for today's offer, with its saving against the lowest recent price.
 
 ## Running it
 
@@ -39,7 +40,7 @@ path has `PRODUCT`, write `games/:id` or `bundles/:id`.
 | Who | Route | Body, or what it returns |
 |-|-|-|
 | Anyone | `POST /join`, `POST /login` | `name`, `password`. Whoever joins is a developer |
-| | `GET /waiting-periods`, `/longest-sale`, `/regions`, `/seasons` | The store's policy |
+| | `GET /waiting-periods`, `/longest-sale`, `/regions`, `/seasons` | The store's policy. A season has its `waiting_periods`, or null |
 | | `GET /store/:region/PRODUCT` | Today's `price`, `lowest_recent_price` and `saving` |
 | Staff | `PUT /waiting-periods` | `after_launch`, `after_increase`, `after_discount`, in days. Each starts at 30 |
 | | `PUT /longest-sale` | `days`, from 1 to 3,650, counting a sale's first and last. It starts at 30 |
@@ -53,7 +54,7 @@ path has `PRODUCT`, write `games/:id` or `bundles/:id`.
 | | `PUT /games/:id/launch` | `day` |
 | | `PUT` or `DELETE /games/:id/prices/:region/:day` | `amount` |
 | | `POST /PRODUCT/sales`, `DELETE /PRODUCT/sales/:first_day` | `first_day`, `last_day`, `percent` |
-| | `GET /PRODUCT/eligibility` | `next_eligible_day`, what it's `waiting_for`, the `windows` that a sale may lie in, the `longest_sale`, and each season's `status`, its `last_day_for` each kind of change, and the day to `enter_by` for each kind of price |
+| | `GET /PRODUCT/eligibility` | `next_eligible_day`, what it's `waiting_for`, the `windows` that a sale may lie in, the `longest_sale`, and each season's `status`, its `last_day_for` each kind of change, the day to `enter_by` for each kind of price, and its `percent_for_saving` |
 | | `GET /games/:id/planned-changes` | The launch and price changes to come, each with the `last_day` that it can be put off to, and its last day for the `next_season` |
 | | `GET /games/:id/timeline/:region` | Every period of one price, past and planned |
 | | `GET /PRODUCT/offers/:region?day=` | The offer on any day, as things stand |
@@ -76,6 +77,20 @@ A sale that's longer than the longest gets 409 `too_long`, unless it lies wholly
 The `windows` don't allow for that. An accepted sale stands, whatever later happens to the limit or
 the season.
 
+A sale that lies wholly within a season that has its own waits is accepted under shorter ones. Each
+is the season's, or the number of days by which the sale begins after the season does if that's
+more, but never more than the store's. So a season forgives only what came before it. Any other sale
+has the store's waits. A sale's `waiting_periods` are those that it was accepted under, and it keeps
+them. The `windows` are in order of first day, and none lies within another, but two may touch or
+overlap.
+
+A season's `percent_for_saving` gives, by region, the least percentage at which the booked sale, or
+else one on the days that are left, would advertise a saving as things stand, or null if none would.
+It has each region where the product is sold on that sale's first day. It's empty if the product is
+locked out, or is a game that's booked through a bundle. A smaller discount is still accepted.
+Working it out takes time for each region and sale: a bundle of 50 games with 999 sales each takes
+about 0.1 s in 40 regions, and 7 s in 5,000.
+
 A change of launch, price or sale returns the seasons that it has just `locked_out_of`. If the rules
 refuse it, it gets 409 with an `error` code and a `message`. For `not_eligible` and
 `invalidates_sale`, there's also the `game` and the `cause`. NOTES.md has the finer rules.
@@ -85,17 +100,23 @@ refuse it, it gets 409 with an `error` code and a `message`. For `not_eligible` 
 - Every sale in a game's calendar has waited after the launch, each price increase and each earlier
   discount, for the periods that it was accepted under, and no price changes partway through it. No
   edit can produce a calendar that breaks that.
+- When a sale is accepted with less than the store's wait, all of its days are in one season that has
+  its own waits. The launch or increase was no later than that season's first day, or the discount
+  had ended before it.
 - Each edit of a price, a launch or a sale succeeds exactly when the rules allow it, does what was
   asked and changes nothing else in the calendar. A refused one changes nothing there.
 - The reason for a refusal is true: the sale, region and dates that it names are real and do
   conflict, and for a bundle it names the right game. So is the reason for being locked out of a
-  season. Putting it in words is only tested.
+  season. No new sale has waited for a launch, an increase or a discount before the first day that's
+  worked out for it, in a season or not. Putting all that in words is only tested.
 - Quotas aside, a game's or a bundle's sale is accepted exactly when it lies in one of the eligible
   windows, and is either no longer than the longest or within one season. A bundle's is then in
   every game's calendar. A product that's eligible for a season can have a sale on all of the days
   that are left.
 - The lowest recent price is the least that the product cost on any day of the lookback period. A
   saving is the difference from that, with its percentage rounded down.
+- Given a sale's full price and the lowest recent price, `percent_for_saving` is exactly the least
+  discount that beats it. Finding those two prices, and which regions to list, is only tested.
 - A product's standing in each season is right, and so are the seasons that a change is said to have
   cost. A season's last days count back from the booked sale, or else from the days that are left.
   They're exact: a launch or a price on that day doesn't itself invalidate that sale, or any
@@ -111,8 +132,8 @@ refuse it, it gets 409 with an `error` code and a `message`. For `not_eligible` 
 
 **Proved of the saved data,** for every route, and checked on every write too. These trust the
 library's store, its sign-in and the server's clock.
-- A new sale has the waits that staff have set, and is no longer than they allow unless it's within
-  one season.
+- A new sale has the waits that staff have set for its days, the store's or a season's, and is no
+  longer than they allow unless it's within one season.
 - An accepted sale keeps its dates and percentage, unless the change withdraws it and does nothing
   else to that game's calendar. The compiler checks that only the two withdrawal routes can withdraw
   one. That they pick the sale that was asked for is only tested.
@@ -123,14 +144,16 @@ library's store, its sign-in and the server's clock.
   the policy, and a region keeps its currency.
 
 **Only checked on every write,** which saves nothing if one fails: the quotas on games, bundles,
-prices and sales, and that no request deletes a game or a bundle. They go when their developer
-leaves.
+prices and sales, that seasons with their own waits share no day, and that no request deletes a game
+or a bundle. Those go when their developer leaves.
 
 **Only tested:**
 - That the routes give the core the right day, waits, seasons and lookback period, and send its
   answers correctly. Generated plans go through both the server and the core, and are compared.
 - The timeline. It's compared with a day-by-day model, as are the core's other answers and its
   reasons.
+- That a sale at the `percent_for_saving` advertises a saving, and a smaller one doesn't. Generated
+  plans book both. The prices behind it are compared with the model, and with the proved offers.
 - That outsiders can't tell that an unreleased game exists, or what's coming for a game or a bundle
   that's already out. The tests find new routes by themselves. How long a reply takes isn't
   compared.

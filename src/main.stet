@@ -5,12 +5,16 @@
 // - Someone reads or changes another developer's plans. The first claim below and `State.rules`
 //   rule that out, and `plans_stay_out_of_the_offer` covers the shop window.
 // - A sale runs during a wait. Calendar's claims rule that out, and `State.rules` checks its waits.
+// - A season's waits help a sale that they shouldn't. `seasons_forgive_only_what_came_before` rules
+//   that out.
 // - A sale is accepted for longer than staff allow. `State.rules` stops that.
 // - An accepted sale is dropped or altered. `State.rules` and the claims on Calendar below rule
 //   that out.
 // - A refusal gives a false reason. Each edit's claims rule that out, in the terms of reasons.stet.
 // - A bundle's sale misses one of its games. `State.rules` stops that.
 // - A saving is overstated. The claims of `offers.offer` rule that out.
+// - A sale at its `percent_for_saving` shows none. `least_percent` claims otherwise, given prices
+//   that are only tested.
 // - A sale is refused on dates that were shown as eligible. `eligibility.windows` and
 //   `seasons.book_days_left` claim otherwise.
 // - A change on its last day costs a sale. `planned_changes` and `prospects` claim otherwise.
