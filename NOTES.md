@@ -12,10 +12,10 @@ None.
 4. A bundle's discount starts the waiting period for every game in it.
 5. The dates that I'm told can be relied on, with a season's waits as without, so long as my game is
    within its quotas. If I'm told that a date is eligible, a sale on it is accepted, unless it's too
-   long. If I'm told that I'm eligible for a season, a sale on all of its remaining days is accepted.
-   If I'm told the last day for a change, making a change of that kind on that day doesn't cost me
-   the sale. On its last day for a season, a change of that kind never itself invalidates a sale of
-   mine or costs me that season, and I can still enter it on its `enter_by` day.
+   long. If I'm told that I'm eligible for a season, a sale on all of its remaining days is
+   accepted. If I'm told the last day for a change, making a change of that kind on that day doesn't
+   cost me the sale. On its last day for a season, a change of that kind never itself invalidates a
+   sale of mine or costs me that season, and I can still enter it on its `enter_by` day.
 6. Nobody can rewrite what a game has already cost.
 7. Only I can see or change my plans, and only staff can change the store's policy.
 8. No sale is newly accepted for longer than staff allow, unless it's within one season.

@@ -100,9 +100,9 @@ refuse it, it gets 409 with an `error` code and a `message`. For `not_eligible` 
 - Every sale in a game's calendar has waited after the launch, each price increase and each earlier
   discount, for the periods that it was accepted under, and no price changes partway through it. No
   edit can produce a calendar that breaks that.
-- When a sale is accepted with less than the store's wait, all of its days are in one season that has
-  its own waits. The launch or increase was no later than that season's first day, or the discount
-  had ended before it.
+- When a sale is accepted with less than the store's wait, all of its days are in one season that
+  has its own waits. The launch or increase was no later than that season's first day, or the
+  discount had ended before it.
 - Each edit of a price, a launch or a sale succeeds exactly when the rules allow it, does what was
   asked and changes nothing else in the calendar. A refused one changes nothing there.
 - The reason for a refusal is true: the sale, region and dates that it names are real and do
