@@ -1,12 +1,19 @@
 # Notes
 
 ## Open questions about the spec
-None.
+- May a sale that has a season's waits be extended past that season? An extended sale keeps its
+  `waiting_periods`, but rule 10 says that those can't help it there. For now it may be, if it has
+  also waited as long as a new sale on those days would have to. It's held to that from then on,
+  though its `waiting_periods` read as before.
+- Sales that were booked before they could be extended don't record whether their waits were a
+  season's. To be safe, each is treated as if the extra days were past its season. That only matters
+  if a new sale on those days would have longer waits, as when staff have since raised the store's.
 
 ## Rules that must always hold
 1. No game is discounted while it's waiting after its launch, a price increase or another discount.
 2. A sale that was accepted runs as accepted, unless its developer withdraws it. A change that would
-   invalidate it is refused with the reason, and changes nothing.
+   invalidate it is refused with the reason, and changes nothing. Extending a sale only adds days at
+   its end. The days that it already had, and every other accepted sale, run as accepted.
 3. An advertised saving is measured against the exact lowest price in the region's lookback period,
    and is never overstated.
 4. A bundle's discount starts the waiting period for every game in it.
@@ -18,13 +25,16 @@ None.
    sale of mine or costs me that season, and I can still enter it on its `enter_by` day.
 6. Nobody can rewrite what a game has already cost.
 7. Only I can see or change my plans, and only staff can change the store's policy.
-8. No sale is newly accepted for longer than staff allow, unless it's within one season.
+8. No sale is newly accepted for, or extended to, longer than staff allow, unless it's within one
+   season.
 9. A store that has staff never loses them all.
 10. A season's waits never help a sale that has a day outside that season. They never shorten the
     wait after a launch or an increase that's later than its first day, or after a discount that ran
     on any of its days.
 11. A sale at the `percent_for_saving` that I'm told advertises a saving in that region, and a
     smaller one doesn't.
+12. A game waits after an extended sale, its own or a bundle's, just as if the sale had been booked
+    at that length.
 
 ## Other rules
 - Prices and sales change at 00:00 UTC. The server's clock is trusted, so if it's set back past
@@ -70,8 +80,12 @@ None.
 - A last day for a season moves back from every accepted sale, under that sale's own waits. That
   includes sales that are over, and for a bundle, those of any of its games. So it may be a day that
   has gone. `discount_end` doesn't move back.
-- A sale that's withdrawn while it runs ends that night, and its wait starts then. A bundle's sale
-  can only be withdrawn through the bundle.
+- A sale that's withdrawn while it runs ends that night, and its wait starts then. Until then it's
+  still running, so it can be extended. A bundle's sale can only be withdrawn or extended through
+  the bundle.
+- A sale that has a season's shorter waits can be extended under them through that season's last
+  day, even if the season has been removed. A sale that has the store's keeps them on any extra days.
+- If several things stand in the way of an extension, the refusal names just one of them.
 - A sale's price is rounded down. Its lookback period is the days just before its first, so its
   saving is the same throughout. With no sale, it's the days just before the one asked about.
 - A sale that doesn't beat the lowest recent price still runs, and advertises no saving.
