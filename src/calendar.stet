@@ -17,7 +17,16 @@ pub type Percent = Int where 1 <= it <= 100
 
 // A discount in every region. It keeps the `waits` that it was accepted under, so a new policy
 // can't invalidate it. If it has a `bundle`, the discount is on that, and not on the game alone.
-pub data Sale { span: Span, percent: Percent, waits: Waits, bundle: Text? = none }
+pub data Sale {
+  span: Span,
+  percent: Percent,
+  waits: Waits,
+  bundle: Text? = none,
+
+  // The latest last day that its `waits` are known to be good for, whatever becomes of the season
+  // that gave them. It's 0 in a sale that was saved before this was recorded.
+  good_through: Day = 0,
+}
 
 pub type Calendar {
   pub readonly launch: Day,

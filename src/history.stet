@@ -53,11 +53,16 @@ pub fn keeps_sales(before: Calendar, after: Calendar, today: Day) -> Bool {
   after.sales == left and after.launch == before.launch and after.prices == before.prices
 }
 
+fn has_new_waits(policy: WaitPolicy, sale: Sale) -> Bool {
+  sale.waits == policy.waits_for(sale.span)
+    and sale.good_through <= policy.waits_good_through(sale.span)
+}
+
 // Whether each sale to come was there before, or has the policy's waits for its days. A calendar
 // only holds a sale to the waits that the sale itself carries. A new game has no `before`.
 pub fn books_under(policy: WaitPolicy, before: Calendar?, after: Calendar, today: Day) -> Bool {
   after.sales.all(sale => {
-    sale.waits == policy.waits_for(sale.span)
+    has_new_waits(policy, sale)
       or (before is some(was) and (sale.span.first <= today or has_sale(was, sale)))
   })
 }

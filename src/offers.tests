@@ -46,7 +46,7 @@ test "a cut in the regular price isn't advertised as a saving" {
 test "a bundle's saving allows for a recent sale of one of its games" {
   var bundle = pair(game_with_sale(), game())
   bundle.book(
-    bundle.sale(Span { first: 220, last: 225 }, 40, samples.waits),
+    bundle.sale(Span { first: 220, last: 225 }, 40, samples.store_only),
     samples.limit,
     today: 90,
   )

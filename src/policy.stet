@@ -1,6 +1,6 @@
 // What the store's staff decide.
 import json { Json }
-import ./days { Span }
+import ./days { Day, Span, final_day }
 
 pub type RegionCode = Text where is_region_code(it), "must be 2 to 16 lower-case letters or hyphens"
 pub type Currency = Text where is_currency(it), "must be 3 capital letters"
@@ -61,6 +61,23 @@ pub fn WaitPolicy.waits_for(self, span: Span) -> Waits {
   }
 }
 
+// The latest last day that those waits are good for. It's the season's if they're shorter than the
+// store's, which are good for any.
+pub fn WaitPolicy.waits_good_through(self, span: Span) -> Day {
+  claim never panics
+  claim terminates
+  claim if @waits_for(span) == @store {
+    result == final_day
+  } else {
+    every season in @seasons {
+      if season.span.covers(span) { result == season.span.last }
+    }
+  }
+
+  if @waits_for(span) == @store { return final_day }
+  @seasons[@seasons.partition_point(season => season.span.last < span.first)].span.last
+}
+
 // It's the season's, or the days by which the sale begins after the season does if that's more, but
 // never more than the store's.
 spec fn is_shortened(wait: Int, store: Int, own: Int, days_in: Int) -> Bool {
@@ -98,3 +115,12 @@ pub type SeasonName = Text where 1 <= it.size <= 200
 // A store-wide sale, such as the summer's. A product takes part by having a sale on its dates. It
 // may have `waits` of its own.
 pub data Season { name: SeasonName, span: Span, waits: Waits? = none }
+
+test "a season's shorter waits are good through its last day, and the store's for ever" {
+  waits = Waits { after_launch: 7, after_increase: 7, after_discount: 7 }
+  season = SeasonWaits { span: Span { first: 100, last: 140 }, waits }
+  policy = WaitPolicy { store: first_waits, seasons: [season] }
+  (first, last, good_through) =
+    each((100, 104, 140), (129, 140, 140), (130, 140, final_day), (100, 141, final_day))
+  expect policy.waits_good_through(Span { first, last }) == good_through
+}

@@ -4,7 +4,7 @@ part proofs/product
 import ./calendar { Calendar, Percent, Refusal, Sale, is_withdrawn, withdrawals_agree }
 import ./days { Day, Span }
 import ./history { keeps_history, keeps_sales }
-import ./policy { LengthLimit, Waits }
+import ./policy { LengthLimit, WaitPolicy }
 import ./reasons { denies_withdrawal, stops_sale }
 
 pub type Title = Text where 1 <= it.size <= 200
@@ -39,8 +39,10 @@ pub fn Product.change_each(edit self, change: fn(edit Calendar) fails Refusal) {
   }
 }
 
-pub fn Product.sale(self, span: Span, percent: Percent, waits: Waits) -> Sale {
-  Sale { span, percent, waits, bundle: @bundle }
+// A new sale on these days, with the waits that the policy gives it.
+pub fn Product.sale(self, span: Span, percent: Percent, policy: WaitPolicy) -> Sale {
+  (waits, good_through) = (policy.waits_for(span), policy.waits_good_through(span))
+  Sale { span, percent, waits, bundle: @bundle, good_through }
 }
 
 // A bundle's sale goes in the calendar of each of its games, where it waits, and makes others wait,

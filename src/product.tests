@@ -65,8 +65,7 @@ fn World.check_seasons(self, target: Target) {
     expect (prospect.standing is :locked_out(_)) == not @can_join(@model, target, season)
     if prospect.standing is :eligible {
       var product = @product(target)
-      waits = @policy().waits_for(prospect.span)
-      product.book(product.sale(prospect.span, 10, waits), @length_limit(), @today)
+      product.book(product.sale(prospect.span, 10, @policy()), @length_limit(), @today)
     }
 
     if prospect.standing is :locked_out(found) {
@@ -95,7 +94,7 @@ fn World.check_seasons(self, target: Target) {
 // Whether the core shows a saving once it has accepted this sale.
 fn World.shows_saving(self, target: Target, span: Span, percent: Percent, market: Market) -> Bool {
   var product = @product(target)
-  product.book(product.sale(span, percent, @policy().waits_for(span)), @length_limit(), @today)
+  product.book(product.sale(span, percent, @policy()), @length_limit(), @today)
   offers.offer(product, market.name, lookback, span.last)?.saving is not none
 }
 

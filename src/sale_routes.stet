@@ -45,8 +45,7 @@ fn book_bundle(caller: SignedIn<Text>, request: Request, id: Str, new: NewSale) 
 fn book(caller: SignedIn<Text>, request: Request, id: ProductId, new: NewSale) -> Response {
   span = views.span_between(new.first_day, new.last_day)
   replan(caller, request, id, (product, state, today) => {
-    waits = state.wait_policy().waits_for(span)
-    product.book(product.sale(span, new.percent, waits), state.length_limit(), today)
+    product.book(product.sale(span, new.percent, state.wait_policy()), state.length_limit(), today)
   })
 }
 

@@ -26,7 +26,7 @@ test "a sale is for a season if it begins in it or covers it" {
 
 test "a bundle's sale counts for its games, but a game's locks the bundle out" {
   var bundle = pair(game(), game())
-  bundle.book(bundle.sale(summer[0].1.span, 10, waits), samples.limit, today: 90)
+  bundle.book(bundle.sale(summer[0].1.span, 10, samples.store_only), samples.limit, today: 90)
   expect prospect(bundle).standing is :booked
   expect prospect(alone(bundle.items[1].calendar)).standing is :booked
   expect prospect(pair(game_with_sale(), game())).standing is :locked_out(_)

@@ -202,6 +202,15 @@ test "a new sale has a season's waits exactly when it lies within that season" {
     == if waits == right { none } else { wrong_waits }
 }
 
+test "a new sale's waits aren't recorded as good beyond the season that shortened them" {
+  (waits, good_through) = (each(samples.no_waits, samples.waits), each(210, 211))
+  var before = sample_state()
+  before.seasons.put("summer", Season { name: "Summer", span: sale(200, 210).span, waits })
+  booked = with_sales([Sale { ..sale(200, 204), waits, good_through }], launch: 150)
+  expect broken_rule(before, "ann", state => put_game(edit state, "ann", "fern", booked))
+    == if waits == samples.no_waits and good_through == 211 { wrong_waits } else { none }
+}
+
 test "a new sale is no longer than staff allow, unless it's within one season" {
   (first, last, is_too_long) =
     each((400, 429, false), (400, 430, true), (200, 240, false), (199, 240, true), (200, 241, true))

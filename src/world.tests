@@ -182,8 +182,8 @@ pub fn World.take_step(edit self, step: Step) -> Refused? {
       next = @with_promotion(target, first, span.last, percent)
       dates = @seasons.map(season => (Int(season.first), Int(season.last)))
       is_too_long = model.is_too_long(first, span.last, @longest_sale, dates)
-      (waits, limit) = (@policy().waits_for(span), @length_limit())
-      refused = @replan(target, one => one.book(one.sale(span, percent, waits), limit, today))
+      (policy, limit) = (@policy(), @length_limit())
+      refused = @replan(target, one => one.book(one.sale(span, percent, policy), limit, today))
       (refused, first > today)
     }
     :withdraw(target, first) => {

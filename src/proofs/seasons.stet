@@ -84,5 +84,5 @@ pub fn book_days_left(
   proved require limit.seasons.has(prospect.season.span)
   claim succeeds
 
-  product.book(product.sale(prospect.span, percent, policy.waits_for(prospect.span)), limit, today)
+  product.book(product.sale(prospect.span, percent, policy), limit, today)
 }
