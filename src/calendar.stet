@@ -26,7 +26,13 @@ pub data Sale {
   // The latest last day that its `waits` are known to be good for, whatever becomes of the season
   // that gave them. It's 0 in a sale that was saved before this was recorded.
   good_through: Day = 0,
+
+  // The `waits` that it first had, once it has been extended past what they were good for.
+  booked_waits: Waits? = none,
 }
+
+// The waits that it was booked under, which are the ones that its developer is shown.
+pub fn Sale.waiting_periods(self) -> Waits { @booked_waits else @waits }
 
 pub type Calendar {
   pub readonly launch: Day,

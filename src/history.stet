@@ -14,11 +14,12 @@ fn past_prices(calendar: Calendar, region: Str, today: Day) -> List<PriceChange>
   list.changes.filter(change => change.day <= today)
 }
 
-// A sale that's running is cut off at today.
+// Each is as it was booked, and one that's running is cut off at today.
 fn past_sales(calendar: Calendar, today: Day) -> List<Sale> {
   calendar.sales.filter_map(sale => {
     if sale.span.first > today { return none }
-    Sale { ..sale, span: Span { first: sale.span.first, last: min(sale.span.last, today) } }
+    span = Span { first: sale.span.first, last: min(sale.span.last, today) }
+    Sale { span, percent: sale.percent, waits: sale.waiting_periods(), bundle: sale.bundle }
   })
 }
 
@@ -36,41 +37,78 @@ pub fn keeps_history(before: Calendar, after: Calendar, today: Day) -> Bool {
 // Whether nobody could buy the game before today, as must be so of one that's just been added.
 pub fn has_no_history(calendar: Calendar, today: Day) -> Bool { calendar.launch >= today }
 
+fn sale_from(calendar: Calendar, first: Day) -> read Sale? {
+  claim if result is some(sale) { calendar.sales.has(sale) }
+  claim every sale in calendar.sales {
+    if sale.span.first == first { result == sale }
+  }
+
+  calendar.sales.get(calendar.sales.partition_point(other => other.span.first < first))
+}
+
 fn has_sale(calendar: Calendar, sale: Sale) -> Bool {
   claim result == calendar.sales.has(sale)
 
-  at = calendar.sales.partition_point(other => other.span.first < sale.span.first)
-  calendar.sales.get(at) == sale
+  sale_from(calendar, sale.span.first) == sale
 }
 
-// Whether every accepted sale is as it was, or else one has been withdrawn and nothing else has
-// changed. So no sale is lost or altered to make way for something else.
+// Whether `was` isn't over, and `now` is the same sale with more days at its end.
+pub fn is_extension(was: Sale, now: Sale, today: Day) -> Bool {
+  now.span.first == was.span.first
+    and today <= was.span.last < now.span.last
+    and now.percent == was.percent
+    and now.bundle == was.bundle
+    and now.waiting_periods() == was.waiting_periods()
+    and now.waits.are_at_least(was.waits)
+}
+
+// Whether every accepted sale is as it was, or else one has been withdrawn or extended and nothing
+// else has changed. So no sale is lost or altered to make way for something else.
 pub fn keeps_sales(before: Calendar, after: Calendar, today: Day) -> Bool {
   at = before.sales.find_where(sale => not has_sale(after, sale)) else return true
   var left = copy before.sales
   first = left[at].span.first
-  if first > today { _ = left.remove(at) } else { left[at].span = Span { first, last: today } }
+  if after.sales.get(at) is some(longer) and is_extension(left[at], longer, today) {
+    left[at] = longer
+  } else if first > today {
+    _ = left.remove(at)
+  } else {
+    left[at].span = Span { first, last: today }
+  }
+
   after.sales == left and after.launch == before.launch and after.prices == before.prices
 }
 
 fn has_new_waits(policy: WaitPolicy, sale: Sale) -> Bool {
   sale.waits == policy.waits_for(sale.span)
+    and sale.booked_waits is none
     and sale.good_through <= policy.waits_good_through(sale.span)
 }
 
-// Whether each sale to come was there before, or has the policy's waits for its days. A calendar
-// only holds a sale to the waits that the sale itself carries. A new game has no `before`.
+// Whether this extends one of the calendar's sales, either on days that its waits were good for, or
+// under waits that are as long as a new sale's.
+fn has_extended_waits(policy: WaitPolicy, before: Calendar, sale: Sale, today: Day) -> Bool {
+  was = sale_from(before, sale.span.first) else return false
+  if not is_extension(was, sale, today) { return false }
+  if sale.span.last <= was.good_through { return sale.good_through == was.good_through }
+  sale.waits.are_at_least(policy.waits_for(sale.span))
+    and sale.good_through <= policy.waits_good_through(sale.span)
+}
+
+// Whether each sale that has days to come was there before, or has the right waits for its days. A
+// calendar only holds a sale to the waits that the sale itself carries. A new game has no `before`.
 pub fn books_under(policy: WaitPolicy, before: Calendar?, after: Calendar, today: Day) -> Bool {
   after.sales.all(sale => {
-    has_new_waits(policy, sale)
-      or (before is some(was) and (sale.span.first <= today or has_sale(was, sale)))
+    if has_new_waits(policy, sale) { return true }
+    was = before else return false
+    sale.span.last <= today or has_sale(was, sale) or has_extended_waits(policy, was, sale, today)
   })
 }
 
-// Whether each sale to come was there before, or is one that the limit allows.
+// Whether each sale that has days to come was there before, or is one that the limit allows.
 pub fn books_within(limit: LengthLimit, before: Calendar?, after: Calendar, today: Day) -> Bool {
   after.sales.all(sale => {
     limit.allows(sale.span)
-      or (before is some(was) and (sale.span.first <= today or has_sale(was, sale)))
+      or (before is some(was) and (sale.span.last <= today or has_sale(was, sale)))
   })
 }

@@ -22,6 +22,12 @@ pub type WaitDays = Int where 0 <= it <= 3_650
 pub data Waits { after_launch: WaitDays, after_increase: WaitDays, after_discount: WaitDays }
 pub Waits is Json
 
+pub fn Waits.are_at_least(self, other: Waits) -> Bool {
+  @after_launch >= other.after_launch
+    and @after_increase >= other.after_increase
+    and @after_discount >= other.after_discount
+}
+
 // These apply until staff set others.
 pub const first_waits = Waits { after_launch: 30, after_increase: 30, after_discount: 30 }
 

@@ -142,20 +142,25 @@ fn with_sales(sales: [Sale], launch: Day = 100) -> Calendar {
 
 const sale_is_lost = "an accepted sale stands until it's withdrawn"
 
-test "one sale may be withdrawn, and no accepted sale may be altered" {
+test "one sale may be withdrawn or extended, and no accepted sale may be altered otherwise" {
   (summer, autumn) = (sale(200, 204), sale(300, 304))
   both = with_sales([summer, autumn])
   expect replacing(both, with_sales([each(summer, autumn)])) is none
   expect replacing(both, with_sales([summer, sale(250, 250), autumn])) is none
+  expect replacing(both, with_sales([sale(200, 205), autumn])) is none
   expect replacing(both, with_sales([])) == sale_is_lost
+  expect replacing(both, with_sales([sale(200, 205)])) == sale_is_lost
+  expect replacing(both, with_sales([sale(200, 205), sale(300, 305)])) == sale_is_lost
 
   altered = each(
     sale(201, 204),
     sale(200, 203),
-    sale(200, 205),
-    sale(200, 204, percent: 49),
-    Sale { ..summer, waits: samples.no_waits },
-    Sale { ..summer, bundle: "plants" },
+    sale(199, 205),
+    sale(200, each(204, 205), percent: 49),
+    Sale { ..sale(200, each(204, 205)), waits: samples.no_waits },
+    Sale { ..sale(200, 205), waits: samples.no_waits, booked_waits: samples.waits },
+    Sale { ..sale(200, 205), booked_waits: samples.no_waits },
+    Sale { ..sale(200, each(204, 205)), bundle: "plants" },
   )
   expect replacing(both, with_sales([altered, autumn])) == sale_is_lost
 }
@@ -165,6 +170,15 @@ test "a running sale may only be cut short at today, and one that's over not at 
   expect (replacing(with_sales([sale(140, 160)]), with_sales([sale(140, last)])) is none)
     == (last == 150)
   expect replacing(with_sales([sale(140, each(145, 160))]), with_sales([])) is not none
+}
+
+test "a sale may be extended through its last day, and no further than staff allow" {
+  (last, to, broken) = each<(Day, Day, Text?)>(
+    (150, 169, none),
+    (149, 150, "what a game has already cost doesn't change"),
+    (150, 170, "a new sale is no longer than staff allow"),
+  )
+  expect replacing(with_sales([sale(140, last)]), with_sales([sale(140, to)])) == broken
 }
 
 test "a sale isn't dropped to make way for a price or a launch" {
@@ -209,6 +223,23 @@ test "a new sale's waits aren't recorded as good beyond the season that shortene
   booked = with_sales([Sale { ..sale(200, 204), waits, good_through }], launch: 150)
   expect broken_rule(before, "ann", state => put_game(edit state, "ann", "fern", booked))
     == if waits == samples.no_waits and good_through == 211 { wrong_waits } else { none }
+}
+
+// The season that gave these waits has gone. The sale is running, or still to come.
+test "an extended sale has the store's waits once it's past what its own were good for" {
+  first = each(145, 151)
+  lenient = Sale { ..sale(first, 155), waits: samples.no_waits, good_through: 160 }
+  (within, beyond) = (sale(first, 160).span, sale(first, 161).span)
+  held = Sale { ..lenient, span: beyond, waits: samples.waits, booked_waits: samples.no_waits }
+  (longer, is_right) = each(
+    (Sale { ..lenient, span: within }, true),
+    (Sale { ..lenient, span: within, good_through: 161 }, false),
+    (Sale { ..lenient, span: beyond }, false),
+    (Sale { ..held, waits: Waits { ..samples.waits, after_increase: 19 } }, false),
+    (held, true),
+  )
+  expect replacing(with_sales([lenient]), with_sales([longer]))
+    == if is_right { none } else { wrong_waits }
 }
 
 test "a new sale is no longer than staff allow, unless it's within one season" {
