@@ -18,6 +18,16 @@ pub data Block { from: Int, until: Int, cause: Cause } where from <= until and f
 
 pub fn Block.stops(self, span: Span) -> Bool { span.first < @until and @from <= span.last }
 
+// The same for an accepted sale that's extended to these days. It may have begun, and it waits only
+// for the discounts before it.
+pub fn Block.stops_longer(self, span: Span) -> Bool {
+  @stops(span) and match @cause {
+    :past => false
+    :discount(other) => other.first < span.first
+    else => true
+  }
+}
+
 // The day from which the wait after it is counted, if it has one.
 pub fn Cause.wait_begins(self) -> Int? {
   match self {

@@ -5,12 +5,13 @@ part proofs/calendar
 import server/store
 import ./blocks { Block, Cause, obstacle }
 import ./days { Day, Span }
-import ./history { keeps_history, keeps_sales }
+import ./history { is_extension, keeps_history, keeps_sales }
 import ./policy { WaitPolicy, Waits }
 import ./price_waits { all_wait_for_prices }
 import ./prices { Amount, PriceChange, PriceList }
 import ./reasons {
-  blames_launch, blames_price, denies_withdrawal, describes_price, is_true_of, stops_sale,
+  blames_launch, blames_price, denies_withdrawal, describes_price, is_true_of, stops_extension,
+  stops_sale,
 }
 
 pub type Percent = Int where 1 <= it <= 100
@@ -34,6 +35,22 @@ pub data Sale {
 // The waits that it was booked under, which are the ones that its developer is shown.
 pub fn Sale.waiting_periods(self) -> Waits { @booked_waits else @waits }
 
+// The same sale with a later last day. A season's waits mustn't help it outside that season, so
+// past the days that its own are good for, it also has to wait as long as a new sale would.
+pub fn Sale.extended_to(self, last: Day, policy: WaitPolicy) -> Sale {
+  require last > @span.last
+
+  span = Span { first: @span.first, last }
+  if last <= @good_through { return Sale { ..self, span } }
+  Sale {
+    ..self,
+    span,
+    waits: @waits.raised_to(policy.waits_for(span)),
+    good_through: policy.waits_good_through(span),
+    booked_waits: @waiting_periods(),
+  }
+}
+
 pub type Calendar {
   pub readonly launch: Day,
   pub readonly prices: Map<Text, PriceList>,  // by region
@@ -49,10 +66,10 @@ pub type Calendar {
     }
   }
   // These cover an edit that's added later too. Each part has its own edits, and only a withdrawal
-  // drops or alters an accepted sale.
+  // or an extension drops or alters an accepted sale.
   claim every method except [move_launch] { @launch == old @launch }
   claim every method except [set_price, cancel_price] { identical(@prices, old @prices) }
-  claim every method except [book, withdraw] { @sales == old @sales }
+  claim every method except [book, withdraw, extend] { @sales == old @sales }
   claim every method { succeeds or identical(self, old self) }
 
 pub Calendar is store.Row, Equal
@@ -134,16 +151,20 @@ spec fn is_forgiven(day: Int, sale: Span, policy: WaitPolicy) -> Bool {
   }
 }
 
+pub type SaleEdit = withdraw | extend
+
 pub type Refusal =
   | too_late(earliest: Int)
   | blocked(Block)  // The sale that was asked for can't run then.
   | too_long(limit: Int)
+  | too_short(last: Day)  // The sale already runs through `last`.
+  | cannot_extend(to: Span, by: Block)
   | invalidates(sale: Span, by: Block)
   | already_launched
   | no_such_price
   | no_such_sale
   | sale_is_over
-  | sale_is_a_bundles
+  | sale_is_a_bundles(SaleEdit)
 
 // A game that has these prices from today, and goes on sale at them when it launches.
 pub fn Calendar.new(launch: Day, amounts: Map<Text, Amount>, today: Day) -> Calendar {
@@ -246,6 +267,33 @@ pub spec fn Calendar.can_withdraw(self, first: Day, bundle: Text?, today: Day) -
   }
 }
 
+// The position of that sale. One can be extended for just as long as it can be withdrawn.
+pub fn Calendar.find_editable(
+  self,
+  first: Day,
+  bundle: Text?,
+  wanted: SaleEdit,
+  today: Day,
+) -> Int {
+  claim succeeds == @can_withdraw(first, bundle, today)
+  claim if succeeds {
+    @sales.get(result) is some(sale)
+      and sale.span.first == first
+      and sale.bundle == bundle
+      and sale.span.last >= today
+  }
+
+  claim if fails Refusal(why) { denies_withdrawal(why, @sales, first, bundle, today) }
+
+  at = @sales.find_where(sale => sale.span.first == first) else fail Refusal.no_such_sale
+  if @sales[at].bundle != bundle {
+    fail if bundle is none { Refusal.sale_is_a_bundles(wanted) } else { Refusal.no_such_sale }
+  }
+
+  if @sales[at].span.last < today { fail Refusal.sale_is_over }
+  at
+}
+
 // Whether `after` is `before` but for the sale that begins on `first`, which has gone if it hadn't
 // begun, and otherwise ends today.
 pub spec fn is_withdrawn(before: [Sale], after: [Sale], first: Day, today: Day) -> Bool {
@@ -272,13 +320,43 @@ pub fn Calendar.withdraw(edit self, first: Day, bundle: Text?, today: Day) {
   claim if succeeds { is_withdrawn(old @sales, @sales, first, today) }
   claim if fails Refusal(why) { denies_withdrawal(why, @sales, first, bundle, today) }
 
-  at = @sales.find_where(sale => sale.span.first == first) else fail Refusal.no_such_sale
-  if @sales[at].bundle != bundle {
-    fail if bundle is none { Refusal.sale_is_a_bundles } else { Refusal.no_such_sale }
+  at = @find_editable(first, bundle, :withdraw, today)
+  if first > today { _ = @sales.remove(at) } else { @sales[at].span = Span { first, last: today } }
+}
+
+// Whether the rules let this sale take the place of the one that begins on the same day. It's as
+// `allows`, but the sale may have begun.
+pub spec fn Calendar.allows_instead(self, sale: Sale) -> Bool {
+  waits_for_launch(sale, @launch)
+    and every _, list in @prices { waits_for_prices(sale, list, @launch) }
+    and every other in @sales {
+      other.span.first == sale.span.first
+        or waits_for_discount(sale, other)
+        or waits_for_discount(other, sale)
+    }
+}
+
+pub spec fn is_replaced(before: [Sale], after: [Sale], was: Sale, now: Sale) -> Bool {
+  any at, sale in before { sale == was and after == before.with_item_at(at, now) }
+}
+
+// Puts `longer` in the place of `sale`, or names the earliest thing that stands in its way.
+pub fn Calendar.extend(edit self, sale: Sale, longer: Sale, today: Day) {
+  proved require is_extension(sale, longer, today)
+  claim keeps_history(old self, self, today), keeps_sales(old self, self, today)
+  claim succeeds == ((old @sales).has(sale) and (old self).allows_instead(longer))
+  claim if succeeds { is_replaced(old @sales, @sales, sale, longer) }
+  claim if fails Refusal(why) {
+    if @sales.has(sale) { stops_extension(why, self, longer, today) } else { why is :no_such_sale }
   }
 
-  if @sales[at].span.last < today { fail Refusal.sale_is_over }
-  if first > today { _ = @sales.remove(at) } else { @sales[at].span = Span { first, last: today } }
+  at = @sales.find(sale) else fail Refusal.no_such_sale
+  in_the_way = @blocks(longer.waits, today).filter(block => block.stops_longer(longer.span))
+  if in_the_way.min_by(block => block.from) is some(block) {
+    fail Refusal.cannot_extend(to: longer.span, by: block)
+  }
+
+  @sales[at] = longer
 }
 
 // Fails if a region's having this list, with this launch, would invalidate one of the sales.

@@ -129,3 +129,27 @@ test "a withdrawn sale vanishes if it hasn't begun, and otherwise ends tonight" 
   expect calendar.sales == [sale(200, 200)]
   expect calendar.withdraw(200, bundle: none, today: 201) fails :sale_is_over
 }
+
+fn Calendar.extend_first(edit self, last: Day, today: Day) {
+  was = copy @sales[0]
+  @extend(was, was.extended_to(last, samples.store_only), today)
+}
+
+test "an extension is refused for the first thing that it runs into" {
+  var calendar = game_with_sale()
+  calendar.book(sale(220, 221), today: 100)
+  calendar.book(sale(232, 232), today: 100)
+  expect calendar.extend_first(each(210, 240), today: each(100, 204)) fails :cannot_extend(
+    _,
+    Block { cause: :later_sale(Span { first: 220, last: 221 }), .. },
+  )
+
+  calendar.set_price("eu", price(209, 900), today: 100)
+  expect calendar.extend_first(240, today: 204) fails :cannot_extend(_, Block {
+    cause: :price_change("eu", 209),
+    ..,
+  })
+
+  calendar.extend_first(208, today: 204)
+  expect calendar.sales.map(one => one.span.last) == [208, 221, 232]
+}

@@ -8,7 +8,18 @@ pub type Market = us | eu
 pub type Target = game(GameNumber) | bundle
 
 pub data Rules { launch: Int, increase: Int, discount: Int }
-pub data Promotion { target: Target, first: Int, last: Int, percent: Int, rules: Rules }
+
+// It's held to its `rules`. If those that it was `booked_under` were shorter than the store's, they
+// were the `favor` of a holiday.
+pub data Promotion {
+  target: Target,
+  first: Int,
+  last: Int,
+  percent: Int,
+  rules: Rules,
+  booked_under: Rules,
+  favor: Holiday?,
+}
 
 pub data Model {
   launches: [Int; 2],
@@ -135,15 +146,32 @@ fn shorter(store: Int, own: Int, days_after: Int) -> Int {
   wait
 }
 
+pub fn holiday_of(first: Int, last: Int, holidays: [Holiday]) -> Holiday? {
+  holidays.first_where(one => one.meets(first, first) and one.meets(last, last))
+}
+
 // The rules for a new promotion from `first` through `last`.
 pub fn rules_for(first: Int, last: Int, store: Rules, holidays: [Holiday]) -> Rules {
-  holiday =
-    holidays.first_where(one => one.meets(first, first) and one.meets(last, last)) else return store
+  holiday = holiday_of(first, last, holidays) else return store
   Rules {
     launch: shorter(store.launch, holiday.rules.launch, first - holiday.first),
     increase: shorter(store.increase, holiday.rules.increase, first - holiday.first),
     discount: shorter(store.discount, holiday.rules.discount, first - holiday.first),
   }
+}
+
+// The same promotion on the days of `fresh`, which is what a new one would be. A holiday's favor is
+// no help to one that has a day outside it.
+pub fn Promotion.extended_as(self, fresh: Promotion) -> Promotion {
+  var longer = Promotion { ..self, last: fresh.last }
+  if @favor is some(holiday) and not holiday.meets(fresh.last, fresh.last) {
+    longer.favor = fresh.favor
+    if fresh.rules.launch > @rules.launch { longer.rules.launch = fresh.rules.launch }
+    if fresh.rules.increase > @rules.increase { longer.rules.increase = fresh.rules.increase }
+    if fresh.rules.discount > @rules.discount { longer.rules.discount = fresh.rules.discount }
+  }
+
+  longer
 }
 
 pub type Move = launch | increase | other_price_change

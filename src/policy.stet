@@ -28,6 +28,15 @@ pub fn Waits.are_at_least(self, other: Waits) -> Bool {
     and @after_discount >= other.after_discount
 }
 
+// The longer of each.
+pub fn Waits.raised_to(self, other: Waits) -> Waits {
+  Waits {
+    after_launch: max(@after_launch, other.after_launch),
+    after_increase: max(@after_increase, other.after_increase),
+    after_discount: max(@after_discount, other.after_discount),
+  }
+}
+
 // These apply until staff set others.
 pub const first_waits = Waits { after_launch: 30, after_increase: 30, after_discount: 30 }
 

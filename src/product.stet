@@ -123,6 +123,31 @@ pub fn Product.withdraw(edit self, first: Day, today: Day) {
   }
 }
 
+// Moves the last day of the sale that begins on `first`, in every game that it's in.
+pub fn Product.extend(
+  edit self,
+  first: Day,
+  last: Day,
+  policy: WaitPolicy,
+  limit: LengthLimit,
+  today: Day,
+) {
+  lead = @items[0]
+  at = lead.calendar.find_editable(first, @bundle, :extend, today) catch refusal {
+    fail Refused { game: lead.id, refusal }
+  }
+
+  sale = copy lead.calendar.sales[at]
+  if last == sale.span.last { return }
+  if last < sale.span.last {
+    fail Refused { game: none, refusal: :too_short(sale.span.last) }
+  }
+
+  longer = sale.extended_to(last, policy)
+  if not limit.allows(longer.span) { fail Refused { game: none, refusal: :too_long(limit.days) } }
+  @change_each(calendar => calendar.extend(sale, longer, today))
+}
+
 // The sales of the product itself. A game's leave out those of its bundles.
 pub fn Product.sales(self) -> List<Sale> {
   @items[0].calendar.sales.filter(sale => sale.bundle == @bundle)

@@ -298,11 +298,7 @@ test "the core agrees with a day-by-day model" (steps: List<Step>) {
 
 // Few of the runs above have a plan that a season's waits matter to. Here three seasons have their
 // own, and two of those touch. One more lies within a season, and another ends in one.
-test "the core agrees with the model when most days are in a season" (
-  own: [(Few, Few, Few); 3],
-  steps: List<Step>,
-) {
-  set_time_limit(120s)
+fn seasonal_world(own: [(Few, Few, Few); 3]) -> World {
   var world = World()
   world.waits = Waits { after_launch: 7, after_increase: 6, after_discount: 5 }
   world.seasons =
@@ -311,6 +307,51 @@ test "the core agrees with the model when most days are in a season" (
     _ = world.take_step(:set_season_waits(at, launch, increase, discount))
   }
 
+  world
+}
+
+test "the core agrees with the model when most days are in a season" (
+  own: [(Few, Few, Few); 3],
+  steps: List<Step>,
+) {
+  set_time_limit(120s)
+  var world = seasonal_world(own)
   for step in steps { _ = world.take_step(step) }
   world.check()
+}
+
+test "the core agrees with the model when a sale is extended after each step" (
+  own: [(Few, Few, Few); 3]?,
+  steps: List<(Step, Few, Few)>,
+) {
+  set_time_limit(120s)
+  var world = if own is some(waits) { seasonal_world(waits) } else { World() }
+  for (step, pick, more_days) in steps {
+    _ = world.take_step(step)
+    if world.extension(pick, more_days) is some(extension) { _ = world.take_step(extension) }
+  }
+
+  world.check()
+}
+
+// This doesn't rest on the model's idea of an extension. Each later step is taken in both worlds.
+test "under one policy, extending a sale to come is as good as booking it at that length" (
+  own: [(Few, Few, Few); 3],
+  earlier: List<Step>,
+  target: Target,
+  later: List<Step>,
+) {
+  set_time_limit(120s)
+  var world = seasonal_world(own)
+  for step in earlier { _ = world.take_step(step) }
+  for first in world.today + 1..=24 {
+    var extended = copy world, booked = copy world
+    if extended.take_step(:book(target, first, 0, 25)) is not none { continue }
+    is_refused = extended.take_step(:extend(target, first, first + 3)) is not none
+    expect is_refused == (booked.take_step(:book(target, first, 3, 25)) is not none)
+    if is_refused { continue }
+    for step in later {
+      expect (extended.take_step(step) is none) == (booked.take_step(step) is none)
+    }
+  }
 }

@@ -66,6 +66,26 @@ pub spec fn stops_sale(refusal: Refusal, calendar: Calendar, sale: Sale, today: 
     and is_true_of(block, calendar, sale.waits, today)
 }
 
+// The refusal gives a true reason that stops an accepted sale from becoming `longer`. That's never
+// that it has begun, or that it's in its own way.
+pub spec fn stops_extension(
+  refusal: Refusal,
+  calendar: Calendar,
+  longer: Sale,
+  today: Day,
+) -> Bool {
+  refusal is :cannot_extend(span, block)
+    and span == longer.span
+    and block.stops(span)
+    and is_true_of(block, calendar, longer.waits, today)
+    and match block.cause {
+      :past => false
+      :discount(other) => other.last < span.first
+      :later_sale(other) => other.first > span.first
+      else => true
+    }
+}
+
 // The refusal names one of the sales, and a change in the region's list that would stop it.
 pub spec fn blames_price(
   refusal: Refusal,
@@ -86,8 +106,8 @@ pub spec fn blames_launch(refusal: Refusal, sales: [Sale], launch: Day) -> Bool 
   }
 }
 
-// The refusal says rightly why the sale that begins on `first` can't be withdrawn. To a bundle, a
-// sale that isn't its own doesn't exist.
+// The refusal says rightly why the sale that begins on `first` can't be withdrawn or extended. To
+// a bundle, a sale that isn't its own doesn't exist.
 pub spec fn denies_withdrawal(
   refusal: Refusal,
   sales: [Sale],
@@ -99,7 +119,7 @@ pub spec fn denies_withdrawal(
     :sale_is_over => any sale in sales {
       sale.span.first == first and sale.bundle == bundle and sale.span.last < today
     }
-    :sale_is_a_bundles => bundle is none
+    :sale_is_a_bundles(_) => bundle is none
       and any sale in sales { sale.span.first == first and sale.bundle is not none }
     :no_such_sale => every sale in sales {
       sale.span.first != first or (bundle is not none and sale.bundle != bundle)

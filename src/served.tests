@@ -109,6 +109,9 @@ pub fn Served.take_step(edit self, step: Step) {
   // The server only announces a season that's still to come.
   if step is :add_season(first, _) and first <= @world.today { return }
 
+  // Nothing can be extended through it yet.
+  if step is :extend(_, _, _) { return }
+
   before = copy @world
   outcome = @world.take_step(step)
   (target, reply): (Target, Reply) = match step {
@@ -142,6 +145,7 @@ pub fn Served.take_step(edit self, step: Step) {
       (target, @ann.post("{@path(target)}/sales", body))
     }
     :withdraw(target, first) => (target, @ann.delete("{@path(target)}/sales/{date(first)}"))
+    :extend(_, _, _) => panic("there's no route yet")
   }
 
   if outcome is some(refused) {

@@ -67,6 +67,20 @@ fn harm_to_sale(block: Block, policy: WaitPolicy, today: Day) -> Reason {
   }
 }
 
+// Why an accepted sale can't be extended to these days. It has waited for all that came before it,
+// so any of that only stands in its way if it now has to wait longer.
+fn bar_to_extension(block: Block, span: Span) -> Reason {
+  if block.from > span.first {
+    return described(block, "which can't be partway through a sale")
+  }
+
+  described(
+    block,
+    "and the sale's shorter waits don't cover the extra days, "
+      + "so its wait would last until {date_of(block.until)}",
+  )
+}
+
 // If the block's cause starts a wait, the sentence ends with `waiting`.
 fn described(block: Block, waiting: Str) -> Reason {
   (from, until) = (date_of(block.from), date_of(block.until))
@@ -110,6 +124,14 @@ pub fn refused(
       message: "a sale can last at most {limit.with_noun("day", "days")}, "
         + "unless it lies wholly within one season",
     }
+    :too_short(last) => RefusalView {
+      error: "too_short",
+      message: "that sale runs through {date_of(last)}, and can only end sooner by being withdrawn",
+    }
+    :cannot_extend(span, block) => {
+      Reason { cause, message } = bar_to_extension(block, span)
+      RefusalView { error: "not_eligible", message, cause }
+    }
     :invalidates(sale, block) => {
       Reason { cause, message } = harm_to_sale(block, policy, today)
       RefusalView {
@@ -123,9 +145,9 @@ pub fn refused(
       message: "the game is already out",
     }
     :sale_is_over => RefusalView { error: "sale_is_over", message: "that sale has already ended" }
-    :sale_is_a_bundles => RefusalView {
+    :sale_is_a_bundles(wanted) => RefusalView {
       error: "bundle_sale",
-      message: "that sale is a bundle's, so withdraw it there",
+      message: "that sale is a bundle's, so {wanted.name} it there",
     }
     :no_such_price => RefusalView { error: "not_found", message: "no price is set for that day" }
     :no_such_sale => RefusalView { error: "not_found", message: "no such sale begins on that day" }

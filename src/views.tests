@@ -57,10 +57,29 @@ test "each refusal is sent with its status, code, game, cause and message" {
     == "409 too_long moss -: a sale can last at most 1 day, unless it lies wholly within one season"
   expect sent(:already_launched) == "409 already_launched moss -: the game is already out"
   expect sent(:sale_is_over) == "409 sale_is_over moss -: that sale has already ended"
-  expect sent(:sale_is_a_bundles)
+  expect sent(:sale_is_a_bundles(:withdraw))
     == "409 bundle_sale moss -: that sale is a bundle's, so withdraw it there"
+  expect sent(:sale_is_a_bundles(:extend))
+    == "409 bundle_sale moss -: that sale is a bundle's, so extend it there"
+  expect sent(:too_short(5))
+    == "409 too_short moss -: "
+      + "that sale runs through 1970-01-06, and can only end sooner by being withdrawn"
   expect sent(:no_such_price) == "404 not_found moss -: no price is set for that day"
   expect sent(:no_such_sale) == "404 not_found moss -: no such sale begins on that day"
+}
+
+test "an increase stops an extension by being partway through it, or by a longer wait" {
+  (day, ending) = each(
+    (11, "1970-01-12, which can't be partway through a sale"),
+    (
+      10,
+      "1970-01-11, and the sale's shorter waits don't cover the extra days, "
+        + "so its wait would last until 1970-01-14",
+    ),
+  )
+  rise = Block { from: day, until: day + 3, cause: :increase("eu", day) }
+  expect sent(:cannot_extend(sale, rise))
+    == "409 not_eligible moss price_increase: the price in eu rises on {ending}"
 }
 
 // There's no wait from day 15 through 17.

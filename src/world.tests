@@ -11,6 +11,7 @@ import ./seasons { Prospect }
 
 // Few values, so that steps often collide.
 pub type Soon = Int where 0 <= it <= 24
+pub type LastDay = Int where 0 <= it <= 30
 pub type Few = Int where 0 <= it <= 3
 
 pub type Step =
@@ -25,6 +26,7 @@ pub type Step =
   | cancel_price(GameNumber, Market, Soon)
   | book(Target, first: Soon, more_days: Few, Percent)
   | withdraw(Target, Soon)
+  | extend(Target, first: Soon, last: LastDay)
 
 pub data World {
   calendars: List<Calendar>,
@@ -87,7 +89,8 @@ fn World.replan(edit self, target: Target, change: fn(edit Product) fails Refuse
 pub fn World.promotion(self, target: Target, first: Int, last: Int, percent: Int) -> Promotion {
   holidays = @season_waits.map((at, waits) => @holiday(at, waits))
   rules = model.rules_for(first, last, rules_of(@waits), holidays)
-  Promotion { target, first, last, percent, rules }
+  favor = if rules == rules_of(@waits) { none } else { model.holiday_of(first, last, holidays) }
+  Promotion { target, first, last, percent, rules, booked_under: rules, favor }
 }
 
 pub fn World.with_promotion(self, target: Target, first: Int, last: Int, percent: Int) -> Model {
@@ -115,9 +118,28 @@ fn reason(refused: Refused, step: Step) -> Objection {
   match (refused.refusal, step) {
     (:blocked(block), :book(_, first, more_days, _)) =>
       objection(game, Span { first, last: first + more_days }, block)
-    (:invalidates(sale, block), _) => objection(game, sale, block)
+    (:invalidates(sale, block) | :cannot_extend(sale, block), _) => objection(game, sale, block)
     else => panic("only a sale can stand in the way of a step that came in time")
   }
+}
+
+fn World.is_too_long(self, first: Int, last: Int) -> Bool {
+  dates = @seasons.map(season => (Int(season.first), Int(season.last)))
+  model.is_too_long(first, last, @longest_sale, dates)
+}
+
+fn World.find_editable(self, target: Target, first: Int) -> Int? {
+  @model.promotions.find_where(
+    one => one.target == target and one.first == first and one.last >= @today
+  )
+}
+
+// Few generated steps hit on a sale's first day. This one tries to extend a sale that isn't over.
+pub fn World.extension(self, pick: Few, more_days: Few) -> Step? {
+  live = @model.promotions.filter(one => one.last >= @today)
+  if live.is_empty() { return none }
+  one = live[pick % live.size]
+  :extend(one.target, try Soon.of(one.first), try LastDay.of(one.last + 1 + more_days))
 }
 
 // Returns none if the step was accepted.
@@ -180,16 +202,13 @@ pub fn World.take_step(edit self, step: Step) -> Refused? {
     :book(target, first, more_days, percent) => {
       span = Span { first, last: first + more_days }
       next = @with_promotion(target, first, span.last, percent)
-      dates = @seasons.map(season => (Int(season.first), Int(season.last)))
-      is_too_long = model.is_too_long(first, span.last, @longest_sale, dates)
+      is_too_long = @is_too_long(first, span.last)
       (policy, limit) = (@policy(), @length_limit())
       refused = @replan(target, one => one.book(one.sale(span, percent, policy), limit, today))
       (refused, first > today)
     }
     :withdraw(target, first) => {
-      found = next.promotions.find_where(
-        one => one.target == target and one.first == first and one.last >= today
-      )
+      found = @find_editable(target, first)
       if found is some(at) {
         if first > today {
           _ = next.promotions.remove(at)
@@ -199,6 +218,27 @@ pub fn World.take_step(edit self, step: Step) -> Refused? {
       }
 
       (@replan(target, one => one.withdraw(first, today)), found is not none)
+    }
+    :extend(target, first, last) => {
+      (policy, limit) = (@policy(), @length_limit())
+      refused = @replan(target, one => one.extend(first, last, policy, limit, today))
+      at = @find_editable(target, first) else {
+        var denied =
+          @replan(target, one => one.withdraw(first, today)) else panic("it can't be edited")
+        if denied.refusal is :sale_is_a_bundles(_) { denied.refusal = :sale_is_a_bundles(:extend) }
+        expect refused == denied
+        return refused
+      }
+
+      was = @model.promotions[at]
+      expect (refused?.refusal == :too_short(was.last)) == (last < was.last)
+      if last > was.last {
+        next.promotions[at] = was.extended_as(@promotion(target, first, last, was.percent))
+        is_too_long = @is_too_long(first, last)
+        expect (refused?.refusal is some(:too_long(_))) == is_too_long
+      }
+
+      (refused, last >= was.last)
     }
   }
 
