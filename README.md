@@ -54,6 +54,7 @@ path has `PRODUCT`, write `games/:id` or `bundles/:id`.
 | | `PUT /games/:id/launch` | `day` |
 | | `PUT` or `DELETE /games/:id/prices/:region/:day` | `amount` |
 | | `POST /PRODUCT/sales`, `DELETE /PRODUCT/sales/:first_day` | `first_day`, `last_day`, `percent` |
+| | `PUT /PRODUCT/sales/:first_day` | A later `last_day`, for a sale that's upcoming or running |
 | | `GET /PRODUCT/eligibility` | `next_eligible_day`, what it's `waiting_for`, the `windows` that a sale may lie in, the `longest_sale`, and each season's `status`, its `last_day_for` each kind of change, the day to `enter_by` for each kind of price, and its `percent_for_saving` |
 | | `GET /games/:id/planned-changes` | The launch and price changes to come, each with the `last_day` that it can be put off to, and its last day for the `next_season` |
 | | `GET /games/:id/timeline/:region` | Every period of one price, past and planned |
@@ -83,6 +84,20 @@ more, but never more than the store's. So a season forgives only what came befor
 has the store's waits. A sale's `waiting_periods` are those that it was accepted under, and it keeps
 them. The `windows` are in order of first day, and none lies within another, but two may touch or
 overlap.
+
+A sale can be extended up to and including its last day, and a bundle's is extended in all of its
+games. It keeps its first day, its percentage and its `waiting_periods`, so the extra days have the
+same price and saving. The wait after it counts from the new last day. These are taken in order:
+- A sale that can't be withdrawn gets the same status and code as that would.
+- The last day that it already has gets 200, and changes nothing.
+- An earlier day gets 409 `too_short`. To end a sale early, withdraw it.
+- If the whole sale would be longer than a new one may be, it gets 409 `too_long`.
+- If the extra days would run into a planned price or come too near a later sale, it gets 409
+  `not_eligible`.
+
+A season's shorter waits don't help a sale outside that season. So one that's extended past it also
+gets `not_eligible` unless it has waited as long as a new sale on those days would have to. Later
+changes, and the last days for them, are then held to those longer waits.
 
 A season's `percent_for_saving` gives, by region, the least percentage at which the booked sale, or
 else one on the days that are left, would advertise a saving as things stand, or null if none would.

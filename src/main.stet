@@ -6,10 +6,10 @@
 //   rule that out, and `plans_stay_out_of_the_offer` covers the shop window.
 // - A sale runs during a wait. Calendar's claims rule that out, and `State.rules` checks its waits.
 // - A season's waits help a sale that they shouldn't. `seasons_forgive_only_what_came_before` rules
-//   that out.
-// - A sale is accepted for longer than staff allow. `State.rules` stops that.
-// - An accepted sale is dropped or altered. `State.rules` and the claims on Calendar below rule
-//   that out.
+//   that out, and `State.rules` stops an extension from carrying them out of the season.
+// - A sale is accepted for, or extended to, longer than staff allow. `State.rules` stops that.
+// - An accepted sale is dropped, or altered but for days added at its end. `State.rules` and the
+//   claims on Calendar below rule that out.
 // - A refusal gives a false reason. Each edit's claims rule that out, in the terms of reasons.stet.
 // - A bundle's sale misses one of its games. `State.rules` stops that.
 // - A saving is overstated. The claims of `offers.offer` rule that out.
@@ -49,9 +49,11 @@ claim never uses private_rows.read_as except [
   state.State.rules,
 ]
 
-// `State.rules` lets a change withdraw a sale, but can't tell whether that's what was asked for.
-// Nothing else takes a sale out of a calendar, or makes an empty one to put in its place.
+// `State.rules` lets a change withdraw or extend a sale, but can't tell whether that's what was
+// asked for. Nothing else alters a sale, takes it out of a calendar, or makes an empty one in its
+// place.
 claim never uses Calendar.withdraw except [sale_routes.withdraw_game, sale_routes.withdraw_bundle]
+claim never uses Calendar.extend except [sale_routes.extend_game, sale_routes.extend_bundle]
 claim never uses Calendar.new except [game_routes.add_game]
 
 // Each of these could take away the last member of staff.

@@ -1153,6 +1153,175 @@ test "the discount to beat is for each region that sells it by then, over its ow
   })
 }
 
+fn extend(developer: TestClient, product: Str, first_day: Str, last_day: Str) -> Reply {
+  developer.put("{product}/sales/{first_day}", json.object().put("last_day", last_day).finish())
+}
+
+const march = "2040-03-01"
+
+// Gives a game or a bundle a 25% sale for 1 to 7 March, and returns its path.
+fn on_sale_in_march(developer: TestClient, product: Str) -> Text {
+  expect accepted(book(developer, product, march, "2040-03-07", percent: 25))
+  product
+}
+
+fn march_game(developer: TestClient) -> Text {
+  on_sale_in_march(developer, game_with(developer, []))
+}
+
+fn only_window(developer: TestClient, game: Str) -> Text {
+  reply = developer.get("{game}/eligibility")
+  expect reply.int_at("windows.size") == 1
+  reply.text_at("windows.0.first_day")
+}
+
+// An offer's price, and the amount that it saves.
+fn deal(offer: Reply) -> (Int, Int?) {
+  saves = offer.json_at("saving") != "null"
+  (offer.int_at("price"), if saves { offer.int_at("saving.amount") } else { none })
+}
+
+test "an extended sale is the same sale, and its wait counts from its new last day" with scenarios {
+  with_one_region(() => {
+    ann = sign_up("ann")
+    moss = march_game(ann)
+    expect only_window(ann, moss) == "2040-04-07"
+    for _ in 0..2 {
+      reply = extend(ann, moss, march, "2040-03-14")
+      expect accepted(reply) and reply.body == `{"locked_out_of":[]}`
+    }
+
+    kill()
+    start([])
+    expect ann.get(moss).json_at("sales")
+      == `[{"first_day":"2040-03-01","last_day":"2040-03-14","percent":25,"status":"upcoming",`
+        + `"waiting_periods":{"after_launch":30,"after_increase":30,"after_discount":30}}]`
+    last = ann.get("{moss}/offers/us?day=2040-03-14")
+    expect deal(last) == (1_500, 500) and last.text_at("sale_last_day") == "2040-03-14"
+    expect deal(ann.get("{moss}/offers/us?day=2040-03-15")) == (2_000, none)
+    expect only_window(ann, moss) == "2040-04-14"
+  })
+}
+
+test "a sale can be extended through its last day, and not after" with scenarios {
+  with_one_region(() => {
+    ann = sign_up("ann")
+    (moss, fern) = (march_game(ann), march_game(ann))
+    go_to("2040-03-07")
+    later = log_in("ann")
+    expect accepted(extend(later, moss, march, "2040-03-10"))
+
+    go_to("2040-03-08")
+    for last_day in ["2040-03-06", "2040-03-07", "2040-03-10"] {
+      expect refusal(extend(later, fern, march, last_day)) == "sale_is_over"
+    }
+
+    go_to("2040-03-10")
+    expect deal(anonymous().get("/store/us{moss}")) == (1_500, 500)
+    go_to("2040-03-11")
+    expect deal(anonymous().get("/store/us{moss}")) == (2_000, none)
+  })
+}
+
+test "a sale can't be shortened, or made longer than a new one may be" with scenarios {
+  with_one_region(() => {
+    ann = sign_up("ann")
+    moss = march_game(ann)
+    for last_day in ["2040-03-06", "2040-02-01"] {
+      expect refusal(extend(ann, moss, march, last_day)) == "too_short"
+    }
+
+    expect refusal(extend(ann, moss, march, "2040-03-31")) == "too_long"
+    expect accepted(extend(ann, moss, march, "2040-03-30"))
+
+    // A repeat is safe whatever the limit has become, and a season lifts it.
+    staff = log_in("staff")
+    expect accepted(set_longest_sale(staff, 5))
+    expect accepted(extend(ann, moss, march, "2040-03-30"))
+    expect add_season(staff, "Spring", march, "2040-04-17").status() == 201
+    expect refusal(extend(ann, moss, march, "2040-04-18")) == "too_long"
+    expect accepted(extend(ann, moss, march, "2040-04-17"))
+  })
+}
+
+// The cause and the message of a refusal that names this game.
+fn not_eligible(reply: Reply, game: Str) -> Text {
+  expect refusal(reply) == "not_eligible" and "/games/{reply.text_at("game")}" == game
+  "{reply.text_at("cause")}: {reply.text_at("message")}"
+}
+
+test "an extension stops short of a planned price, and of a later sale's wait" with scenarios {
+  with_one_region(() => {
+    ann = sign_up("ann")
+    (moss, fern) = (march_game(ann), march_game(ann))
+    expect accepted(set_price(ann, moss, "us", "2040-03-12", 1_500))
+    expect not_eligible(extend(ann, moss, march, "2040-03-12"), moss)
+      == "price_change: the price in us changes on 2040-03-12, which can't be partway through a sale"
+    expect refusal(extend(ann, moss, march, "2040-03-31")) == "too_long"
+    expect accepted(extend(ann, moss, march, "2040-03-11"))
+
+    expect accepted(book(ann, fern, "2040-04-20", "2040-04-22"))
+    expect not_eligible(extend(ann, fern, march, "2040-03-21"), fern)
+      == "later_sale: the sale from 2040-04-20 through 2040-04-22 "
+        + "needs other discounts to end before 2040-03-21"
+    expect accepted(extend(ann, fern, march, "2040-03-20"))
+  })
+}
+
+test "an extension says which seasons it has just cost" with scenarios {
+  with_one_region(() => {
+    ann = sign_up("ann")
+    moss = march_game(ann)
+    expect add_season(log_in("staff"), "Spring", "2040-04-10", "2040-04-17").status() == 201
+    expect extend(ann, moss, march, "2040-03-10").json_at("locked_out_of") == "[]"
+    reply = extend(ann, moss, march, "2040-03-11")
+    expect reply.int_at("locked_out_of.size") == 1
+    expect reply.text_at("locked_out_of.0.name") == "Spring"
+  })
+}
+
+// The paths of two games, and of their bundle, which has the sale in March.
+fn march_bundle(developer: TestClient) -> (Text, Text, Text) {
+  games = [game_with(developer, []), game_with(developer, [])]
+  (games[0], games[1], on_sale_in_march(developer, bundle_of(developer, games)))
+}
+
+test "a bundle's sale is extended through the bundle, in all of its games" with scenarios {
+  with_one_region(() => {
+    ann = sign_up("ann")
+    (moss, fern, bundle) = march_bundle(ann)
+    expect refusal(extend(ann, moss, march, "2040-03-14")) == "bundle_sale"
+    expect accepted(extend(ann, bundle, march, "2040-03-14"))
+    expect deal(ann.get("{bundle}/offers/us?day=2040-03-14")) == (3_000, 1_000)
+    for game in [moss, fern] { expect only_window(ann, game) == "2040-04-14" }
+  })
+}
+
+test "a bundle's extension is refused whole if one game stands in its way" with scenarios {
+  with_one_region(() => {
+    ann = sign_up("ann")
+    (moss, fern, bundle) = march_bundle(ann)
+    blocker = if each(true, false) { fern } else { moss }
+    expect accepted(set_price(ann, blocker, "us", "2040-03-12", 1_500))
+    expect not_eligible(extend(ann, bundle, march, "2040-03-14"), blocker)
+      .starts_with("price_change")
+    for game in [moss, fern] {
+      expect ann.get(game).text_at("sales.0.last_day") == "2040-03-07"
+    }
+  })
+}
+
+test "an extension needs one of the developer's own sales, and a real date" with scenarios {
+  with_one_region(() => {
+    ann = sign_up("ann")
+    moss = march_game(ann)
+    expect extend(ann, moss, "2040-03-02", "2040-03-14").status() == 404
+    expect extend(sign_up("bo"), moss, march, "2040-03-14").status() == 404
+    expect extend(ann, bundle_of(ann, [moss, march_game(ann)]), march, "2040-03-14").status() == 404
+    expect extend(ann, moss, march, "2040-02-30").status() == 400
+  })
+}
+
 fn serve_steps(developer: TestClient, steps: [Step]) -> Served {
   var server = Served(log_in("staff"), developer)
   for step in steps {
@@ -1292,6 +1461,7 @@ fn set_up_customer(name: Str) -> Customer {
   for date in ["2027-04-01", "2027-06-01"] { expect accepted(book(developer, bundle, date, date)) }
   expect accepted(developer.delete("{bundle}/sales/2027-06-01"))
   for path in [one, bundle] {
+    expect accepted(extend(developer, path, "2027-04-01", "2027-04-02"))
     expect developer.get("{path}/offers/us?day=2027-04-01").status() == 200
   }
 
@@ -1300,10 +1470,12 @@ fn set_up_customer(name: Str) -> Customer {
   }
 
   expect developer.get("{one}/timeline/us").status() == 200
+  staff = log_in("staff")
+  expect accepted(staff.put(waits_of("Summer"), waits_json(7, 7, 7)))
   Customer {
     people: [developer],
     leavers: [(spare, spare.new_request("POST", "/logout", ""))],
-    staff: [log_in("staff")],
+    staff: [staff],
     staff_only: [
       "PUT /regions/:code",
       "PUT /waiting-periods",

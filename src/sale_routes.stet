@@ -14,11 +14,13 @@ pub fn add_routes(edit router: http.Router<Text>) {
   router.read("GET /bundles/:id/sales", list_bundle_sales)
   router.write("POST /games/:id/sales", book_game)
   router.write("DELETE /games/:id/sales/:first_day", withdraw_game)
+  router.write("PUT /games/:id/sales/:first_day", extend_game)
 
   // These rewrite up to 50 calendars in one change, which takes 0.4 s if all of them are full.
   router.with(http.Options { cpu: 5s }, group => {
     group.write("POST /bundles/:id/sales", book_bundle)
     group.write("DELETE /bundles/:id/sales/:first_day", withdraw_bundle)
+    group.write("PUT /bundles/:id/sales/:first_day", extend_bundle)
   })
 }
 
@@ -60,4 +62,39 @@ fn withdraw_bundle(caller: SignedIn<Text>, request: Request, id: Str, first_day:
     :bundle(id),
     (bundle, _, today) => bundle.withdraw(day_of(first_day), today),
   )
+}
+
+data NewEnd is Json { last_day: Date }
+
+fn extend_game(
+  caller: SignedIn<Text>,
+  request: Request,
+  id: Str,
+  first_day: Date,
+  new: NewEnd,
+) -> Response {
+  extend(caller, request, :game(id), first_day, new)
+}
+
+fn extend_bundle(
+  caller: SignedIn<Text>,
+  request: Request,
+  id: Str,
+  first_day: Date,
+  new: NewEnd,
+) -> Response {
+  extend(caller, request, :bundle(id), first_day, new)
+}
+
+fn extend(
+  caller: SignedIn<Text>,
+  request: Request,
+  id: ProductId,
+  first_day: Date,
+  new: NewEnd,
+) -> Response {
+  (first, last) = (day_of(first_day), day_of(new.last_day))
+  replan(caller, request, id, (product, state, today) => {
+    product.extend(first, last, state.wait_policy(), state.length_limit(), today)
+  })
 }

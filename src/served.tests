@@ -109,9 +109,6 @@ pub fn Served.take_step(edit self, step: Step) {
   // The server only announces a season that's still to come.
   if step is :add_season(first, _) and first <= @world.today { return }
 
-  // Nothing can be extended through it yet.
-  if step is :extend(_, _, _) { return }
-
   before = copy @world
   outcome = @world.take_step(step)
   (target, reply): (Target, Reply) = match step {
@@ -145,7 +142,10 @@ pub fn Served.take_step(edit self, step: Step) {
       (target, @ann.post("{@path(target)}/sales", body))
     }
     :withdraw(target, first) => (target, @ann.delete("{@path(target)}/sales/{date(first)}"))
-    :extend(_, _, _) => panic("there's no route yet")
+    :extend(target, first, last) => {
+      body = json.object().put("last_day", date(last)).finish()
+      (target, @ann.put("{@path(target)}/sales/{date(first)}", body))
+    }
   }
 
   if outcome is some(refused) {
@@ -295,9 +295,9 @@ fn Served.check_sales(self, target: Target) {
     expect reply.text_at("sales.{at}.first_day") == date(one.first)
     expect reply.text_at("sales.{at}.last_day") == date(one.last)
     expect reply.int_at("sales.{at}.percent") == one.percent
-    expect reply.int_at("sales.{at}.waiting_periods.after_launch") == one.rules.launch
-    expect reply.int_at("sales.{at}.waiting_periods.after_increase") == one.rules.increase
-    expect reply.int_at("sales.{at}.waiting_periods.after_discount") == one.rules.discount
+    expect reply.int_at("sales.{at}.waiting_periods.after_launch") == one.booked_under.launch
+    expect reply.int_at("sales.{at}.waiting_periods.after_increase") == one.booked_under.increase
+    expect reply.int_at("sales.{at}.waiting_periods.after_discount") == one.booked_under.discount
     expect (reply.text_at("sales.{at}.status") == "upcoming") == (one.first > @world.today)
     expect (reply.text_at("sales.{at}.status") == "ended") == (one.last < @world.today)
   }
