@@ -464,6 +464,7 @@ fn told_to_outsiders(bo: TestClient, products: [Text]) -> List<Text> {
       }
 
       replies.push(book(client, path, "2027-03-03", "2027-03-03"))
+      replies.push(extend(client, path, "2027-03-03", "2027-03-10"))
       replies.push(client.delete("{path}/sales/2027-03-03"))
     }
   }
@@ -1322,6 +1323,98 @@ test "an extension needs one of the developer's own sales, and a real date" with
   })
 }
 
+test "a sale is extended under its own waits, whatever the store's have become" with scenarios {
+  with_one_region(() => {
+    ann = sign_up("ann")
+    moss = march_game(ann)
+    set_waits(launch: 90, increase: 90, discount: 10)
+    expect accepted(extend(ann, moss, march, "2040-03-14"))
+    expect ann.get(moss).json_at("sales.0.waiting_periods") == waits_json(30, 30, 30)
+    expect accepted(set_price(ann, moss, "us", "2040-01-31", 2_500))
+  })
+}
+
+test "a season's waits carry an extension to that season's end, and no further" with scenarios {
+  with_winter(() => {
+    moss = autumn_game(sign_up("ann"))
+    expect accepted(book(log_in("ann"), moss, all_winter.0, "2040-12-20"))
+    if each(true, false) {
+      season = waits_of("Winter").trim_suffix("/waiting-periods")
+      expect log_in("staff").delete(season).status() == 204
+      kill()
+      start([])
+    }
+
+    go_to(each("2040-12-15", "2040-12-20"))
+    ann = log_in("ann")
+    expect not_eligible(extend(ann, moss, all_winter.0, "2040-12-31"), moss)
+      == "discount: there's a discount from 2040-11-23 through 2040-11-30, "
+        + "and the sale's shorter waits don't cover the extra days, "
+        + "so its wait would last until 2040-12-31"
+    expect accepted(extend(ann, moss, all_winter.0, "2040-12-30"))
+    expect refusal(extend(ann, moss, all_winter.0, "2040-12-31")) == "not_eligible"
+  })
+}
+
+test "a sale that needed no season's help can leave it, and gets none afterwards" with scenarios {
+  with_winter(() => {
+    ann = sign_up("ann")
+    (moss, fern) = (game_with(ann, [all_winter]), game_with(ann, [all_winter]))
+    expect accepted(extend(ann, moss, all_winter.0, "2041-01-02"))
+    expect ann.get(moss).json_at("sales.0.waiting_periods") == winter_waits
+    expect last_days(ann, moss, season: 1) == "2040-11-16 2040-11-16 2040-12-16 2040-11-15"
+    expect refusal(set_price(ann, moss, "us", "2040-11-17", 2_500)) == "invalidates_sale"
+    expect book(ann, moss, all_autumn.0, all_autumn.1).text_at("cause") == "later_sale"
+    expect accepted(set_price(ann, moss, "us", "2040-11-16", 2_500))
+
+    go_to(all_winter.1)
+    expect accepted(extend(log_in("ann"), fern, all_winter.0, "2041-01-02"))
+  })
+}
+
+test "a sale isn't extended into a season that has forgiven it" with scenarios {
+  with_winter(() => {
+    ann = sign_up("ann")
+    moss = game_with(ann, [("2040-12-01", "2040-12-07"), ("2040-12-20", "2040-12-22")])
+    expect extend(ann, moss, "2040-12-01", "2040-12-16").text_at("cause") == "later_sale"
+    expect accepted(extend(ann, moss, "2040-12-01", "2040-12-15"))
+  })
+}
+
+test "of an extension and a change that can't both stand, exactly one is accepted" with scenarios {
+  is_price = each(true, false)
+  with_one_region(() => {
+    ann = sign_up("ann")
+    (moss, fern, bundle) = march_bundle(ann)
+    replies = simulate(only: [], () => tasks.map_index(2, i => {
+      if i == 0 {
+        extend(ann, bundle, march, "2040-03-14")
+      } else if is_price {
+        set_price(ann, fern, "us", "2040-03-12", 1_500)
+      } else {
+        book(ann, fern, "2040-04-10", "2040-04-10")
+      }
+    }))
+
+    expect replies.count(accepted) == 1 and replies.any(reply => reply.status() == 409)
+    expect (ann.get(moss).text_at("sales.0.last_day") == "2040-03-14") == accepted(replies[0])
+  })
+}
+
+test "whatever fails, a bundle's sale is extended in all of its games or none" with scenarios {
+  with_one_region(() => {
+    ann = sign_up("ann")
+    (moss, fern, bundle) = march_bundle(ann)
+    reply = simulate(() => extend(ann, bundle, march, "2040-03-14"))
+    expect ann.get(moss).json_at("sales") == ann.get(fern).json_at("sales")
+    if reply.end is :status(200) { expect only_window(ann, moss) == "2040-04-14" }
+
+    // A client that got no reply tries again.
+    expect accepted(extend(ann, bundle, march, "2040-03-14"))
+    expect only_window(ann, fern) == "2040-04-14"
+  })
+}
+
 fn serve_steps(developer: TestClient, steps: [Step]) -> Served {
   var server = Served(log_in("staff"), developer)
   for step in steps {
@@ -1401,6 +1494,36 @@ test "the server's replies agree with the core when seasons have their own waits
     :book(:game(0), first: 6, more_days: 1, 50),
     :book(:game(0), first: 13, more_days: 0, 50),
     :remove_season_waits(season: 3),
+  ])
+}
+
+// The bundle's sale can't leave its season, and is extended once it has been withdrawn. The second
+// game's can leave, and is then held to the store's waits.
+test "the server's replies agree with the core when sales are extended" with scenarios {
+  compare_with_core([
+    :set_waits(launch: 3, increase: 3, discount: 3),
+    :add_season(first: 5, more_days: 2),
+    :set_season_waits(season: 0, launch: 0, increase: 0, discount: 0),
+    :set_season_waits(season: 1, launch: 0, increase: 0, discount: 0),
+    :book(:bundle, first: 5, more_days: 0, 30),
+    :extend(:bundle, first: 5, last: 8),
+    :extend(:game(0), first: 5, last: 6),
+    :extend(:bundle, first: 5, last: 6),
+    :book(:game(0), first: 12, more_days: 0, 20),
+    :extend(:game(0), first: 12, last: 19),
+    :book(:game(1), first: 22, more_days: 1, 50),
+    :set_price(1, :us, 24, level: 0),
+    :extend(:game(1), first: 22, last: 24),
+    :cancel_price(1, :us, 24),
+    :extend(:game(1), first: 22, last: 28),
+    :set_price(1, :us, 21, level: 3),
+    :next_day,
+    :next_day,
+    :next_day,
+    :next_day,
+    :next_day,
+    :withdraw(:bundle, 5),
+    :extend(:bundle, first: 5, last: 7),
   ])
 }
 
