@@ -77,6 +77,25 @@ def sale(offset):
     return {"first_day": day(offset), "last_day": day(offset), "percent": 50}
 
 
+def extend(ann, kind, product, first, last, status=200):
+    route = f"/{kind}/{{}}/sales/{{}}"
+    return call(ann, "PUT", route, product, day(first), body={"last_day": day(last)}, status=status)
+
+
+def check_extensions(ann, busy, bundle, home):
+    """Makes the bundle's sale as long as one can be, and leaves the busy game's as they were."""
+    assert extend(ann, "bundles", bundle, PRICES, PRICES + 9000, status=409)["error"] == "too_long"
+    extend(ann, "bundles", bundle, PRICES, PRICES + 3649)
+    assert call(ann, "GET", "/bundles/{}/sales", bundle)["sales"][0]["last_day"] == day(PRICES + 3649)
+
+    assert extend(ann, "games", busy, 0, 5000, status=409)["cause"] == "price_change"
+    call(ann, "DELETE", "/games/{}/prices/{}/{}", busy, home, day(1))
+    extend(ann, "games", busy, 0, 1)
+    call(ann, "DELETE", "/games/{}/sales/{}", busy, day(0))
+    call(ann, "POST", "/games/{}/sales", busy, body=sale(0))
+    call(ann, "PUT", "/games/{}/prices/{}/{}", busy, home, day(1), body={"amount": LARGEST_AMOUNT - 1})
+
+
 def fill(ann, regions):
     home = regions[0]
     busy = add_game(ann, {home: LARGEST_AMOUNT})
@@ -97,6 +116,7 @@ def fill(ann, regions):
     call(ann, "DELETE", "/games/{}/prices/{}/{}", busy, home, day(2))
     call(ann, "PUT", "/games/{}/prices/{}/{}", busy, home, day(2), body={"amount": LARGEST_AMOUNT - 2})
     call(ann, "PUT", "/games/{}/launch", busy, body={"day": day(0)})
+    check_extensions(ann, busy, bundle, home)
     call(ann, "DELETE", "/bundles/{}/sales/{}", bundle, day(PRICES))
     call(ann, "POST", "/bundles/{}/sales", bundle, body=sale(PRICES))
     return busy, bundle
@@ -151,7 +171,9 @@ def check_season_waits(ann, busy, regions):
 
     games = [add_game(ann, dict.fromkeys(regions, 100)) for _ in range(50)]
     bundle = call(ann, "POST", "/bundles", body={"title": "Wide", "games": games}, status=201)["id"]
-    assert call(ann, "POST", "/bundles/{}/sales", bundle, body={**spans[0], "percent": 50}) == {"locked_out_of": []}
+    assert call(ann, "POST", "/bundles/{}/sales", bundle, body=sale(30)) == {"locked_out_of": []}
+    assert extend(ann, "bundles", bundle, 30, 40, status=409)["cause"] == "launch"
+    assert extend(ann, "bundles", bundle, 30, 39) == {"locked_out_of": []}
     told = call(ann, "GET", "/bundles/{}/eligibility", bundle)
     assert told["windows"][:-1] == spans[1:]
 
