@@ -35,10 +35,26 @@ pub data Sale {
 // The waits that it was booked under, which are the ones that its developer is shown.
 pub fn Sale.waiting_periods(self) -> Waits { @booked_waits else @waits }
 
+// Whether it has the store's waits, or else one season that has its own has all of its days, and
+// all that its waits are good for.
+pub spec fn Sale.is_fair_under(self, policy: WaitPolicy) -> Bool {
+  @waits.are_at_least(policy.store) or any season in policy.seasons {
+    season.span.covers(@span) and @good_through <= season.span.last
+  }
+}
+
 // The same sale with a later last day. A season's waits mustn't help it outside that season, so
 // past the days that its own are good for, it also has to wait as long as a new sale would.
 pub fn Sale.extended_to(self, last: Day, policy: WaitPolicy) -> Sale {
   require last > @span.last
+  claim result.span.last == last and is_extension(self, result, today: @span.last)
+
+  // The harm: however often it's extended, no season's waits help it on a day outside that season.
+  claim every earlier: WaitPolicy {
+    if @is_fair_under(earlier) {
+      result.is_fair_under(earlier) or result.is_fair_under(policy)
+    }
+  }
 
   span = Span { first: @span.first, last }
   if last <= @good_through { return Sale { ..self, span } }
@@ -220,6 +236,12 @@ pub fn Calendar.blocks(self, waits: Waits, today: Day) -> List<Block> {
     @allows(sale, today) == not result.any(block => block.stops_under(sale.waits, sale.span))
   }
 
+  claim every sale: Sale {
+    if sale.waits == waits and @sales.any(was => was.span.first == sale.span.first) {
+      @allows_instead(sale) == not result.any(block => block.stops_longer(sale.span))
+    }
+  }
+
   claim every block in result { is_true_of(block, self, waits, today) }
   claim every block in result { block.until == block.until_under(waits) }
 
@@ -281,6 +303,7 @@ pub fn Calendar.find_editable(
       and sale.span.first == first
       and sale.bundle == bundle
       and sale.span.last >= today
+      and every other in @sales { other.span.first != first or other == sale }
   }
 
   claim if fails Refusal(why) { denies_withdrawal(why, @sales, first, bundle, today) }
@@ -336,8 +359,11 @@ pub spec fn Calendar.allows_instead(self, sale: Sale) -> Bool {
     }
 }
 
+// Whether `after` has `now` in the place of `was`, and is otherwise `before`.
 pub spec fn is_replaced(before: [Sale], after: [Sale], was: Sale, now: Sale) -> Bool {
-  any at, sale in before { sale == was and after == before.with_item_at(at, now) }
+  after.size == before.size and every sale: Sale {
+    after.has(sale) == (sale == now or (sale != was and before.has(sale)))
+  }
 }
 
 // Puts `longer` in the place of `sale`, or names the earliest thing that stands in its way.

@@ -114,6 +114,14 @@ pub spec fn are_shortened(
     and is_shortened(waits.after_discount, store.after_discount, own.after_discount, days_in)
 }
 
+// Whether each is at least what that sale's would be.
+pub spec fn are_enough(waits: Waits, store: Waits, own: Waits, season: Span, span: Span) -> Bool {
+  days_in = span.first - season.first
+  waits.after_launch >= min(max(own.after_launch, days_in), store.after_launch)
+    and waits.after_increase >= min(max(own.after_increase, days_in), store.after_increase)
+    and waits.after_discount >= min(max(own.after_discount, days_in), store.after_discount)
+}
+
 // How long a sale lasts, counting its first and last days.
 pub type SaleDays = Int where 1 <= it <= 3_650
 

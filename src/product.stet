@@ -1,11 +1,11 @@
 // Something that can be bought and discounted: one game, or a bundle of them.
 part proofs/product
 
-import ./calendar { Calendar, Percent, Refusal, Sale, is_withdrawn, withdrawals_agree }
+import ./calendar { Calendar, Percent, Refusal, Sale, is_replaced, is_withdrawn, withdrawals_agree }
 import ./days { Day, Span }
-import ./history { keeps_history, keeps_sales }
+import ./history { is_extension, keeps_history, keeps_sales }
 import ./policy { LengthLimit, WaitPolicy }
-import ./reasons { denies_withdrawal, stops_sale }
+import ./reasons { denies_withdrawal, stops_extension, stops_sale }
 
 pub type Title = Text where 1 <= it.size <= 200
 
@@ -41,6 +41,8 @@ pub fn Product.change_each(edit self, change: fn(edit Calendar) fails Refusal) {
 
 // A new sale on these days, with the waits that the policy gives it.
 pub fn Product.sale(self, span: Span, percent: Percent, policy: WaitPolicy) -> Sale {
+  claim result.is_fair_under(policy)
+
   (waits, good_through) = (policy.waits_for(span), policy.waits_good_through(span))
   Sale { span, percent, waits, bundle: @bundle, good_through }
 }
@@ -132,6 +134,39 @@ pub fn Product.extend(
   limit: LengthLimit,
   today: Day,
 ) {
+  claim differs_only_in_sales(old self, self)
+  claim if succeeds { keeps_commitments(old self, self, today) }
+  claim if succeeds { leaves_other_sales(old self, self) }
+  claim if succeeds and (old self).is_whole() { @is_whole() }
+  claim if succeeds { extends_under(policy, old self, self, today) }
+
+  spec was = old @items[0]
+  claim if not was.calendar.can_withdraw(first, old @bundle, today) {
+    fails Refused(why)
+      and why.game == was.id
+      and denies_withdrawal(why.refusal, was.calendar.sales, first, @bundle, today)
+  }
+
+  claim every sale in was.calendar.sales {
+    if sale.span.first == first and sale.bundle == old @bundle and sale.span.last >= today {
+      if last == sale.span.last {
+        succeeds and identical(self, old self)
+      } else if last < sale.span.last {
+        fails Refused(why) and why.refusal == :too_short(sale.span.last)
+      } else if not limit.allows(Span { first, last }) {
+        fails Refused(why) and why.refusal == :too_long(limit.days)
+      } else {
+        longer = sale.extended_to(last, policy)
+        succeeds == can_replace(old self, sale, longer)
+          and if fails Refused(why) {
+            blames_a_game(why, old self, sale, longer, today)
+          } else {
+            is_replaced_in_all(old self, self, sale, longer)
+          }
+      }
+    }
+  }
+
   lead = @items[0]
   at = lead.calendar.find_editable(first, @bundle, :extend, today) catch refusal {
     fail Refused { game: lead.id, refusal }
@@ -145,6 +180,17 @@ pub fn Product.extend(
 
   longer = sale.extended_to(last, policy)
   if not limit.allows(longer.span) { fail Refused { game: none, refusal: :too_long(limit.days) } }
+  @extend_each(sale, longer, today)
+}
+
+fn Product.extend_each(edit self, sale: Sale, longer: Sale, today: Day) {
+  proved require is_extension(sale, longer, today)
+  claim succeeds == can_replace(old self, sale, longer)
+  claim differs_only_in_sales(old self, self)
+  claim if succeeds { keeps_commitments(old self, self, today) }
+  claim if succeeds { is_replaced_in_all(old self, self, sale, longer) }
+  claim if fails Refused(why) { blames_a_game(why, old self, sale, longer, today) }
+
   @change_each(calendar => calendar.extend(sale, longer, today))
 }
 

@@ -6,9 +6,12 @@ import server/saved_state { Tx }
 import server/store
 import ./calendar { Calendar, Sale }
 import ./days { Day, Span, day_at }
-import ./history { books_under, books_within, has_no_history, keeps_history, keeps_sales }
+import ./history {
+  books_under, books_within, has_no_history, is_extension, keeps_history, keeps_sales,
+}
 import ./policy {
-  LengthLimit, Region, SaleDays, Season, SeasonWaits, WaitPolicy, Waits, are_shortened, first_waits,
+  LengthLimit, Region, SaleDays, Season, SeasonWaits, WaitPolicy, Waits, are_enough, are_shortened,
+  first_waits,
 }
 import ./product { Item, Product, Title }
 
@@ -61,6 +64,14 @@ pub fn State.has_other_waits(self, id: Str, span: Span) -> Bool {
 pub fn State.wait_policy(self) -> WaitPolicy {
   claim every sale: Sale {
     (sale.waits == result.waits_for(sale.span)) == @sets_waits_of(sale)
+  }
+
+  claim every sale: Sale {
+    sale.waits.are_at_least(result.waits_for(sale.span)) == @is_satisfied_by(sale)
+  }
+
+  claim every sale: Sale {
+    (sale.good_through <= result.waits_good_through(sale.span)) == @vouches_for(sale)
   }
 
   seasons = @seasons.all()

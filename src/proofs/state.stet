@@ -62,9 +62,40 @@ pub spec fn State.sets_waits_of(self, sale: Sale) -> Bool {
     })
 }
 
+// Whether the sale's waits are at least as long as those of a new one on its days.
+pub spec fn State.is_satisfied_by(self, sale: Sale) -> Bool {
+  sale.waits.are_at_least(@waits) or any (_, season) in @seasons.entries() {
+    season.waits is some(own)
+      and season.span.covers(sale.span)
+      and are_enough(sale.waits, @waits, own, season.span, sale.span)
+  }
+}
+
+// Whether the sale's `good_through` stays within any season that shortens the waits for its days.
+pub spec fn State.vouches_for(self, sale: Sale) -> Bool {
+  every (_, season) in @seasons.entries() {
+    if season.waits is some(own) and season.span.covers(sale.span) {
+      sale.good_through <= season.span.last
+        or are_shortened(@waits, @waits, own, season.span, sale.span)
+    }
+  }
+}
+
+spec fn State.lets_extend(self, was: Sale, now: Sale, today: Day) -> Bool {
+  is_extension(was, now, today)
+    and if now.span.last <= was.good_through {
+      now.good_through == was.good_through
+    } else {
+      @is_satisfied_by(now) and @vouches_for(now)
+    }
+}
+
 pub spec fn State.sets_new_waits(self, before: Calendar, after: Calendar, today: Day) -> Bool {
   every sale in after.sales {
-    sale.span.first <= today or before.sales.has(sale) or @sets_waits_of(sale)
+    sale.span.last <= today
+      or before.sales.has(sale)
+      or (@sets_waits_of(sale) and sale.booked_waits is none and @vouches_for(sale))
+      or any was in before.sales { @lets_extend(was, sale, today) }
   }
 }
 
@@ -78,7 +109,7 @@ pub spec fn State.allows_length(self, span: Span) -> Bool {
 // Rule 8, for one game's change.
 pub spec fn State.allows_new_sales(self, before: Calendar, after: Calendar, today: Day) -> Bool {
   every sale in after.sales {
-    sale.span.first <= today or before.sales.has(sale) or @allows_length(sale.span)
+    sale.span.last <= today or before.sales.has(sale) or @allows_length(sale.span)
   }
 }
 
