@@ -153,3 +153,13 @@ test "an extension is refused for the first thing that it runs into" {
   calendar.extend_first(208, today: 204)
   expect calendar.sales.map(one => one.span.last) == [208, 221, 232]
 }
+
+test "a sale that was saved with no record of its waits is extended under today's, if longer" {
+  saved = sale(200, 204)
+  expect saved.good_through == 0 and saved.extended_to(205, samples.store_only).waits == saved.waits
+
+  store = Waits { after_launch: 5, after_increase: 25, after_discount: 10 }
+  longer = saved.extended_to(205, WaitPolicy { store })
+  expect longer.waits == Waits { ..store, after_launch: 30 }
+  expect longer.waiting_periods() == saved.waits
+}
