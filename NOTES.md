@@ -45,7 +45,8 @@
   and a discount whose last day is 1 March allows one from 1 April.
 - Staff may change a wait at any time, the store's or a season's. An accepted sale keeps the waits
   that it was accepted under, whether the new ones are longer or shorter, and even if its season is
-  removed. A withdrawn one can only be booked again under today's.
+  removed. The exception is one that's extended past that season, as above. A withdrawn one
+  can only be booked again under today's.
 - No two seasons that have their own waits share a day. One that's over still counts, until staff
   remove it or its waits.
 - A reason never says that no discount may begin until some day if a season's waits would let one
@@ -84,8 +85,9 @@
   still running, so it can be extended. A bundle's sale can only be withdrawn or extended through
   the bundle.
 - A sale that has a season's shorter waits can be extended under them through that season's last
-  day, even if the season has been removed. A sale that has the store's keeps them on any extra days.
-- If several things stand in the way of an extension, the refusal names just one of them.
+  day, even if the season has been removed. One that has the store's keeps them on any extra days.
+- If several things stand in the way of an extension, the refusal names the earliest. For a bundle,
+  it's the earliest in the first game that has any.
 - A sale's price is rounded down. Its lookback period is the days just before its first, so its
   saving is the same throughout. With no sale, it's the days just before the one asked about.
 - A sale that doesn't beat the lowest recent price still runs, and advertises no saving.

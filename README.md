@@ -118,8 +118,13 @@ refuse it, it gets 409 with an `error` code and a `message`. For `not_eligible` 
 - When a sale is accepted with less than the store's wait, all of its days are in one season that
   has its own waits. The launch or increase was no later than that season's first day, or the
   discount had ended before it.
+- However often a sale is extended, either its waits are at least the store's, or one season that
+  has its own has all of its days. That's as staff had set them when it was booked or extended.
 - Each edit of a price, a launch or a sale succeeds exactly when the rules allow it, does what was
   asked and changes nothing else in the calendar. A refused one changes nothing there.
+- An extension's checks come in the order above. It adds days at a sale's end in each of its games,
+  and keeps its first day, its percentage, its `waiting_periods` and every other sale. Later sales
+  wait from the new last day.
 - The reason for a refusal is true: the sale, region and dates that it names are real and do
   conflict, and for a bundle it names the right game. So is the reason for being locked out of a
   season. No new sale has waited for a launch, an increase or a discount before the first day that's
@@ -148,10 +153,12 @@ refuse it, it gets 409 with an `error` code and a `message`. For `not_eligible` 
 **Proved of the saved data,** for every route, and checked on every write too. These trust the
 library's store, its sign-in and the server's clock.
 - A new sale has the waits that staff have set for its days, the store's or a season's, and is no
-  longer than they allow unless it's within one season.
-- An accepted sale keeps its dates and percentage, unless the change withdraws it and does nothing
-  else to that game's calendar. The compiler checks that only the two withdrawal routes can withdraw
-  one. That they pick the sale that was asked for is only tested.
+  longer than they allow unless it's within one season. An extended sale keeps to that length too.
+  Past the end of a season that shortened its waits, it's held to at least those of a new sale.
+- An accepted sale keeps its dates and percentage, unless the change withdraws it or adds days at
+  its end, and does nothing else to that game's calendar. The compiler checks that only the two
+  withdrawal routes can withdraw one, and only the two extension routes can extend one. That they
+  pick the sale and the day that were asked for is only tested.
 - A game costs what it did on every day through today, and a new game has no past.
 - A bundle's sale is in all of its games and no others, so its offer is the same whichever game it's
   read from, and each of them waits after it. The proof starts from an empty store.
@@ -169,6 +176,8 @@ or a bundle. Those go when their developer leaves.
   reasons.
 - That a sale at the `percent_for_saving` advertises a saving, and a smaller one doesn't. Generated
   plans book both. The prices behind it are compared with the model, and with the proved offers.
+- That a sale's extra days show the same price and saving, that it's held to no longer waits than
+  NOTES.md says, and that a refused extension names the earliest thing in its way.
 - That outsiders can't tell that an unreleased game exists, or what's coming for a game or a bundle
   that's already out. The tests find new routes by themselves. How long a reply takes isn't
   compared.

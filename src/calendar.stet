@@ -16,8 +16,9 @@ import ./reasons {
 
 pub type Percent = Int where 1 <= it <= 100
 
-// A discount in every region. It keeps the `waits` that it was accepted under, so a new policy
-// can't invalidate it. If it has a `bundle`, the discount is on that, and not on the game alone.
+// A discount in every region. It keeps the `waits` that it was booked or extended under, so a new
+// policy can't invalidate it. If it has a `bundle`, the discount is on that, and not on the game
+// alone.
 pub data Sale {
   span: Span,
   percent: Percent,
