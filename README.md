@@ -118,40 +118,48 @@ refuse it, it gets 409 with an `error` code and a `message`. For `not_eligible` 
 - When a sale is accepted with less than the store's wait, all of its days are in one season that
   has its own waits. The launch or increase was no later than that season's first day, or the
   discount had ended before it.
-- However often a sale is extended, either its waits are at least the store's, or one season that
-  has its own has all of its days. That's as staff had set them when it was booked or extended.
-- Each edit of a price, a launch or a sale succeeds exactly when the rules allow it, does what was
-  asked and changes nothing else in the calendar. A refused one changes nothing there.
+- Extending a sale never carries a season's shorter waits outside that season. There it's held to at
+  least the store's waits, or those of another season that has all of its days, as staff had set
+  them when it was booked or extended. Its `waiting_periods` still show the ones that it began with.
+- Quotas aside, each edit of a price, a launch or a sale succeeds exactly when the rules allow it,
+  does what was asked and changes nothing else in the calendar. A refused one changes nothing there.
+  For an extension, that takes its waits as given. That they're no longer than NOTES.md says, and so
+  that it isn't refused needlessly, is only tested.
 - An extension's checks come in the order above. It adds days at a sale's end in each of its games,
-  and keeps its first day, its percentage, its `waiting_periods` and every other sale. Later sales
-  wait from the new last day.
-- The reason for a refusal is true: the sale, region and dates that it names are real and do
-  conflict, and for a bundle it names the right game. So is the reason for being locked out of a
-  season. No new sale has waited for a launch, an increase or a discount before the first day that's
-  worked out for it, in a season or not. Putting all that in words is only tested.
+  and keeps its first day, its percentage and its `waiting_periods`. Later sales wait from the new
+  last day. Every other sale keeps its dates and percentage, but a later one can lose its saving if
+  the extra days fall in its lookback period.
+- The cause of a refusal, or of being locked out of a season, is real. The launch, price or sale
+  that it names does stand in the way, and for a bundle it names the right game. When a new sale has
+  to wait, that wait ends no sooner than the day given, even within a season.
+  The wording of a `message` is only tested. For `invalidates_sale` it can be wrong, as REVIEWS.md
+  shows: its last date is when that sale's own wait would end, and a new sale's may differ.
 - Quotas aside, a game's or a bundle's sale is accepted exactly when it lies in one of the eligible
   windows, and is either no longer than the longest or within one season. A bundle's is then in
   every game's calendar. A product that's eligible for a season can have a sale on all of the days
   that are left.
 - The lowest recent price is the least that the product cost on any day of the lookback period. A
-  saving is the difference from that, with its percentage rounded down.
+  saving is the difference from that, with its percentage rounded down. A bundle's sale counts
+  toward that bundle's lowest price only, and not its games' or another bundle's.
 - Given a sale's full price and the lowest recent price, `percent_for_saving` is exactly the least
   discount that beats it. Finding those two prices, and which regions to list, is only tested.
-- A product's standing in each season is right, and so are the seasons that a change is said to have
-  cost. A season's last days count back from the booked sale, or else from the days that are left.
-  They're exact: a launch or a price on that day doesn't itself invalidate that sale, or any
-  accepted sale of any of the product's games, and on each later day until that sale begins, it
-  would. A discount that ends on its last day has been waited for, and a later one hasn't.
-- A price that doesn't itself invalidate a sale, and has no later price in its region, is accepted
-  by the calendar on every day through its `enter_by`, and on none after.
-- Every planned change is listed. Putting one off to any day through its last, or to its last day
-  for the next season, leaves every accepted sale valid. Up to its day for that season, it doesn't
-  cost a sale in any season. That those days are no earlier than NOTES.md says is only tested.
+- A product's `status` in each season is right. `locked_out_of` has exactly the seasons that a
+  change has cost a game. It leaves out those that only a bundle has lost.
+- A season's last days are exact for the booked sale, or else for one on the days that are left. The
+  last day for a launch or a price is the latest that's in time for that sale and doesn't itself
+  invalidate an accepted sale of any of the product's games. `discount_end` is the latest that an
+  earlier discount may end. If several sales are booked, that it's the first is only tested.
+- A price can be entered on any day through its `enter_by`, and on none after, so long as it doesn't
+  itself invalidate a sale and no later price is planned in its region.
+- Every planned change is listed. Putting one off to any day through its `last_day`, or to its last
+  day for the `next_season`, leaves every accepted sale valid. Putting it off no further than that
+  second day costs no season. That those days aren't needlessly early is only tested.
 - Today's offer doesn't depend on anything that's planned for later, but for the last day of the
   sale that's running. That the routes give away nothing else is only tested.
 
 **Proved of the saved data,** for every route, and checked on every write too. These trust the
-library's store, its sign-in and the server's clock.
+library's store, its sign-in and the server's clock, and assume that data from an earlier release
+kept the same rules.
 - A new sale has the waits that staff have set for its days, the store's or a season's, and is no
   longer than they allow unless it's within one season. An extended sale keeps to that length too.
   Past the end of a season that shortened its waits, it's held to at least those of a new sale.
@@ -176,8 +184,8 @@ or a bundle. Those go when their developer leaves.
   reasons.
 - That a sale at the `percent_for_saving` advertises a saving, and a smaller one doesn't. Generated
   plans book both. The prices behind it are compared with the model, and with the proved offers.
-- That a sale's extra days show the same price and saving, that it's held to no longer waits than
-  NOTES.md says, and that a refused extension names the earliest thing in its way.
+- That a sale's extra days show the same price and saving, and that a refused extension names the
+  earliest thing in its way.
 - That outsiders can't tell that an unreleased game exists, or what's coming for a game or a bundle
   that's already out. The tests find new routes by themselves. How long a reply takes isn't
   compared.
