@@ -63,3 +63,56 @@ I saw each of these. They follow README.md or NOTES.md, but could hurt a user.
    games for 24 to 26 June gets an empty `locked_out_of`, and the bundle becomes `locked_out`.
 7. **A cut changes an accepted sale's price with no warning.** A cut to 1000 on 10 June takes a 25%
    Summer sale from 1500 to 750. The owner has settled this too.
+
+## 2027-01-08, a second look at the same code
+
+One more small bug, which is also a false statement in a refusal that is itself right. I found no
+wrong price, saving or eligible date while the clock runs forward, no lost data and no leak. The two
+bugs above haven't been fixed. Dates, waits and prices are as above.
+
+### What I tried
+- A game at both quotas, with a new price each day, back-to-back sales and 100 seasons. Its
+  timelines and `percent_for_saving` matched my own sums, and its reads took under 0.1 s.
+- A bundle of 50 games with 999 sales of their own each, in 5,000 regions, under 100 seasons. Its
+  eligibility took 5 s, or 7 s for four at once, and didn't hold up the shop window.
+- Data from the first release, with a sale through 2999; a linked data folder; and a second server
+  on the same data, or a journal cut in half, either of which is refused at the start.
+- Leaving while adding games on six connections, and joining again under that name; staff leaving
+  among 300 members; idempotency keys and page cursors used by another developer; repeated fields.
+- In scenario tests that I didn't commit: midnight, a clock that's set back, and seasons that are
+  running or over.
+
+### Bugs
+**1. An increase late in a sale is said to rule out every discount until its wait is over.**
+- Input: Summer is 24 June to 8 July. Set 2500 for 8 July. Then book 24 June to 8 July, or read the
+  game's eligibility.
+- Right answer: 409 `not_eligible` and `locked_out`, with a true reason. The sale has nothing to wait
+  for, and only has to end before 8 July. Extending a sale to that day says so: "the price in us
+  rises on 2040-07-08, which can't be partway through a sale".
+- It said, in the refusal and in `locked_out_by`: "the price in us rises on 2040-07-08, so no
+  discount may begin until 2040-08-07". I then booked 24 June to 7 July, which was accepted. The
+  message is true only of discounts that begin on 8 July or later, and it doesn't say that. A
+  developer who believes it gives up all of Summer, when they need only give up its last day.
+- A sale that runs into a later one is told the same. With 1 to 7 September booked, 25 August to 1
+  September gets "no discount may begin until 2040-10-08", though one that ends by 1 August may.
+
+### For the owner to decide
+I saw each of these. None breaks README.md or NOTES.md, but each could hurt a user.
+
+1. **Staff can be blocked by a season that they can't look up.** Opening is 16 to 18 December and has
+   its own waits. On 19 December, giving Winter (16 to 30 December) its own gets `seasons_overlap`.
+   NOTES.md says to remove Opening or its waits, which takes its id. The refusal doesn't name it,
+   and `GET /seasons` lists only Winter, so staff have to have kept the id.
+2. **An earlier launch silently brings back a price that was corrected.** Add a game at 20 by
+   mistake, and set 2000 for its launch day, 10 January. Moving the launch to 3 January gets 200 with
+   no warning, and its timeline has it selling for 20 through 9 January.
+3. **A game can't be taken out of a region that it was added with,** even years before its launch.
+   That price is dated the day that the game was added, so canceling it gets `too_late`. The game
+   can't be deleted either, so it goes on sale there whenever it launches.
+4. **A sale of a bundle that's sold nowhere uses up its games' season.** Bundle a game that's only in
+   `us` with one that's only in `jp`. It's `eligible` for Summer, and its sale is accepted. The games
+   are then `booked`, and wait afterwards, though the bundle has no offer in any region.
+5. **A clock that's set back a few seconds can erase a sale that has begun.** The shop showed a 50%
+   sale at 00:00 on 1 March. With the clock 5 s back, withdrawing it left no trace. A new 50% sale
+   from 2 March was accepted with no wait, and advertised a saving of 1000 at the same price. The
+   owner has settled that the clock is trusted.
