@@ -1,13 +1,7 @@
 # Notes
 
 ## Open questions about the spec
-- May a sale that has a season's waits be extended past that season? An extended sale keeps its
-  `waiting_periods`, but rule 10 says that those can't help it there. For now it may be, if it has
-  also waited as long as a new sale on those days would have to. It's held to that from then on,
-  though its `waiting_periods` read as before.
-- Sales that were booked before they could be extended don't record whether their waits were a
-  season's. To be safe, each is treated as if the extra days were past its season. That only matters
-  if a new sale on those days would have longer waits, as when staff have since raised the store's.
+None.
 
 ## Rules that must always hold
 1. No game is discounted while it's waiting after its launch, a price increase or another discount.
@@ -45,7 +39,7 @@
   and a discount whose last day is 1 March allows one from 1 April.
 - Staff may change a wait at any time, the store's or a season's. An accepted sale keeps the waits
   that it was accepted under, whether the new ones are longer or shorter, and even if its season is
-  removed. The exception is one that's extended past that season, as above. A withdrawn one
+  removed. The exception is one that's extended past that season, as below. A withdrawn one
   can only be booked again under today's.
 - No two seasons that have their own waits share a day. One that's over still counts, until staff
   remove it or its waits.
@@ -86,6 +80,11 @@
   the bundle.
 - A sale that has a season's shorter waits can be extended under them through that season's last
   day, even if the season has been removed. One that has the store's keeps them on any extra days.
+- It can be extended past that season if it has also waited as long as a new sale on those days
+  would have to. It's held to the longer of each wait from then on.
+- A sale that was booked before sales could be extended doesn't record whether its waits were a
+  season's, so it's treated as if the extra days were past its season. That only matters if a new
+  sale on those days would have longer waits, as when staff have since raised the store's.
 - If several things stand in the way of an extension, the refusal names the earliest. For a bundle,
   it's the earliest in the first game that has any.
 - A sale's price is rounded down. Its lookback period is the days just before its first, so its
