@@ -1415,6 +1415,72 @@ test "whatever fails, a bundle's sale is extended in all of its games or none" w
   })
 }
 
+test "a running sale that's withdrawn can't be extended again, even after a crash" with scenarios {
+  with_one_region(() => {
+    moss = march_game(sign_up("ann"))
+    go_to("2040-03-03")
+    ann = log_in("ann")
+    expect accepted(extend(ann, moss, march, "2040-03-14"))
+    expect accepted(ann.delete("{moss}/sales/{march}"))
+
+    kill()
+    start([])
+    for _ in 0..2 {
+      for last_day in ["2040-03-14", "2040-03-03", "2040-03-02", "2040-12-31"] {
+        expect refusal(extend(ann, moss, march, last_day)) == "sale_withdrawn"
+      }
+
+      expect accepted(ann.delete("{moss}/sales/{march}"))
+    }
+
+    expect anonymous().get("/store/us{moss}").int_at("price") == 1_500
+    expect only_window(ann, moss) == "2040-04-03"
+
+    go_to("2040-03-04")
+    expect anonymous().get("/store/us{moss}").int_at("price") == 2_000
+    expect refusal(extend(ann, moss, march, "2040-03-14")) == "sale_is_over"
+  })
+}
+
+test "a bundle's sale that's withdrawn on its last day can't be extended" with scenarios {
+  with_one_region(() => {
+    (moss, _, bundle) = march_bundle(sign_up("ann"))
+    go_to("2040-03-07")
+    ann = log_in("ann")
+    expect accepted(ann.delete("{bundle}/sales/{march}"))
+    expect refusal(extend(ann, bundle, march, "2040-03-10")) == "sale_withdrawn"
+    expect refusal(extend(ann, moss, march, "2040-03-10")) == "bundle_sale"
+  })
+}
+
+test "a sale that's withdrawn before it begins can be booked again, and extended" with scenarios {
+  with_one_region(() => {
+    moss = march_game(sign_up("ann"))
+    go_to("2040-02-01")
+    ann = log_in("ann")
+    expect accepted(ann.delete("{moss}/sales/{march}"))
+    expect accepted(extend(ann, on_sale_in_march(ann, moss), march, "2040-03-10"))
+  })
+}
+
+test "a sale that's extended and withdrawn at once ends that night" with scenarios {
+  with_one_region(() => {
+    (_, _, bundle) = march_bundle(sign_up("ann"))
+    go_to("2040-03-03")
+    ann = log_in("ann")
+    replies = simulate(only: [], () => tasks.map_index(2, i => {
+      if i == 0 {
+        ann.delete("{bundle}/sales/{march}")
+      } else {
+        extend(ann, bundle, march, "2040-03-14")
+      }
+    }))
+
+    expect accepted(replies[0])
+    expect ann.get("{bundle}/sales").text_at("sales.0.last_day") == "2040-03-03"
+  })
+}
+
 fn serve_steps(developer: TestClient, steps: [Step]) -> Served {
   var server = Served(log_in("staff"), developer)
   for step in steps {
