@@ -31,6 +31,9 @@ pub data Sale {
 
   // The `waits` that it first had, once it has been extended past what they were good for.
   booked_waits: Waits? = none,
+
+  // Whether it was withdrawn while it ran. One that's withdrawn sooner is dropped.
+  is_withdrawn: Bool = false,
 }
 
 // The waits that it was booked under, which are the ones that its developer is shown.
@@ -319,14 +322,15 @@ pub fn Calendar.find_editable(
 }
 
 // Whether `after` is `before` but for the sale that begins on `first`, which has gone if it hadn't
-// begun, and otherwise ends today.
+// begun, and otherwise ends today for good.
 pub spec fn is_withdrawn(before: [Sale], after: [Sale], first: Day, today: Day) -> Bool {
   any at, sale in before {
     sale.span.first == first
       and if first > today {
         after == before.without(at)
       } else {
-        after == before.with_item_at(at, Sale { ..sale, span: Span { first, last: today } })
+        ended = Sale { ..sale, span: Span { first, last: today }, is_withdrawn: true }
+        after == before.with_item_at(at, ended)
       }
   }
 }
@@ -345,7 +349,11 @@ pub fn Calendar.withdraw(edit self, first: Day, bundle: Text?, today: Day) {
   claim if fails Refusal(why) { denies_withdrawal(why, @sales, first, bundle, today) }
 
   at = @find_editable(first, bundle, :withdraw, today)
-  if first > today { _ = @sales.remove(at) } else { @sales[at].span = Span { first, last: today } }
+  if first > today {
+    _ = @sales.remove(at)
+  } else {
+    @sales[at] = Sale { ..@sales[at], span: Span { first, last: today }, is_withdrawn: true }
+  }
 }
 
 // Whether the rules let this sale take the place of the one that begins on the same day. It's as

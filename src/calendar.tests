@@ -126,7 +126,7 @@ test "a withdrawn sale vanishes if it hasn't begun, and otherwise ends tonight" 
 
   calendar = game_with_sale()
   calendar.withdraw(200, bundle: none, today: 200)
-  expect calendar.sales == [sale(200, 200)]
+  expect calendar.sales == [Sale { ..sale(200, 200), is_withdrawn: true }]
   expect calendar.withdraw(200, bundle: none, today: 201) fails :sale_is_over
 }
 

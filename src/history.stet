@@ -52,10 +52,11 @@ fn has_sale(calendar: Calendar, sale: Sale) -> Bool {
   sale_from(calendar, sale.span.first) == sale
 }
 
-// Whether `was` isn't over, and `now` is the same sale with more days at its end.
+// Whether `was` isn't over or withdrawn, and `now` is the same sale with more days at its end.
 pub fn is_extension(was: Sale, now: Sale, today: Day) -> Bool {
   now.span.first == was.span.first
     and today <= was.span.last < now.span.last
+    and not (was.is_withdrawn or now.is_withdrawn)
     and now.percent == was.percent
     and now.bundle == was.bundle
     and now.waiting_periods() == was.waiting_periods()
@@ -73,10 +74,20 @@ pub fn keeps_sales(before: Calendar, after: Calendar, today: Day) -> Bool {
   } else if first > today {
     _ = left.remove(at)
   } else {
-    left[at].span = Span { first, last: today }
+    left[at] = Sale { ..left[at], span: Span { first, last: today }, is_withdrawn: true }
   }
 
   after.sales == left and after.launch == before.launch and after.prices == before.prices
+}
+
+// The harm: a sale that was withdrawn while it ran gains a day. No change that passes both of those
+// tests gives it one, or forgets that it was withdrawn.
+pub proof fn withdrawals_are_final(before: Calendar, after: Calendar, sale: Sale, today: Day) {
+  require keeps_history(before, after, today), keeps_sales(before, after, today)
+  require before.sales.has(sale), sale.is_withdrawn, sale.span.first <= today
+  claim any now in after.sales {
+    now.span.first == sale.span.first and now.span.last <= sale.span.last and now.is_withdrawn
+  }
 }
 
 fn has_new_waits(policy: WaitPolicy, sale: Sale) -> Bool {

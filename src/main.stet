@@ -10,6 +10,8 @@
 // - A sale is accepted for, or extended to, longer than staff allow. `State.rules` stops that.
 // - An accepted sale is dropped, or altered but for days added at its end. `State.rules` and the
 //   claims on Calendar below rule that out.
+// - A withdrawn sale runs past that night. `State.rules` stops that, as `withdrawals_are_final`
+//   shows.
 // - A refusal gives a false reason. Each edit's claims rule that out, in the terms of reasons.stet.
 // - A bundle's sale misses one of its games. `State.rules` stops that.
 // - A saving is overstated. The claims of `offers.offer` rule that out.

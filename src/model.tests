@@ -19,6 +19,7 @@ pub data Promotion {
   rules: Rules,
   booked_under: Rules,
   favor: Holiday?,
+  withdrawn_on: Int? = none,
 }
 
 pub data Model {

@@ -334,6 +334,25 @@ test "the core agrees with the model when a sale is extended after each step" (
   world.check()
 }
 
+test "whatever follows a withdrawal, the sale doesn't run past that night" (
+  earlier: List<Step>,
+  later: List<(Step, Few, Few)>,
+) {
+  set_time_limit(120s)
+  var world = World()
+  for step in earlier { _ = world.take_step(step) }
+  for (step, pick, more_days) in later {
+    _ = world.take_step(:next_day)
+    if world.withdrawal(pick) is some(withdrawal) { expect world.take_step(withdrawal) is none }
+    _ = world.take_step(step)
+    if world.extension(pick, more_days) is some(extension) { _ = world.take_step(extension) }
+    for one in world.model.promotions {
+      night = one.withdrawn_on else continue
+      expect offers.running_sale(world.product(one.target), night)?.span.last == night
+    }
+  }
+}
+
 // This doesn't rest on the model's idea of an extension. Each later step is taken in both worlds.
 test "under one policy, extending a sale to come is as good as booking it at that length" (
   own: [(Few, Few, Few); 3],

@@ -165,11 +165,18 @@ test "one sale may be withdrawn or extended, and no accepted sale may be altered
   expect replacing(both, with_sales([altered, autumn])) == sale_is_lost
 }
 
-test "a running sale may only be cut short at today, and one that's over not at all" {
-  last = each(149, 150, 151)
-  expect (replacing(with_sales([sale(140, 160)]), with_sales([sale(140, last)])) is none)
-    == (last == 150)
+test "a running sale may only be withdrawn at today, and one that's over not at all" {
+  (last, is_withdrawn) = (each(149, 150, 151), each(true, false))
+  ended = Sale { ..sale(140, last), is_withdrawn }
+  expect (replacing(with_sales([sale(140, 160)]), with_sales([ended])) is none)
+    == (last == 150 and is_withdrawn)
   expect replacing(with_sales([sale(140, each(145, 160))]), with_sales([])) is not none
+}
+
+test "a withdrawn sale gains no day, and stays withdrawn" {
+  withdrawn = Sale { ..sale(140, 150), is_withdrawn: true }
+  later = each(sale(140, 150), sale(140, 151), Sale { ..sale(140, 151), is_withdrawn: true })
+  expect replacing(with_sales([withdrawn]), with_sales([later])) == sale_is_lost
 }
 
 test "a sale may be extended through its last day, and no further than staff allow" {

@@ -142,6 +142,14 @@ pub fn World.extension(self, pick: Few, more_days: Few) -> Step? {
   :extend(one.target, try Soon.of(one.first), try LastDay.of(one.last + 1 + more_days))
 }
 
+// Likewise, this withdraws a sale that's running.
+pub fn World.withdrawal(self, pick: Few) -> Step? {
+  running = @model.promotions.filter(one => one.first <= @today <= one.last)
+  if running.is_empty() { return none }
+  one = running[pick % running.size]
+  :withdraw(one.target, try Soon.of(one.first))
+}
+
 // Returns none if the step was accepted.
 pub fn World.take_step(edit self, step: Step) -> Refused? {
   today = @today
@@ -214,6 +222,7 @@ pub fn World.take_step(edit self, step: Step) -> Refused? {
           _ = next.promotions.remove(at)
         } else {
           next.promotions[at].last = today
+          next.promotions[at].withdrawn_on = today
         }
       }
 
@@ -231,6 +240,11 @@ pub fn World.take_step(edit self, step: Step) -> Refused? {
       }
 
       was = @model.promotions[at]
+      if was.withdrawn_on is not none {
+        expect refused is not none
+        return refused
+      }
+
       expect (refused?.refusal == :too_short(was.last)) == (last < was.last)
       if last > was.last {
         next.promotions[at] = was.extended_as(@promotion(target, first, last, was.percent))
