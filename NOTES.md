@@ -29,6 +29,7 @@ None.
     smaller one doesn't.
 12. A game waits after an extended sale, its own or a bundle's, just as if the sale had been booked
     at that length.
+13. A sale that I withdraw never runs past that night.
 
 ## Other rules
 - Prices and sales change at 00:00 UTC. The server's clock is trusted, so if it's set back past
@@ -75,9 +76,11 @@ None.
 - A last day for a season moves back from every accepted sale, under that sale's own waits. That
   includes sales that are over, and for a bundle, those of any of its games. So it may be a day that
   has gone. `discount_end` doesn't move back.
-- A sale that's withdrawn while it runs ends that night, and its wait starts then. Until then it's
-  still running, so it can be extended. A bundle's sale can only be withdrawn or extended through
-  the bundle.
+- A sale that's withdrawn while it runs ends that night, and its wait starts then. Withdrawing it
+  again that day gets 200. One that's withdrawn before it begins is gone, and booking its days again
+  makes a new sale. A bundle's sale can only be withdrawn or extended through the bundle.
+- A withdrawal that was made by a release without `sale_withdrawn` isn't remembered, so that sale
+  can be extended until that night.
 - A sale that has a season's shorter waits can be extended under them through that season's last
   day, even if the season has been removed. One that has the store's keeps them on any extra days.
 - It can be extended past that season if it has also waited as long as a new sale on those days

@@ -89,6 +89,7 @@ A sale can be extended up to and including its last day, and a bundle's is exten
 games. It keeps its first day, its percentage and its `waiting_periods`, so the extra days have the
 same price and saving. The wait after it counts from the new last day. These are taken in order:
 - A sale that can't be withdrawn gets the same status and code as that would.
+- One that was withdrawn while it ran, even on its last day, gets 409 `sale_withdrawn`.
 - The last day that it already has gets 200, and changes nothing.
 - An earlier day gets 409 `too_short`. To end a sale early, withdraw it.
 - If the whole sale would be longer than a new one may be, it gets 409 `too_long`.
@@ -167,6 +168,7 @@ kept the same rules.
   its end, and does nothing else to that game's calendar. The compiler checks that only the two
   withdrawal routes can withdraw one, and only the two extension routes can extend one. That they
   pick the sale and the day that were asked for is only tested.
+- A sale that's withdrawn while it runs ends that night, and no later change gives it another day.
 - A game costs what it did on every day through today, and a new game has no past.
 - A bundle's sale is in all of its games and no others, so its offer is the same whichever game it's
   read from, and each of them waits after it. The proof starts from an empty store.

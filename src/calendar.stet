@@ -50,7 +50,7 @@ pub spec fn Sale.is_fair_under(self, policy: WaitPolicy) -> Bool {
 // The same sale with a later last day. A season's waits mustn't help it outside that season, so
 // past the days that its own are good for, it also has to wait as long as a new sale would.
 pub fn Sale.extended_to(self, last: Day, policy: WaitPolicy) -> Sale {
-  require last > @span.last
+  require last > @span.last, not @is_withdrawn
   claim result.span.last == last and is_extension(self, result, today: @span.last)
 
   // The harm: however often it's extended, no season's waits help it on a day outside that season.
@@ -184,6 +184,7 @@ pub type Refusal =
   | no_such_price
   | no_such_sale
   | sale_is_over
+  | sale_withdrawn
   | sale_is_a_bundles(SaleEdit)
 
 // A game that has these prices from today, and goes on sale at them when it launches.
@@ -293,7 +294,7 @@ pub spec fn Calendar.can_withdraw(self, first: Day, bundle: Text?, today: Day) -
   }
 }
 
-// The position of that sale. One can be extended for just as long as it can be withdrawn.
+// The position of that sale. One that can't be withdrawn can't be extended either.
 pub fn Calendar.find_editable(
   self,
   first: Day,

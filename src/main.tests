@@ -1563,7 +1563,7 @@ test "the server's replies agree with the core when seasons have their own waits
   ])
 }
 
-// The bundle's sale can't leave its season, and is extended once it has been withdrawn. The second
+// The bundle's sale can't leave its season, or be extended once it has been withdrawn. The second
 // game's can leave, and is then held to the store's waits.
 test "the server's replies agree with the core when sales are extended" with scenarios {
   compare_with_core([

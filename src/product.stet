@@ -149,7 +149,9 @@ pub fn Product.extend(
 
   claim every sale in was.calendar.sales {
     if sale.span.first == first and sale.bundle == old @bundle and sale.span.last >= today {
-      if last == sale.span.last {
+      if sale.is_withdrawn {
+        fails Refused(why) and why.refusal is :sale_withdrawn
+      } else if last == sale.span.last {
         succeeds and identical(self, old self)
       } else if last < sale.span.last {
         fails Refused(why) and why.refusal == :too_short(sale.span.last)
@@ -173,6 +175,7 @@ pub fn Product.extend(
   }
 
   sale = copy lead.calendar.sales[at]
+  if sale.is_withdrawn { fail Refused { game: none, refusal: :sale_withdrawn } }
   if last == sale.span.last { return }
   if last < sale.span.last {
     fail Refused { game: none, refusal: :too_short(sale.span.last) }

@@ -145,6 +145,10 @@ pub fn refused(
       message: "the game is already out",
     }
     :sale_is_over => RefusalView { error: "sale_is_over", message: "that sale has already ended" }
+    :sale_withdrawn => RefusalView {
+      error: "sale_withdrawn",
+      message: "that sale has been withdrawn, and ends tonight",
+    }
     :sale_is_a_bundles(wanted) => RefusalView {
       error: "bundle_sale",
       message: "that sale is a bundle's, so {wanted.name} it there",

@@ -57,6 +57,8 @@ test "each refusal is sent with its status, code, game, cause and message" {
     == "409 too_long moss -: a sale can last at most 1 day, unless it lies wholly within one season"
   expect sent(:already_launched) == "409 already_launched moss -: the game is already out"
   expect sent(:sale_is_over) == "409 sale_is_over moss -: that sale has already ended"
+  expect sent(:sale_withdrawn)
+    == "409 sale_withdrawn moss -: that sale has been withdrawn, and ends tonight"
   expect sent(:sale_is_a_bundles(:withdraw))
     == "409 bundle_sale moss -: that sale is a bundle's, so withdraw it there"
   expect sent(:sale_is_a_bundles(:extend))

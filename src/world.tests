@@ -240,10 +240,8 @@ pub fn World.take_step(edit self, step: Step) -> Refused? {
       }
 
       was = @model.promotions[at]
-      if was.withdrawn_on is not none {
-        expect refused is not none
-        return refused
-      }
+      expect (refused?.refusal is some(:sale_withdrawn)) == (was.withdrawn_on is not none)
+      if was.withdrawn_on is not none { return refused }
 
       expect (refused?.refusal == :too_short(was.last)) == (last < was.last)
       if last > was.last {
