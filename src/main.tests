@@ -1481,6 +1481,51 @@ test "a sale that's extended and withdrawn at once ends that night" with scenari
   })
 }
 
+fn launch_on(developer: TestClient, game: Str, date: Str) -> Reply {
+  developer.put("{game}/launch", json.object().put("day", date).finish())
+}
+
+// Whether a launch was refused because of this region's price on this date.
+fn is_before_price(reply: Reply, region: Str, date: Str) -> Bool {
+  refusal(reply) == "launch_price" and reply.text_at("message").contains("in {region} on {date}")
+}
+
+test "an earlier launch doesn't bring back a price that was corrected" with scenarios {
+  with_one_region(() => {
+    ann = sign_up("ann")
+    moss = game_with(ann, [], price: 20)
+    expect accepted(set_price(ann, moss, "us", "2040-01-10", 2_000))
+    plan = ann.get(moss).body
+    expect is_before_price(launch_on(ann, moss, "2040-01-03"), "us", "2040-01-10")
+    expect ann.get(moss).body == plan
+
+    expect accepted(set_price(ann, moss, "us", "2040-01-03", 2_000))
+    expect is_before_price(launch_on(ann, moss, "2040-01-03"), "us", "2040-01-10")
+
+    expect accepted(ann.delete("{moss}/prices/us/2040-01-10"))
+    expect accepted(launch_on(ann, moss, "2040-01-03"))
+    timeline = ann.get("{moss}/timeline/us")
+    expect timeline.int_at("periods.size") == 1 and timeline.int_at("periods.0.price") == 2_000
+    expect timeline.text_at("periods.0.first_day") == "2040-01-03"
+    expect only_window(ann, moss) == "2040-02-02"
+  })
+}
+
+test "an earlier launch passes no region's price, even if it had been put off" with scenarios {
+  with_one_region(() => {
+    expect accepted(log_in("staff").put("/regions/jp", `{"currency":"JPY","lookback_days":30}`))
+    ann = sign_up("ann")
+    moss = game_with(ann, [])
+    expect accepted(set_price(ann, moss, "jp", "2040-01-05", 300))
+    expect accepted(set_price(ann, moss, "us", "2040-01-11", 2_500))
+
+    expect refusal(launch_on(ann, moss, "2027-03-01")) == "too_late"
+    expect is_before_price(launch_on(ann, moss, "2040-01-04"), "jp", "2040-01-05")
+    for date in ["2040-01-05", "2040-01-20"] { expect accepted(launch_on(ann, moss, date)) }
+    expect is_before_price(launch_on(ann, moss, "2040-01-10"), "us", "2040-01-11")
+  })
+}
+
 fn serve_steps(developer: TestClient, steps: [Step]) -> Served {
   var server = Served(log_in("staff"), developer)
   for step in steps {
