@@ -91,8 +91,18 @@ pub type Calendar {
   claim every method except [set_price, cancel_price] { identical(@prices, old @prices) }
   claim every method except [book, withdraw, extend] { @sales == old @sales }
   claim every method { succeeds or identical(self, old self) }
+  // The harm: a launch is brought forward, and the game launches at another price, or elsewhere.
+  claim every method { @launch >= old @launch or launch_alike(old self, self) }
 
 pub Calendar is store.Row, Equal
+
+// Whether the two are sold in the same regions on their launch days, at the same regular prices.
+spec fn launch_alike(one: Calendar, other: Calendar) -> Bool {
+  every region: Text {
+    one.prices.get(region)?.amount_on(one.launch)
+      == other.prices.get(region)?.amount_on(other.launch)
+  }
+}
 
 pub spec fn waits_for_launch(sale: Sale, launch: Int) -> Bool {
   sale.span.first - launch >= sale.waits.after_launch

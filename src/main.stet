@@ -20,6 +20,7 @@
 // - A sale is refused on dates that were shown as eligible. `eligibility.windows` and
 //   `seasons.book_days_left` claim otherwise.
 // - A change on its last day costs a sale. `planned_changes` and `prospects` claim otherwise.
+// - An earlier launch changes what a game launches at, or where. Calendar's claims rule that out.
 // - A game's past prices are rewritten. `State.rules` stops that.
 // - The store loses all of its staff. The last claims below leave one way out, which checks first.
 
