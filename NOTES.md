@@ -30,6 +30,8 @@ None.
 12. A game waits after an extended sale, its own or a bundle's, just as if the sale had been booked
     at that length.
 13. A sale that I withdraw never runs past that night.
+14. Bringing a launch forward never changes the price that my game launches at, or where it's sold
+    that day.
 
 ## Other rules
 - Prices and sales change at 00:00 UTC. The server's clock is trusted, so if it's set back past
@@ -55,6 +57,8 @@ None.
   launch today, but not earlier, so an existing catalog's history can't be imported.
 - A price change on or before the launch day only sets the launch price, and isn't an increase. A
   region's first price after the launch is one.
+- The price that a game launches at is its regular one. A sale that begins on the launch day keeps
+  its dates if the launch is brought forward.
 - A cut starts no wait. No price may be set for a day after a sale's first and before it has ended,
   even to the same amount.
 - Setting a price for a day that has one replaces it. To put a change off, set the same price on the

@@ -66,7 +66,12 @@ That's a season's `enter_by`, which is null once it has gone.
 
 A season's last day for a launch or a price is the latest that keeps the season and wouldn't itself
 invalidate an accepted sale. It doesn't allow for what the change does to a later planned price: a
-cut or an earlier launch can turn that into an increase, and so be refused or cost the season.
+cut can turn that into an increase, and so be refused or cost the season.
+
+An earlier launch gets 409 `launch_price` if any region has a price, of any amount, that's dated
+after the new day and no later than the old one. The message names one, which has to be moved or
+canceled first. That's checked after `already_launched` and `too_late`, and applies to moving back a
+launch that was put off. Last days don't allow for it, so it can refuse a launch on its last day.
 
 A planned change's last day is for a change of its present kind. If a cut is brought forward to
 before an earlier planned increase, the same amount can be an increase there, and be refused.
@@ -126,6 +131,8 @@ refuse it, it gets 409 with an `error` code and a `message`. For `not_eligible` 
   does what was asked and changes nothing else in the calendar. A refused one changes nothing there.
   For an extension, that takes its waits as given. That they're no longer than NOTES.md says, and so
   that it isn't refused needlessly, is only tested.
+- Bringing a launch forward never changes the regular price that a game launches at, or where it's
+  sold that day.
 - An extension's checks come in the order above. It adds days at a sale's end in each of its games,
   and keeps its first day, its percentage and its `waiting_periods`. Later sales wait from the new
   last day. Every other sale keeps its dates and percentage, but a later one can lose its saving if

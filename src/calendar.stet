@@ -10,8 +10,8 @@ import ./policy { WaitPolicy, Waits }
 import ./price_waits { all_wait_for_prices }
 import ./prices { Amount, PriceChange, PriceList }
 import ./reasons {
-  blames_launch, blames_price, denies_withdrawal, describes_price, is_true_of, stops_extension,
-  stops_sale,
+  blames_launch, blames_launch_price, blames_price, denies_withdrawal, describes_price, is_true_of,
+  stops_extension, stops_sale,
 }
 
 pub type Percent = Int where 1 <= it <= 100
@@ -191,6 +191,7 @@ pub type Refusal =
   | cannot_extend(to: Span, by: Block)
   | invalidates(sale: Span, by: Block)
   | already_launched
+  | launch_price(region: Text, day: Day)  // An earlier launch would come before this price.
   | no_such_price
   | no_such_sale
   | sale_is_over
@@ -495,15 +496,19 @@ pub fn Calendar.cancel_price(edit self, region: Str, day: Day, today: Day) {
   if list.changes.is_empty() { _ = @prices.swap_remove(region) } else { @prices[region] = list }
 }
 
-// An earlier launch can invalidate a sale too, by turning a change of the launch price into an
-// increase.
+// An earlier launch mustn't pass a price, or the game would launch without it. So no move turns a
+// price into an increase, and the sales needn't be checked against the prices again.
 pub fn Calendar.move_launch(edit self, launch: Day, today: Day) {
+  spec passes_a_price = any _, list in old @prices {
+    any change in list.changes { launch < change.day <= old @launch }
+  }
+
   claim keeps_history(old self, self, today), keeps_sales(old self, self, today)
   claim succeeds
-    == (old @launch > today and launch > today and every sale in old @sales {
-      waits_for_launch(sale, launch)
-        and every _, list in old @prices { waits_for_prices(sale, list, launch) }
-    })
+    == (old @launch > today
+      and launch > today
+      and not passes_a_price
+      and every sale in old @sales { waits_for_launch(sale, launch) })
 
   claim if succeeds { @launch == launch }
   claim if fails Refusal(why) {
@@ -511,19 +516,25 @@ pub fn Calendar.move_launch(edit self, launch: Day, today: Day) {
       why is :already_launched
     } else if launch <= today {
       why is :too_late(earliest) and earliest == today + 1
+    } else if passes_a_price {
+      blames_launch_price(why, self, launch)
     } else {
       blames_launch(why, @sales, launch)
-        or any region, list in @prices { blames_price(why, @sales, region, list, launch) }
     }
   }
 
   if @launch <= today { fail Refusal.already_launched }
   if launch <= today { fail Refusal.too_late(earliest: today + 1) }
+  for region, list in @prices {
+    if list.changes.first_where(change => launch < change.day <= @launch) is some(passed) {
+      fail Refusal.launch_price(region, passed.day)
+    }
+  }
+
   for sale in @sales {
     block = launch_block(launch, sale.waits)
     if block.stops(sale.span) { fail Refusal.invalidates(sale.span, by: block) }
   }
 
-  for region, list in @prices { check_prices(@sales, region, list, launch) }
   @launch = launch
 }

@@ -113,10 +113,8 @@ test "an earlier launch can't turn the launch price into a late increase" {
     Sale { ..sale(100, 104), waits: Waits { ..samples.waits, after_launch: 0 } },
     today: 90,
   )
-  expect calendar.move_launch(99, today: 90) fails :invalidates(_, Block {
-    cause: :increase("us", 100),
-    ..,
-  })
+  expect calendar.move_launch(99, today: 90) fails :launch_price("us", 100)
+  expect calendar.move_launch(99, today: 100) fails :already_launched
 }
 
 test "a withdrawn sale vanishes if it hasn't begun, and otherwise ends tonight" {

@@ -51,6 +51,18 @@ fn Model.rises_on(self, game: Int, market: Market, day: Int) -> Bool {
   }
 }
 
+// The game's prices that are dated after a new launch day, and no later than the old one.
+pub fn Model.prices_passed(self, game: Int, launch: Int) -> List<(Text, Int)> {
+  var passed = List<(Text, Int)>()
+  for day in launch + 1..=@launches[game] {
+    for market in Market.all {
+      if @prices.has((game, market.name, day)) { passed.push((market.name, day)) }
+    }
+  }
+
+  passed
+}
+
 // What a promotion is too close to.
 pub type Event =
   | launch(day: Int)

@@ -106,6 +106,14 @@ pub spec fn blames_launch(refusal: Refusal, sales: [Sale], launch: Day) -> Bool 
   }
 }
 
+// The refusal names a price that's dated after this launch, and no later than the game's.
+pub spec fn blames_launch_price(refusal: Refusal, calendar: Calendar, launch: Day) -> Bool {
+  refusal is :launch_price(region, day)
+    and launch < day <= calendar.launch
+    and calendar.prices.get(region) is some(list)
+    and any change in list.changes { change.day == day }
+}
+
 // The refusal says rightly why the sale that begins on `first` can't be withdrawn or extended. To
 // a bundle, a sale that isn't its own doesn't exist.
 pub spec fn denies_withdrawal(

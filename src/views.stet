@@ -144,6 +144,11 @@ pub fn refused(
       error: "already_launched",
       message: "the game is already out",
     }
+    :launch_price(region, day) => RefusalView {
+      error: "launch_price",
+      message: "the game would launch before the price that's set in {region} on {date_of(day)}, "
+        + "so move or cancel it first",
+    }
     :sale_is_over => RefusalView { error: "sale_is_over", message: "that sale has already ended" }
     :sale_withdrawn => RefusalView {
       error: "sale_withdrawn",

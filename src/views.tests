@@ -56,6 +56,9 @@ test "each refusal is sent with its status, code, game, cause and message" {
   expect sent(:too_long(1))
     == "409 too_long moss -: a sale can last at most 1 day, unless it lies wholly within one season"
   expect sent(:already_launched) == "409 already_launched moss -: the game is already out"
+  expect sent(:launch_price("eu", 5))
+    == "409 launch_price moss -: the game would launch before the price that's set in eu on "
+      + "1970-01-06, so move or cancel it first"
   expect sent(:sale_is_over) == "409 sale_is_over moss -: that sale has already ended"
   expect sent(:sale_withdrawn)
     == "409 sale_withdrawn moss -: that sale has been withdrawn, and ends tonight"

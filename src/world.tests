@@ -188,7 +188,14 @@ pub fn World.take_step(edit self, step: Step) -> Refused? {
       next.launches[game] = day
       refused =
         @replan(:game(game), one => one.change_each(calendar => calendar.move_launch(day, today)))
-      (refused, day > today and @model.launches[game] > today)
+      can_move = day > today and @model.launches[game] > today
+      passed = @model.prices_passed(game, day)
+      if can_move and not passed.is_empty() {
+        expect refused?.refusal is some(:launch_price(region, on)) and passed.has((region, on))
+        return refused
+      }
+
+      (refused, can_move)
     }
     :set_price(game, market, day, level) => {
       change = PriceChange { day, amount: 333 + 333 * level }

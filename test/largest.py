@@ -96,6 +96,16 @@ def check_extensions(ann, busy, bundle, home):
     call(ann, "PUT", "/games/{}/prices/{}/{}", busy, home, day(1), body={"amount": LARGEST_AMOUNT - 1})
 
 
+def check_earlier_launch(ann, regions):
+    """Only the last of a full game's regions has a price that's in the way."""
+    game = add_game(ann, dict.fromkeys(regions[:-1], 100))
+    call(ann, "PUT", "/games/{}/launch", game, body={"day": day(2)})
+    call(ann, "PUT", "/games/{}/prices/{}/{}", game, regions[-1], day(1), body={"amount": 100})
+    refused = call(ann, "PUT", "/games/{}/launch", game, body={"day": day(0)}, status=409)
+    assert refused["error"] == "launch_price" and f"{regions[-1]} on {day(1)}" in refused["message"]
+    call(ann, "PUT", "/games/{}/launch", game, body={"day": day(1)})
+
+
 def fill(ann, regions):
     home = regions[0]
     busy = add_game(ann, {home: LARGEST_AMOUNT})
@@ -116,6 +126,7 @@ def fill(ann, regions):
     call(ann, "DELETE", "/games/{}/prices/{}/{}", busy, home, day(2))
     call(ann, "PUT", "/games/{}/prices/{}/{}", busy, home, day(2), body={"amount": LARGEST_AMOUNT - 2})
     call(ann, "PUT", "/games/{}/launch", busy, body={"day": day(0)})
+    check_earlier_launch(ann, regions)
     check_extensions(ann, busy, bundle, home)
     call(ann, "DELETE", "/bundles/{}/sales/{}", bundle, day(PRICES))
     call(ann, "POST", "/bundles/{}/sales", bundle, body=sale(PRICES))
