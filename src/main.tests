@@ -1526,6 +1526,37 @@ test "an earlier launch passes no region's price, even if it had been put off" w
   })
 }
 
+const all_summer = ("2040-06-24", "2040-07-08")
+
+// The cause and the reason with which a change was refused for a sale on all of Summer.
+fn harm_to_summer(reply: Reply) -> Text {
+  expect refusal(reply) == "invalidates_sale"
+  why = reply.text_at("message")
+    .strip_prefix("that would invalidate the sale from 2040-06-24 through 2040-07-08: ")
+  "{reply.text_at("cause")}: {why else panic("it names the sale")}"
+}
+
+test "no discount is said to have to wait until a day that a new sale wouldn't be told"
+    with scenarios {
+  own = "and this sale's own wait would last until 2040-07-01"
+  usual = "so no discount may begin until 2040-07-01"
+
+  // With the longest of these waits after the launch, a new sale is told to wait until 2041.
+  (launch, increase, ending) =
+    each((30, 30, usual), (30, 7, own), (30, 60, own), (60, 30, usual), (365, 30, own))
+  with_one_region(() => {
+    ann = sign_up("ann")
+    moss = game_with(ann, [all_summer])
+    set_waits(launch, increase, discount: 30)
+    expect harm_to_summer(set_price(ann, moss, "us", "2040-06-01", 2_500))
+      == "price_increase: the price in us rises on 2040-06-01, {ending}"
+
+    set_waits(launch: 7, increase, discount: 30)
+    expect harm_to_summer(launch_on(ann, moss, "2040-06-01"))
+      == "launch: the launch is on 2040-06-01, {own}"
+  })
+}
+
 fn serve_steps(developer: TestClient, steps: [Step]) -> Served {
   var server = Served(log_in("staff"), developer)
   for step in steps {
