@@ -1,13 +1,16 @@
 // Takes each step in both the service's core and the model, which have to agree on whether it's
 // refused, and why.
+import json
+import time
 import ./blocks { Block }
 import ./calendar { Calendar, Percent }
-import ./days { Day, Span }
+import ./days { Day, Span, date_of }
 import ./model { GameNumber, Holiday, Market, Model, Objection, Promotion, Rules, Target }
 import ./policy { LengthLimit, SaleDays, Season, SeasonWaits, WaitPolicy, Waits }
 import ./prices { Amount, PriceChange }
 import ./product { Item, Product, Refused }
 import ./seasons { Prospect }
+import ./views
 
 // Few values, so that steps often collide.
 pub type Soon = Int where 0 <= it <= 24
@@ -120,6 +123,45 @@ fn reason(refused: Refused, step: Step) -> Objection {
       objection(game, Span { first, last: first + more_days }, block)
     (:invalidates(sale, block) | :cannot_extend(sale, block), _) => objection(game, sale, block)
     else => panic("only a sale can stand in the way of a step that came in time")
+  }
+}
+
+fn World.message(self, refused: Refused) -> Text {
+  body = views.refused(refused.refusal, @policy(), @today).bytes() else panic("it isn't streamed")
+  json.parse(body).at("message").text()
+}
+
+// The day whose date follows these words in a message.
+fn day_after(words: Str, message: Str) -> Int? {
+  (_, rest) = message.cut_text("{words} ")
+  time.Date.parse((try rest).first_bytes(10))?.day_number()
+}
+
+const no_discount = "no discount may begin until"
+
+// What a new sale would be told in the place of this one, if the step were taken without it.
+fn World.told_instead(self, step: Step, game: GameNumber, sale: Span) -> Text {
+  var freed = copy self
+  for one in @model.promotions {
+    if one.first < sale.first or not one.target.games().has(game) { continue }
+    expect freed.take_step(:withdraw(one.target, one.first)) is none
+  }
+
+  expect freed.take_step(step) is none
+  (policy, limit) = (@policy(), LengthLimit { days: 3_650, seasons: [] })
+  refused = freed.replan(:game(game), one => one.book(one.sale(sale, 1, policy), limit, @today))
+  if refused is some(why) { freed.message(why) } else { "accepted" }
+}
+
+// A step that would invalidate a sale speaks for every discount only if a new one is told the same.
+fn World.check_harm(self, step: Step, refused: Refused) {
+  :invalidates(sale, block) = refused.refusal else return
+  message = @message(refused)
+  if day_after(no_discount, message) is some(day) {
+    game = objection(refused.game else panic("it names one"), sale, block).game
+    expect day_after(no_discount, @told_instead(step, game, sale)) == day
+  } else if not message.ends_with("partway through a sale") {
+    expect day_after("this sale's own wait would last until", message) == block.until
   }
 }
 
@@ -265,7 +307,10 @@ pub fn World.take_step(edit self, step: Step) -> Refused? {
   match outcome {
     none => @model = next
     some(Refused { refusal: :too_long(days), .. }) => expect is_too_long and days == @longest_sale
-    some(refused) => if is_in_time { expect next.objections().has(reason(refused, step)) }
+    some(refused) => if is_in_time {
+      expect next.objections().has(reason(refused, step))
+      @check_harm(step, refused)
+    }
   }
 
   outcome
