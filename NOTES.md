@@ -48,6 +48,9 @@ None.
   remove it or its waits.
 - A reason never says that no discount may begin until some day if a season's waits would let one
   begin sooner after the launch, increase or discount that it names.
+- When a change would invalidate a sale, the message says that no discount may begin until some day
+  only if a new sale on the same days would be told that day, and nothing else would stop it.
+  Otherwise it gives the day as the end of this sale's own wait.
 - Seasons that touch or overlap don't add up to allow a longer sale. A sale that's both too long and
   not eligible gets `too_long`.
 - A sale is one percentage in every region, so an increase in any region makes the whole game wait.

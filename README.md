@@ -33,6 +33,9 @@ The last of those gets 409, with this message:
 > that would invalidate the sale from 2040-06-24 through 2040-07-08: the price in us rises on
 > 2040-06-01, so no discount may begin until 2040-07-01
 
+If a new sale would be told another day, as when staff have since changed that wait, it ends "and
+this sale's own wait would last until 2040-07-01" instead.
+
 ## Routes
 Dates are UTC days, a `last_day` is included, and amounts are in a currency's smallest unit. Where a
 path has `PRODUCT`, write `games/:id` or `bundles/:id`.
@@ -140,8 +143,7 @@ refuse it, it gets 409 with an `error` code and a `message`. For `not_eligible` 
 - The cause of a refusal, or of being locked out of a season, is real. The launch, price or sale
   that it names does stand in the way, and for a bundle it names the right game. When a new sale has
   to wait, that wait ends no sooner than the day given, even within a season.
-  The wording of a `message` is only tested. For `invalidates_sale` it can be wrong, as REVIEWS.md
-  shows: its last date is when that sale's own wait would end, and a new sale's may differ.
+  The wording of a `message` is only tested.
 - Quotas aside, a game's or a bundle's sale is accepted exactly when it lies in one of the eligible
   windows, and is either no longer than the longest or within one season. A bundle's is then in
   every game's calendar. A product that's eligible for a season can have a sale on all of the days

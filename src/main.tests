@@ -1078,7 +1078,7 @@ test "no reason says that a discount has to wait longer than a season lets it" w
     expect set_price(ann, fern, "us", "2040-12-02", 2_500).text_at("message")
       == "that would invalidate the sale from 2040-12-31 through 2040-12-31: "
         + "the price in us rises on 2040-12-02, "
-        + "and the wait that the sale was accepted under would last until 2041-01-01"
+        + "and this sale's own wait would last until 2041-01-01"
 
     go_to("2040-12-01")
     reply = log_in("ann").get("{moss}/eligibility")

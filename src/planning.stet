@@ -64,7 +64,7 @@ pub fn replan(
     (before, today) = (access.product(state, access.writer_for(tx), id), day_at(tx.now))
     policy = state.wait_policy()
     product = edited(before, state, today, change) catch Refused(why) {
-      return views.refused(why.refusal, policy, today, why.game)
+      return views.refused(why.refusal, policy, today, before.blamed(why))
     }
 
     to_come = state.seasons_from(today + 1)

@@ -149,7 +149,7 @@ pub fn Served.take_step(edit self, step: Step) {
   }
 
   if outcome is some(refused) {
-    expected = views.refused(refused.refusal, @world.policy(), @world.today)
+    expected = @world.reply(refused)
     expect reply.status() == expected.status
     expect reply.text_at("error")
       == json.parse(expected.bytes() else panic("it isn't streamed")).at("error").text()

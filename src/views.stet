@@ -4,9 +4,10 @@ import json { Json }
 import time
 import server/http
 import ./blocks { Block }
-import ./calendar { Refusal, Sale }
+import ./calendar { Calendar, Refusal, Sale }
 import ./days { Date, Day, Span, date_of, day_of }
 import ./policy { WaitPolicy, Waits }
+import ./product { Item }
 
 pub type PageSize = Int where 1 <= it <= 200
 pub data PageWanted is http.Query { from: Text = "", limit: PageSize = 50 }
@@ -56,14 +57,22 @@ pub fn reason(block: Block, policy: WaitPolicy, today: Day) -> Reason {
   described(block, waiting)
 }
 
-// Why an accepted sale couldn't run. Where seasons have their own waits, the end of that sale's
-// wait needn't be when other discounts may begin.
-fn harm_to_sale(block: Block, policy: WaitPolicy, today: Day) -> Reason {
+// Why the accepted sale on these days couldn't run. The end of its own wait is only said to be
+// every discount's if a new sale in its place would be told that day, and nothing else stops one.
+fn harm_to_sale(
+  block: Block,
+  sale: Span,
+  calendar: Calendar,
+  policy: WaitPolicy,
+  today: Day,
+) -> Reason {
   until = date_of(block.until)
-  if policy.seasons.is_empty() or block.first_chance(policy, today) == block.until {
+  speaks_for_all = block.first_chance(policy, today) == block.until
+    and not calendar.blocks(policy.waits_for(sale), today).any(other => other.stops_longer(sale))
+  if speaks_for_all {
     described(block, "so no discount may begin until {until}")
   } else {
-    described(block, "and the wait that the sale was accepted under would last until {until}")
+    described(block, "and this sale's own wait would last until {until}")
   }
 }
 
@@ -104,11 +113,12 @@ fn described(block: Block, waiting: Str) -> Reason {
 // This has the same two fields as the library's errors.
 data RefusalView is Json { error: Text, message: Text, cause: Text? = none, game: Text? = none }
 
+// The `game` is the one that stands in the way, as it is without the change.
 pub fn refused(
   refusal: Refusal,
   policy: WaitPolicy,
   today: Day,
-  game: Text? = none,
+  game: read Item? = none,
 ) -> http.Response {
   view = match refusal {
     :too_late(earliest) => RefusalView {
@@ -133,7 +143,8 @@ pub fn refused(
       RefusalView { error: "not_eligible", message, cause }
     }
     :invalidates(sale, block) => {
-      Reason { cause, message } = harm_to_sale(block, policy, today)
+      harmed = game else panic("a sale is some game's")
+      Reason { cause, message } = harm_to_sale(block, sale, harmed.calendar, policy, today)
       RefusalView {
         error: "invalidates_sale",
         message: "that would invalidate the sale {span_text(sale)}: {message}",
@@ -164,6 +175,6 @@ pub fn refused(
 
   http.json(
     if refusal is :no_such_price | :no_such_sale { 404 } else { 409 },
-    json.encode(RefusalView { ..view, game }),
+    json.encode(RefusalView { ..view, game: game?.id }),
   )
 }

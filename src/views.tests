@@ -37,8 +37,11 @@ test "each cause has its code and its sentence" {
       + "needs other discounts to end before 1970-01-06"
 }
 
+fn launched_on(day: Day) -> Calendar { Calendar(day, Map(), today: 0) }
+
 fn sent(refusal: Refusal) -> Text {
-  response = refused(refusal, WaitPolicy { store }, today: 0, game: "moss")
+  game = Item { id: "moss", title: "Moss", calendar: launched_on(0) }
+  response = refused(refusal, WaitPolicy { store }, today: 0, game)
   body = json.decode<RefusalView>(response.bytes() else panic("it isn't streamed"))
   "{response.status} {body.error} {body.game else "-"} {body.cause else "-"}: {body.message}"
 }
@@ -106,13 +109,17 @@ test "a reason gives the store's wait after something that a season doesn't forg
   expect reason(block, lenient, today: 0).message.ends_with("may begin until 1970-01-24")
 }
 
-test "an accepted sale's wait isn't said to be every discount's, if a season's differs" {
+test "an accepted sale's wait is only said to be every discount's if a new sale is told the same" {
+  own = "and this sale's own wait would last until"
+  (policy, ending) = each(
+    (WaitPolicy { store }, "so no discount may begin until"),
+    (lenient, own),
+    (WaitPolicy { store: samples.no_waits }, own),
+    (WaitPolicy { store: Waits { ..store, after_increase: 4 } }, own),
+    (WaitPolicy { store: Waits { ..store, after_launch: 9 } }, own),
+  )
   block = Block { from: 14, until: 17, cause: :increase("eu", 14) }
-  expect harm_to_sale(block, lenient, today: 0).message
-    == "the price in eu rises on 1970-01-15, "
-      + "and the wait that the sale was accepted under would last until 1970-01-18"
-
-  // Without seasons, it's worded the same whatever the store's waits have become.
-  expect harm_to_sale(block, WaitPolicy { store: samples.no_waits }, today: 0).message
-    == "the price in eu rises on 1970-01-15, so no discount may begin until 1970-01-18"
+  harmed = Span { first: 16, last: 19 }
+  expect harm_to_sale(block, harmed, launched_on(13), policy, today: 0).message
+    == "the price in eu rises on 1970-01-15, {ending} 1970-01-18"
 }

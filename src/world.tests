@@ -2,6 +2,7 @@
 // refused, and why.
 import json
 import time
+import server/http
 import ./blocks { Block }
 import ./calendar { Calendar, Percent }
 import ./days { Day, Span, date_of }
@@ -126,9 +127,13 @@ fn reason(refused: Refused, step: Step) -> Objection {
   }
 }
 
+pub fn World.reply(self, refused: Refused) -> http.Response {
+  both = @product(:bundle)
+  views.refused(refused.refusal, @policy(), @today, both.blamed(refused))
+}
+
 fn World.message(self, refused: Refused) -> Text {
-  body = views.refused(refused.refusal, @policy(), @today).bytes() else panic("it isn't streamed")
-  json.parse(body).at("message").text()
+  json.parse(@reply(refused).bytes() else panic("it isn't streamed")).at("message").text()
 }
 
 // The day whose date follows these words in a message.
