@@ -1557,6 +1557,55 @@ test "no discount is said to have to wait until a day that a new sale wouldn't b
   })
 }
 
+// The cause and the message of what locks a product out of the first season.
+fn locked_out_by(developer: TestClient, product: Str) -> Text {
+  reply = developer.get("{product}/eligibility")
+  ["cause", "message"].map(field => reply.text_at("seasons.0.locked_out_by.{field}")).join(": ")
+}
+
+test "an increase after a sale's first day is said to be partway through it" with scenarios {
+  (region, rise) = each(
+    ("us", "the price in us rises on 2040-07-08"),
+    ("eu", "the first price in eu, on 2040-07-08, counts as an increase"),
+  )
+  why = "price_increase: {rise}, which can't be partway through a sale"
+  with_server(() => {
+    expect add_season(log_in("staff"), "Summer", all_summer.0, all_summer.1).status() == 201
+    ann = sign_up("ann")
+    (moss, fern, ivy) = (game_with(ann, []), game_with(ann, [all_summer]), game_with(ann, []))
+    expect accepted(set_price(ann, moss, region, "2040-07-08", 2_500))
+    expect not_eligible(book(ann, moss, all_summer.0, all_summer.1), moss) == why
+    expect locked_out_by(ann, moss) == why
+    expect accepted(book(ann, moss, all_summer.0, "2040-07-07"))
+
+    expect harm_to_summer(set_price(ann, fern, region, "2040-07-08", 2_500)) == why
+
+    expect accepted(set_price(ann, ivy, region, all_summer.0, 2_500))
+    expect not_eligible(book(ann, ivy, all_summer.0, all_summer.1), ivy)
+      .ends_with("so no discount may begin until 2040-07-24")
+  })
+}
+
+test "a sale that runs into a later one is told when it must end" with scenarios {
+  with_one_region(() => {
+    ann = sign_up("ann")
+    moss = game_with(ann, [("2040-09-01", "2040-09-07")])
+    named = "discount: there's a discount from 2040-09-01 through 2040-09-07"
+    expect not_eligible(book(ann, moss, "2040-09-01", "2040-09-03"), moss)
+      == "{named}, so no discount may begin until 2040-10-08"
+
+    // The day comes from the later sale's own wait.
+    set_waits(launch: 30, increase: 30, discount: each(30, 7, 60))
+    why = "{named}, so this sale must end before 2040-08-02"
+    expect not_eligible(book(ann, moss, "2040-08-25", "2040-09-01"), moss) == why
+    expect add_season(log_in("staff"), "Harvest", "2040-08-25", "2040-09-01").status() == 201
+    expect locked_out_by(ann, bundle_of(ann, [game_with(ann, []), moss])) == why
+
+    expect refusal(book(ann, moss, "2040-07-25", "2040-08-02")) == "not_eligible"
+    expect accepted(book(ann, moss, "2040-07-25", "2040-08-01"))
+  })
+}
+
 fn serve_steps(developer: TestClient, steps: [Step]) -> Served {
   var server = Served(log_in("staff"), developer)
   for step in steps {
