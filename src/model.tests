@@ -120,6 +120,12 @@ pub fn Model.objections_to(self, promotion: Promotion) -> List<Objection> {
   with_it.objections_at(at)
 }
 
+// Whether this event, of this game's, would be against one more promotion.
+pub fn Model.holds_against(self, event: Event, game: Int, promotion: Promotion) -> Bool {
+  with_it = Model { ..self, promotions: @promotions + [promotion] }
+  with_it.events_against(@promotions.size, game).has(event)
+}
+
 // The first promotion that gives the target a part in the season from `first` through `last`.
 pub fn Model.booked_for(self, target: Target, first: Int, last: Int) -> Promotion? {
   for day in first..=last {

@@ -8,6 +8,7 @@ import ./planned_changes { PlannedChange }
 import ./policy { Waits }
 import ./seasons { Prospect }
 import ./timeline
+import ./views
 import ./world { Few, Step, World, objection }
 
 const lookback = 5
@@ -72,6 +73,8 @@ fn World.check_seasons(self, target: Target) {
       expect @with_promotion(target, entry.first, entry.last, 10)
         .objections()
         .has(objection(found.game, prospect.span, found.block))
+      told = views.reason(found.block, @policy(), @today)
+      @check_advice(told.message, @model, found.game, prospect.span, found.block)
     } else {
       for game in target.games() {
         @check_deadlines(game, entry, own_deadlines(entry))

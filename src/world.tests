@@ -116,13 +116,13 @@ pub fn objection(game_id: Str, sale: Span, block: Block) -> Objection {
   Objection { game, first: harmed.first, last: harmed.last, event }
 }
 
-// The core's reason for refusing a step that came in time.
-fn reason(refused: Refused, step: Step) -> Objection {
+// The core's reason for refusing a step that came in time: the game, the sale and what stops it.
+fn reason(refused: Refused, step: Step) -> (Text, Span, Block) {
   game = refused.game else panic("one game stands in the way")
   match (refused.refusal, step) {
     (:blocked(block), :book(_, first, more_days, _)) =>
-      objection(game, Span { first, last: first + more_days }, block)
-    (:invalidates(sale, block) | :cannot_extend(sale, block), _) => objection(game, sale, block)
+      (game, Span { first, last: first + more_days }, block)
+    (:invalidates(sale, block) | :cannot_extend(sale, block), _) => (game, sale, block)
     else => panic("only a sale can stand in the way of a step that came in time")
   }
 }
@@ -143,6 +143,31 @@ fn day_after(words: Str, message: Str) -> Int? {
 }
 
 const no_discount = "no discount may begin until"
+
+// Tries the advice in a reason's message on the `plan`, which has all that it names.
+pub fn World.check_advice(self, message: Str, plan: Model, game: Str, sale: Span, block: Block) {
+  Objection { game: number, event, .. } = objection(game, sale, block)
+  if day_after(no_discount, message) is some(until) {
+    // That has to be so from the sale's own first day, or it could just have been shorter.
+    for day in sale.first..=until {
+      expect plan.holds_against(event, number, @promotion(:game(number), day, day, 1))
+        == (day < until)
+    }
+  } else if day_after("end before", message) is some(day) {
+    (:discount(later) | :later_sale(later)) = block.cause else panic("it names a sale")
+    expect later.first > sale.first
+    expect message.contains("from {date_of(later.first)} through {date_of(later.last)}")
+    other = plan.promotions.first_where(one => {
+      one.first == later.first and one.target.games().has(number)
+    }) else panic("it's booked")
+    expect day == other.first - other.rules.discount
+  } else if message.ends_with("partway through a sale") {
+    expect event is :increase(_, day) | :price_change(_, day) and sale.first < day <= sale.last
+  } else {
+    until = day_after("wait would last until", message) else panic("it gives some advice")
+    expect block.from <= sale.first < until
+  }
+}
 
 // What a new sale would be told in the place of this one, if the step were taken without it.
 fn World.told_instead(self, step: Step, game: GameNumber, sale: Span) -> Text {
@@ -313,7 +338,9 @@ pub fn World.take_step(edit self, step: Step) -> Refused? {
     none => @model = next
     some(Refused { refusal: :too_long(days), .. }) => expect is_too_long and days == @longest_sale
     some(refused) => if is_in_time {
-      expect next.objections().has(reason(refused, step))
+      (game, sale, block) = reason(refused, step)
+      expect next.objections().has(objection(game, sale, block))
+      @check_advice(@message(refused), next, game, sale, block)
       @check_harm(step, refused)
     }
   }
