@@ -1,7 +1,9 @@
 # Notes
 
 ## Open questions about the spec
-None.
+- If a new sale runs into several later ones, which should its reason name? For now it's the last,
+  since causes were to stay unchanged. The sale must end before the day that's given, but the first
+  of them needs it to end sooner still.
 
 ## Rules that must always hold
 1. No game is discounted while it's waiting after its launch, a price increase or another discount.
@@ -32,6 +34,7 @@ None.
 13. A sale that I withdraw never runs past that night.
 14. Bringing a launch forward never changes the price that my game launches at, or where it's sold
     that day.
+15. Every reason is true.
 
 ## Other rules
 - Prices and sales change at 00:00 UTC. The server's clock is trusted, so if it's set back past
@@ -48,6 +51,10 @@ None.
   remove it or its waits.
 - A reason never says that no discount may begin until some day if a season's waits would let one
   begin sooner after the launch, increase or discount that it names.
+- A sale is never told to wait for something that comes after its first day. An increase or a
+  region's first price is then said to be partway through it. A later sale is named, with the day
+  before which this one must end, which comes from that later sale's own wait.
+- If several things stand in the way of a new sale, the reason names the one that lasts longest.
 - When a change would invalidate a sale, the message says that no discount may begin until some day
   only if a new sale on the same days would be told that day, and nothing else would stop it.
   Otherwise it gives the day as the end of this sale's own wait.

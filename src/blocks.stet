@@ -9,7 +9,7 @@ pub type Cause =
   | first_price(region: Text, day: Day)  // After the launch, it's waited for as an increase is.
   | price_change(region: Text, day: Day)  // A price can't change partway through a sale.
   | same_price(region: Text, day: Day)  // Nor can it be set again.
-  | discount(Span)  // A sale, and the wait after it.
+  | discount(span: Span, end_before: Int)  // A sale, its wait, and when earlier ones must end.
   | later_sale(Span)  // The days that an accepted sale needs to have free before it.
 
 // The time from the start of `from` to the start of `until`. If they're the same, it's just that
@@ -23,7 +23,7 @@ pub fn Block.stops(self, span: Span) -> Bool { span.first < @until and @from <= 
 pub fn Block.stops_longer(self, span: Span) -> Bool {
   @stops(span) and match @cause {
     :past => false
-    :discount(other) => other.first < span.first
+    :discount(other, _) => other.first < span.first
     else => true
   }
 }
@@ -32,7 +32,7 @@ pub fn Block.stops_longer(self, span: Span) -> Bool {
 pub fn Cause.wait_begins(self) -> Int? {
   match self {
     :launch(day) | :increase(_, day) | :first_price(_, day) => day
-    :discount(span) => span.last + 1
+    :discount(span, _) => span.last + 1
     :past | :price_change(_, _) | :same_price(_, _) | :later_sale(_) => none
   }
 }
@@ -42,7 +42,7 @@ pub fn Block.until_under(self, waits: Waits) -> Int {
   match @cause {
     :launch(day) => day + waits.after_launch
     :increase(_, day) | :first_price(_, day) => day + waits.after_increase
-    :discount(span) => span.last + 1 + waits.after_discount
+    :discount(span, _) => span.last + 1 + waits.after_discount
     :past | :price_change(_, _) | :same_price(_, _) | :later_sale(_) => @until
   }
 }

@@ -185,7 +185,7 @@ pub type SaleEdit = withdraw | extend
 
 pub type Refusal =
   | too_late(earliest: Int)
-  | blocked(Block)  // The sale that was asked for can't run then.
+  | blocked(sale: Span, by: Block)  // The sale that was asked for can't run then.
   | too_long(limit: Int)
   | too_short(last: Day)  // The sale already runs through `last`.
   | cannot_extend(to: Span, by: Block)
@@ -271,16 +271,12 @@ pub fn Calendar.blocks(self, waits: Waits, today: Day) -> List<Block> {
 
   for sale in @sales {
     Span { first, last } = sale.span
-    found.push(Block {
-      from: first - sale.waits.after_discount,
-      until: first,
-      cause: :later_sale(sale.span),
-    })
-
+    end_before = first - sale.waits.after_discount
+    found.push(Block { from: end_before, until: first, cause: :later_sale(sale.span) })
     found.push(Block {
       from: first,
       until: last + 1 + waits.after_discount,
-      cause: :discount(sale.span),
+      cause: :discount(sale.span, end_before),
     })
   }
 
@@ -293,7 +289,10 @@ pub fn Calendar.book(edit self, sale: Sale, today: Day) {
   claim if succeeds { is_permutation(@sales, old @sales + [sale]) }
   claim if fails Refusal(why) { stops_sale(why, old self, sale, today) }
 
-  if obstacle(@blocks(sale.waits, today), sale.span) is some(block) { fail Refusal.blocked(block) }
+  if obstacle(@blocks(sale.waits, today), sale.span) is some(block) {
+    fail Refusal.blocked(sale.span, by: block)
+  }
+
   @sales.insert(@sales.partition_point(other => other.span.first < sale.span.first), sale)
 }
 

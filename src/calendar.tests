@@ -7,21 +7,29 @@ test "a game can't have launched in the past" {
 
 test "a sale waits after the launch, and begins tomorrow at the earliest" {
   var calendar = game()
-  expect calendar.book(sale(129, 135), today: 100) fails :blocked(Block { cause: :launch(100), .. })
-  expect calendar.book(sale(130, 135), today: 130) fails :blocked(Block { cause: :past, .. })
+  expect calendar.book(sale(129, 135), today: 100) fails :blocked(_, Block {
+    cause: :launch(100),
+    ..,
+  })
+
+  expect calendar.book(sale(130, 135), today: 130) fails :blocked(_, Block { cause: :past, .. })
   calendar.book(sale(130, 135), today: 129)
 }
 
 test "a sale waits after an earlier one, and leaves a later one its wait" {
   var calendar = game()
   calendar.book(sale(200, 204), today: 100)
-  expect calendar.book(sale(214, 214), today: 100) fails :blocked(Block { cause: :discount(_), .. })
-  expect calendar.book(sale(180, 190), today: 100) fails :blocked(Block {
+  expect calendar.book(sale(214, 214), today: 100) fails :blocked(_, Block {
+    cause: :discount(_, _),
+    ..,
+  })
+
+  expect calendar.book(sale(180, 190), today: 100) fails :blocked(_, Block {
     cause: :later_sale(_),
     ..,
   })
 
-  expect calendar.book(sale(150, 250), today: 100) fails :blocked(Block { until: 215, .. })
+  expect calendar.book(sale(150, 250), today: 100) fails :blocked(_, Block { until: 215, .. })
 
   calendar.book(sale(215, 215), today: 100)
   calendar.book(sale(180, 189), today: 100)
@@ -32,7 +40,7 @@ test "with no waits, sales may touch but not overlap" {
   waits = samples.no_waits
   var calendar = game()
   calendar.book(Sale { ..sale(100, 104), waits }, today: 90)
-  expect calendar.book(Sale { ..sale(104, 106), waits }, today: 90) fails :blocked(_)
+  expect calendar.book(Sale { ..sale(104, 106), waits }, today: 90) fails :blocked(_, _)
   calendar.book(Sale { ..sale(105, 106), waits }, today: 90)
 }
 
@@ -40,7 +48,7 @@ test "an increase in one region makes a sale wait, and a cut doesn't" {
   var calendar = game()
   calendar.set_price("eu", price(150, 1_801), today: 100)
   calendar.set_price("us", price(170, 1_000), today: 100)
-  expect calendar.book(sale(169, 169), today: 100) fails :blocked(Block {
+  expect calendar.book(sale(169, 169), today: 100) fails :blocked(_, Block {
     cause: :increase("eu", 150),
     ..,
   })

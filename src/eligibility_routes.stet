@@ -25,8 +25,8 @@ pub fn add_routes(edit router: http.Router<Text>) {
 
 data ObstacleView is Json { game: Text, cause: Text, message: Text }
 
-fn obstacle_view(obstacle: Obstacle, policy: WaitPolicy, today: Day) -> ObstacleView {
-  Reason { cause, message } = views.reason(obstacle.block, policy, today)
+fn obstacle_view(obstacle: Obstacle, sale: Span, policy: WaitPolicy, today: Day) -> ObstacleView {
+  Reason { cause, message } = views.reason(obstacle.block, sale, policy, today)
   ObstacleView { game: obstacle.game, cause, message }
 }
 
@@ -68,7 +68,7 @@ fn prospect_view(
   policy: WaitPolicy,
   today: Day,
 ) -> ProspectView {
-  Prospect { id, season, standing, deadlines, .. } = prospect
+  Prospect { id, season, standing, span, deadlines, .. } = prospect
   ProspectView {
     id,
     name: season.name,
@@ -80,7 +80,7 @@ fn prospect_view(
       :locked_out(_) => "locked_out"
     },
     locked_out_by: if standing is :locked_out(obstacle) {
-      obstacle_view(obstacle, policy, today)
+      obstacle_view(obstacle, span, policy, today)
     } else {
       none
     },
@@ -125,7 +125,9 @@ fn show(caller: SignedIn<Text>, request: Request, id: ProductId) -> EligibilityV
     next = windows.first()?.first
     last_waiting: Day = if next is some(day) { day - 1 } else { final_day }
     waiting_for = if last_waiting > today {
-      Obstacles(product, policy, today).longest(Span { first: last_waiting, last: last_waiting })
+      eve = Span { first: last_waiting, last: last_waiting }
+      obstacle = Obstacles(product, policy, today).longest(eve)
+      obstacle.map(found => obstacle_view(found, eve, policy, today))
     } else {
       none
     }
@@ -142,7 +144,7 @@ fn show(caller: SignedIn<Text>, request: Request, id: ProductId) -> EligibilityV
 
     EligibilityView {
       next_eligible_day: next.map(day => date_of(day)),
-      waiting_for: waiting_for.map(obstacle => obstacle_view(obstacle, policy, today)),
+      waiting_for,
       windows: windows.map(window_view),
       longest_sale: state.longest_sale,
       seasons: season_views,

@@ -46,8 +46,9 @@ pub spec fn is_true_of(block: Block, calendar: Calendar, waits: Waits, today: Da
       | :price_change(region, _)
       | :same_price(region, _) => calendar.prices.get(region) is some(list)
         and describes_price(block, region, list, calendar.launch, waits)
-    :discount(span) => any sale in calendar.sales {
+    :discount(span, end_before) => any sale in calendar.sales {
       sale.span == span
+        and end_before == span.first - sale.waits.after_discount
         and block.from == span.first
         and block.until == span.last + 1 + waits.after_discount
     }
@@ -61,8 +62,9 @@ pub spec fn is_true_of(block: Block, calendar: Calendar, waits: Waits, today: Da
 
 // The refusal gives a true reason that stops this sale.
 pub spec fn stops_sale(refusal: Refusal, calendar: Calendar, sale: Sale, today: Day) -> Bool {
-  refusal is :blocked(block)
-    and block.stops(sale.span)
+  refusal is :blocked(span, block)
+    and span == sale.span
+    and block.stops(span)
     and is_true_of(block, calendar, sale.waits, today)
 }
 
@@ -80,7 +82,7 @@ pub spec fn stops_extension(
     and is_true_of(block, calendar, longer.waits, today)
     and match block.cause {
       :past => false
-      :discount(other) => other.last < span.first
+      :discount(other, _) => other.last < span.first
       :later_sale(other) => other.first > span.first
       else => true
     }

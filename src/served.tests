@@ -153,7 +153,10 @@ pub fn Served.take_step(edit self, step: Step) {
     expect reply.status() == expected.status
     expect reply.text_at("error")
       == json.parse(expected.bytes() else panic("it isn't streamed")).at("error").text()
-    if refused.refusal is :blocked(block) { @check_message(reply.text_at("message"), block) }
+    if refused.refusal is :blocked(sale, block) {
+      @check_message(reply.text_at("message"), block, sale)
+    }
+
     if refused.game is some(game) { expect reply.text_at("game") == served_id(@games, game) }
     return
   }
@@ -188,20 +191,22 @@ fn Served.wait_text(self, since: Int, wait: fn(Rules) -> Int) -> Text {
     }
 }
 
-fn Served.check_obstacle(self, reply: Reply, path: Str, obstacle: Obstacle) {
+fn Served.check_obstacle(self, reply: Reply, path: Str, obstacle: Obstacle, sale: Span) {
   expect reply.text_at("{path}.game") == served_id(@games, obstacle.game)
   expect reply.text_at("{path}.cause")
-    == views.reason(obstacle.block, @world.policy(), @world.today).cause
-  @check_message(reply.text_at("{path}.message"), obstacle.block)
+    == views.reason(obstacle.block, sale, @world.policy(), @world.today).cause
+  @check_message(reply.text_at("{path}.message"), obstacle.block, sale)
 }
 
-fn Served.check_message(self, message: Str, block: Block) {
+fn Served.check_message(self, message: Str, block: Block, sale: Span) {
   Block { from, until, cause } = block
   expect message.ends_with(match cause {
     :past => date(until)
     :launch(day) => @wait_text(day, rules => rules.launch)
+    :increase(_, day) | :first_price(_, day) if day > sale.first => "partway through a sale"
     :increase(_, day) | :first_price(_, day) => @wait_text(day, rules => rules.increase)
-    :discount(span) => @wait_text(span.last + 1, rules => rules.discount)
+    :discount(span, end_before) if span.first > sale.first => "must end before {date(end_before)}"
+    :discount(span, _) => @wait_text(span.last + 1, rules => rules.discount)
     :later_sale(_) => date(from)
     :price_change(_, _) | :same_price(_, _) => "{date(from)}, which can't be partway through a sale"
   })
@@ -224,8 +229,9 @@ fn Served.check_eligibility(self, target: Target) {
   if eve == today {
     expect reply.json_at("waiting_for") == "null"
   } else {
-    obstacle = Obstacles(product, policy, today).longest(Span { first: eve, last: eve })
-    @check_obstacle(reply, "waiting_for", obstacle else panic("that day isn't in a window"))
+    sale = Span { first: eve, last: eve }
+    obstacle = Obstacles(product, policy, today).longest(sale)
+    @check_obstacle(reply, "waiting_for", obstacle else panic("that day isn't in a window"), sale)
   }
 
   prospects = @world.prospects(target)
@@ -234,7 +240,7 @@ fn Served.check_eligibility(self, target: Target) {
   })
 
   expect reply.int_at("seasons.size") == prospects.size
-  for at, Prospect { id, season, standing, deadlines, .. } in prospects {
+  for at, Prospect { id, season, standing, span, deadlines, .. } in prospects {
     path = "seasons.{at}"
     expect reply.text_at("{path}.id") == served_id(@season_ids, id)
     expect reply.text_at("{path}.first_day") == date(season.span.first)
@@ -242,7 +248,7 @@ fn Served.check_eligibility(self, target: Target) {
     expect (reply.text_at("{path}.status") == "booked") == (standing is :booked)
     expect (reply.text_at("{path}.status") == "eligible") == (standing is :eligible)
     if standing is :locked_out(obstacle) {
-      @check_obstacle(reply, "{path}.locked_out_by", obstacle)
+      @check_obstacle(reply, "{path}.locked_out_by", obstacle, span)
     }
 
     expect reply.json_at("{path}.percent_for_saving") == json.encode(percents[at])

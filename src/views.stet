@@ -46,15 +46,15 @@ pub data Reason is Json { cause: Text, message: Text }
 
 fn span_text(span: Span) -> Text { "from {date_of(span.first)} through {date_of(span.last)}" }
 
-// Why a new sale can't run.
-pub fn reason(block: Block, policy: WaitPolicy, today: Day) -> Reason {
+// Why a new sale can't run on these days.
+pub fn reason(block: Block, sale: Span, policy: WaitPolicy, today: Day) -> Reason {
   (soonest, usual) = (block.first_chance(policy, today), block.until_under(policy.store))
   var waiting = "so no discount may begin until {date_of(soonest)}"
   if soonest < usual {
     waiting += ", and before {date_of(usual)} only one wholly within a season whose waits allow it"
   }
 
-  described(block, waiting)
+  described(block, sale, waiting)
 }
 
 // Why the accepted sale on these days couldn't run. The end of its own wait is only said to be
@@ -70,39 +70,48 @@ fn harm_to_sale(
   speaks_for_all = block.first_chance(policy, today) == block.until
     and not calendar.blocks(policy.waits_for(sale), today).any(other => other.stops_longer(sale))
   if speaks_for_all {
-    described(block, "so no discount may begin until {until}")
+    described(block, sale, "so no discount may begin until {until}")
   } else {
-    described(block, "and this sale's own wait would last until {until}")
+    described(block, sale, "and this sale's own wait would last until {until}")
   }
 }
 
 // Why an accepted sale can't be extended to these days. It has waited for all that came before it,
 // so any of that only stands in its way if it now has to wait longer.
-fn bar_to_extension(block: Block, span: Span) -> Reason {
-  if block.from > span.first {
-    return described(block, "which can't be partway through a sale")
-  }
-
+fn bar_to_extension(block: Block, sale: Span) -> Reason {
   described(
     block,
+    sale,
     "and the sale's shorter waits don't cover the extra days, "
       + "so its wait would last until {date_of(block.until)}",
   )
 }
 
-// If the block's cause starts a wait, the sentence ends with `waiting`.
-fn described(block: Block, waiting: Str) -> Reason {
+// If the sale has to wait for the block's cause, the sentence ends with `waiting`. It doesn't wait
+// for one that comes after its first day, and only has to end sooner.
+fn described(block: Block, sale: Span, waiting: Str) -> Reason {
   (from, until) = (date_of(block.from), date_of(block.until))
-  midway = "on {from}, which can't be partway through a sale"
+  comes_later = block.from > sale.first
+  partway = "which can't be partway through a sale"
+  after_rise = if comes_later { partway } else { waiting }
   (cause, message): (Text, Text) = match block.cause {
     :past => ("past", "the earliest that a new discount may begin is {until}")
     :launch(day) => ("launch", "the launch is on {date_of(day)}, {waiting}")
-    :increase(region, _) => ("price_increase", "the price in {region} rises on {from}, {waiting}")
-    :first_price(region, _) =>
-      ("price_increase", "the first price in {region}, on {from}, counts as an increase, {waiting}")
-    :price_change(region, _) => ("price_change", "the price in {region} changes {midway}")
-    :same_price(region, _) => ("price_change", "the same price in {region} is set again {midway}")
-    :discount(span) => ("discount", "there's a discount {span_text(span)}, {waiting}")
+    :increase(region, _) =>
+      ("price_increase", "the price in {region} rises on {from}, {after_rise}")
+    :first_price(region, _) => (
+      "price_increase",
+      "the first price in {region}, on {from}, counts as an increase, {after_rise}",
+    )
+    :price_change(region, _) =>
+      ("price_change", "the price in {region} changes on {from}, {partway}")
+    :same_price(region, _) =>
+      ("price_change", "the same price in {region} is set again on {from}, {partway}")
+    :discount(span, end_before) if comes_later => (
+      "discount",
+      "there's a discount {span_text(span)}, so this sale must end before {date_of(end_before)}",
+    )
+    :discount(span, _) => ("discount", "there's a discount {span_text(span)}, {waiting}")
     :later_sale(span) =>
       ("later_sale", "the sale {span_text(span)} needs other discounts to end before {from}")
   }
@@ -125,8 +134,8 @@ pub fn refused(
       error: "too_late",
       message: "the earliest day that can still change is {date_of(earliest)}",
     }
-    :blocked(block) => {
-      Reason { cause, message } = reason(block, policy, today)
+    :blocked(sale, block) => {
+      Reason { cause, message } = reason(block, sale, policy, today)
       RefusalView { error: "not_eligible", message, cause }
     }
     :too_long(limit) => RefusalView {

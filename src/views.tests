@@ -10,7 +10,7 @@ const store = Waits { after_launch: 3, after_increase: 3, after_discount: 7 }
 
 fn worded(from: Day, until: Day, cause: Cause) -> Text {
   Reason { cause: code, message } =
-    reason(Block { from, until, cause }, WaitPolicy { store }, today: 0)
+    reason(Block { from, until, cause }, sale, WaitPolicy { store }, today: 0)
   "{code}: {message}"
 }
 
@@ -29,12 +29,23 @@ test "each cause has its code and its sentence" {
   expect worded(2, 2, :same_price("eu", 2))
     == "price_change: the same price in eu is set again on 1970-01-03, "
       + "which can't be partway through a sale"
-  expect worded(10, 20, :discount(sale))
+  expect worded(10, 20, :discount(sale, end_before: 4))
     == "discount: there's a discount from 1970-01-11 through 1970-01-13, "
       + "so no discount may begin until 1970-01-21"
   expect worded(5, 10, :later_sale(sale))
     == "later_sale: the sale from 1970-01-11 through 1970-01-13 "
       + "needs other discounts to end before 1970-01-06"
+}
+
+test "a sale isn't told to wait for what comes after its first day" {
+  expect worded(11, 14, :increase("eu", 11))
+    == "price_increase: the price in eu rises on 1970-01-12, which can't be partway through a sale"
+  expect worded(11, 14, :first_price("eu", 11))
+    == "price_increase: the first price in eu, on 1970-01-12, counts as an increase, "
+      + "which can't be partway through a sale"
+  expect worded(11, 21, :discount(Span { first: 11, last: 13 }, end_before: 4))
+    == "discount: there's a discount from 1970-01-12 through 1970-01-14, "
+      + "so this sale must end before 1970-01-05"
 }
 
 fn launched_on(day: Day) -> Calendar { Calendar(day, Map(), today: 0) }
@@ -49,8 +60,8 @@ fn sent(refusal: Refusal) -> Text {
 const late_launch = Block { from: 0, until: 11, cause: :launch(8) }
 
 test "each refusal is sent with its status, code, game, cause and message" {
-  why = reason(late_launch, WaitPolicy { store }, today: 0).message
-  expect sent(:blocked(late_launch)) == "409 not_eligible moss launch: {why}"
+  why = reason(late_launch, sale, WaitPolicy { store }, today: 0).message
+  expect sent(:blocked(sale, late_launch)) == "409 not_eligible moss launch: {why}"
   expect sent(:invalidates(sale, late_launch))
     == "409 invalidates_sale moss launch: "
       + "that would invalidate the sale from 1970-01-11 through 1970-01-13: {why}"
@@ -90,6 +101,8 @@ test "an increase stops an extension by being partway through it, or by a longer
     == "409 not_eligible moss price_increase: the price in eu rises on {ending}"
 }
 
+const asked = Span { first: 18, last: 19 }
+
 // There's no wait from day 15 through 17.
 const lenient = WaitPolicy {
   store,
@@ -99,14 +112,15 @@ const lenient = WaitPolicy {
 test "a reason gives the first day that a season allows, while that's still to come" {
   rest = ", and before 1970-01-21 only one wholly within a season whose waits allow it"
   (today, ending) = each((0, "1970-01-16{rest}"), (16, "1970-01-18{rest}"), (17, "1970-01-21"))
-  expect reason(Block { from: 10, until: 20, cause: :discount(sale) }, lenient, today).message
+  block = Block { from: 10, until: 20, cause: :discount(sale, end_before: 4) }
+  expect reason(block, asked, lenient, today).message
     == "there's a discount from 1970-01-11 through 1970-01-13, "
       + "so no discount may begin until {ending}"
 }
 
 test "a reason gives the store's wait after something that a season doesn't forgive" {
-  block = Block { from: 15, until: 18, cause: :discount(Span { first: 15, last: 15 }) }
-  expect reason(block, lenient, today: 0).message.ends_with("may begin until 1970-01-24")
+  block = Block { from: 15, until: 18, cause: :discount(Span { first: 15, last: 15 }, 8) }
+  expect reason(block, asked, lenient, today: 0).message.ends_with("may begin until 1970-01-24")
 }
 
 test "an accepted sale's wait is only said to be every discount's if a new sale is told the same" {

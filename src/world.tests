@@ -108,7 +108,7 @@ pub fn objection(game_id: Str, sale: Span, block: Block) -> Objection {
     :launch(day) => (sale, :launch(day))
     :increase(region, day) | :first_price(region, day) => (sale, :increase(region, day))
     :price_change(region, day) | :same_price(region, day) => (sale, :price_change(region, day))
-    :discount(other) => (sale, :discount(other.first, other.last))
+    :discount(other, _) => (sale, :discount(other.first, other.last))
     :later_sale(other) => (other, :discount(sale.first, sale.last))
   }
 
@@ -117,12 +117,11 @@ pub fn objection(game_id: Str, sale: Span, block: Block) -> Objection {
 }
 
 // The core's reason for refusing a step that came in time: the game, the sale and what stops it.
-fn reason(refused: Refused, step: Step) -> (Text, Span, Block) {
+fn reason(refused: Refused) -> (Text, Span, Block) {
   game = refused.game else panic("one game stands in the way")
-  match (refused.refusal, step) {
-    (:blocked(block), :book(_, first, more_days, _)) =>
-      (game, Span { first, last: first + more_days }, block)
-    (:invalidates(sale, block) | :cannot_extend(sale, block), _) => (game, sale, block)
+  match refused.refusal {
+    :blocked(sale, block) | :invalidates(sale, block) | :cannot_extend(sale, block) =>
+      (game, sale, block)
     else => panic("only a sale can stand in the way of a step that came in time")
   }
 }
@@ -154,12 +153,13 @@ pub fn World.check_advice(self, message: Str, plan: Model, game: Str, sale: Span
         == (day < until)
     }
   } else if day_after("end before", message) is some(day) {
-    (:discount(later) | :later_sale(later)) = block.cause else panic("it names a sale")
+    (:discount(later, _) | :later_sale(later)) = block.cause else panic("it names a sale")
     expect later.first > sale.first
     expect message.contains("from {date_of(later.first)} through {date_of(later.last)}")
     other = plan.promotions.first_where(one => {
       one.first == later.first and one.target.games().has(number)
     }) else panic("it's booked")
+
     expect day == other.first - other.rules.discount
   } else if message.ends_with("partway through a sale") {
     expect event is :increase(_, day) | :price_change(_, day) and sale.first < day <= sale.last
@@ -292,6 +292,7 @@ pub fn World.take_step(edit self, step: Step) -> Refused? {
       is_too_long = @is_too_long(first, span.last)
       (policy, limit) = (@policy(), @length_limit())
       refused = @replan(target, one => one.book(one.sale(span, percent, policy), limit, today))
+      if refused?.refusal is some(:blocked(asked, _)) { expect asked == span }
       (refused, first > today)
     }
     :withdraw(target, first) => {
@@ -338,7 +339,7 @@ pub fn World.take_step(edit self, step: Step) -> Refused? {
     none => @model = next
     some(Refused { refusal: :too_long(days), .. }) => expect is_too_long and days == @longest_sale
     some(refused) => if is_in_time {
-      (game, sale, block) = reason(refused, step)
+      (game, sale, block) = reason(refused)
       expect next.objections().has(objection(game, sale, block))
       @check_advice(@message(refused), next, game, sale, block)
       @check_harm(step, refused)
