@@ -1606,6 +1606,41 @@ test "a sale that runs into a later one is told when it must end" with scenarios
   })
 }
 
+test "a sale that's extended past its season shows the waits that it's then held to"
+    with scenarios {
+  with_winter(() => {
+    ann = sign_up("ann")
+    games = [game_with(ann, []), game_with(ann, [])]
+    bundle = bundle_of(ann, games)
+    (product, listings): (Text, List<Text>) = if each(true, false) {
+      (games[0], [games[0]])
+    } else {
+      (bundle, games + ["{bundle}/sales"])
+    }
+
+    expect accepted(book(ann, product, all_winter.0, "2040-12-20"))
+    expect accepted(extend(ann, product, all_winter.0, all_winter.1))
+    for path in listings {
+      expect ann.get(path).json_at("sales.0.waiting_periods") == winter_waits
+    }
+
+    expect accepted(extend(ann, product, all_winter.0, "2040-12-31"))
+    if each(true, false) {
+      kill()
+      start([])
+    }
+
+    for path in listings {
+      expect ann.get(path).json_at("sales.0.waiting_periods") == waits_json(30, 30, 30)
+    }
+
+    late = set_price(ann, games[0], "us", "2040-11-17", 2_500)
+    expect refusal(late) == "invalidates_sale"
+    expect late.text_at("message").ends_with("this sale's own wait would last until 2040-12-17")
+    expect accepted(set_price(ann, games[0], "us", "2040-11-16", 2_500))
+  })
+}
+
 fn serve_steps(developer: TestClient, steps: [Step]) -> Served {
   var server = Served(log_in("staff"), developer)
   for step in steps {
