@@ -9,15 +9,13 @@ pub type Target = game(GameNumber) | bundle
 
 pub data Rules { launch: Int, increase: Int, discount: Int }
 
-// It's held to its `rules`. If those that it was `booked_under` were shorter than the store's, they
-// were the `favor` of a holiday.
+// It's held to its `rules`. If those are shorter than the store's, they're a holiday's `favor`.
 pub data Promotion {
   target: Target,
   first: Int,
   last: Int,
   percent: Int,
   rules: Rules,
-  booked_under: Rules,
   favor: Holiday?,
   withdrawn_on: Int? = none,
 }

@@ -9,7 +9,7 @@ import ./policy { Waits }
 import ./seasons { Prospect }
 import ./timeline
 import ./views
-import ./world { Few, Step, World, objection }
+import ./world { Few, Step, World, objection, rules_of }
 
 const lookback = 5
 
@@ -282,9 +282,18 @@ fn World.check_planned_changes(self, game: GameNumber) {
   }
 }
 
+// Each sale shows the waits by which the model has been accepting and refusing changes.
+fn World.check_waits(self, target: Target) {
+  for sale in @product(target).sales() {
+    shown = views.sale_view(sale, @today).waiting_periods
+    expect rules_of(shown) == @model.running(target, sale.span.first)?.rules
+  }
+}
+
 fn World.check(self) {
   for target in [Target.game(0), Target.game(1), Target.bundle] {
     for market in Market.all { @check_prices(target, market) }
+    @check_waits(target)
     @check_windows(target)
     @check_seasons(target)
     @check_percents(target)

@@ -301,9 +301,9 @@ fn Served.check_sales(self, target: Target) {
     expect reply.text_at("sales.{at}.first_day") == date(one.first)
     expect reply.text_at("sales.{at}.last_day") == date(one.last)
     expect reply.int_at("sales.{at}.percent") == one.percent
-    expect reply.int_at("sales.{at}.waiting_periods.after_launch") == one.booked_under.launch
-    expect reply.int_at("sales.{at}.waiting_periods.after_increase") == one.booked_under.increase
-    expect reply.int_at("sales.{at}.waiting_periods.after_discount") == one.booked_under.discount
+    expect reply.int_at("sales.{at}.waiting_periods.after_launch") == one.rules.launch
+    expect reply.int_at("sales.{at}.waiting_periods.after_increase") == one.rules.increase
+    expect reply.int_at("sales.{at}.waiting_periods.after_discount") == one.rules.discount
     expect (reply.text_at("sales.{at}.status") == "upcoming") == (one.first > @world.today)
     expect (reply.text_at("sales.{at}.status") == "ended") == (one.last < @world.today)
   }

@@ -94,7 +94,7 @@ pub fn World.promotion(self, target: Target, first: Int, last: Int, percent: Int
   holidays = @season_waits.map((at, waits) => @holiday(at, waits))
   rules = model.rules_for(first, last, rules_of(@waits), holidays)
   favor = if rules == rules_of(@waits) { none } else { model.holiday_of(first, last, holidays) }
-  Promotion { target, first, last, percent, rules, booked_under: rules, favor }
+  Promotion { target, first, last, percent, rules, favor }
 }
 
 pub fn World.with_promotion(self, target: Target, first: Int, last: Int, percent: Int) -> Model {
