@@ -34,7 +34,7 @@
 13. A sale that I withdraw never runs past that night.
 14. Bringing a launch forward never changes the price that my game launches at, or where it's sold
     that day.
-15. Every reason is true.
+15. Every reason is true, and a sale's `waiting_periods` are the waits that it's held to.
 
 ## Other rules
 - Prices and sales change at 00:00 UTC. The server's clock is trusted, so if it's set back past

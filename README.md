@@ -89,13 +89,13 @@ the season.
 A sale that lies wholly within a season that has its own waits is accepted under shorter ones. Each
 is the season's, or the number of days by which the sale begins after the season does if that's
 more, but never more than the store's. So a season forgives only what came before it. Any other sale
-has the store's waits. A sale's `waiting_periods` are those that it was accepted under, and it keeps
-them. The `windows` are in order of first day, and none lies within another, but two may touch or
-overlap.
+has the store's waits. A sale's `waiting_periods` are those that it's held to: the ones that it was
+accepted under, unless an extension has raised them. The `windows` are in order of first day, and
+none lies within another, but two may touch or overlap.
 
 A sale can be extended up to and including its last day, and a bundle's is extended in all of its
-games. It keeps its first day, its percentage and its `waiting_periods`, so the extra days have the
-same price and saving. The wait after it counts from the new last day. These are taken in order:
+games. It keeps its first day and its percentage, so the extra days have the same price and saving.
+The wait after it counts from the new last day. These are taken in order:
 - A sale that can't be withdrawn gets the same status and code as that would.
 - One that was withdrawn while it ran, even on its last day, gets 409 `sale_withdrawn`.
 - The last day that it already has gets 200, and changes nothing.
@@ -106,7 +106,8 @@ same price and saving. The wait after it counts from the new last day. These are
 
 A season's shorter waits don't help a sale outside that season. So one that's extended past it also
 gets `not_eligible` unless it has waited as long as a new sale on those days would have to. Later
-changes, and the last days for them, are then held to those longer waits.
+changes, and the last days for them, are then held to those longer waits, which its
+`waiting_periods` show.
 
 A season's `percent_for_saving` gives, by region, the least percentage at which the booked sale, or
 else one on the days that are left, would advertise a saving as things stand, or null if none would.
@@ -129,7 +130,7 @@ refuse it, it gets 409 with an `error` code and a `message`. For `not_eligible` 
   discount had ended before it.
 - Extending a sale never carries a season's shorter waits outside that season. There it's held to at
   least the store's waits, or those of another season that has all of its days, as staff had set
-  them when it was booked or extended. Its `waiting_periods` still show the ones that it began with.
+  them when it was booked or extended.
 - Quotas aside, each edit of a price, a launch or a sale succeeds exactly when the rules allow it,
   does what was asked and changes nothing else in the calendar. A refused one changes nothing there.
   For an extension, that takes its waits as given. That they're no longer than NOTES.md says, and so
@@ -137,9 +138,9 @@ refuse it, it gets 409 with an `error` code and a `message`. For `not_eligible` 
 - Bringing a launch forward never changes the regular price that a game launches at, or where it's
   sold that day.
 - An extension's checks come in the order above. It adds days at a sale's end in each of its games,
-  and keeps its first day, its percentage and its `waiting_periods`. Later sales wait from the new
-  last day. Every other sale keeps its dates and percentage, but a later one can lose its saving if
-  the extra days fall in its lookback period.
+  keeps its first day and its percentage, and never shortens its waits. Later sales wait from the
+  new last day. Every other sale keeps its dates and percentage, but a later one can lose its saving
+  if the extra days fall in its lookback period.
 - The cause of a refusal, or of being locked out of a season, is real. The launch, price or sale
   that it names does stand in the way, and for a bundle it names the right game. When a new sale has
   to wait, that wait ends no sooner than the day given, even within a season.
@@ -195,6 +196,7 @@ or a bundle. Those go when their developer leaves.
   reasons.
 - That a sale at the `percent_for_saving` advertises a saving, and a smaller one doesn't. Generated
   plans book both. The prices behind it are compared with the model, and with the proved offers.
+- That a sale's `waiting_periods` are the waits that it's held to.
 - That a sale's extra days show the same price and saving, and that a refused extension names the
   earliest thing in its way.
 - That outsiders can't tell that an unreleased game exists, or what's coming for a game or a bundle

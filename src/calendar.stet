@@ -29,15 +29,13 @@ pub data Sale {
   // that gave them. It's 0 in a sale that was saved before this was recorded.
   good_through: Day = 0,
 
-  // The `waits` that it first had, once it has been extended past what they were good for.
+  // Nothing sets or reads this. An earlier release saved it, and couldn't start on data that had
+  // dropped it.
   booked_waits: Waits? = none,
 
   // Whether it was withdrawn while it ran. One that's withdrawn sooner is dropped.
   is_withdrawn: Bool = false,
 }
-
-// The waits that it was booked under, which are the ones that its developer is shown.
-pub fn Sale.waiting_periods(self) -> Waits { @booked_waits else @waits }
 
 // Whether it has the store's waits, or else one season that has its own has all of its days, and
 // all that its waits are good for.
@@ -52,6 +50,7 @@ pub spec fn Sale.is_fair_under(self, policy: WaitPolicy) -> Bool {
 pub fn Sale.extended_to(self, last: Day, policy: WaitPolicy) -> Sale {
   require last > @span.last, not @is_withdrawn
   claim result.span.last == last and is_extension(self, result, today: @span.last)
+  claim last > @good_through or result.waits == @waits
 
   // The harm: however often it's extended, no season's waits help it on a day outside that season.
   claim every earlier: WaitPolicy {
@@ -67,7 +66,6 @@ pub fn Sale.extended_to(self, last: Day, policy: WaitPolicy) -> Sale {
     span,
     waits: @waits.raised_to(policy.waits_for(span)),
     good_through: policy.waits_good_through(span),
-    booked_waits: @waiting_periods(),
   }
 }
 

@@ -167,5 +167,4 @@ test "a sale that was saved with no record of its waits is extended under today'
   store = Waits { after_launch: 5, after_increase: 25, after_discount: 10 }
   longer = saved.extended_to(205, WaitPolicy { store })
   expect longer.waits == Waits { ..store, after_launch: 30 }
-  expect longer.waiting_periods() == saved.waits
 }

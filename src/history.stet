@@ -1,6 +1,6 @@
 // The tests that a change has left the past, and the accepted sales, alone. They share no code with
 // Calendar's edits, so that they can catch a mistake in one of them.
-import ./calendar { Calendar, Sale }
+import ./calendar { Calendar, Percent, Sale }
 import ./days { Day, Span }
 import ./policy { LengthLimit, WaitPolicy }
 import ./prices { PriceChange }
@@ -14,12 +14,14 @@ fn past_prices(calendar: Calendar, region: Str, today: Day) -> List<PriceChange>
   list.changes.filter(change => change.day <= today)
 }
 
-// Each is as it was booked, and one that's running is cut off at today.
-fn past_sales(calendar: Calendar, today: Day) -> List<Sale> {
+// What buyers have seen of a sale. One that's running is cut off at today.
+data PastSale { span: Span, percent: Percent, bundle: Text? }
+
+fn past_sales(calendar: Calendar, today: Day) -> List<PastSale> {
   calendar.sales.filter_map(sale => {
     if sale.span.first > today { return none }
     span = Span { first: sale.span.first, last: min(sale.span.last, today) }
-    Sale { span, percent: sale.percent, waits: sale.waiting_periods(), bundle: sale.bundle }
+    PastSale { span, percent: sale.percent, bundle: sale.bundle }
   })
 }
 
@@ -59,7 +61,6 @@ pub fn is_extension(was: Sale, now: Sale, today: Day) -> Bool {
     and not (was.is_withdrawn or now.is_withdrawn)
     and now.percent == was.percent
     and now.bundle == was.bundle
-    and now.waiting_periods() == was.waiting_periods()
     and now.waits.are_at_least(was.waits)
 }
 
@@ -92,7 +93,6 @@ pub proof fn withdrawals_are_final(before: Calendar, after: Calendar, sale: Sale
 
 fn has_new_waits(policy: WaitPolicy, sale: Sale) -> Bool {
   sale.waits == policy.waits_for(sale.span)
-    and sale.booked_waits is none
     and sale.good_through <= policy.waits_good_through(sale.span)
 }
 

@@ -1361,7 +1361,7 @@ test "a sale that needed no season's help can leave it, and gets none afterwards
     ann = sign_up("ann")
     (moss, fern) = (game_with(ann, [all_winter]), game_with(ann, [all_winter]))
     expect accepted(extend(ann, moss, all_winter.0, "2041-01-02"))
-    expect ann.get(moss).json_at("sales.0.waiting_periods") == winter_waits
+    expect ann.get(moss).json_at("sales.0.waiting_periods") == waits_json(30, 30, 30)
     expect last_days(ann, moss, season: 1) == "2040-11-16 2040-11-16 2040-12-16 2040-11-15"
     expect refusal(set_price(ann, moss, "us", "2040-11-17", 2_500)) == "invalidates_sale"
     expect book(ann, moss, all_autumn.0, all_autumn.1).text_at("cause") == "later_sale"

@@ -158,8 +158,6 @@ test "one sale may be withdrawn or extended, and no accepted sale may be altered
     sale(199, 205),
     sale(200, each(204, 205), percent: 49),
     Sale { ..sale(200, each(204, 205)), waits: samples.no_waits },
-    Sale { ..sale(200, 205), waits: samples.no_waits, booked_waits: samples.waits },
-    Sale { ..sale(200, 205), booked_waits: samples.no_waits },
     Sale { ..sale(200, each(204, 205)), bundle: "plants" },
   )
   expect replacing(both, with_sales([altered, autumn])) == sale_is_lost
@@ -171,6 +169,12 @@ test "a running sale may only be withdrawn at today, and one that's over not at 
   expect (replacing(with_sales([sale(140, 160)]), with_sales([ended])) is none)
     == (last == 150 and is_withdrawn)
   expect replacing(with_sales([sale(140, each(145, 160))]), with_sales([])) is not none
+}
+
+test "a sale that has begun keeps its waits" {
+  last = each(145, 150, 160)
+  changed = Sale { ..sale(140, last), waits: samples.no_waits, is_withdrawn: each(true, false) }
+  expect replacing(with_sales([sale(140, last)]), with_sales([changed])) == sale_is_lost
 }
 
 test "a withdrawn sale gains no day, and stays withdrawn" {
@@ -237,7 +241,7 @@ test "an extended sale has the store's waits once it's past what its own were go
   first = each(145, 151)
   lenient = Sale { ..sale(first, 155), waits: samples.no_waits, good_through: 160 }
   (within, beyond) = (sale(first, 160).span, sale(first, 161).span)
-  held = Sale { ..lenient, span: beyond, waits: samples.waits, booked_waits: samples.no_waits }
+  held = Sale { ..lenient, span: beyond, waits: samples.waits }
   (longer, is_right) = each(
     (Sale { ..lenient, span: within }, true),
     (Sale { ..lenient, span: within, good_through: 161 }, false),

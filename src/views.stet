@@ -36,7 +36,7 @@ pub fn sale_view(sale: Sale, today: Day) -> SaleView {
     last_day: date_of(last),
     percent: sale.percent,
     status: if today < first { :upcoming } else if today <= last { :running } else { :ended },
-    waiting_periods: sale.waiting_periods(),
+    waiting_periods: sale.waits,
     bundle: sale.bundle,
   }
 }

@@ -94,7 +94,7 @@ pub spec fn State.sets_new_waits(self, before: Calendar, after: Calendar, today:
   every sale in after.sales {
     sale.span.last <= today
       or before.sales.has(sale)
-      or (@sets_waits_of(sale) and sale.booked_waits is none and @vouches_for(sale))
+      or (@sets_waits_of(sale) and @vouches_for(sale))
       or any was in before.sales { @lets_extend(was, sale, today) }
   }
 }
