@@ -93,6 +93,8 @@
 - A sale that's withdrawn while it runs ends that night, and its wait starts then. Withdrawing it
   again that day gets 200. One that's withdrawn before it begins is gone, and booking its days again
   makes a new sale. A bundle's sale can only be withdrawn or extended through the bundle.
+- An extension that's repeated under its `idempotency-key` gets its first reply and changes nothing,
+  even if the sale has since been withdrawn.
 - A withdrawal that was made by a release without `sale_withdrawn` isn't remembered, so that sale
   can be extended until that night.
 - A sale that has a season's shorter waits can be extended under them through that season's last

@@ -1442,6 +1442,20 @@ test "a running sale that's withdrawn can't be extended again, even after a cras
   })
 }
 
+test "a keyed retry of an extension gets its first reply, and doesn't undo a withdrawal"
+    with scenarios {
+  with_one_region(() => {
+    moss = march_game(sign_up("ann"))
+    go_to("2040-03-03")
+    ann = log_in("ann")
+    keyed = ann.with_header("idempotency-key", "longer")
+    expect accepted(extend(keyed, moss, march, "2040-03-14"))
+    expect accepted(ann.delete("{moss}/sales/{march}"))
+    expect accepted(extend(keyed, moss, march, "2040-03-14"))
+    expect ann.get(moss).text_at("sales.0.last_day") == "2040-03-03"
+  })
+}
+
 test "a bundle's sale that's withdrawn on its last day can't be extended" with scenarios {
   with_one_region(() => {
     (moss, _, bundle) = march_bundle(sign_up("ann"))
