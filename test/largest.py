@@ -126,6 +126,9 @@ def fill(ann, regions):
     call(ann, "DELETE", "/games/{}/prices/{}/{}", busy, home, day(2))
     call(ann, "PUT", "/games/{}/prices/{}/{}", busy, home, day(2), body={"amount": LARGEST_AMOUNT - 2})
     call(ann, "PUT", "/games/{}/launch", busy, body={"day": day(0)})
+    dearest = {"amount": LARGEST_AMOUNT}
+    rise = call(ann, "PUT", "/games/{}/prices/{}/{}", busy, home, day(PRICES), body=dearest, status=409)
+    assert rise["message"].endswith(f"so no discount may begin until {day(PRICES + 1)}"), rise
     check_earlier_launch(ann, regions)
     check_extensions(ann, busy, bundle, home)
     call(ann, "DELETE", "/bundles/{}/sales/{}", bundle, day(PRICES))
