@@ -99,8 +99,8 @@
   can be extended until that night.
 - A sale that has a season's shorter waits can be extended under them through that season's last
   day, even if the season has been removed. One that has the store's keeps them on any extra days.
-- It can be extended past that season if it has also waited as long as a new sale on those days
-  would have to. It's held to the longer of each wait from then on.
+- A sale can be extended past the season that gave it its waits if it has also waited as long as a
+  new sale on those days would have to. It's held to the longer of each wait from then on.
 - A sale that was booked before sales could be extended doesn't record whether its waits were a
   season's, so it's treated as if the extra days were past its season. That only matters if a new
   sale on those days would have longer waits, as when staff have since raised the store's.

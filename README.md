@@ -143,8 +143,9 @@ refuse it, it gets 409 with an `error` code and a `message`. For `not_eligible` 
   if the extra days fall in its lookback period.
 - The cause of a refusal, or of being locked out of a season, is real. The launch, price or sale
   that it names does stand in the way, and for a bundle it names the right game. When a new sale has
-  to wait, that wait ends no sooner than the day given, even within a season.
-  The wording of a `message` is only tested.
+  to wait, that wait ends no sooner than the day given, even within a season. The day before
+  which a sale must end is the one that the later sale needs. Which of those a `message` says, and
+  in what words, is only tested.
 - Quotas aside, a game's or a bundle's sale is accepted exactly when it lies in one of the eligible
   windows, and is either no longer than the longest or within one season. A bundle's is then in
   every game's calendar. A product that's eligible for a season can have a sale on all of the days
@@ -196,6 +197,8 @@ or a bundle. Those go when their developer leaves.
   reasons.
 - That a sale at the `percent_for_saving` advertises a saving, and a smaller one doesn't. Generated
   plans book both. The prices behind it are compared with the model, and with the proved offers.
+- That a `message` gives true advice. For generated plans, its dates are tried on the model, and
+  one that speaks for every discount is compared with what a new sale is told.
 - That a sale's `waiting_periods` are the waits that it's held to.
 - That a sale's extra days show the same price and saving, and that a refused extension names the
   earliest thing in its way.

@@ -13,6 +13,7 @@
 // - A withdrawn sale runs past that night. `State.rules` stops that, as `withdrawals_are_final`
 //   shows.
 // - A refusal gives a false reason. Each edit's claims rule that out, in the terms of reasons.stet.
+//   Its wording is only tested.
 // - A bundle's sale misses one of its games. `State.rules` stops that.
 // - A saving is overstated. The claims of `offers.offer` rule that out.
 // - A sale at its `percent_for_saving` shows none. `least_percent` claims otherwise, given prices
