@@ -95,16 +95,20 @@ test "a new game needs a launch that isn't past, and prices in known regions" wi
   })
 }
 
-// Asks for a sale of what's at `path`, such as a game.
-fn book(
-  developer: TestClient,
-  path: Str,
-  first_day: Str,
-  last_day: Str,
-  percent: Int = 50,
-) -> Reply {
-  body = json.object().put("first_day", first_day).put("last_day", last_day).put("percent", percent)
-  developer.post("{path}/sales", body.finish())
+// A first day and a last.
+type Dates = (Str, Str)
+
+const march_sale = ("2040-03-01", "2040-03-07")
+const all_summer = ("2040-06-24", "2040-07-08")
+const all_autumn = ("2040-11-23", "2040-11-30")
+const all_winter = ("2040-12-16", "2040-12-30")
+
+fn dates_json(dates: Dates) -> json.Writer {
+  json.object().put("first_day", dates.0).put("last_day", dates.1)
+}
+
+fn book(developer: TestClient, product: Str, dates: Dates, percent: Int = 25) -> Reply {
+  developer.post("{product}/sales", dates_json(dates).put("percent", percent).finish())
 }
 
 fn accepted(reply: Reply) -> Bool { reply.status() == 200 }
@@ -131,16 +135,16 @@ test "a sale is refused with the reason until its waits are over" with scenarios
   with_server(() => {
     ann = sign_up("ann")
     moss = "/games/{add_game(ann)}"
-    early = book(ann, moss, "2027-03-30", "2027-04-05")
+    early = book(ann, moss, ("2027-03-30", "2027-04-05"))
     expect refusal(early) == "not_eligible" and early.text_at("cause") == "launch"
     expect early.text_at("message")
       == "the launch is on 2027-03-01, so no discount may begin until 2027-03-31"
 
-    expect accepted(book(ann, moss, "2027-03-31", "2027-04-05"))
-    expect book(ann, moss, "2027-05-05", "2027-05-06").text_at("cause") == "discount"
-    expect accepted(book(ann, moss, "2027-05-06", "2027-05-06"))
-    expect book(ann, moss, "2027-09-02", "2027-09-01").status() == 400
-    expect book(ann, moss, "2027-09-01", "2027-09-01", percent: each(0, 101)).status() == 400
+    expect accepted(book(ann, moss, ("2027-03-31", "2027-04-05")))
+    expect book(ann, moss, ("2027-05-05", "2027-05-06")).text_at("cause") == "discount"
+    expect accepted(book(ann, moss, ("2027-05-06", "2027-05-06")))
+    expect book(ann, moss, ("2027-09-02", "2027-09-01")).status() == 400
+    expect book(ann, moss, ("2027-09-01", "2027-09-01"), percent: each(0, 101)).status() == 400
   })
 }
 
@@ -148,13 +152,13 @@ test "new waits apply to new sales, and leave accepted ones alone" with scenario
   with_server(() => {
     ann = sign_up("ann")
     moss = "/games/{add_game(ann)}"
-    expect accepted(book(ann, moss, "2027-03-31", "2027-03-31"))
+    expect accepted(book(ann, moss, ("2027-03-31", "2027-03-31")))
 
     set_waits(launch: 60, increase: 30, discount: 5)
     expect anonymous().get("/waiting-periods").int_at("after_launch") == 60
     expect ann.get(moss).int_at("sales.0.waiting_periods.after_launch") == 30
-    expect book(ann, moss, "2027-04-29", "2027-04-29").text_at("cause") == "launch"
-    expect accepted(book(ann, moss, "2027-04-30", "2027-04-30"))
+    expect book(ann, moss, ("2027-04-29", "2027-04-29")).text_at("cause") == "launch"
+    expect accepted(book(ann, moss, ("2027-04-30", "2027-04-30")))
   })
 }
 
@@ -162,7 +166,7 @@ test "a sale that's withdrawn while it runs ends that night" with scenarios {
   with_server(() => {
     ann = sign_up("ann")
     moss = "/games/{add_game(ann)}"
-    expect accepted(book(ann, moss, "2027-03-31", "2027-04-10"))
+    expect accepted(book(ann, moss, ("2027-03-31", "2027-04-10")))
     expect ann.get(moss).text_at("sales.0.status") == "upcoming"
 
     go_to("2027-04-02")
@@ -185,7 +189,7 @@ test "a change that would invalidate an accepted sale is refused with the reason
   with_server(() => {
     ann = sign_up("ann")
     moss = "/games/{add_game(ann, launch_day: "2027-04-01")}"
-    expect accepted(book(ann, moss, "2027-06-24", "2027-07-08"))
+    expect accepted(book(ann, moss, ("2027-06-24", "2027-07-08")))
     plan = ann.get(moss).body
 
     late = set_price(ann, moss, "eu", "2027-05-26", 1_900)
@@ -212,7 +216,7 @@ test "a refusal doesn't say that a price changes or rises when it doesn't" with 
       expect accepted(set_price(ann, moss, "us", date, 2_500))
     }
 
-    repeated = book(ann, moss, "2027-06-24", "2027-07-08")
+    repeated = book(ann, moss, ("2027-06-24", "2027-07-08"))
     expect repeated.text_at("cause") == "price_change"
     expect repeated.text_at("message")
       == "the same price in us is set again on 2027-07-01, which can't be partway through a sale"
@@ -220,7 +224,7 @@ test "a refusal doesn't say that a price changes or rises when it doesn't" with 
 
     expect accepted(log_in("staff").put("/regions/jp", `{"currency":"JPY","lookback_days":7}`))
     expect accepted(set_price(ann, moss, "jp", "2027-06-01", 300))
-    first = book(ann, moss, "2027-06-24", "2027-07-08")
+    first = book(ann, moss, ("2027-06-24", "2027-07-08"))
     expect first.text_at("cause") == "price_increase"
     expect first.text_at("message")
       == "the first price in jp, on 2027-06-01, counts as an increase, "
@@ -249,7 +253,7 @@ test "of a sale and an increase that can't both stand, exactly one is accepted" 
     moss = "/games/{add_game(ann)}"
     replies = simulate(only: [], () => tasks.map_index(2, i => {
       if i == 0 {
-        book(ann, moss, "2027-06-24", "2027-07-08")
+        book(ann, moss, ("2027-06-24", "2027-07-08"))
       } else {
         set_price(ann, moss, "us", "2027-06-01", 2_500)
       }
@@ -286,15 +290,18 @@ test "a bundle's sale starts the wait for every game in it" with scenarios {
   with_server(() => {
     ann = sign_up("ann")
     (moss, fern, bundle) = add_pair(ann)
-    expect accepted(book(ann, bundle, "2027-06-01", "2027-06-07"))
+    expect accepted(book(ann, bundle, ("2027-06-01", "2027-06-07")))
     for game in [moss, fern] {
-      expect book(ann, game, "2027-07-07", "2027-07-07").text_at("cause") == "discount"
+      expect book(ann, game, ("2027-07-07", "2027-07-07")).text_at("cause") == "discount"
       expect refusal(set_price(ann, game, "us", "2027-05-20", 2_500)) == "invalidates_sale"
       expect refusal(ann.delete("{game}/sales/2027-06-01")) == "bundle_sale"
     }
 
     expect accepted(ann.delete("{bundle}/sales/2027-06-01"))
-    for game in [moss, fern] { expect accepted(book(ann, game, "2027-07-07", "2027-07-07")) }
+    for game in [moss, fern] {
+      expect accepted(book(ann, game, ("2027-07-07", "2027-07-07")))
+    }
+
     expect ann.delete("{bundle}/sales/2027-07-07").status() == 404
     expect ann.get("{bundle}/sales").int_at("sales.size") == 0
   })
@@ -305,7 +312,7 @@ test "a bundle's sale is refused whole if one game is waiting, and names it" wit
     ann = sign_up("ann")
     (moss, fern, bundle) = add_pair(ann)
     expect accepted(set_price(ann, fern, "eu", "2027-05-20", 2_500))
-    reply = book(ann, bundle, "2027-06-01", "2027-06-07")
+    reply = book(ann, bundle, ("2027-06-01", "2027-06-07"))
     expect refusal(reply) == "not_eligible" and "/games/{reply.text_at("game")}" == fern
     expect ann.get(moss).int_at("sales.size") == 0
   })
@@ -317,13 +324,13 @@ test "whatever fails, a bundle's sale is in all of its games or none" with scena
     ann = sign_up("ann")
     (moss, fern, bundle) = add_pair(ann)
     keyed = ann.with_header("idempotency-key", "summer")
-    reply = simulate(() => book(keyed, bundle, "2027-06-01", "2027-06-07"))
+    reply = simulate(() => book(keyed, bundle, ("2027-06-01", "2027-06-07")))
 
     expect ann.get(moss).json_at("sales") == ann.get(fern).json_at("sales")
     if reply.end is :status(200) { expect ann.get(moss).int_at("sales.size") == 1 }
 
     // A client that got no reply tries again.
-    expect accepted(book(keyed, bundle, "2027-06-01", "2027-06-07"))
+    expect accepted(book(keyed, bundle, ("2027-06-01", "2027-06-07")))
     expect ann.get("{bundle}/sales").int_at("sales.size") == 1
   })
 }
@@ -335,7 +342,7 @@ test "of sales of a bundle and of its game at once, exactly one is accepted" wit
     paths = [fern, bundle]
     replies = simulate(
       only: [],
-      () => tasks.map_index(2, i => book(ann, paths[i], "2027-06-01", "2027-06-07")),
+      () => tasks.map_index(2, i => book(ann, paths[i], ("2027-06-01", "2027-06-07"))),
     )
     expect replies.count(accepted) == 1 and ann.get(fern).int_at("sales.size") == 1
   })
@@ -345,7 +352,7 @@ test "an offer starts and ends by the clock, even while the server is down" with
   with_server(() => {
     ann = sign_up("ann")
     moss = "/games/{add_game(ann)}"
-    expect accepted(book(ann, moss, "2027-04-10", "2027-04-12", percent: 25))
+    expect accepted(book(ann, moss, ("2027-04-10", "2027-04-12")))
     expect ann.get("{moss}/timeline/us").json_at("periods.1")
       == `{"first_day":"2027-04-10","last_day":"2027-04-12","price":1500,"is_sale":true,`
         + `"lowest_recent_price":2000,"saving":{"amount":500,"percent":25}}`
@@ -373,8 +380,8 @@ test "each region measures a saving over its own lookback period" with scenarios
   with_server(() => {
     ann = sign_up("ann")
     (moss, _, bundle) = add_pair(ann)
-    expect accepted(book(ann, moss, "2027-04-01", "2027-04-01", percent: 20))
-    expect accepted(book(ann, bundle, "2027-05-15", "2027-05-20", percent: 50))
+    expect accepted(book(ann, moss, ("2027-04-01", "2027-04-01"), percent: 20))
+    expect accepted(book(ann, bundle, ("2027-05-15", "2027-05-20"), percent: 50))
     expect ann.get("{bundle}/offers/us?day=2027-05-20").json_at("saving")
       == `{"amount":2000,"percent":50}`
     expect ann.get("{bundle}/offers/eu?day=2027-05-20").json_at("saving")
@@ -399,7 +406,7 @@ test "nobody else can tell that Ann has an unreleased game" with scenarios {
       )
       .text_at("id")
 
-    _ = book(bo, "/games/{id}", "2028-01-01", "2028-01-01")
+    _ = book(bo, "/games/{id}", ("2028-01-01", "2028-01-01"))
     _ = bo.put("/games/{id}/launch", `{"day":"2028-01-01"}`)
     _ = add_bundle(bo, [id, "us"], "us")
   })
@@ -416,10 +423,10 @@ test "nobody else can tell what's coming for a game that's in the shop window" w
       .text_at("id")
     _ = worlds.secretly(owner: ann, outsiders: [bo], () => {
       expect accepted(set_price(ann, "/games/{id}", "us", "2027-03-02", 0))
-      book(ann, "/games/{id}", "2027-03-02", "2027-03-02", 30)
+      book(ann, "/games/{id}", ("2027-03-02", "2027-03-02"), 30)
     })
 
-    _ = book(bo, "/games/{id}", "2027-03-02", "2027-03-02", 30)
+    _ = book(bo, "/games/{id}", ("2027-03-02", "2027-03-02"), 30)
     _ = bo.put("/games/{id}/launch", `{"day":"2027-03-02"}`)
     _ = add_bundle(bo, [id, "us"], "us")
   })
@@ -435,7 +442,7 @@ test "nobody else can tell that a bundle has a sale coming" with scenarios {
     _ = worlds.secretly(
       owner: ann,
       outsiders: [bo],
-      () => book(ann, bundle, "2028-01-01", "2028-01-01", 30),
+      () => book(ann, bundle, ("2028-01-01", "2028-01-01"), 30),
     )
 
     _ = bo.get("/store/us{bundle}")
@@ -463,7 +470,7 @@ fn told_to_outsiders(bo: TestClient, products: [Text]) -> List<Text> {
         replies.push(client.get("{path}{rest}"))
       }
 
-      replies.push(book(client, path, "2027-03-03", "2027-03-03"))
+      replies.push(book(client, path, ("2027-03-03", "2027-03-03")))
       replies.push(extend(client, path, "2027-03-03", "2027-03-10"))
       replies.push(client.delete("{path}/sales/2027-03-03"))
     }
@@ -482,7 +489,7 @@ test "what's planned for tomorrow changes nothing that outsiders are told today"
 
     // A saving is only shown during a sale, so there's one today in two of the runs.
     if each<Text?>(none, moss, bundle) is some(path) {
-      expect accepted(book(ann, path, "2027-03-02", "2027-03-02"))
+      expect accepted(book(ann, path, ("2027-03-02", "2027-03-02")))
     }
 
     go_to("2027-03-03", early_by: 10m)
@@ -495,7 +502,7 @@ test "what's planned for tomorrow changes nothing that outsiders are told today"
       }
     }
 
-    expect accepted(book(ann, each(moss, bundle), "2027-03-03", "2027-03-09"))
+    expect accepted(book(ann, each(moss, bundle), ("2027-03-03", "2027-03-09")))
     expect told_to_outsiders(bo, [moss, fern, bundle]) == told
   })
 }
@@ -515,7 +522,7 @@ test "a developer is told the eligible dates, and what they're waiting for" with
     ann = sign_up("ann")
     (moss, fern, bundle) = add_pair(ann)
     expect accepted(set_price(ann, fern, "us", "2027-03-10", 2_500))
-    expect accepted(book(ann, moss, "2027-06-24", "2027-07-08"))
+    expect accepted(book(ann, moss, ("2027-06-24", "2027-07-08")))
     expect ann.get("{moss}/eligibility").text_at("next_eligible_day") == "2027-03-31"
 
     reply = ann.get("{bundle}/eligibility")
@@ -529,18 +536,17 @@ test "a developer is told the eligible dates, and what they're waiting for" with
   })
 }
 
-fn add_season(staff: TestClient, name: Str, first_day: Str, last_day: Str) -> Reply {
-  body = json.object().put("name", name).put("first_day", first_day).put("last_day", last_day)
-  staff.post("/seasons", body.finish())
+fn add_season(staff: TestClient, name: Str, dates: Dates) -> Reply {
+  staff.post("/seasons", dates_json(dates).put("name", name).finish())
 }
 
 test "staff announce seasons, which are listed in order until they end" with scenarios {
   with_server(() => {
     staff = log_in("staff")
-    winter = add_season(staff, "Winter", "2027-12-16", "2028-01-02").text_at("id")
-    expect add_season(staff, "Spring", "2027-03-10", "2027-03-17").status() == 201
-    expect refusal(add_season(staff, "Now", "2027-03-01", "2027-03-17")) == "too_late"
-    expect add_season(sign_up("ann"), "Mine", "2027-03-10", "2027-03-17").status() == 403
+    winter = add_season(staff, "Winter", ("2027-12-16", "2028-01-02")).text_at("id")
+    expect add_season(staff, "Spring", ("2027-03-10", "2027-03-17")).status() == 201
+    expect refusal(add_season(staff, "Now", ("2027-03-01", "2027-03-17"))) == "too_late"
+    expect add_season(sign_up("ann"), "Mine", ("2027-03-10", "2027-03-17")).status() == 403
 
     go_to("2027-03-17")
     expect anonymous().get("/seasons").text_at("seasons.0.name") == "Spring"
@@ -549,10 +555,10 @@ test "staff announce seasons, which are listed in order until they end" with sce
     expect anonymous().get("/seasons").int_at("seasons.size") == 0
 
     for _ in 0..100 {
-      expect add_season(staff, "Day", "2027-04-01", "2027-04-01").status() == 201
+      expect add_season(staff, "Day", ("2027-04-01", "2027-04-01")).status() == 201
     }
 
-    expect refusal(add_season(staff, "Day", "2027-04-01", "2027-04-01")) == "too_many_seasons"
+    expect refusal(add_season(staff, "Day", ("2027-04-01", "2027-04-01"))) == "too_many_seasons"
   })
 }
 
@@ -562,7 +568,7 @@ test "a developer is told the last days before a season, and why they're locked 
     ann = sign_up("ann")
     moss = "/games/{add_game(ann)}"
     set_waits(launch: 30, increase: 20, discount: 10)
-    _ = add_season(log_in("staff"), "Summer", "2027-06-24", "2027-07-08")
+    _ = add_season(log_in("staff"), "Summer", ("2027-06-24", "2027-07-08"))
     expect ann.get("{moss}/eligibility").json_at("seasons.0.last_day_for")
       == `{"launch":"2027-05-25","price_increase":"2027-06-04",`
         + `"other_price_change":"2027-06-24","discount_end":"2027-06-13"}`
@@ -573,7 +579,7 @@ test "a developer is told the last days before a season, and why they're locked 
 
     expect accepted(set_price(ann, moss, "us", "2027-06-04", 2_500))
     expect ann.get("{moss}/eligibility").text_at("seasons.0.status") == "eligible"
-    expect accepted(book(ann, moss, "2027-06-24", "2027-07-08"))
+    expect accepted(book(ann, moss, ("2027-06-24", "2027-07-08")))
     expect ann.get("{moss}/eligibility").text_at("seasons.0.status") == "booked"
   })
 }
@@ -582,14 +588,15 @@ test "a change says which seasons it has just cost" with scenarios {
   with_server(() => {
     ann = sign_up("ann")
     (moss, fern, bundle) = add_pair(ann)
-    summer = add_season(log_in("staff"), "Summer", "2027-06-24", "2027-07-08").text_at("id")
+    summer = add_season(log_in("staff"), "Summer", ("2027-06-24", "2027-07-08")).text_at("id")
     expect set_price(ann, fern, "us", "2027-05-25", 2_500).json_at("locked_out_of") == "[]"
     expect set_price(ann, moss, "us", "2027-06-23", 2_500).text_at("locked_out_of.0.id") == summer
     expect set_price(ann, moss, "eu", "2027-06-23", 2_500).json_at("locked_out_of") == "[]"
 
     // Only one of the bundle's games had the season left to lose.
     expect accepted(ann.delete("{fern}/prices/us/2027-05-25"))
-    expect book(ann, bundle, "2027-05-30", "2027-06-01").text_at("locked_out_of.0.name") == "Summer"
+    expect book(ann, bundle, ("2027-05-30", "2027-06-01")).text_at("locked_out_of.0.name")
+      == "Summer"
   })
 }
 
@@ -598,8 +605,8 @@ test "a planned increase has a last day for the next sale, and one for the next 
   with_server(() => {
     ann = sign_up("ann")
     moss = "/games/{add_game(ann)}"
-    _ = add_season(log_in("staff"), "Summer", "2027-06-24", "2027-07-08")
-    expect accepted(book(ann, moss, "2027-10-01", "2027-10-07"))
+    _ = add_season(log_in("staff"), "Summer", ("2027-06-24", "2027-07-08"))
+    expect accepted(book(ann, moss, ("2027-10-01", "2027-10-07")))
     expect accepted(set_price(ann, moss, "us", "2027-05-26", 2_500))
 
     reply = ann.get("{moss}/planned-changes")
@@ -620,7 +627,7 @@ test "a planned increase has a last day for the next sale, and one for the next 
 fn with_summer(scene: fn()) {
   with_one_region(() => {
     set_waits(launch: 30, increase: 30, discount: 14)
-    expect add_season(log_in("staff"), "Summer", "2040-06-24", "2040-07-08").status() == 201
+    expect add_season(log_in("staff"), "Summer", all_summer).status() == 201
     scene()
   })
 }
@@ -628,7 +635,7 @@ fn with_summer(scene: fn()) {
 // Adds a game that's sold in "us" and has these sales, and returns its path.
 fn game_with(
   developer: TestClient,
-  sales: [(Str, Str)],
+  sales: [Dates],
   launch_day: Str = "2040-01-10",
   price: Int = 2_000,
 ) -> Text {
@@ -637,7 +644,7 @@ fn game_with(
     .put("launch_day", launch_day)
     .object("prices", json.object().put("us", price))
   path = "/games/{developer.post("/games", game.finish()).text_at("id")}"
-  for (first_day, last_day) in sales { expect accepted(book(developer, path, first_day, last_day)) }
+  for dates in sales { expect accepted(book(developer, path, dates)) }
   path
 }
 
@@ -721,7 +728,7 @@ test "a developer is told to enter a price today, or that it's already too late"
     each(("2027-04-01", "2027-03-02", `"2027-03-01"`), ("2027-03-31", "2027-03-01", "null"))
   with_summer(() => {
     ann = sign_up("ann")
-    expect add_season(log_in("staff"), "Spring", begins, "2027-04-07").status() == 201
+    expect add_season(log_in("staff"), "Spring", (begins, "2027-04-07")).status() == 201
     moss = game_with(ann, [], launch_day: "2027-03-01")
     reply = ann.get("{moss}/eligibility")
     expect reply.text_at("seasons.0.last_day_for.price_increase") == last_day
@@ -742,14 +749,14 @@ test "a sale of more than 30 days is refused, and nothing is booked" with scenar
     (moss, fern) = (game_with(ann, []), game_with(ann, []))
     product = each(moss, bundle_of(ann, [moss, fern]))
     for last_day in ["2999-12-31", "2040-10-01"] {
-      reply = book(ann, product, "2040-09-01", last_day)
+      reply = book(ann, product, ("2040-09-01", last_day))
       expect refusal(reply) == "too_long"
       expect reply.text_at("message")
         == "a sale can last at most 30 days, unless it lies wholly within one season"
     }
 
     for game in [moss, fern] { expect ann.get(game).int_at("sales.size") == 0 }
-    expect accepted(book(ann, product, "2040-09-01", "2040-09-30"))
+    expect accepted(book(ann, product, ("2040-09-01", "2040-09-30")))
   })
 }
 
@@ -783,16 +790,16 @@ test "a sale within one season may be longer, and stands if the season goes" wit
     (staff, ann) = (log_in("staff"), sign_up("ann"))
     (moss, fern) = (game_with(ann, []), game_with(ann, []))
     expect accepted(set_longest_sale(staff, 7))
-    expect add_season(staff, "Late summer", "2040-07-09", "2040-07-20").status() == 201
-    over = book(ann, moss, "2040-06-24", "2040-07-09")
+    expect add_season(staff, "Late summer", ("2040-07-09", "2040-07-20")).status() == 201
+    over = book(ann, moss, ("2040-06-24", "2040-07-09"))
     expect refusal(over) == "too_long" and over.text_at("message").contains("at most 7 days")
-    expect accepted(book(ann, moss, "2040-06-24", "2040-07-08"))
+    expect accepted(book(ann, moss, all_summer))
 
     plan = ann.get(moss).body
     summer = anonymous().get("/seasons").text_at("seasons.0.id")
     expect staff.delete("/seasons/{summer}").status() == 204
     expect ann.get(moss).body == plan
-    expect refusal(book(ann, fern, "2040-06-24", "2040-07-08")) == "too_long"
+    expect refusal(book(ann, fern, all_summer)) == "too_long"
 
     // The game can still be changed, and its sale cut short.
     expect accepted(set_price(ann, moss, "us", "2040-08-01", 2_500))
@@ -808,7 +815,7 @@ test "an eligible game can have all that's left of a season that has begun" with
     go_to("2040-06-26")
     ann = log_in("ann")
     expect ann.get("{moss}/eligibility").text_at("seasons.0.status") == "eligible"
-    expect accepted(book(ann, moss, "2040-06-27", "2040-07-08"))
+    expect accepted(book(ann, moss, ("2040-06-27", "2040-07-08")))
   })
 }
 
@@ -831,16 +838,16 @@ const winter_waits = waits_json(launch: 7, increase: 20, discount: 0)
 fn with_winter(scene: fn()) {
   with_one_region(() => {
     staff = log_in("staff")
-    expect add_season(staff, "Autumn", "2040-11-23", "2040-11-30").status() == 201
-    expect add_season(staff, "Winter", "2040-12-16", "2040-12-30").status() == 201
+    expect add_season(staff, "Autumn", all_autumn).status() == 201
+    expect add_season(staff, "Winter", all_winter).status() == 201
     expect staff.put(waits_of("Winter"), winter_waits).body == winter_waits
     scene()
   })
 }
 
 fn add_weekend_and_new_year(staff: TestClient) {
-  expect add_season(staff, "Weekend", "2040-12-20", "2040-12-22").status() == 201
-  expect add_season(staff, "New Year", "2040-12-30", "2041-01-05").status() == 201
+  expect add_season(staff, "Weekend", ("2040-12-20", "2040-12-22")).status() == 201
+  expect add_season(staff, "New Year", ("2040-12-30", "2041-01-05")).status() == 201
 }
 
 fn listed_waits() -> List<Text> {
@@ -890,7 +897,7 @@ test "of two seasons that overlap and are given waits at once, exactly one has t
   with_one_region(() => {
     staff = log_in("staff")
     paths = ["a", "b"].map(name => {
-      expect add_season(staff, name, "2040-12-16", "2040-12-30").status() == 201
+      expect add_season(staff, name, all_winter).status() == 201
       waits_of(name)
     })
 
@@ -899,13 +906,10 @@ test "of two seasons that overlap and are given waits at once, exactly one has t
   })
 }
 
-const all_autumn = ("2040-11-23", "2040-11-30")
-const all_winter = ("2040-12-16", "2040-12-30")
-
 // Adds a game that has a 25% sale for all of Autumn.
 fn autumn_game(developer: TestClient, price: Int = 2_000) -> Text {
   path = game_with(developer, [], price: price)
-  expect accepted(book(developer, path, all_autumn.0, all_autumn.1, percent: 25))
+  expect accepted(book(developer, path, all_autumn))
   path
 }
 
@@ -913,12 +917,12 @@ test "only a sale that's wholly within a season has its waits" with scenarios {
   with_winter(() => {
     ann = sign_up("ann")
     moss = autumn_game(ann)
-    expect refusal(book(ann, moss, "2040-12-15", "2040-12-30")) == "not_eligible"
-    expect refusal(book(ann, moss, "2040-12-16", "2040-12-31")) == "not_eligible"
-    expect accepted(book(ann, moss, "2040-12-16", "2040-12-30"))
+    expect refusal(book(ann, moss, ("2040-12-15", "2040-12-30"))) == "not_eligible"
+    expect refusal(book(ann, moss, ("2040-12-16", "2040-12-31"))) == "not_eligible"
+    expect accepted(book(ann, moss, all_winter))
     expect ann.get(moss).json_at("sales.0.waiting_periods") == waits_json(30, 30, 30)
     expect ann.get(moss).json_at("sales.1.waiting_periods") == winter_waits
-    expect refusal(book(ann, moss, "2041-01-29", "2041-01-29")) == "not_eligible"
+    expect refusal(book(ann, moss, ("2041-01-29", "2041-01-29"))) == "not_eligible"
   })
 }
 
@@ -935,13 +939,13 @@ test "a season forgives no discount that ran on one of its days" with scenarios 
   with_winter(() => {
     ann = sign_up("ann")
     moss = game_with(ann, [("2040-12-16", "2040-12-18")])
-    expect refusal(book(ann, moss, "2040-12-20", "2040-12-22")) == "not_eligible"
+    expect refusal(book(ann, moss, ("2040-12-20", "2040-12-22"))) == "not_eligible"
 
     fern = game_with(ann, [("2040-12-20", "2040-12-22")])
     expect ann.get(fern).json_at("sales.0.waiting_periods") == waits_json(7, 20, 4)
-    expect refusal(book(ann, fern, "2040-12-16", "2040-12-18")) == "not_eligible"
-    expect refusal(book(ann, fern, "2040-12-10", "2040-12-16")) == "not_eligible"
-    expect accepted(book(ann, fern, "2040-12-10", "2040-12-15"))
+    expect refusal(book(ann, fern, ("2040-12-16", "2040-12-18"))) == "not_eligible"
+    expect refusal(book(ann, fern, ("2040-12-10", "2040-12-16"))) == "not_eligible"
+    expect accepted(book(ann, fern, ("2040-12-10", "2040-12-15")))
   })
 }
 
@@ -951,7 +955,7 @@ test "nobody can stop a sale in a season and start a deeper one next morning" wi
     go_to("2040-12-16")
     ann = log_in("ann")
     expect accepted(ann.delete("{moss}/sales/2040-12-16"))
-    expect book(ann, moss, "2040-12-17", "2040-12-30", percent: 90).text_at("cause") == "discount"
+    expect book(ann, moss, ("2040-12-17", "2040-12-30"), percent: 90).text_at("cause") == "discount"
   })
 }
 
@@ -967,7 +971,7 @@ test "a sale keeps a season's waits, and is protected by them, once they're gone
     expect ann.get(moss).json_at("sales.0.waiting_periods") == winter_waits
     expect refusal(set_price(ann, moss, "us", "2040-11-27", 2_500)) == "invalidates_sale"
     expect accepted(set_price(ann, moss, "us", "2040-11-26", 2_500))
-    expect refusal(book(ann, fern, all_winter.0, all_winter.1)) == "not_eligible"
+    expect refusal(book(ann, fern, all_winter)) == "not_eligible"
   })
 }
 
@@ -981,7 +985,7 @@ test "a season's own waits let a game into it, until staff remove them" with sce
     (staff, ann) = (log_in("staff"), sign_up("ann"))
     expect staff.delete(waits_of("Winter")).status() == 204
     moss = game_with(ann, [])
-    expect book(ann, moss, all_autumn.0, all_autumn.1).text_at("locked_out_of.0.name") == "Winter"
+    expect book(ann, moss, all_autumn).text_at("locked_out_of.0.name") == "Winter"
     expect statuses(ann, moss) == "booked locked_out"
 
     expect accepted(staff.put(waits_of("Winter"), winter_waits))
@@ -1003,8 +1007,8 @@ test "a game can book two seasons in either order" with scenarios {
   with_winter(() => {
     ann = sign_up("ann")
     moss = game_with(ann, [])
-    for (first_day, last_day) in order {
-      expect book(ann, moss, first_day, last_day).json_at("locked_out_of") == "[]"
+    for dates in order {
+      expect book(ann, moss, dates).json_at("locked_out_of") == "[]"
     }
   })
 }
@@ -1049,7 +1053,7 @@ test "a bundle gets a season's waits, and its games have the store's afterwards"
     games = [autumn_game(ann), game_with(ann, [])]
     bundle = bundle_of(ann, games)
     expect statuses(ann, bundle) == "locked_out eligible"
-    expect accepted(book(ann, bundle, all_winter.0, all_winter.1))
+    expect accepted(book(ann, bundle, all_winter))
     for game in games {
       reply = ann.get("{game}/eligibility")
       expect reply.text_at("seasons.1.status") == "booked"
@@ -1074,7 +1078,7 @@ test "no reason says that a discount has to wait longer than a season lets it" w
     why = "there's a discount from 2040-11-23 through 2040-11-30, "
       + "so no discount may begin until 2040-12-16, "
       + "and before 2040-12-31 only one wholly within a season whose waits allow it"
-    expect book(ann, moss, "2040-12-16", "2040-12-31").text_at("message") == why
+    expect book(ann, moss, ("2040-12-16", "2040-12-31")).text_at("message") == why
     expect set_price(ann, fern, "us", "2040-12-02", 2_500).text_at("message")
       == "that would invalidate the sale from 2040-12-31 through 2040-12-31: "
         + "the price in us rises on 2040-12-02, "
@@ -1115,7 +1119,7 @@ test "a smaller discount is accepted, and advertises nothing" with scenarios {
   with_winter(() => {
     ann = sign_up("ann")
     moss = autumn_game(ann)
-    expect accepted(book(ann, moss, all_winter.0, all_winter.1, percent))
+    expect accepted(book(ann, moss, all_winter, percent))
     offer = ann.get("{moss}/offers/us?day=2040-12-16")
     expect offer.int_at("price") == price and offer.json_at("saving") == saving
     expect percents_for_winter(ann, moss) == `{"us":26}`
@@ -1128,7 +1132,7 @@ test "a bundle is told the discount to beat, and games booked through it aren't"
     games = [autumn_game(ann), game_with(ann, [])]
     bundle = bundle_of(ann, games)
     expect percents_for_winter(ann, bundle) == `{"us":13}`
-    expect accepted(book(ann, bundle, all_winter.0, all_winter.1))
+    expect accepted(book(ann, bundle, all_winter))
     expect percents_for_winter(ann, bundle) == `{"us":13}`
     for game in games { expect percents_for_winter(ann, game) == `{}` }
   })
@@ -1162,7 +1166,7 @@ const march = "2040-03-01"
 
 // Gives a game or a bundle a 25% sale for 1 to 7 March, and returns its path.
 fn on_sale_in_march(developer: TestClient, product: Str) -> Text {
-  expect accepted(book(developer, product, march, "2040-03-07", percent: 25))
+  expect accepted(book(developer, product, march_sale))
   product
 }
 
@@ -1239,7 +1243,7 @@ test "a sale can't be shortened, or made longer than a new one may be" with scen
     staff = log_in("staff")
     expect accepted(set_longest_sale(staff, 5))
     expect accepted(extend(ann, moss, march, "2040-03-30"))
-    expect add_season(staff, "Spring", march, "2040-04-17").status() == 201
+    expect add_season(staff, "Spring", (march, "2040-04-17")).status() == 201
     expect refusal(extend(ann, moss, march, "2040-04-18")) == "too_long"
     expect accepted(extend(ann, moss, march, "2040-04-17"))
   })
@@ -1261,7 +1265,7 @@ test "an extension stops short of a planned price, and of a later sale's wait" w
     expect refusal(extend(ann, moss, march, "2040-03-31")) == "too_long"
     expect accepted(extend(ann, moss, march, "2040-03-11"))
 
-    expect accepted(book(ann, fern, "2040-04-20", "2040-04-22"))
+    expect accepted(book(ann, fern, ("2040-04-20", "2040-04-22")))
     expect not_eligible(extend(ann, fern, march, "2040-03-21"), fern)
       == "later_sale: the sale from 2040-04-20 through 2040-04-22 "
         + "needs other discounts to end before 2040-03-21"
@@ -1273,7 +1277,7 @@ test "an extension says which seasons it has just cost" with scenarios {
   with_one_region(() => {
     ann = sign_up("ann")
     moss = march_game(ann)
-    expect add_season(log_in("staff"), "Spring", "2040-04-10", "2040-04-17").status() == 201
+    expect add_season(log_in("staff"), "Spring", ("2040-04-10", "2040-04-17")).status() == 201
     expect extend(ann, moss, march, "2040-03-10").json_at("locked_out_of") == "[]"
     reply = extend(ann, moss, march, "2040-03-11")
     expect reply.int_at("locked_out_of.size") == 1
@@ -1337,7 +1341,7 @@ test "a sale is extended under its own waits, whatever the store's have become" 
 test "a season's waits carry an extension to that season's end, and no further" with scenarios {
   with_winter(() => {
     moss = autumn_game(sign_up("ann"))
-    expect accepted(book(log_in("ann"), moss, all_winter.0, "2040-12-20"))
+    expect accepted(book(log_in("ann"), moss, (all_winter.0, "2040-12-20")))
     if each(true, false) {
       season = waits_of("Winter").trim_suffix("/waiting-periods")
       expect log_in("staff").delete(season).status() == 204
@@ -1364,7 +1368,7 @@ test "a sale that needed no season's help can leave it, and gets none afterwards
     expect ann.get(moss).json_at("sales.0.waiting_periods") == waits_json(30, 30, 30)
     expect last_days(ann, moss, season: 1) == "2040-11-16 2040-11-16 2040-12-16 2040-11-15"
     expect refusal(set_price(ann, moss, "us", "2040-11-17", 2_500)) == "invalidates_sale"
-    expect book(ann, moss, all_autumn.0, all_autumn.1).text_at("cause") == "later_sale"
+    expect book(ann, moss, all_autumn).text_at("cause") == "later_sale"
     expect accepted(set_price(ann, moss, "us", "2040-11-16", 2_500))
 
     go_to(all_winter.1)
@@ -1392,7 +1396,7 @@ test "of an extension and a change that can't both stand, exactly one is accepte
       } else if is_price {
         set_price(ann, fern, "us", "2040-03-12", 1_500)
       } else {
-        book(ann, fern, "2040-04-10", "2040-04-10")
+        book(ann, fern, ("2040-04-10", "2040-04-10"))
       }
     }))
 
@@ -1540,8 +1544,6 @@ test "an earlier launch passes no region's price, even if it had been put off" w
   })
 }
 
-const all_summer = ("2040-06-24", "2040-07-08")
-
 // The cause and the reason with which a change was refused for a sale on all of Summer.
 fn harm_to_summer(reply: Reply) -> Text {
   expect refusal(reply) == "invalidates_sale"
@@ -1584,18 +1586,18 @@ test "an increase after a sale's first day is said to be partway through it" wit
   )
   why = "price_increase: {rise}, which can't be partway through a sale"
   with_server(() => {
-    expect add_season(log_in("staff"), "Summer", all_summer.0, all_summer.1).status() == 201
+    expect add_season(log_in("staff"), "Summer", all_summer).status() == 201
     ann = sign_up("ann")
     (moss, fern, ivy) = (game_with(ann, []), game_with(ann, [all_summer]), game_with(ann, []))
     expect accepted(set_price(ann, moss, region, "2040-07-08", 2_500))
-    expect not_eligible(book(ann, moss, all_summer.0, all_summer.1), moss) == why
+    expect not_eligible(book(ann, moss, all_summer), moss) == why
     expect locked_out_by(ann, moss) == why
-    expect accepted(book(ann, moss, all_summer.0, "2040-07-07"))
+    expect accepted(book(ann, moss, (all_summer.0, "2040-07-07")))
 
     expect harm_to_summer(set_price(ann, fern, region, "2040-07-08", 2_500)) == why
 
     expect accepted(set_price(ann, ivy, region, all_summer.0, 2_500))
-    expect not_eligible(book(ann, ivy, all_summer.0, all_summer.1), ivy)
+    expect not_eligible(book(ann, ivy, all_summer), ivy)
       .ends_with("so no discount may begin until 2040-07-24")
   })
 }
@@ -1605,18 +1607,18 @@ test "a sale that runs into a later one is told when it must end" with scenarios
     ann = sign_up("ann")
     moss = game_with(ann, [("2040-09-01", "2040-09-07")])
     named = "discount: there's a discount from 2040-09-01 through 2040-09-07"
-    expect not_eligible(book(ann, moss, "2040-09-01", "2040-09-03"), moss)
+    expect not_eligible(book(ann, moss, ("2040-09-01", "2040-09-03")), moss)
       == "{named}, so no discount may begin until 2040-10-08"
 
     // The day comes from the later sale's own wait.
     set_waits(launch: 30, increase: 30, discount: each(30, 7, 60))
     why = "{named}, so this sale must end before 2040-08-02"
-    expect not_eligible(book(ann, moss, "2040-08-25", "2040-09-01"), moss) == why
-    expect add_season(log_in("staff"), "Harvest", "2040-08-25", "2040-09-01").status() == 201
+    expect not_eligible(book(ann, moss, ("2040-08-25", "2040-09-01")), moss) == why
+    expect add_season(log_in("staff"), "Harvest", ("2040-08-25", "2040-09-01")).status() == 201
     expect locked_out_by(ann, bundle_of(ann, [game_with(ann, []), moss])) == why
 
-    expect refusal(book(ann, moss, "2040-07-25", "2040-08-02")) == "not_eligible"
-    expect accepted(book(ann, moss, "2040-07-25", "2040-08-01"))
+    expect refusal(book(ann, moss, ("2040-07-25", "2040-08-02"))) == "not_eligible"
+    expect accepted(book(ann, moss, ("2040-07-25", "2040-08-01")))
   })
 }
 
@@ -1632,7 +1634,7 @@ test "a sale that's extended past its season shows the waits that it's then held
       (bundle, games + ["{bundle}/sales"])
     }
 
-    expect accepted(book(ann, product, all_winter.0, "2040-12-20"))
+    expect accepted(book(ann, product, (all_winter.0, "2040-12-20")))
     expect accepted(extend(ann, product, all_winter.0, all_winter.1))
     for path in listings {
       expect ann.get(path).json_at("sales.0.waiting_periods") == winter_waits
@@ -1801,7 +1803,7 @@ test "a developer who comes on the day that they're told to keeps the season" (
 // A season is the whole store's, so it's no part of any one developer's set-up.
 fn with_season(scene: fn()) {
   with_server(() => {
-    expect add_season(log_in("staff"), "Summer", "2027-08-10", "2027-08-20").status() == 201
+    expect add_season(log_in("staff"), "Summer", ("2027-08-10", "2027-08-20")).status() == 201
     scene()
   })
 }
@@ -1817,11 +1819,14 @@ fn set_up_customer(name: Str) -> Customer {
   }
 
   expect accepted(developer.delete("{one}/prices/us/2027-09-01"))
-  for date in ["2027-04-01", "2027-06-01"] { expect accepted(book(developer, one, date, date)) }
+  for date in ["2027-04-01", "2027-06-01"] { expect accepted(book(developer, one, (date, date))) }
   expect accepted(developer.delete("{one}/sales/2027-06-01"))
   pair: List<Text> = [add_game(developer, "{name} two"), add_game(developer, "{name} three")]
   bundle = "/bundles/{add_bundle(developer, pair, "{name} pair").text_at("id")}"
-  for date in ["2027-04-01", "2027-06-01"] { expect accepted(book(developer, bundle, date, date)) }
+  for date in ["2027-04-01", "2027-06-01"] {
+    expect accepted(book(developer, bundle, (date, date)))
+  }
+
   expect accepted(developer.delete("{bundle}/sales/2027-06-01"))
   for path in [one, bundle] {
     expect accepted(extend(developer, path, "2027-04-01", "2027-04-02"))
@@ -1878,7 +1883,7 @@ test "a developer who leaves takes their games and bundles out of the shop windo
   with_server(() => {
     ann = sign_up("ann")
     (moss, _, bundle) = add_pair(ann)
-    expect accepted(book(ann, bundle, "2027-06-01", "2027-06-07"))
+    expect accepted(book(ann, bundle, ("2027-06-01", "2027-06-07")))
     others = "/games/{add_game(sign_up("bo"))}"
     expect ann.delete("/me").status() == 204
 
