@@ -61,22 +61,12 @@ test "staff set a region's lookback period, which survives a crash" with scenari
   })
 }
 
-fn new_game(title: Str, launch_day: Str) -> Text {
-  prices = json.object().put("us", 2_000).put("eu", 1_800)
-  json.object().put("title", title).put("launch_day", launch_day).object("prices", prices).finish()
-}
-
-// Adds a game that costs 2,000 in "us" and 1,800 in "eu", and returns its id.
-fn add_game(developer: TestClient, title: Str = "Moss", launch_day: Str = "2027-03-01") -> Text {
-  developer.post("/games", new_game(title, launch_day)).text_at("id")
-}
-
 test "a developer adds games, and lists their own" with scenarios {
   with_server(() => {
     (ann, bo) = (sign_up("ann"), sign_up("bo"))
-    (moss, _) = (add_game(ann), add_game(ann, "Fern"))
-    expect ann.get("/games/{moss}").json_at("prices.eu") == `[{"day":"2027-03-01","amount":1800}]`
-    expect bo.get("/games/{moss}").status() == 404
+    (moss, _) = (add_game(ann, prices: us_and_eu), add_game(ann, title: "Fern"))
+    expect ann.get(moss).json_at("prices.eu") == `[{"day":"2027-03-01","amount":1800}]`
+    expect bo.get(moss).status() == 404
     expect bo.get("/games").int_at("games.size") == 0
 
     next = ann.get("/games?limit=1").text_at("next")
@@ -86,12 +76,13 @@ test "a developer adds games, and lists their own" with scenarios {
 
 test "a new game needs a launch that isn't past, and prices in known regions" with scenarios {
   with_server(() => {
-    (ann, good) = (sign_up("ann"), new_game("Moss", "2027-03-01"))
-    expect refusal(ann.post("/games", new_game("Moss", "2027-02-28"))) == "too_late"
-    expect ann.post("/games", new_game("Moss", "3000-01-01")).status() == 400
-    expect ann.post("/games", good.replace(`"eu"`, `"jp"`)).text_at("error") == "unknown_region"
-    expect ann.post("/games", good.replace("1800", "-1")).status() == 400
-    expect ann.post("/games", `{"title":"a","launch_day":"2027-03-01","prices":{}}`).status() == 400
+    ann = sign_up("ann")
+    expect refusal(post_game(ann, "2027-02-28")) == "too_late"
+    expect post_game(ann, "3000-01-01").status() == 400
+    expect post_game(ann, today, [("us", 2_000), ("jp", 1_800)]).text_at("error")
+      == "unknown_region"
+    expect post_game(ann, today, [("us", 2_000), ("eu", -1)]).status() == 400
+    expect post_game(ann, today, []).status() == 400
   })
 }
 
@@ -109,6 +100,55 @@ fn dates_json(dates: Dates) -> json.Writer {
 
 fn book(developer: TestClient, product: Str, dates: Dates, percent: Int = 25) -> Reply {
   developer.post("{product}/sales", dates_json(dates).put("percent", percent).finish())
+}
+
+// The day on which each scene begins.
+const today = "2027-03-01"
+
+const us_only: [(Str, Int)] = [("us", 2_000)]
+const us_and_eu: [(Str, Int)] = [("us", 2_000), ("eu", 1_800)]
+
+fn post_game(
+  developer: TestClient,
+  launch_day: Str,
+  prices: [(Str, Int)] = us_only,
+  title: Str = "Moss",
+) -> Reply {
+  var amounts = json.object()
+  for (region, amount) in prices { amounts = amounts.put(region, amount) }
+  game = json.object().put("title", title).put("launch_day", launch_day).object("prices", amounts)
+  developer.post("/games", game.finish())
+}
+
+// Adds a game that has these sales, and returns its path.
+fn add_game(
+  developer: TestClient,
+  sales: [Dates] = [],
+  launch_day: Str = "2040-01-10",
+  prices: [(Str, Int)] = us_only,
+  title: Str = "Moss",
+) -> Text {
+  path = "/games/{post_game(developer, launch_day, prices, title).text_at("id")}"
+  for dates in sales { expect accepted(book(developer, path, dates)) }
+  path
+}
+
+// The `games` are paths.
+fn post_bundle(developer: TestClient, games: [Text], title: Str = "Plants") -> Reply {
+  ids: List<Text> = games.map(path => copy path.trim_prefix("/games/"))
+  developer.post("/bundles", json.object().put("title", title).put("games", ids).finish())
+}
+
+// Adds a bundle that has these sales, and returns its path.
+fn add_bundle(
+  developer: TestClient,
+  games: [Text],
+  sales: [Dates] = [],
+  title: Str = "Plants",
+) -> Text {
+  path = "/bundles/{post_bundle(developer, games, title).text_at("id")}"
+  for dates in sales { expect accepted(book(developer, path, dates)) }
+  path
 }
 
 fn accepted(reply: Reply) -> Bool { reply.status() == 200 }
@@ -134,7 +174,7 @@ fn go_to(date: Str, early_by: Duration = 0s) {
 test "a sale is refused with the reason until its waits are over" with scenarios {
   with_server(() => {
     ann = sign_up("ann")
-    moss = "/games/{add_game(ann)}"
+    moss = add_game(ann, launch_day: today)
     early = book(ann, moss, ("2027-03-30", "2027-04-05"))
     expect refusal(early) == "not_eligible" and early.text_at("cause") == "launch"
     expect early.text_at("message")
@@ -151,7 +191,7 @@ test "a sale is refused with the reason until its waits are over" with scenarios
 test "new waits apply to new sales, and leave accepted ones alone" with scenarios {
   with_server(() => {
     ann = sign_up("ann")
-    moss = "/games/{add_game(ann)}"
+    moss = add_game(ann, launch_day: today)
     expect accepted(book(ann, moss, ("2027-03-31", "2027-03-31")))
 
     set_waits(launch: 60, increase: 30, discount: 5)
@@ -165,7 +205,7 @@ test "new waits apply to new sales, and leave accepted ones alone" with scenario
 test "a sale that's withdrawn while it runs ends that night" with scenarios {
   with_server(() => {
     ann = sign_up("ann")
-    moss = "/games/{add_game(ann)}"
+    moss = add_game(ann, launch_day: today)
     expect accepted(book(ann, moss, ("2027-03-31", "2027-04-10")))
     expect ann.get(moss).text_at("sales.0.status") == "upcoming"
 
@@ -188,54 +228,54 @@ fn set_price(developer: TestClient, game: Str, region: Str, date: Str, amount: I
 test "a change that would invalidate an accepted sale is refused with the reason" with scenarios {
   with_server(() => {
     ann = sign_up("ann")
-    moss = "/games/{add_game(ann, launch_day: "2027-04-01")}"
-    expect accepted(book(ann, moss, ("2027-06-24", "2027-07-08")))
+    moss = add_game(ann, launch_day: "2040-04-01", prices: us_and_eu)
+    expect accepted(book(ann, moss, all_summer))
     plan = ann.get(moss).body
 
-    late = set_price(ann, moss, "eu", "2027-05-26", 1_900)
+    late = set_price(ann, moss, "eu", "2040-05-26", 1_900)
     expect refusal(late) == "invalidates_sale" and late.text_at("cause") == "price_increase"
     expect late.text_at("message")
-      == "that would invalidate the sale from 2027-06-24 through 2027-07-08: "
-        + "the price in eu rises on 2027-05-26, so no discount may begin until 2027-06-25"
-    expect set_price(ann, moss, "us", "2027-07-01", 900).text_at("cause") == "price_change"
-    expect ann.put("{moss}/launch", `{"day":"2027-05-26"}`).text_at("cause") == "launch"
+      == "that would invalidate the sale from 2040-06-24 through 2040-07-08: "
+        + "the price in eu rises on 2040-05-26, so no discount may begin until 2040-06-25"
+    expect set_price(ann, moss, "us", "2040-07-01", 900).text_at("cause") == "price_change"
+    expect ann.put("{moss}/launch", `{"day":"2040-05-26"}`).text_at("cause") == "launch"
     expect ann.get(moss).body == plan
 
-    expect accepted(set_price(ann, moss, "eu", "2027-05-25", 1_900))
-    expect accepted(ann.put("{moss}/launch", `{"day":"2027-05-25"}`))
+    expect accepted(set_price(ann, moss, "eu", "2040-05-25", 1_900))
+    expect accepted(ann.put("{moss}/launch", `{"day":"2040-05-25"}`))
   })
 }
 
 test "a refusal doesn't say that a price changes or rises when it doesn't" with scenarios {
   with_server(() => {
     ann = sign_up("ann")
-    moss = "/games/{add_game(ann)}"
+    moss = add_game(ann)
 
     // The increase is brought forward, but its first date hasn't been canceled.
-    for date in ["2027-07-01", "2027-05-25"] {
+    for date in ["2040-07-01", "2040-05-25"] {
       expect accepted(set_price(ann, moss, "us", date, 2_500))
     }
 
-    repeated = book(ann, moss, ("2027-06-24", "2027-07-08"))
+    repeated = book(ann, moss, all_summer)
     expect repeated.text_at("cause") == "price_change"
     expect repeated.text_at("message")
-      == "the same price in us is set again on 2027-07-01, which can't be partway through a sale"
-    expect accepted(ann.delete("{moss}/prices/us/2027-07-01"))
+      == "the same price in us is set again on 2040-07-01, which can't be partway through a sale"
+    expect accepted(ann.delete("{moss}/prices/us/2040-07-01"))
 
     expect accepted(log_in("staff").put("/regions/jp", `{"currency":"JPY","lookback_days":7}`))
-    expect accepted(set_price(ann, moss, "jp", "2027-06-01", 300))
-    first = book(ann, moss, ("2027-06-24", "2027-07-08"))
+    expect accepted(set_price(ann, moss, "jp", "2040-06-01", 300))
+    first = book(ann, moss, all_summer)
     expect first.text_at("cause") == "price_increase"
     expect first.text_at("message")
-      == "the first price in jp, on 2027-06-01, counts as an increase, "
-        + "so no discount may begin until 2027-07-01"
+      == "the first price in jp, on 2040-06-01, counts as an increase, "
+        + "so no discount may begin until 2040-07-01"
   })
 }
 
 test "a price is planned for a later day, in a known region" with scenarios {
   with_server(() => {
     ann = sign_up("ann")
-    moss = "/games/{add_game(ann)}"
+    moss = add_game(ann, launch_day: today)
     expect refusal(set_price(ann, moss, "us", "2027-03-01", 900)) == "too_late"
     expect set_price(ann, moss, "jp", "2027-03-02", 900).status() == 404
     expect set_price(ann, moss, "us", "9999-12-31", 900).status() == 404
@@ -250,12 +290,12 @@ test "a price is planned for a later day, in a known region" with scenarios {
 test "of a sale and an increase that can't both stand, exactly one is accepted" with scenarios {
   with_server(() => {
     ann = sign_up("ann")
-    moss = "/games/{add_game(ann)}"
+    moss = add_game(ann)
     replies = simulate(only: [], () => tasks.map_index(2, i => {
       if i == 0 {
-        book(ann, moss, ("2027-06-24", "2027-07-08"))
+        book(ann, moss, all_summer)
       } else {
-        set_price(ann, moss, "us", "2027-06-01", 2_500)
+        set_price(ann, moss, "us", "2040-06-01", 2_500)
       }
     }))
 
@@ -263,46 +303,37 @@ test "of a sale and an increase that can't both stand, exactly one is accepted" 
   })
 }
 
-fn add_bundle(developer: TestClient, games: List<Text>, title: Str = "Plants") -> Reply {
-  developer.post("/bundles", json.object().put("title", title).put("games", games).finish())
-}
-
 test "a bundle is a new set of two or more of the developer's own games" with scenarios {
   with_server(() => {
     ann = sign_up("ann")
     (moss, fern, others) = (add_game(ann), add_game(ann), add_game(sign_up("bo")))
-    expect add_bundle(ann, [moss]).status() == 400
-    expect add_bundle(ann, [moss, moss]).status() == 400
-    expect add_bundle(ann, [moss, others]).status() == 404
-    expect add_bundle(ann, [moss, fern]).status() == 201
-    expect refusal(add_bundle(ann, [fern, moss])) == "duplicate_bundle"
+    expect post_bundle(ann, [moss]).status() == 400
+    expect post_bundle(ann, [moss, moss]).status() == 400
+    expect post_bundle(ann, [moss, others]).status() == 404
+    expect post_bundle(ann, [moss, fern]).status() == 201
+    expect refusal(post_bundle(ann, [fern, moss])) == "duplicate_bundle"
     expect ann.get("/bundles").int_at("bundles.size") == 1
   })
-}
-
-// The paths of two games that launch today, and of their bundle.
-fn add_pair(developer: TestClient) -> (Text, Text, Text) {
-  (moss, fern) = (add_game(developer), add_game(developer, "Fern"))
-  ("/games/{moss}", "/games/{fern}", "/bundles/{add_bundle(developer, [moss, fern]).text_at("id")}")
 }
 
 test "a bundle's sale starts the wait for every game in it" with scenarios {
   with_server(() => {
     ann = sign_up("ann")
-    (moss, fern, bundle) = add_pair(ann)
-    expect accepted(book(ann, bundle, ("2027-06-01", "2027-06-07")))
+    (moss, fern) = (add_game(ann), add_game(ann))
+    bundle = add_bundle(ann, [moss, fern])
+    expect accepted(book(ann, bundle, ("2040-06-01", "2040-06-07")))
     for game in [moss, fern] {
-      expect book(ann, game, ("2027-07-07", "2027-07-07")).text_at("cause") == "discount"
-      expect refusal(set_price(ann, game, "us", "2027-05-20", 2_500)) == "invalidates_sale"
-      expect refusal(ann.delete("{game}/sales/2027-06-01")) == "bundle_sale"
+      expect book(ann, game, ("2040-07-07", "2040-07-07")).text_at("cause") == "discount"
+      expect refusal(set_price(ann, game, "us", "2040-05-20", 2_500)) == "invalidates_sale"
+      expect refusal(ann.delete("{game}/sales/2040-06-01")) == "bundle_sale"
     }
 
-    expect accepted(ann.delete("{bundle}/sales/2027-06-01"))
+    expect accepted(ann.delete("{bundle}/sales/2040-06-01"))
     for game in [moss, fern] {
-      expect accepted(book(ann, game, ("2027-07-07", "2027-07-07")))
+      expect accepted(book(ann, game, ("2040-07-07", "2040-07-07")))
     }
 
-    expect ann.delete("{bundle}/sales/2027-07-07").status() == 404
+    expect ann.delete("{bundle}/sales/2040-07-07").status() == 404
     expect ann.get("{bundle}/sales").int_at("sales.size") == 0
   })
 }
@@ -310,9 +341,10 @@ test "a bundle's sale starts the wait for every game in it" with scenarios {
 test "a bundle's sale is refused whole if one game is waiting, and names it" with scenarios {
   with_server(() => {
     ann = sign_up("ann")
-    (moss, fern, bundle) = add_pair(ann)
-    expect accepted(set_price(ann, fern, "eu", "2027-05-20", 2_500))
-    reply = book(ann, bundle, ("2027-06-01", "2027-06-07"))
+    (moss, fern) = (add_game(ann), add_game(ann, prices: us_and_eu))
+    bundle = add_bundle(ann, [moss, fern])
+    expect accepted(set_price(ann, fern, "eu", "2040-05-20", 2_500))
+    reply = book(ann, bundle, ("2040-06-01", "2040-06-07"))
     expect refusal(reply) == "not_eligible" and "/games/{reply.text_at("game")}" == fern
     expect ann.get(moss).int_at("sales.size") == 0
   })
@@ -322,15 +354,16 @@ test "a bundle's sale is refused whole if one game is waiting, and names it" wit
 test "whatever fails, a bundle's sale is in all of its games or none" with scenarios {
   with_server(() => {
     ann = sign_up("ann")
-    (moss, fern, bundle) = add_pair(ann)
+    (moss, fern) = (add_game(ann), add_game(ann))
+    bundle = add_bundle(ann, [moss, fern])
     keyed = ann.with_header("idempotency-key", "summer")
-    reply = simulate(() => book(keyed, bundle, ("2027-06-01", "2027-06-07")))
+    reply = simulate(() => book(keyed, bundle, ("2040-06-01", "2040-06-07")))
 
     expect ann.get(moss).json_at("sales") == ann.get(fern).json_at("sales")
     if reply.end is :status(200) { expect ann.get(moss).int_at("sales.size") == 1 }
 
     // A client that got no reply tries again.
-    expect accepted(book(keyed, bundle, ("2027-06-01", "2027-06-07")))
+    expect accepted(book(keyed, bundle, ("2040-06-01", "2040-06-07")))
     expect ann.get("{bundle}/sales").int_at("sales.size") == 1
   })
 }
@@ -338,11 +371,11 @@ test "whatever fails, a bundle's sale is in all of its games or none" with scena
 test "of sales of a bundle and of its game at once, exactly one is accepted" with scenarios {
   with_server(() => {
     ann = sign_up("ann")
-    (_, fern, bundle) = add_pair(ann)
-    paths = [fern, bundle]
+    fern = add_game(ann)
+    paths = [fern, add_bundle(ann, [add_game(ann), fern])]
     replies = simulate(
       only: [],
-      () => tasks.map_index(2, i => book(ann, paths[i], ("2027-06-01", "2027-06-07"))),
+      () => tasks.map_index(2, i => book(ann, paths[i], ("2040-06-01", "2040-06-07"))),
     )
     expect replies.count(accepted) == 1 and ann.get(fern).int_at("sales.size") == 1
   })
@@ -351,7 +384,7 @@ test "of sales of a bundle and of its game at once, exactly one is accepted" wit
 test "an offer starts and ends by the clock, even while the server is down" with scenarios {
   with_server(() => {
     ann = sign_up("ann")
-    moss = "/games/{add_game(ann)}"
+    moss = add_game(ann, launch_day: today)
     expect accepted(book(ann, moss, ("2027-04-10", "2027-04-12")))
     expect ann.get("{moss}/timeline/us").json_at("periods.1")
       == `{"first_day":"2027-04-10","last_day":"2027-04-12","price":1500,"is_sale":true,`
@@ -379,16 +412,17 @@ test "an offer starts and ends by the clock, even while the server is down" with
 test "each region measures a saving over its own lookback period" with scenarios {
   with_server(() => {
     ann = sign_up("ann")
-    (moss, _, bundle) = add_pair(ann)
-    expect accepted(book(ann, moss, ("2027-04-01", "2027-04-01"), percent: 20))
-    expect accepted(book(ann, bundle, ("2027-05-15", "2027-05-20"), percent: 50))
-    expect ann.get("{bundle}/offers/us?day=2027-05-20").json_at("saving")
+    moss = add_game(ann, prices: us_and_eu)
+    bundle = add_bundle(ann, [moss, add_game(ann, prices: us_and_eu)])
+    expect accepted(book(ann, moss, ("2040-04-01", "2040-04-01"), percent: 20))
+    expect accepted(book(ann, bundle, ("2040-05-15", "2040-05-20"), percent: 50))
+    expect ann.get("{bundle}/offers/us?day=2040-05-20").json_at("saving")
       == `{"amount":2000,"percent":50}`
-    expect ann.get("{bundle}/offers/eu?day=2027-05-20").json_at("saving")
+    expect ann.get("{bundle}/offers/eu?day=2040-05-20").json_at("saving")
       == `{"amount":1440,"percent":44}`
-    expect ann.get("{moss}/offers/eu?day=2027-05-20").int_at("price") == 1_800
+    expect ann.get("{moss}/offers/eu?day=2040-05-20").int_at("price") == 1_800
 
-    go_to("2027-05-15")
+    go_to("2040-05-15")
     expect anonymous().get("/store/eu{bundle}").int_at("lowest_recent_price") == 3_240
   })
 }
@@ -402,13 +436,13 @@ test "nobody else can tell that Ann has an unreleased game" with scenarios {
       .secretly(
         owner: ann,
         outsiders: [bo, anonymous()],
-        () => ann.post("/games", `{"title":"us","launch_day":"2028-01-01","prices":{"us":30}}`),
+        () => post_game(ann, "2028-01-01", [("us", 30)], title: "us"),
       )
       .text_at("id")
 
     _ = book(bo, "/games/{id}", ("2028-01-01", "2028-01-01"))
     _ = bo.put("/games/{id}/launch", `{"day":"2028-01-01"}`)
-    _ = add_bundle(bo, [id, "us"], "us")
+    _ = post_bundle(bo, ["/games/{id}", "/games/us"], title: "us")
   })
 }
 
@@ -419,16 +453,15 @@ test "nobody else can tell what's coming for a game that's in the shop window" w
   two_worlds.run(with_one_region, worlds => {
     set_waits(launch: 0, increase: 0, discount: 0)
     (ann, bo) = (sign_up("ann"), sign_up("bo"))
-    id = ann.post("/games", `{"title":"us","launch_day":"2027-03-01","prices":{"us":30}}`)
-      .text_at("id")
+    game = add_game(ann, launch_day: today, prices: [("us", 30)], title: "us")
     _ = worlds.secretly(owner: ann, outsiders: [bo], () => {
-      expect accepted(set_price(ann, "/games/{id}", "us", "2027-03-02", 0))
-      book(ann, "/games/{id}", ("2027-03-02", "2027-03-02"), 30)
+      expect accepted(set_price(ann, game, "us", "2027-03-02", 0))
+      book(ann, game, ("2027-03-02", "2027-03-02"), 30)
     })
 
-    _ = book(bo, "/games/{id}", ("2027-03-02", "2027-03-02"), 30)
-    _ = bo.put("/games/{id}/launch", `{"day":"2027-03-02"}`)
-    _ = add_bundle(bo, [id, "us"], "us")
+    _ = book(bo, game, ("2027-03-02", "2027-03-02"), 30)
+    _ = bo.put("{game}/launch", `{"day":"2027-03-02"}`)
+    _ = post_bundle(bo, [game, "/games/us"], title: "us")
   })
 }
 
@@ -436,9 +469,9 @@ test "nobody else can tell that a bundle has a sale coming" with scenarios {
   set_time_limit(15m)
   two_worlds.run(with_one_region, worlds => {
     (ann, bo) = (sign_up("ann"), sign_up("bo"))
-    game = `{"title":"us","launch_day":"2027-03-01","prices":{"us":30}}`
-    games = List.filled_by(2, _ => ann.post("/games", game).text_at("id"))
-    bundle = "/bundles/{add_bundle(ann, games, "us").text_at("id")}"
+    games =
+      List.filled_by(2, _ => add_game(ann, launch_day: today, prices: [("us", 30)], title: "us"))
+    bundle = add_bundle(ann, games, title: "us")
     _ = worlds.secretly(
       owner: ann,
       outsiders: [bo],
@@ -446,7 +479,7 @@ test "nobody else can tell that a bundle has a sale coming" with scenarios {
     )
 
     _ = bo.get("/store/us{bundle}")
-    _ = bo.put("/games/{games[0]}/launch", `{"day":"2028-01-01"}`)
+    _ = bo.put("{games[0]}/launch", `{"day":"2028-01-01"}`)
   })
 }
 
@@ -485,7 +518,9 @@ test "what's planned for tomorrow changes nothing that outsiders are told today"
     expect log_in("staff").put("/regions/jp", `{"currency":"JPY","lookback_days":7}`).status()
       == 200
     (ann, bo) = (sign_up("ann"), sign_up("bo"))
-    (moss, fern, bundle) = add_pair(ann)
+    moss = add_game(ann, launch_day: today, prices: us_and_eu)
+    fern = add_game(ann, launch_day: today, prices: us_and_eu)
+    bundle = add_bundle(ann, [moss, fern])
 
     // A saving is only shown during a sale, so there's one today in two of the runs.
     if each<Text?>(none, moss, bundle) is some(path) {
@@ -509,7 +544,7 @@ test "what's planned for tomorrow changes nothing that outsiders are told today"
 
 test "a game is in the shop window from its launch" with scenarios {
   with_server(() => {
-    window = "/store/us/games/{add_game(sign_up("ann"), launch_day: "2027-03-02")}"
+    window = "/store/us{add_game(sign_up("ann"), launch_day: "2027-03-02")}"
     hidden = anonymous().get(window)
     expect hidden.status() == 404 and hidden.body == anonymous().get("/store/us/games/x").body
     go_to("2027-03-02")
@@ -520,7 +555,8 @@ test "a game is in the shop window from its launch" with scenarios {
 test "a developer is told the eligible dates, and what they're waiting for" with scenarios {
   with_server(() => {
     ann = sign_up("ann")
-    (moss, fern, bundle) = add_pair(ann)
+    (moss, fern) = (add_game(ann, launch_day: today), add_game(ann, launch_day: today))
+    bundle = add_bundle(ann, [moss, fern])
     expect accepted(set_price(ann, fern, "us", "2027-03-10", 2_500))
     expect accepted(book(ann, moss, ("2027-06-24", "2027-07-08")))
     expect ann.get("{moss}/eligibility").text_at("next_eligible_day") == "2027-03-31"
@@ -566,20 +602,20 @@ test "a developer is told the last days before a season, and why they're locked 
     with scenarios {
   with_server(() => {
     ann = sign_up("ann")
-    moss = "/games/{add_game(ann)}"
+    moss = add_game(ann)
     set_waits(launch: 30, increase: 20, discount: 10)
-    _ = add_season(log_in("staff"), "Summer", ("2027-06-24", "2027-07-08"))
+    _ = add_season(log_in("staff"), "Summer", all_summer)
     expect ann.get("{moss}/eligibility").json_at("seasons.0.last_day_for")
-      == `{"launch":"2027-05-25","price_increase":"2027-06-04",`
-        + `"other_price_change":"2027-06-24","discount_end":"2027-06-13"}`
+      == `{"launch":"2040-05-25","price_increase":"2040-06-04",`
+        + `"other_price_change":"2040-06-24","discount_end":"2040-06-13"}`
 
-    expect accepted(set_price(ann, moss, "us", "2027-06-05", 2_500))
+    expect accepted(set_price(ann, moss, "us", "2040-06-05", 2_500))
     expect ann.get("{moss}/eligibility").text_at("seasons.0.locked_out_by.cause")
       == "price_increase"
 
-    expect accepted(set_price(ann, moss, "us", "2027-06-04", 2_500))
+    expect accepted(set_price(ann, moss, "us", "2040-06-04", 2_500))
     expect ann.get("{moss}/eligibility").text_at("seasons.0.status") == "eligible"
-    expect accepted(book(ann, moss, ("2027-06-24", "2027-07-08")))
+    expect accepted(book(ann, moss, all_summer))
     expect ann.get("{moss}/eligibility").text_at("seasons.0.status") == "booked"
   })
 }
@@ -587,15 +623,16 @@ test "a developer is told the last days before a season, and why they're locked 
 test "a change says which seasons it has just cost" with scenarios {
   with_server(() => {
     ann = sign_up("ann")
-    (moss, fern, bundle) = add_pair(ann)
-    summer = add_season(log_in("staff"), "Summer", ("2027-06-24", "2027-07-08")).text_at("id")
-    expect set_price(ann, fern, "us", "2027-05-25", 2_500).json_at("locked_out_of") == "[]"
-    expect set_price(ann, moss, "us", "2027-06-23", 2_500).text_at("locked_out_of.0.id") == summer
-    expect set_price(ann, moss, "eu", "2027-06-23", 2_500).json_at("locked_out_of") == "[]"
+    (moss, fern) = (add_game(ann, prices: us_and_eu), add_game(ann))
+    bundle = add_bundle(ann, [moss, fern])
+    summer = add_season(log_in("staff"), "Summer", all_summer).text_at("id")
+    expect set_price(ann, fern, "us", "2040-05-25", 2_500).json_at("locked_out_of") == "[]"
+    expect set_price(ann, moss, "us", "2040-06-23", 2_500).text_at("locked_out_of.0.id") == summer
+    expect set_price(ann, moss, "eu", "2040-06-23", 2_500).json_at("locked_out_of") == "[]"
 
     // Only one of the bundle's games had the season left to lose.
-    expect accepted(ann.delete("{fern}/prices/us/2027-05-25"))
-    expect book(ann, bundle, ("2027-05-30", "2027-06-01")).text_at("locked_out_of.0.name")
+    expect accepted(ann.delete("{fern}/prices/us/2040-05-25"))
+    expect book(ann, bundle, ("2040-05-30", "2040-06-01")).text_at("locked_out_of.0.name")
       == "Summer"
   })
 }
@@ -604,22 +641,22 @@ test "a planned increase has a last day for the next sale, and one for the next 
     with scenarios {
   with_server(() => {
     ann = sign_up("ann")
-    moss = "/games/{add_game(ann)}"
-    _ = add_season(log_in("staff"), "Summer", ("2027-06-24", "2027-07-08"))
-    expect accepted(book(ann, moss, ("2027-10-01", "2027-10-07")))
-    expect accepted(set_price(ann, moss, "us", "2027-05-26", 2_500))
+    moss = add_game(ann, launch_day: today)
+    _ = add_season(log_in("staff"), "Summer", all_summer)
+    expect accepted(book(ann, moss, ("2040-10-01", "2040-10-07")))
+    expect accepted(set_price(ann, moss, "us", "2040-05-26", 2_500))
 
     reply = ann.get("{moss}/planned-changes")
     expect reply.int_at("changes.size") == 1 and reply.text_at("changes.0.kind") == "price_increase"
-    expect reply.text_at("changes.0.last_day") == "2027-09-01"
-    expect reply.text_at("changes.0.next_season.last_day") == "2027-05-25"
+    expect reply.text_at("changes.0.last_day") == "2040-09-01"
+    expect reply.text_at("changes.0.next_season.last_day") == "2040-05-25"
     expect reply.json_at("changes.0.next_season.is_too_late") == "true"
 
     // It's put off by setting the same price later, and then canceling the first.
-    expect accepted(set_price(ann, moss, "us", "2027-09-01", 2_500))
-    expect accepted(ann.delete("{moss}/prices/us/2027-05-26"))
-    expect accepted(set_price(ann, moss, "us", "2027-09-02", 2_500))
-    expect refusal(ann.delete("{moss}/prices/us/2027-09-01")) == "invalidates_sale"
+    expect accepted(set_price(ann, moss, "us", "2040-09-01", 2_500))
+    expect accepted(ann.delete("{moss}/prices/us/2040-05-26"))
+    expect accepted(set_price(ann, moss, "us", "2040-09-02", 2_500))
+    expect refusal(ann.delete("{moss}/prices/us/2040-09-01")) == "invalidates_sale"
   })
 }
 
@@ -630,27 +667,6 @@ fn with_summer(scene: fn()) {
     expect add_season(log_in("staff"), "Summer", all_summer).status() == 201
     scene()
   })
-}
-
-// Adds a game that's sold in "us" and has these sales, and returns its path.
-fn game_with(
-  developer: TestClient,
-  sales: [Dates],
-  launch_day: Str = "2040-01-10",
-  price: Int = 2_000,
-) -> Text {
-  game = json.object()
-    .put("title", "Moss")
-    .put("launch_day", launch_day)
-    .object("prices", json.object().put("us", price))
-  path = "/games/{developer.post("/games", game.finish()).text_at("id")}"
-  for dates in sales { expect accepted(book(developer, path, dates)) }
-  path
-}
-
-fn bundle_of(developer: TestClient, games: [Text]) -> Text {
-  ids: List<Text> = games.map(path => copy path.trim_prefix("/games/"))
-  "/bundles/{add_bundle(developer, ids).text_at("id")}"
 }
 
 const may_sale = ("2040-05-20", "2040-05-30")
@@ -667,7 +683,7 @@ fn last_days(developer: TestClient, product: Str, season: Int = 0) -> Text {
 test "a season's last day for an increase isn't one that an earlier sale refuses" with scenarios {
   with_summer(() => {
     ann = sign_up("ann")
-    moss = game_with(ann, [may_sale])
+    moss = add_game(ann, [may_sale])
     expect last_days(ann, moss) == "2040-04-20 2040-04-20 2040-06-24 2040-06-09"
     expect ann.get("{moss}/eligibility").json_at("seasons.0.enter_by")
       == `{"price_increase":"2040-04-19","other_price_change":"2040-06-23"}`
@@ -680,9 +696,9 @@ test "a season's last day for an increase isn't one that an earlier sale refuses
 test "a season's last days suit every sale of every game in the product" with scenarios {
   with_summer(() => {
     ann = sign_up("ann")
-    (moss, fern) = (game_with(ann, [may_sale]), game_with(ann, [april_sale]))
+    (moss, fern) = (add_game(ann, [may_sale]), add_game(ann, [april_sale]))
     expect last_days(ann, fern) == "2040-03-11 2040-05-25 2040-06-24 2040-06-09"
-    for both in [bundle_of(ann, [moss, fern]), game_with(ann, [april_sale, may_sale])] {
+    for both in [add_bundle(ann, [moss, fern]), add_game(ann, [april_sale, may_sale])] {
       expect last_days(ann, both) == "2040-03-11 2040-03-11 2040-06-24 2040-06-09"
     }
   })
@@ -695,7 +711,7 @@ test "a planned change's last day for a season isn't one that a sale refuses" wi
   )
   with_summer(() => {
     ann = sign_up("ann")
-    moss = game_with(ann, [sale])
+    moss = add_game(ann, [sale])
     expect accepted(set_price(ann, moss, "us", "2040-02-01", 2_500))
 
     // The game's first price is dated today, so it isn't among these.
@@ -717,7 +733,7 @@ test "a planned change's last day for a season isn't one that a sale refuses" wi
 test "a season's last days allow for the sale that locks a game out of it" with scenarios {
   with_summer(() => {
     ann = sign_up("ann")
-    moss = game_with(ann, [("2040-06-20", "2040-06-26")])
+    moss = add_game(ann, [("2040-06-20", "2040-06-26")])
     expect ann.get("{moss}/eligibility").text_at("seasons.0.status") == "locked_out"
     expect last_days(ann, moss) == "2040-05-21 2040-05-21 2040-06-20 2040-06-09"
   })
@@ -729,7 +745,7 @@ test "a developer is told to enter a price today, or that it's already too late"
   with_summer(() => {
     ann = sign_up("ann")
     expect add_season(log_in("staff"), "Spring", (begins, "2027-04-07")).status() == 201
-    moss = game_with(ann, [], launch_day: "2027-03-01")
+    moss = add_game(ann, launch_day: today)
     reply = ann.get("{moss}/eligibility")
     expect reply.text_at("seasons.0.last_day_for.price_increase") == last_day
     expect reply.json_at("seasons.0.enter_by.price_increase") == enter_by
@@ -746,8 +762,8 @@ test "a developer is told to enter a price today, or that it's already too late"
 test "a sale of more than 30 days is refused, and nothing is booked" with scenarios {
   with_summer(() => {
     ann = sign_up("ann")
-    (moss, fern) = (game_with(ann, []), game_with(ann, []))
-    product = each(moss, bundle_of(ann, [moss, fern]))
+    (moss, fern) = (add_game(ann), add_game(ann))
+    product = each(moss, add_bundle(ann, [moss, fern]))
     for last_day in ["2999-12-31", "2040-10-01"] {
       reply = book(ann, product, ("2040-09-01", last_day))
       expect refusal(reply) == "too_long"
@@ -768,7 +784,7 @@ test "staff set the longest sale, which survives a crash and leaves accepted sal
     with scenarios {
   with_summer(() => {
     (staff, ann) = (log_in("staff"), sign_up("ann"))
-    moss = game_with(ann, [("2040-09-01", "2040-09-30")])
+    moss = add_game(ann, [("2040-09-01", "2040-09-30")])
     (plan, windows) = (ann.get(moss).body, ann.get("{moss}/eligibility").json_at("windows"))
     for days in [0, 3_651] { expect set_longest_sale(staff, days).status() == 400 }
     expect set_longest_sale(ann, 60).status() == 403
@@ -788,7 +804,7 @@ test "staff set the longest sale, which survives a crash and leaves accepted sal
 test "a sale within one season may be longer, and stands if the season goes" with scenarios {
   with_summer(() => {
     (staff, ann) = (log_in("staff"), sign_up("ann"))
-    (moss, fern) = (game_with(ann, []), game_with(ann, []))
+    (moss, fern) = (add_game(ann), add_game(ann))
     expect accepted(set_longest_sale(staff, 7))
     expect add_season(staff, "Late summer", ("2040-07-09", "2040-07-20")).status() == 201
     over = book(ann, moss, ("2040-06-24", "2040-07-09"))
@@ -811,7 +827,7 @@ test "a sale within one season may be longer, and stands if the season goes" wit
 test "an eligible game can have all that's left of a season that has begun" with scenarios {
   with_summer(() => {
     expect accepted(set_longest_sale(log_in("staff"), 1))
-    moss = game_with(sign_up("ann"), [])
+    moss = add_game(sign_up("ann"))
     go_to("2040-06-26")
     ann = log_in("ann")
     expect ann.get("{moss}/eligibility").text_at("seasons.0.status") == "eligible"
@@ -906,17 +922,10 @@ test "of two seasons that overlap and are given waits at once, exactly one has t
   })
 }
 
-// Adds a game that has a 25% sale for all of Autumn.
-fn autumn_game(developer: TestClient, price: Int = 2_000) -> Text {
-  path = game_with(developer, [], price: price)
-  expect accepted(book(developer, path, all_autumn))
-  path
-}
-
 test "only a sale that's wholly within a season has its waits" with scenarios {
   with_winter(() => {
     ann = sign_up("ann")
-    moss = autumn_game(ann)
+    moss = add_game(ann, [all_autumn])
     expect refusal(book(ann, moss, ("2040-12-15", "2040-12-30"))) == "not_eligible"
     expect refusal(book(ann, moss, ("2040-12-16", "2040-12-31"))) == "not_eligible"
     expect accepted(book(ann, moss, all_winter))
@@ -930,7 +939,7 @@ test "a season's wait is never longer than the store's" with scenarios {
   with_winter(() => {
     ann = sign_up("ann")
     set_waits(launch: 3, increase: 30, discount: 30)
-    expect ann.get(game_with(ann, [all_winter])).json_at("sales.0.waiting_periods")
+    expect ann.get(add_game(ann, [all_winter])).json_at("sales.0.waiting_periods")
       == waits_json(3, 20, 0)
   })
 }
@@ -938,10 +947,10 @@ test "a season's wait is never longer than the store's" with scenarios {
 test "a season forgives no discount that ran on one of its days" with scenarios {
   with_winter(() => {
     ann = sign_up("ann")
-    moss = game_with(ann, [("2040-12-16", "2040-12-18")])
+    moss = add_game(ann, [("2040-12-16", "2040-12-18")])
     expect refusal(book(ann, moss, ("2040-12-20", "2040-12-22"))) == "not_eligible"
 
-    fern = game_with(ann, [("2040-12-20", "2040-12-22")])
+    fern = add_game(ann, [("2040-12-20", "2040-12-22")])
     expect ann.get(fern).json_at("sales.0.waiting_periods") == waits_json(7, 20, 4)
     expect refusal(book(ann, fern, ("2040-12-16", "2040-12-18"))) == "not_eligible"
     expect refusal(book(ann, fern, ("2040-12-10", "2040-12-16"))) == "not_eligible"
@@ -951,7 +960,7 @@ test "a season forgives no discount that ran on one of its days" with scenarios 
 
 test "nobody can stop a sale in a season and start a deeper one next morning" with scenarios {
   with_winter(() => {
-    moss = game_with(sign_up("ann"), [all_winter])
+    moss = add_game(sign_up("ann"), [all_winter])
     go_to("2040-12-16")
     ann = log_in("ann")
     expect accepted(ann.delete("{moss}/sales/2040-12-16"))
@@ -962,7 +971,8 @@ test "nobody can stop a sale in a season and start a deeper one next morning" wi
 test "a sale keeps a season's waits, and is protected by them, once they're gone" with scenarios {
   with_winter(() => {
     ann = sign_up("ann")
-    (moss, fern, waits) = (game_with(ann, [all_winter]), autumn_game(ann), waits_of("Winter"))
+    (moss, fern, waits) =
+      (add_game(ann, [all_winter]), add_game(ann, [all_autumn]), waits_of("Winter"))
     removed = if each(true, false) { waits[..] } else { waits.trim_suffix("/waiting-periods") }
     expect log_in("staff").delete(removed).status() == 204
 
@@ -984,7 +994,7 @@ test "a season's own waits let a game into it, until staff remove them" with sce
   with_winter(() => {
     (staff, ann) = (log_in("staff"), sign_up("ann"))
     expect staff.delete(waits_of("Winter")).status() == 204
-    moss = game_with(ann, [])
+    moss = add_game(ann)
     expect book(ann, moss, all_autumn).text_at("locked_out_of.0.name") == "Winter"
     expect statuses(ann, moss) == "booked locked_out"
 
@@ -1006,7 +1016,7 @@ test "a game can book two seasons in either order" with scenarios {
   order = each([all_autumn, all_winter], [all_winter, all_autumn])
   with_winter(() => {
     ann = sign_up("ann")
-    moss = game_with(ann, [])
+    moss = add_game(ann)
     for dates in order {
       expect book(ann, moss, dates).json_at("locked_out_of") == "[]"
     }
@@ -1016,11 +1026,11 @@ test "a game can book two seasons in either order" with scenarios {
 test "a season's last days count back by its own waits" with scenarios {
   with_winter(() => {
     ann = sign_up("ann")
-    moss = game_with(ann, [])
+    moss = add_game(ann)
     expect last_days(ann, moss, season: 1) == "2040-12-09 2040-11-26 2040-12-16 2040-12-15"
     expect ann.get("{moss}/eligibility").json_at("seasons.1.enter_by")
       == `{"price_increase":"2040-11-25","other_price_change":"2040-12-15"}`
-    expect last_days(ann, autumn_game(ann), season: 1)
+    expect last_days(ann, add_game(ann, [all_autumn]), season: 1)
       == "2040-10-24 2040-10-24 2040-12-16 2040-12-15"
   })
 }
@@ -1028,7 +1038,7 @@ test "a season's last days count back by its own waits" with scenarios {
 test "an increase costs a season by that season's own waits" with scenarios {
   with_winter(() => {
     ann = sign_up("ann")
-    (moss, fern, ivy) = (game_with(ann, []), game_with(ann, []), game_with(ann, []))
+    (moss, fern, ivy) = (add_game(ann), add_game(ann), add_game(ann))
     in_time = set_price(ann, moss, "us", "2040-11-26", 2_500)
     expect in_time.int_at("locked_out_of.size") == 1
     expect in_time.text_at("locked_out_of.0.name") == "Autumn"
@@ -1050,8 +1060,8 @@ test "an increase costs a season by that season's own waits" with scenarios {
 test "a bundle gets a season's waits, and its games have the store's afterwards" with scenarios {
   with_winter(() => {
     ann = sign_up("ann")
-    games = [autumn_game(ann), game_with(ann, [])]
-    bundle = bundle_of(ann, games)
+    games = [add_game(ann, [all_autumn]), add_game(ann)]
+    bundle = add_bundle(ann, games)
     expect statuses(ann, bundle) == "locked_out eligible"
     expect accepted(book(ann, bundle, all_winter))
     for game in games {
@@ -1066,7 +1076,7 @@ test "a season gets another's waits only if it lies within it" with scenarios {
   with_winter(() => {
     ann = sign_up("ann")
     add_weekend_and_new_year(log_in("staff"))
-    expect statuses(ann, autumn_game(ann)) == "booked eligible eligible locked_out"
+    expect statuses(ann, add_game(ann, [all_autumn])) == "booked eligible eligible locked_out"
   })
 }
 
@@ -1074,7 +1084,7 @@ test "no reason says that a discount has to wait longer than a season lets it" w
   with_winter(() => {
     ann = sign_up("ann")
     add_weekend_and_new_year(log_in("staff"))
-    (moss, fern) = (autumn_game(ann), game_with(ann, [("2040-12-31", "2040-12-31")]))
+    (moss, fern) = (add_game(ann, [all_autumn]), add_game(ann, [("2040-12-31", "2040-12-31")]))
     why = "there's a discount from 2040-11-23 through 2040-11-30, "
       + "so no discount may begin until 2040-12-16, "
       + "and before 2040-12-31 only one wholly within a season whose waits allow it"
@@ -1099,12 +1109,13 @@ fn percents_for_winter(developer: TestClient, product: Str) -> Text {
 test "a developer is told the least discount that shows a saving" with scenarios {
   with_winter(() => {
     ann = sign_up("ann")
-    expect percents_for_winter(ann, game_with(ann, [])) == `{"us":1}`
-    expect percents_for_winter(ann, autumn_game(ann)) == `{"us":26}`
-    expect percents_for_winter(ann, autumn_game(ann, price: 10)) == `{"us":31}`
-    expect percents_for_winter(ann, game_with(ann, [], price: 0)) == `{"us":null}`
+    expect percents_for_winter(ann, add_game(ann)) == `{"us":1}`
+    expect percents_for_winter(ann, add_game(ann, [all_autumn])) == `{"us":26}`
+    expect percents_for_winter(ann, add_game(ann, [all_autumn], prices: [("us", 10)]))
+      == `{"us":31}`
+    expect percents_for_winter(ann, add_game(ann, prices: [("us", 0)])) == `{"us":null}`
 
-    locked_out = game_with(ann, [])
+    locked_out = add_game(ann)
     expect accepted(set_price(ann, locked_out, "us", "2040-11-27", 2_500))
     expect percents_for_winter(ann, locked_out) == `{}`
   })
@@ -1118,7 +1129,7 @@ test "a smaller discount is accepted, and advertises nothing" with scenarios {
   )
   with_winter(() => {
     ann = sign_up("ann")
-    moss = autumn_game(ann)
+    moss = add_game(ann, [all_autumn])
     expect accepted(book(ann, moss, all_winter, percent))
     offer = ann.get("{moss}/offers/us?day=2040-12-16")
     expect offer.int_at("price") == price and offer.json_at("saving") == saving
@@ -1129,8 +1140,8 @@ test "a smaller discount is accepted, and advertises nothing" with scenarios {
 test "a bundle is told the discount to beat, and games booked through it aren't" with scenarios {
   with_winter(() => {
     ann = sign_up("ann")
-    games = [autumn_game(ann), game_with(ann, [])]
-    bundle = bundle_of(ann, games)
+    games = [add_game(ann, [all_autumn]), add_game(ann)]
+    bundle = add_bundle(ann, games)
     expect percents_for_winter(ann, bundle) == `{"us":13}`
     expect accepted(book(ann, bundle, all_winter))
     expect percents_for_winter(ann, bundle) == `{"us":13}`
@@ -1142,7 +1153,7 @@ test "the discount to beat is for each region that sells it by then, over its ow
     with scenarios {
   with_winter(() => {
     (staff, ann) = (log_in("staff"), sign_up("ann"))
-    moss = autumn_game(ann)
+    moss = add_game(ann, [all_autumn])
     for (region, days, from) in [
       ("ca", 15, "2040-01-10"),
       ("mx", 16, "2040-01-10"),
@@ -1154,7 +1165,7 @@ test "the discount to beat is for each region that sells it by then, over its ow
     }
 
     expect percents_for_winter(ann, moss) == `{"us":26,"ca":1,"mx":26}`
-    expect percents_for_winter(ann, bundle_of(ann, [moss, game_with(ann, [])])) == `{"us":13}`
+    expect percents_for_winter(ann, add_bundle(ann, [moss, add_game(ann)])) == `{"us":13}`
   })
 }
 
@@ -1163,16 +1174,6 @@ fn extend(developer: TestClient, product: Str, first_day: Str, last_day: Str) ->
 }
 
 const march = "2040-03-01"
-
-// Gives a game or a bundle a 25% sale for 1 to 7 March, and returns its path.
-fn on_sale_in_march(developer: TestClient, product: Str) -> Text {
-  expect accepted(book(developer, product, march_sale))
-  product
-}
-
-fn march_game(developer: TestClient) -> Text {
-  on_sale_in_march(developer, game_with(developer, []))
-}
 
 fn only_window(developer: TestClient, game: Str) -> Text {
   reply = developer.get("{game}/eligibility")
@@ -1189,7 +1190,7 @@ fn deal(offer: Reply) -> (Int, Int?) {
 test "an extended sale is the same sale, and its wait counts from its new last day" with scenarios {
   with_one_region(() => {
     ann = sign_up("ann")
-    moss = march_game(ann)
+    moss = add_game(ann, [march_sale])
     expect only_window(ann, moss) == "2040-04-07"
     for _ in 0..2 {
       reply = extend(ann, moss, march, "2040-03-14")
@@ -1211,7 +1212,7 @@ test "an extended sale is the same sale, and its wait counts from its new last d
 test "a sale can be extended through its last day, and not after" with scenarios {
   with_one_region(() => {
     ann = sign_up("ann")
-    (moss, fern) = (march_game(ann), march_game(ann))
+    (moss, fern) = (add_game(ann, [march_sale]), add_game(ann, [march_sale]))
     go_to("2040-03-07")
     later = log_in("ann")
     expect accepted(extend(later, moss, march, "2040-03-10"))
@@ -1231,7 +1232,7 @@ test "a sale can be extended through its last day, and not after" with scenarios
 test "a sale can't be shortened, or made longer than a new one may be" with scenarios {
   with_one_region(() => {
     ann = sign_up("ann")
-    moss = march_game(ann)
+    moss = add_game(ann, [march_sale])
     for last_day in ["2040-03-06", "2040-02-01"] {
       expect refusal(extend(ann, moss, march, last_day)) == "too_short"
     }
@@ -1258,7 +1259,7 @@ fn not_eligible(reply: Reply, game: Str) -> Text {
 test "an extension stops short of a planned price, and of a later sale's wait" with scenarios {
   with_one_region(() => {
     ann = sign_up("ann")
-    (moss, fern) = (march_game(ann), march_game(ann))
+    (moss, fern) = (add_game(ann, [march_sale]), add_game(ann, [march_sale]))
     expect accepted(set_price(ann, moss, "us", "2040-03-12", 1_500))
     expect not_eligible(extend(ann, moss, march, "2040-03-12"), moss)
       == "price_change: the price in us changes on 2040-03-12, which can't be partway through a sale"
@@ -1276,7 +1277,7 @@ test "an extension stops short of a planned price, and of a later sale's wait" w
 test "an extension says which seasons it has just cost" with scenarios {
   with_one_region(() => {
     ann = sign_up("ann")
-    moss = march_game(ann)
+    moss = add_game(ann, [march_sale])
     expect add_season(log_in("staff"), "Spring", ("2040-04-10", "2040-04-17")).status() == 201
     expect extend(ann, moss, march, "2040-03-10").json_at("locked_out_of") == "[]"
     reply = extend(ann, moss, march, "2040-03-11")
@@ -1285,16 +1286,11 @@ test "an extension says which seasons it has just cost" with scenarios {
   })
 }
 
-// The paths of two games, and of their bundle, which has the sale in March.
-fn march_bundle(developer: TestClient) -> (Text, Text, Text) {
-  games = [game_with(developer, []), game_with(developer, [])]
-  (games[0], games[1], on_sale_in_march(developer, bundle_of(developer, games)))
-}
-
 test "a bundle's sale is extended through the bundle, in all of its games" with scenarios {
   with_one_region(() => {
     ann = sign_up("ann")
-    (moss, fern, bundle) = march_bundle(ann)
+    (moss, fern) = (add_game(ann), add_game(ann))
+    bundle = add_bundle(ann, [moss, fern], [march_sale])
     expect refusal(extend(ann, moss, march, "2040-03-14")) == "bundle_sale"
     expect accepted(extend(ann, bundle, march, "2040-03-14"))
     expect deal(ann.get("{bundle}/offers/us?day=2040-03-14")) == (3_000, 1_000)
@@ -1305,7 +1301,8 @@ test "a bundle's sale is extended through the bundle, in all of its games" with 
 test "a bundle's extension is refused whole if one game stands in its way" with scenarios {
   with_one_region(() => {
     ann = sign_up("ann")
-    (moss, fern, bundle) = march_bundle(ann)
+    (moss, fern) = (add_game(ann), add_game(ann))
+    bundle = add_bundle(ann, [moss, fern], [march_sale])
     blocker = if each(true, false) { fern } else { moss }
     expect accepted(set_price(ann, blocker, "us", "2040-03-12", 1_500))
     expect not_eligible(extend(ann, bundle, march, "2040-03-14"), blocker)
@@ -1319,10 +1316,12 @@ test "a bundle's extension is refused whole if one game stands in its way" with 
 test "an extension needs one of the developer's own sales, and a real date" with scenarios {
   with_one_region(() => {
     ann = sign_up("ann")
-    moss = march_game(ann)
+    moss = add_game(ann, [march_sale])
     expect extend(ann, moss, "2040-03-02", "2040-03-14").status() == 404
     expect extend(sign_up("bo"), moss, march, "2040-03-14").status() == 404
-    expect extend(ann, bundle_of(ann, [moss, march_game(ann)]), march, "2040-03-14").status() == 404
+    expect extend(ann, add_bundle(ann, [moss, add_game(ann, [march_sale])]), march, "2040-03-14")
+        .status()
+      == 404
     expect extend(ann, moss, march, "2040-02-30").status() == 400
   })
 }
@@ -1330,7 +1329,7 @@ test "an extension needs one of the developer's own sales, and a real date" with
 test "a sale is extended under its own waits, whatever the store's have become" with scenarios {
   with_one_region(() => {
     ann = sign_up("ann")
-    moss = march_game(ann)
+    moss = add_game(ann, [march_sale])
     set_waits(launch: 90, increase: 90, discount: 10)
     expect accepted(extend(ann, moss, march, "2040-03-14"))
     expect ann.get(moss).json_at("sales.0.waiting_periods") == waits_json(30, 30, 30)
@@ -1340,7 +1339,7 @@ test "a sale is extended under its own waits, whatever the store's have become" 
 
 test "a season's waits carry an extension to that season's end, and no further" with scenarios {
   with_winter(() => {
-    moss = autumn_game(sign_up("ann"))
+    moss = add_game(sign_up("ann"), [all_autumn])
     expect accepted(book(log_in("ann"), moss, (all_winter.0, "2040-12-20")))
     if each(true, false) {
       season = waits_of("Winter").trim_suffix("/waiting-periods")
@@ -1363,7 +1362,7 @@ test "a season's waits carry an extension to that season's end, and no further" 
 test "a sale that needed no season's help can leave it, and gets none afterwards" with scenarios {
   with_winter(() => {
     ann = sign_up("ann")
-    (moss, fern) = (game_with(ann, [all_winter]), game_with(ann, [all_winter]))
+    (moss, fern) = (add_game(ann, [all_winter]), add_game(ann, [all_winter]))
     expect accepted(extend(ann, moss, all_winter.0, "2041-01-02"))
     expect ann.get(moss).json_at("sales.0.waiting_periods") == waits_json(30, 30, 30)
     expect last_days(ann, moss, season: 1) == "2040-11-16 2040-11-16 2040-12-16 2040-11-15"
@@ -1379,7 +1378,7 @@ test "a sale that needed no season's help can leave it, and gets none afterwards
 test "a sale isn't extended into a season that has forgiven it" with scenarios {
   with_winter(() => {
     ann = sign_up("ann")
-    moss = game_with(ann, [("2040-12-01", "2040-12-07"), ("2040-12-20", "2040-12-22")])
+    moss = add_game(ann, [("2040-12-01", "2040-12-07"), ("2040-12-20", "2040-12-22")])
     expect extend(ann, moss, "2040-12-01", "2040-12-16").text_at("cause") == "later_sale"
     expect accepted(extend(ann, moss, "2040-12-01", "2040-12-15"))
   })
@@ -1389,7 +1388,8 @@ test "of an extension and a change that can't both stand, exactly one is accepte
   is_price = each(true, false)
   with_one_region(() => {
     ann = sign_up("ann")
-    (moss, fern, bundle) = march_bundle(ann)
+    (moss, fern) = (add_game(ann), add_game(ann))
+    bundle = add_bundle(ann, [moss, fern], [march_sale])
     replies = simulate(only: [], () => tasks.map_index(2, i => {
       if i == 0 {
         extend(ann, bundle, march, "2040-03-14")
@@ -1408,7 +1408,8 @@ test "of an extension and a change that can't both stand, exactly one is accepte
 test "whatever fails, a bundle's sale is extended in all of its games or none" with scenarios {
   with_one_region(() => {
     ann = sign_up("ann")
-    (moss, fern, bundle) = march_bundle(ann)
+    (moss, fern) = (add_game(ann), add_game(ann))
+    bundle = add_bundle(ann, [moss, fern], [march_sale])
     reply = simulate(() => extend(ann, bundle, march, "2040-03-14"))
     expect ann.get(moss).json_at("sales") == ann.get(fern).json_at("sales")
     if reply.end is :status(200) { expect only_window(ann, moss) == "2040-04-14" }
@@ -1421,7 +1422,7 @@ test "whatever fails, a bundle's sale is extended in all of its games or none" w
 
 test "a running sale that's withdrawn can't be extended again, even after a crash" with scenarios {
   with_one_region(() => {
-    moss = march_game(sign_up("ann"))
+    moss = add_game(sign_up("ann"), [march_sale])
     go_to("2040-03-03")
     ann = log_in("ann")
     expect accepted(extend(ann, moss, march, "2040-03-14"))
@@ -1449,7 +1450,7 @@ test "a running sale that's withdrawn can't be extended again, even after a cras
 test "a keyed retry of an extension gets its first reply, and doesn't undo a withdrawal"
     with scenarios {
   with_one_region(() => {
-    moss = march_game(sign_up("ann"))
+    moss = add_game(sign_up("ann"), [march_sale])
     go_to("2040-03-03")
     ann = log_in("ann")
     keyed = ann.with_header("idempotency-key", "longer")
@@ -1462,7 +1463,9 @@ test "a keyed retry of an extension gets its first reply, and doesn't undo a wit
 
 test "a bundle's sale that's withdrawn on its last day can't be extended" with scenarios {
   with_one_region(() => {
-    (moss, _, bundle) = march_bundle(sign_up("ann"))
+    earlier = sign_up("ann")
+    moss = add_game(earlier)
+    bundle = add_bundle(earlier, [moss, add_game(earlier)], [march_sale])
     go_to("2040-03-07")
     ann = log_in("ann")
     expect accepted(ann.delete("{bundle}/sales/{march}"))
@@ -1473,17 +1476,19 @@ test "a bundle's sale that's withdrawn on its last day can't be extended" with s
 
 test "a sale that's withdrawn before it begins can be booked again, and extended" with scenarios {
   with_one_region(() => {
-    moss = march_game(sign_up("ann"))
+    moss = add_game(sign_up("ann"), [march_sale])
     go_to("2040-02-01")
     ann = log_in("ann")
     expect accepted(ann.delete("{moss}/sales/{march}"))
-    expect accepted(extend(ann, on_sale_in_march(ann, moss), march, "2040-03-10"))
+    expect accepted(book(ann, moss, march_sale))
+    expect accepted(extend(ann, moss, march, "2040-03-10"))
   })
 }
 
 test "a sale that's extended and withdrawn at once ends that night" with scenarios {
   with_one_region(() => {
-    (_, _, bundle) = march_bundle(sign_up("ann"))
+    earlier = sign_up("ann")
+    bundle = add_bundle(earlier, [add_game(earlier), add_game(earlier)], [march_sale])
     go_to("2040-03-03")
     ann = log_in("ann")
     replies = simulate(only: [], () => tasks.map_index(2, i => {
@@ -1511,7 +1516,7 @@ fn is_before_price(reply: Reply, region: Str, date: Str) -> Bool {
 test "an earlier launch doesn't bring back a price that was corrected" with scenarios {
   with_one_region(() => {
     ann = sign_up("ann")
-    moss = game_with(ann, [], price: 20)
+    moss = add_game(ann, prices: [("us", 20)])
     expect accepted(set_price(ann, moss, "us", "2040-01-10", 2_000))
     plan = ann.get(moss).body
     expect is_before_price(launch_on(ann, moss, "2040-01-03"), "us", "2040-01-10")
@@ -1533,7 +1538,7 @@ test "an earlier launch passes no region's price, even if it had been put off" w
   with_one_region(() => {
     expect accepted(log_in("staff").put("/regions/jp", `{"currency":"JPY","lookback_days":30}`))
     ann = sign_up("ann")
-    moss = game_with(ann, [])
+    moss = add_game(ann)
     expect accepted(set_price(ann, moss, "jp", "2040-01-05", 300))
     expect accepted(set_price(ann, moss, "us", "2040-01-11", 2_500))
 
@@ -1562,7 +1567,7 @@ test "no discount is said to have to wait until a day that a new sale wouldn't b
     each((30, 30, usual), (30, 7, own), (30, 60, own), (60, 30, usual), (365, 30, own))
   with_one_region(() => {
     ann = sign_up("ann")
-    moss = game_with(ann, [all_summer])
+    moss = add_game(ann, [all_summer])
     set_waits(launch, increase, discount: 30)
     expect harm_to_summer(set_price(ann, moss, "us", "2040-06-01", 2_500))
       == "price_increase: the price in us rises on 2040-06-01, {ending}"
@@ -1588,7 +1593,7 @@ test "an increase after a sale's first day is said to be partway through it" wit
   with_server(() => {
     expect add_season(log_in("staff"), "Summer", all_summer).status() == 201
     ann = sign_up("ann")
-    (moss, fern, ivy) = (game_with(ann, []), game_with(ann, [all_summer]), game_with(ann, []))
+    (moss, fern, ivy) = (add_game(ann), add_game(ann, [all_summer]), add_game(ann))
     expect accepted(set_price(ann, moss, region, "2040-07-08", 2_500))
     expect not_eligible(book(ann, moss, all_summer), moss) == why
     expect locked_out_by(ann, moss) == why
@@ -1605,7 +1610,7 @@ test "an increase after a sale's first day is said to be partway through it" wit
 test "a sale that runs into a later one is told when it must end" with scenarios {
   with_one_region(() => {
     ann = sign_up("ann")
-    moss = game_with(ann, [("2040-09-01", "2040-09-07")])
+    moss = add_game(ann, [("2040-09-01", "2040-09-07")])
     named = "discount: there's a discount from 2040-09-01 through 2040-09-07"
     expect not_eligible(book(ann, moss, ("2040-09-01", "2040-09-03")), moss)
       == "{named}, so no discount may begin until 2040-10-08"
@@ -1615,7 +1620,7 @@ test "a sale that runs into a later one is told when it must end" with scenarios
     why = "{named}, so this sale must end before 2040-08-02"
     expect not_eligible(book(ann, moss, ("2040-08-25", "2040-09-01")), moss) == why
     expect add_season(log_in("staff"), "Harvest", ("2040-08-25", "2040-09-01")).status() == 201
-    expect locked_out_by(ann, bundle_of(ann, [game_with(ann, []), moss])) == why
+    expect locked_out_by(ann, add_bundle(ann, [add_game(ann), moss])) == why
 
     expect refusal(book(ann, moss, ("2040-07-25", "2040-08-02"))) == "not_eligible"
     expect accepted(book(ann, moss, ("2040-07-25", "2040-08-01")))
@@ -1626,8 +1631,8 @@ test "a sale that's extended past its season shows the waits that it's then held
     with scenarios {
   with_winter(() => {
     ann = sign_up("ann")
-    games = [game_with(ann, []), game_with(ann, [])]
-    bundle = bundle_of(ann, games)
+    games = [add_game(ann), add_game(ann)]
+    bundle = add_bundle(ann, games)
     (product, listings): (Text, List<Text>) = if each(true, false) {
       (games[0], [games[0]])
     } else {
@@ -1660,9 +1665,9 @@ test "a sale that's extended past its season shows the waits that it's then held
 fn serve_steps(developer: TestClient, steps: [Step]) -> Served {
   var server = Served(log_in("staff"), developer)
   for step in steps {
-    today = server.world.today
+    before = server.world.today
     server.take_step(step)
-    if server.world.today > today { go_to(served.date(server.world.today)) }
+    if server.world.today > before { go_to(served.date(server.world.today)) }
   }
 
   server
@@ -1812,7 +1817,7 @@ fn with_season(scene: fn()) {
 // request work, send that route one here.
 fn set_up_customer(name: Str) -> Customer {
   (developer, spare) = (sign_up(name), log_in(name))
-  one = "/games/{add_game(developer, "{name} one", "2027-03-02")}"
+  one = add_game(developer, launch_day: "2027-03-02", prices: us_and_eu, title: "{name} one")
   expect accepted(developer.put("{one}/launch", `{"day":"2027-03-02"}`))
   for date in ["2027-08-01", "2027-09-01"] {
     expect accepted(set_price(developer, one, "us", date, 2_500))
@@ -1821,8 +1826,11 @@ fn set_up_customer(name: Str) -> Customer {
   expect accepted(developer.delete("{one}/prices/us/2027-09-01"))
   for date in ["2027-04-01", "2027-06-01"] { expect accepted(book(developer, one, (date, date))) }
   expect accepted(developer.delete("{one}/sales/2027-06-01"))
-  pair: List<Text> = [add_game(developer, "{name} two"), add_game(developer, "{name} three")]
-  bundle = "/bundles/{add_bundle(developer, pair, "{name} pair").text_at("id")}"
+  pair = ["two", "three"].map(number => {
+    add_game(developer, launch_day: today, prices: us_and_eu, title: "{name} {number}")
+  })
+
+  bundle = add_bundle(developer, pair, title: "{name} pair")
   for date in ["2027-04-01", "2027-06-01"] {
     expect accepted(book(developer, bundle, (date, date)))
   }
@@ -1833,9 +1841,7 @@ fn set_up_customer(name: Str) -> Customer {
     expect developer.get("{path}/offers/us?day=2027-04-01").status() == 200
   }
 
-  for path in ["/games/{pair[0]}", bundle] {
-    expect developer.get("/store/us{path}").status() == 200
-  }
+  for path in [pair[0], bundle] { expect developer.get("/store/us{path}").status() == 200 }
 
   expect developer.get("{one}/timeline/us").status() == 200
   staff = log_in("staff")
@@ -1882,9 +1888,9 @@ test "an old session needs the password to delete the account" with scenarios {
 test "a developer who leaves takes their games and bundles out of the shop window" with scenarios {
   with_server(() => {
     ann = sign_up("ann")
-    (moss, _, bundle) = add_pair(ann)
-    expect accepted(book(ann, bundle, ("2027-06-01", "2027-06-07")))
-    others = "/games/{add_game(sign_up("bo"))}"
+    moss = add_game(ann, launch_day: today)
+    bundle = add_bundle(ann, [moss, add_game(ann, launch_day: today)], [march_sale])
+    others = add_game(sign_up("bo"), launch_day: today)
     expect ann.delete("/me").status() == 204
 
     wait(1h)
