@@ -13,22 +13,34 @@ import ./model { GameNumber }
 import ./served { Served }
 import ./world { Step }
 
-// Runs a scene in a store whose only region is "us".
-fn with_one_region(scene: fn()) {
+// Runs a scene in a store whose only region is "us", and whose waits are all 30.
+fn with_store(scene: fn()) {
   scenarios.run(main, settings: ["ADMIN_NAME=staff", "ADMIN_PASSWORD=staff password"], () => {
-    expect log_in("staff").put("/regions/us", `{"currency":"USD","lookback_days":30}`).status()
-      == 200
+    set_region("us", "USD", lookback_days: 30)
     scene()
   })
 }
 
 // The same, with "eu" too.
-fn with_server(scene: fn()) {
-  with_one_region(() => {
-    expect log_in("staff").put("/regions/eu", `{"currency":"EUR","lookback_days":60}`).status()
-      == 200
+fn with_two_regions(scene: fn()) {
+  with_store(() => {
+    set_region("eu", "EUR", lookback_days: 60)
     scene()
   })
+}
+
+fn region_json(currency: Str, lookback_days: Int) -> Text {
+  json.object().put("currency", currency).put("lookback_days", lookback_days).finish()
+}
+
+fn set_region(code: Str, currency: Str, lookback_days: Int) {
+  expect accepted(log_in("staff").put("/regions/{code}", region_json(currency, lookback_days)))
+}
+
+// Kills the server, and starts it again on the same disk.
+fn crash() {
+  kill()
+  start([])
 }
 
 fn sign_up(name: Str) -> TestClient {
@@ -47,22 +59,21 @@ fn refusal(reply: Reply) -> Text {
 }
 
 test "staff set a region's lookback period, which survives a crash" with scenarios {
-  with_server(() => {
-    (staff, week) = (log_in("staff"), `{"currency":"USD","lookback_days":7}`)
+  with_two_regions(() => {
+    (staff, week) = (log_in("staff"), region_json("USD", lookback_days: 7))
     expect sign_up("ann").put("/regions/us", week).status() == 403
     expect refusal(staff.put("/regions/eu", week)) == "currency_is_fixed"
-    expect staff.put("/regions/us", `{"currency":"USD","lookback_days":0}`).status() == 400
+    expect staff.put("/regions/us", region_json("USD", lookback_days: 0)).status() == 400
     expect staff.put("/regions/us", week).status() == 200
 
-    kill()
-    start([])
+    crash()
     expect anonymous().get("/regions").json_at("regions.1")
       == `{"code":"us","currency":"USD","lookback_days":7}`
   })
 }
 
 test "a developer adds games, and lists their own" with scenarios {
-  with_server(() => {
+  with_two_regions(() => {
     (ann, bo) = (sign_up("ann"), sign_up("bo"))
     (moss, _) = (add_game(ann, prices: us_and_eu), add_game(ann, title: "Fern"))
     expect ann.get(moss).json_at("prices.eu") == `[{"day":"2027-03-01","amount":1800}]`
@@ -75,7 +86,7 @@ test "a developer adds games, and lists their own" with scenarios {
 }
 
 test "a new game needs a launch that isn't past, and prices in known regions" with scenarios {
-  with_server(() => {
+  with_two_regions(() => {
     ann = sign_up("ann")
     expect refusal(post_game(ann, "2027-02-28")) == "too_late"
     expect post_game(ann, "3000-01-01").status() == 400
@@ -172,7 +183,7 @@ fn go_to(date: Str, early_by: Duration = 0s) {
 }
 
 test "a sale is refused with the reason until its waits are over" with scenarios {
-  with_server(() => {
+  with_store(() => {
     ann = sign_up("ann")
     moss = add_game(ann, launch_day: today)
     early = book(ann, moss, ("2027-03-30", "2027-04-05"))
@@ -189,7 +200,7 @@ test "a sale is refused with the reason until its waits are over" with scenarios
 }
 
 test "new waits apply to new sales, and leave accepted ones alone" with scenarios {
-  with_server(() => {
+  with_store(() => {
     ann = sign_up("ann")
     moss = add_game(ann, launch_day: today)
     expect accepted(book(ann, moss, ("2027-03-31", "2027-03-31")))
@@ -203,7 +214,7 @@ test "new waits apply to new sales, and leave accepted ones alone" with scenario
 }
 
 test "a sale that's withdrawn while it runs ends that night" with scenarios {
-  with_server(() => {
+  with_store(() => {
     ann = sign_up("ann")
     moss = add_game(ann, launch_day: today)
     expect accepted(book(ann, moss, ("2027-03-31", "2027-04-10")))
@@ -226,7 +237,7 @@ fn set_price(developer: TestClient, game: Str, region: Str, date: Str, amount: I
 }
 
 test "a change that would invalidate an accepted sale is refused with the reason" with scenarios {
-  with_server(() => {
+  with_two_regions(() => {
     ann = sign_up("ann")
     moss = add_game(ann, launch_day: "2040-04-01", prices: us_and_eu)
     expect accepted(book(ann, moss, all_summer))
@@ -238,16 +249,16 @@ test "a change that would invalidate an accepted sale is refused with the reason
       == "that would invalidate the sale from 2040-06-24 through 2040-07-08: "
         + "the price in eu rises on 2040-05-26, so no discount may begin until 2040-06-25"
     expect set_price(ann, moss, "us", "2040-07-01", 900).text_at("cause") == "price_change"
-    expect ann.put("{moss}/launch", `{"day":"2040-05-26"}`).text_at("cause") == "launch"
+    expect launch_on(ann, moss, "2040-05-26").text_at("cause") == "launch"
     expect ann.get(moss).body == plan
 
     expect accepted(set_price(ann, moss, "eu", "2040-05-25", 1_900))
-    expect accepted(ann.put("{moss}/launch", `{"day":"2040-05-25"}`))
+    expect accepted(launch_on(ann, moss, "2040-05-25"))
   })
 }
 
 test "a refusal doesn't say that a price changes or rises when it doesn't" with scenarios {
-  with_server(() => {
+  with_store(() => {
     ann = sign_up("ann")
     moss = add_game(ann)
 
@@ -262,7 +273,7 @@ test "a refusal doesn't say that a price changes or rises when it doesn't" with 
       == "the same price in us is set again on 2040-07-01, which can't be partway through a sale"
     expect accepted(ann.delete("{moss}/prices/us/2040-07-01"))
 
-    expect accepted(log_in("staff").put("/regions/jp", `{"currency":"JPY","lookback_days":7}`))
+    set_region("jp", "JPY", lookback_days: 7)
     expect accepted(set_price(ann, moss, "jp", "2040-06-01", 300))
     first = book(ann, moss, all_summer)
     expect first.text_at("cause") == "price_increase"
@@ -273,7 +284,7 @@ test "a refusal doesn't say that a price changes or rises when it doesn't" with 
 }
 
 test "a price is planned for a later day, in a known region" with scenarios {
-  with_server(() => {
+  with_store(() => {
     ann = sign_up("ann")
     moss = add_game(ann, launch_day: today)
     expect refusal(set_price(ann, moss, "us", "2027-03-01", 900)) == "too_late"
@@ -282,13 +293,13 @@ test "a price is planned for a later day, in a known region" with scenarios {
     expect accepted(set_price(ann, moss, "us", "2027-03-02", 900))
     expect accepted(ann.delete("{moss}/prices/us/2027-03-02"))
     expect refusal(ann.delete("{moss}/prices/us/2027-03-01")) == "too_late"
-    expect refusal(ann.put("{moss}/launch", `{"day":"2027-05-25"}`)) == "already_launched"
+    expect refusal(launch_on(ann, moss, "2027-05-25")) == "already_launched"
   })
 }
 
 // With `only: []` there are no faults, and just the order of the server's tasks changes.
 test "of a sale and an increase that can't both stand, exactly one is accepted" with scenarios {
-  with_server(() => {
+  with_store(() => {
     ann = sign_up("ann")
     moss = add_game(ann)
     replies = simulate(only: [], () => tasks.map_index(2, i => {
@@ -304,7 +315,7 @@ test "of a sale and an increase that can't both stand, exactly one is accepted" 
 }
 
 test "a bundle is a new set of two or more of the developer's own games" with scenarios {
-  with_server(() => {
+  with_store(() => {
     ann = sign_up("ann")
     (moss, fern, others) = (add_game(ann), add_game(ann), add_game(sign_up("bo")))
     expect post_bundle(ann, [moss]).status() == 400
@@ -317,7 +328,7 @@ test "a bundle is a new set of two or more of the developer's own games" with sc
 }
 
 test "a bundle's sale starts the wait for every game in it" with scenarios {
-  with_server(() => {
+  with_store(() => {
     ann = sign_up("ann")
     (moss, fern) = (add_game(ann), add_game(ann))
     bundle = add_bundle(ann, [moss, fern])
@@ -339,7 +350,7 @@ test "a bundle's sale starts the wait for every game in it" with scenarios {
 }
 
 test "a bundle's sale is refused whole if one game is waiting, and names it" with scenarios {
-  with_server(() => {
+  with_two_regions(() => {
     ann = sign_up("ann")
     (moss, fern) = (add_game(ann), add_game(ann, prices: us_and_eu))
     bundle = add_bundle(ann, [moss, fern])
@@ -352,7 +363,7 @@ test "a bundle's sale is refused whole if one game is waiting, and names it" wit
 
 // This runs many times, each with a crash, a power loss or a disk fault at a different point.
 test "whatever fails, a bundle's sale is in all of its games or none" with scenarios {
-  with_server(() => {
+  with_store(() => {
     ann = sign_up("ann")
     (moss, fern) = (add_game(ann), add_game(ann))
     bundle = add_bundle(ann, [moss, fern])
@@ -369,7 +380,7 @@ test "whatever fails, a bundle's sale is in all of its games or none" with scena
 }
 
 test "of sales of a bundle and of its game at once, exactly one is accepted" with scenarios {
-  with_server(() => {
+  with_store(() => {
     ann = sign_up("ann")
     fern = add_game(ann)
     paths = [fern, add_bundle(ann, [add_game(ann), fern])]
@@ -382,7 +393,7 @@ test "of sales of a bundle and of its game at once, exactly one is accepted" wit
 }
 
 test "an offer starts and ends by the clock, even while the server is down" with scenarios {
-  with_server(() => {
+  with_store(() => {
     ann = sign_up("ann")
     moss = add_game(ann, launch_day: today)
     expect accepted(book(ann, moss, ("2027-04-10", "2027-04-12")))
@@ -410,7 +421,7 @@ test "an offer starts and ends by the clock, even while the server is down" with
 }
 
 test "each region measures a saving over its own lookback period" with scenarios {
-  with_server(() => {
+  with_two_regions(() => {
     ann = sign_up("ann")
     moss = add_game(ann, prices: us_and_eu)
     bundle = add_bundle(ann, [moss, add_game(ann, prices: us_and_eu)])
@@ -430,7 +441,7 @@ test "each region measures a saving over its own lookback period" with scenarios
 // Every word in the scene is tried in every input of every route, so it reuses a few.
 test "nobody else can tell that Ann has an unreleased game" with scenarios {
   set_time_limit(15m)
-  two_worlds.run(with_one_region, worlds => {
+  two_worlds.run(with_store, worlds => {
     (ann, bo) = (sign_up("ann"), sign_up("bo"))
     id = worlds
       .secretly(
@@ -441,7 +452,7 @@ test "nobody else can tell that Ann has an unreleased game" with scenarios {
       .text_at("id")
 
     _ = book(bo, "/games/{id}", ("2028-01-01", "2028-01-01"))
-    _ = bo.put("/games/{id}/launch", `{"day":"2028-01-01"}`)
+    _ = launch_on(bo, "/games/{id}", "2028-01-01")
     _ = post_bundle(bo, ["/games/{id}", "/games/us"], title: "us")
   })
 }
@@ -450,7 +461,7 @@ test "nobody else can tell that Ann has an unreleased game" with scenarios {
 // the harness's limit on its requests, so the next two tests cover bundles.
 test "nobody else can tell what's coming for a game that's in the shop window" with scenarios {
   set_time_limit(15m)
-  two_worlds.run(with_one_region, worlds => {
+  two_worlds.run(with_store, worlds => {
     set_waits(launch: 0, increase: 0, discount: 0)
     (ann, bo) = (sign_up("ann"), sign_up("bo"))
     game = add_game(ann, launch_day: today, prices: [("us", 30)], title: "us")
@@ -460,14 +471,14 @@ test "nobody else can tell what's coming for a game that's in the shop window" w
     })
 
     _ = book(bo, game, ("2027-03-02", "2027-03-02"), 30)
-    _ = bo.put("{game}/launch", `{"day":"2027-03-02"}`)
+    _ = launch_on(bo, game, "2027-03-02")
     _ = post_bundle(bo, [game, "/games/us"], title: "us")
   })
 }
 
 test "nobody else can tell that a bundle has a sale coming" with scenarios {
   set_time_limit(15m)
-  two_worlds.run(with_one_region, worlds => {
+  two_worlds.run(with_store, worlds => {
     (ann, bo) = (sign_up("ann"), sign_up("bo"))
     games =
       List.filled_by(2, _ => add_game(ann, launch_day: today, prices: [("us", 30)], title: "us"))
@@ -479,7 +490,7 @@ test "nobody else can tell that a bundle has a sale coming" with scenarios {
     )
 
     _ = bo.get("/store/us{bundle}")
-    _ = bo.put("{games[0]}/launch", `{"day":"2028-01-01"}`)
+    _ = launch_on(bo, games[0], "2028-01-01")
   })
 }
 
@@ -513,10 +524,9 @@ fn told_to_outsiders(bo: TestClient, products: [Text]) -> List<Text> {
 }
 
 test "what's planned for tomorrow changes nothing that outsiders are told today" with scenarios {
-  with_server(() => {
+  with_two_regions(() => {
     set_waits(launch: 0, increase: 0, discount: 0)
-    expect log_in("staff").put("/regions/jp", `{"currency":"JPY","lookback_days":7}`).status()
-      == 200
+    set_region("jp", "JPY", lookback_days: 7)
     (ann, bo) = (sign_up("ann"), sign_up("bo"))
     moss = add_game(ann, launch_day: today, prices: us_and_eu)
     fern = add_game(ann, launch_day: today, prices: us_and_eu)
@@ -543,7 +553,7 @@ test "what's planned for tomorrow changes nothing that outsiders are told today"
 }
 
 test "a game is in the shop window from its launch" with scenarios {
-  with_server(() => {
+  with_store(() => {
     window = "/store/us{add_game(sign_up("ann"), launch_day: "2027-03-02")}"
     hidden = anonymous().get(window)
     expect hidden.status() == 404 and hidden.body == anonymous().get("/store/us/games/x").body
@@ -553,7 +563,7 @@ test "a game is in the shop window from its launch" with scenarios {
 }
 
 test "a developer is told the eligible dates, and what they're waiting for" with scenarios {
-  with_server(() => {
+  with_store(() => {
     ann = sign_up("ann")
     (moss, fern) = (add_game(ann, launch_day: today), add_game(ann, launch_day: today))
     bundle = add_bundle(ann, [moss, fern])
@@ -572,17 +582,35 @@ test "a developer is told the eligible dates, and what they're waiting for" with
   })
 }
 
-fn add_season(staff: TestClient, name: Str, dates: Dates) -> Reply {
-  staff.post("/seasons", dates_json(dates).put("name", name).finish())
+fn post_season(client: TestClient, name: Str, dates: Dates) -> Reply {
+  client.post("/seasons", dates_json(dates).put("name", name).finish())
 }
 
+fn add_season(name: Str, dates: Dates) {
+  expect post_season(log_in("staff"), name, dates).status() == 201
+}
+
+// The path of a season that isn't over.
+fn season_path(name: Str) -> Text {
+  listed = anonymous().get("/seasons")
+  for at in 0..listed.int_at("seasons.size") {
+    if listed.text_at("seasons.{at}.name") == name {
+      return "/seasons/{listed.text_at("seasons.{at}.id")}"
+    }
+  }
+
+  panic("the season is listed")
+}
+
+fn waits_of(season: Str) -> Text { "{season_path(season)}/waiting-periods" }
+
 test "staff announce seasons, which are listed in order until they end" with scenarios {
-  with_server(() => {
+  with_store(() => {
     staff = log_in("staff")
-    winter = add_season(staff, "Winter", ("2027-12-16", "2028-01-02")).text_at("id")
-    expect add_season(staff, "Spring", ("2027-03-10", "2027-03-17")).status() == 201
-    expect refusal(add_season(staff, "Now", ("2027-03-01", "2027-03-17"))) == "too_late"
-    expect add_season(sign_up("ann"), "Mine", ("2027-03-10", "2027-03-17")).status() == 403
+    winter = post_season(staff, "Winter", ("2027-12-16", "2028-01-02")).text_at("id")
+    expect post_season(staff, "Spring", ("2027-03-10", "2027-03-17")).status() == 201
+    expect refusal(post_season(staff, "Now", ("2027-03-01", "2027-03-17"))) == "too_late"
+    expect post_season(sign_up("ann"), "Mine", ("2027-03-10", "2027-03-17")).status() == 403
 
     go_to("2027-03-17")
     expect anonymous().get("/seasons").text_at("seasons.0.name") == "Spring"
@@ -591,20 +619,20 @@ test "staff announce seasons, which are listed in order until they end" with sce
     expect anonymous().get("/seasons").int_at("seasons.size") == 0
 
     for _ in 0..100 {
-      expect add_season(staff, "Day", ("2027-04-01", "2027-04-01")).status() == 201
+      expect post_season(staff, "Day", ("2027-04-01", "2027-04-01")).status() == 201
     }
 
-    expect refusal(add_season(staff, "Day", ("2027-04-01", "2027-04-01"))) == "too_many_seasons"
+    expect refusal(post_season(staff, "Day", ("2027-04-01", "2027-04-01"))) == "too_many_seasons"
   })
 }
 
 test "a developer is told the last days before a season, and why they're locked out"
     with scenarios {
-  with_server(() => {
+  with_store(() => {
     ann = sign_up("ann")
     moss = add_game(ann)
     set_waits(launch: 30, increase: 20, discount: 10)
-    _ = add_season(log_in("staff"), "Summer", all_summer)
+    add_season("Summer", all_summer)
     expect ann.get("{moss}/eligibility").json_at("seasons.0.last_day_for")
       == `{"launch":"2040-05-25","price_increase":"2040-06-04",`
         + `"other_price_change":"2040-06-24","discount_end":"2040-06-13"}`
@@ -621,11 +649,11 @@ test "a developer is told the last days before a season, and why they're locked 
 }
 
 test "a change says which seasons it has just cost" with scenarios {
-  with_server(() => {
+  with_two_regions(() => {
     ann = sign_up("ann")
     (moss, fern) = (add_game(ann, prices: us_and_eu), add_game(ann))
     bundle = add_bundle(ann, [moss, fern])
-    summer = add_season(log_in("staff"), "Summer", all_summer).text_at("id")
+    summer = post_season(log_in("staff"), "Summer", all_summer).text_at("id")
     expect set_price(ann, fern, "us", "2040-05-25", 2_500).json_at("locked_out_of") == "[]"
     expect set_price(ann, moss, "us", "2040-06-23", 2_500).text_at("locked_out_of.0.id") == summer
     expect set_price(ann, moss, "eu", "2040-06-23", 2_500).json_at("locked_out_of") == "[]"
@@ -639,10 +667,10 @@ test "a change says which seasons it has just cost" with scenarios {
 
 test "a planned increase has a last day for the next sale, and one for the next season"
     with scenarios {
-  with_server(() => {
+  with_store(() => {
     ann = sign_up("ann")
     moss = add_game(ann, launch_day: today)
-    _ = add_season(log_in("staff"), "Summer", all_summer)
+    add_season("Summer", all_summer)
     expect accepted(book(ann, moss, ("2040-10-01", "2040-10-07")))
     expect accepted(set_price(ann, moss, "us", "2040-05-26", 2_500))
 
@@ -660,11 +688,11 @@ test "a planned increase has a last day for the next sale, and one for the next 
   })
 }
 
-// Runs a scene in a store whose only season is Summer, from 24 June to 8 July 2040.
+// Runs a scene in a store whose only season is Summer, and whose wait after a discount is 14.
 fn with_summer(scene: fn()) {
-  with_one_region(() => {
+  with_store(() => {
     set_waits(launch: 30, increase: 30, discount: 14)
-    expect add_season(log_in("staff"), "Summer", all_summer).status() == 201
+    add_season("Summer", all_summer)
     scene()
   })
 }
@@ -744,7 +772,7 @@ test "a developer is told to enter a price today, or that it's already too late"
     each(("2027-04-01", "2027-03-02", `"2027-03-01"`), ("2027-03-31", "2027-03-01", "null"))
   with_summer(() => {
     ann = sign_up("ann")
-    expect add_season(log_in("staff"), "Spring", (begins, "2027-04-07")).status() == 201
+    add_season("Spring", (begins, "2027-04-07"))
     moss = add_game(ann, launch_day: today)
     reply = ann.get("{moss}/eligibility")
     expect reply.text_at("seasons.0.last_day_for.price_increase") == last_day
@@ -792,8 +820,7 @@ test "staff set the longest sale, which survives a crash and leaves accepted sal
     expect anonymous().get("/longest-sale").body == `{"days":30}`
     for days in [1, 3_650, 7] { expect set_longest_sale(staff, days).int_at("days") == days }
 
-    kill()
-    start([])
+    crash()
     expect anonymous().get("/longest-sale").body == `{"days":7}`
     reply = ann.get("{moss}/eligibility")
     expect reply.int_at("longest_sale") == 7 and reply.json_at("windows") == windows
@@ -806,14 +833,13 @@ test "a sale within one season may be longer, and stands if the season goes" wit
     (staff, ann) = (log_in("staff"), sign_up("ann"))
     (moss, fern) = (add_game(ann), add_game(ann))
     expect accepted(set_longest_sale(staff, 7))
-    expect add_season(staff, "Late summer", ("2040-07-09", "2040-07-20")).status() == 201
+    add_season("Late summer", ("2040-07-09", "2040-07-20"))
     over = book(ann, moss, ("2040-06-24", "2040-07-09"))
     expect refusal(over) == "too_long" and over.text_at("message").contains("at most 7 days")
     expect accepted(book(ann, moss, all_summer))
 
     plan = ann.get(moss).body
-    summer = anonymous().get("/seasons").text_at("seasons.0.id")
-    expect staff.delete("/seasons/{summer}").status() == 204
+    expect staff.delete(season_path("Summer")).status() == 204
     expect ann.get(moss).body == plan
     expect refusal(book(ann, fern, all_summer)) == "too_long"
 
@@ -835,35 +861,22 @@ test "an eligible game can have all that's left of a season that has begun" with
   })
 }
 
-// The path of a season's own waits.
-fn waits_of(season: Str) -> Text {
-  listed = anonymous().get("/seasons")
-  for at in 0..listed.int_at("seasons.size") {
-    if listed.text_at("seasons.{at}.name") == season {
-      return "/seasons/{listed.text_at("seasons.{at}.id")}/waiting-periods"
-    }
-  }
-
-  panic("the season is listed")
-}
-
 const winter_waits = waits_json(launch: 7, increase: 20, discount: 0)
 
 // Runs a scene in a store whose waits are all 30. Its seasons are Autumn, from 23 to 30 November
 // 2040, and Winter, from 16 to 30 December, which has its own waits.
 fn with_winter(scene: fn()) {
-  with_one_region(() => {
-    staff = log_in("staff")
-    expect add_season(staff, "Autumn", all_autumn).status() == 201
-    expect add_season(staff, "Winter", all_winter).status() == 201
-    expect staff.put(waits_of("Winter"), winter_waits).body == winter_waits
+  with_store(() => {
+    add_season("Autumn", all_autumn)
+    add_season("Winter", all_winter)
+    expect log_in("staff").put(waits_of("Winter"), winter_waits).body == winter_waits
     scene()
   })
 }
 
-fn add_weekend_and_new_year(staff: TestClient) {
-  expect add_season(staff, "Weekend", ("2040-12-20", "2040-12-22")).status() == 201
-  expect add_season(staff, "New Year", ("2040-12-30", "2041-01-05")).status() == 201
+fn add_weekend_and_new_year() {
+  add_season("Weekend", ("2040-12-20", "2040-12-22"))
+  add_season("New Year", ("2040-12-30", "2041-01-05"))
 }
 
 fn listed_waits() -> List<Text> {
@@ -877,7 +890,7 @@ fn listed_waits() -> List<Text> {
 test "staff give a season its own waits, unless it overlaps another that has" with scenarios {
   with_winter(() => {
     (staff, ann, winter) = (log_in("staff"), sign_up("ann"), waits_of("Winter"))
-    add_weekend_and_new_year(staff)
+    add_weekend_and_new_year()
     for season in ["Weekend", "New Year"] {
       expect refusal(staff.put(waits_of(season), winter_waits)) == "seasons_overlap"
     }
@@ -888,15 +901,14 @@ test "staff give a season its own waits, unless it overlaps another that has" wi
     expect staff.put("/seasons/x/waiting-periods", winter_waits).status() == 404
     expect staff.delete("/seasons/x/waiting-periods").status() == 404
 
-    kill()
-    start([])
+    crash()
     expect listed_waits() == ["null", winter_waits, "null", "null"]
   })
 }
 
 test "a season's waits can be removed and set while it runs" with scenarios {
   with_winter(() => {
-    add_weekend_and_new_year(log_in("staff"))
+    add_weekend_and_new_year()
     go_to("2040-12-21")
     staff = log_in("staff")
     for _ in 0..2 { expect staff.delete(waits_of("Winter")).status() == 204 }
@@ -910,10 +922,10 @@ test "a season's waits can be removed and set while it runs" with scenarios {
 
 test "of two seasons that overlap and are given waits at once, exactly one has them"
     with scenarios {
-  with_one_region(() => {
+  with_store(() => {
     staff = log_in("staff")
     paths = ["a", "b"].map(name => {
-      expect add_season(staff, name, all_winter).status() == 201
+      add_season(name, all_winter)
       waits_of(name)
     })
 
@@ -971,13 +983,11 @@ test "nobody can stop a sale in a season and start a deeper one next morning" wi
 test "a sale keeps a season's waits, and is protected by them, once they're gone" with scenarios {
   with_winter(() => {
     ann = sign_up("ann")
-    (moss, fern, waits) =
-      (add_game(ann, [all_winter]), add_game(ann, [all_autumn]), waits_of("Winter"))
-    removed = if each(true, false) { waits[..] } else { waits.trim_suffix("/waiting-periods") }
+    (moss, fern) = (add_game(ann, [all_winter]), add_game(ann, [all_autumn]))
+    removed = if each(true, false) { waits_of("Winter") } else { season_path("Winter") }
     expect log_in("staff").delete(removed).status() == 204
 
-    kill()
-    start([])
+    crash()
     expect ann.get(moss).json_at("sales.0.waiting_periods") == winter_waits
     expect refusal(set_price(ann, moss, "us", "2040-11-27", 2_500)) == "invalidates_sale"
     expect accepted(set_price(ann, moss, "us", "2040-11-26", 2_500))
@@ -1006,8 +1016,7 @@ test "a season's own waits let a game into it, until staff remove them" with sce
         + `{"first_day":"2040-12-31","last_day":null}]`
 
     expect staff.delete(waits_of("Winter")).status() == 204
-    kill()
-    start([])
+    crash()
     expect statuses(ann, moss) == "booked locked_out"
   })
 }
@@ -1075,7 +1084,7 @@ test "a bundle gets a season's waits, and its games have the store's afterwards"
 test "a season gets another's waits only if it lies within it" with scenarios {
   with_winter(() => {
     ann = sign_up("ann")
-    add_weekend_and_new_year(log_in("staff"))
+    add_weekend_and_new_year()
     expect statuses(ann, add_game(ann, [all_autumn])) == "booked eligible eligible locked_out"
   })
 }
@@ -1083,7 +1092,7 @@ test "a season gets another's waits only if it lies within it" with scenarios {
 test "no reason says that a discount has to wait longer than a season lets it" with scenarios {
   with_winter(() => {
     ann = sign_up("ann")
-    add_weekend_and_new_year(log_in("staff"))
+    add_weekend_and_new_year()
     (moss, fern) = (add_game(ann, [all_autumn]), add_game(ann, [("2040-12-31", "2040-12-31")]))
     why = "there's a discount from 2040-11-23 through 2040-11-30, "
       + "so no discount may begin until 2040-12-16, "
@@ -1152,15 +1161,14 @@ test "a bundle is told the discount to beat, and games booked through it aren't"
 test "the discount to beat is for each region that sells it by then, over its own lookback period"
     with scenarios {
   with_winter(() => {
-    (staff, ann) = (log_in("staff"), sign_up("ann"))
+    ann = sign_up("ann")
     moss = add_game(ann, [all_autumn])
     for (region, days, from) in [
       ("ca", 15, "2040-01-10"),
       ("mx", 16, "2040-01-10"),
       ("pr", 30, "2040-12-31"),
     ] {
-      body = json.object().put("currency", "USD").put("lookback_days", days).finish()
-      expect accepted(staff.put("/regions/{region}", body))
+      set_region(region, "USD", lookback_days: days)
       expect accepted(set_price(ann, moss, region, from, 2_000))
     }
 
@@ -1188,7 +1196,7 @@ fn deal(offer: Reply) -> (Int, Int?) {
 }
 
 test "an extended sale is the same sale, and its wait counts from its new last day" with scenarios {
-  with_one_region(() => {
+  with_store(() => {
     ann = sign_up("ann")
     moss = add_game(ann, [march_sale])
     expect only_window(ann, moss) == "2040-04-07"
@@ -1197,11 +1205,12 @@ test "an extended sale is the same sale, and its wait counts from its new last d
       expect accepted(reply) and reply.body == `{"locked_out_of":[]}`
     }
 
-    kill()
-    start([])
+    crash()
     expect ann.get(moss).json_at("sales")
       == `[{"first_day":"2040-03-01","last_day":"2040-03-14","percent":25,"status":"upcoming",`
-        + `"waiting_periods":{"after_launch":30,"after_increase":30,"after_discount":30}}]`
+        + `"waiting_periods":`
+        + waits_json(30, 30, 30)
+        + `}]`
     last = ann.get("{moss}/offers/us?day=2040-03-14")
     expect deal(last) == (1_500, 500) and last.text_at("sale_last_day") == "2040-03-14"
     expect deal(ann.get("{moss}/offers/us?day=2040-03-15")) == (2_000, none)
@@ -1210,7 +1219,7 @@ test "an extended sale is the same sale, and its wait counts from its new last d
 }
 
 test "a sale can be extended through its last day, and not after" with scenarios {
-  with_one_region(() => {
+  with_store(() => {
     ann = sign_up("ann")
     (moss, fern) = (add_game(ann, [march_sale]), add_game(ann, [march_sale]))
     go_to("2040-03-07")
@@ -1230,7 +1239,7 @@ test "a sale can be extended through its last day, and not after" with scenarios
 }
 
 test "a sale can't be shortened, or made longer than a new one may be" with scenarios {
-  with_one_region(() => {
+  with_store(() => {
     ann = sign_up("ann")
     moss = add_game(ann, [march_sale])
     for last_day in ["2040-03-06", "2040-02-01"] {
@@ -1244,7 +1253,7 @@ test "a sale can't be shortened, or made longer than a new one may be" with scen
     staff = log_in("staff")
     expect accepted(set_longest_sale(staff, 5))
     expect accepted(extend(ann, moss, march, "2040-03-30"))
-    expect add_season(staff, "Spring", (march, "2040-04-17")).status() == 201
+    add_season("Spring", (march, "2040-04-17"))
     expect refusal(extend(ann, moss, march, "2040-04-18")) == "too_long"
     expect accepted(extend(ann, moss, march, "2040-04-17"))
   })
@@ -1257,7 +1266,7 @@ fn not_eligible(reply: Reply, game: Str) -> Text {
 }
 
 test "an extension stops short of a planned price, and of a later sale's wait" with scenarios {
-  with_one_region(() => {
+  with_store(() => {
     ann = sign_up("ann")
     (moss, fern) = (add_game(ann, [march_sale]), add_game(ann, [march_sale]))
     expect accepted(set_price(ann, moss, "us", "2040-03-12", 1_500))
@@ -1275,10 +1284,10 @@ test "an extension stops short of a planned price, and of a later sale's wait" w
 }
 
 test "an extension says which seasons it has just cost" with scenarios {
-  with_one_region(() => {
+  with_store(() => {
     ann = sign_up("ann")
     moss = add_game(ann, [march_sale])
-    expect add_season(log_in("staff"), "Spring", ("2040-04-10", "2040-04-17")).status() == 201
+    add_season("Spring", ("2040-04-10", "2040-04-17"))
     expect extend(ann, moss, march, "2040-03-10").json_at("locked_out_of") == "[]"
     reply = extend(ann, moss, march, "2040-03-11")
     expect reply.int_at("locked_out_of.size") == 1
@@ -1287,7 +1296,7 @@ test "an extension says which seasons it has just cost" with scenarios {
 }
 
 test "a bundle's sale is extended through the bundle, in all of its games" with scenarios {
-  with_one_region(() => {
+  with_store(() => {
     ann = sign_up("ann")
     (moss, fern) = (add_game(ann), add_game(ann))
     bundle = add_bundle(ann, [moss, fern], [march_sale])
@@ -1299,7 +1308,7 @@ test "a bundle's sale is extended through the bundle, in all of its games" with 
 }
 
 test "a bundle's extension is refused whole if one game stands in its way" with scenarios {
-  with_one_region(() => {
+  with_store(() => {
     ann = sign_up("ann")
     (moss, fern) = (add_game(ann), add_game(ann))
     bundle = add_bundle(ann, [moss, fern], [march_sale])
@@ -1314,7 +1323,7 @@ test "a bundle's extension is refused whole if one game stands in its way" with 
 }
 
 test "an extension needs one of the developer's own sales, and a real date" with scenarios {
-  with_one_region(() => {
+  with_store(() => {
     ann = sign_up("ann")
     moss = add_game(ann, [march_sale])
     expect extend(ann, moss, "2040-03-02", "2040-03-14").status() == 404
@@ -1327,7 +1336,7 @@ test "an extension needs one of the developer's own sales, and a real date" with
 }
 
 test "a sale is extended under its own waits, whatever the store's have become" with scenarios {
-  with_one_region(() => {
+  with_store(() => {
     ann = sign_up("ann")
     moss = add_game(ann, [march_sale])
     set_waits(launch: 90, increase: 90, discount: 10)
@@ -1342,10 +1351,8 @@ test "a season's waits carry an extension to that season's end, and no further" 
     moss = add_game(sign_up("ann"), [all_autumn])
     expect accepted(book(log_in("ann"), moss, (all_winter.0, "2040-12-20")))
     if each(true, false) {
-      season = waits_of("Winter").trim_suffix("/waiting-periods")
-      expect log_in("staff").delete(season).status() == 204
-      kill()
-      start([])
+      expect log_in("staff").delete(season_path("Winter")).status() == 204
+      crash()
     }
 
     go_to(each("2040-12-15", "2040-12-20"))
@@ -1386,7 +1393,7 @@ test "a sale isn't extended into a season that has forgiven it" with scenarios {
 
 test "of an extension and a change that can't both stand, exactly one is accepted" with scenarios {
   is_price = each(true, false)
-  with_one_region(() => {
+  with_store(() => {
     ann = sign_up("ann")
     (moss, fern) = (add_game(ann), add_game(ann))
     bundle = add_bundle(ann, [moss, fern], [march_sale])
@@ -1406,7 +1413,7 @@ test "of an extension and a change that can't both stand, exactly one is accepte
 }
 
 test "whatever fails, a bundle's sale is extended in all of its games or none" with scenarios {
-  with_one_region(() => {
+  with_store(() => {
     ann = sign_up("ann")
     (moss, fern) = (add_game(ann), add_game(ann))
     bundle = add_bundle(ann, [moss, fern], [march_sale])
@@ -1421,15 +1428,14 @@ test "whatever fails, a bundle's sale is extended in all of its games or none" w
 }
 
 test "a running sale that's withdrawn can't be extended again, even after a crash" with scenarios {
-  with_one_region(() => {
+  with_store(() => {
     moss = add_game(sign_up("ann"), [march_sale])
     go_to("2040-03-03")
     ann = log_in("ann")
     expect accepted(extend(ann, moss, march, "2040-03-14"))
     expect accepted(ann.delete("{moss}/sales/{march}"))
 
-    kill()
-    start([])
+    crash()
     for _ in 0..2 {
       for last_day in ["2040-03-14", "2040-03-03", "2040-03-02", "2040-12-31"] {
         expect refusal(extend(ann, moss, march, last_day)) == "sale_withdrawn"
@@ -1449,7 +1455,7 @@ test "a running sale that's withdrawn can't be extended again, even after a cras
 
 test "a keyed retry of an extension gets its first reply, and doesn't undo a withdrawal"
     with scenarios {
-  with_one_region(() => {
+  with_store(() => {
     moss = add_game(sign_up("ann"), [march_sale])
     go_to("2040-03-03")
     ann = log_in("ann")
@@ -1462,7 +1468,7 @@ test "a keyed retry of an extension gets its first reply, and doesn't undo a wit
 }
 
 test "a bundle's sale that's withdrawn on its last day can't be extended" with scenarios {
-  with_one_region(() => {
+  with_store(() => {
     earlier = sign_up("ann")
     moss = add_game(earlier)
     bundle = add_bundle(earlier, [moss, add_game(earlier)], [march_sale])
@@ -1475,7 +1481,7 @@ test "a bundle's sale that's withdrawn on its last day can't be extended" with s
 }
 
 test "a sale that's withdrawn before it begins can be booked again, and extended" with scenarios {
-  with_one_region(() => {
+  with_store(() => {
     moss = add_game(sign_up("ann"), [march_sale])
     go_to("2040-02-01")
     ann = log_in("ann")
@@ -1486,7 +1492,7 @@ test "a sale that's withdrawn before it begins can be booked again, and extended
 }
 
 test "a sale that's extended and withdrawn at once ends that night" with scenarios {
-  with_one_region(() => {
+  with_store(() => {
     earlier = sign_up("ann")
     bundle = add_bundle(earlier, [add_game(earlier), add_game(earlier)], [march_sale])
     go_to("2040-03-03")
@@ -1514,7 +1520,7 @@ fn is_before_price(reply: Reply, region: Str, date: Str) -> Bool {
 }
 
 test "an earlier launch doesn't bring back a price that was corrected" with scenarios {
-  with_one_region(() => {
+  with_store(() => {
     ann = sign_up("ann")
     moss = add_game(ann, prices: [("us", 20)])
     expect accepted(set_price(ann, moss, "us", "2040-01-10", 2_000))
@@ -1535,8 +1541,8 @@ test "an earlier launch doesn't bring back a price that was corrected" with scen
 }
 
 test "an earlier launch passes no region's price, even if it had been put off" with scenarios {
-  with_one_region(() => {
-    expect accepted(log_in("staff").put("/regions/jp", `{"currency":"JPY","lookback_days":30}`))
+  with_store(() => {
+    set_region("jp", "JPY", lookback_days: 30)
     ann = sign_up("ann")
     moss = add_game(ann)
     expect accepted(set_price(ann, moss, "jp", "2040-01-05", 300))
@@ -1565,7 +1571,7 @@ test "no discount is said to have to wait until a day that a new sale wouldn't b
   // With the longest of these waits after the launch, a new sale is told to wait until 2041.
   (launch, increase, ending) =
     each((30, 30, usual), (30, 7, own), (30, 60, own), (60, 30, usual), (365, 30, own))
-  with_one_region(() => {
+  with_store(() => {
     ann = sign_up("ann")
     moss = add_game(ann, [all_summer])
     set_waits(launch, increase, discount: 30)
@@ -1590,8 +1596,8 @@ test "an increase after a sale's first day is said to be partway through it" wit
     ("eu", "the first price in eu, on 2040-07-08, counts as an increase"),
   )
   why = "price_increase: {rise}, which can't be partway through a sale"
-  with_server(() => {
-    expect add_season(log_in("staff"), "Summer", all_summer).status() == 201
+  with_two_regions(() => {
+    add_season("Summer", all_summer)
     ann = sign_up("ann")
     (moss, fern, ivy) = (add_game(ann), add_game(ann, [all_summer]), add_game(ann))
     expect accepted(set_price(ann, moss, region, "2040-07-08", 2_500))
@@ -1608,7 +1614,7 @@ test "an increase after a sale's first day is said to be partway through it" wit
 }
 
 test "a sale that runs into a later one is told when it must end" with scenarios {
-  with_one_region(() => {
+  with_store(() => {
     ann = sign_up("ann")
     moss = add_game(ann, [("2040-09-01", "2040-09-07")])
     named = "discount: there's a discount from 2040-09-01 through 2040-09-07"
@@ -1619,7 +1625,7 @@ test "a sale that runs into a later one is told when it must end" with scenarios
     set_waits(launch: 30, increase: 30, discount: each(30, 7, 60))
     why = "{named}, so this sale must end before 2040-08-02"
     expect not_eligible(book(ann, moss, ("2040-08-25", "2040-09-01")), moss) == why
-    expect add_season(log_in("staff"), "Harvest", ("2040-08-25", "2040-09-01")).status() == 201
+    add_season("Harvest", ("2040-08-25", "2040-09-01"))
     expect locked_out_by(ann, add_bundle(ann, [add_game(ann), moss])) == why
 
     expect refusal(book(ann, moss, ("2040-07-25", "2040-08-02"))) == "not_eligible"
@@ -1646,10 +1652,7 @@ test "a sale that's extended past its season shows the waits that it's then held
     }
 
     expect accepted(extend(ann, product, all_winter.0, "2040-12-31"))
-    if each(true, false) {
-      kill()
-      start([])
-    }
+    if each(true, false) { crash() }
 
     for path in listings {
       expect ann.get(path).json_at("sales.0.waiting_periods") == waits_json(30, 30, 30)
@@ -1675,7 +1678,7 @@ fn serve_steps(developer: TestClient, steps: [Step]) -> Served {
 
 // Takes the steps, and then compares the server's answers with the core's on each day that's left.
 fn compare_with_core(steps: [Step]) {
-  with_server(() => {
+  with_two_regions(() => {
     var server = serve_steps(sign_up("ann"), steps)
     server.check()
     for _ in server.world.today..24 {
@@ -1783,7 +1786,7 @@ test "a developer who comes on the day that they're told to keeps the season" (
   is_increase: Bool,
 ) with scenarios {
   set_time_limit(5m)
-  with_server(() => {
+  with_two_regions(() => {
     ann = sign_up("ann")
     server = serve_steps(ann, steps)
     path = server.path(:game(game))
@@ -1805,10 +1808,11 @@ test "a developer who comes on the day that they're told to keeps the season" (
   })
 }
 
-// A season is the whole store's, so it's no part of any one developer's set-up.
-fn with_season(scene: fn()) {
-  with_server(() => {
-    expect add_season(log_in("staff"), "Summer", ("2027-08-10", "2027-08-20")).status() == 201
+// A season is the whole store's, so it's no part of any one developer's set-up. This one is soon
+// enough for their plans to cost it.
+fn with_festival(scene: fn()) {
+  with_two_regions(() => {
+    add_season("Festival", ("2027-08-10", "2027-08-20"))
     scene()
   })
 }
@@ -1818,7 +1822,7 @@ fn with_season(scene: fn()) {
 fn set_up_customer(name: Str) -> Customer {
   (developer, spare) = (sign_up(name), log_in(name))
   one = add_game(developer, launch_day: "2027-03-02", prices: us_and_eu, title: "{name} one")
-  expect accepted(developer.put("{one}/launch", `{"day":"2027-03-02"}`))
+  expect accepted(launch_on(developer, one, "2027-03-02"))
   for date in ["2027-08-01", "2027-09-01"] {
     expect accepted(set_price(developer, one, "us", date, 2_500))
   }
@@ -1845,7 +1849,7 @@ fn set_up_customer(name: Str) -> Customer {
 
   expect developer.get("{one}/timeline/us").status() == 200
   staff = log_in("staff")
-  expect accepted(staff.put(waits_of("Summer"), waits_json(7, 7, 7)))
+  expect accepted(staff.put(waits_of("Festival"), waits_json(7, 7, 7)))
   Customer {
     people: [developer],
     leavers: [(spare, spare.new_request("POST", "/logout", ""))],
@@ -1864,7 +1868,7 @@ fn set_up_customer(name: Str) -> Customer {
 
 test "each route keeps developers apart" with scenarios {
   set_time_limit(5m)
-  access_test.run(with_season, set_up_customer, [
+  access_test.run(with_festival, set_up_customer, [
     :shared("/store/*"),
     :shared_reply("GET /seasons"),
   ])
@@ -1873,11 +1877,11 @@ test "each route keeps developers apart" with scenarios {
 // This sends thousands of generated requests, and fails if one breaks a rule in state.stet, causes
 // a panic or gets a 500.
 test "no sequence of requests breaks a rule" (seed: request_search.Seed) with scenarios {
-  request_search.run(with_season, seed, set_up_customer)
+  request_search.run(with_festival, seed, set_up_customer)
 }
 
 test "an old session needs the password to delete the account" with scenarios {
-  with_server(() => {
+  with_store(() => {
     ann = sign_up("ann")
     wait(day)
     expect ann.delete("/me").status() == 403
@@ -1886,7 +1890,7 @@ test "an old session needs the password to delete the account" with scenarios {
 }
 
 test "a developer who leaves takes their games and bundles out of the shop window" with scenarios {
-  with_server(() => {
+  with_store(() => {
     ann = sign_up("ann")
     moss = add_game(ann, launch_day: today)
     bundle = add_bundle(ann, [moss, add_game(ann, launch_day: today)], [march_sale])
@@ -1906,13 +1910,11 @@ fn add_staff(name: Str) -> TestClient {
 }
 
 fn can_set_waits(client: TestClient) -> Bool {
-  accepted(
-    client.put("/waiting-periods", `{"after_launch":1,"after_increase":2,"after_discount":3}`)
-  )
+  accepted(client.put("/waiting-periods", waits_json(1, 2, 3)))
 }
 
 test "the last member of staff can't leave, and stays signed in" with scenarios {
-  with_server(() => {
+  with_store(() => {
     (first, ann) = (log_in("staff"), sign_up("ann"))
     expect refusal(first.delete("/me")) == "last_staff" and can_set_waits(first)
 
@@ -1926,7 +1928,7 @@ test "the last member of staff can't leave, and stays signed in" with scenarios 
 
 test "when all of the staff leave at once, exactly one stays" with scenarios {
   count = each(1, 2, 3)
-  with_server(() => {
+  with_store(() => {
     ann = sign_up("ann")
     var staff: List<TestClient> = [log_in("staff")]
     for i in 1..count { staff.push(add_staff("staff{i}")) }
@@ -1938,7 +1940,7 @@ test "when all of the staff leave at once, exactly one stays" with scenarios {
 }
 
 test "whatever fails as staff leave, one of them stays" with scenarios {
-  with_server(() => {
+  with_store(() => {
     staff = [log_in("staff"), add_staff("cy")]
     _ = simulate(() => tasks.map_index(2, i => staff[i].delete("/me")))
     expect staff.any(can_set_waits)
