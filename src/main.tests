@@ -1,20 +1,17 @@
-// These tests run the real server on a simulated network, disk and clock. Each starts on Monday
-// 2027-03-01, just after 09:00 UTC.
+// The helpers that the tests in scenes/ share. Those run the real server on a simulated network,
+// disk and clock, and have a file for each subject.
 import json
 import tasks
 import time
-import server/access_test { Customer }
-import server/request_search
-import server/scenarios {
-  Reply, TestClient, anonymous, as_user, day, kill, move_clock, start, wait,
-}
-import server/two_worlds
-import ./model { GameNumber }
-import ./served { Served }
-import ./world { Step }
+import server/scenarios { Reply, TestClient, anonymous, as_user, kill, move_clock, start, wait }
+
+// ---- A store to test ----
+
+// The day on which each scene begins.
+pub const today = "2027-03-01"
 
 // Runs a scene in a store whose only region is "us", and whose waits are all 30.
-fn with_store(scene: fn()) {
+pub fn with_store(scene: fn()) {
   scenarios.run(main, settings: ["ADMIN_NAME=staff", "ADMIN_PASSWORD=staff password"], () => {
     set_region("us", "USD", lookback_days: 30)
     scene()
@@ -22,40 +19,215 @@ fn with_store(scene: fn()) {
 }
 
 // The same, with "eu" too.
-fn with_two_regions(scene: fn()) {
+pub fn with_two_regions(scene: fn()) {
   with_store(() => {
     set_region("eu", "EUR", lookback_days: 60)
     scene()
   })
 }
 
-fn region_json(currency: Str, lookback_days: Int) -> Text {
-  json.object().put("currency", currency).put("lookback_days", lookback_days).finish()
+// Runs a scene in a store whose only season is Summer, and whose wait after a discount is 14.
+pub fn with_summer(scene: fn()) {
+  with_store(() => {
+    set_waits(launch: 30, increase: 30, discount: 14)
+    add_season("Summer", all_summer)
+    scene()
+  })
 }
 
-fn set_region(code: Str, currency: Str, lookback_days: Int) {
-  expect accepted(log_in("staff").put("/regions/{code}", region_json(currency, lookback_days)))
+pub const winter_waits = waits_json(launch: 7, increase: 20, discount: 0)
+
+// Runs a scene in a store whose waits are all 30. Its seasons are Autumn, from 23 to 30 November
+// 2040, and Winter, from 16 to 30 December, which has its own waits.
+pub fn with_winter(scene: fn()) {
+  with_store(() => {
+    add_season("Autumn", all_autumn)
+    add_season("Winter", all_winter)
+    expect log_in("staff").put(waits_of("Winter"), winter_waits).body == winter_waits
+    scene()
+  })
+}
+
+pub fn add_weekend_and_new_year() {
+  add_season("Weekend", ("2040-12-20", "2040-12-22"))
+  add_season("New Year", ("2040-12-30", "2041-01-05"))
 }
 
 // Kills the server, and starts it again on the same disk.
-fn crash() {
+pub fn crash() {
   kill()
   start([])
 }
 
-fn sign_up(name: Str) -> TestClient {
+// Moves the clock forward to midnight UTC on this date, or that long before it.
+pub fn go_to(date: Str, early_by: Duration = 0s) {
+  midnight = (time.Date.parse(date) else panic("that's a date")).start_of_day()
+  move_clock(midnight - early_by - Clock.now() + 1ms)  // A move is rounded down to milliseconds.
+}
+
+pub fn sign_up(name: Str) -> TestClient {
   as_user(name).with_login(anonymous().post("/join", "name={name}&password={name}+password", :form))
 }
 
-fn log_in(name: Str) -> TestClient {
+pub fn log_in(name: Str) -> TestClient {
   as_user(name)
     .with_login(anonymous().post("/login", "name={name}&password={name}+password", :form))
 }
 
+// ---- Sample values ----
+
+// A first day and a last.
+pub type Dates = (Str, Str)
+
+pub const march = "2040-03-01"
+pub const march_sale = ("2040-03-01", "2040-03-07")
+pub const all_summer = ("2040-06-24", "2040-07-08")
+pub const all_autumn = ("2040-11-23", "2040-11-30")
+pub const all_winter = ("2040-12-16", "2040-12-30")
+pub const us_only: [(Str, Int)] = [("us", 2_000)]
+pub const us_and_eu: [(Str, Int)] = [("us", 2_000), ("eu", 1_800)]
+
+pub fn dates_json(dates: Dates) -> json.Writer {
+  json.object().put("first_day", dates.0).put("last_day", dates.1)
+}
+
+// ---- What staff do ----
+
+pub fn region_json(currency: Str, lookback_days: Int) -> Text {
+  json.object().put("currency", currency).put("lookback_days", lookback_days).finish()
+}
+
+pub fn set_region(code: Str, currency: Str, lookback_days: Int) {
+  expect accepted(log_in("staff").put("/regions/{code}", region_json(currency, lookback_days)))
+}
+
+pub fn waits_json(launch: Int, increase: Int, discount: Int) -> Text {
+  json.object()
+    .put("after_launch", launch)
+    .put("after_increase", increase)
+    .put("after_discount", discount)
+    .finish()
+}
+
+pub fn set_waits(launch: Int, increase: Int, discount: Int) {
+  expect accepted(log_in("staff").put("/waiting-periods", waits_json(launch, increase, discount)))
+}
+
+pub fn set_longest_sale(client: TestClient, days: Int) -> Reply {
+  client.put("/longest-sale", json.object().put("days", days).finish())
+}
+
+pub fn post_season(client: TestClient, name: Str, dates: Dates) -> Reply {
+  client.post("/seasons", dates_json(dates).put("name", name).finish())
+}
+
+pub fn add_season(name: Str, dates: Dates) {
+  expect post_season(log_in("staff"), name, dates).status() == 201
+}
+
+// The path of a season that isn't over.
+pub fn season_path(name: Str) -> Text {
+  listed = anonymous().get("/seasons")
+  for at in 0..listed.int_at("seasons.size") {
+    if listed.text_at("seasons.{at}.name") == name {
+      return "/seasons/{listed.text_at("seasons.{at}.id")}"
+    }
+  }
+
+  panic("the season is listed")
+}
+
+pub fn waits_of(season: Str) -> Text { "{season_path(season)}/waiting-periods" }
+
+// ---- What a developer does ----
+
+pub fn post_game(
+  developer: TestClient,
+  launch_day: Str,
+  prices: [(Str, Int)] = us_only,
+  title: Str = "Moss",
+) -> Reply {
+  var amounts = json.object()
+  for (region, amount) in prices { amounts = amounts.put(region, amount) }
+  game = json.object().put("title", title).put("launch_day", launch_day).object("prices", amounts)
+  developer.post("/games", game.finish())
+}
+
+// Adds a game that has these sales, and returns its path.
+pub fn add_game(
+  developer: TestClient,
+  sales: [Dates] = [],
+  launch_day: Str = "2040-01-10",
+  prices: [(Str, Int)] = us_only,
+  title: Str = "Moss",
+) -> Text {
+  path = "/games/{post_game(developer, launch_day, prices, title).text_at("id")}"
+  for dates in sales { expect accepted(book(developer, path, dates)) }
+  path
+}
+
+// The `games` are paths.
+pub fn post_bundle(developer: TestClient, games: [Text], title: Str = "Plants") -> Reply {
+  ids: List<Text> = games.map(path => copy path.trim_prefix("/games/"))
+  developer.post("/bundles", json.object().put("title", title).put("games", ids).finish())
+}
+
+// Adds a bundle that has these sales, and returns its path.
+pub fn add_bundle(
+  developer: TestClient,
+  games: [Text],
+  sales: [Dates] = [],
+  title: Str = "Plants",
+) -> Text {
+  path = "/bundles/{post_bundle(developer, games, title).text_at("id")}"
+  for dates in sales { expect accepted(book(developer, path, dates)) }
+  path
+}
+
+pub fn launch_on(developer: TestClient, game: Str, date: Str) -> Reply {
+  developer.put("{game}/launch", json.object().put("day", date).finish())
+}
+
+pub fn set_price(developer: TestClient, game: Str, region: Str, date: Str, amount: Int) -> Reply {
+  developer.put("{game}/prices/{region}/{date}", json.object().put("amount", amount).finish())
+}
+
+pub fn book(developer: TestClient, product: Str, dates: Dates, percent: Int = 25) -> Reply {
+  developer.post("{product}/sales", dates_json(dates).put("percent", percent).finish())
+}
+
+pub fn extend(developer: TestClient, product: Str, first_day: Str, last_day: Str) -> Reply {
+  developer.put("{product}/sales/{first_day}", json.object().put("last_day", last_day).finish())
+}
+
+// ---- Reading replies ----
+
+pub fn accepted(reply: Reply) -> Bool { reply.status() == 200 }
+
 // The code with which a request was refused.
-fn refusal(reply: Reply) -> Text {
+pub fn refusal(reply: Reply) -> Text {
   expect reply.status() == 409
   reply.text_at("error")
+}
+
+// The cause and the message of a refusal that names this game.
+pub fn not_eligible(reply: Reply, game: Str) -> Text {
+  expect refusal(reply) == "not_eligible" and "/games/{reply.text_at("game")}" == game
+  "{reply.text_at("cause")}: {reply.text_at("message")}"
+}
+
+pub fn only_window(developer: TestClient, game: Str) -> Text {
+  reply = developer.get("{game}/eligibility")
+  expect reply.int_at("windows.size") == 1
+  reply.text_at("windows.0.first_day")
+}
+
+// A season's last days for a launch, an increase, another change of price and a discount.
+pub fn last_days(developer: TestClient, product: Str, season: Int = 0) -> Text {
+  reply = developer.get("{product}/eligibility")
+  ["launch", "price_increase", "other_price_change", "discount_end"]
+    .map(kind => reply.text_at("seasons.{season}.last_day_for.{kind}"))
+    .join(" ")
 }
 
 test "staff set a region's lookback period, which survives a crash" with scenarios {
@@ -95,91 +267,6 @@ test "a new game needs a launch that isn't past, and prices in known regions" wi
     expect post_game(ann, today, [("us", 2_000), ("eu", -1)]).status() == 400
     expect post_game(ann, today, []).status() == 400
   })
-}
-
-// A first day and a last.
-type Dates = (Str, Str)
-
-const march_sale = ("2040-03-01", "2040-03-07")
-const all_summer = ("2040-06-24", "2040-07-08")
-const all_autumn = ("2040-11-23", "2040-11-30")
-const all_winter = ("2040-12-16", "2040-12-30")
-
-fn dates_json(dates: Dates) -> json.Writer {
-  json.object().put("first_day", dates.0).put("last_day", dates.1)
-}
-
-fn book(developer: TestClient, product: Str, dates: Dates, percent: Int = 25) -> Reply {
-  developer.post("{product}/sales", dates_json(dates).put("percent", percent).finish())
-}
-
-// The day on which each scene begins.
-const today = "2027-03-01"
-
-const us_only: [(Str, Int)] = [("us", 2_000)]
-const us_and_eu: [(Str, Int)] = [("us", 2_000), ("eu", 1_800)]
-
-fn post_game(
-  developer: TestClient,
-  launch_day: Str,
-  prices: [(Str, Int)] = us_only,
-  title: Str = "Moss",
-) -> Reply {
-  var amounts = json.object()
-  for (region, amount) in prices { amounts = amounts.put(region, amount) }
-  game = json.object().put("title", title).put("launch_day", launch_day).object("prices", amounts)
-  developer.post("/games", game.finish())
-}
-
-// Adds a game that has these sales, and returns its path.
-fn add_game(
-  developer: TestClient,
-  sales: [Dates] = [],
-  launch_day: Str = "2040-01-10",
-  prices: [(Str, Int)] = us_only,
-  title: Str = "Moss",
-) -> Text {
-  path = "/games/{post_game(developer, launch_day, prices, title).text_at("id")}"
-  for dates in sales { expect accepted(book(developer, path, dates)) }
-  path
-}
-
-// The `games` are paths.
-fn post_bundle(developer: TestClient, games: [Text], title: Str = "Plants") -> Reply {
-  ids: List<Text> = games.map(path => copy path.trim_prefix("/games/"))
-  developer.post("/bundles", json.object().put("title", title).put("games", ids).finish())
-}
-
-// Adds a bundle that has these sales, and returns its path.
-fn add_bundle(
-  developer: TestClient,
-  games: [Text],
-  sales: [Dates] = [],
-  title: Str = "Plants",
-) -> Text {
-  path = "/bundles/{post_bundle(developer, games, title).text_at("id")}"
-  for dates in sales { expect accepted(book(developer, path, dates)) }
-  path
-}
-
-fn accepted(reply: Reply) -> Bool { reply.status() == 200 }
-
-fn waits_json(launch: Int, increase: Int, discount: Int) -> Text {
-  json.object()
-    .put("after_launch", launch)
-    .put("after_increase", increase)
-    .put("after_discount", discount)
-    .finish()
-}
-
-fn set_waits(launch: Int, increase: Int, discount: Int) {
-  expect accepted(log_in("staff").put("/waiting-periods", waits_json(launch, increase, discount)))
-}
-
-// Moves the clock forward to midnight UTC on this date, or that long before it.
-fn go_to(date: Str, early_by: Duration = 0s) {
-  midnight = (time.Date.parse(date) else panic("that's a date")).start_of_day()
-  move_clock(midnight - early_by - Clock.now() + 1ms)  // A move is rounded down to milliseconds.
 }
 
 test "a sale is refused with the reason until its waits are over" with scenarios {
@@ -230,10 +317,6 @@ test "a sale that's withdrawn while it runs ends that night" with scenarios {
     expect refusal(later.delete("{moss}/sales/2027-03-31")) == "sale_is_over"
     expect later.delete("{moss}/sales/2027-04-01").status() == 404
   })
-}
-
-fn set_price(developer: TestClient, game: Str, region: Str, date: Str, amount: Int) -> Reply {
-  developer.put("{game}/prices/{region}/{date}", json.object().put("amount", amount).finish())
 }
 
 test "a change that would invalidate an accepted sale is refused with the reason" with scenarios {
@@ -438,120 +521,6 @@ test "each region measures a saving over its own lookback period" with scenarios
   })
 }
 
-// Every word in the scene is tried in every input of every route, so it reuses a few.
-test "nobody else can tell that Ann has an unreleased game" with scenarios {
-  set_time_limit(15m)
-  two_worlds.run(with_store, worlds => {
-    (ann, bo) = (sign_up("ann"), sign_up("bo"))
-    id = worlds
-      .secretly(
-        owner: ann,
-        outsiders: [bo, anonymous()],
-        () => post_game(ann, "2028-01-01", [("us", 30)], title: "us"),
-      )
-      .text_at("id")
-
-    _ = book(bo, "/games/{id}", ("2028-01-01", "2028-01-01"))
-    _ = launch_on(bo, "/games/{id}", "2028-01-01")
-    _ = post_bundle(bo, ["/games/{id}", "/games/us"], title: "us")
-  })
-}
-
-// The plans begin tomorrow, which is the likeliest day to leak. With a bundle too, this would be at
-// the harness's limit on its requests, so the next two tests cover bundles.
-test "nobody else can tell what's coming for a game that's in the shop window" with scenarios {
-  set_time_limit(15m)
-  two_worlds.run(with_store, worlds => {
-    set_waits(launch: 0, increase: 0, discount: 0)
-    (ann, bo) = (sign_up("ann"), sign_up("bo"))
-    game = add_game(ann, launch_day: today, prices: [("us", 30)], title: "us")
-    _ = worlds.secretly(owner: ann, outsiders: [bo], () => {
-      expect accepted(set_price(ann, game, "us", "2027-03-02", 0))
-      book(ann, game, ("2027-03-02", "2027-03-02"), 30)
-    })
-
-    _ = book(bo, game, ("2027-03-02", "2027-03-02"), 30)
-    _ = launch_on(bo, game, "2027-03-02")
-    _ = post_bundle(bo, [game, "/games/us"], title: "us")
-  })
-}
-
-test "nobody else can tell that a bundle has a sale coming" with scenarios {
-  set_time_limit(15m)
-  two_worlds.run(with_store, worlds => {
-    (ann, bo) = (sign_up("ann"), sign_up("bo"))
-    games =
-      List.filled_by(2, _ => add_game(ann, launch_day: today, prices: [("us", 30)], title: "us"))
-    bundle = add_bundle(ann, games, title: "us")
-    _ = worlds.secretly(
-      owner: ann,
-      outsiders: [bo],
-      () => book(ann, bundle, ("2028-01-01", "2028-01-01"), 30),
-    )
-
-    _ = bo.get("/store/us{bundle}")
-    _ = launch_on(bo, games[0], "2028-01-01")
-  })
-}
-
-// All that Bo and a stranger are told when they ask about these products, or try to change them.
-fn told_to_outsiders(bo: TestClient, products: [Text]) -> List<Text> {
-  var replies = List<Reply>()
-  for client in [bo, anonymous()] {
-    for path in products {
-      for region in ["us", "eu", "jp"] {
-        for query in ["", "?day=2027-03-03"] {
-          replies.push(client.get("/store/{region}{path}{query}"))
-        }
-
-        replies.push(client.get("{path}/offers/{region}?day=2027-03-03"))
-        replies.push(client.get("{path}/timeline/{region}"))
-        replies.push(set_price(client, path, region, "2027-03-03", 9_000))
-        replies.push(client.delete("{path}/prices/{region}/2027-03-03"))
-      }
-
-      for rest in ["", "/sales", "/eligibility", "/planned-changes"] {
-        replies.push(client.get("{path}{rest}"))
-      }
-
-      replies.push(book(client, path, ("2027-03-03", "2027-03-03")))
-      replies.push(extend(client, path, "2027-03-03", "2027-03-10"))
-      replies.push(client.delete("{path}/sales/2027-03-03"))
-    }
-  }
-
-  replies.map(reply => "{reply.status()} {reply.body}")
-}
-
-test "what's planned for tomorrow changes nothing that outsiders are told today" with scenarios {
-  with_two_regions(() => {
-    set_waits(launch: 0, increase: 0, discount: 0)
-    set_region("jp", "JPY", lookback_days: 7)
-    (ann, bo) = (sign_up("ann"), sign_up("bo"))
-    moss = add_game(ann, launch_day: today, prices: us_and_eu)
-    fern = add_game(ann, launch_day: today, prices: us_and_eu)
-    bundle = add_bundle(ann, [moss, fern])
-
-    // A saving is only shown during a sale, so there's one today in two of the runs.
-    if each<Text?>(none, moss, bundle) is some(path) {
-      expect accepted(book(ann, path, ("2027-03-02", "2027-03-02")))
-    }
-
-    go_to("2027-03-03", early_by: 10m)
-    told = told_to_outsiders(bo, [moss, fern, bundle])
-    expect told.count(reply => reply.starts_with("200")) == 24
-
-    for game in [moss, fern] {
-      for (region, amount) in [("us", 100), ("eu", 5_000), ("jp", 300)] {
-        expect accepted(set_price(ann, game, region, "2027-03-03", amount))
-      }
-    }
-
-    expect accepted(book(ann, each(moss, bundle), ("2027-03-03", "2027-03-09")))
-    expect told_to_outsiders(bo, [moss, fern, bundle]) == told
-  })
-}
-
 test "a game is in the shop window from its launch" with scenarios {
   with_store(() => {
     window = "/store/us{add_game(sign_up("ann"), launch_day: "2027-03-02")}"
@@ -581,28 +550,6 @@ test "a developer is told the eligible dates, and what they're waiting for" with
     expect log_in("ann").get("{bundle}/eligibility").json_at("waiting_for") == "null"
   })
 }
-
-fn post_season(client: TestClient, name: Str, dates: Dates) -> Reply {
-  client.post("/seasons", dates_json(dates).put("name", name).finish())
-}
-
-fn add_season(name: Str, dates: Dates) {
-  expect post_season(log_in("staff"), name, dates).status() == 201
-}
-
-// The path of a season that isn't over.
-fn season_path(name: Str) -> Text {
-  listed = anonymous().get("/seasons")
-  for at in 0..listed.int_at("seasons.size") {
-    if listed.text_at("seasons.{at}.name") == name {
-      return "/seasons/{listed.text_at("seasons.{at}.id")}"
-    }
-  }
-
-  panic("the season is listed")
-}
-
-fn waits_of(season: Str) -> Text { "{season_path(season)}/waiting-periods" }
 
 test "staff announce seasons, which are listed in order until they end" with scenarios {
   with_store(() => {
@@ -688,25 +635,8 @@ test "a planned increase has a last day for the next sale, and one for the next 
   })
 }
 
-// Runs a scene in a store whose only season is Summer, and whose wait after a discount is 14.
-fn with_summer(scene: fn()) {
-  with_store(() => {
-    set_waits(launch: 30, increase: 30, discount: 14)
-    add_season("Summer", all_summer)
-    scene()
-  })
-}
-
 const may_sale = ("2040-05-20", "2040-05-30")
 const april_sale = ("2040-04-10", "2040-04-25")
-
-// A season's last days for a launch, an increase, another change of price and a discount.
-fn last_days(developer: TestClient, product: Str, season: Int = 0) -> Text {
-  reply = developer.get("{product}/eligibility")
-  ["launch", "price_increase", "other_price_change", "discount_end"]
-    .map(kind => reply.text_at("seasons.{season}.last_day_for.{kind}"))
-    .join(" ")
-}
 
 test "a season's last day for an increase isn't one that an earlier sale refuses" with scenarios {
   with_summer(() => {
@@ -804,10 +734,6 @@ test "a sale of more than 30 days is refused, and nothing is booked" with scenar
   })
 }
 
-fn set_longest_sale(client: TestClient, days: Int) -> Reply {
-  client.put("/longest-sale", json.object().put("days", days).finish())
-}
-
 test "staff set the longest sale, which survives a crash and leaves accepted sales alone"
     with scenarios {
   with_summer(() => {
@@ -859,24 +785,6 @@ test "an eligible game can have all that's left of a season that has begun" with
     expect ann.get("{moss}/eligibility").text_at("seasons.0.status") == "eligible"
     expect accepted(book(ann, moss, ("2040-06-27", "2040-07-08")))
   })
-}
-
-const winter_waits = waits_json(launch: 7, increase: 20, discount: 0)
-
-// Runs a scene in a store whose waits are all 30. Its seasons are Autumn, from 23 to 30 November
-// 2040, and Winter, from 16 to 30 December, which has its own waits.
-fn with_winter(scene: fn()) {
-  with_store(() => {
-    add_season("Autumn", all_autumn)
-    add_season("Winter", all_winter)
-    expect log_in("staff").put(waits_of("Winter"), winter_waits).body == winter_waits
-    scene()
-  })
-}
-
-fn add_weekend_and_new_year() {
-  add_season("Weekend", ("2040-12-20", "2040-12-22"))
-  add_season("New Year", ("2040-12-30", "2041-01-05"))
 }
 
 fn listed_waits() -> List<Text> {
@@ -1177,18 +1085,6 @@ test "the discount to beat is for each region that sells it by then, over its ow
   })
 }
 
-fn extend(developer: TestClient, product: Str, first_day: Str, last_day: Str) -> Reply {
-  developer.put("{product}/sales/{first_day}", json.object().put("last_day", last_day).finish())
-}
-
-const march = "2040-03-01"
-
-fn only_window(developer: TestClient, game: Str) -> Text {
-  reply = developer.get("{game}/eligibility")
-  expect reply.int_at("windows.size") == 1
-  reply.text_at("windows.0.first_day")
-}
-
 // An offer's price, and the amount that it saves.
 fn deal(offer: Reply) -> (Int, Int?) {
   saves = offer.json_at("saving") != "null"
@@ -1257,12 +1153,6 @@ test "a sale can't be shortened, or made longer than a new one may be" with scen
     expect refusal(extend(ann, moss, march, "2040-04-18")) == "too_long"
     expect accepted(extend(ann, moss, march, "2040-04-17"))
   })
-}
-
-// The cause and the message of a refusal that names this game.
-fn not_eligible(reply: Reply, game: Str) -> Text {
-  expect refusal(reply) == "not_eligible" and "/games/{reply.text_at("game")}" == game
-  "{reply.text_at("cause")}: {reply.text_at("message")}"
 }
 
 test "an extension stops short of a planned price, and of a later sale's wait" with scenarios {
@@ -1510,10 +1400,6 @@ test "a sale that's extended and withdrawn at once ends that night" with scenari
   })
 }
 
-fn launch_on(developer: TestClient, game: Str, date: Str) -> Reply {
-  developer.put("{game}/launch", json.object().put("day", date).finish())
-}
-
 // Whether a launch was refused because of this region's price on this date.
 fn is_before_price(reply: Reply, region: Str, date: Str) -> Bool {
   refusal(reply) == "launch_price" and reply.text_at("message").contains("in {region} on {date}")
@@ -1662,287 +1548,5 @@ test "a sale that's extended past its season shows the waits that it's then held
     expect refusal(late) == "invalidates_sale"
     expect late.text_at("message").ends_with("this sale's own wait would last until 2040-12-17")
     expect accepted(set_price(ann, games[0], "us", "2040-11-16", 2_500))
-  })
-}
-
-fn serve_steps(developer: TestClient, steps: [Step]) -> Served {
-  var server = Served(log_in("staff"), developer)
-  for step in steps {
-    before = server.world.today
-    server.take_step(step)
-    if server.world.today > before { go_to(served.date(server.world.today)) }
-  }
-
-  server
-}
-
-// Takes the steps, and then compares the server's answers with the core's on each day that's left.
-fn compare_with_core(steps: [Step]) {
-  with_two_regions(() => {
-    var server = serve_steps(sign_up("ann"), steps)
-    server.check()
-    for _ in server.world.today..24 {
-      server.take_step(:next_day)
-      go_to(served.date(server.world.today))
-      server.check()
-    }
-  })
-}
-
-// Too few to reach the limit on seasons, which the core doesn't have and another test covers.
-type Steps = List<Step> where it.size <= 80
-
-test "the server's replies agree with the core" (steps: Steps) with scenarios {
-  set_time_limit(5m)
-  compare_with_core(steps)
-}
-
-// Few generated runs reach all of this: seasons that overlap, or end the day after a change, a
-// bundle's sale that's withdrawn on its first day, and sales that follow a cheaper day.
-test "the server's replies agree with the core on a busy plan" with scenarios {
-  compare_with_core([
-    :add_season(first: 8, more_days: 3),
-    :add_season(first: 9, more_days: 0),
-    :add_season(first: 1, more_days: 0),
-    :set_price(0, :us, 1, level: 3),
-    :set_price(0, :eu, 2, level: 1),
-    :set_price(1, :eu, 2, level: 1),
-    :set_price(1, :us, 6, level: 0),
-    :cancel_price(1, :us, 6),
-    :move_launch(1, 3),
-    :book(:bundle, first: 5, more_days: 3, 30),
-    :next_day,
-    :next_day,
-    :next_day,
-    :next_day,
-    :next_day,
-    :withdraw(:bundle, 5),
-    :set_price(1, :us, 6, level: 3),
-    :book(:game(0), first: 14, more_days: 1, 20),
-    :set_longest_sale(more_days: 0),
-    :book(:game(0), first: 9, more_days: 1, 50),
-    :book(:game(1), first: 11, more_days: 1, 50),
-    :set_price(1, :us, 19, level: 0),
-    :set_price(1, :us, 20, level: 1),
-  ])
-}
-
-// Each of the seasons' waits makes a difference here, and one season lies within another.
-test "the server's replies agree with the core when seasons have their own waits" with scenarios {
-  compare_with_core([
-    :set_waits(launch: 3, increase: 3, discount: 3),
-    :add_season(first: 5, more_days: 3),
-    :add_season(first: 6, more_days: 1),
-    :add_season(first: 10, more_days: 3),
-    :set_season_waits(season: 1, launch: 1, increase: 2, discount: 0),
-    :set_season_waits(season: 2, launch: 0, increase: 0, discount: 0),
-    :set_season_waits(season: 3, launch: 0, increase: 0, discount: 1),
-    :set_price(0, :us, 4, level: 3),
-    :book(:game(1), first: 5, more_days: 3, 20),
-    :set_price(1, :eu, 10, level: 1),
-    :book(:bundle, first: 10, more_days: 1, 30),
-    :book(:game(0), first: 6, more_days: 1, 50),
-    :book(:game(0), first: 13, more_days: 0, 50),
-    :remove_season_waits(season: 3),
-  ])
-}
-
-// The bundle's sale can't leave its season, or be extended once it has been withdrawn. The second
-// game's can leave, and is then held to the store's waits.
-test "the server's replies agree with the core when sales are extended" with scenarios {
-  compare_with_core([
-    :set_waits(launch: 3, increase: 3, discount: 3),
-    :add_season(first: 5, more_days: 2),
-    :set_season_waits(season: 0, launch: 0, increase: 0, discount: 0),
-    :set_season_waits(season: 1, launch: 0, increase: 0, discount: 0),
-    :book(:bundle, first: 5, more_days: 0, 30),
-    :extend(:bundle, first: 5, last: 8),
-    :extend(:game(0), first: 5, last: 6),
-    :extend(:bundle, first: 5, last: 6),
-    :book(:game(0), first: 12, more_days: 0, 20),
-    :extend(:game(0), first: 12, last: 19),
-    :book(:game(1), first: 22, more_days: 1, 50),
-    :set_price(1, :us, 24, level: 0),
-    :extend(:game(1), first: 22, last: 24),
-    :cancel_price(1, :us, 24),
-    :extend(:game(1), first: 22, last: 28),
-    :set_price(1, :us, 21, level: 3),
-    :next_day,
-    :next_day,
-    :next_day,
-    :next_day,
-    :next_day,
-    :withdraw(:bundle, 5),
-    :extend(:bundle, first: 5, last: 7),
-  ])
-}
-
-// The price is above any that a step can set, or else is the one that's in force. So it can't turn
-// a later one into an increase.
-test "a developer who comes on the day that they're told to keeps the season" (
-  steps: Steps,
-  game: GameNumber,
-  season: u8,
-  is_increase: Bool,
-) with scenarios {
-  set_time_limit(5m)
-  with_two_regions(() => {
-    ann = sign_up("ann")
-    server = serve_steps(ann, steps)
-    path = server.path(:game(game))
-    told = ann.get("{path}/eligibility")
-    at = "seasons.{season % told.int_at("seasons.size")}"
-    kind = if is_increase { "price_increase" } else { "other_price_change" }
-    last_day = told.text_at("{at}.last_day_for.{kind}")
-
-    if told.json_at("{at}.enter_by.{kind}") != "null" {
-      amount = if is_increase { 9_999 } else { server.price_in_force(game, last_day) }
-      go_to(last_day, early_by: 10m)
-      expect told.text_at("{at}.enter_by.{kind}") == "{time.date(Clock.now())}"
-      reply = set_price(ann, path, "us", last_day, amount)
-      expect accepted(reply) and not reply.contains(told.text_at("{at}.id"))
-      go_to(last_day)
-    }
-
-    expect refusal(set_price(ann, path, "us", last_day, 9_999)) == "too_late"
-  })
-}
-
-// A season is the whole store's, so it's no part of any one developer's set-up. This one is soon
-// enough for their plans to cost it.
-fn with_festival(scene: fn()) {
-  with_two_regions(() => {
-    add_season("Festival", ("2027-08-10", "2027-08-20"))
-    scene()
-  })
-}
-
-// Creates one developer. The tests below find each route by themselves. If one of them can't make a
-// request work, send that route one here.
-fn set_up_customer(name: Str) -> Customer {
-  (developer, spare) = (sign_up(name), log_in(name))
-  one = add_game(developer, launch_day: "2027-03-02", prices: us_and_eu, title: "{name} one")
-  expect accepted(launch_on(developer, one, "2027-03-02"))
-  for date in ["2027-08-01", "2027-09-01"] {
-    expect accepted(set_price(developer, one, "us", date, 2_500))
-  }
-
-  expect accepted(developer.delete("{one}/prices/us/2027-09-01"))
-  for date in ["2027-04-01", "2027-06-01"] { expect accepted(book(developer, one, (date, date))) }
-  expect accepted(developer.delete("{one}/sales/2027-06-01"))
-  pair = ["two", "three"].map(number => {
-    add_game(developer, launch_day: today, prices: us_and_eu, title: "{name} {number}")
-  })
-
-  bundle = add_bundle(developer, pair, title: "{name} pair")
-  for date in ["2027-04-01", "2027-06-01"] {
-    expect accepted(book(developer, bundle, (date, date)))
-  }
-
-  expect accepted(developer.delete("{bundle}/sales/2027-06-01"))
-  for path in [one, bundle] {
-    expect accepted(extend(developer, path, "2027-04-01", "2027-04-02"))
-    expect developer.get("{path}/offers/us?day=2027-04-01").status() == 200
-  }
-
-  for path in [pair[0], bundle] { expect developer.get("/store/us{path}").status() == 200 }
-
-  expect developer.get("{one}/timeline/us").status() == 200
-  staff = log_in("staff")
-  expect accepted(staff.put(waits_of("Festival"), waits_json(7, 7, 7)))
-  Customer {
-    people: [developer],
-    leavers: [(spare, spare.new_request("POST", "/logout", ""))],
-    staff: [staff],
-    staff_only: [
-      "PUT /regions/:code",
-      "PUT /waiting-periods",
-      "PUT /longest-sale",
-      "POST /seasons",
-      "DELETE /seasons/:id",
-      "PUT /seasons/:id/waiting-periods",
-      "DELETE /seasons/:id/waiting-periods",
-    ],
-  }
-}
-
-test "each route keeps developers apart" with scenarios {
-  set_time_limit(5m)
-  access_test.run(with_festival, set_up_customer, [
-    :shared("/store/*"),
-    :shared_reply("GET /seasons"),
-  ])
-}
-
-// This sends thousands of generated requests, and fails if one breaks a rule in state.stet, causes
-// a panic or gets a 500.
-test "no sequence of requests breaks a rule" (seed: request_search.Seed) with scenarios {
-  request_search.run(with_festival, seed, set_up_customer)
-}
-
-test "an old session needs the password to delete the account" with scenarios {
-  with_store(() => {
-    ann = sign_up("ann")
-    wait(day)
-    expect ann.delete("/me").status() == 403
-    expect ann.call("DELETE", "/me", `{"password":"ann password"}`).status() == 204
-  })
-}
-
-test "a developer who leaves takes their games and bundles out of the shop window" with scenarios {
-  with_store(() => {
-    ann = sign_up("ann")
-    moss = add_game(ann, launch_day: today)
-    bundle = add_bundle(ann, [moss, add_game(ann, launch_day: today)], [march_sale])
-    others = add_game(sign_up("bo"), launch_day: today)
-    expect ann.delete("/me").status() == 204
-
-    wait(1h)
-    expect [moss, bundle, others].map(path => anonymous().get("/store/us{path}").status())
-      == [404, 404, 200]
-  })
-}
-
-// Restarts the server with another member of staff, and signs them in.
-fn add_staff(name: Str) -> TestClient {
-  start(["ADMIN_NAME={name}", "ADMIN_PASSWORD={name} password"])
-  log_in(name)
-}
-
-fn can_set_waits(client: TestClient) -> Bool {
-  accepted(client.put("/waiting-periods", waits_json(1, 2, 3)))
-}
-
-test "the last member of staff can't leave, and stays signed in" with scenarios {
-  with_store(() => {
-    (first, ann) = (log_in("staff"), sign_up("ann"))
-    expect refusal(first.delete("/me")) == "last_staff" and can_set_waits(first)
-
-    second = add_staff("cy")
-    (leaver, last) = if each(true, false) { (first, second) } else { (second, first) }
-    expect leaver.delete("/me").status() == 204 and leaver.get("/games").status() == 401
-    expect refusal(last.delete("/me")) == "last_staff" and can_set_waits(last)
-    expect ann.delete("/me").status() == 204
-  })
-}
-
-test "when all of the staff leave at once, exactly one stays" with scenarios {
-  count = each(1, 2, 3)
-  with_store(() => {
-    ann = sign_up("ann")
-    var staff: List<TestClient> = [log_in("staff")]
-    for i in 1..count { staff.push(add_staff("staff{i}")) }
-
-    everyone = staff + [ann]
-    _ = simulate(only: [], () => tasks.map_index(everyone.size, i => everyone[i].delete("/me")))
-    expect staff.count(can_set_waits) == 1 and ann.get("/games").status() == 401
-  })
-}
-
-test "whatever fails as staff leave, one of them stays" with scenarios {
-  with_store(() => {
-    staff = [log_in("staff"), add_staff("cy")]
-    _ = simulate(() => tasks.map_index(2, i => staff[i].delete("/me")))
-    expect staff.any(can_set_waits)
   })
 }
