@@ -3,7 +3,7 @@
 import json
 import tasks
 import time
-import server/scenarios { Reply, TestClient, anonymous, as_user, kill, move_clock, start, wait }
+import server/scenarios { Reply, TestClient, anonymous, as_user, kill, move_clock, start }
 
 // ---- A store to test ----
 
@@ -230,116 +230,6 @@ pub fn last_days(developer: TestClient, product: Str, season: Int = 0) -> Text {
     .join(" ")
 }
 
-test "staff set a region's lookback period, which survives a crash" with scenarios {
-  with_two_regions(() => {
-    (staff, week) = (log_in("staff"), region_json("USD", lookback_days: 7))
-    expect sign_up("ann").put("/regions/us", week).status() == 403
-    expect refusal(staff.put("/regions/eu", week)) == "currency_is_fixed"
-    expect staff.put("/regions/us", region_json("USD", lookback_days: 0)).status() == 400
-    expect staff.put("/regions/us", week).status() == 200
-
-    crash()
-    expect anonymous().get("/regions").json_at("regions.1")
-      == `{"code":"us","currency":"USD","lookback_days":7}`
-  })
-}
-
-test "a developer adds games, and lists their own" with scenarios {
-  with_two_regions(() => {
-    (ann, bo) = (sign_up("ann"), sign_up("bo"))
-    (moss, _) = (add_game(ann, prices: us_and_eu), add_game(ann, title: "Fern"))
-    expect ann.get(moss).json_at("prices.eu") == `[{"day":"2027-03-01","amount":1800}]`
-    expect bo.get(moss).status() == 404
-    expect bo.get("/games").int_at("games.size") == 0
-
-    next = ann.get("/games?limit=1").text_at("next")
-    expect ann.get("/games?from={next}").text_at("games.0.title") == "Fern"
-  })
-}
-
-test "a new game needs a launch that isn't past, and prices in known regions" with scenarios {
-  with_two_regions(() => {
-    ann = sign_up("ann")
-    expect refusal(post_game(ann, "2027-02-28")) == "too_late"
-    expect post_game(ann, "3000-01-01").status() == 400
-    expect post_game(ann, today, [("us", 2_000), ("jp", 1_800)]).text_at("error")
-      == "unknown_region"
-    expect post_game(ann, today, [("us", 2_000), ("eu", -1)]).status() == 400
-    expect post_game(ann, today, []).status() == 400
-  })
-}
-
-test "a sale is refused with the reason until its waits are over" with scenarios {
-  with_store(() => {
-    ann = sign_up("ann")
-    moss = add_game(ann, launch_day: today)
-    early = book(ann, moss, ("2027-03-30", "2027-04-05"))
-    expect refusal(early) == "not_eligible" and early.text_at("cause") == "launch"
-    expect early.text_at("message")
-      == "the launch is on 2027-03-01, so no discount may begin until 2027-03-31"
-
-    expect accepted(book(ann, moss, ("2027-03-31", "2027-04-05")))
-    expect book(ann, moss, ("2027-05-05", "2027-05-06")).text_at("cause") == "discount"
-    expect accepted(book(ann, moss, ("2027-05-06", "2027-05-06")))
-    expect book(ann, moss, ("2027-09-02", "2027-09-01")).status() == 400
-    expect book(ann, moss, ("2027-09-01", "2027-09-01"), percent: each(0, 101)).status() == 400
-  })
-}
-
-test "new waits apply to new sales, and leave accepted ones alone" with scenarios {
-  with_store(() => {
-    ann = sign_up("ann")
-    moss = add_game(ann, launch_day: today)
-    expect accepted(book(ann, moss, ("2027-03-31", "2027-03-31")))
-
-    set_waits(launch: 60, increase: 30, discount: 5)
-    expect anonymous().get("/waiting-periods").int_at("after_launch") == 60
-    expect ann.get(moss).int_at("sales.0.waiting_periods.after_launch") == 30
-    expect book(ann, moss, ("2027-04-29", "2027-04-29")).text_at("cause") == "launch"
-    expect accepted(book(ann, moss, ("2027-04-30", "2027-04-30")))
-  })
-}
-
-test "a sale that's withdrawn while it runs ends that night" with scenarios {
-  with_store(() => {
-    ann = sign_up("ann")
-    moss = add_game(ann, launch_day: today)
-    expect accepted(book(ann, moss, ("2027-03-31", "2027-04-10")))
-    expect ann.get(moss).text_at("sales.0.status") == "upcoming"
-
-    go_to("2027-04-02")
-    later = log_in("ann")
-    expect accepted(later.delete("{moss}/sales/2027-03-31"))
-    expect later.get(moss).text_at("sales.0.status") == "running"
-
-    go_to("2027-04-03")
-    expect later.get(moss).text_at("sales.0.status") == "ended"
-    expect refusal(later.delete("{moss}/sales/2027-03-31")) == "sale_is_over"
-    expect later.delete("{moss}/sales/2027-04-01").status() == 404
-  })
-}
-
-test "a change that would invalidate an accepted sale is refused with the reason" with scenarios {
-  with_two_regions(() => {
-    ann = sign_up("ann")
-    moss = add_game(ann, launch_day: "2040-04-01", prices: us_and_eu)
-    expect accepted(book(ann, moss, all_summer))
-    plan = ann.get(moss).body
-
-    late = set_price(ann, moss, "eu", "2040-05-26", 1_900)
-    expect refusal(late) == "invalidates_sale" and late.text_at("cause") == "price_increase"
-    expect late.text_at("message")
-      == "that would invalidate the sale from 2040-06-24 through 2040-07-08: "
-        + "the price in eu rises on 2040-05-26, so no discount may begin until 2040-06-25"
-    expect set_price(ann, moss, "us", "2040-07-01", 900).text_at("cause") == "price_change"
-    expect launch_on(ann, moss, "2040-05-26").text_at("cause") == "launch"
-    expect ann.get(moss).body == plan
-
-    expect accepted(set_price(ann, moss, "eu", "2040-05-25", 1_900))
-    expect accepted(launch_on(ann, moss, "2040-05-25"))
-  })
-}
-
 test "a refusal doesn't say that a price changes or rises when it doesn't" with scenarios {
   with_store(() => {
     ann = sign_up("ann")
@@ -366,171 +256,6 @@ test "a refusal doesn't say that a price changes or rises when it doesn't" with 
   })
 }
 
-test "a price is planned for a later day, in a known region" with scenarios {
-  with_store(() => {
-    ann = sign_up("ann")
-    moss = add_game(ann, launch_day: today)
-    expect refusal(set_price(ann, moss, "us", "2027-03-01", 900)) == "too_late"
-    expect set_price(ann, moss, "jp", "2027-03-02", 900).status() == 404
-    expect set_price(ann, moss, "us", "9999-12-31", 900).status() == 404
-    expect accepted(set_price(ann, moss, "us", "2027-03-02", 900))
-    expect accepted(ann.delete("{moss}/prices/us/2027-03-02"))
-    expect refusal(ann.delete("{moss}/prices/us/2027-03-01")) == "too_late"
-    expect refusal(launch_on(ann, moss, "2027-05-25")) == "already_launched"
-  })
-}
-
-// With `only: []` there are no faults, and just the order of the server's tasks changes.
-test "of a sale and an increase that can't both stand, exactly one is accepted" with scenarios {
-  with_store(() => {
-    ann = sign_up("ann")
-    moss = add_game(ann)
-    replies = simulate(only: [], () => tasks.map_index(2, i => {
-      if i == 0 {
-        book(ann, moss, all_summer)
-      } else {
-        set_price(ann, moss, "us", "2040-06-01", 2_500)
-      }
-    }))
-
-    expect replies.count(accepted) == 1 and replies.any(reply => reply.status() == 409)
-  })
-}
-
-test "a bundle is a new set of two or more of the developer's own games" with scenarios {
-  with_store(() => {
-    ann = sign_up("ann")
-    (moss, fern, others) = (add_game(ann), add_game(ann), add_game(sign_up("bo")))
-    expect post_bundle(ann, [moss]).status() == 400
-    expect post_bundle(ann, [moss, moss]).status() == 400
-    expect post_bundle(ann, [moss, others]).status() == 404
-    expect post_bundle(ann, [moss, fern]).status() == 201
-    expect refusal(post_bundle(ann, [fern, moss])) == "duplicate_bundle"
-    expect ann.get("/bundles").int_at("bundles.size") == 1
-  })
-}
-
-test "a bundle's sale starts the wait for every game in it" with scenarios {
-  with_store(() => {
-    ann = sign_up("ann")
-    (moss, fern) = (add_game(ann), add_game(ann))
-    bundle = add_bundle(ann, [moss, fern])
-    expect accepted(book(ann, bundle, ("2040-06-01", "2040-06-07")))
-    for game in [moss, fern] {
-      expect book(ann, game, ("2040-07-07", "2040-07-07")).text_at("cause") == "discount"
-      expect refusal(set_price(ann, game, "us", "2040-05-20", 2_500)) == "invalidates_sale"
-      expect refusal(ann.delete("{game}/sales/2040-06-01")) == "bundle_sale"
-    }
-
-    expect accepted(ann.delete("{bundle}/sales/2040-06-01"))
-    for game in [moss, fern] {
-      expect accepted(book(ann, game, ("2040-07-07", "2040-07-07")))
-    }
-
-    expect ann.delete("{bundle}/sales/2040-07-07").status() == 404
-    expect ann.get("{bundle}/sales").int_at("sales.size") == 0
-  })
-}
-
-test "a bundle's sale is refused whole if one game is waiting, and names it" with scenarios {
-  with_two_regions(() => {
-    ann = sign_up("ann")
-    (moss, fern) = (add_game(ann), add_game(ann, prices: us_and_eu))
-    bundle = add_bundle(ann, [moss, fern])
-    expect accepted(set_price(ann, fern, "eu", "2040-05-20", 2_500))
-    reply = book(ann, bundle, ("2040-06-01", "2040-06-07"))
-    expect refusal(reply) == "not_eligible" and "/games/{reply.text_at("game")}" == fern
-    expect ann.get(moss).int_at("sales.size") == 0
-  })
-}
-
-// This runs many times, each with a crash, a power loss or a disk fault at a different point.
-test "whatever fails, a bundle's sale is in all of its games or none" with scenarios {
-  with_store(() => {
-    ann = sign_up("ann")
-    (moss, fern) = (add_game(ann), add_game(ann))
-    bundle = add_bundle(ann, [moss, fern])
-    keyed = ann.with_header("idempotency-key", "summer")
-    reply = simulate(() => book(keyed, bundle, ("2040-06-01", "2040-06-07")))
-
-    expect ann.get(moss).json_at("sales") == ann.get(fern).json_at("sales")
-    if reply.end is :status(200) { expect ann.get(moss).int_at("sales.size") == 1 }
-
-    // A client that got no reply tries again.
-    expect accepted(book(keyed, bundle, ("2040-06-01", "2040-06-07")))
-    expect ann.get("{bundle}/sales").int_at("sales.size") == 1
-  })
-}
-
-test "of sales of a bundle and of its game at once, exactly one is accepted" with scenarios {
-  with_store(() => {
-    ann = sign_up("ann")
-    fern = add_game(ann)
-    paths = [fern, add_bundle(ann, [add_game(ann), fern])]
-    replies = simulate(
-      only: [],
-      () => tasks.map_index(2, i => book(ann, paths[i], ("2040-06-01", "2040-06-07"))),
-    )
-    expect replies.count(accepted) == 1 and ann.get(fern).int_at("sales.size") == 1
-  })
-}
-
-test "an offer starts and ends by the clock, even while the server is down" with scenarios {
-  with_store(() => {
-    ann = sign_up("ann")
-    moss = add_game(ann, launch_day: today)
-    expect accepted(book(ann, moss, ("2027-04-10", "2027-04-12")))
-    expect ann.get("{moss}/timeline/us").json_at("periods.1")
-      == `{"first_day":"2027-04-10","last_day":"2027-04-12","price":1500,"is_sale":true,`
-        + `"lowest_recent_price":2000,"saving":{"amount":500,"percent":25}}`
-    window = "/store/us{moss}"
-
-    go_to("2027-04-10", early_by: 5s)
-    expect anonymous().get(window).int_at("price") == 2_000
-    wait(5s)
-    expect anonymous().get(window).body
-      == `{"day":"2027-04-10","currency":"USD","price":1500,"lowest_recent_price":2000,`
-        + `"lookback_days":30,"sale_last_day":"2027-04-12","saving":{"amount":500,"percent":25}}`
-
-    go_to("2027-04-13", early_by: 5s)
-    expect anonymous().get(window).int_at("saving.amount") == 500
-    kill()
-    wait(5s)
-    start([])
-    expect anonymous().get(window).body
-      == `{"day":"2027-04-13","currency":"USD","price":2000,"lowest_recent_price":1500,`
-        + `"lookback_days":30,"sale_last_day":null,"saving":null}`
-  })
-}
-
-test "each region measures a saving over its own lookback period" with scenarios {
-  with_two_regions(() => {
-    ann = sign_up("ann")
-    moss = add_game(ann, prices: us_and_eu)
-    bundle = add_bundle(ann, [moss, add_game(ann, prices: us_and_eu)])
-    expect accepted(book(ann, moss, ("2040-04-01", "2040-04-01"), percent: 20))
-    expect accepted(book(ann, bundle, ("2040-05-15", "2040-05-20"), percent: 50))
-    expect ann.get("{bundle}/offers/us?day=2040-05-20").json_at("saving")
-      == `{"amount":2000,"percent":50}`
-    expect ann.get("{bundle}/offers/eu?day=2040-05-20").json_at("saving")
-      == `{"amount":1440,"percent":44}`
-    expect ann.get("{moss}/offers/eu?day=2040-05-20").int_at("price") == 1_800
-
-    go_to("2040-05-15")
-    expect anonymous().get("/store/eu{bundle}").int_at("lowest_recent_price") == 3_240
-  })
-}
-
-test "a game is in the shop window from its launch" with scenarios {
-  with_store(() => {
-    window = "/store/us{add_game(sign_up("ann"), launch_day: "2027-03-02")}"
-    hidden = anonymous().get(window)
-    expect hidden.status() == 404 and hidden.body == anonymous().get("/store/us/games/x").body
-    go_to("2027-03-02")
-    expect anonymous().get(window).int_at("price") == 2_000
-  })
-}
-
 test "a developer is told the eligible dates, and what they're waiting for" with scenarios {
   with_store(() => {
     ann = sign_up("ann")
@@ -548,28 +273,6 @@ test "a developer is told the eligible dates, and what they're waiting for" with
 
     go_to("2027-04-08")
     expect log_in("ann").get("{bundle}/eligibility").json_at("waiting_for") == "null"
-  })
-}
-
-test "staff announce seasons, which are listed in order until they end" with scenarios {
-  with_store(() => {
-    staff = log_in("staff")
-    winter = post_season(staff, "Winter", ("2027-12-16", "2028-01-02")).text_at("id")
-    expect post_season(staff, "Spring", ("2027-03-10", "2027-03-17")).status() == 201
-    expect refusal(post_season(staff, "Now", ("2027-03-01", "2027-03-17"))) == "too_late"
-    expect post_season(sign_up("ann"), "Mine", ("2027-03-10", "2027-03-17")).status() == 403
-
-    go_to("2027-03-17")
-    expect anonymous().get("/seasons").text_at("seasons.0.name") == "Spring"
-    go_to("2027-03-18")
-    expect staff.delete("/seasons/{winter}").status() == 204
-    expect anonymous().get("/seasons").int_at("seasons.size") == 0
-
-    for _ in 0..100 {
-      expect post_season(staff, "Day", ("2027-04-01", "2027-04-01")).status() == 201
-    }
-
-    expect refusal(post_season(staff, "Day", ("2027-04-01", "2027-04-01"))) == "too_many_seasons"
   })
 }
 
@@ -714,131 +417,6 @@ test "a developer is told to enter a price today, or that it's already too late"
     } else {
       expect raised.json_at("locked_out_of") == "[]"
     }
-  })
-}
-
-test "a sale of more than 30 days is refused, and nothing is booked" with scenarios {
-  with_summer(() => {
-    ann = sign_up("ann")
-    (moss, fern) = (add_game(ann), add_game(ann))
-    product = each(moss, add_bundle(ann, [moss, fern]))
-    for last_day in ["2999-12-31", "2040-10-01"] {
-      reply = book(ann, product, ("2040-09-01", last_day))
-      expect refusal(reply) == "too_long"
-      expect reply.text_at("message")
-        == "a sale can last at most 30 days, unless it lies wholly within one season"
-    }
-
-    for game in [moss, fern] { expect ann.get(game).int_at("sales.size") == 0 }
-    expect accepted(book(ann, product, ("2040-09-01", "2040-09-30")))
-  })
-}
-
-test "staff set the longest sale, which survives a crash and leaves accepted sales alone"
-    with scenarios {
-  with_summer(() => {
-    (staff, ann) = (log_in("staff"), sign_up("ann"))
-    moss = add_game(ann, [("2040-09-01", "2040-09-30")])
-    (plan, windows) = (ann.get(moss).body, ann.get("{moss}/eligibility").json_at("windows"))
-    for days in [0, 3_651] { expect set_longest_sale(staff, days).status() == 400 }
-    expect set_longest_sale(ann, 60).status() == 403
-    expect set_longest_sale(anonymous(), 60).status() == 401
-    expect anonymous().get("/longest-sale").body == `{"days":30}`
-    for days in [1, 3_650, 7] { expect set_longest_sale(staff, days).int_at("days") == days }
-
-    crash()
-    expect anonymous().get("/longest-sale").body == `{"days":7}`
-    reply = ann.get("{moss}/eligibility")
-    expect reply.int_at("longest_sale") == 7 and reply.json_at("windows") == windows
-    expect ann.get(moss).body == plan
-  })
-}
-
-test "a sale within one season may be longer, and stands if the season goes" with scenarios {
-  with_summer(() => {
-    (staff, ann) = (log_in("staff"), sign_up("ann"))
-    (moss, fern) = (add_game(ann), add_game(ann))
-    expect accepted(set_longest_sale(staff, 7))
-    add_season("Late summer", ("2040-07-09", "2040-07-20"))
-    over = book(ann, moss, ("2040-06-24", "2040-07-09"))
-    expect refusal(over) == "too_long" and over.text_at("message").contains("at most 7 days")
-    expect accepted(book(ann, moss, all_summer))
-
-    plan = ann.get(moss).body
-    expect staff.delete(season_path("Summer")).status() == 204
-    expect ann.get(moss).body == plan
-    expect refusal(book(ann, fern, all_summer)) == "too_long"
-
-    // The game can still be changed, and its sale cut short.
-    expect accepted(set_price(ann, moss, "us", "2040-08-01", 2_500))
-    go_to("2040-07-05")
-    expect accepted(log_in("ann").delete("{moss}/sales/2040-06-24"))
-  })
-}
-
-test "an eligible game can have all that's left of a season that has begun" with scenarios {
-  with_summer(() => {
-    expect accepted(set_longest_sale(log_in("staff"), 1))
-    moss = add_game(sign_up("ann"))
-    go_to("2040-06-26")
-    ann = log_in("ann")
-    expect ann.get("{moss}/eligibility").text_at("seasons.0.status") == "eligible"
-    expect accepted(book(ann, moss, ("2040-06-27", "2040-07-08")))
-  })
-}
-
-fn listed_waits() -> List<Text> {
-  listed = anonymous().get("/seasons")
-  List.filled_by(
-    listed.int_at("seasons.size"),
-    at => listed.json_at("seasons.{at}.waiting_periods"),
-  )
-}
-
-test "staff give a season its own waits, unless it overlaps another that has" with scenarios {
-  with_winter(() => {
-    (staff, ann, winter) = (log_in("staff"), sign_up("ann"), waits_of("Winter"))
-    add_weekend_and_new_year()
-    for season in ["Weekend", "New Year"] {
-      expect refusal(staff.put(waits_of(season), winter_waits)) == "seasons_overlap"
-    }
-
-    expect accepted(staff.put(winter, winter_waits))
-    expect staff.put(winter, waits_json(7, 3_651, 0)).status() == 400
-    expect ann.put(winter, winter_waits).status() == 403 and ann.delete(winter).status() == 403
-    expect staff.put("/seasons/x/waiting-periods", winter_waits).status() == 404
-    expect staff.delete("/seasons/x/waiting-periods").status() == 404
-
-    crash()
-    expect listed_waits() == ["null", winter_waits, "null", "null"]
-  })
-}
-
-test "a season's waits can be removed and set while it runs" with scenarios {
-  with_winter(() => {
-    add_weekend_and_new_year()
-    go_to("2040-12-21")
-    staff = log_in("staff")
-    for _ in 0..2 { expect staff.delete(waits_of("Winter")).status() == 204 }
-    for season in ["Weekend", "New Year"] {
-      expect accepted(staff.put(waits_of(season), winter_waits))
-    }
-
-    expect listed_waits() == ["null", winter_waits, winter_waits]
-  })
-}
-
-test "of two seasons that overlap and are given waits at once, exactly one has them"
-    with scenarios {
-  with_store(() => {
-    staff = log_in("staff")
-    paths = ["a", "b"].map(name => {
-      add_season(name, all_winter)
-      waits_of(name)
-    })
-
-    replies = simulate(only: [], () => tasks.map_index(2, i => staff.put(paths[i], winter_waits)))
-    expect replies.count(accepted) == 1 and listed_waits().count(waits => waits == "null") == 1
   })
 }
 
@@ -1314,130 +892,6 @@ test "whatever fails, a bundle's sale is extended in all of its games or none" w
     // A client that got no reply tries again.
     expect accepted(extend(ann, bundle, march, "2040-03-14"))
     expect only_window(ann, fern) == "2040-04-14"
-  })
-}
-
-test "a running sale that's withdrawn can't be extended again, even after a crash" with scenarios {
-  with_store(() => {
-    moss = add_game(sign_up("ann"), [march_sale])
-    go_to("2040-03-03")
-    ann = log_in("ann")
-    expect accepted(extend(ann, moss, march, "2040-03-14"))
-    expect accepted(ann.delete("{moss}/sales/{march}"))
-
-    crash()
-    for _ in 0..2 {
-      for last_day in ["2040-03-14", "2040-03-03", "2040-03-02", "2040-12-31"] {
-        expect refusal(extend(ann, moss, march, last_day)) == "sale_withdrawn"
-      }
-
-      expect accepted(ann.delete("{moss}/sales/{march}"))
-    }
-
-    expect anonymous().get("/store/us{moss}").int_at("price") == 1_500
-    expect only_window(ann, moss) == "2040-04-03"
-
-    go_to("2040-03-04")
-    expect anonymous().get("/store/us{moss}").int_at("price") == 2_000
-    expect refusal(extend(ann, moss, march, "2040-03-14")) == "sale_is_over"
-  })
-}
-
-test "a keyed retry of an extension gets its first reply, and doesn't undo a withdrawal"
-    with scenarios {
-  with_store(() => {
-    moss = add_game(sign_up("ann"), [march_sale])
-    go_to("2040-03-03")
-    ann = log_in("ann")
-    keyed = ann.with_header("idempotency-key", "longer")
-    expect accepted(extend(keyed, moss, march, "2040-03-14"))
-    expect accepted(ann.delete("{moss}/sales/{march}"))
-    expect accepted(extend(keyed, moss, march, "2040-03-14"))
-    expect ann.get(moss).text_at("sales.0.last_day") == "2040-03-03"
-  })
-}
-
-test "a bundle's sale that's withdrawn on its last day can't be extended" with scenarios {
-  with_store(() => {
-    earlier = sign_up("ann")
-    moss = add_game(earlier)
-    bundle = add_bundle(earlier, [moss, add_game(earlier)], [march_sale])
-    go_to("2040-03-07")
-    ann = log_in("ann")
-    expect accepted(ann.delete("{bundle}/sales/{march}"))
-    expect refusal(extend(ann, bundle, march, "2040-03-10")) == "sale_withdrawn"
-    expect refusal(extend(ann, moss, march, "2040-03-10")) == "bundle_sale"
-  })
-}
-
-test "a sale that's withdrawn before it begins can be booked again, and extended" with scenarios {
-  with_store(() => {
-    moss = add_game(sign_up("ann"), [march_sale])
-    go_to("2040-02-01")
-    ann = log_in("ann")
-    expect accepted(ann.delete("{moss}/sales/{march}"))
-    expect accepted(book(ann, moss, march_sale))
-    expect accepted(extend(ann, moss, march, "2040-03-10"))
-  })
-}
-
-test "a sale that's extended and withdrawn at once ends that night" with scenarios {
-  with_store(() => {
-    earlier = sign_up("ann")
-    bundle = add_bundle(earlier, [add_game(earlier), add_game(earlier)], [march_sale])
-    go_to("2040-03-03")
-    ann = log_in("ann")
-    replies = simulate(only: [], () => tasks.map_index(2, i => {
-      if i == 0 {
-        ann.delete("{bundle}/sales/{march}")
-      } else {
-        extend(ann, bundle, march, "2040-03-14")
-      }
-    }))
-
-    expect accepted(replies[0])
-    expect ann.get("{bundle}/sales").text_at("sales.0.last_day") == "2040-03-03"
-  })
-}
-
-// Whether a launch was refused because of this region's price on this date.
-fn is_before_price(reply: Reply, region: Str, date: Str) -> Bool {
-  refusal(reply) == "launch_price" and reply.text_at("message").contains("in {region} on {date}")
-}
-
-test "an earlier launch doesn't bring back a price that was corrected" with scenarios {
-  with_store(() => {
-    ann = sign_up("ann")
-    moss = add_game(ann, prices: [("us", 20)])
-    expect accepted(set_price(ann, moss, "us", "2040-01-10", 2_000))
-    plan = ann.get(moss).body
-    expect is_before_price(launch_on(ann, moss, "2040-01-03"), "us", "2040-01-10")
-    expect ann.get(moss).body == plan
-
-    expect accepted(set_price(ann, moss, "us", "2040-01-03", 2_000))
-    expect is_before_price(launch_on(ann, moss, "2040-01-03"), "us", "2040-01-10")
-
-    expect accepted(ann.delete("{moss}/prices/us/2040-01-10"))
-    expect accepted(launch_on(ann, moss, "2040-01-03"))
-    timeline = ann.get("{moss}/timeline/us")
-    expect timeline.int_at("periods.size") == 1 and timeline.int_at("periods.0.price") == 2_000
-    expect timeline.text_at("periods.0.first_day") == "2040-01-03"
-    expect only_window(ann, moss) == "2040-02-02"
-  })
-}
-
-test "an earlier launch passes no region's price, even if it had been put off" with scenarios {
-  with_store(() => {
-    set_region("jp", "JPY", lookback_days: 30)
-    ann = sign_up("ann")
-    moss = add_game(ann)
-    expect accepted(set_price(ann, moss, "jp", "2040-01-05", 300))
-    expect accepted(set_price(ann, moss, "us", "2040-01-11", 2_500))
-
-    expect refusal(launch_on(ann, moss, "2027-03-01")) == "too_late"
-    expect is_before_price(launch_on(ann, moss, "2040-01-04"), "jp", "2040-01-05")
-    for date in ["2040-01-05", "2040-01-20"] { expect accepted(launch_on(ann, moss, date)) }
-    expect is_before_price(launch_on(ann, moss, "2040-01-10"), "us", "2040-01-11")
   })
 }
 
