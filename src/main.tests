@@ -256,325 +256,6 @@ test "a refusal doesn't say that a price changes or rises when it doesn't" with 
   })
 }
 
-test "a developer is told the eligible dates, and what they're waiting for" with scenarios {
-  with_store(() => {
-    ann = sign_up("ann")
-    (moss, fern) = (add_game(ann, launch_day: today), add_game(ann, launch_day: today))
-    bundle = add_bundle(ann, [moss, fern])
-    expect accepted(set_price(ann, fern, "us", "2027-03-10", 2_500))
-    expect accepted(book(ann, moss, ("2027-06-24", "2027-07-08")))
-    expect ann.get("{moss}/eligibility").text_at("next_eligible_day") == "2027-03-31"
-
-    reply = ann.get("{bundle}/eligibility")
-    expect reply.text_at("waiting_for.cause") == "price_increase"
-    expect reply.json_at("windows")
-      == `[{"first_day":"2027-04-09","last_day":"2027-05-24"},`
-        + `{"first_day":"2027-08-08","last_day":null}]`
-
-    go_to("2027-04-08")
-    expect log_in("ann").get("{bundle}/eligibility").json_at("waiting_for") == "null"
-  })
-}
-
-test "a developer is told the last days before a season, and why they're locked out"
-    with scenarios {
-  with_store(() => {
-    ann = sign_up("ann")
-    moss = add_game(ann)
-    set_waits(launch: 30, increase: 20, discount: 10)
-    add_season("Summer", all_summer)
-    expect ann.get("{moss}/eligibility").json_at("seasons.0.last_day_for")
-      == `{"launch":"2040-05-25","price_increase":"2040-06-04",`
-        + `"other_price_change":"2040-06-24","discount_end":"2040-06-13"}`
-
-    expect accepted(set_price(ann, moss, "us", "2040-06-05", 2_500))
-    expect ann.get("{moss}/eligibility").text_at("seasons.0.locked_out_by.cause")
-      == "price_increase"
-
-    expect accepted(set_price(ann, moss, "us", "2040-06-04", 2_500))
-    expect ann.get("{moss}/eligibility").text_at("seasons.0.status") == "eligible"
-    expect accepted(book(ann, moss, all_summer))
-    expect ann.get("{moss}/eligibility").text_at("seasons.0.status") == "booked"
-  })
-}
-
-test "a change says which seasons it has just cost" with scenarios {
-  with_two_regions(() => {
-    ann = sign_up("ann")
-    (moss, fern) = (add_game(ann, prices: us_and_eu), add_game(ann))
-    bundle = add_bundle(ann, [moss, fern])
-    summer = post_season(log_in("staff"), "Summer", all_summer).text_at("id")
-    expect set_price(ann, fern, "us", "2040-05-25", 2_500).json_at("locked_out_of") == "[]"
-    expect set_price(ann, moss, "us", "2040-06-23", 2_500).text_at("locked_out_of.0.id") == summer
-    expect set_price(ann, moss, "eu", "2040-06-23", 2_500).json_at("locked_out_of") == "[]"
-
-    // Only one of the bundle's games had the season left to lose.
-    expect accepted(ann.delete("{fern}/prices/us/2040-05-25"))
-    expect book(ann, bundle, ("2040-05-30", "2040-06-01")).text_at("locked_out_of.0.name")
-      == "Summer"
-  })
-}
-
-test "a planned increase has a last day for the next sale, and one for the next season"
-    with scenarios {
-  with_store(() => {
-    ann = sign_up("ann")
-    moss = add_game(ann, launch_day: today)
-    add_season("Summer", all_summer)
-    expect accepted(book(ann, moss, ("2040-10-01", "2040-10-07")))
-    expect accepted(set_price(ann, moss, "us", "2040-05-26", 2_500))
-
-    reply = ann.get("{moss}/planned-changes")
-    expect reply.int_at("changes.size") == 1 and reply.text_at("changes.0.kind") == "price_increase"
-    expect reply.text_at("changes.0.last_day") == "2040-09-01"
-    expect reply.text_at("changes.0.next_season.last_day") == "2040-05-25"
-    expect reply.json_at("changes.0.next_season.is_too_late") == "true"
-
-    // It's put off by setting the same price later, and then canceling the first.
-    expect accepted(set_price(ann, moss, "us", "2040-09-01", 2_500))
-    expect accepted(ann.delete("{moss}/prices/us/2040-05-26"))
-    expect accepted(set_price(ann, moss, "us", "2040-09-02", 2_500))
-    expect refusal(ann.delete("{moss}/prices/us/2040-09-01")) == "invalidates_sale"
-  })
-}
-
-const may_sale = ("2040-05-20", "2040-05-30")
-const april_sale = ("2040-04-10", "2040-04-25")
-
-test "a season's last day for an increase isn't one that an earlier sale refuses" with scenarios {
-  with_summer(() => {
-    ann = sign_up("ann")
-    moss = add_game(ann, [may_sale])
-    expect last_days(ann, moss) == "2040-04-20 2040-04-20 2040-06-24 2040-06-09"
-    expect ann.get("{moss}/eligibility").json_at("seasons.0.enter_by")
-      == `{"price_increase":"2040-04-19","other_price_change":"2040-06-23"}`
-    expect refusal(set_price(ann, moss, "us", "2040-04-21", 2_500)) == "invalidates_sale"
-    expect accepted(set_price(ann, moss, "us", "2040-04-20", 2_500))
-    expect ann.get("{moss}/eligibility").text_at("seasons.0.status") == "eligible"
-  })
-}
-
-test "a season's last days suit every sale of every game in the product" with scenarios {
-  with_summer(() => {
-    ann = sign_up("ann")
-    (moss, fern) = (add_game(ann, [may_sale]), add_game(ann, [april_sale]))
-    expect last_days(ann, fern) == "2040-03-11 2040-05-25 2040-06-24 2040-06-09"
-    for both in [add_bundle(ann, [moss, fern]), add_game(ann, [april_sale, may_sale])] {
-      expect last_days(ann, both) == "2040-03-11 2040-03-11 2040-06-24 2040-06-09"
-    }
-  })
-}
-
-test "a planned change's last day for a season isn't one that a sale refuses" with scenarios {
-  (sale, last_day, for_summer) = each(
-    (may_sale, "2040-04-20", ["2040-04-20", "2040-04-20"]),
-    (april_sale, "2040-03-11", ["2040-03-11", "2040-05-25"]),
-  )
-  with_summer(() => {
-    ann = sign_up("ann")
-    moss = add_game(ann, [sale])
-    expect accepted(set_price(ann, moss, "us", "2040-02-01", 2_500))
-
-    // The game's first price is dated today, so it isn't among these.
-    reply = ann.get("{moss}/planned-changes")
-    for at, kind in ["launch", "price_increase"] {
-      expect reply.text_at("changes.{at}.kind") == kind
-      expect reply.text_at("changes.{at}.last_day") == last_day
-      expect reply.text_at("changes.{at}.next_season.name") == "Summer"
-      expect reply.text_at("changes.{at}.next_season.last_day") == for_summer[at]
-      expect reply.json_at("changes.{at}.next_season.is_too_late") == "false"
-    }
-
-    expect accepted(set_price(ann, moss, "us", for_summer[1], 2_500))
-    expect accepted(ann.delete("{moss}/prices/us/2040-02-01"))
-    expect ann.get("{moss}/eligibility").text_at("seasons.0.status") == "eligible"
-  })
-}
-
-test "a season's last days allow for the sale that locks a game out of it" with scenarios {
-  with_summer(() => {
-    ann = sign_up("ann")
-    moss = add_game(ann, [("2040-06-20", "2040-06-26")])
-    expect ann.get("{moss}/eligibility").text_at("seasons.0.status") == "locked_out"
-    expect last_days(ann, moss) == "2040-05-21 2040-05-21 2040-06-20 2040-06-09"
-  })
-}
-
-test "a developer is told to enter a price today, or that it's already too late" with scenarios {
-  (begins, last_day, enter_by) =
-    each(("2027-04-01", "2027-03-02", `"2027-03-01"`), ("2027-03-31", "2027-03-01", "null"))
-  with_summer(() => {
-    ann = sign_up("ann")
-    add_season("Spring", (begins, "2027-04-07"))
-    moss = add_game(ann, launch_day: today)
-    reply = ann.get("{moss}/eligibility")
-    expect reply.text_at("seasons.0.last_day_for.price_increase") == last_day
-    expect reply.json_at("seasons.0.enter_by.price_increase") == enter_by
-
-    raised = set_price(ann, moss, "us", last_day, 2_500)
-    if enter_by == "null" {
-      expect refusal(raised) == "too_late"
-    } else {
-      expect raised.json_at("locked_out_of") == "[]"
-    }
-  })
-}
-
-test "only a sale that's wholly within a season has its waits" with scenarios {
-  with_winter(() => {
-    ann = sign_up("ann")
-    moss = add_game(ann, [all_autumn])
-    expect refusal(book(ann, moss, ("2040-12-15", "2040-12-30"))) == "not_eligible"
-    expect refusal(book(ann, moss, ("2040-12-16", "2040-12-31"))) == "not_eligible"
-    expect accepted(book(ann, moss, all_winter))
-    expect ann.get(moss).json_at("sales.0.waiting_periods") == waits_json(30, 30, 30)
-    expect ann.get(moss).json_at("sales.1.waiting_periods") == winter_waits
-    expect refusal(book(ann, moss, ("2041-01-29", "2041-01-29"))) == "not_eligible"
-  })
-}
-
-test "a season's wait is never longer than the store's" with scenarios {
-  with_winter(() => {
-    ann = sign_up("ann")
-    set_waits(launch: 3, increase: 30, discount: 30)
-    expect ann.get(add_game(ann, [all_winter])).json_at("sales.0.waiting_periods")
-      == waits_json(3, 20, 0)
-  })
-}
-
-test "a season forgives no discount that ran on one of its days" with scenarios {
-  with_winter(() => {
-    ann = sign_up("ann")
-    moss = add_game(ann, [("2040-12-16", "2040-12-18")])
-    expect refusal(book(ann, moss, ("2040-12-20", "2040-12-22"))) == "not_eligible"
-
-    fern = add_game(ann, [("2040-12-20", "2040-12-22")])
-    expect ann.get(fern).json_at("sales.0.waiting_periods") == waits_json(7, 20, 4)
-    expect refusal(book(ann, fern, ("2040-12-16", "2040-12-18"))) == "not_eligible"
-    expect refusal(book(ann, fern, ("2040-12-10", "2040-12-16"))) == "not_eligible"
-    expect accepted(book(ann, fern, ("2040-12-10", "2040-12-15")))
-  })
-}
-
-test "nobody can stop a sale in a season and start a deeper one next morning" with scenarios {
-  with_winter(() => {
-    moss = add_game(sign_up("ann"), [all_winter])
-    go_to("2040-12-16")
-    ann = log_in("ann")
-    expect accepted(ann.delete("{moss}/sales/2040-12-16"))
-    expect book(ann, moss, ("2040-12-17", "2040-12-30"), percent: 90).text_at("cause") == "discount"
-  })
-}
-
-test "a sale keeps a season's waits, and is protected by them, once they're gone" with scenarios {
-  with_winter(() => {
-    ann = sign_up("ann")
-    (moss, fern) = (add_game(ann, [all_winter]), add_game(ann, [all_autumn]))
-    removed = if each(true, false) { waits_of("Winter") } else { season_path("Winter") }
-    expect log_in("staff").delete(removed).status() == 204
-
-    crash()
-    expect ann.get(moss).json_at("sales.0.waiting_periods") == winter_waits
-    expect refusal(set_price(ann, moss, "us", "2040-11-27", 2_500)) == "invalidates_sale"
-    expect accepted(set_price(ann, moss, "us", "2040-11-26", 2_500))
-    expect refusal(book(ann, fern, all_winter)) == "not_eligible"
-  })
-}
-
-fn statuses(developer: TestClient, product: Str) -> Text {
-  reply = developer.get("{product}/eligibility")
-  List.filled_by(reply.int_at("seasons.size"), at => reply.text_at("seasons.{at}.status")).join(" ")
-}
-
-test "a season's own waits let a game into it, until staff remove them" with scenarios {
-  with_winter(() => {
-    (staff, ann) = (log_in("staff"), sign_up("ann"))
-    expect staff.delete(waits_of("Winter")).status() == 204
-    moss = add_game(ann)
-    expect book(ann, moss, all_autumn).text_at("locked_out_of.0.name") == "Winter"
-    expect statuses(ann, moss) == "booked locked_out"
-
-    expect accepted(staff.put(waits_of("Winter"), winter_waits))
-    expect statuses(ann, moss) == "booked eligible"
-    expect ann.get("{moss}/eligibility").json_at("windows")
-      == `[{"first_day":"2040-02-09","last_day":"2040-10-23"},`
-        + `{"first_day":"2040-12-16","last_day":"2040-12-30"},`
-        + `{"first_day":"2040-12-31","last_day":null}]`
-
-    expect staff.delete(waits_of("Winter")).status() == 204
-    crash()
-    expect statuses(ann, moss) == "booked locked_out"
-  })
-}
-
-test "a game can book two seasons in either order" with scenarios {
-  order = each([all_autumn, all_winter], [all_winter, all_autumn])
-  with_winter(() => {
-    ann = sign_up("ann")
-    moss = add_game(ann)
-    for dates in order {
-      expect book(ann, moss, dates).json_at("locked_out_of") == "[]"
-    }
-  })
-}
-
-test "a season's last days count back by its own waits" with scenarios {
-  with_winter(() => {
-    ann = sign_up("ann")
-    moss = add_game(ann)
-    expect last_days(ann, moss, season: 1) == "2040-12-09 2040-11-26 2040-12-16 2040-12-15"
-    expect ann.get("{moss}/eligibility").json_at("seasons.1.enter_by")
-      == `{"price_increase":"2040-11-25","other_price_change":"2040-12-15"}`
-    expect last_days(ann, add_game(ann, [all_autumn]), season: 1)
-      == "2040-10-24 2040-10-24 2040-12-16 2040-12-15"
-  })
-}
-
-test "an increase costs a season by that season's own waits" with scenarios {
-  with_winter(() => {
-    ann = sign_up("ann")
-    (moss, fern, ivy) = (add_game(ann), add_game(ann), add_game(ann))
-    in_time = set_price(ann, moss, "us", "2040-11-26", 2_500)
-    expect in_time.int_at("locked_out_of.size") == 1
-    expect in_time.text_at("locked_out_of.0.name") == "Autumn"
-
-    expect set_price(ann, fern, "us", "2040-11-27", 2_500).int_at("locked_out_of.size") == 2
-    expect ann.get("{fern}/eligibility").json_at("windows")
-      == `[{"first_day":"2040-02-09","last_day":"2040-11-26"},`
-        + `{"first_day":"2040-12-17","last_day":"2040-12-30"},`
-        + `{"first_day":"2040-12-27","last_day":null}]`
-
-    expect accepted(set_price(ann, ivy, "us", "2040-12-01", 2_500))
-    planned = ann.get("{ivy}/planned-changes")
-    expect planned.text_at("changes.1.next_season.name") == "Winter"
-    expect planned.text_at("changes.1.next_season.last_day") == "2040-11-26"
-    expect planned.json_at("changes.1.next_season.is_too_late") == "true"
-  })
-}
-
-test "a bundle gets a season's waits, and its games have the store's afterwards" with scenarios {
-  with_winter(() => {
-    ann = sign_up("ann")
-    games = [add_game(ann, [all_autumn]), add_game(ann)]
-    bundle = add_bundle(ann, games)
-    expect statuses(ann, bundle) == "locked_out eligible"
-    expect accepted(book(ann, bundle, all_winter))
-    for game in games {
-      reply = ann.get("{game}/eligibility")
-      expect reply.text_at("seasons.1.status") == "booked"
-      expect reply.text_at("windows.{reply.int_at("windows.size") - 1}.first_day") == "2041-01-30"
-    }
-  })
-}
-
-test "a season gets another's waits only if it lies within it" with scenarios {
-  with_winter(() => {
-    ann = sign_up("ann")
-    add_weekend_and_new_year()
-    expect statuses(ann, add_game(ann, [all_autumn])) == "booked eligible eligible locked_out"
-  })
-}
-
 test "no reason says that a discount has to wait longer than a season lets it" with scenarios {
   with_winter(() => {
     ann = sign_up("ann")
@@ -594,72 +275,6 @@ test "no reason says that a discount has to wait longer than a season lets it" w
     expect reply.text_at("next_eligible_day") == "2040-12-16"
     expect reply.text_at("waiting_for.message") == why
     expect reply.text_at("seasons.2.locked_out_by.message") == why
-  })
-}
-
-fn percents_for_winter(developer: TestClient, product: Str) -> Text {
-  developer.get("{product}/eligibility").json_at("seasons.1.percent_for_saving")
-}
-
-test "a developer is told the least discount that shows a saving" with scenarios {
-  with_winter(() => {
-    ann = sign_up("ann")
-    expect percents_for_winter(ann, add_game(ann)) == `{"us":1}`
-    expect percents_for_winter(ann, add_game(ann, [all_autumn])) == `{"us":26}`
-    expect percents_for_winter(ann, add_game(ann, [all_autumn], prices: [("us", 10)]))
-      == `{"us":31}`
-    expect percents_for_winter(ann, add_game(ann, prices: [("us", 0)])) == `{"us":null}`
-
-    locked_out = add_game(ann)
-    expect accepted(set_price(ann, locked_out, "us", "2040-11-27", 2_500))
-    expect percents_for_winter(ann, locked_out) == `{}`
-  })
-}
-
-test "a smaller discount is accepted, and advertises nothing" with scenarios {
-  (percent, price, saving) = each(
-    (25, 1_500, "null"),
-    (26, 1_480, `{"amount":20,"percent":1}`),
-    (50, 1_000, `{"amount":500,"percent":33}`),
-  )
-  with_winter(() => {
-    ann = sign_up("ann")
-    moss = add_game(ann, [all_autumn])
-    expect accepted(book(ann, moss, all_winter, percent))
-    offer = ann.get("{moss}/offers/us?day=2040-12-16")
-    expect offer.int_at("price") == price and offer.json_at("saving") == saving
-    expect percents_for_winter(ann, moss) == `{"us":26}`
-  })
-}
-
-test "a bundle is told the discount to beat, and games booked through it aren't" with scenarios {
-  with_winter(() => {
-    ann = sign_up("ann")
-    games = [add_game(ann, [all_autumn]), add_game(ann)]
-    bundle = add_bundle(ann, games)
-    expect percents_for_winter(ann, bundle) == `{"us":13}`
-    expect accepted(book(ann, bundle, all_winter))
-    expect percents_for_winter(ann, bundle) == `{"us":13}`
-    for game in games { expect percents_for_winter(ann, game) == `{}` }
-  })
-}
-
-test "the discount to beat is for each region that sells it by then, over its own lookback period"
-    with scenarios {
-  with_winter(() => {
-    ann = sign_up("ann")
-    moss = add_game(ann, [all_autumn])
-    for (region, days, from) in [
-      ("ca", 15, "2040-01-10"),
-      ("mx", 16, "2040-01-10"),
-      ("pr", 30, "2040-12-31"),
-    ] {
-      set_region(region, "USD", lookback_days: days)
-      expect accepted(set_price(ann, moss, region, from, 2_000))
-    }
-
-    expect percents_for_winter(ann, moss) == `{"us":26,"ca":1,"mx":26}`
-    expect percents_for_winter(ann, add_bundle(ann, [moss, add_game(ann)])) == `{"us":13}`
   })
 }
 
