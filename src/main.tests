@@ -215,10 +215,17 @@ pub fn not_eligible(reply: Reply, game: Str) -> Text {
   "{reply.text_at("cause")}: {reply.text_at("message")}"
 }
 
+// The first day of a game's one window.
 pub fn only_window(developer: TestClient, game: Str) -> Text {
   reply = developer.get("{game}/eligibility")
   expect reply.int_at("windows.size") == 1
   reply.text_at("windows.0.first_day")
+}
+
+// The first day of the window that has no end.
+pub fn last_window(developer: TestClient, game: Str) -> Text {
+  reply = developer.get("{game}/eligibility")
+  reply.text_at("windows.{reply.int_at("windows.size") - 1}.first_day")
 }
 
 // A season's last days for a launch, an increase, another change of price and a discount.
@@ -227,4 +234,16 @@ pub fn last_days(developer: TestClient, product: Str, season: Int = 0) -> Text {
   ["launch", "price_increase", "other_price_change", "discount_end"]
     .map(kind => reply.text_at("seasons.{season}.last_day_for.{kind}"))
     .join(" ")
+}
+
+// An offer's price, and the amount that it saves.
+pub fn deal(offer: Reply) -> (Int, Int?) {
+  saves = offer.json_at("saving") != "null"
+  (offer.int_at("price"), if saves { offer.int_at("saving.amount") } else { none })
+}
+
+// The product's status in each season.
+pub fn statuses(developer: TestClient, product: Str) -> Text {
+  reply = developer.get("{product}/eligibility")
+  List.filled_by(reply.int_at("seasons.size"), at => reply.text_at("seasons.{at}.status")).join(" ")
 }

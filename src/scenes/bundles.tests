@@ -2,8 +2,8 @@
 import tasks
 import server/scenarios
 import ../main {
-  accepted, add_bundle, add_game, book, post_bundle, refusal, set_price, sign_up, us_and_eu,
-  with_store, with_two_regions,
+  accepted, add_bundle, add_game, add_season, all_summer, book, last_window, post_bundle, refusal,
+  set_price, set_region, sign_up, statuses, us_and_eu, with_store, with_two_regions,
 }
 
 with scenarios
@@ -83,5 +83,42 @@ test "of sales of a bundle and of its game at once, exactly one is accepted" {
       () => tasks.map_index(2, i => book(ann, paths[i], ("2040-06-01", "2040-06-07"))),
     )
     expect replies.count(accepted) == 1 and ann.get(fern).int_at("sales.size") == 1
+  })
+}
+
+test "a game's sale locks its bundle out of a season, with no warning" {
+  with_store(() => {
+    add_season("Summer", all_summer)
+    ann = sign_up("ann")
+    (moss, fern) = (add_game(ann), add_game(ann))
+    bundle = add_bundle(ann, [moss, fern])
+    expect book(ann, moss, (all_summer.0, "2040-06-26")).json_at("locked_out_of") == "[]"
+    expect [moss, fern, bundle].map(product => statuses(ann, product))
+      == ["booked", "eligible", "locked_out"]
+
+    reply = ann.get("{bundle}/eligibility")
+    expect "/games/{reply.text_at("seasons.0.locked_out_by.game")}" == moss
+    expect reply.text_at("seasons.0.locked_out_by.cause") == "discount"
+  })
+}
+
+test "a bundle that's sold nowhere can have a sale, which its games wait after" {
+  with_store(() => {
+    set_region("jp", "JPY", lookback_days: 30)
+    add_season("Summer", all_summer)
+    ann = sign_up("ann")
+    games = [add_game(ann), add_game(ann, prices: [("jp", 2_000)])]
+    bundle = add_bundle(ann, games)
+    expect statuses(ann, bundle) == "eligible"
+    expect ann.get("{bundle}/eligibility").json_at("seasons.0.percent_for_saving") == `{}`
+
+    expect accepted(book(ann, bundle, all_summer))
+    for region in ["us", "jp"] {
+      expect ann.get("{bundle}/offers/{region}?day={all_summer.0}").status() == 404
+    }
+
+    for game in games {
+      expect statuses(ann, game) == "booked" and last_window(ann, game) == "2040-08-08"
+    }
   })
 }

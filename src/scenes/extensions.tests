@@ -2,19 +2,13 @@
 import tasks
 import server/scenarios { Reply, anonymous }
 import ../main {
-  accepted, add_bundle, add_game, add_season, all_autumn, all_winter, book, crash, extend, go_to,
-  last_days, log_in, march, march_sale, not_eligible, only_window, refusal, season_path,
-  set_longest_sale, set_price, set_waits, sign_up, waits_json, winter_waits, with_store,
+  accepted, add_bundle, add_game, add_season, all_autumn, all_winter, book, crash, deal, extend,
+  go_to, last_days, log_in, march, march_sale, not_eligible, only_window, refusal, season_path,
+  set_longest_sale, set_price, set_region, set_waits, sign_up, waits_json, winter_waits, with_store,
   with_winter,
 }
 
 with scenarios
-
-// An offer's price, and the amount that it saves.
-fn deal(offer: Reply) -> (Int, Int?) {
-  saves = offer.json_at("saving") != "null"
-  (offer.int_at("price"), if saves { offer.int_at("saving.amount") } else { none })
-}
 
 test "an extended sale is the same sale, and its wait counts from its new last day" {
   with_store(() => {
@@ -270,5 +264,20 @@ test "whatever fails, a bundle's sale is extended in all of its games or none" {
     // A client that got no reply tries again.
     expect accepted(extend(ann, bundle, march, "2040-03-14"))
     expect only_window(ann, fern) == "2040-04-14"
+  })
+}
+
+test "an extension is accepted even if it costs a later sale its saving" {
+  with_store(() => {
+    set_region("us", "USD", lookback_days: 60)
+    ann = sign_up("ann")
+    moss = add_game(ann, [march_sale, ("2040-05-10", "2040-05-15")])
+    in_may = "{moss}/offers/us?day=2040-05-10"
+    expect accepted(extend(ann, moss, march, "2040-03-10"))
+    expect deal(ann.get(in_may)) == (1_500, 500)
+
+    expect accepted(extend(ann, moss, march, "2040-03-11"))
+    offer = ann.get(in_may)
+    expect deal(offer) == (1_500, none) and offer.int_at("lowest_recent_price") == 1_500
   })
 }

@@ -2,8 +2,9 @@
 import server/scenarios { Reply, TestClient }
 import ../main {
   accepted, add_bundle, add_game, add_season, add_weekend_and_new_year, all_autumn, all_summer,
-  book, go_to, launch_on, log_in, not_eligible, refusal, set_price, set_region, set_waits, sign_up,
-  with_store, with_two_regions, with_winter,
+  book, extend, go_to, launch_on, log_in, march, march_sale, not_eligible, post_game, post_season,
+  refusal, set_price, set_region, set_waits, sign_up, today, with_store, with_two_regions,
+  with_winter,
 }
 
 with scenarios
@@ -130,5 +131,41 @@ test "no discount is said to have to wait until a day that a new sale wouldn't b
     set_waits(launch: 7, increase, discount: 30)
     expect harm_to_summer(launch_on(ann, moss, "2040-06-01"))
       == "launch: the launch is on 2040-06-01, {own}"
+  })
+}
+
+test "a sale that runs into several later ones is told of the one that lasts longest" {
+  with_store(() => {
+    set_waits(launch: 30, increase: 30, discount: 7)
+    ann = sign_up("ann")
+    moss = add_game(ann, [("2040-09-01", "2040-09-03"), ("2040-09-15", "2040-09-17")])
+    expect not_eligible(book(ann, moss, ("2040-08-20", "2040-09-16")), moss)
+      == "discount: there's a discount from 2040-09-15 through 2040-09-17, "
+        + "so this sale must end before 2040-09-08"
+    expect not_eligible(book(ann, moss, ("2040-08-20", "2040-09-07")), moss)
+      == "discount: there's a discount from 2040-09-01 through 2040-09-03, "
+        + "so this sale must end before 2040-08-25"
+    expect book(ann, moss, ("2040-08-20", "2040-08-25")).text_at("cause") == "later_sale"
+    expect accepted(book(ann, moss, ("2040-08-20", "2040-08-24")))
+  })
+}
+
+test "a refusal names a game only if that game stands in the way" {
+  with_store(() => {
+    ann = sign_up("ann")
+    moss = add_game(ann, [march_sale])
+    for reply in [set_price(ann, moss, "us", today, 2_500), launch_on(ann, moss, today)] {
+      expect refusal(reply) == "too_late" and "/games/{reply.text_at("game")}" == moss
+    }
+
+    for (reply, code) in [
+      (post_game(ann, "2027-02-28"), "too_late"),
+      (post_season(log_in("staff"), "Now", (today, today)), "too_late"),
+      (extend(ann, moss, march, "2040-03-06"), "too_short"),
+      (extend(ann, moss, march, "2040-03-31"), "too_long"),
+      (book(ann, moss, ("2040-03-05", "2040-04-30")), "too_long"),
+    ] {
+      expect refusal(reply) == code and not reply.body.contains(`"game"`)
+    }
   })
 }

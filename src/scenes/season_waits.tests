@@ -2,16 +2,11 @@
 import server/scenarios { TestClient }
 import ../main {
   accepted, add_bundle, add_game, add_weekend_and_new_year, all_autumn, all_winter, book, crash,
-  go_to, log_in, refusal, season_path, set_price, set_waits, sign_up, waits_json, waits_of,
-  winter_waits, with_winter,
+  go_to, last_window, log_in, refusal, season_path, set_price, set_waits, sign_up, statuses,
+  waits_json, waits_of, winter_waits, with_winter,
 }
 
 with scenarios
-
-fn statuses(developer: TestClient, product: Str) -> Text {
-  reply = developer.get("{product}/eligibility")
-  List.filled_by(reply.int_at("seasons.size"), at => reply.text_at("seasons.{at}.status")).join(" ")
-}
 
 test "only a sale that's wholly within a season has its waits" {
   with_winter(() => {
@@ -114,9 +109,8 @@ test "a bundle gets a season's waits, and its games have the store's afterwards"
     expect statuses(ann, bundle) == "locked_out eligible"
     expect accepted(book(ann, bundle, all_winter))
     for game in games {
-      reply = ann.get("{game}/eligibility")
-      expect reply.text_at("seasons.1.status") == "booked"
-      expect reply.text_at("windows.{reply.int_at("windows.size") - 1}.first_day") == "2041-01-30"
+      expect ann.get("{game}/eligibility").text_at("seasons.1.status") == "booked"
+      expect last_window(ann, game) == "2041-01-30"
     }
   })
 }

@@ -1,8 +1,8 @@
 // What a product costs on a day, and the saving that it advertises.
 import server/scenarios { anonymous, kill, start, wait }
 import ../main {
-  accepted, add_bundle, add_game, book, go_to, sign_up, today, us_and_eu, with_store,
-  with_two_regions,
+  accepted, add_bundle, add_game, all_summer, book, deal, go_to, march_sale, set_price, set_region,
+  sign_up, today, us_and_eu, with_store, with_two_regions,
 }
 
 with scenarios
@@ -60,5 +60,35 @@ test "each region measures a saving over its own lookback period" {
 
     go_to("2040-05-15")
     expect anonymous().get("/store/eu{bundle}").int_at("lowest_recent_price") == 3_240
+  })
+}
+
+test "a new lookback period applies to a sale that's running" {
+  with_store(() => {
+    window = "/store/us{add_game(sign_up("ann"), [march_sale, ("2040-04-10", "2040-04-15")])}"
+    go_to("2040-04-12")
+    expect deal(anonymous().get(window)) == (1_500, 500)
+    set_region("us", "USD", lookback_days: 33)
+    expect deal(anonymous().get(window)) == (1_500, 500)
+
+    set_region("us", "USD", lookback_days: 34)
+    offer = anonymous().get(window)
+    expect deal(offer) == (1_500, none) and offer.int_at("lowest_recent_price") == 1_500
+  })
+}
+
+test "a cut changes an accepted sale's price, and adds to its saving if it's on the first day" {
+  with_store(() => {
+    ann = sign_up("ann")
+    moss = add_game(ann, [all_summer])
+    first_day = "{moss}/offers/us?day={all_summer.0}"
+    expect accepted(set_price(ann, moss, "us", "2040-06-10", 1_000))
+    early = ann.get(first_day)
+    expect deal(early) == (750, 250) and early.int_at("saving.percent") == 25
+
+    expect accepted(ann.delete("{moss}/prices/us/2040-06-10"))
+    expect accepted(set_price(ann, moss, "us", all_summer.0, 1_000))
+    late = ann.get(first_day)
+    expect deal(late) == (750, 1_250) and late.int_at("saving.percent") == 62
   })
 }

@@ -131,3 +131,19 @@ test "of two seasons that overlap and are given waits at once, exactly one has t
     expect replies.count(accepted) == 1 and listed_waits().count(waits => waits == "null") == 1
   })
 }
+
+test "a season that's over isn't listed, but keeps one that it overlaps from having waits" {
+  with_store(() => {
+    add_season("Opening", (all_winter.0, "2040-12-18"))
+    add_season("Winter", all_winter)
+    opening = waits_of("Opening")
+    expect accepted(log_in("staff").put(opening, winter_waits))
+
+    go_to("2040-12-19")
+    (staff, listed) = (log_in("staff"), anonymous().get("/seasons"))
+    expect listed.int_at("seasons.size") == 1 and listed.text_at("seasons.0.name") == "Winter"
+    expect refusal(staff.put(waits_of("Winter"), winter_waits)) == "seasons_overlap"
+    expect staff.delete(opening).status() == 204
+    expect accepted(staff.put(waits_of("Winter"), winter_waits))
+  })
+}
