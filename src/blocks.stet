@@ -1,102 +1,115 @@
 // Every reason that a sale can't run is a stretch of time that it mustn't touch.
-import ./days { Day, Span, final_day }
+import ./days { Day, Span }
 import ./policy { SeasonWaits, WaitPolicy, Waits }
 
-pub type Cause =
-  | past
+// A block has no waits of its own, so those of the sale that's tried against it say when it ends.
+// Each accepted sale makes two, and `end_before` is the day before which earlier sales must end.
+pub type Block =
+  | past(today: Day)
   | launch(Day)
   | increase(region: Text, day: Day)
-  | first_price(region: Text, day: Day)  // After the launch, it's waited for as an increase is.
-  | price_change(region: Text, day: Day)  // A price can't change partway through a sale.
-  | same_price(region: Text, day: Day)  // Nor can it be set again.
-  | discount(span: Span, end_before: Int)  // A sale, its wait, and when earlier ones must end.
-  | later_sale(Span)  // The days that an accepted sale needs to have free before it.
+  | first_price(region: Text, day: Day)      // After the launch, it's waited for as an increase is.
+  | price_change(region: Text, day: Day)     // A price can't change partway through a sale.
+  | same_price(region: Text, day: Day)       // Nor can it be set again.
+  | later_sale(span: Span, end_before: Int)  // The days that a sale needs to have free before it.
+  | discount(span: Span, end_before: Int)    // A sale's own days, and the wait after them.
 
-// The time from the start of `from` to the start of `until`. If they're the same, it's just that
-// midnight, and a sale may run on either side of it.
-pub data Block { from: Int, until: Int, cause: Cause } where from <= until and from <= final_day
+// The block begins as this day does.
+pub fn Block.from(self) -> Int {
+  match self {
+    :past(_) | :launch(_) => 0
+    :increase(_, day) | :first_price(_, day) | :price_change(_, day) | :same_price(_, day) => day
+    :later_sale(_, end_before) => end_before
+    :discount(span, _) => span.first
+  }
+}
 
-pub fn Block.stops(self, span: Span) -> Bool { span.first < @until and @from <= span.last }
+// For a sale with these waits, it ends as this day begins. If that's `from`, it's just that
+// midnight, and the sale may run on either side of it.
+pub fn Block.until(self, waits: Waits) -> Int {
+  match self {
+    :past(today) => today + 1
+    :launch(day) => day + waits.after_launch
+    :increase(_, day) | :first_price(_, day) => day + waits.after_increase
+    :price_change(_, day) | :same_price(_, day) => day
+    :later_sale(span, _) => span.first
+    :discount(span, _) => span.last + 1 + waits.after_discount
+  }
+}
 
-// The same for an accepted sale that's extended to these days. It may have begun, and it waits only
-// for the discounts before it.
-pub fn Block.stops_longer(self, span: Span) -> Bool {
-  @stops(span) and match @cause {
-    :past => false
+// Whether it stops a new sale that has these days and waits.
+pub fn Block.stops(self, span: Span, waits: Waits) -> Bool {
+  span.first < @until(waits) and @from() <= span.last
+}
+
+// The same for a sale that takes the place of the accepted one with the same first day, as its
+// extension does. It may have begun, and it waits only for the discounts before it.
+pub fn Block.stops_replacement(self, span: Span, waits: Waits) -> Bool {
+  @stops(span, waits) and match self {
+    :past(_) => false
     :discount(other, _) => other.first < span.first
     else => true
   }
 }
 
 // The day from which the wait after it is counted, if it has one.
-pub fn Cause.wait_begins(self) -> Int? {
+fn Block.wait_begins(self) -> Int? {
   match self {
     :launch(day) | :increase(_, day) | :first_price(_, day) => day
     :discount(span, _) => span.last + 1
-    :past | :price_change(_, _) | :same_price(_, _) | :later_sale(_) => none
+    :past(_) | :price_change(_, _) | :same_price(_, _) | :later_sale(_, _) => none
   }
 }
 
-// What `until` would be for a sale with these waits.
-pub fn Block.until_under(self, waits: Waits) -> Int {
-  match @cause {
-    :launch(day) => day + waits.after_launch
-    :increase(_, day) | :first_price(_, day) => day + waits.after_increase
-    :discount(span, _) => span.last + 1 + waits.after_discount
-    :past | :price_change(_, _) | :same_price(_, _) | :later_sale(_) => @until
-  }
-}
-
-pub spec fn Block.stops_under(self, waits: Waits, span: Span) -> Bool {
-  @from <= span.last and span.first < @until_under(waits)
-}
-
-// When a block that has the store's waits ends for the sales within a season. Their waits reach
-// back to the season's first day, so only one that has begun by then is any shorter.
-pub fn Block.until_in(self, season: SeasonWaits) -> Int {
-  if @cause.wait_begins() is some(day) and day <= season.span.first {
-    min(@until, @until_under(season.waits))
+// The first day on which a sale within the season has waited for it. Such a sale's waits reach back
+// to the season's first day, so only one that has begun by then is shorter than the `store`'s.
+pub fn Block.until_in_season(self, season: SeasonWaits, store: Waits) -> Int {
+  if @wait_begins() is some(day) and day <= season.span.first {
+    min(@until(store), @until(season.waits))
   } else {
-    @until
+    @until(store)
   }
 }
 
-pub spec fn Block.stops_in(self, season: SeasonWaits, span: Span) -> Bool {
-  @from <= span.last and span.first < @until_in(season)
-}
-
-// The first day on which any new sale has waited for the block's cause. It's when the store's wait
-// ends, unless a season lets one begin sooner.
+// The first day on which any new sale has waited for it. It's when the store's wait ends, unless a
+// season lets one begin sooner.
 pub fn Block.first_chance(self, policy: WaitPolicy, today: Day) -> Int {
   claim every span: Span {
-    if today < span.first < result { span.first < @until_under(policy.waits_for(span)) }
+    if today < span.first < result { span.first < @until(policy.waits_for(span)) }
   }
 
-  claim result <= @until_under(policy.store)
-  claim if result < @until_under(policy.store) {
+  claim result <= @until(policy.store)
+  claim if result < @until(policy.store) {
     Day.of(result) is some(day)
       and day > today
-      and day >= @until_under(policy.waits_for(Span { first: day, last: day }))
+      and day >= @until(policy.waits_for(Span { first: day, last: day }))
   }
 
-  usual = Block { ..self, until: @until_under(policy.store) }
-  var soonest = usual.until
+  var soonest = @until(policy.store)
   for season in policy.seasons {
-    day = max(usual.until_in(season), max(season.span.first, today + 1))
+    day = max(@until_in_season(season, policy.store), max(season.span.first, today + 1))
     if day <= season.span.last { soonest = min(soonest, day) }
   }
 
   soonest
 }
 
-// Of the blocks that stop a sale, returns the one that lasts longest.
-pub fn obstacle(blocks: [Block], span: Span) -> Block? {
-  claim (result is none) == not blocks.any(block => block.stops(span))
+// Of the blocks that stop a new sale, returns the one that lasts longest.
+pub fn obstacle(blocks: [Block], span: Span, waits: Waits) -> Block? {
+  claim (result is none) == not blocks.any(block => block.stops(span, waits))
   claim if result is some(found) {
-    blocks.has(found) and found.stops(span) and every block in blocks {
-      if block.stops(span) { block.until <= found.until }
+    blocks.has(found) and found.stops(span, waits) and every block in blocks {
+      if block.stops(span, waits) { block.until(waits) <= found.until(waits) }
     }
   }
 
-  blocks.filter(block => block.stops(span)).max_by(block => block.until)
+  // A block that stops the sale ends after its first day. This copies none of the others.
+  var longest: Int? = none, until: Int = span.first
+  for at, block in blocks {
+    if block.until(waits) > until and block.from() <= span.last {
+      (longest, until) = (at, block.until(waits))
+    }
+  }
+
+  blocks[try longest]
 }

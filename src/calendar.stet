@@ -3,7 +3,7 @@
 part proofs/calendar
 
 import server/store
-import ./blocks { Block, Cause, obstacle }
+import ./blocks { Block, obstacle }
 import ./days { Day, Span }
 import ./history { is_extension, keeps_history, keeps_sales }
 import ./policy { WaitPolicy, Waits }
@@ -183,11 +183,11 @@ pub type SaleEdit = withdraw | extend
 
 pub type Refusal =
   | too_late(earliest: Int)
-  | blocked(sale: Span, by: Block)  // The sale that was asked for can't run then.
+  | blocked(sale: Sale, by: Block)  // The sale that was asked for can't run then.
   | too_long(limit: Int)
   | too_short(last: Day)  // The sale already runs through `last`.
-  | cannot_extend(to: Span, by: Block)
-  | invalidates(sale: Span, by: Block)
+  | cannot_extend(to: Sale, by: Block)
+  | invalidates(sale: Sale, by: Block)
   | already_launched
   | launch_price(region: Text, day: Day)  // An earlier launch would come before this price.
   | no_such_price
@@ -218,64 +218,46 @@ pub fn Calendar.new(launch: Day, amounts: Map<Text, Amount>, today: Day) -> Cale
   Calendar { launch, prices }
 }
 
-fn launch_block(launch: Day, waits: Waits) -> Block {
-  Block { from: 0, until: launch + waits.after_launch, cause: :launch(launch) }
-}
-
-fn price_block(region: Str, list: PriceList, at: Int, launch: Day, waits: Waits) -> Block {
+fn price_block(region: Str, list: PriceList, at: Int, launch: Day) -> Block {
   require 0 <= at < list.changes.size
-  claim describes_price(result, region, list, launch, waits)
+  claim every waits: Waits { describes_price(result, region, list, launch, waits) }
 
   day = list.changes[at].day
-  cause: Cause = if list.is_increase(at, launch) {
+  if list.is_increase(at, launch) {
     if at == 0 { :first_price(region, day) } else { :increase(region, day) }
   } else if at > 0 and list.changes[at].amount == list.changes[at - 1].amount {
     :same_price(region, day)
   } else {
     :price_change(region, day)
   }
-
-  Block { from: day, until: list.wait_ends(at, launch, waits), cause }
 }
 
-// All that stands in the way of a new sale, under the policy `waits`.
-pub fn Calendar.blocks(self, waits: Waits, today: Day) -> List<Block> {
+// All that can stand in the way of a sale.
+pub fn Calendar.blocks(self, today: Day) -> List<Block> {
   claim every sale: Sale {
-    if sale.waits == waits {
-      @allows(sale, today) == not result.any(block => block.stops(sale.span))
+    @allows(sale, today) == not result.any(block => block.stops(sale.span, sale.waits))
+  }
+
+  claim every sale: Sale {
+    if @sales.any(was => was.span.first == sale.span.first) {
+      @allows_instead(sale)
+        == not result.any(block => block.stops_replacement(sale.span, sale.waits))
     }
   }
 
-  claim every sale: Sale {
-    @allows(sale, today) == not result.any(block => block.stops_under(sale.waits, sale.span))
+  claim every block in result {
+    every waits: Waits { is_true_of(block, self, waits, today) }
   }
 
-  claim every sale: Sale {
-    if sale.waits == waits and @sales.any(was => was.span.first == sale.span.first) {
-      @allows_instead(sale) == not result.any(block => block.stops_longer(sale.span))
-    }
-  }
-
-  claim every block in result { is_true_of(block, self, waits, today) }
-  claim every block in result { block.until == block.until_under(waits) }
-
-  var found: List<Block> = [
-    Block { from: 0, until: today + 1, cause: :past },
-    launch_block(@launch, waits),
-  ]
+  var found: List<Block> = [:past(today), :launch(@launch)]
   for region, list in @prices {
-    for at in 0..list.changes.size { found.push(price_block(region, list, at, @launch, waits)) }
+    for at in 0..list.changes.size { found.push(price_block(region, list, at, @launch)) }
   }
 
   for sale in @sales {
-    Span { first, last } = sale.span
-    end_before = first - sale.waits.after_discount
-    found.push(Block { from: end_before, until: first, cause: :later_sale(sale.span) })
-    found.push(Block {
-      from: first,
-      until: last + 1 + waits.after_discount,
-      cause: :discount(sale.span, end_before),
-    })
+    end_before = sale.span.first - sale.waits.after_discount
+    found.push(:later_sale(sale.span, end_before))
+    found.push(:discount(sale.span, end_before))
   }
 
   found
@@ -287,8 +269,8 @@ pub fn Calendar.book(edit self, sale: Sale, today: Day) {
   claim if succeeds { is_permutation(@sales, old @sales + [sale]) }
   claim if fails Refusal(why) { stops_sale(why, old self, sale, today) }
 
-  if obstacle(@blocks(sale.waits, today), sale.span) is some(block) {
-    fail Refusal.blocked(sale.span, by: block)
+  if obstacle(@blocks(today), sale.span, sale.waits) is some(block) {
+    fail Refusal.blocked(sale, by: block)
   }
 
   @sales.insert(@sales.partition_point(other => other.span.first < sale.span.first), sale)
@@ -395,9 +377,9 @@ pub fn Calendar.extend(edit self, sale: Sale, longer: Sale, today: Day) {
   }
 
   at = @sales.find(sale) else fail Refusal.no_such_sale
-  in_the_way = @blocks(longer.waits, today).filter(block => block.stops_longer(longer.span))
-  if in_the_way.min_by(block => block.from) is some(block) {
-    fail Refusal.cannot_extend(to: longer.span, by: block)
+  in_the_way = @blocks(today).filter(block => block.stops_replacement(longer.span, longer.waits))
+  if in_the_way.min_by(block => block.from()) is some(block) {
+    fail Refusal.cannot_extend(to: longer, by: block)
   }
 
   @sales[at] = longer
@@ -412,7 +394,7 @@ fn check_prices(sales: [Sale], region: Str, list: PriceList, launch: Day) {
     for at in 0..list.changes.size {
       if sale.span.first < list.wait_ends(at, launch, sale.waits)
           and list.changes[at].day <= sale.span.last {
-        fail Refusal.invalidates(sale.span, by: price_block(region, list, at, launch, sale.waits))
+        fail Refusal.invalidates(sale, by: price_block(region, list, at, launch))
       }
     }
   }
@@ -528,9 +510,9 @@ pub fn Calendar.move_launch(edit self, launch: Day, today: Day) {
     }
   }
 
+  block = Block.launch(launch)
   for sale in @sales {
-    block = launch_block(launch, sale.waits)
-    if block.stops(sale.span) { fail Refusal.invalidates(sale.span, by: block) }
+    if block.stops(sale.span, sale.waits) { fail Refusal.invalidates(sale, by: block) }
   }
 
   @launch = launch

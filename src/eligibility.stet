@@ -1,7 +1,7 @@
 // The dates on which a product may be discounted.
 part proofs/eligibility
 
-import ./blocks { Block }
+import ./blocks { Block, obstacle }
 import ./calendar { Calendar, Sale }
 import ./days { Day, Span, final_day }
 import ./policy { SeasonWaits, WaitPolicy, Waits }
@@ -12,56 +12,76 @@ pub spec fn fits_in(span: Span, windows: [Span]) -> Bool {
   any window in windows { window.first <= span.first and span.last <= window.last }
 }
 
-// The stretches of days between the blocks, in order.
-fn gaps(blocks: [Block]) -> List<Span> {
+// The time that a block takes up, from the start of `from` to the start of `until`.
+data Stretch { from: Int, until: Int } where from <= until and from <= final_day
+
+fn Stretch.meets(self, span: Span) -> Bool { span.first < @until and @from <= span.last }
+
+// Each block's stretch under the store's waits. No new sale has longer ones, so these quickly rule
+// out most of the blocks for each of many seasons.
+fn usual_stretches(blocks: [Block], store: Waits) -> List<Stretch> {
+  claim are_stretches_of(blocks, store, result)
+
+  blocks.map(block => Stretch { from: block.from(), until: block.until(store) })
+}
+
+// The days between the stretches, in order.
+fn gaps(stretches: [Stretch]) -> List<Span> {
   claim every span: Span {
-    fits_in(span, result) == not blocks.any(block => block.stops(span))
+    fits_in(span, result) == not stretches.any(stretch => stretch.meets(span))
   }
 
   claim every at in 1..result.size { result[at - 1].last < result[at].first }
 
-  in_order = blocks.sorted_by(block => block.from)
+  in_order = stretches.sorted_by(stretch => stretch.from)
   var found = List<Span>(), free_from = 0
-  for at, block in in_order {
+  for at, stretch in in_order {
     invariant every gap in found {
       every i in at..in_order.size { gap.last < in_order[i].from }
     }
 
     invariant every span: Span {
       (fits_in(span, found) or free_from <= span.first)
-        == not in_order[..at].any(done => done.stops(span))
+        == not in_order[..at].any(done => done.meets(span))
     }
 
-    if free_from < block.from { found.push(Span { first: free_from, last: block.from - 1 }) }
-    free_from = max(free_from, block.until)
+    if free_from < stretch.from {
+      found.push(Span { first: free_from, last: stretch.from - 1 })
+    }
+
+    free_from = max(free_from, stretch.until)
   }
 
   if free_from <= final_day { found.push(Span { first: free_from, last: final_day }) }
   found
 }
 
-// The same for the sales within a season, given the blocks that have the store's waits.
-fn gaps_in(season: SeasonWaits, blocks: [Block]) -> List<Span> {
+// The days between the blocks, for the sales within a season.
+fn gaps_in(season: SeasonWaits, store: Waits, blocks: [Block], usual: [Stretch]) -> List<Span> {
+  proved require are_stretches_of(blocks, store, usual)
   claim every span: Span {
     fits_in(span, result)
-      == (season.span.covers(span) and not blocks.any(block => block.stops_in(season, span)))
+      == (season.span.covers(span)
+        and not blocks.any(block => stops_within(season, store, block, span)))
   }
 
   // There may be thousands of earlier blocks for each season, so they aren't copied or sorted.
-  var opens: Int = season.span.first, during = List<Block>()
-  for at, block in blocks {
+  var opens: Int = season.span.first, during = List<Stretch>()
+  for at, Stretch { from, until } in usual {
     invariant opens >= season.span.first
     invariant every span: Span {
       if season.span.covers(span) {
-        (span.first < opens or during.any(later => later.stops(span)))
-          == blocks[..at].any(done => done.stops_in(season, span))
+        (span.first < opens or during.any(later => later.meets(span)))
+          == blocks[..at].any(done => stops_within(season, store, done, span))
       }
     }
 
-    if block.from <= season.span.first {
-      if block.until > opens { opens = max(opens, block.until_in(season)) }
-    } else if block.from <= season.span.last {
-      during.push(Block { ..block, until: block.until_in(season) })
+    if from <= season.span.first {
+      if until > opens {
+        opens = max(opens, blocks[at].until_in_season(season, store))
+      }
+    } else if from <= season.span.last {
+      during.push(Stretch { from, until: blocks[at].until_in_season(season, store) })
     }
   }
 
@@ -107,24 +127,26 @@ pub fn windows(product: Product, policy: WaitPolicy, today: Day) -> List<Span> {
 
   claim are_staggered(result)
 
-  all = product.items.flat_map(item => item.calendar.blocks(policy.store, today))
+  all = product.items.flat_map(item => item.calendar.blocks(today))
+  stretches = usual_stretches(all, policy.store)
   to_come = policy.seasons.filter(season => season.span.last > today)
-  usual = gaps(all)
-  seasonal = to_come.flat_map(season => gaps_in(season, all))
+  usual = gaps(stretches)
+  seasonal = to_come.flat_map(season => gaps_in(season, policy.store, all, stretches))
   prove every sale: Sale {
     (every item in product.items { item.calendar.allows(sale, today) })
-      == not all.any(block => block.stops_under(sale.waits, sale.span))
+      == not all.any(block => block.stops(sale.span, sale.waits))
   }
 
   prove every span: Span {
     fits_in(span, seasonal) == any season in to_come {
-      season.span.covers(span) and not all.any(block => block.stops_in(season, span))
+      season.span.covers(span)
+        and not all.any(block => stops_within(season, policy.store, block, span))
     }
   }
 
   prove every span: Span {
     (fits_in(span, usual) or fits_in(span, seasonal))
-      == not all.any(block => block.stops_under(policy.waits_for(span), span))
+      == not all.any(block => block.stops(span, policy.waits_for(span)))
   } by {
     sale = Sale { span, percent: 1, waits: policy.waits_for(span) }
     prove span.first > today or not product.items[0].calendar.allows(sale, today)
@@ -136,40 +158,29 @@ pub fn windows(product: Product, policy: WaitPolicy, today: Day) -> List<Span> {
 
 pub data Obstacle { game: Text, block: Block }
 
-// Each game's id and its blocks under the store's waits, kept so that many spans can be tried
-// against them.
+// Each game's id and its blocks, kept so that many spans can be tried against them.
 pub type Obstacles { policy: WaitPolicy, games: List<(Text, List<Block>)> }
 
 pub fn Obstacles.new(product: Product, policy: WaitPolicy, today: Day) -> Obstacles {
-  games = product.items.map(item => (copy item.id, item.calendar.blocks(policy.store, today)))
+  games = product.items.map(item => (copy item.id, item.calendar.blocks(today)))
   Obstacles { policy, games }
 }
 
-// As `blocks.obstacle`, for a sale whose `waits` may be shorter than those of the blocks.
-fn obstacle_under(waits: Waits, blocks: [Block], span: Span) -> Block? {
-  claim (result is none) == not is_stopped(span, waits, blocks)
-  claim if result is some(found) { found.stops(span) and is_retimed(found, blocks, waits) }
-
-  found = try blocks
-    .filter(block => block.stops(span) and span.first < block.until_under(waits))
-    .max_by(block => block.until_under(waits))
-  Block { ..found, until: found.until_under(waits) }
-}
-
-// Of all that stops a sale of the product on these days, returns what lasts longest.
+// Of all that stops a new sale of the product on these days, returns what lasts longest.
 pub fn Obstacles.longest(self, span: Span) -> Obstacle? {
-  claim (result is none)
-    == every entry in @games { not is_stopped(span, @policy.waits_for(span), entry.1) }
+  claim (result is none) == every entry in @games {
+    not entry.1.any(block => block.stops(span, @policy.waits_for(span)))
+  }
+
   claim if result is some(found) {
-    found.block.stops(span) and any entry in @games {
-      entry.0 == found.game and is_retimed(found.block, entry.1, @policy.waits_for(span))
-    }
+    found.block.stops(span, @policy.waits_for(span))
+      and any entry in @games { entry.0 == found.game and entry.1.has(found.block) }
   }
 
   waits = @policy.waits_for(span)
   @games
-    .filter_map(((game, all)) => Obstacle { game, block: try obstacle_under(waits, all, span) })
-    .max_by(found => found.block.until)
+    .filter_map(((game, all)) => Obstacle { game, block: try obstacle(all, span, waits) })
+    .max_by(found => found.block.until(waits))
 }
 
 // A developer is given a reason exactly when a sale would be refused, and it's true of the game
@@ -181,7 +192,7 @@ pub proof fn obstacles_are_true(product: Product, policy: WaitPolicy, sale: Sale
   }
 
   claim if Obstacles(product, policy, today).longest(sale.span) returns some(found) {
-    found.block.stops(sale.span) and any item in product.items {
+    found.block.stops(sale.span, sale.waits) and any item in product.items {
       item.id == found.game and is_true_of(found.block, item.calendar, sale.waits, today)
     }
   }

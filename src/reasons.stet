@@ -7,7 +7,9 @@ import ./policy { Waits }
 import ./prices { PriceList }
 
 pub spec fn describes_launch(block: Block, launch: Day, waits: Waits) -> Bool {
-  block.cause == :launch(launch) and block.from == 0 and block.until == launch + waits.after_launch
+  block == :launch(launch)
+    and block.from() == 0
+    and block.until(waits) == launch + waits.after_launch
 }
 
 // The block names the region and the day of a change in its list, says rightly what the price does
@@ -24,7 +26,7 @@ pub spec fn describes_price(
     went_up = change.day > launch and at > 0 and list.changes[at - 1].amount < change.amount
     is_same = at > 0 and list.changes[at - 1].amount == change.amount
     wait = if is_first or went_up { waits.after_increase } else { 0 }
-    block.from == change.day and block.until == change.day + wait and match block.cause {
+    block.from() == change.day and block.until(waits) == change.day + wait and match block {
       :increase(named, day) => went_up and named == region and day == change.day
       :first_price(named, day) => is_first and named == region and day == change.day
       :same_price(named, day) => is_same and named == region and day == change.day
@@ -38,8 +40,8 @@ pub spec fn describes_price(
 // What the block names is in the calendar, and its dates are those that follow from that for a new
 // sale under `waits`.
 pub spec fn is_true_of(block: Block, calendar: Calendar, waits: Waits, today: Day) -> Bool {
-  match block.cause {
-    :past => block.from == 0 and block.until == today + 1
+  match block {
+    :past(_) => block.from() == 0 and block.until(waits) == today + 1
     :launch(_) => describes_launch(block, calendar.launch, waits)
     :increase(region, _)
       | :first_price(region, _)
@@ -49,22 +51,23 @@ pub spec fn is_true_of(block: Block, calendar: Calendar, waits: Waits, today: Da
     :discount(span, end_before) => any sale in calendar.sales {
       sale.span == span
         and end_before == span.first - sale.waits.after_discount
-        and block.from == span.first
-        and block.until == span.last + 1 + waits.after_discount
+        and block.from() == span.first
+        and block.until(waits) == span.last + 1 + waits.after_discount
     }
-    :later_sale(span) => any sale in calendar.sales {
+    :later_sale(span, end_before) => any sale in calendar.sales {
       sale.span == span
-        and block.from == span.first - sale.waits.after_discount
-        and block.until == span.first
+        and end_before == span.first - sale.waits.after_discount
+        and block.from() == span.first - sale.waits.after_discount
+        and block.until(waits) == span.first
     }
   }
 }
 
 // The refusal gives a true reason that stops this sale.
 pub spec fn stops_sale(refusal: Refusal, calendar: Calendar, sale: Sale, today: Day) -> Bool {
-  refusal is :blocked(span, block)
-    and span == sale.span
-    and block.stops(span)
+  refusal is :blocked(named, block)
+    and named == sale
+    and block.stops(sale.span, sale.waits)
     and is_true_of(block, calendar, sale.waits, today)
 }
 
@@ -76,14 +79,14 @@ pub spec fn stops_extension(
   longer: Sale,
   today: Day,
 ) -> Bool {
-  refusal is :cannot_extend(span, block)
-    and span == longer.span
-    and block.stops(span)
+  refusal is :cannot_extend(named, block)
+    and named == longer
+    and block.stops(longer.span, longer.waits)
     and is_true_of(block, calendar, longer.waits, today)
-    and match block.cause {
-      :past => false
-      :discount(other, _) => other.last < span.first
-      :later_sale(other) => other.first > span.first
+    and match block {
+      :past(_) => false
+      :discount(other, _) => other.last < longer.span.first
+      :later_sale(other, _) => other.first > longer.span.first
       else => true
     }
 }
@@ -96,16 +99,18 @@ pub spec fn blames_price(
   list: PriceList,
   launch: Day,
 ) -> Bool {
-  refusal is :invalidates(span, block) and block.stops(span) and any sale in sales {
-    sale.span == span and describes_price(block, region, list, launch, sale.waits)
-  }
+  refusal is :invalidates(sale, block)
+    and sales.has(sale)
+    and block.stops(sale.span, sale.waits)
+    and describes_price(block, region, list, launch, sale.waits)
 }
 
 // The refusal names one of the sales, which this launch would stop.
 pub spec fn blames_launch(refusal: Refusal, sales: [Sale], launch: Day) -> Bool {
-  refusal is :invalidates(span, block) and block.stops(span) and any sale in sales {
-    sale.span == span and describes_launch(block, launch, sale.waits)
-  }
+  refusal is :invalidates(sale, block)
+    and sales.has(sale)
+    and block.stops(sale.span, sale.waits)
+    and describes_launch(block, launch, sale.waits)
 }
 
 // The refusal names a price that's dated after this launch, and no later than the game's.

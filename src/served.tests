@@ -154,7 +154,7 @@ pub fn Served.take_step(edit self, step: Step) {
     expect reply.text_at("error")
       == json.parse(expected.bytes() else panic("it isn't streamed")).at("error").text()
     if refused.refusal is :blocked(sale, block) {
-      @check_message(reply.text_at("message"), block, sale)
+      @check_message(reply.text_at("message"), block, sale.span)
     }
 
     if refused.game is some(game) { expect reply.text_at("game") == served_id(@games, game) }
@@ -199,16 +199,16 @@ fn Served.check_obstacle(self, reply: Reply, path: Str, obstacle: Obstacle, sale
 }
 
 fn Served.check_message(self, message: Str, block: Block, sale: Span) {
-  Block { from, until, cause } = block
-  expect message.ends_with(match cause {
-    :past => date(until)
+  expect message.ends_with(match block {
+    :past(_) => date(@world.today + 1)
     :launch(day) => @wait_text(day, rules => rules.launch)
     :increase(_, day) | :first_price(_, day) if day > sale.first => "partway through a sale"
     :increase(_, day) | :first_price(_, day) => @wait_text(day, rules => rules.increase)
     :discount(span, end_before) if span.first > sale.first => "must end before {date(end_before)}"
     :discount(span, _) => @wait_text(span.last + 1, rules => rules.discount)
-    :later_sale(_) => date(from)
-    :price_change(_, _) | :same_price(_, _) => "{date(from)}, which can't be partway through a sale"
+    :later_sale(_, end_before) => date(end_before)
+    :price_change(_, day) | :same_price(_, day) =>
+      "{date(day)}, which can't be partway through a sale"
   })
 }
 

@@ -48,7 +48,7 @@ fn span_text(span: Span) -> Text { "from {date_of(span.first)} through {date_of(
 
 // Why a new sale can't run on these days.
 pub fn reason(block: Block, sale: Span, policy: WaitPolicy, today: Day) -> Reason {
-  (soonest, usual) = (block.first_chance(policy, today), block.until_under(policy.store))
+  (soonest, usual) = (block.first_chance(policy, today), block.until(policy.store))
   var waiting = "so no discount may begin until {date_of(soonest)}"
   if soonest < usual {
     waiting += ", and before {date_of(usual)} only one wholly within a season whose waits allow it"
@@ -61,41 +61,42 @@ pub fn reason(block: Block, sale: Span, policy: WaitPolicy, today: Day) -> Reaso
 // every discount's if a new sale in its place would be told that day, and nothing else stops one.
 fn harm_to_sale(
   block: Block,
-  sale: Span,
+  sale: Sale,
   calendar: Calendar,
   policy: WaitPolicy,
   today: Day,
 ) -> Reason {
-  until = date_of(block.until)
-  speaks_for_all = block.first_chance(policy, today) == block.until
-    and not calendar.blocks(policy.waits_for(sale), today).any(other => other.stops_longer(sale))
+  until = date_of(block.until(sale.waits))
+  waits = policy.waits_for(sale.span)
+  speaks_for_all = block.first_chance(policy, today) == block.until(sale.waits)
+    and not calendar.blocks(today).any(other => other.stops_replacement(sale.span, waits))
   if speaks_for_all {
-    described(block, sale, "so no discount may begin until {until}")
+    described(block, sale.span, "so no discount may begin until {until}")
   } else {
-    described(block, sale, "and this sale's own wait would last until {until}")
+    described(block, sale.span, "and this sale's own wait would last until {until}")
   }
 }
 
 // Why an accepted sale can't be extended to these days. It has waited for all that came before it,
 // so any of that only stands in its way if it now has to wait longer.
-fn bar_to_extension(block: Block, sale: Span) -> Reason {
+fn bar_to_extension(block: Block, sale: Sale) -> Reason {
   described(
     block,
-    sale,
+    sale.span,
     "and the sale's shorter waits don't cover the extra days, "
-      + "so its wait would last until {date_of(block.until)}",
+      + "so its wait would last until {date_of(block.until(sale.waits))}",
   )
 }
 
 // If the sale has to wait for the block's cause, the sentence ends with `waiting`. It doesn't wait
 // for one that comes after its first day, and only has to end sooner.
 fn described(block: Block, sale: Span, waiting: Str) -> Reason {
-  (from, until) = (date_of(block.from), date_of(block.until))
-  comes_later = block.from > sale.first
+  from = date_of(block.from())
+  comes_later = block.from() > sale.first
   partway = "which can't be partway through a sale"
   after_rise = if comes_later { partway } else { waiting }
-  (cause, message): (Text, Text) = match block.cause {
-    :past => ("past", "the earliest that a new discount may begin is {until}")
+  (cause, message): (Text, Text) = match block {
+    :past(today) => ("past", "the earliest that a new discount may begin is {date_of(today + 1)}")
     :launch(day) => ("launch", "the launch is on {date_of(day)}, {waiting}")
     :increase(region, _) =>
       ("price_increase", "the price in {region} rises on {from}, {after_rise}")
@@ -112,7 +113,7 @@ fn described(block: Block, sale: Span, waiting: Str) -> Reason {
       "there's a discount {span_text(span)}, so this sale must end before {date_of(end_before)}",
     )
     :discount(span, _) => ("discount", "there's a discount {span_text(span)}, {waiting}")
-    :later_sale(span) =>
+    :later_sale(span, _) =>
       ("later_sale", "the sale {span_text(span)} needs other discounts to end before {from}")
   }
 
@@ -135,7 +136,7 @@ pub fn refused(
       message: "the earliest day that can still change is {date_of(earliest)}",
     }
     :blocked(sale, block) => {
-      Reason { cause, message } = reason(block, sale, policy, today)
+      Reason { cause, message } = reason(block, sale.span, policy, today)
       RefusalView { error: "not_eligible", message, cause }
     }
     :too_long(limit) => RefusalView {
@@ -147,8 +148,8 @@ pub fn refused(
       error: "too_short",
       message: "that sale runs through {date_of(last)}, and can only end sooner by being withdrawn",
     }
-    :cannot_extend(span, block) => {
-      Reason { cause, message } = bar_to_extension(block, span)
+    :cannot_extend(longer, block) => {
+      Reason { cause, message } = bar_to_extension(block, longer)
       RefusalView { error: "not_eligible", message, cause }
     }
     :invalidates(sale, block) => {
@@ -156,7 +157,7 @@ pub fn refused(
       Reason { cause, message } = harm_to_sale(block, sale, harmed.calendar, policy, today)
       RefusalView {
         error: "invalidates_sale",
-        message: "that would invalidate the sale {span_text(sale)}: {message}",
+        message: "that would invalidate the sale {span_text(sale.span)}: {message}",
         cause,
       }
     }

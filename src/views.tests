@@ -1,6 +1,5 @@
 // The claims say that a refusal's values are true. These check that each is put in the right words.
 // Day 0 is 1970-01-01, and no two dates in a case are the same unless they have to be.
-import ./blocks { Cause }
 import ./policy { SeasonWaits }
 import ./samples
 
@@ -8,42 +7,41 @@ const sale = Span { first: 10, last: 12 }
 
 const store = Waits { after_launch: 3, after_increase: 3, after_discount: 7 }
 
-fn worded(from: Day, until: Day, cause: Cause) -> Text {
-  Reason { cause: code, message } =
-    reason(Block { from, until, cause }, sale, WaitPolicy { store }, today: 0)
-  "{code}: {message}"
+fn worded(block: Block) -> Text {
+  Reason { cause, message } = reason(block, sale, WaitPolicy { store }, today: 0)
+  "{cause}: {message}"
 }
 
 test "each cause has its code and its sentence" {
-  expect worded(0, 5, :past) == "past: the earliest that a new discount may begin is 1970-01-06"
-  expect worded(0, 5, :launch(2))
+  expect worded(:past(today: 4)) == "past: the earliest that a new discount may begin is 1970-01-06"
+  expect worded(:launch(2))
     == "launch: the launch is on 1970-01-03, so no discount may begin until 1970-01-06"
-  expect worded(2, 5, :increase("eu", 2))
+  expect worded(:increase("eu", 2))
     == "price_increase: the price in eu rises on 1970-01-03, "
       + "so no discount may begin until 1970-01-06"
-  expect worded(2, 2, :price_change("eu", 2))
+  expect worded(:price_change("eu", 2))
     == "price_change: the price in eu changes on 1970-01-03, which can't be partway through a sale"
-  expect worded(2, 5, :first_price("eu", 2))
+  expect worded(:first_price("eu", 2))
     == "price_increase: the first price in eu, on 1970-01-03, counts as an increase, "
       + "so no discount may begin until 1970-01-06"
-  expect worded(2, 2, :same_price("eu", 2))
+  expect worded(:same_price("eu", 2))
     == "price_change: the same price in eu is set again on 1970-01-03, "
       + "which can't be partway through a sale"
-  expect worded(10, 20, :discount(sale, end_before: 4))
+  expect worded(:discount(sale, end_before: 4))
     == "discount: there's a discount from 1970-01-11 through 1970-01-13, "
       + "so no discount may begin until 1970-01-21"
-  expect worded(5, 10, :later_sale(sale))
+  expect worded(:later_sale(sale, end_before: 5))
     == "later_sale: the sale from 1970-01-11 through 1970-01-13 "
       + "needs other discounts to end before 1970-01-06"
 }
 
 test "a sale isn't told to wait for what comes after its first day" {
-  expect worded(11, 14, :increase("eu", 11))
+  expect worded(:increase("eu", 11))
     == "price_increase: the price in eu rises on 1970-01-12, which can't be partway through a sale"
-  expect worded(11, 14, :first_price("eu", 11))
+  expect worded(:first_price("eu", 11))
     == "price_increase: the first price in eu, on 1970-01-12, counts as an increase, "
       + "which can't be partway through a sale"
-  expect worded(11, 21, :discount(Span { first: 11, last: 13 }, end_before: 4))
+  expect worded(:discount(Span { first: 11, last: 13 }, end_before: 4))
     == "discount: there's a discount from 1970-01-12 through 1970-01-14, "
       + "so this sale must end before 1970-01-05"
 }
@@ -57,12 +55,13 @@ fn sent(refusal: Refusal) -> Text {
   "{response.status} {body.error} {body.game else "-"} {body.cause else "-"}: {body.message}"
 }
 
-const late_launch = Block { from: 0, until: 11, cause: :launch(8) }
+const late_launch = Block.launch(8)
+const booked = Sale { span: sale, percent: 25, waits: store }
 
 test "each refusal is sent with its status, code, game, cause and message" {
   why = reason(late_launch, sale, WaitPolicy { store }, today: 0).message
-  expect sent(:blocked(sale, late_launch)) == "409 not_eligible moss launch: {why}"
-  expect sent(:invalidates(sale, late_launch))
+  expect sent(:blocked(booked, late_launch)) == "409 not_eligible moss launch: {why}"
+  expect sent(:invalidates(booked, late_launch))
     == "409 invalidates_sale moss launch: "
       + "that would invalidate the sale from 1970-01-11 through 1970-01-13: {why}"
   expect sent(:too_late(5))
@@ -96,8 +95,8 @@ test "an increase stops an extension by being partway through it, or by a longer
         + "so its wait would last until 1970-01-14",
     ),
   )
-  rise = Block { from: day, until: day + 3, cause: :increase("eu", day) }
-  expect sent(:cannot_extend(sale, rise))
+  rise = Block.increase("eu", day)
+  expect sent(:cannot_extend(booked, rise))
     == "409 not_eligible moss price_increase: the price in eu rises on {ending}"
 }
 
@@ -112,14 +111,14 @@ const lenient = WaitPolicy {
 test "a reason gives the first day that a season allows, while that's still to come" {
   rest = ", and before 1970-01-21 only one wholly within a season whose waits allow it"
   (today, ending) = each((0, "1970-01-16{rest}"), (16, "1970-01-18{rest}"), (17, "1970-01-21"))
-  block = Block { from: 10, until: 20, cause: :discount(sale, end_before: 4) }
+  block = Block.discount(sale, end_before: 4)
   expect reason(block, asked, lenient, today).message
     == "there's a discount from 1970-01-11 through 1970-01-13, "
       + "so no discount may begin until {ending}"
 }
 
 test "a reason gives the store's wait after something that a season doesn't forgive" {
-  block = Block { from: 15, until: 18, cause: :discount(Span { first: 15, last: 15 }, 8) }
+  block = Block.discount(Span { first: 15, last: 15 }, 8)
   expect reason(block, asked, lenient, today: 0).message.ends_with("may begin until 1970-01-24")
 }
 
@@ -132,8 +131,8 @@ test "an accepted sale's wait is only said to be every discount's if a new sale 
     (WaitPolicy { store: Waits { ..store, after_increase: 4 } }, own),
     (WaitPolicy { store: Waits { ..store, after_launch: 9 } }, own),
   )
-  block = Block { from: 14, until: 17, cause: :increase("eu", 14) }
-  harmed = Span { first: 16, last: 19 }
+  block = Block.increase("eu", 14)
+  harmed = Sale { ..booked, span: Span { first: 16, last: 19 } }
   expect harm_to_sale(block, harmed, launched_on(13), policy, today: 0).message
     == "the price in eu rises on 1970-01-15, {ending} 1970-01-18"
 }

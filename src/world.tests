@@ -103,13 +103,13 @@ pub fn World.with_promotion(self, target: Target, first: Int, last: Int, percent
 
 // What a block says about a sale of the game, in the model's terms.
 pub fn objection(game_id: Str, sale: Span, block: Block) -> Objection {
-  (harmed, event): (Span, model.Event) = match block.cause {
-    :past => panic("the sale is still to come")
+  (harmed, event): (Span, model.Event) = match block {
+    :past(_) => panic("the sale is still to come")
     :launch(day) => (sale, :launch(day))
     :increase(region, day) | :first_price(region, day) => (sale, :increase(region, day))
     :price_change(region, day) | :same_price(region, day) => (sale, :price_change(region, day))
     :discount(other, _) => (sale, :discount(other.first, other.last))
-    :later_sale(other) => (other, :discount(sale.first, sale.last))
+    :later_sale(other, _) => (other, :discount(sale.first, sale.last))
   }
 
   game = game_id.to_int() else panic("a game's id is its number")
@@ -121,7 +121,7 @@ fn reason(refused: Refused) -> (Text, Span, Block) {
   game = refused.game else panic("one game stands in the way")
   match refused.refusal {
     :blocked(sale, block) | :invalidates(sale, block) | :cannot_extend(sale, block) =>
-      (game, sale, block)
+      (game, sale.span, block)
     else => panic("only a sale can stand in the way of a step that came in time")
   }
 }
@@ -153,7 +153,7 @@ pub fn World.check_advice(self, message: Str, plan: Model, game: Str, sale: Span
         == (day < until)
     }
   } else if day_after("end before", message) is some(day) {
-    (:discount(later, _) | :later_sale(later)) = block.cause else panic("it names a sale")
+    (:discount(later, _) | :later_sale(later, _)) = block else panic("it names a sale")
     expect later.first > sale.first
     expect message.contains("from {date_of(later.first)} through {date_of(later.last)}")
     other = plan.promotions.first_where(one => {
@@ -165,7 +165,7 @@ pub fn World.check_advice(self, message: Str, plan: Model, game: Str, sale: Span
     expect event is :increase(_, day) | :price_change(_, day) and sale.first < day <= sale.last
   } else {
     until = day_after("wait would last until", message) else panic("it gives some advice")
-    expect block.from <= sale.first < until
+    expect block.from() <= sale.first < until
   }
 }
 
@@ -188,10 +188,10 @@ fn World.check_harm(self, step: Step, refused: Refused) {
   :invalidates(sale, block) = refused.refusal else return
   message = @message(refused)
   if day_after(no_discount, message) is some(day) {
-    game = objection(refused.game else panic("it names one"), sale, block).game
-    expect day_after(no_discount, @told_instead(step, game, sale)) == day
+    game = objection(refused.game else panic("it names one"), sale.span, block).game
+    expect day_after(no_discount, @told_instead(step, game, sale.span)) == day
   } else if not message.ends_with("partway through a sale") {
-    expect day_after("this sale's own wait would last until", message) == block.until
+    expect day_after("this sale's own wait would last until", message) == block.until(sale.waits)
   }
 }
 
@@ -292,7 +292,7 @@ pub fn World.take_step(edit self, step: Step) -> Refused? {
       is_too_long = @is_too_long(first, span.last)
       (policy, limit) = (@policy(), @length_limit())
       refused = @replan(target, one => one.book(one.sale(span, percent, policy), limit, today))
-      if refused?.refusal is some(:blocked(asked, _)) { expect asked == span }
+      if refused?.refusal is some(:blocked(asked, _)) { expect asked.span == span }
       (refused, first > today)
     }
     :withdraw(target, first) => {

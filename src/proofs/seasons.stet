@@ -54,7 +54,7 @@ spec fn is_accurate(prospect: Prospect, product: Product, policy: WaitPolicy, to
     and prospect.waits == waits
     and (standing is :eligible) == product.items.all(item => item.calendar.allows(wanted, today))
     and if standing is :locked_out(found) {
-      found.block.stops(span) and any item in product.items {
+      found.block.stops(span, waits) and any item in product.items {
         item.id == found.game and is_true_of(found.block, item.calendar, waits, today)
       }
     }
