@@ -15,7 +15,7 @@ import ./policy { LookbackDays, Waits }
 import ./seasons { Prospect }
 import ./timeline { timeline }
 import ./views
-import ./world { Step, World, rules_of }
+import ./world { Step, World, amount_at, rules_of }
 
 // A World's day 0 is the day that a scene begins.
 pub fn date(day: Int) -> Text { "{time.Date.from_day_number(20_878 + day)}" }
@@ -132,7 +132,7 @@ pub fn Served.take_step(edit self, step: Step) {
       (:game(game), @ann.put("{@path(:game(game))}/launch", body))
     }
     :set_price(game, market, day, level) => {
-      body = json.object().put("amount", 333 + 333 * level).finish()
+      body = json.object().put("amount", amount_at(level)).finish()
       (:game(game), @ann.put("{@path(:game(game))}/prices/{market.name}/{date(day)}", body))
     }
     :cancel_price(game, market, day) =>

@@ -4,7 +4,7 @@ import json
 import time
 import server/http
 import ./blocks { Block }
-import ./calendar { Calendar, Percent }
+import ./calendar { Calendar, Percent, Refusal }
 import ./days { Day, Span, date_of }
 import ./model { GameNumber, Holiday, Market, Model, Objection, Promotion, Rules, Target }
 import ./policy { LengthLimit, SaleDays, Season, SeasonWaits, WaitPolicy, Waits }
@@ -31,6 +31,9 @@ pub type Step =
   | book(Target, first: Soon, more_days: Few, Percent)
   | withdraw(Target, Soon)
   | extend(Target, first: Soon, last: LastDay)
+
+// The price that a step sets. A game begins at the third level's.
+pub fn amount_at(level: Few) -> Amount { 333 + 333 * level }
 
 pub data World {
   calendars: List<Calendar>,
@@ -88,6 +91,14 @@ fn World.replan(edit self, target: Target, change: fn(edit Product) fails Refuse
   change(edit product) catch refused { return refused }
   for at, game in target.games() { @calendars[game] = product.items[at].calendar }
   none
+}
+
+fn World.replan_game(
+  edit self,
+  game: GameNumber,
+  change: fn(edit Calendar) fails Refusal,
+) -> Refused? {
+  @replan(:game(game), one => one.change_each(change))
 }
 
 pub fn World.promotion(self, target: Target, first: Int, last: Int, percent: Int) -> Promotion {
@@ -195,17 +206,6 @@ fn World.check_harm(self, step: Step, refused: Refused) {
   }
 }
 
-fn World.is_too_long(self, first: Int, last: Int) -> Bool {
-  dates = @seasons.map(season => (Int(season.first), Int(season.last)))
-  model.is_too_long(first, last, @longest_sale, dates)
-}
-
-fn World.find_editable(self, target: Target, first: Int) -> Int? {
-  @model.promotions.find_where(
-    one => one.target == target and one.first == first and one.last >= @today
-  )
-}
-
 // Few generated steps hit on a sale's first day. This one tries to extend a sale that isn't over.
 pub fn World.extension(self, pick: Few, more_days: Few) -> Step? {
   live = @model.promotions.filter(one => one.last >= @today)
@@ -224,129 +224,174 @@ pub fn World.withdrawal(self, pick: Few) -> Step? {
 
 // Returns none if the step was accepted.
 pub fn World.take_step(edit self, step: Step) -> Refused? {
-  today = @today
-  var next = copy @model, is_too_long = false
-  (outcome, is_in_time): (Refused?, Bool) = match step {
-    :next_day => {
-      @today = min(today + 1, 24)
-      (none, true)
-    }
-    :set_waits(after_launch, after_increase, after_discount) => {
-      @waits = Waits { after_launch, after_increase, after_discount }
-      (none, true)
-    }
-    :set_longest_sale(more_days) => {
-      @longest_sale = 1 + more_days
-      (none, true)
-    }
-    :add_season(first, more_days) => {
-      @seasons.push(Span { first, last: first + more_days })
-      (none, true)
-    }
-    :set_season_waits(season, after_launch, after_increase, after_discount) => {
-      at = season % @seasons.size
-      Span { first, last } = @seasons[at]
-      if not @season_waits.any((i, own) => i != at and @holiday(i, own).meets(first, last)) {
-        @season_waits[at] = Waits { after_launch, after_increase, after_discount }
-      }
+  forecast = @forecast(step)
+  outcome = @apply(step)
+  @judge(step, forecast, outcome)
+  if outcome is none and forecast is :plan(next) { @model = next }
+  outcome
+}
 
-      (none, true)
-    }
-    :remove_season_waits(season) => {
-      _ = @season_waits.swap_remove(season % @seasons.size)
-      (none, true)
-    }
+// What the model expects of a step.
+type Forecast =
+  | plan(Model)  // It's accepted exactly if this is valid.
+  | refusal(Refusal)
+  | passed_price(List<(Text, Int)>)  // A launch is refused for one of these, by region and day.
+  | sale_has_begun
+  | no_sale_to_edit
+
+fn World.forecast(self, step: Step) -> Forecast {
+  var next = copy @model
+  match step {
+    :next_day
+      | :set_waits(_, _, _)
+      | :set_longest_sale(_)
+      | :add_season(_, _)
+      | :set_season_waits(_, _, _, _)
+      | :remove_season_waits(_) => {}
     :move_launch(game, day) => {
-      next.launches[game] = day
-      refused =
-        @replan(:game(game), one => one.change_each(calendar => calendar.move_launch(day, today)))
-      can_move = day > today and @model.launches[game] > today
+      if @model.launches[game] <= @today { return :refusal(:already_launched) }
+      if day <= @today { return :refusal(:too_late(@today + 1)) }
       passed = @model.prices_passed(game, day)
-      if can_move and not passed.is_empty() {
-        expect refused?.refusal is some(:launch_price(region, on)) and passed.has((region, on))
-        return refused
-      }
-
-      (refused, can_move)
+      if not passed.is_empty() { return :passed_price(passed) }
+      next.launches[game] = day
     }
     :set_price(game, market, day, level) => {
-      change = PriceChange { day, amount: 333 + 333 * level }
-      next.prices[(game, market.name, day)] = change.amount
-      refused = @replan(
-        :game(game),
-        one => one.change_each(calendar => calendar.set_price(market.name, change, today)),
-      )
-      (refused, day > today)
+      if day <= @today { return :refusal(:too_late(@today + 1)) }
+      next.prices[(game, market.name, day)] = amount_at(level)
     }
     :cancel_price(game, market, day) => {
-      was_set = next.prices.swap_remove((game, market.name, day)) is not none
-      refused = @replan(
-        :game(game),
-        one => one.change_each(calendar => calendar.cancel_price(market.name, day, today)),
-      )
-      (refused, was_set and day > today)
+      _ = next.prices.swap_remove((game, market.name, day)) else return :refusal(:no_such_price)
+      if day <= @today { return :refusal(:too_late(@today + 1)) }
     }
     :book(target, first, more_days, percent) => {
+      if @is_too_long(first, first + more_days) { return :refusal(:too_long(@longest_sale)) }
+      if first <= @today { return :sale_has_begun }
+      next = @with_promotion(target, first, first + more_days, percent)
+    }
+    :withdraw(target, first) => return @forecast_withdrawal(target, first)
+    :extend(target, first, last) => return @forecast_extension(target, first, last)
+  }
+
+  :plan(next)
+}
+
+fn World.forecast_withdrawal(self, target: Target, first: Int) -> Forecast {
+  at = @find_editable(target, first) else return :no_sale_to_edit
+  var next = copy @model
+  if first > @today {
+    _ = next.promotions.remove(at)
+  } else {
+    next.promotions[at].last = @today
+    next.promotions[at].withdrawn_on = @today
+  }
+
+  :plan(next)
+}
+
+fn World.forecast_extension(self, target: Target, first: Int, last: Int) -> Forecast {
+  at = @find_editable(target, first) else return :no_sale_to_edit
+  was = @model.promotions[at]
+  if was.withdrawn_on is not none { return :refusal(:sale_withdrawn) }
+  if last == was.last { return :plan(@model) }
+  if last < was.last { return :refusal(:too_short(was.last)) }
+  if @is_too_long(first, last) { return :refusal(:too_long(@longest_sale)) }
+
+  var next = copy @model
+  next.promotions[at] = was.extended_as(@promotion(target, first, last, was.percent))
+  :plan(next)
+}
+
+fn World.is_too_long(self, first: Int, last: Int) -> Bool {
+  dates = @seasons.map(season => (Int(season.first), Int(season.last)))
+  model.is_too_long(first, last, @longest_sale, dates)
+}
+
+fn World.find_editable(self, target: Target, first: Int) -> Int? {
+  @model.promotions.find_where(
+    one => one.target == target and one.first == first and one.last >= @today
+  )
+}
+
+// Changes the day or the policy, or gives the step to the core.
+fn World.apply(edit self, step: Step) -> Refused? {
+  (today, policy, limit) = (@today, @policy(), @length_limit())
+  match step {
+    :next_day => @today = min(today + 1, 24)
+    :set_waits(after_launch, after_increase, after_discount) => @waits = Waits {
+      after_launch,
+      after_increase,
+      after_discount,
+    }
+    :set_longest_sale(more_days) => @longest_sale = 1 + more_days
+    :add_season(first, more_days) => @seasons.push(Span { first, last: first + more_days })
+    :set_season_waits(season, after_launch, after_increase, after_discount) =>
+      @set_season_waits(season, Waits { after_launch, after_increase, after_discount })
+    :remove_season_waits(season) => _ = @season_waits.swap_remove(season % @seasons.size)
+    :move_launch(game, day) => return @replan_game(game, one => one.move_launch(day, today))
+    :set_price(game, market, day, level) => {
+      change = PriceChange { day, amount: amount_at(level) }
+      return @replan_game(game, one => one.set_price(market.name, change, today))
+    }
+    :cancel_price(game, market, day) =>
+      return @replan_game(game, one => one.cancel_price(market.name, day, today))
+    :book(target, first, more_days, percent) => {
       span = Span { first, last: first + more_days }
-      next = @with_promotion(target, first, span.last, percent)
-      is_too_long = @is_too_long(first, span.last)
-      (policy, limit) = (@policy(), @length_limit())
-      refused = @replan(target, one => one.book(one.sale(span, percent, policy), limit, today))
-      if refused?.refusal is some(:blocked(asked, _)) { expect asked.span == span }
-      (refused, first > today)
+      return @replan(target, one => one.book(one.sale(span, percent, policy), limit, today))
     }
-    :withdraw(target, first) => {
-      found = @find_editable(target, first)
-      if found is some(at) {
-        if first > today {
-          _ = next.promotions.remove(at)
-        } else {
-          next.promotions[at].last = today
-          next.promotions[at].withdrawn_on = today
-        }
-      }
+    :withdraw(target, first) => return @replan(target, one => one.withdraw(first, today))
+    :extend(target, first, last) =>
+      return @replan(target, one => one.extend(first, last, policy, limit, today))
+  }
 
-      (@replan(target, one => one.withdraw(first, today)), found is not none)
+  none
+}
+
+// Does nothing if the season shares a day with another that has its own.
+fn World.set_season_waits(edit self, season: Few, waits: Waits) {
+  at = season % @seasons.size
+  Span { first, last } = @seasons[at]
+  if not @season_waits.any((i, own) => i != at and @holiday(i, own).meets(first, last)) {
+    @season_waits[at] = waits
+  }
+}
+
+// Every check that a step gets.
+fn World.judge(self, step: Step, forecast: Forecast, outcome: Refused?) {
+  refusal = outcome?.refusal
+  match forecast {
+    :plan(next) => {
+      expect (outcome is none) == next.is_valid()
+      if outcome is some(refused) { @check_reason(step, next, refused) }
     }
-    :extend(target, first, last) => {
-      (policy, limit) = (@policy(), @length_limit())
-      refused = @replan(target, one => one.extend(first, last, policy, limit, today))
-      at = @find_editable(target, first) else {
-        var denied =
-          @replan(target, one => one.withdraw(first, today)) else panic("it can't be edited")
-        if denied.refusal is :sale_is_a_bundles(_) { denied.refusal = :sale_is_a_bundles(:extend) }
-        expect refused == denied
-        return refused
-      }
-
-      was = @model.promotions[at]
-      expect (refused?.refusal is some(:sale_withdrawn)) == (was.withdrawn_on is not none)
-      if was.withdrawn_on is not none { return refused }
-
-      expect (refused?.refusal == :too_short(was.last)) == (last < was.last)
-      if last > was.last {
-        next.promotions[at] = was.extended_as(@promotion(target, first, last, was.percent))
-        is_too_long = @is_too_long(first, last)
-        expect (refused?.refusal is some(:too_long(_))) == is_too_long
-      }
-
-      (refused, last >= was.last)
+    :refusal(expected) => expect refusal == expected
+    :passed_price(passed) =>
+      expect refusal is some(:launch_price(region, day)) and passed.has((region, day))
+    :sale_has_begun => expect refusal is some(:blocked(_, _))
+    :no_sale_to_edit => {
+      expect refusal is some(:no_such_sale | :sale_is_over | :sale_is_a_bundles(_))
+      if step is :extend(target, first, _) { expect outcome == @denied_extension(target, first) }
     }
   }
 
-  expect (outcome is none) == (is_in_time and not is_too_long and next.is_valid())
-  match outcome {
-    none => @model = next
-    some(Refused { refusal: :too_long(days), .. }) => expect is_too_long and days == @longest_sale
-    some(refused) => if is_in_time {
-      (game, sale, block) = reason(refused)
-      expect next.objections().has(objection(game, sale, block))
-      @check_advice(@message(refused), next, game, sale, block)
-      @check_harm(step, refused)
-    }
+  if step is :book(_, first, more_days, _) and refusal is some(:blocked(asked, _)) {
+    expect asked.span == Span { first, last: first + more_days }
   }
+}
 
-  outcome
+// The reason is one of the model's objections to the `plan`, and its message is true.
+fn World.check_reason(self, step: Step, plan: Model, refused: Refused) {
+  (game, sale, block) = reason(refused)
+  expect plan.objections().has(objection(game, sale, block))
+  @check_advice(@message(refused), plan, game, sale, block)
+  @check_harm(step, refused)
+}
+
+// A sale that can't be withdrawn can't be extended, for the same reason.
+fn World.denied_extension(self, target: Target, first: Soon) -> Refused {
+  var tried = copy self
+  var denied = tried.apply(:withdraw(target, first)) else panic("it can't be withdrawn")
+  if denied.refusal is :sale_is_a_bundles(_) { denied.refusal = :sale_is_a_bundles(:extend) }
+  denied
 }
 
 // The seasons that aren't over, as `State.seasons_from` gives them.
