@@ -1,7 +1,9 @@
 import ./days { Span }
 import ./policy { Season, Waits }
 import ./prices { Amount }
-import ./samples { alone, game, game_with_sale, price, sale, store_only, waits }
+import ./samples {
+  alone, game, game_with_sale, only_summer, price, sale, store_only, summer, waits,
+}
 
 fn outline(calendar: Calendar, today: Day) -> List<Text> {
   planned_changes(calendar, [], today).map(change => match change.last_day {
@@ -41,8 +43,8 @@ test "a change is measured against the first season that isn't over by then" {
   }
 
   to_come: List<(Text, Season)> = [
-    ("a", Season { name: "Summer", span: Span { first: 200, last: 210 } }),
-    ("b", Season { name: "Autumn", span: Span { first: 300, last: 310 } }),
+    ("summer", summer),
+    ("autumn", Season { name: "Autumn", span: Span { first: 300, last: 310 } }),
   ]
   prospects = seasons.prospects(alone(calendar), to_come, store_only, today: 150)
   expect planned_changes(calendar, prospects, today: 150).map(change => change.next_season?.day)
@@ -58,16 +60,14 @@ test "a price that's put off to its last day for a season doesn't cost that seas
   var calendar = game()
   for (day, amount) in changes { calendar.set_price("us", price(day, amount), today: 140) }
 
-  summer: List<(Text, Season)> = [
-    ("a", Season { name: "Summer", span: Span { first: 200, last: 210 } }),
-  ]
-  prospects = seasons.prospects(alone(calendar), summer, store_only, today: 140)
+  prospects = seasons.prospects(alone(calendar), only_summer, store_only, today: 140)
   expect prospects[0].standing is :eligible
 
   last_day = try planned_changes(calendar, prospects, today: 140)[0].next_season?.day
   calendar.set_price("us", price(last_day, changes[0].1), today: 140)
   calendar.cancel_price("us", 150, today: 140)
-  expect seasons.prospects(alone(calendar), summer, store_only, today: 140)[0].standing is :eligible
+  expect seasons.prospects(alone(calendar), only_summer, store_only, today: 140)[0].standing
+    is :eligible
   expect last_day == 169
 }
 
@@ -81,8 +81,8 @@ test "a change's last day for a season doesn't cost it another" {
   calendar.set_price("us", price(150, 2_500), today: 140)
 
   to_come: List<(Text, Season)> = [
-    ("a", Season { name: "Spring", span: Span { first: 185, last: spring_ends } }),
-    ("b", Season { name: "Summer", span: Span { first: 200, last: 210 } }),
+    ("spring", Season { name: "Spring", span: Span { first: 185, last: spring_ends } }),
+    ("summer", summer),
   ]
   prospects = seasons.prospects(alone(calendar), to_come, store_only, today: 140)
   told = try planned_changes(calendar, prospects, today: 140)[0].next_season
@@ -91,7 +91,7 @@ test "a change's last day for a season doesn't cost it another" {
   put_off.set_price("us", price(min(told.day, 200), 2_500), today: 140)
   put_off.cancel_price("us", 150, today: 140)
   expect seasons.lost(alone(calendar), alone(put_off), to_come, store_only, today: 140).is_empty()
-  expect told == SeasonDeadline { id: "b", name: "Summer", day: 180 }
+  expect told == SeasonDeadline { id: "summer", name: "Summer", day: 180 }
 }
 
 test "a last day for a season stops short of the next price, and then moves back from a sale" {
@@ -103,12 +103,12 @@ test "a last day for a season stops short of the next price, and then moves back
   // Moved back, both seasons would have the same last day, and Spring begins first.
   calendar.book(sale(280, 285), today: 120)
   to_come: List<(Text, Season)> = [
-    ("a", Season { name: "Spring", span: Span { first: 185, last: 290 } }),
-    ("b", Season { name: "Summer", span: Span { first: 200, last: 210 } }),
+    ("spring", Season { name: "Spring", span: Span { first: 185, last: 290 } }),
+    ("summer", summer),
   ]
   prospects = seasons.prospects(alone(calendar), to_come, store_only, today: 120)
   expect planned_changes(calendar, prospects, today: 120)[0].next_season
-    == SeasonDeadline { id: "b", name: "Summer", day: 140 }
+    == SeasonDeadline { id: "summer", name: "Summer", day: 140 }
 }
 
 test "a late cut's last day for a season is a cut's, even if it would be an increase by then" {
@@ -117,10 +117,7 @@ test "a late cut's last day for a season is a cut's, even if it would be an incr
   calendar.set_price("us", price(203, 3_000), today: 140)
   calendar.set_price("us", price(204, 2_500), today: 140)
 
-  summer: List<(Text, Season)> = [
-    ("a", Season { name: "Summer", span: Span { first: 200, last: 210 } }),
-  ]
-  prospects = seasons.prospects(alone(calendar), summer, store_only, today: 140)
+  prospects = seasons.prospects(alone(calendar), only_summer, store_only, today: 140)
   expect planned_changes(calendar, prospects, today: 140)[1].next_season?.day == 196
   expect calendar.set_price("us", price(196, 2_500), today: 140) fails :invalidates(_, _)
   calendar.set_price("us", price(196, 1_500), today: 140)

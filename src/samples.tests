@@ -1,7 +1,7 @@
 // Values that the tests of several modules share.
 import ./calendar { Calendar, Percent, Sale }
 import ./days { Day, Span }
-import ./policy { LengthLimit, WaitPolicy, Waits }
+import ./policy { LengthLimit, Season, WaitPolicy, Waits }
 import ./prices { Amount, PriceChange }
 import ./product { Item, Product }
 
@@ -9,6 +9,11 @@ pub const waits = Waits { after_launch: 30, after_increase: 20, after_discount: 
 pub const no_waits = Waits { after_launch: 0, after_increase: 0, after_discount: 0 }
 pub const store_only = WaitPolicy { store: waits }
 pub const limit = LengthLimit { days: 30, seasons: [] }
+
+pub const summer = Season { name: "Summer", span: Span { first: 200, last: 210 } }
+
+// Seasons with their ids, as `State.seasons_from` gives them.
+pub const only_summer: List<(Text, Season)> = [("summer", summer)]
 
 // A game that launched on day 100, at 2,000 in "us" and 1,800 in "eu".
 pub fn game() -> Calendar {

@@ -1,11 +1,9 @@
-import ./samples { alone, game, game_with_sale, pair, price, sale, store_only, waits }
-
-const summer: List<(Text, Season)> = [
-  ("summer", Season { name: "Summer", span: Span { first: 200, last: 210 } }),
-]
+import ./samples {
+  alone, game, game_with_sale, only_summer, pair, price, sale, store_only, summer, waits,
+}
 
 fn prospect(product: Product, today: Day = 90) -> Prospect {
-  prospects(product, summer, store_only, today)[0]
+  prospects(product, only_summer, store_only, today)[0]
 }
 
 test "an increase after the deadline locks a game out" {
@@ -26,7 +24,7 @@ test "a sale is for a season if it begins in it or covers it" {
 
 test "a bundle's sale counts for its games, but a game's locks the bundle out" {
   var bundle = pair(game(), game())
-  bundle.book(bundle.sale(summer[0].1.span, 10, samples.store_only), samples.limit, today: 90)
+  bundle.book(bundle.sale(summer.span, 10, samples.store_only), samples.limit, today: 90)
   expect prospect(bundle).standing is :booked
   expect prospect(alone(bundle.items[1].calendar)).standing is :booked
   expect prospect(pair(game_with_sale(), game())).standing is :locked_out(_)
@@ -40,7 +38,7 @@ test "a game can join a season that has begun" {
 test "a booked sale's deadlines come from the waits that it was accepted under" {
   expect prospects(
     alone(game_with_sale()),
-    summer,
+    only_summer,
     WaitPolicy { store: samples.no_waits },
     today: 90,
   )[0].deadlines.price_increase == 180
@@ -71,6 +69,6 @@ test "the warning and the eligibility agree on who is locked out" (
 
   product = alone(calendar)
   day = min(today, 209)
-  expect within_reach(product.items[0], summer, store_only, day).is_empty()
+  expect within_reach(product.items[0], only_summer, store_only, day).is_empty()
     == (prospect(product, day).standing is :locked_out(_))
 }

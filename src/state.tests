@@ -3,7 +3,7 @@
 
 import ./calendar { Refusal }
 import ./days { Day }
-import ./samples { sale }
+import ./samples { sale, summer }
 
 const dollars = Region { currency: "USD", lookback_days: 30 }
 
@@ -25,6 +25,12 @@ fn sample_state() -> State {
   state
 }
 
+fn state_with_summer(own: Waits) -> State {
+  var state = sample_state()
+  state.seasons.put("summer", Season { ..summer, waits: own })
+  state
+}
+
 // Returns the first rule that `user_id` would break by making this edit on day 150.
 fn broken_rule(before: State, user_id: Str, make_edit: fn(edit State)) -> Text? {
   role = if user_id == "staff" { staff_role } else { 0 }
@@ -43,15 +49,12 @@ test "only staff change the policy" {
   expect is_allowed(user, state => state.regions.put("ca", dollars)) == (user == "staff")
   expect is_allowed(user, state => state.waits = samples.no_waits) == (user == "staff")
   expect is_allowed(user, state => state.longest_sale = 7) == (user == "staff")
-  season = Season { name: "Summer", span: sale(200, 210).span }
-  expect is_allowed(user, state => state.seasons.put("summer", season)) == (user == "staff")
+  expect is_allowed(user, state => state.seasons.put("summer", summer)) == (user == "staff")
 }
 
 test "seasons with their own waits share no day" {
   (first, waits) = (each(210, 211), each<Waits?>(none, samples.no_waits))
-  var before = sample_state()
-  summer = Season { name: "Summer", span: Span { first: 200, last: 210 }, waits: samples.no_waits }
-  before.seasons.put("summer", summer)
+  before = state_with_summer(samples.no_waits)
   autumn = Season { name: "Autumn", span: Span { first, last: 220 }, waits }
   expect (broken_rule(before, "staff", state => state.seasons.put("autumn", autumn)) is none)
     == (first == 211 or waits is none)
@@ -143,11 +146,11 @@ fn with_sales(sales: [Sale], launch: Day = 100) -> Calendar {
 const sale_is_lost = "an accepted sale stands until it's withdrawn"
 
 test "one sale may be withdrawn or extended, and no accepted sale may be altered otherwise" {
-  (summer, autumn) = (sale(200, 204), sale(300, 304))
-  both = with_sales([summer, autumn])
-  expect replacing(both, with_sales([each(summer, autumn)])) is none
-  expect replacing(both, with_sales([summer, sale(250, 250), autumn])) is none
-  expect replacing(both, with_sales([sale(200, 205), autumn])) is none
+  (sooner, later) = (sale(200, 204), sale(300, 304))
+  both = with_sales([sooner, later])
+  expect replacing(both, with_sales([each(sooner, later)])) is none
+  expect replacing(both, with_sales([sooner, sale(250, 250), later])) is none
+  expect replacing(both, with_sales([sale(200, 205), later])) is none
   expect replacing(both, with_sales([])) == sale_is_lost
   expect replacing(both, with_sales([sale(200, 205)])) == sale_is_lost
   expect replacing(both, with_sales([sale(200, 205), sale(300, 305)])) == sale_is_lost
@@ -160,7 +163,7 @@ test "one sale may be withdrawn or extended, and no accepted sale may be altered
     Sale { ..sale(200, each(204, 205)), waits: samples.no_waits },
     Sale { ..sale(200, each(204, 205)), bundle: "plants" },
   )
-  expect replacing(both, with_sales([altered, autumn])) == sale_is_lost
+  expect replacing(both, with_sales([altered, later])) == sale_is_lost
 }
 
 test "a running sale may only be withdrawn at today, and one that's over not at all" {
@@ -218,9 +221,7 @@ test "a new sale has a season's waits exactly when it lies within that season" {
     (199, 210, samples.waits),
     (200, 211, samples.waits),
   )
-  var before = sample_state()
-  summer = Season { name: "Summer", span: Span { first: 200, last: 210 }, waits: samples.no_waits }
-  before.seasons.put("summer", summer)
+  before = state_with_summer(samples.no_waits)
   waits = each(right, samples.no_waits, samples.waits)
   booked = with_sales([Sale { ..sale(first, last), waits }], launch: 150)
   expect broken_rule(before, "ann", state => put_game(edit state, "ann", "fern", booked))
@@ -229,8 +230,7 @@ test "a new sale has a season's waits exactly when it lies within that season" {
 
 test "a new sale's waits aren't recorded as good beyond the season that shortened them" {
   (waits, good_through) = (each(samples.no_waits, samples.waits), each(210, 211))
-  var before = sample_state()
-  before.seasons.put("summer", Season { name: "Summer", span: sale(200, 210).span, waits })
+  before = state_with_summer(waits)
   booked = with_sales([Sale { ..sale(200, 204), waits, good_through }], launch: 150)
   expect broken_rule(before, "ann", state => put_game(edit state, "ann", "fern", booked))
     == if waits == samples.no_waits and good_through == 211 { wrong_waits } else { none }
@@ -257,7 +257,7 @@ test "a new sale is no longer than staff allow, unless it's within one season" {
   (first, last, is_too_long) =
     each((400, 429, false), (400, 430, true), (200, 240, false), (199, 240, true), (200, 241, true))
   var before = sample_state()
-  before.seasons.put("summer", Season { name: "Summer", span: Span { first: 200, last: 240 } })
+  before.seasons.put("festival", Season { name: "Festival", span: Span { first: 200, last: 240 } })
   before.seasons.put("autumn", Season { name: "Autumn", span: Span { first: 241, last: 260 } })
   put_game(edit before, "ann", "moss")
   (id, booked) = (each("moss", "new"), with_sales([sale(first, last)], launch: 150))
