@@ -196,10 +196,13 @@ pub type Refusal =
   | sale_withdrawn
   | sale_is_a_bundles(SaleEdit)
 
+// A new game can't have launched before `earliest`.
+pub data PastLaunch { earliest: Day }
+
 // A game that has these prices from today, and goes on sale at them when it launches.
 pub fn Calendar.new(launch: Day, amounts: Map<Text, Amount>, today: Day) -> Calendar {
   claim succeeds == (launch >= today)
-  claim if fails Refusal(why) { why is :too_late(earliest) and earliest == today }
+  claim if fails PastLaunch(why) { why.earliest == today }
   claim if succeeds { result.launch == launch and result.sales.is_empty() }
   claim if succeeds {
     every region: Text {
@@ -208,7 +211,7 @@ pub fn Calendar.new(launch: Day, amounts: Map<Text, Amount>, today: Day) -> Cale
     }
   }
 
-  if launch < today { fail Refusal.too_late(earliest: today) }
+  if launch < today { fail PastLaunch { earliest: today } }
 
   var prices = Map<Text, PriceList>()
   for region, amount in amounts {

@@ -1,7 +1,7 @@
 import ./samples { game, game_with_sale, price, sale }
 
 test "a game can't have launched in the past" {
-  expect Calendar(launch: 89, Map(), today: 90) fails :too_late(90)
+  expect Calendar(launch: 89, Map(), today: 90) fails PastLaunch { earliest: 90 }
   expect Calendar(launch: 90, Map(), today: 90).launch == 90
 }
 

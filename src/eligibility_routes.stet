@@ -7,6 +7,7 @@ import server/verbs { Verbs }
 import ./access
 import ./advice { percents_for_saving }
 import ./calendar { Percent }
+import ./consequences
 import ./days { Day, Span, date_of, day_at, final_day }
 import ./deadlines { enter_by }
 import ./eligibility { Obstacle, Obstacles }
@@ -15,7 +16,7 @@ import ./policy { WaitPolicy }
 import ./product { ProductId }
 import ./seasons { Prospect, prospects }
 import ./state { database }
-import ./views { Reason }
+import ./wording { Reason }
 
 pub fn add_routes(edit router: http.Router<Text>) {
   router.read("GET /games/:id/eligibility", show_game)
@@ -26,7 +27,8 @@ pub fn add_routes(edit router: http.Router<Text>) {
 data ObstacleView is Json { game: Text, cause: Text, message: Text }
 
 fn obstacle_view(obstacle: Obstacle, sale: Span, policy: WaitPolicy, today: Day) -> ObstacleView {
-  Reason { cause, message } = views.reason(obstacle.block, sale, policy, today)
+  consequence = consequences.for_new_sale(obstacle.block, sale, policy, today)
+  Reason { cause, message } = wording.reason(obstacle.block, consequence)
   ObstacleView { game: obstacle.game, cause, message }
 }
 

@@ -13,6 +13,7 @@ import ./prices { Amount, PriceChange }
 import ./product { Title }
 import ./state { database, Game }
 import ./views { PageWanted, SaleView }
+import ./wording
 
 pub fn add_routes(edit router: http.Router<Text>) {
   router.write("POST /games", add_game)
@@ -38,8 +39,8 @@ fn add_game(caller: SignedIn<Text>, request: Request, new: NewGame) -> Response 
       "no such region",
       code: "unknown_region",
     )
-    calendar = Calendar(day_of(new.launch_day), new.prices, day_at(tx.now)) catch refusal {
-      return views.refused(refusal, state.wait_policy(), day_at(tx.now))
+    calendar = Calendar(day_of(new.launch_day), new.prices, day_at(tx.now)) catch past {
+      return wording.too_late(past.earliest)
     }
 
     (id, game) = (tx.new_id(), Game { title: new.title, calendar })

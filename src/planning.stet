@@ -12,7 +12,7 @@ import ./history { keeps_history, keeps_sales }
 import ./product { Item, Product, ProductId, Refused, keeps_commitments, leaves_other_sales }
 import ./seasons
 import ./state { database, Game, State }
-import ./views
+import ./wording
 
 data LostSeason is Json { id: Text, name: Text }
 
@@ -64,7 +64,7 @@ pub fn replan(
     (before, today) = (access.product(state, access.writer_for(tx), id), day_at(tx.now))
     policy = state.wait_policy()
     product = edited(before, state, today, change) catch Refused(why) {
-      return views.refused(why.refusal, policy, today, before.blamed(why))
+      return wording.refused(why, before, policy, today)
     }
 
     to_come = state.seasons_from(today + 1)

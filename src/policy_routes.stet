@@ -8,6 +8,7 @@ import ./days { Date, date_of, day_at }
 import ./policy { Currency, LookbackDays, Region, RegionCode, SaleDays, Season, SeasonName, Waits }
 import ./state { database }
 import ./views
+import ./wording
 
 pub fn add_routes(edit router: http.Router<Text>) {
   router.read("GET /waiting-periods", (_: Anyone) => database.state().waits)
@@ -111,11 +112,8 @@ fn list_seasons(_: Anyone, request: Request) -> SeasonList {
 fn add_season(staff: Staff<Text>, request: Request, new: NewSeason) -> Response {
   season = Season { name: new.name, span: views.span_between(new.first_day, new.last_day) }
   database.write(request, staff, (state, tx) => {
-    today = day_at(tx.now)
-    tomorrow = today + 1
-    if season.span.first < tomorrow {
-      return views.refused(:too_late(earliest: tomorrow), state.wait_policy(), today)
-    }
+    tomorrow = day_at(tx.now) + 1
+    if season.span.first < tomorrow { return wording.too_late(earliest: tomorrow) }
 
     // Every change to a plan is compared with each of these.
     if state.seasons_from(tomorrow).size >= 100 {

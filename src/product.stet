@@ -32,10 +32,6 @@ pub spec fn Product.is_whole(self) -> Bool {
 // It names the `game` that stands in the way, if any one does.
 pub data Refused { game: Text?, refusal: Refusal }
 
-pub fn Product.blamed(self, refused: Refused) -> read Item? {
-  @items.first_where(item => item.id == refused.game)
-}
-
 // If this fails, earlier items have been changed, so don't save the product.
 pub fn Product.change_each(edit self, change: fn(edit Calendar) fails Refusal) {
   for edit item in @items {

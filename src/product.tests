@@ -73,7 +73,7 @@ fn World.check_seasons(self, target: Target) {
       expect @with_promotion(target, entry.first, entry.last, 10)
         .objections()
         .has(objection(found.game, prospect.span, found.block))
-      told = views.reason(found.block, prospect.span, @policy(), @today)
+      told = @told_of(found.block, prospect.span)
       @check_advice(told.message, @model, found.game, prospect.span, found.block)
     } else {
       for game in target.games() {

@@ -14,7 +14,6 @@ import ./planned_changes { planned_changes }
 import ./policy { LookbackDays, Waits }
 import ./seasons { Prospect }
 import ./timeline { timeline }
-import ./views
 import ./world { Step, World, amount_at, rules_of }
 
 // A World's day 0 is the day that a scene begins.
@@ -149,7 +148,7 @@ pub fn Served.take_step(edit self, step: Step) {
   }
 
   if outcome is some(refused) {
-    expected = @world.reply(refused)
+    expected = @world.reply(target, refused)
     expect reply.status() == expected.status
     expect reply.text_at("error")
       == json.parse(expected.bytes() else panic("it isn't streamed")).at("error").text()
@@ -193,8 +192,7 @@ fn Served.wait_text(self, since: Int, wait: fn(Rules) -> Int) -> Text {
 
 fn Served.check_obstacle(self, reply: Reply, path: Str, obstacle: Obstacle, sale: Span) {
   expect reply.text_at("{path}.game") == served_id(@games, obstacle.game)
-  expect reply.text_at("{path}.cause")
-    == views.reason(obstacle.block, sale, @world.policy(), @world.today).cause
+  expect reply.text_at("{path}.cause") == @world.told_of(obstacle.block, sale).cause
   @check_message(reply.text_at("{path}.message"), obstacle.block, sale)
 }
 

@@ -5,13 +5,14 @@ import time
 import server/http
 import ./blocks { Block }
 import ./calendar { Calendar, Percent, Refusal }
+import ./consequences
 import ./days { Day, Span, date_of }
 import ./model { GameNumber, Holiday, Market, Model, Objection, Promotion, Rules, Target }
 import ./policy { LengthLimit, SaleDays, Season, SeasonWaits, WaitPolicy, Waits }
 import ./prices { Amount, PriceChange }
 import ./product { Item, Product, Refused }
 import ./seasons { Prospect }
-import ./views
+import ./wording { Reason }
 
 // Few values, so that steps often collide.
 pub type Soon = Int where 0 <= it <= 24
@@ -31,6 +32,15 @@ pub type Step =
   | book(Target, first: Soon, more_days: Few, Percent)
   | withdraw(Target, Soon)
   | extend(Target, first: Soon, last: LastDay)
+
+// The product that a developer's step changes.
+fn Step.target(self) -> Target {
+  match self {
+    :move_launch(game, _) | :set_price(game, _, _, _) | :cancel_price(game, _, _) => :game(game)
+    :book(target, _, _, _) | :withdraw(target, _) | :extend(target, _, _) => target
+    else => panic("only a developer's step has one")
+  }
+}
 
 // The price that a step sets. A game begins at the third level's.
 pub fn amount_at(level: Few) -> Amount { 333 + 333 * level }
@@ -137,13 +147,18 @@ fn reason(refused: Refused) -> (Text, Span, Block) {
   }
 }
 
-pub fn World.reply(self, refused: Refused) -> http.Response {
-  both = @product(:bundle)
-  views.refused(refused.refusal, @policy(), @today, both.blamed(refused))
+pub fn World.reply(self, target: Target, refused: Refused) -> http.Response {
+  wording.refused(refused, @product(target), @policy(), @today)
 }
 
-fn World.message(self, refused: Refused) -> Text {
-  json.parse(@reply(refused).bytes() else panic("it isn't streamed")).at("message").text()
+// What a new sale on these days is told of the block.
+pub fn World.told_of(self, block: Block, sale: Span) -> Reason {
+  wording.reason(block, consequences.for_new_sale(block, sale, @policy(), @today))
+}
+
+fn World.message(self, target: Target, refused: Refused) -> Text {
+  body = @reply(target, refused).bytes() else panic("it isn't streamed")
+  json.parse(body).at("message").text()
 }
 
 // The day whose date follows these words in a message.
@@ -191,13 +206,13 @@ fn World.told_instead(self, step: Step, game: GameNumber, sale: Span) -> Text {
   expect freed.take_step(step) is none
   (policy, limit) = (@policy(), LengthLimit { days: 3_650, seasons: [] })
   refused = freed.replan(:game(game), one => one.book(one.sale(sale, 1, policy), limit, @today))
-  if refused is some(why) { freed.message(why) } else { "accepted" }
+  if refused is some(why) { freed.message(:game(game), why) } else { "accepted" }
 }
 
 // A step that would invalidate a sale speaks for every discount only if a new one is told the same.
 fn World.check_harm(self, step: Step, refused: Refused) {
   :invalidates(sale, block) = refused.refusal else return
-  message = @message(refused)
+  message = @message(step.target(), refused)
   if day_after(no_discount, message) is some(day) {
     game = objection(refused.game else panic("it names one"), sale.span, block).game
     expect day_after(no_discount, @told_instead(step, game, sale.span)) == day
@@ -382,7 +397,7 @@ fn World.judge(self, step: Step, forecast: Forecast, outcome: Refused?) {
 fn World.check_reason(self, step: Step, plan: Model, refused: Refused) {
   (game, sale, block) = reason(refused)
   expect plan.objections().has(objection(game, sale, block))
-  @check_advice(@message(refused), plan, game, sale, block)
+  @check_advice(@message(step.target(), refused), plan, game, sale, block)
   @check_harm(step, refused)
 }
 

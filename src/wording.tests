@@ -1,14 +1,19 @@
 // The claims say that a refusal's values are true. These check that each is put in the right words.
 // Day 0 is 1970-01-01, and no two dates in a case are the same unless they have to be.
-import ./policy { SeasonWaits }
+import ./calendar { Calendar, Refusal, Sale }
+import ./policy { SeasonWaits, Waits }
 import ./samples
 
 const sale = Span { first: 10, last: 12 }
 
 const store = Waits { after_launch: 3, after_increase: 3, after_discount: 7 }
 
+fn told_to_new(block: Block, span: Span, policy: WaitPolicy, today: Day) -> Reason {
+  reason(block, consequences.for_new_sale(block, span, policy, today))
+}
+
 fn worded(block: Block) -> Text {
-  Reason { cause, message } = reason(block, sale, WaitPolicy { store }, today: 0)
+  Reason { cause, message } = told_to_new(block, sale, WaitPolicy { store }, today: 0)
   "{cause}: {message}"
 }
 
@@ -46,11 +51,11 @@ test "a sale isn't told to wait for what comes after its first day" {
       + "so this sale must end before 1970-01-05"
 }
 
-fn launched_on(day: Day) -> Calendar { Calendar(day, Map(), today: 0) }
+fn launched_on(day: Day) -> Product { samples.alone(Calendar(day, Map(), today: 0)) }
 
 fn sent(refusal: Refusal) -> Text {
-  game = Item { id: "moss", title: "Moss", calendar: launched_on(0) }
-  response = refused(refusal, WaitPolicy { store }, today: 0, game)
+  why = Refused { game: "moss", refusal }
+  response = refused(why, launched_on(0), WaitPolicy { store }, today: 0)
   body = json.decode<RefusalView>(response.bytes() else panic("it isn't streamed"))
   "{response.status} {body.error} {body.game else "-"} {body.cause else "-"}: {body.message}"
 }
@@ -59,7 +64,7 @@ const late_launch = Block.launch(8)
 const booked = Sale { span: sale, percent: 25, waits: store }
 
 test "each refusal is sent with its status, code, game, cause and message" {
-  why = reason(late_launch, sale, WaitPolicy { store }, today: 0).message
+  why = told_to_new(late_launch, sale, WaitPolicy { store }, today: 0).message
   expect sent(:blocked(booked, late_launch)) == "409 not_eligible moss launch: {why}"
   expect sent(:invalidates(booked, late_launch))
     == "409 invalidates_sale moss launch: "
@@ -112,14 +117,15 @@ test "a reason gives the first day that a season allows, while that's still to c
   rest = ", and before 1970-01-21 only one wholly within a season whose waits allow it"
   (today, ending) = each((0, "1970-01-16{rest}"), (16, "1970-01-18{rest}"), (17, "1970-01-21"))
   block = Block.discount(sale, end_before: 4)
-  expect reason(block, asked, lenient, today).message
+  expect told_to_new(block, asked, lenient, today).message
     == "there's a discount from 1970-01-11 through 1970-01-13, "
       + "so no discount may begin until {ending}"
 }
 
 test "a reason gives the store's wait after something that a season doesn't forgive" {
   block = Block.discount(Span { first: 15, last: 15 }, 8)
-  expect reason(block, asked, lenient, today: 0).message.ends_with("may begin until 1970-01-24")
+  expect told_to_new(block, asked, lenient, today: 0).message
+    .ends_with("may begin until 1970-01-24")
 }
 
 test "an accepted sale's wait is only said to be every discount's if a new sale is told the same" {
@@ -133,6 +139,6 @@ test "an accepted sale's wait is only said to be every discount's if a new sale 
   )
   block = Block.increase("eu", 14)
   harmed = Sale { ..booked, span: Span { first: 16, last: 19 } }
-  expect harm_to_sale(block, harmed, launched_on(13), policy, today: 0).message
-    == "the price in eu rises on 1970-01-15, {ending} 1970-01-18"
+  harm = consequences.for_accepted_sale(block, harmed, launched_on(13), policy, today: 0)
+  expect reason(block, harm).message == "the price in eu rises on 1970-01-15, {ending} 1970-01-18"
 }
