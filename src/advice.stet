@@ -1,9 +1,9 @@
 // The discount that it takes for a season's sale to advertise a saving.
-import ./calendar { Percent }
 import ./offers { least_percent, running_sale }
 import ./policy { LookbackDays }
 import ./price_steps { Discounts, PriceSteps }
 import ./product { Product }
+import ./sales { Percent }
 import ./seasons { Prospect }
 
 // A game that's booked through a bundle has no sale of its own to advertise.

@@ -10,64 +10,11 @@ import ./policy { WaitPolicy, Waits }
 import ./price_waits { all_wait_for_prices }
 import ./prices { Amount, PriceChange, PriceList }
 import ./reasons {
-  blames_launch, blames_launch_price, blames_price, denies_withdrawal, describes_price, is_true_of,
+  blames_launch, blames_passed_price, blames_price, denies_sale_edit, describes_price, is_true_of,
   stops_extension, stops_sale,
 }
-
-pub type Percent = Int where 1 <= it <= 100
-
-// A discount in every region. It keeps the `waits` that it was booked or extended under, so a new
-// policy can't invalidate it. If it has a `bundle`, the discount is on that, and not on the game
-// alone.
-pub data Sale {
-  span: Span,
-  percent: Percent,
-  waits: Waits,
-  bundle: Text? = none,
-
-  // The latest last day that its `waits` are known to be good for, whatever becomes of the season
-  // that gave them. It's 0 in a sale that was saved before this was recorded.
-  good_through: Day = 0,
-
-  // Nothing sets or reads this. An earlier release saved it, and couldn't start on data that had
-  // dropped it.
-  booked_waits: Waits? = none,
-
-  // Whether it was withdrawn while it ran. One that's withdrawn sooner is dropped.
-  is_withdrawn: Bool = false,
-}
-
-// Whether it has the store's waits, or else one season that has its own has all of its days, and
-// all that its waits are good for.
-pub spec fn Sale.is_fair_under(self, policy: WaitPolicy) -> Bool {
-  @waits.are_at_least(policy.store) or any season in policy.seasons {
-    season.span.covers(@span) and @good_through <= season.span.last
-  }
-}
-
-// The same sale with a later last day. A season's waits mustn't help it outside that season, so
-// past the days that its own are good for, it also has to wait as long as a new sale would.
-pub fn Sale.extended_to(self, last: Day, policy: WaitPolicy) -> Sale {
-  require last > @span.last, not @is_withdrawn
-  claim result.span.last == last and is_extension(self, result, today: @span.last)
-  claim last > @good_through or result.waits == @waits
-
-  // The harm: however often it's extended, no season's waits help it on a day outside that season.
-  claim every earlier: WaitPolicy {
-    if @is_fair_under(earlier) {
-      result.is_fair_under(earlier) or result.is_fair_under(policy)
-    }
-  }
-
-  span = Span { first: @span.first, last }
-  if last <= @good_through { return Sale { ..self, span } }
-  Sale {
-    ..self,
-    span,
-    waits: @waits.raised_to(policy.waits_for(span)),
-    good_through: policy.waits_good_through(span),
-  }
-}
+import ./refusals { PastLaunch, Refusal, SaleEdit }
+import ./sales { Sale }
 
 pub type Calendar {
   pub readonly launch: Day,
@@ -179,26 +126,6 @@ spec fn is_forgiven(day: Int, sale: Span, policy: WaitPolicy) -> Bool {
   }
 }
 
-pub type SaleEdit = withdraw | extend
-
-pub type Refusal =
-  | too_late(earliest: Int)
-  | blocked(sale: Sale, by: Block)  // The sale that was asked for can't run then.
-  | too_long(limit: Int)
-  | too_short(last: Day)  // The sale already runs through `last`.
-  | cannot_extend(to: Sale, by: Block)
-  | invalidates(sale: Sale, by: Block)
-  | already_launched
-  | launch_price(region: Text, day: Day)  // An earlier launch would come before this price.
-  | no_such_price
-  | no_such_sale
-  | sale_is_over
-  | sale_withdrawn
-  | sale_is_a_bundles(SaleEdit)
-
-// A new game can't have launched before `earliest`.
-pub data PastLaunch { earliest: Day }
-
 // A game that has these prices from today, and goes on sale at them when it launches.
 pub fn Calendar.new(launch: Day, amounts: Map<Text, Amount>, today: Day) -> Calendar {
   claim succeeds == (launch >= today)
@@ -280,14 +207,14 @@ pub fn Calendar.book(edit self, sale: Sale, today: Day) {
 }
 
 // Whether the game has a sale that begins on `first`, isn't over, and is this bundle's. With no
-// `bundle`, it has to be the game's own.
-pub spec fn Calendar.can_withdraw(self, first: Day, bundle: Text?, today: Day) -> Bool {
+// `bundle`, it has to be the game's own. Only such a sale can be withdrawn or extended.
+pub spec fn Calendar.has_editable_sale(self, first: Day, bundle: Text?, today: Day) -> Bool {
   any sale in @sales {
     sale.span.first == first and sale.bundle == bundle and sale.span.last >= today
   }
 }
 
-// The position of that sale. One that can't be withdrawn can't be extended either.
+// The position of that sale.
 pub fn Calendar.find_editable(
   self,
   first: Day,
@@ -295,7 +222,7 @@ pub fn Calendar.find_editable(
   wanted: SaleEdit,
   today: Day,
 ) -> Int {
-  claim succeeds == @can_withdraw(first, bundle, today)
+  claim succeeds == @has_editable_sale(first, bundle, today)
   claim if succeeds {
     @sales.get(result) is some(sale)
       and sale.span.first == first
@@ -304,7 +231,7 @@ pub fn Calendar.find_editable(
       and every other in @sales { other.span.first != first or other == sale }
   }
 
-  claim if fails Refusal(why) { denies_withdrawal(why, @sales, first, bundle, today) }
+  claim if fails Refusal(why) { denies_sale_edit(why, @sales, first, bundle, today) }
 
   at = @sales.find_where(sale => sale.span.first == first) else fail Refusal.no_such_sale
   if @sales[at].bundle != bundle {
@@ -317,7 +244,7 @@ pub fn Calendar.find_editable(
 
 // Whether `after` is `before` but for the sale that begins on `first`, which has gone if it hadn't
 // begun, and otherwise ends today for good.
-pub spec fn is_withdrawn(before: [Sale], after: [Sale], first: Day, today: Day) -> Bool {
+pub spec fn is_withdrawal(before: [Sale], after: [Sale], first: Day, today: Day) -> Bool {
   any at, sale in before {
     sale.span.first == first
       and if first > today {
@@ -338,9 +265,9 @@ pub fn Calendar.withdraw(edit self, first: Day, bundle: Text?, today: Day) {
     sale.bundle == bundle or @sales.has(sale) == (old @sales).has(sale)
   }
 
-  claim succeeds == (old self).can_withdraw(first, bundle, today)
-  claim if succeeds { is_withdrawn(old @sales, @sales, first, today) }
-  claim if fails Refusal(why) { denies_withdrawal(why, @sales, first, bundle, today) }
+  claim succeeds == (old self).has_editable_sale(first, bundle, today)
+  claim if succeeds { is_withdrawal(old @sales, @sales, first, today) }
+  claim if fails Refusal(why) { denies_sale_edit(why, @sales, first, bundle, today) }
 
   at = @find_editable(first, bundle, :withdraw, today)
   if first > today {
@@ -499,7 +426,7 @@ pub fn Calendar.move_launch(edit self, launch: Day, today: Day) {
     } else if launch <= today {
       why is :too_late(earliest) and earliest == today + 1
     } else if passes_a_price {
-      blames_launch_price(why, self, launch)
+      blames_passed_price(why, self, launch)
     } else {
       blames_launch(why, @sales, launch)
     }
@@ -509,7 +436,7 @@ pub fn Calendar.move_launch(edit self, launch: Day, today: Day) {
   if launch <= today { fail Refusal.too_late(earliest: today + 1) }
   for region, list in @prices {
     if list.changes.first_where(change => launch < change.day <= @launch) is some(passed) {
-      fail Refusal.launch_price(region, passed.day)
+      fail Refusal.launch_passes_price(region, passed.day)
     }
   }
 

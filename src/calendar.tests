@@ -95,14 +95,10 @@ test "a launch can slip until it would invalidate a sale" {
   calendar.move_launch(170, today: 99)
 }
 
-test "an earlier launch can't turn the launch price into a late increase" {
+test "an earlier launch can't pass the launch price" {
   var calendar = game()
   calendar.set_price("us", price(100, 3_000), today: 90)
-  calendar.book(
-    Sale { ..sale(100, 104), waits: Waits { ..samples.waits, after_launch: 0 } },
-    today: 90,
-  )
-  expect calendar.move_launch(99, today: 90) fails :launch_price("us", 100)
+  expect calendar.move_launch(99, today: 90) fails :launch_passes_price("us", 100)
   expect calendar.move_launch(99, today: 100) fails :already_launched
 }
 
@@ -136,13 +132,4 @@ test "an extension is refused for the first thing that it runs into" {
 
   calendar.extend_first(208, today: 204)
   expect calendar.sales.map(one => one.span.last) == [208, 221, 232]
-}
-
-test "a sale that was saved with no record of its waits is extended under today's, if longer" {
-  saved = sale(200, 204)
-  expect saved.good_through == 0 and saved.extended_to(205, samples.store_only).waits == saved.waits
-
-  store = Waits { after_launch: 5, after_increase: 25, after_discount: 10 }
-  longer = saved.extended_to(205, WaitPolicy { store })
-  expect longer.waits == Waits { ..store, after_launch: 30 }
 }

@@ -1,9 +1,9 @@
 // What a block means for the sale that it stops. wording.stet has the words for each consequence.
 import ./blocks { Block }
-import ./calendar { Sale }
 import ./days { Day, Span }
 import ./policy { WaitPolicy }
 import ./product { Product }
+import ./sales { Sale }
 
 pub type Consequence =
   | self_explanatory

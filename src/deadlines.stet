@@ -1,10 +1,11 @@
 // The last day on which each kind of change leaves a sale standing.
 part proofs/deadlines
 
-import ./calendar { Calendar, Sale, waits_for_discount, waits_for_launch, waits_for_prices }
+import ./calendar { Calendar, waits_for_discount, waits_for_launch, waits_for_prices }
 import ./days { Day }
 import ./policy { Waits }
 import ./prices { PriceChange, PriceList }
+import ./sales { Sale }
 
 // A `launch_price` is set on or before the day of the launch, so buyers never see it change.
 pub type Kind = launch | launch_price | price_increase | other_price_change

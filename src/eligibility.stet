@@ -2,11 +2,12 @@
 part proofs/eligibility
 
 import ./blocks { Block, obstacle }
-import ./calendar { Calendar, Sale }
+import ./calendar { Calendar }
 import ./days { Day, Span, final_day }
 import ./policy { SeasonWaits, WaitPolicy, Waits }
 import ./product { Product }
 import ./reasons { is_true_of }
+import ./sales { Sale }
 
 pub spec fn fits_in(span: Span, windows: [Span]) -> Bool {
   any window in windows { window.first <= span.first and span.last <= window.last }

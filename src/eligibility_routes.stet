@@ -6,7 +6,6 @@ import server/http { Request, SignedIn }
 import server/verbs { Verbs }
 import ./access
 import ./advice { percents_for_saving }
-import ./calendar { Percent }
 import ./consequences
 import ./days { Day, Span, date_of, day_at, final_day }
 import ./deadlines { enter_by }
@@ -14,6 +13,7 @@ import ./eligibility { Obstacle, Obstacles }
 import ./planned_changes { PlannedChange, planned_changes }
 import ./policy { WaitPolicy }
 import ./product { ProductId }
+import ./sales { Percent }
 import ./seasons { Prospect, prospects }
 import ./state { database }
 import ./wording { Reason }

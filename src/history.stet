@@ -1,9 +1,10 @@
 // The tests that a change has left the past, and the accepted sales, alone. They share no code with
 // Calendar's edits, so that they can catch a mistake in one of them.
-import ./calendar { Calendar, Percent, Sale }
+import ./calendar { Calendar }
 import ./days { Day, Span }
 import ./policy { LengthLimit, WaitPolicy }
 import ./prices { PriceChange }
+import ./sales { Percent, Sale }
 
 fn past_launch(calendar: Calendar, today: Day) -> Day? {
   if calendar.launch <= today { calendar.launch } else { none }

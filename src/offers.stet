@@ -3,12 +3,13 @@
 part proofs/offers
 
 import json { Json }
-import ./calendar { Calendar, Percent, Sale }
+import ./calendar { Calendar }
 import ./days { Day, Span }
 import ./history { keeps_history }
 import ./policy { LookbackDays }
 import ./prices { PriceChange }
 import ./product { Product }
+import ./sales { Percent, Sale }
 
 // Rounds down, so that a buyer gets at least the percentage.
 pub fn discounted(amount: Int, percent: Percent) -> Int {

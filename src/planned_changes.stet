@@ -1,10 +1,11 @@
 // A game's launch and price changes that are still to come, and how long each can be put off.
 part proofs/planned_changes
 
-import ./calendar { Calendar, Sale, waits_for_launch, waits_for_prices }
+import ./calendar { Calendar, waits_for_launch, waits_for_prices }
 import ./days { Day, final_day }
 import ./deadlines { Kind, deadline_for, invalidates, last_usable_day }
 import ./prices { PriceChange, PriceList }
+import ./sales { Sale }
 import ./seasons { Prospect }
 
 // What a change would run into if it were put off any further.

@@ -6,10 +6,10 @@ import json { Json }
 import server/http { Request, Response, SignedIn }
 import server/private_rows { Private }
 import ./access
-import ./calendar { Sale }
 import ./days { Day, day_at }
 import ./history { keeps_history, keeps_sales }
 import ./product { Item, Product, ProductId, Refused, keeps_commitments, leaves_other_sales }
+import ./sales { Sale }
 import ./seasons
 import ./state { database, Game, State }
 import ./wording

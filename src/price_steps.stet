@@ -1,12 +1,12 @@
 // Everything that a product ever costs in a region, found in one pass over its changes. It's for
 // questions about many regions and lookback periods at once, where `offers` would try every game on
 // every day of each.
-import ./calendar { Percent, Sale }
 import ./days { Day }
 import ./offers { discounted }
 import ./policy { LookbackDays }
 import ./prices { Amount }
 import ./product { Product }
+import ./sales { Percent, Sale }
 
 // A `game` is a position among the product's items.
 type Change =

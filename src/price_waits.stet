@@ -1,8 +1,9 @@
 // A quick test that a calendar's sales have waited for its prices. The store runs it on each game
 // that it loads or writes, while other writers wait, so it doesn't try every price with every sale.
-import ./calendar { Sale, waits_for_prices }
+import ./calendar { waits_for_prices }
 import ./days { Day }
 import ./prices { PriceList }
+import ./sales { Sale }
 
 fn last_day_for_increase(sale: Sale) -> Int { sale.span.first - sale.waits.after_increase }
 

@@ -1,11 +1,13 @@
 // Something that can be bought and discounted: one game, or a bundle of them.
 part proofs/product
 
-import ./calendar { Calendar, Percent, Refusal, Sale, is_replaced, is_withdrawn, withdrawals_agree }
+import ./calendar { Calendar, is_replaced, is_withdrawal, withdrawals_agree }
 import ./days { Day, Span }
 import ./history { is_extension, keeps_history, keeps_sales }
 import ./policy { LengthLimit, WaitPolicy }
-import ./reasons { denies_withdrawal, stops_extension, stops_sale }
+import ./reasons { denies_sale_edit, stops_extension, stops_sale }
+import ./refusals { Refusal }
+import ./sales { Percent, Sale }
 
 pub type Title = Text where 1 <= it.size <= 200
 
@@ -81,19 +83,19 @@ pub fn Product.book(edit self, sale: Sale, limit: LengthLimit, today: Day) {
 // A bundle's sale is withdrawn from every game in it.
 pub fn Product.withdraw(edit self, first: Day, today: Day) {
   claim succeeds
-    == every item in old @items { item.calendar.can_withdraw(first, old @bundle, today) }
+    == every item in old @items { item.calendar.has_editable_sale(first, old @bundle, today) }
   claim differs_only_in_sales(old self, self)
   claim if succeeds { keeps_commitments(old self, self, today) }
   claim if succeeds {
     every at, item in @items {
-      is_withdrawn((old @items)[at].calendar.sales, item.calendar.sales, first, today)
+      is_withdrawal((old @items)[at].calendar.sales, item.calendar.sales, first, today)
     }
   }
 
   claim if fails Refused(why) {
     any item in old @items {
       item.id == why.game
-        and denies_withdrawal(why.refusal, item.calendar.sales, first, @bundle, today)
+        and denies_sale_edit(why.refusal, item.calendar.sales, first, @bundle, today)
     }
   }
 
@@ -141,10 +143,10 @@ pub fn Product.extend(
   claim if succeeds { extends_under(policy, old self, self, today) }
 
   spec was = old @items[0]
-  claim if not was.calendar.can_withdraw(first, old @bundle, today) {
+  claim if not was.calendar.has_editable_sale(first, old @bundle, today) {
     fails Refused(why)
       and why.game == was.id
-      and denies_withdrawal(why.refusal, was.calendar.sales, first, @bundle, today)
+      and denies_sale_edit(why.refusal, was.calendar.sales, first, @bundle, today)
   }
 
   claim every sale in was.calendar.sales {

@@ -1,10 +1,12 @@
 // What it means for the reason in a refusal to be true. These are only for claims, and share no
 // code with what finds the reasons.
 import ./blocks { Block }
-import ./calendar { Calendar, Refusal, Sale }
+import ./calendar { Calendar }
 import ./days { Day }
 import ./policy { Waits }
 import ./prices { PriceList }
+import ./refusals { Refusal }
+import ./sales { Sale }
 
 pub spec fn describes_launch(block: Block, launch: Day, waits: Waits) -> Bool {
   block == :launch(launch)
@@ -114,8 +116,8 @@ pub spec fn blames_launch(refusal: Refusal, sales: [Sale], launch: Day) -> Bool 
 }
 
 // The refusal names a price that's dated after this launch, and no later than the game's.
-pub spec fn blames_launch_price(refusal: Refusal, calendar: Calendar, launch: Day) -> Bool {
-  refusal is :launch_price(region, day)
+pub spec fn blames_passed_price(refusal: Refusal, calendar: Calendar, launch: Day) -> Bool {
+  refusal is :launch_passes_price(region, day)
     and launch < day <= calendar.launch
     and calendar.prices.get(region) is some(list)
     and any change in list.changes { change.day == day }
@@ -123,7 +125,7 @@ pub spec fn blames_launch_price(refusal: Refusal, calendar: Calendar, launch: Da
 
 // The refusal says rightly why the sale that begins on `first` can't be withdrawn or extended. To
 // a bundle, a sale that isn't its own doesn't exist.
-pub spec fn denies_withdrawal(
+pub spec fn denies_sale_edit(
   refusal: Refusal,
   sales: [Sale],
   first: Day,

@@ -3,10 +3,10 @@ import json { Json }
 import server/http { Request, Response, SignedIn }
 import server/verbs { Verbs }
 import ./access
-import ./calendar { Percent }
 import ./days { Date, day_at, day_of }
 import ./planning { replan }
 import ./product { ProductId }
+import ./sales { Percent }
 import ./state { database }
 import ./views { SaleView }
 

@@ -1,9 +1,10 @@
 // Values that the tests of several modules share.
-import ./calendar { Calendar, Percent, Sale }
+import ./calendar { Calendar }
 import ./days { Day, Span }
 import ./policy { LengthLimit, Season, WaitPolicy, Waits }
 import ./prices { Amount, PriceChange }
 import ./product { Item, Product }
+import ./sales { Percent, Sale }
 
 pub const waits = Waits { after_launch: 30, after_increase: 20, after_discount: 10 }
 pub const no_waits = Waits { after_launch: 0, after_increase: 0, after_discount: 0 }

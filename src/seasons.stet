@@ -1,13 +1,13 @@
 // Whether a product can still take part in each seasonal sale.
 part proofs/seasons
 
-import ./calendar { Percent, Sale }
 import ./days { Day, Span }
 import ./deadlines { Deadlines, Kind, deadlines, end_in_order, invalidates, last_usable_day }
 import ./eligibility { Obstacle, Obstacles }
 import ./policy { LengthLimit, Season, WaitPolicy, Waits }
 import ./product { Item, Product }
 import ./reasons { is_true_of }
+import ./sales { Percent, Sale }
 
 // A product is locked out if it has no sale for the season, and couldn't have one on all of the
 // days that are left.

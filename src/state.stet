@@ -4,7 +4,7 @@ part proofs/state
 import server/private_rows { Private, Reader }
 import server/saved_state { Tx }
 import server/store
-import ./calendar { Calendar, Sale }
+import ./calendar { Calendar }
 import ./days { Day, Span, day_at }
 import ./history {
   books_under, books_within, has_no_history, is_extension, keeps_history, keeps_sales,
@@ -14,6 +14,7 @@ import ./policy {
   first_waits,
 }
 import ./product { Item, Product, Title }
+import ./sales { Sale }
 
 pub const staff_role = 1
 

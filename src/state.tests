@@ -1,8 +1,8 @@
 // These tests break each rule in `State.rules` on purpose. The routes never do, so nothing else
 // would notice if a rule were weakened or removed.
 
-import ./calendar { Refusal }
 import ./days { Day }
+import ./refusals { Refusal }
 import ./samples { sale, summer }
 
 const dollars = Region { currency: "USD", lookback_days: 30 }

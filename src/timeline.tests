@@ -1,5 +1,5 @@
-import ./calendar { Sale }
 import ./days { final_day }
+import ./sales { Sale }
 import ./samples { alone, game, game_with_sale, price, sale }
 
 fn outline(product: Product) -> List<(Int, Int?, Int)> {

@@ -3,9 +3,9 @@ import error
 import json { Json }
 import time
 import server/http
-import ./calendar { Sale }
 import ./days { Date, Day, Span, date_of, day_of }
 import ./policy { Waits }
+import ./sales { Sale }
 
 pub type PageSize = Int where 1 <= it <= 200
 pub data PageWanted is http.Query { from: Text = "", limit: PageSize = 50 }

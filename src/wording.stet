@@ -93,7 +93,7 @@ pub fn refused(why: Refused, product: Product, policy: WaitPolicy, today: Day) -
       error: "already_launched",
       message: "the game is already out",
     }
-    :launch_price(region, day) => RefusalView {
+    :launch_passes_price(region, day) => RefusalView {
       error: "launch_price",
       message: "the game would launch before the price that's set in {region} on {date_of(day)}, "
         + "so move or cancel it first",

@@ -1,7 +1,9 @@
 // The claims say that a refusal's values are true. These check that each is put in the right words.
 // Day 0 is 1970-01-01, and no two dates in a case are the same unless they have to be.
-import ./calendar { Calendar, Refusal, Sale }
+import ./calendar { Calendar }
 import ./policy { SeasonWaits, Waits }
+import ./refusals { Refusal }
+import ./sales { Sale }
 import ./samples
 
 const sale = Span { first: 10, last: 12 }
@@ -74,7 +76,7 @@ test "each refusal is sent with its status, code, game, cause and message" {
   expect sent(:too_long(1))
     == "409 too_long moss -: a sale can last at most 1 day, unless it lies wholly within one season"
   expect sent(:already_launched) == "409 already_launched moss -: the game is already out"
-  expect sent(:launch_price("eu", 5))
+  expect sent(:launch_passes_price("eu", 5))
     == "409 launch_price moss -: the game would launch before the price that's set in eu on "
       + "1970-01-06, so move or cancel it first"
   expect sent(:sale_is_over) == "409 sale_is_over moss -: that sale has already ended"

@@ -4,13 +4,15 @@ import json
 import time
 import server/http
 import ./blocks { Block }
-import ./calendar { Calendar, Percent, Refusal }
+import ./calendar { Calendar }
 import ./consequences
 import ./days { Day, Span, date_of }
 import ./model { GameNumber, Holiday, Market, Model, Objection, Promotion, Rules, Target }
 import ./policy { LengthLimit, SaleDays, Season, SeasonWaits, WaitPolicy, Waits }
 import ./prices { Amount, PriceChange }
 import ./product { Item, Product, Refused }
+import ./refusals { Refusal }
+import ./sales { Percent }
 import ./seasons { Prospect }
 import ./wording { Reason }
 
@@ -380,7 +382,7 @@ fn World.judge(self, step: Step, forecast: Forecast, outcome: Refused?) {
     }
     :refusal(expected) => expect refusal == expected
     :passed_price(passed) =>
-      expect refusal is some(:launch_price(region, day)) and passed.has((region, day))
+      expect refusal is some(:launch_passes_price(region, day)) and passed.has((region, day))
     :sale_has_begun => expect refusal is some(:blocked(_, _))
     :no_sale_to_edit => {
       expect refusal is some(:no_such_sale | :sale_is_over | :sale_is_a_bundles(_))

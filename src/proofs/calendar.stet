@@ -11,10 +11,10 @@ pub proof fn withdrawals_agree(
   bundle: Text?,
   today: Day,
 ) {
-  require one.can_withdraw(first, bundle, today)
+  require one.has_editable_sale(first, bundle, today)
   require every sale in one.sales { sale.bundle != bundle or other.sales.has(sale) }
-  require is_withdrawn(one.sales, one_after.sales, first, today),
-    is_withdrawn(other.sales, other_after.sales, first, today)
+  require is_withdrawal(one.sales, one_after.sales, first, today),
+    is_withdrawal(other.sales, other_after.sales, first, today)
   claim every sale in one_after.sales { sale.bundle != bundle or other_after.sales.has(sale) }
 
   discounts_keep_their_distance(one)
