@@ -71,22 +71,6 @@ pub spec fn invalidates(kind: Kind, day: Int, sale: Sale) -> Bool {
   }
 }
 
-// A change on its deadline leaves the sale standing, and one that's a day later doesn't.
-pub proof fn deadlines_are_exact(sale: Sale, launch: Day, earlier: Sale, list: PriceList) {
-  spec last = deadlines(sale.span.first, sale.waits)
-  claim waits_for_launch(sale, launch) == (launch <= last.launch)
-  claim waits_for_discount(sale, earlier) == (earlier.span.last <= last.discount_end)
-  claim waits_for_prices(sale, list, launch) == every at, change in list.changes {
-    deadline = if list.is_increase(at, launch) {
-      last.price_increase
-    } else {
-      last.other_price_change
-    }
-
-    change.day <= deadline or change.day > sale.span.last
-  }
-}
-
 test "the deadlines count back from the sale's first day" {
   waits = Waits { after_launch: 30, after_increase: 20, after_discount: 10 }
   expect deadlines(200, waits)

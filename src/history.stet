@@ -1,5 +1,7 @@
 // The tests that a change has left the past, and the accepted sales, alone. They share no code with
 // Calendar's edits, so that they can catch a mistake in one of them.
+part proofs/history
+
 import ./calendar { Calendar }
 import ./days { Day, Span }
 import ./policy { LengthLimit, WaitPolicy }
@@ -80,16 +82,6 @@ pub fn keeps_sales(before: Calendar, after: Calendar, today: Day) -> Bool {
   }
 
   after.sales == left and after.launch == before.launch and after.prices == before.prices
-}
-
-// The harm: a sale that was withdrawn while it ran gains a day. No change that passes both of those
-// tests gives it one, or forgets that it was withdrawn.
-pub proof fn withdrawals_are_final(before: Calendar, after: Calendar, sale: Sale, today: Day) {
-  require keeps_history(before, after, today), keeps_sales(before, after, today)
-  require before.sales.has(sale), sale.is_withdrawn, sale.span.first <= today
-  claim any now in after.sales {
-    now.span.first == sale.span.first and now.span.last <= sale.span.last and now.is_withdrawn
-  }
 }
 
 fn has_new_waits(policy: WaitPolicy, sale: Sale) -> Bool {

@@ -1,5 +1,21 @@
-// The proofs that a calendar accepts a price on its last day.
+// The proofs that the deadlines are exact, and that a calendar accepts a price on its last day.
 part of deadlines
+
+// A change on its deadline leaves the sale standing, and one that's a day later doesn't.
+pub proof fn deadlines_are_exact(sale: Sale, launch: Day, earlier: Sale, list: PriceList) {
+  spec last = deadlines(sale.span.first, sale.waits)
+  claim waits_for_launch(sale, launch) == (launch <= last.launch)
+  claim waits_for_discount(sale, earlier) == (earlier.span.last <= last.discount_end)
+  claim waits_for_prices(sale, list, launch) == every at, change in list.changes {
+    deadline = if list.is_increase(at, launch) {
+      last.price_increase
+    } else {
+      last.other_price_change
+    }
+
+    change.day <= deadline or change.day > sale.span.last
+  }
+}
 
 spec fn kind_at(list: PriceList, at: Int, launch: Day) -> Kind {
   if list.is_increase(at, launch) { :price_increase } else { :other_price_change }

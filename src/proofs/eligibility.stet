@@ -29,3 +29,24 @@ spec fn answer_for(blocks: [Block], calendar: Calendar, sale: Sale, today: Day) 
   calendar.allows(sale, today) == not blocks.any(block => block.stops(sale.span, sale.waits))
     and every block in blocks { is_true_of(block, calendar, sale.waits, today) }
 }
+
+// A developer is given a reason exactly when a sale would be refused, and it's true of the game
+// that it names.
+pub proof fn obstacles_are_true(product: Product, policy: WaitPolicy, sale: Sale, today: Day) {
+  require sale.waits == policy.waits_for(sale.span)
+  claim if Obstacles(product, policy, today).longest(sale.span) returns found {
+    (found is none) == every item in product.items { item.calendar.allows(sale, today) }
+  }
+
+  claim if Obstacles(product, policy, today).longest(sale.span) returns some(found) {
+    found.block.stops(sale.span, sale.waits) and any item in product.items {
+      item.id == found.game and is_true_of(found.block, item.calendar, sale.waits, today)
+    }
+  }
+
+  if Obstacles(product, policy, today) returns obstacles {
+    prove every at, item in product.items {
+      answer_for(obstacles.games[at].1, item.calendar, sale, today)
+    }
+  }
+}
