@@ -41,6 +41,14 @@ pub type Calendar {
 
 pub Calendar is store.Row, Equal
 
+// Whether the two are sold in the same regions on their launch days, at the same regular prices.
+pub spec fn launch_alike(one: Calendar, other: Calendar) -> Bool {
+  every region: Text {
+    one.prices.get(region)?.amount_on(one.launch)
+      == other.prices.get(region)?.amount_on(other.launch)
+  }
+}
+
 pub spec fn waits_for_launch(sale: Sale, launch: Int) -> Bool {
   sale.span.first - launch >= sale.waits.after_launch
 }

@@ -4,7 +4,6 @@ part proofs/history
 
 import ./calendar { Calendar }
 import ./days { Day, Span }
-import ./policy { LengthLimit, WaitPolicy }
 import ./prices { PriceChange }
 import ./sales { Percent, Sale }
 
@@ -42,7 +41,8 @@ pub fn keeps_history(before: Calendar, after: Calendar, today: Day) -> Bool {
 // Whether nobody could buy the game before today, as must be so of one that's just been added.
 pub fn has_no_history(calendar: Calendar, today: Day) -> Bool { calendar.launch >= today }
 
-fn sale_from(calendar: Calendar, first: Day) -> read Sale? {
+// The first sale that begins on that day or later.
+pub fn sale_from(calendar: Calendar, first: Day) -> read Sale? {
   claim if result is some(sale) { calendar.sales.has(sale) }
   claim every sale in calendar.sales {
     if sale.span.first == first { result == sale }
@@ -51,7 +51,7 @@ fn sale_from(calendar: Calendar, first: Day) -> read Sale? {
   calendar.sales.get(calendar.sales.partition_point(other => other.span.first < first))
 }
 
-fn has_sale(calendar: Calendar, sale: Sale) -> Bool {
+pub fn has_sale(calendar: Calendar, sale: Sale) -> Bool {
   claim result == calendar.sales.has(sale)
 
   sale_from(calendar, sale.span.first) == sale
@@ -82,37 +82,4 @@ pub fn keeps_sales(before: Calendar, after: Calendar, today: Day) -> Bool {
   }
 
   after.sales == left and after.launch == before.launch and after.prices == before.prices
-}
-
-fn has_new_waits(policy: WaitPolicy, sale: Sale) -> Bool {
-  sale.waits == policy.waits_for(sale.span)
-    and sale.good_through <= policy.waits_good_through(sale.span)
-}
-
-// Whether this extends one of the calendar's sales, either on days that its waits were good for, or
-// under waits that are as long as a new sale's.
-fn has_extended_waits(policy: WaitPolicy, before: Calendar, sale: Sale, today: Day) -> Bool {
-  was = sale_from(before, sale.span.first) else return false
-  if not is_extension(was, sale, today) { return false }
-  if sale.span.last <= was.good_through { return sale.good_through == was.good_through }
-  sale.waits.are_at_least(policy.waits_for(sale.span))
-    and sale.good_through <= policy.waits_good_through(sale.span)
-}
-
-// Whether each sale that has days to come was there before, or has the right waits for its days. A
-// calendar only holds a sale to the waits that the sale itself carries. A new game has no `before`.
-pub fn books_under(policy: WaitPolicy, before: Calendar?, after: Calendar, today: Day) -> Bool {
-  after.sales.all(sale => {
-    if has_new_waits(policy, sale) { return true }
-    was = before else return false
-    sale.span.last <= today or has_sale(was, sale) or has_extended_waits(policy, was, sale, today)
-  })
-}
-
-// Whether each sale that has days to come was there before, or is one that the limit allows.
-pub fn books_within(limit: LengthLimit, before: Calendar?, after: Calendar, today: Day) -> Bool {
-  after.sales.all(sale => {
-    limit.allows(sale.span)
-      or (before is some(was) and (sale.span.last <= today or has_sale(was, sale)))
-  })
 }

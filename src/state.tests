@@ -144,6 +144,7 @@ fn with_sales(sales: [Sale], launch: Day = 100) -> Calendar {
 }
 
 const sale_is_lost = "an accepted sale stands until it's withdrawn"
+const too_long = "a new or extended sale is no longer than staff allow"
 
 test "one sale may be withdrawn or extended, and no accepted sale may be altered otherwise" {
   (sooner, later) = (sale(200, 204), sale(300, 304))
@@ -190,7 +191,7 @@ test "a sale may be extended through its last day, and no further than staff all
   (last, to, broken) = each<(Day, Day, Text?)>(
     (150, 169, none),
     (149, 150, "what a game has already cost doesn't change"),
-    (150, 170, "a new sale is no longer than staff allow"),
+    (150, 170, too_long),
   )
   expect replacing(with_sales([sale(140, last)]), with_sales([sale(140, to)])) == broken
 }
@@ -202,7 +203,7 @@ test "a sale isn't dropped to make way for a price or a launch" {
   expect replacing(booked, each(dearer, launching(199))) == sale_is_lost
 }
 
-const wrong_waits = "a new sale has the waits that staff have set"
+const wrong_waits = "a new or extended sale has the waits that staff have set"
 
 test "a new sale has the store's waits, and an earlier one keeps its own" {
   lenient = Sale { ..sale(200, 204), waits: samples.no_waits }
@@ -262,7 +263,7 @@ test "a new sale is no longer than staff allow, unless it's within one season" {
   put_game(edit before, "ann", "moss")
   (id, booked) = (each("moss", "new"), with_sales([sale(first, last)], launch: 150))
   expect broken_rule(before, "ann", state => put_game(edit state, "ann", id, booked))
-    == if is_too_long { "a new sale is no longer than staff allow" } else { none }
+    == if is_too_long { too_long } else { none }
 }
 
 test "an accepted sale that's now too long can stay, or be cut short" {

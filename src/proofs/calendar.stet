@@ -1,14 +1,6 @@
 // The terms in which claims describe a calendar's edits, and the lemmas that follow from its rules.
 part of calendar
 
-// Whether the two are sold in the same regions on their launch days, at the same regular prices.
-spec fn launch_alike(one: Calendar, other: Calendar) -> Bool {
-  every region: Text {
-    one.prices.get(region)?.amount_on(one.launch)
-      == other.prices.get(region)?.amount_on(other.launch)
-  }
-}
-
 // Whether `after` is `before` but for the sale that begins on `first`, which has gone if it hadn't
 // begun, and otherwise ends today for good.
 pub spec fn is_withdrawal(before: [Sale], after: [Sale], first: Day, today: Day) -> Bool {

@@ -9,13 +9,13 @@ spec fn has_same_games(before: Product, after: Product) -> Bool {
 
 spec fn has_right_waits(before: Product, after: Product, state: State, today: Day) -> Bool {
   after.items.size == before.items.size and every at, item in after.items {
-    state.sets_new_waits(before.items[at].calendar, item.calendar, today)
+    state.changed_sales_have_right_waits(before.items[at].calendar, item.calendar, today)
   }
 }
 
 spec fn is_within_limit(before: Product, after: Product, state: State, today: Day) -> Bool {
   after.items.size == before.items.size and every at, item in after.items {
-    state.allows_new_sales(before.items[at].calendar, item.calendar, today)
+    state.changed_sales_are_short_enough(before.items[at].calendar, item.calendar, today)
   }
 }
 
@@ -78,7 +78,7 @@ proof fn saving_keeps_commitments(
         and after.calendar_of(developer, id) is some(later)
         and keeps_history(earlier, later, today)
         and keeps_sales(earlier, later, today)
-        and before.sets_new_waits(earlier, later, today)
-        and before.allows_new_sales(earlier, later, today))
+        and before.changed_sales_have_right_waits(earlier, later, today)
+        and before.changed_sales_are_short_enough(earlier, later, today))
   }
 }

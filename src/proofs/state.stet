@@ -51,7 +51,7 @@ pub spec fn State.has_whole_bundles(self) -> Bool {
 pub proof fn a_new_store_has_whole_bundles() { claim State {}.has_whole_bundles() }
 
 // Whether the sale has the waits of a season that it lies within, or else the store's.
-pub spec fn State.sets_waits_of(self, sale: Sale) -> Bool {
+pub spec fn State.waits_are_exact(self, sale: Sale) -> Bool {
   every (_, season) in @seasons.entries() {
     if season.waits is some(own) and season.span.covers(sale.span) {
       are_shortened(sale.waits, @waits, own, season.span, sale.span)
@@ -63,7 +63,7 @@ pub spec fn State.sets_waits_of(self, sale: Sale) -> Bool {
 }
 
 // Whether the sale's waits are at least as long as those of a new one on its days.
-pub spec fn State.is_satisfied_by(self, sale: Sale) -> Bool {
+pub spec fn State.waits_are_long_enough(self, sale: Sale) -> Bool {
   sale.waits.are_at_least(@waits) or any (_, season) in @seasons.entries() {
     season.waits is some(own)
       and season.span.covers(sale.span)
@@ -72,7 +72,7 @@ pub spec fn State.is_satisfied_by(self, sale: Sale) -> Bool {
 }
 
 // Whether the sale's `good_through` stays within any season that shortens the waits for its days.
-pub spec fn State.vouches_for(self, sale: Sale) -> Bool {
+pub spec fn State.waits_end_with_their_season(self, sale: Sale) -> Bool {
   every (_, season) in @seasons.entries() {
     if season.waits is some(own) and season.span.covers(sale.span) {
       sale.good_through <= season.span.last
@@ -81,20 +81,28 @@ pub spec fn State.vouches_for(self, sale: Sale) -> Bool {
   }
 }
 
+// Whether `now` extends `was`, on days that its waits were good for or under long enough ones.
 spec fn State.lets_extend(self, was: Sale, now: Sale, today: Day) -> Bool {
   is_extension(was, now, today)
     and if now.span.last <= was.good_through {
       now.good_through == was.good_through
     } else {
-      @is_satisfied_by(now) and @vouches_for(now)
+      @waits_are_long_enough(now) and @waits_end_with_their_season(now)
     }
 }
 
-pub spec fn State.sets_new_waits(self, before: Calendar, after: Calendar, today: Day) -> Bool {
+// Whether each sale that one game's change has booked or extended has the waits that staff have
+// set.
+pub spec fn State.changed_sales_have_right_waits(
+  self,
+  before: Calendar,
+  after: Calendar,
+  today: Day,
+) -> Bool {
   every sale in after.sales {
     sale.span.last <= today
       or before.sales.has(sale)
-      or (@sets_waits_of(sale) and @vouches_for(sale))
+      or (@waits_are_exact(sale) and @waits_end_with_their_season(sale))
       or any was in before.sales { @lets_extend(was, sale, today) }
   }
 }
@@ -107,7 +115,12 @@ pub spec fn State.allows_length(self, span: Span) -> Bool {
 }
 
 // Rule 8, for one game's change.
-pub spec fn State.allows_new_sales(self, before: Calendar, after: Calendar, today: Day) -> Bool {
+pub spec fn State.changed_sales_are_short_enough(
+  self,
+  before: Calendar,
+  after: Calendar,
+  today: Day,
+) -> Bool {
   every sale in after.sales {
     sale.span.last <= today or before.sales.has(sale) or @allows_length(sale.span)
   }
