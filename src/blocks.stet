@@ -106,6 +106,16 @@ pub fn obstacle(blocks: [Block], span: Span, waits: Waits) -> Block? {
   // A block that stops the sale ends after its first day. This copies none of the others.
   var longest: Int? = none, until: Int = span.first
   for at, block in blocks {
+    invariant if longest is some(best) {
+      blocks.get(best) is some(found) and found.stops(span, waits) and found.until(waits) == until
+    } else {
+      until == span.first
+    }
+
+    invariant every done in blocks[..at] {
+      not done.stops(span, waits) or done.until(waits) <= until
+    }
+
     if block.until(waits) > until and block.from() <= span.last {
       (longest, until) = (at, block.until(waits))
     }

@@ -143,6 +143,8 @@ pub fn Calendar.blocks(self, today: Day) -> List<Block> {
     every waits: Waits { is_true_of(block, self, waits, today) }
   }
 
+  claim result.has(:past(today))
+
   var found: List<Block> = [:past(today), :launch(@launch)]
   for region, list in @prices {
     for at in 0..list.changes.size { found.push(price_block(region, list, at, @launch)) }
@@ -152,6 +154,34 @@ pub fn Calendar.blocks(self, today: Day) -> List<Block> {
     end_before = sale.span.first - sale.waits.after_discount
     found.push(:later_sale(sale.span, end_before))
     found.push(:discount(sale.span, end_before))
+  }
+
+  prove every block in found {
+    every waits: Waits { is_true_of(block, self, waits, today) }
+  }
+
+  prove every sale: Sale {
+    every block in found {
+      if @allows_instead(sale) and @sales.any(was => was.span.first == sale.span.first) {
+        not block.stops_replacement(sale.span, sale.waits)
+      }
+    }
+  } by {
+    prove is_true_of(block, self, sale.waits, today)
+    cases block
+  }
+
+  prove found.has(:launch(@launch))
+  prove every sale: Sale {
+    every _, list in @prices {
+      waits_for_prices(sale, list, @launch)
+        or found.any(block => block.stops_replacement(sale.span, sale.waits))
+    }
+  }
+
+  prove every sale in @sales {
+    end_before = sale.span.first - sale.waits.after_discount
+    found.has(:later_sale(sale.span, end_before)) and found.has(:discount(sale.span, end_before))
   }
 
   found

@@ -159,11 +159,22 @@ pub fn windows(product: Product, policy: WaitPolicy, today: Day) -> List<Span> {
 
 pub data Obstacle { game: Text, block: Block }
 
+// Leaves out the blocks that are over, which may be most of them. `past` outlasts those.
+fn blocks_left(calendar: Calendar, store: Waits, today: Day) -> List<Block> {
+  claim every sale: Sale {
+    if store.are_at_least(sale.waits) { answer_for(result, calendar, sale, today) }
+  }
+
+  var blocks = calendar.blocks(today)
+  blocks.retain(block => block.until(store) > today)
+  blocks
+}
+
 // Each game's id and its blocks, kept so that many spans can be tried against them.
 pub type Obstacles { policy: WaitPolicy, games: List<(Text, List<Block>)> }
 
 pub fn Obstacles.new(product: Product, policy: WaitPolicy, today: Day) -> Obstacles {
-  games = product.items.map(item => (copy item.id, item.calendar.blocks(today)))
+  games = product.items.map(item => (copy item.id, blocks_left(item.calendar, policy.store, today)))
   Obstacles { policy, games }
 }
 
