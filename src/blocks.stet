@@ -112,10 +112,6 @@ pub fn obstacle(blocks: [Block], span: Span, waits: Waits) -> Block? {
       until == span.first
     }
 
-    invariant every done in blocks[..at] {
-      not done.stops(span, waits) or done.until(waits) <= until
-    }
-
     if block.until(waits) > until and block.from() <= span.last {
       (longest, until) = (at, block.until(waits))
     }

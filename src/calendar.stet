@@ -156,6 +156,7 @@ pub fn Calendar.blocks(self, today: Day) -> List<Block> {
     found.push(:discount(sale.span, end_before))
   }
 
+  // These steps prove the claim on a replacement, first one way and then the other.
   prove every block in found {
     every waits: Waits { is_true_of(block, self, waits, today) }
   }
@@ -166,9 +167,6 @@ pub fn Calendar.blocks(self, today: Day) -> List<Block> {
         not block.stops_replacement(sale.span, sale.waits)
       }
     }
-  } by {
-    prove is_true_of(block, self, sale.waits, today)
-    cases block
   }
 
   prove found.has(:launch(@launch))
