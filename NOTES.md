@@ -27,8 +27,8 @@
 12. A game waits after an extended sale, its own or a bundle's, just as if the sale had been booked
     at that length.
 13. A sale that I withdraw never runs past that night.
-14. Bringing a launch forward never changes the price that my game launches at, or where it's sold
-    that day.
+14. Bringing a launch forward never changes the regular price that my game launches at, or where
+    it's sold that day.
 15. Every reason is true, and a sale's `waiting_periods` are the waits that it's held to.
 
 ## Other rules
@@ -45,7 +45,8 @@ These are the ones that neither SPEC.md nor README.md gives.
   whether the new ones are longer or shorter, and even if its season is removed. If they're the
   store's, they're good for any extra days, and if they're a season's, through that season's last
   day. A sale that's extended past that is held to the longer of each of its own and a new sale's.
-  So is one that was booked before sales could be extended, which doesn't record whose it has.
+  One that was booked before sales could be extended doesn't record whose waits it has, so any
+  extension of it counts as past that.
 - A season that's over is no longer listed, but its own waits count for `seasons_overlap` until
   staff remove it or them.
 
@@ -103,17 +104,17 @@ These are the ones that neither SPEC.md nor README.md gives.
 ### Savings
 - A sale's price is rounded down. Its lookback period is the days just before its first, so its
   saving is the same throughout. With no sale, it's the days just before the one asked about.
-- Days on which a product couldn't be bought don't count toward its lowest price, so a sale on launch
-  day advertises no saving. A cut in the regular price advertises none either.
+- Days on which a product couldn't be bought don't count toward its lowest price, so a sale on
+  launch day advertises no saving. A cut in the regular price advertises none either.
 - A new lookback period applies at once, to running and past sales too. A region can't be removed.
 
 ### Bundles
 - A bundle has 2 to 50 of one developer's games, and no two bundles have the same set. A different
   set is a different bundle, even if the extra game is free. Neither a game nor a bundle can be
   renamed.
-- A bundle costs what its games cost that day, less its own discount, and is sold only where and when
-  all of them are. It can be eligible, and have a sale, even if that's nowhere. Its lowest price
-  counts days before it was created, and creating it starts no wait.
+- A bundle costs what its games cost that day, less its own discount, and is sold only where and
+  when all of them are. It can be eligible, and have a sale, even if that's nowhere. Its lowest
+  price counts days before it was created, and creating it starts no wait.
 - A bundle's sale counts as a sale of each of its games, so it waits as theirs would, and a game and
   its bundle are never on sale at once. It can only be withdrawn or extended through the bundle.
 
@@ -121,5 +122,6 @@ These are the ones that neither SPEC.md nor README.md gives.
 - Nothing limits a developer's rate of changes.
 - `DELETE /me` asks an old session for its password before it says `last_staff`.
 - Dates are from 1970 to 2999, waits up to 3,650 days, lookback periods 1 to 730 days, amounts 0 to
-  10^12, discounts 1 to 100 percent and titles up to 200 bytes. There may be 100 seasons to come, and
-  a developer may have 1,000 games and 1,000 bundles. A game's quotas count its past prices and sales.
+  10^12, discounts 1 to 100 percent and titles up to 200 bytes. There may be 100 seasons to come,
+  and a developer may have 1,000 games and 1,000 bundles. A game's quotas count its past prices and
+  sales.

@@ -1,44 +1,73 @@
 # Game discount waiting periods
 
-An HTTP service that works out when a game may next be discounted. Store staff set the waiting
-periods, the longest sale, the regions and the seasonal sales, which may have shorter waits.
-Developers plan launches, regional prices and sales of games and bundles, and are told the eligible
-dates, the last day for each change and the discount that it takes to show a saving. Anyone can ask
-for today's offer, with its saving against the lowest recent price.
+This is an HTTP service for a game store. It works out when a game may next be discounted, so that a
+developer doesn't lose a big seasonal sale by changing a price too late.
+
+Store staff set how long a game has to wait before a discount, and announce the seasonal sales.
+Developers plan their launches, regional prices and sales, and are told the dates that they can use.
+A change that would invalidate an accepted sale is refused with the reason. Anyone can ask for
+today's offer, whose saving is measured against the lowest recent price.
 
 ## Running it
+Build the server, and start it with a first member of staff:
 
     stet build
     ADMIN_NAME=staff ADMIN_PASSWORD='a long staff password' tmp/main
 
-It listens on 127.0.0.1:8080 (`HOST`, `PORT`) and saves its data in data/ (`DATA`). To add a member
-of staff, restart it with an `ADMIN_NAME` that has never been used. In another shell:
+It listens on 127.0.0.1:8080 and saves its data in data/, unless you set `HOST`, `PORT` or `DATA`.
+To add a member of staff, restart it with an `ADMIN_NAME` that has never been used.
+
+The rest of this example needs curl 7.82 or later and Python 3. In another shell, sign in as staff,
+and join as a developer:
 
     api=127.0.0.1:8080
     field() { python3 -c "import json, sys; print(json.load(sys.stdin)['$1'])"; }
     staff="Authorization: Bearer $(curl -s $api/login --json '{"name":"staff","password":"a long staff password"}' | field token)"
     ann="Authorization: Bearer $(curl -s $api/join --json '{"name":"ann","password":"a long password"}' | field token)"
 
+Staff add a region and a summer sale, and Ann adds a game that costs $20:
+
     curl -X PUT $api/regions/us -H "$staff" --json '{"currency":"USD","lookback_days":30}'
     curl $api/seasons -H "$staff" --json '{"name":"Summer","first_day":"2040-06-24","last_day":"2040-07-08"}'
     game=$(curl -s $api/games -H "$ann" --json '{"title":"Moss","launch_day":"2040-01-10","prices":{"us":2000}}' | field id)
 
-    curl $api/games/$game/eligibility -H "$ann"    # eligible from 2040-02-09; a price may rise until 2040-05-25
+She asks when it may be discounted. The reply says that it may from 2040-02-09, and that its price
+can rise as late as 2040-05-25 without costing it Summer.
+
+    curl $api/games/$game/eligibility -H "$ann"
+
+She books 25% off for all of Summer, and sees that buyers will pay 1500 and save 500:
+
     curl $api/games/$game/sales -H "$ann" --json '{"first_day":"2040-06-24","last_day":"2040-07-08","percent":25}'
-    curl "$api/games/$game/offers/us?day=2040-06-24" -H "$ann"    # 1500, which saves 500
+    curl "$api/games/$game/offers/us?day=2040-06-24" -H "$ann"
+
+Then she tries to raise the price on 1 June:
+
     curl -X PUT $api/games/$game/prices/us/2040-06-01 -H "$ann" --json '{"amount":2500}'
 
-The last of those gets 409, with this message:
+That gets 409, with this message:
 
 > that would invalidate the sale from 2040-06-24 through 2040-07-08: the price in us rises on
 > 2040-06-01, so no discount may begin until 2040-07-01
 
-If a new sale would be told another day, as when staff have since changed that wait, it ends "and
-this sale's own wait would last until 2040-07-01" instead.
+## Terms
+- A **product** is a game, or a bundle of one developer's games.
+- A **sale** is a discount on a product, by one percentage in every region. It runs from its
+  `first_day` through its `last_day`.
+- A **wait**, or waiting period, is the number of days that must pass before a sale may begin.
+  There's one after a launch, one after a price increase and one after another discount.
+- A **season** is a store-wide event that staff announce, such as Summer. A product takes part by
+  having a sale on its days, and is **locked out** if it can no longer have one on all that are
+  left.
+- A **window** is a run of days that a new sale may lie anywhere within.
+- The **last day for a change** is the latest on which a launch or a price can take effect without
+  costing a sale or a season.
+- A region's **lookback period** is the days before a sale in which its lowest recent price is
+  found. A sale advertises a **saving** only if it beats that price.
 
 ## Routes
-Dates are UTC days, a `last_day` is included, and amounts are in a currency's smallest unit. Where a
-path has `PRODUCT`, write `games/:id` or `bundles/:id`.
+Dates are UTC days, and amounts are in a currency's smallest unit. Where a path has `PRODUCT`, write
+`games/:id` or `bundles/:id`.
 
 | Who | Route | Body, or what it returns |
 |-|-|-|
@@ -64,38 +93,58 @@ path has `PRODUCT`, write `games/:id` or `bundles/:id`.
 | | `GET /PRODUCT/offers/:region?day=` | The offer on any day, as things stand |
 | | `POST /logout`, `DELETE /me` | Leaving deletes their games and bundles. The last member of staff gets 409 `last_staff` |
 
-A last day for a change is the day on which it takes effect, so enter it by the day before.
-That's a season's `enter_by`, which is null once it has gone.
+## The rules in more detail
+NOTES.md has the rules that must always hold, and the finer points that aren't here.
 
-A season's last day for a launch or a price is the latest that keeps the season and wouldn't itself
-invalidate an accepted sale. It doesn't allow for what the change does to a later planned price: a
-cut can turn that into an increase, and so be refused or cost the season.
+### Replies to a change
+A change of launch, price or sale returns the seasons that it has just `locked_out_of`. Those are
+the ones that a game has lost, and not those that only its bundles have.
 
-An earlier launch gets 409 `launch_price` if any region has a price, of any amount, that's dated
-after the new day and no later than the old one. The message names one, which has to be moved or
-canceled first. That's checked after `already_launched` and `too_late`, and applies to moving back a
-launch that was put off. Last days don't allow for it, so it can refuse a launch on its last day.
+If the rules refuse a change, it gets 409 with an `error` code and a `message`. For `not_eligible`
+and `invalidates_sale`, there's also the `game` and the `cause`. The message in the example above
+ends differently if a new sale would be told another day, as when staff have since changed that
+wait. It then says "and this sale's own wait would last until 2040-07-01".
 
-A planned change's last day is for a change of its present kind. If a cut is brought forward to
-before an earlier planned increase, the same amount can be an increase there, and be refused.
-
-Eligibility doesn't allow for quotas. A game that has 1,000 sales or 5,000 prices is still given
-dates, and one more is refused.
+### Windows and the longest sale
+The `windows` are in order of first day, and none lies within another, but two may touch or overlap.
 
 A sale that's longer than the longest gets 409 `too_long`, unless it lies wholly within one season.
 The `windows` don't allow for that. An accepted sale stands, whatever later happens to the limit or
 the season.
 
+Nor does eligibility allow for quotas. A game that has 1,000 sales or 5,000 prices is still given
+dates, and one more is refused.
+
+### A season's own waits
 A sale that lies wholly within a season that has its own waits is accepted under shorter ones. Each
 is the season's, or the number of days by which the sale begins after the season does if that's
 more, but never more than the store's. So a season forgives only what came before it. Any other sale
-has the store's waits. A sale's `waiting_periods` are those that it's held to: the ones that it was
-accepted under, unless an extension has raised them. The `windows` are in order of first day, and
-none lies within another, but two may touch or overlap.
+has the store's waits.
 
+A sale's `waiting_periods` are those that it's held to. They're the ones that it was accepted under,
+unless an extension has raised them.
+
+### Last days for changes
+A last day is the day on which the change takes effect, so enter it by the day before. That's a
+season's `enter_by`, which is null once it has gone.
+
+A season's last day for a launch or a price is the latest that keeps the season and wouldn't itself
+invalidate an accepted sale. It doesn't allow for what the change does to a later planned price. A
+cut can turn that into an increase, and so be refused or cost the season.
+
+A planned change's last day is for a change of its present kind. If a cut is brought forward to
+before an earlier planned increase, the same amount can be an increase there, and be refused.
+
+### Bringing a launch forward
+An earlier launch gets 409 `launch_price` if any region has a price, of any amount, that's dated
+after the new day and no later than the old one. The message names one, which has to be moved or
+canceled first. That's checked after `already_launched` and `too_late`, and applies to moving back a
+launch that was put off. Last days don't allow for it, so it can refuse a launch on its last day.
+
+### Extending a sale
 A sale can be extended up to and including its last day, and a bundle's is extended in all of its
 games. It keeps its first day and its percentage, so the extra days have the same price and saving.
-The wait after it counts from the new last day. These are taken in order:
+The wait after it counts from the new last day. These checks are made in order:
 - A sale that can't be withdrawn gets the same status and code as that would.
 - One that was withdrawn while it ran, even on its last day, gets 409 `sale_withdrawn`.
 - The last day that it already has gets 200, and changes nothing.
@@ -106,22 +155,32 @@ The wait after it counts from the new last day. These are taken in order:
 
 A season's shorter waits don't help a sale outside that season. So one that's extended past it also
 gets `not_eligible` unless it has waited as long as a new sale on those days would have to. Later
-changes, and the last days for them, are then held to those longer waits, which its
-`waiting_periods` show.
+changes, and the last days for them, are then held to those longer waits.
 
+### The discount that shows a saving
 A season's `percent_for_saving` gives, by region, the least percentage at which the booked sale, or
 else one on the days that are left, would advertise a saving as things stand, or null if none would.
-It has each region where the product is sold on that sale's first day. It's empty if the product is
-locked out, or is a game that's booked through a bundle. A smaller discount is still accepted.
-Working it out takes time for each region and sale: a bundle of 50 games with 999 sales each takes
-about 0.1 s in 40 regions, and 7 s in 5,000.
+A smaller discount is still accepted.
 
-A change of launch, price or sale returns the seasons that it has just `locked_out_of`. If the rules
-refuse it, it gets 409 with an `error` code and a `message`. For `not_eligible` and
-`invalidates_sale`, there's also the `game` and the `cause`. NOTES.md has the finer rules.
+It has each region where the product is sold on that sale's first day. It's empty if the product is
+locked out, or is a game that's booked through a bundle. Working it out takes time for each region
+and sale. A bundle of 50 games with 999 sales each takes about 0.1 s in 40 regions, and 7 s in
+5,000.
 
 ## How sure it is
-**Proved of the core,** for every input:
+The main rules are proved of the core, which is the code that works out dates and prices. No sale
+begins before its own waits are over, a bundle's sale makes each of its games wait, and a saving is
+measured against the exact lowest recent price. It's also proved that no route rewrites a past
+price, or drops an accepted sale to make way for something else.
+
+The rest is only tested. That includes the routes' passing the right values to and from the core,
+the wording of messages, the timeline, what outsiders can learn, and crashes. The lists below say
+just where each proof stops.
+
+To check it all, run `stet prove --thorough`, and then `stet test --thorough --scripts`.
+
+### Proved of the core
+These hold for every input.
 - Every sale in a game's calendar has waited after the launch, each price increase and each earlier
   discount, for the periods that it was accepted under, and no price changes partway through it. No
   edit can produce a calendar that breaks that.
@@ -169,9 +228,10 @@ refuse it, it gets 409 with an `error` code and a `message`. For `not_eligible` 
 - Today's offer doesn't depend on anything that's planned for later, but for the last day of the
   sale that's running. That the routes give away nothing else is only tested.
 
-**Proved of the saved data,** for every route, and checked on every write too. These trust the
-library's store, its sign-in and the server's clock, and assume that data from an earlier release
-kept the same rules.
+### Proved of the saved data
+These hold for every route, and are checked on every write too. The proofs trust the library's
+store, its sign-in and the server's clock, and assume that data from an earlier release kept the
+same rules.
 - A new sale has the waits that staff have set for its days, the store's or a season's, and is no
   longer than they allow unless it's within one season. An extended sale keeps to that length too.
   Past the end of a season that shortened its waits, it's held to at least those of a new sale.
@@ -186,27 +246,26 @@ kept the same rules.
 - Developers change only their own games and bundles, a bundle is never edited, only staff change
   the policy, and a region keeps its currency.
 
-**Only checked on every write,** which saves nothing if one fails: the quotas on games, bundles,
-prices and sales, that seasons with their own waits share no day, and that no request deletes a game
-or a bundle. Those go when their developer leaves.
+### Only checked on every write
+A write saves nothing if it would go over a quota, give two seasons that share a day their own
+waits, or delete a game or a bundle. Those go only when their developer leaves.
 
-**Only tested:**
-- That the routes give the core the right day, waits, seasons and lookback period, and send its
-  answers correctly. Generated plans go through both the server and the core, and are compared.
-- The timeline. It's compared with a day-by-day model, as are the core's other answers and its
-  reasons.
-- That a sale at the `percent_for_saving` advertises a saving, and a smaller one doesn't. Generated
-  plans book both. The prices behind it are compared with the model, and with the proved offers.
-- That a `message` gives true advice. For generated plans, its dates are tried on the model, and
-  one that speaks for every discount is compared with what a new sale is told.
-- That a sale's `waiting_periods` are the waits that it's held to.
-- That a sale's extra days show the same price and saving, and that a refused extension names the
-  earliest thing in its way.
-- That outsiders can't tell that an unreleased game exists, or what's coming for a game or a bundle
+### Only tested
+- The routes give the core the right day, waits, seasons and lookback period, and send its answers
+  correctly. Generated plans go through both the server and the core, and are compared.
+- The timeline agrees with a day-by-day model, as do the core's other answers and its reasons.
+- A sale at the `percent_for_saving` advertises a saving, and a smaller one doesn't. Generated plans
+  book both. The prices behind it are compared with the model, and with the proved offers.
+- A `message` gives true advice. For generated plans, its dates are tried on the model, and one that
+  speaks for every discount is compared with what a new sale is told.
+- A sale's `waiting_periods` are the waits that it's held to.
+- A sale's extra days show the same price and saving, and a refused extension names the earliest
+  thing in its way.
+- Outsiders can't tell that an unreleased game exists, or what's coming for a game or a bundle
   that's already out. The tests find new routes by themselves. How long a reply takes isn't
   compared.
-- That the last member of staff can't leave, even if all of them try at once. The compiler checks
-  that the function that refuses them is the only one that removes a member, and that none disables
-  one or changes their role.
-- Crashes and simultaneous requests. test/largest.py and slow/largest.sh run the built server at its
-  limits.
+- The last member of staff can't leave, even if all of them try at once. The compiler checks that
+  the function that refuses them is the only one that removes a member, and that none disables one
+  or changes their role.
+- The rules hold through crashes and simultaneous requests.
+- The built server works at its limits, where test/largest.py and slow/largest.sh run it.

@@ -191,8 +191,8 @@ test "each route keeps developers apart" {
   ])
 }
 
-// This sends thousands of generated requests, and fails if one breaks a rule in state.stet, causes
-// a panic or gets a 500.
+// This sends thousands of generated requests, and fails if one breaks `State.rules`, causes a
+// panic or gets a 500.
 test "no sequence of requests breaks a rule" (seed: request_search.Seed) {
   request_search.run(with_festival, seed, set_up_customer)
 }
